@@ -1,0 +1,13 @@
+# Notes
+
+## Open questions
+- The brief says that corrections "can become automatic", but not when. Here one does so by itself, once it has been accepted three times more than any other correction of the same mistake. The owner can also make one always or never automatic.
+- The brief doesn't say how long Backspace stops a correction "there". Here it's for that word in that place, until the program ends. The letter is plain text, and has nowhere to record it.
+
+## Rules that must always hold
+1. Whatever I'm offered is made of accepted words.
+2. The same history gives me the same order, and a correction that I've accepted more often is never below one that I've accepted less.
+3. My web addresses and my words with digits in them are never underlined or changed.
+4. Backspace straight after an automatic correction gives me back exactly what I typed, and it isn't corrected there again.
+5. Nothing is corrected for me unless it's misspelled and I taught the program that correction.
+6. I don't lose my letter or my dictionary, even if the power fails during a save or another program has changed the file.
