@@ -1,0 +1,3 @@
+# Spelling While You Write
+
+A terminal editor for letters. Ctrl-Q quits.
