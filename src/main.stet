@@ -1,4 +1,4 @@
-// spell
+// spell LETTER
 //
 // An editor that checks spelling while you write.
 import cli
@@ -7,35 +7,68 @@ import screen_io { ScreenIo }
 import terminal
 import extra/term_ui as ui
 import ./app { App }
+import ./letter_file { LetterFile }
+import ./saving { Paths, Saver }
 import ./view
 
-// Writes a letter.
-data Options is cli.Cli {}
+// Edits the text file LETTER, and checks its spelling as you write.
+data Options { letter: cli.File }
+
+Options is cli.Cli { letter as "LETTER" }
 
 // How long the program has to finish after a signal such as SIGTERM.
 const time_to_stop = 5s
 
+type Failure { message: LogLine }
+
+type State { app: App, saver: Saver }
+
+fn load(paths: Paths) -> State {
+  (letter_file, text) = LetterFile.open(paths.letter) catch e {
+    fail Failure { message: "can't read the letter: {e}" }
+  }
+
+  State { app: App.new(text), saver: Saver.new(letter_file) }
+}
+
 // Takes over the terminal, runs the view until it ends, and then puts the terminal back.
-fn run_on_screen(edit app: App) -> ui.Ending {
+fn run_on_screen(paths: Paths, edit state: State) -> ui.Ending {
+  // Without the mouse, the terminal's own selecting and copying go on working.
+  options = ui.Options { uses_mouse: false }
   (ending, received) = terminal.full_screen(time_to_stop, screen => with ScreenIo = screen.io() {
-    ui.run(edit app, (edit draft, edit provider) => with ui.View = edit provider {
-      view.show(edit draft)
+    ui.run(edit state, options, (edit draft, edit provider) => with ui.View = edit provider {
+      draft.saver.show(paths, draft.app)
+      view.show(edit draft.app)
     })
-  })
+  }) catch e {
+    fail Failure { message: "can't use the terminal: {e}" }
+  }
 
   // If a signal stopped the program, it exits by that signal once main has returned.
   if received is some(signal) { Signals.exit_with_signal(signal) }
   ending
 }
 
-fn main() -> u8 {
-  _ = cli.read<Options>("spell") catch e { return cli.report(e) }
-  var app = App.new("")
-  ending = run_on_screen(edit app) catch e {
-    return io.report(1, "spell: can't use the terminal: {e}")
+// What can't be saved is printed, so that it isn't lost.
+fn save_or_print(paths: Paths, edit state: State) {
+  state.saver.save(paths, state.app)
+  if state.saver.letter_error is some(error) {
+    Console.print(state.app.letter.text)
+    fail Failure { message: "can't save the letter, so it's printed above: {error}" }
   }
+}
 
-  // Save the user's work however it ended, but act on what they chose only after a quit.
+fn run(options: Options) -> ui.Ending {
+  paths = Paths { letter: options.letter.path() }
+  var state = load(paths)
+  ending = run_on_screen(paths, edit state)
+  save_or_print(paths, edit state)
+  ending
+}
+
+fn main() -> u8 {
+  options = cli.read<Options>("spell") catch e { return cli.report(e) }
+  ending = run(options) catch failure { return io.report(1, "spell: {failure.message}") }
   match ending {
     :quit => 0
     :interrupted => 130  // as a shell reports Ctrl-C

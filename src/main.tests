@@ -1,38 +1,105 @@
-// These tests run the real main on a fake terminal. Time is simulated, so waiting takes no time.
-import sockets { FakeSignals }
-import system { FakeEnv, FakeLog, FakeStdin, FakeStdout }
-import unix { FakeTerminal }
-
-with Env = FakeEnv.new(),
-  Log = FakeLog.new(),
-  Signals = FakeSignals.new(),
-  Stdin = FakeStdin { input: [], stays_open: true },
-  Stdout, Console = FakeStdout.new(),
-  Terminal = FakeTerminal.new()
-
-test "Ctrl-Q quits, and the terminal is put back" {
-  // If the key were lost, the program would rightly keep running.
-  run_as_written()
-  Stdin.after(1s, "Dear")
-  Stdin.after(2s, "\x11")
-  expect main() == 0 and Terminal.mode is :normal
-  expect Stdout.out.contains("Dear")
+// These tests run the real main on a simulated machine. Waiting there takes no time.
+import extra/tui
+import server/scenarios {
+  HostProcess, becomes_true, read_file, run_command, start_command, write_file,
 }
 
-test "Ctrl-C isn't a success" {
-  run_as_written()
-  Stdin.after(1s, "\x03")
-  expect main() == 130
+const save = "\x13"
+const quit = "\x11"
+const overwrite = "\x0f"
+const interrupt = "\x03"
+
+fn on_machine(scene: fn()) { scenarios.run(main, autostart: false, scene) }
+
+fn screen(editor: HostProcess) -> Text {
+  var pane = tui.Pane.new(80, 24, 0)
+  _ = pane.push(editor.terminal_output().bytes)
+  pane.frame(0).text()
 }
 
-test "the terminal is put back after SIGTERM" {
-  run_as_written()  // If the signal were lost, the program would rightly keep running.
-  Signals.after(1s, :term)
-  _ = main()
-  expect Terminal.mode is :normal and Signals.exit_signal == :term
+// Types the keys, and waits for the screen to show the text.
+fn press(editor: HostProcess, keys: Str, expected: Str) {
+  editor.type_text(keys)
+  expect becomes_true(1s, () => screen(editor).contains(expected))
 }
 
-test "it says so if there's no terminal" {
-  Terminal.attached = false
-  expect main() == 1 and Log.lines.any(line => line.contains("can't use the terminal"))
+fn start_editor(letter: Str = "letter") -> HostProcess {
+  editor = start_command(letter, has_terminal: true)
+  press(editor, "", "quit")
+  editor
+}
+
+fn finish(editor: HostProcess, keys: Str = "") {
+  editor.type_text(keys + quit)
+  expect editor.wait_for_exit(1s) == 0
+}
+
+test "a letter is saved, and carried on later" with scenarios {
+  on_machine(() => {
+    finish(start_editor(), "Dear Sir,\r")
+    finish(start_editor(), "Thanks.")
+    expect read_file("letter") == "Dear Sir,\nThanks."
+  })
+}
+
+test "the letter saves itself, so a power cut loses only the last moments" with scenarios {
+  on_machine(() => {
+    editor = start_editor()
+    press(editor, "Dear", "edited")
+    expect becomes_true(3s, () => screen(editor).contains("saved"))
+    scenarios.power_loss()
+    expect read_file("letter") == "Dear"
+  })
+}
+
+test "Ctrl-C and a closed window save the letter too" with scenarios {
+  on_machine(() => {
+    first = start_editor()
+    first.type_text("one {interrupt}")
+    expect first.wait_for_exit(1s) == 130
+
+    second = start_editor()
+    press(second, "two", "one two")
+    second.signal(:hup)
+    _ = second.wait_for_exit(1s)
+    expect read_file("letter") == "one two"
+  })
+}
+
+test "two editors on one letter don't overwrite each other unless told to" with scenarios {
+  on_machine(() => {
+    first = start_editor()
+    second = start_editor()
+    finish(first, "first")
+    press(second, "second{quit}", "Another program has changed")
+    expect read_file("letter") == "first"
+
+    finish(second, overwrite)
+    expect read_file("letter") == "second"
+  })
+}
+
+test "a letter that can't be saved is printed at the end" with scenarios {
+  on_machine(() => {
+    editor = start_editor("no-folder/letter")
+    press(editor, "Dear Sir{save}", "The letter isn't saved")
+    editor.type_text(interrupt)
+    expect editor.wait_for_exit(1s) == 1
+    expect screen(editor).contains("Dear Sir")
+  })
+}
+
+test "a file that isn't text is refused" with scenarios {
+  on_machine(() => {
+    write_file("letter", [0xff, 0xfe])
+    result = run_command("letter")
+    expect result.exit_code == 1 and result.stderr.contains("can't read the letter")
+  })
+}
+
+test "it says so if there's no terminal" with scenarios {
+  on_machine(() => {
+    result = run_command("letter")
+    expect result.exit_code == 1 and result.stderr.contains("can't use the terminal")
+  })
 }

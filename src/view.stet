@@ -12,7 +12,6 @@ pub fn show(edit app: App) {
   })
 
   ui.key_help()
-  if ui.is_pressed(:char('q'), mods: :ctrl, help: "quit") { ui.quit() }
   ui.on_event(event => {
     action = action_for(event) else return false
     app.apply(action)
