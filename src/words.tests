@@ -1,0 +1,45 @@
+fn checked(text: Str) -> List<Text> { all_words(text).map(word => copy word.of(text)) }
+
+test "punctuation isn't part of a word" {
+  expect checked("\"Hello,\" (she)\tsaid...\r\nand/or") == ["Hello", "she", "said", "and", "or"]
+  expect checked("well...then—go") == ["well", "then", "go"]
+  expect checked("") == [] and checked(" - ' ") == []
+}
+
+test "an apostrophe or a hyphen joins letters" {
+  expect checked("don't it’s well-known") == ["don't", "it’s", "well-known"]
+  expect checked("'dogs' yes--no") == ["dogs", "yes", "no"]
+  expect checked("café cafe\u{301}") == ["café", "cafe\u{301}"]
+}
+
+test "addresses and words with digits are left alone" {
+  run = each(
+    "https://exmple.com/teh?q=adn",
+    "(WWW.exmple.org),",
+    "exmple.co.uk/teh",
+    "<ann@exmple>",
+    "ftp://hst",
+    "www.",
+    "(https:",
+    "localhost:8080/teh",
+    "covid-19",
+    "2nd",
+    "mp3's",
+    "teh٣",
+  )
+  expect checked("see {run} now") == ["see", "now"]
+}
+
+test "a span that cuts a run still sees all of it" {
+  text = "one exmple.com/teh two"
+  expect words_near(text, Span { start: 15, end: 20 }) == [Span { start: 19, end: 22 }]
+}
+
+test "the words of any text are in order, and have no digits or blanks" (text: Text) {
+  var previous_end = 0
+  for word in all_words(text) {
+    expect previous_end <= word.start < word.end
+    expect not word.of(text).bytes.any(byte => byte.is_digit() or is_blank(byte))
+    previous_end = word.end
+  }
+}
