@@ -1,6 +1,8 @@
 // The state of the editor, and what the writer can do to it. There are no ports here.
-import ./letter { Letter }
+import ./letter { Letter, Span }
 import ./page { Page }
+import ./speller { Speller }
+import ./words
 
 pub type Move =
   | left
@@ -19,17 +21,36 @@ pub type Action = type_char(Char) | new_line | paste(Text) | backspace | delete 
 
 pub type App {
   pub readonly letter: Letter,
+  pub readonly speller: Speller,
   pub readonly page: Page = Page.new(),
   // The column that a run of moves up and down began in, so that a short row doesn't lose it.
   goal_column: Size? = none,
+  // Whether the last key changed the text, so that a word at the cursor may not be finished.
+  is_typing: Bool = false,
 }
 
-pub fn App.new(text: Str) -> App { App { letter: Letter.new(text) } }
+pub fn App.new(text: Str, take speller: Speller) -> App {
+  App { letter: Letter.new(text), speller }
+}
 
 pub fn App.fit_page(edit self, columns: Size, rows: Size) { @page.fit(@letter, columns, rows) }
 
+// Returns the words to underline in a part of the letter.
+pub fn App.underlined(self, part: Span) -> List<Span> {
+  words.words_near(@letter.text, part)
+    .filter(word => not @is_unfinished(word) and not @speller.accepts(word.of(@letter.text)))
+}
+
+// A word may still go on after an apostrophe or a hyphen.
+fn App.is_unfinished(self, word: Span) -> Bool {
+  if not @is_typing or @letter.cursor <= word.start { return false }
+
+  @letter.cursor <= word.end or @letter.text[word.end..@letter.cursor] is "'" | "’" | "-"
+}
+
 pub fn App.apply(edit self, action: Action) {
   if action is not :move(:up | :down | :page_up | :page_down) { @goal_column = none }
+  @is_typing = action is not :move(_)
   match action {
     :type_char(typed) => @letter.insert("{typed}")
     :new_line => @letter.insert(copy @letter.line_break())

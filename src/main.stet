@@ -1,4 +1,4 @@
-// spell LETTER
+// spell LETTER --words FILE
 //
 // An editor that checks spelling while you write.
 import cli
@@ -9,12 +9,17 @@ import extra/term_ui as ui
 import ./app { App }
 import ./letter_file { LetterFile }
 import ./saving { Paths, Saver }
+import ./speller { Speller }
 import ./view
+import ./word_list { WordList }
 
 // Edits the text file LETTER, and checks its spelling as you write.
-data Options { letter: cli.File }
+data Options {
+  letter: cli.File,
+  words: cli.File,  // the word list, with a word on each line
+}
 
-Options is cli.Cli { letter as "LETTER" }
+Options is cli.Cli { letter as "LETTER", words as "-w --words FILE" }
 
 // How long the program has to finish after a signal such as SIGTERM.
 const time_to_stop = 5s
@@ -23,12 +28,20 @@ type Failure { message: LogLine }
 
 type State { app: App, saver: Saver }
 
-fn load(paths: Paths) -> State {
+fn load_word_list(path: Path) -> WordList {
+  text = io.read_text(path) catch e { fail Failure { message: "can't read the word list: {e}" } }
+  listed = WordList.parse(text)
+  if listed.is_empty() { fail Failure { message: "the word list has no words in it" } }
+  listed
+}
+
+fn load(paths: Paths, word_list: Path) -> State {
+  speller = Speller.new(load_word_list(word_list))
   (letter_file, text) = LetterFile.open(paths.letter) catch e {
     fail Failure { message: "can't read the letter: {e}" }
   }
 
-  State { app: App.new(text), saver: Saver.new(letter_file) }
+  State { app: App.new(text, speller), saver: Saver.new(letter_file) }
 }
 
 // Takes over the terminal, runs the view until it ends, and then puts the terminal back.
@@ -60,7 +73,7 @@ fn save_or_print(paths: Paths, edit state: State) {
 
 fn run(options: Options) -> ui.Ending {
   paths = Paths { letter: options.letter.path() }
-  var state = load(paths)
+  var state = load(paths, options.words.path())
   ending = run_on_screen(paths, edit state)
   save_or_print(paths, edit state)
   ending

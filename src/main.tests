@@ -9,7 +9,9 @@ const quit = "\x11"
 const overwrite = "\x0f"
 const interrupt = "\x03"
 
-fn on_machine(scene: fn()) { scenarios.run(main, autostart: false, scene) }
+fn on_machine(scene: fn()) {
+  scenarios.run(main, autostart: false, files: [("words", "cat\ntea\nten\nthe\n")], scene)
+}
 
 fn screen(editor: HostProcess) -> Text {
   var pane = tui.Pane.new(80, 24, 0)
@@ -24,7 +26,7 @@ fn press(editor: HostProcess, keys: Str, expected: Str) {
 }
 
 fn start_editor(letter: Str = "letter") -> HostProcess {
-  editor = start_command(letter, has_terminal: true)
+  editor = start_command("{letter} --words words", has_terminal: true)
   press(editor, "", "quit")
   editor
 }
@@ -92,14 +94,22 @@ test "a letter that can't be saved is printed at the end" with scenarios {
 test "a file that isn't text is refused" with scenarios {
   on_machine(() => {
     write_file("letter", [0xff, 0xfe])
-    result = run_command("letter")
+    result = run_command("letter --words words")
     expect result.exit_code == 1 and result.stderr.contains("can't read the letter")
   })
 }
 
 test "it says so if there's no terminal" with scenarios {
   on_machine(() => {
-    result = run_command("letter")
+    result = run_command("letter --words words")
     expect result.exit_code == 1 and result.stderr.contains("can't use the terminal")
+  })
+}
+
+test "a word list that's missing or empty is refused" with scenarios {
+  on_machine(() => {
+    write_file("empty", "\n")
+    expect run_command("letter --words missing").stderr.contains("can't read the word list")
+    expect run_command("letter --words empty").stderr.contains("has no words")
   })
 }

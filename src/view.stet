@@ -2,7 +2,10 @@
 import extra/term_ui as ui
 import extra/tui { Event, Frame, Style }
 import ./app { Action, App }
+import ./letter { Span }
 import ./page
+
+const unknown_style = Style { color: :red, underline: true }
 
 // This runs several times for each key, so the letter is only changed inside a handler.
 pub fn show(edit app: App) {
@@ -42,9 +45,23 @@ fn action_for(event: Event) -> Action? {
 
 fn draw_letter(edit frame: Frame, app: App) {
   rows = app.page.visible_rows(app.letter)
+  visible = Span { start: rows.spans[0].start, end: rows.spans[rows.spans.size - 1].end }
+  underlined = app.underlined(visible)
   for index, row in rows.spans {
     frame.put(0, index, page.drawn(row.of(app.letter.text)), Style {})
+    for word in underlined {
+      restyle(edit frame, app.letter.text, index, row, word, unknown_style)
+    }
   }
 
   frame.cursor = (app.page.cursor_column(app.letter), rows.cursor_row)
+}
+
+// Draws again whatever part of `span` is in this row.
+fn restyle(edit frame: Frame, text: Str, index: Size, row: Span, span: Span, style: Style) {
+  start = max(row.start, span.start)
+  end = min(row.end, span.end)
+  if start < end {
+    frame.put(page.width_of(text[row.start..start]), index, text[start..end], style)
+  }
 }

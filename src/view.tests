@@ -1,4 +1,9 @@
 // A Session runs the view with no terminal.
+import ./speller { Speller }
+import ./word_list { WordList }
+
+const listed = "a and cat dear don't sat sir tea ten the"
+
 const up = "\x1b[A"
 const left = "\x1b[D"
 const backspace = "\x7f"
@@ -6,12 +11,29 @@ const backspace = "\x7f"
 type Desk { app: App, session: ui.Session }
 
 fn Desk.new(text: Str = "") -> Desk {
-  Desk { app: App.new(text), session: ui.Session.new((60, 16)) }
+  Desk {
+    app: App.new(text, Speller.new(WordList.parse(listed))),
+    session: ui.Session.new((60, 16)),
+  }
 }
 
 fn Desk.press(edit self, keys: Str) -> ignorable Frame {
   @session.send_keys(keys)
   @session.render((edit provider) => with ui.View = edit provider { show(edit @app) })
+}
+
+// Returns the text that a terminal would show underlined.
+fn underlined(frame: Frame) -> List<Text> {
+  var pane = tui.Pane.new(60, 16, 0), display = tui.Display.new(tui.Modes {})
+  _ = pane.push(display.draw(frame).bytes)
+  var found = List<Text>()
+  for row in 0..16 {
+    for run in pane.row(row) {
+      if run.style.underline { found.push(run.text) }
+    }
+  }
+
+  found
 }
 
 test "what's typed appears on the screen" {
@@ -30,4 +52,18 @@ test "a long letter scrolls, and Ctrl-Home goes back to its start" {
   var desk = Desk.new("first\n" + "more\n".repeat(50))
   expect not desk.press("").text().contains("first")
   expect desk.press("\x1b[1;5H").text().starts_with("first")
+}
+
+test "an unknown word is underlined once it's finished" {
+  var desk = Desk.new()
+  expect underlined(desk.press("Teh")) == []
+  expect underlined(desk.press(" cat don'")) == ["Teh"]
+  expect underlined(desk.press("t sta,")) == ["Teh", "sta"]
+  expect underlined(desk.press(" www.exmple.com b2b adn")) == ["Teh", "sta"]
+  expect underlined(desk.press(left)) == ["Teh", "sta", "adn"]
+}
+
+test "a word that's broken over two rows is underlined on both" {
+  var desk = Desk.new("x".repeat(60))
+  expect underlined(desk.press("")) == ["x".repeat(58), "xx"]
 }

@@ -1,0 +1,33 @@
+// A set of words that can be looked up whatever their capitals.
+import ./capitals
+import ./words
+
+pub type WordList {
+  // The spellings for each key, such as "polish" and "Polish".
+  by_key: Map<Text, List<Text>> = Map(),
+}
+
+pub fn WordList.new() -> WordList { WordList {} }
+
+// Words are found as they are in a letter, so line endings and a dot after "etc." don't matter.
+pub fn WordList.parse(text: Str) -> WordList {
+  var list = WordList.new()
+  for word in words.all_words(text) { list.add(word.of(text)) }
+  list
+}
+
+pub fn WordList.add(edit self, word: Str) {
+  @by_key.get_or_insert(capitals.key_of(word), []).push_unique(capitals.normalized(word))
+}
+
+pub fn WordList.is_empty(self) -> Bool { @by_key.is_empty() }
+
+pub fn WordList.spellings(self, key: Str) -> [Text] {
+  if @by_key.get(key) is some(spellings) { spellings } else { [] }
+}
+
+test "a list may have any line endings, and the same word in several ways" {
+  list = WordList.parse("\u{feff}polish\r\nPolish\r\n\r\n  etc.\npolish")
+  expect list.spellings("polish") == ["polish", "Polish"]
+  expect list.spellings("etc") == ["etc"] and list.spellings("other").is_empty()
+}
