@@ -11,3 +11,10 @@
 4. Backspace straight after an automatic correction gives me back exactly what I typed, and it isn't corrected there again.
 5. Nothing is corrected for me unless it's misspelled and I taught the program that correction.
 6. I don't lose my letter or my dictionary, even if the power fails during a save or another program has changed the file.
+
+## Other rules
+- The endings are -s, -ed, -ing, -er, -ers, -est, -ly, -ness, 's and the usual contractions, with the English rules for joining them ("stopped", "carries", "hoping"). The list doesn't say which words are verbs or irregular, so "childs" is accepted. Names take only -s and 's, and small words such as "the" and "that" take only endings with apostrophes.
+- Where the rules allow two spellings ("occured", "occurred") and the list has one, the other is refused.
+- A listed word may also be capitalized or all in capitals, but a name needs its capital. Curly and straight apostrophes count as the same. A word with hyphens is accepted if it's listed, or if all its parts are.
+- Everything between two blanks is left alone if it has a digit, an @, a "://" or a dot between two letters, or begins with "www.", "http:" or "https:". So "done.Then" isn't checked.
+- A word is finished once something else is typed after it, or the cursor is moved.

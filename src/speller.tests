@@ -11,3 +11,57 @@ test "a word with hyphens is accepted whole or by its parts" {
   expect speller.accepts("Well-Known") and speller.accepts("vis-a-vis")
   expect not speller.accepts(each("well-knwon", "vis", "well-"))
 }
+
+// Each row has a stem, the forms that it should bring with it, and some that it shouldn't.
+const forms = [
+  ("walk", "walks walked walking walker walkers walker's Walked WALKING", "walkes walkked walkeds"),
+  ("box", "boxes boxed boxing", "boxs boxxed"),
+  ("carry", "carries carried carrying carrier", "carrys carryed carriing"),
+  ("play", "plays played player", "plaies plaied playyed"),
+  ("hope", "hopes hoped hoping", "hopeed hopeing hopping"),
+  ("stop", "stopped stopping stopper", "stoped stoping stopps"),
+  ("quit", "quitting", "quiting"),
+  ("look", "looked", "lookked"),
+  ("visit", "visited visiting", "visitd"),
+  ("prefer", "preferred", "preferd"),
+  ("agree", "agreed agreeing", "agreeed agreing"),
+  ("die", "died dying", "dieing diing"),
+  ("be", "being", "bing"),
+  ("go", "goes going", "goin"),
+  ("panic", "panicked panics", "paniced"),
+  ("happy", "happier happiest happily happiness", "happyer happyly happyness"),
+  ("shy", "shyly shyness", "shiness"),
+  ("gentle", "gently gentlest", "gentlely"),
+  ("full", "fully fullness", "fullly"),
+  ("real", "really", "realy"),
+  ("true", "truly", "truely"),
+  ("basic", "basically", "basicly"),
+  ("café", "cafés", "cafes"),
+  ("Kennedy", "Kennedys Kennedy's KENNEDY’S", "kennedys Kennedies Kennedying"),
+  ("the", "The", "ther thes thed"),
+  ("that", "that's that'll", "thats that're that's's"),
+  ("I", "I'm I'll I've I'd", "i'm Is I're"),
+  ("do", "don't doing", "dont do'nt"),
+]
+
+test "common endings are accepted, but only if they're spelled rightly" {
+  for (stem, right, wrong) in forms {
+    speller = speller_of(stem)
+    expect right.words().filter(word => not speller.accepts(word)) == []
+    expect wrong.words().filter(word => speller.accepts(word)) == []
+  }
+}
+
+test "the list decides whether a long word doubles its last letter" {
+  expect speller_of("occur").accepts("occurred")
+  expect not speller_of("occur occurred").accepts("occured")
+  expect not speller_of("visit visited").accepts("visitted")
+}
+
+test "every form that the rules make is traced back to its stem" (
+  letters: List<u8>,
+  ending: Ending,
+) {
+  stem = Text.from_chars(letters.first_items(6).map(at => Char("aeiouycklqstx"[Int(at) % 13])))
+  expect endings.join(stem, ending).all(form => speller_of(stem).accepts(form))
+}
