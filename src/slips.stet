@@ -1,0 +1,146 @@
+// The slips that fingers make on a QWERTY keyboard, and what a text might have been without them.
+import unicode
+
+// A lower cost is a likelier slip.
+table Slip         | cost: Int {
+  missing_mark     | 10  // an apostrophe or an accent
+  swapped          | 20
+  stray_space      | 20
+  wrong_doubling   | 25  // a letter typed twice, or a double letter typed once
+  neighbor_instead | 30
+  neighbor_as_well | 30
+  missing_letter   | 35
+  missing_space    | 35
+  wrong_vowel      | 40
+  extra_letter     | 45
+  wrong_letter     | 55
+}
+
+const max_cost = 65
+
+// Two slips turn a short word into almost anything, and are slow to try on a long one.
+const fewest_letters_for_two = 5
+const most_letters_for_two = 20
+
+// Returns each text that one or two slips could have turned into `typed`, with the least that
+// those slips cost. `letters` are the ones that words are made of. `typed` itself costs nothing.
+pub fn guesses(typed: Str, letters: [Char]) -> Map<Text, Int> {
+  var costs = Map<Text, Int>()
+  costs[typed] = 0
+  first_guesses = undo_one(typed, letters, max_cost)
+  for guess in first_guesses { keep_least(edit costs, guess.text, guess.cost) }
+  if not fewest_letters_for_two <= typed.char_count() <= most_letters_for_two { return costs }
+
+  for first in first_guesses {
+    for second in undo_one(first.text, letters, max_cost - first.cost) {
+      keep_least(edit costs, second.text, first.cost + second.cost)
+    }
+  }
+
+  costs
+}
+
+fn keep_least(edit costs: Map<Text, Int>, text: Str, cost: Int) {
+  edit least = costs.get_or_insert(text, cost)
+  least = min(least, cost)
+}
+
+type Guess { text: Text, cost: Int }
+
+// Tries every way to put in, take out, change or swap a character that costs no more than `budget`.
+fn undo_one(typed: Str, letters: [Char], budget: Int) -> List<Guess> {
+  var found = List<Guess>()
+  candidates = copy letters + ['\'', ' ']
+  for at in 0..=typed.size {
+    if not typed.is_boundary(at) { continue }
+
+    before = typed[..at]
+    var behind = before, after = typed[at..]
+    previous = behind.next_back()
+    current = after.next_char()
+    for meant in candidates {
+      cost = omission(meant, previous).cost
+      if cost <= budget {
+        found.push(Guess { text: "{before}{meant}{typed[at..]}", cost })
+      }
+    }
+
+    struck = current else break
+    for meant in candidates {
+      cost = substitution(meant, struck).cost
+      if cost <= budget { found.push(Guess { text: "{before}{meant}{after}", cost }) }
+    }
+
+    var rest = after
+    next = rest.next_char()
+    cost = addition(struck, previous, next).cost
+    if cost <= budget { found.push(Guess { text: "{before}{after}", cost }) }
+    if next is some(early) and Slip.swapped.cost <= budget {
+      found.push(Guess { text: "{before}{early}{struck}{rest}", cost: Slip.swapped.cost })
+    }
+  }
+
+  found
+}
+
+fn omission(meant: Char, previous: Char?) -> Slip {
+  if meant == '\'' { return :missing_mark }
+  if meant == ' ' { return :missing_space }
+  if previous == meant { :wrong_doubling } else { :missing_letter }
+}
+
+fn substitution(meant: Char, struck: Char) -> Slip {
+  if is_accented(meant, struck) { return :missing_mark }
+  if are_neighbors(meant, struck) { return :neighbor_instead }
+  if is_vowel(meant) and is_vowel(struck) { :wrong_vowel } else { :wrong_letter }
+}
+
+fn addition(struck: Char, previous: Char?, next: Char?) -> Slip {
+  if struck == ' ' { return :stray_space }
+  if previous == struck { return :wrong_doubling }
+
+  brushed = [previous, next].any(side => side is some(key) and are_neighbors(key, struck))
+  if brushed { :neighbor_as_well } else { :extra_letter }
+}
+
+fn is_vowel(letter: Char) -> Bool { letter is 'a' | 'e' | 'i' | 'o' | 'u' }
+
+fn is_accented(letter: Char, plain: Char) -> Bool {
+  Int(letter) > 0x7f and unicode.nfd("{letter}").starts_with("{plain}")
+}
+
+fn are_neighbors(first: Char, second: Char) -> Bool {
+  Int(second) <= 0x7f and neighbors(first).has(u8(Int(second)))
+}
+
+// The space bar is below C, V, B, N and M.
+table neighbors(key: Char) -> Str {
+  'q'  => "wa"
+  'w'  => "qeas"
+  'e'  => "wrsd"
+  'r'  => "etdf"
+  't'  => "ryfg"
+  'y'  => "tugh"
+  'u'  => "yihj"
+  'i'  => "uojk"
+  'o'  => "ipkl"
+  'p'  => "ol"
+  'a'  => "qwsz"
+  's'  => "weadzx"
+  'd'  => "ersfxc"
+  'f'  => "rtdgcv"
+  'g'  => "tyfhvb"
+  'h'  => "yugjbn"
+  'j'  => "uihknm"
+  'k'  => "iojlm"
+  'l'  => "opk"
+  'z'  => "asx"
+  'x'  => "sdzc"
+  'c'  => "dfxv "
+  'v'  => "fgcb "
+  'b'  => "ghvn "
+  'n'  => "hjbm "
+  'm'  => "jkn "
+  ' '  => "cvbnm"
+  else => ""
+}

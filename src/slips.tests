@@ -1,0 +1,49 @@
+const alphabet = "abcdefghijklmnopqrstuvwxyzé".char_list()
+
+fn cost_of(typed: Str, meant: Str) -> Int? { guesses(typed, alphabet).get(meant) }
+
+test "each kind of slip is recognized" {
+  expect cost_of("dont", "don't") == Slip.missing_mark.cost
+  expect cost_of("cafe", "café") == Slip.missing_mark.cost
+  expect cost_of("teh", "the") == Slip.swapped.cost
+  expect cost_of("th ecat", "the cat") == Slip.swapped.cost
+  expect cost_of("to gether", "together") == Slip.stray_space.cost
+  expect cost_of("untill", "until") == Slip.wrong_doubling.cost
+  expect cost_of("leter", "letter") == Slip.wrong_doubling.cost
+  expect cost_of("cst", "cat") == Slip.neighbor_instead.cost
+  expect cost_of("thebcat", "the cat") == Slip.neighbor_instead.cost
+  expect cost_of("cast", "cat") == Slip.neighbor_as_well.cost
+  expect cost_of("at", "cat") == Slip.missing_letter.cost
+  expect cost_of("thecat", "the cat") == Slip.missing_space.cost
+  expect cost_of("cot", "cat") == Slip.wrong_vowel.cost
+  expect cost_of("catp", "cat") == Slip.extra_letter.cost
+  expect cost_of("cpt", "cat") == Slip.wrong_letter.cost
+}
+
+test "two likely slips are tried, but not in a short word" {
+  expect cost_of("tommorow", "tomorrow") == 2 * Slip.wrong_doubling.cost
+  expect cost_of("pxttxr", "potter") is none and cost_of("xta", "cat") is none
+}
+
+// Each row of a keyboard is set a little to the right of the one above.
+test "neighbors are the keys that touch" {
+  var places = List<(Char, Int, Int)>()
+  for row, (keys, indent) in [("qwertyuiop", 0), ("asdfghjkl", 1), ("zxcvbnm", 3)] {
+    for column, key in keys.char_list() { places.push((key, row, indent + 4 * column)) }
+  }
+
+  for (first, row, x) in places {
+    for (second, other_row, other_x) in places {
+      across = (x - other_x).abs()
+      touch = if row == other_row {
+        across == 4
+      } else {
+        (row - other_row).abs() == 1 and across < 4
+      }
+
+      expect are_neighbors(first, second) == touch
+    }
+
+    expect are_neighbors(first, ' ') == are_neighbors(' ', first)
+  }
+}
