@@ -11,28 +11,58 @@ pub fn normalized(word: Str) -> Text {
   if word.is_ascii() { word } else { unicode.nfc(word).replace("’", "'") }
 }
 
-pub type Shape = as_listed | capitalized | all_capitals
+type Shape = as_listed | capitalized | all_capitals
 
 // A spelling that has capitals of its own, such as "iPhone", isn't given another at its start.
-pub fn Shape.apply(self, spelling: Str) -> Text {
+fn Shape.apply(self, spelling: Str) -> Text {
   match self {
     :as_listed => spelling
     :all_capitals => Text.from_chars(spelling.char_list().map(char => unicode.upper_char(char)))
     :capitalized => {
       var chars = spelling.char_list()
-      has_capitals = spelling.cut_in(separators).0.chars.any(char => unicode.is_upper(char))
-      if not has_capitals and not chars.is_empty() { chars[0] = unicode.title_char(chars[0]) }
+      if not chars.is_empty() and not has_capitals(spelling.cut('-').0) {
+        chars[0] = unicode.title_char(chars[0])
+      }
+
       Text.from_chars(chars)
     }
   }
 }
 
-pub const separators = ascii_set(" -")
+pub fn has_capitals(text: Str) -> Bool { text.chars.any(char => unicode.is_upper(char)) }
 
 // A word may have more capitals than its spelling in a list, but not fewer.
 pub fn is_written_as(word: Str, spelling: Str) -> Bool {
   written = normalized(word)
   Shape.all.any(shape => shape.apply(spelling) == written)
+}
+
+// Writes a correction with the capitals and the apostrophes of the text that it replaces.
+pub fn in_style_of(typed: Str, phrase: Str) -> Text {
+  shape = shape_of(typed)
+  after_first = typed[typed.first_chars(1).size..]
+  var styled = List<Text>()
+  for word in phrase.split(' ') {
+    capitalized = Shape.capitalized.apply(word)
+    styled.push(
+      if styled.is_empty() or shape is :all_capitals {
+        shape.apply(word)
+      } else if after_first.contains(capitalized) {
+        capitalized
+      } else {
+        word
+      }
+    )
+  }
+
+  if typed.contains("’") { styled.join(" ").replace("'", "’") } else { styled.join(" ") }
+}
+
+// A capital in second place was meant for the first, as in "hTe".
+fn shape_of(typed: Str) -> Shape {
+  capitals = typed.char_list().count(char => unicode.is_upper(char))
+  if capitals >= 2 and not typed.chars.any(char => unicode.is_lower(char)) { return :all_capitals }
+  if has_capitals(typed.first_chars(2)) { :capitalized } else { :as_listed }
 }
 
 test "a word may be capitalized or all in capitals" {

@@ -1,5 +1,5 @@
 // The common English endings, and how each is spelled when it's joined to a stem.
-import unicode
+import ./capitals
 
 pub table Ending | suffix: Str {
   s              | "s"
@@ -18,6 +18,9 @@ pub table Ending | suffix: Str {
   apostrophe_ve  | "'ve"
   n_t            | "n't"
 }
+
+// The most that an ending adds to a stem, as "ally" and "ness" do.
+pub const max_added_bytes = 4
 
 // These take only endings with apostrophes. Otherwise "ther" and "thats" would be accepted.
 const small_word_list = """
@@ -86,7 +89,7 @@ fn is_full_word(stem: Str) -> Bool {
   stem.size >= 2 and not stem.has('\'') and not is_small_word(stem)
 }
 
-fn is_name(stem: Str) -> Bool { stem.chars.any(char => unicode.is_upper(char)) }
+fn is_name(stem: Str) -> Bool { capitals.has_capitals(stem) }
 
 fn before_s(stem: Str) -> List<Text> {
   if ["s", "x", "z", "ch", "sh"].any(end => stem.ends_with(end)) { return ["{stem}e"] }

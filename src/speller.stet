@@ -15,6 +15,45 @@ pub fn Speller.accepts(self, word: Str) -> Bool {
   @knows(word) or (word.has('-') and word.split('-').all(part => @knows(part)))
 }
 
+// A phrase is one word, or several with single spaces between them.
+pub fn Speller.accepts_phrase(self, phrase: Str) -> Bool {
+  phrase.split(' ').all(word => @accepts(word))
+}
+
+// Gives each word the capitals that it needs to be accepted. Returns none if that isn't enough.
+pub fn Speller.spell_phrase(self, phrase: Str) -> Text? {
+  var spelled = List<Text>()
+  for word in phrase.split(' ') { spelled.push(try (@spell(word) else @spell_parts(word))) }
+  spelled.join(" ")
+}
+
+fn Speller.spell_parts(self, word: Str) -> Text? {
+  if not word.has('-') { return none }
+
+  var spelled = List<Text>()
+  for part in word.split('-') { spelled.push(try @spell(part)) }
+  spelled.join("-")
+}
+
+// Of "Nasa" and "NASA", this chooses the one with fewer capitals, which sorts last.
+fn Speller.spell(self, word: Str) -> Text? {
+  spellings = @spellings(capitals.key_of(word))
+  if spellings.any(spelling => capitals.is_written_as(word, spelling)) {
+    word
+  } else {
+    spellings.max()
+  }
+}
+
+// Whether a word is there as it stands, and not by the rules for endings.
+pub fn Speller.is_listed(self, key: Str) -> Bool { not @listed_spellings(key).is_empty() }
+
+pub fn Speller.letters(self) -> List<Char> { @listed.letters.keys() }
+
+pub fn Speller.longest_word_bytes(self) -> Int {
+  @listed.longest_word_bytes + endings.max_added_bytes
+}
+
 fn Speller.knows(self, word: Str) -> Bool {
   @spellings(capitals.key_of(word)).any(spelling => capitals.is_written_as(word, spelling))
 }

@@ -5,6 +5,9 @@ import ./words
 pub type WordList {
   // The spellings for each key, such as "polish" and "Polish".
   by_key: Map<Text, List<Text>> = Map(),
+  // Every character of a key.
+  pub readonly letters: Set<Char> = Set(),
+  pub readonly longest_word_bytes: Size = 0,
 }
 
 pub fn WordList.new() -> WordList { WordList {} }
@@ -17,7 +20,10 @@ pub fn WordList.parse(text: Str) -> WordList {
 }
 
 pub fn WordList.add(edit self, word: Str) {
-  @by_key.get_or_insert(capitals.key_of(word), []).push_unique(capitals.normalized(word))
+  key = capitals.key_of(word)
+  for letter in key.chars { @letters.add(letter) }
+  @longest_word_bytes = max(@longest_word_bytes, key.size)
+  @by_key.get_or_insert(key, []).push_unique(capitals.normalized(word))
 }
 
 pub fn WordList.is_empty(self) -> Bool { @by_key.is_empty() }

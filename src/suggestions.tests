@@ -1,0 +1,59 @@
+import ./word_list { WordList }
+import ./words
+
+const listed = """
+  a and at bat car cat cut dear don't hat I known letter London lot receive sir tea ten the to
+  tomorrow walk well
+  """
+
+fn speller_of(list: Str) -> Speller { Speller.new(WordList.parse(list)) }
+
+// Returns the letter as each suggestion for its first unknown word would leave it.
+fn corrected(speller: Speller, letter: Str) -> List<Text> {
+  unknown = words.all_words(letter).filter(word => not speller.accepts(word.of(letter)))
+  word = unknown.first() else return []
+  suggest(speller, letter, word)
+    .map(found => "{letter[..found.span.start]}{found.text}{letter[found.span.end..]}")
+}
+
+fn best(letter: Str) -> Text? { corrected(speller_of(listed), letter).first() }
+
+test "likelier slips come first" {
+  expect corrected(speller_of(listed), "teh") == ["the", "ten", "tea"]
+  expect corrected(speller_of(listed), "vat") == ["bat", "cat", "at", "hat"]
+  expect best("recieve") == "receive" and best("tommorow") == "tomorrow"
+  expect best("xqzj") is none
+}
+
+test "a correction may have an ending, a hyphen or a missing space" {
+  expect best("wlaking") == "walking" and best("recieveing") == "receiving"
+  expect best("well-knwon") == "well-known"
+  expect best("alot") == "a lot" and best("thebcat") == "the cat"
+}
+
+test "a correction keeps the capitals and apostrophes that were typed" {
+  expect best("Teh") == "The" and best("TEH") == "THE" and best("THe") == "The"
+  expect best("DearSir") == "Dear Sir" and best("do’nt") == "don’t"
+  expect best("london") == "London" and best("i") == "I" and best("tolondon") == "to London"
+}
+
+test "a key that was held down has no corrections" { expect best("a".repeat(100_000)) is none }
+
+// A few letters that touch on the keyboard, so that words are often a slip apart.
+fn word_from(picks: [u8]) -> Text {
+  Text.from_chars(picks.first_items(6).map(pick => Char("asedAS"[Int(pick) % 6])))
+}
+
+test "suggestions are accepted words, in an order that the list's own doesn't change" (
+  list: List<List<u8>>,
+  typed: List<u8>,
+) {
+  entries = list.map(picks => word_from(picks))
+  speller = speller_of(entries.join("\n"))
+  offered = corrected(speller, word_from(typed))
+  expect offered == corrected(speller_of(entries.reversed().join("\n")), word_from(typed))
+  for text in offered {
+    expect words.all_words(text).all(word => speller.accepts(word.of(text)))
+    expect offered.count(other => other == text) == 1
+  }
+}
