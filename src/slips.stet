@@ -40,6 +40,28 @@ pub fn guesses(typed: Str, letters: [Char]) -> Map<Text, Int> {
   costs
 }
 
+// The same for two words, where the slip is in the space between them. A slip in only one of the
+// words is for `guesses` to find.
+pub fn space_guesses(typed: Str) -> Map<Text, Int> {
+  var costs = Map<Text, Int>()
+  (first, some(second)) = typed.cut(' ') else return costs
+  keep_least(edit costs, "{first}{second}", Slip.stray_space.cost)
+  for key in neighbors(' ').chars {
+    keep_least(edit costs, "{first}{key}{second}", Slip.neighbor_instead.cost)
+  }
+
+  var head = first, tail = second
+  if head.next_back() is some(early) {
+    keep_least(edit costs, "{head} {early}{second}", Slip.swapped.cost)
+  }
+
+  if tail.next_char() is some(late) {
+    keep_least(edit costs, "{first}{late} {tail}", Slip.swapped.cost)
+  }
+
+  costs
+}
+
 fn keep_least(edit costs: Map<Text, Int>, text: Str, cost: Int) {
   edit least = costs.get_or_insert(text, cost)
   least = min(least, cost)
@@ -96,7 +118,6 @@ fn substitution(meant: Char, struck: Char) -> Slip {
 }
 
 fn addition(struck: Char, previous: Char?, next: Char?) -> Slip {
-  if struck == ' ' { return :stray_space }
   if previous == struck { return :wrong_doubling }
 
   brushed = [previous, next].any(side => side is some(key) and are_neighbors(key, struck))

@@ -6,8 +6,6 @@ test "each kind of slip is recognized" {
   expect cost_of("dont", "don't") == Slip.missing_mark.cost
   expect cost_of("cafe", "café") == Slip.missing_mark.cost
   expect cost_of("teh", "the") == Slip.swapped.cost
-  expect cost_of("th ecat", "the cat") == Slip.swapped.cost
-  expect cost_of("to gether", "together") == Slip.stray_space.cost
   expect cost_of("untill", "until") == Slip.wrong_doubling.cost
   expect cost_of("leter", "letter") == Slip.wrong_doubling.cost
   expect cost_of("cst", "cat") == Slip.neighbor_instead.cost
@@ -18,6 +16,13 @@ test "each kind of slip is recognized" {
   expect cost_of("cot", "cat") == Slip.wrong_vowel.cost
   expect cost_of("catp", "cat") == Slip.extra_letter.cost
   expect cost_of("cpt", "cat") == Slip.wrong_letter.cost
+}
+
+test "a space may be early, late, stray or struck for a letter" {
+  expect space_guesses("th ecat").get("the cat") == Slip.swapped.cost
+  expect space_guesses("thec at").get("the cat") == Slip.swapped.cost
+  expect space_guesses("to gether").get("together") == Slip.stray_space.cost
+  expect space_guesses("nu ber").get("number") == Slip.neighbor_instead.cost
 }
 
 test "two likely slips are tried, but not in a short word" {

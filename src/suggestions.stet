@@ -4,6 +4,7 @@ import ./endings
 import ./letter { Span }
 import ./slips
 import ./speller { Speller }
+import ./words
 
 // A guess that costs more than this, with the rarity of its words, isn't worth showing.
 const max_cost = 85
@@ -15,12 +16,16 @@ pub data Suggestion { span: Span, text: Text, cost: Int }
 pub fn suggest(speller: Speller, letter: Str, word: Span) -> List<Suggestion> {
   claim every suggestion in result { speller.accepts_phrase(suggestion.text) }
 
-  ranked(candidates(speller, letter, word).filter(found => speller.accepts_phrase(found.text)))
+  var found = candidates(speller, letter, word)
+  for pair in words.pairs_with(letter, word) { found.append(candidates(speller, letter, pair)) }
+  ranked(found.filter(suggestion => speller.accepts_phrase(suggestion.text)))
 }
 
 // Ties go by the text, so the order never depends on how the words were stored or found.
 fn ranked(found: [Suggestion]) -> List<Suggestion> {
-  found.sorted_by(suggestion => (suggestion.cost, suggestion.text[..]))
+  found.sorted_by(
+    suggestion => (suggestion.cost, suggestion.text[..], suggestion.span.start, suggestion.span.end)
+  )
 }
 
 fn candidates(speller: Speller, letter: Str, span: Span) -> List<Suggestion> {
@@ -30,7 +35,14 @@ fn candidates(speller: Speller, letter: Str, span: Span) -> List<Suggestion> {
   // Two spaces make three words, and anything longer than those can't be mended.
   if typed.size > 3 * speller.longest_word_bytes() { return found }
 
-  for guess, slips_cost in slips.guesses(capitals.key_of(typed), speller.letters()) {
+  key = capitals.key_of(typed)
+  guesses = if key.has(' ') {
+    slips.space_guesses(key)
+  } else {
+    slips.guesses(key, speller.letters())
+  }
+
+  for guess, slips_cost in guesses {
     spelling = speller.spell_phrase(guess) else continue
     text = capitals.in_style_of(typed, spelling)
     cost = slips_cost + rarity(speller, spelling, typed)

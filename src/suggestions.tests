@@ -31,6 +31,19 @@ test "a correction may have an ending, a hyphen or a missing space" {
   expect best("alot") == "a lot" and best("thebcat") == "the cat"
 }
 
+test "a space in the wrong place is mended with the word on either side" {
+  expect best("th ecat") == "the cat" and best("Thec at.") == "The cat."
+  expect best("(to morrow)") == "(tomorrow)" and best("a lett er") == "a letter"
+}
+
+test "a word isn't joined across punctuation or a line, or to an address or a number" {
+  for letter in ["to, morrow", "to\nmorrow", "to  morrow", "bit.to morrow", "2to morrow"] {
+    expect corrected(speller_of(listed), letter).all(text => text.starts_with(letter.cut('m').0))
+  }
+
+  expect corrected(speller_of(listed), "lett er.com").all(text => text.ends_with(" er.com"))
+}
+
 test "a correction keeps the capitals and apostrophes that were typed" {
   expect best("Teh") == "The" and best("TEH") == "THE" and best("THe") == "The"
   expect best("DearSir") == "Dear Sir" and best("do’nt") == "don’t"

@@ -33,6 +33,27 @@ pub fn words_near(text: Str, span: Span) -> List<Span> {
 
 pub fn all_words(text: Str) -> List<Span> { words_near(text, Span { start: 0, end: text.size }) }
 
+// Returns the word together with the one before it, and with the one after it, wherever there's
+// just one space between them.
+pub fn pairs_with(text: Str, word: Span) -> List<Span> {
+  var pairs = List<Span>()
+  if pair_ending_with(text, word) is some(pair) { pairs.push(pair) }
+  if text.get(word.end) == ' '
+      and words_of(text, run_around(text, word.end + 1)).first() is some(next)
+      and next.start == word.end + 1 {
+    pairs.push(Span { start: word.start, end: next.end })
+  }
+
+  pairs
+}
+
+pub fn pair_ending_with(text: Str, word: Span) -> Span? {
+  if text.get(word.start - 1) != ' ' { return none }
+
+  previous = try words_of(text, run_around(text, word.start - 1)).last()
+  if previous.end == word.start - 1 { Span { start: previous.start, end: word.end } } else { none }
+}
+
 // A word is made of letters, with single apostrophes or hyphens between them.
 pub fn words_of(text: Str, run: Span) -> List<Span> {
   claim if is_left_alone(run.of(text)) { result.is_empty() }
