@@ -1,5 +1,6 @@
 // The state of the editor, and what the writer can do to it. There are no ports here.
 import ./letter { Letter, Span }
+import ./menu { Menu }
 import ./page { Page }
 import ./speller { Speller }
 import ./words
@@ -17,12 +18,25 @@ pub type Move =
   | letter_end
 
 // What a key does to the letter.
-pub type Action = type_char(Char) | new_line | paste(Text) | backspace | delete | move(Move)
+pub type Action =
+  | type_char(Char)
+  | new_line
+  | paste(Text)
+  | backspace
+  | delete
+  | move(Move)
+  | offer_corrections
+
+// What a key does while corrections are on offer.
+pub type MenuAction = choose(Size) | choose_selected | step(Int) | earlier_word | later_word | close
 
 pub type App {
   pub readonly letter: Letter,
   pub readonly speller: Speller,
   pub readonly page: Page = Page.new(),
+  pub readonly menu: Menu? = none,
+  // What the last key did, if that needs saying.
+  pub readonly notice: Text = "",
   // The column that a run of moves up and down began in, so that a short row doesn't lose it.
   goal_column: Size? = none,
   // Whether the last key changed the text, so that a word at the cursor may not be finished.
@@ -33,7 +47,14 @@ pub fn App.new(text: Str, take speller: Speller) -> App {
   App { letter: Letter.new(text), speller }
 }
 
-pub fn App.fit_page(edit self, columns: Size, rows: Size) { @page.fit(@letter, columns, rows) }
+// The position that the page keeps in view.
+pub fn App.focus(self) -> Size {
+  if @menu is some(open) { open.word.start } else { @letter.cursor }
+}
+
+pub fn App.fit_page(edit self, columns: Size, rows: Size) {
+  @page.fit(@letter.text, @focus(), columns, rows)
+}
 
 // Returns the words to underline in a part of the letter.
 pub fn App.underlined(self, part: Span) -> List<Span> {
@@ -50,7 +71,8 @@ fn App.is_unfinished(self, word: Span) -> Bool {
 
 pub fn App.apply(edit self, action: Action) {
   if action is not :move(:up | :down | :page_up | :page_down) { @goal_column = none }
-  @is_typing = action is not :move(_)
+  @menu = none
+  @notice.clear()
   match action {
     :type_char(typed) => @letter.insert("{typed}")
     :new_line => @letter.insert(copy @letter.line_break())
@@ -58,7 +80,49 @@ pub fn App.apply(edit self, action: Action) {
     :backspace => @letter.backspace()
     :delete => @letter.delete()
     :move(move) => @move(move)
+    :offer_corrections => @offer_nearest()
   }
+
+  @is_typing = action is not :move(_) | :offer_corrections
+}
+
+// Looks back from the cursor first, since that's where a typist's latest mistake is. A word that
+// starts at the cursor counts only if the writer has moved there.
+fn App.offer_nearest(edit self) {
+  limit = if @is_typing { @letter.cursor } else { @letter.cursor + 1 }
+  @offer(@unknown_before(limit) else @unknown_from(limit))
+}
+
+fn App.offer(edit self, word: Span?) {
+  @menu = word.map(span => Menu.new(@speller, @letter.text, span))
+  if word is none { @notice = "There are no unknown words." }
+}
+
+fn App.unknown_before(self, position: Int) -> Span? {
+  menu.unknown_before(@speller, @letter.text, position)
+}
+
+fn App.unknown_from(self, position: Int) -> Span? {
+  menu.unknown_from(@speller, @letter.text, position)
+}
+
+pub fn App.apply_to_menu(edit self, action: MenuAction) {
+  edit open = @menu else return
+  word = open.word
+  match action {
+    :choose(index) => @choose(index)
+    :choose_selected => @choose(copy open.selected)
+    :step(by) => open.step(by)
+    :earlier_word => @offer(@unknown_before(word.start) else @unknown_before(@letter.text.size))
+    :later_word => @offer(@unknown_from(word.end) else @unknown_from(0))
+    :close => @menu = none
+  }
+}
+
+fn App.choose(edit self, index: Size) {
+  open = @menu.take() else return
+  choice = open.choices.get(index) else return
+  @letter.replace(choice.span, choice.text)
 }
 
 fn App.move(edit self, move: Move) {
@@ -69,8 +133,8 @@ fn App.move(edit self, move: Move) {
     :down => @rows_away(1)
     :page_up => @rows_away(-@page.height)
     :page_down => @rows_away(@page.height)
-    :row_start => @page.position_at(@letter, 0, 0)
-    :row_end => @page.position_at(@letter, 0, Size.largest())
+    :row_start => @page.position_at(@letter.text, @letter.cursor, 0, 0)
+    :row_end => @page.position_at(@letter.text, @letter.cursor, 0, Size.largest())
     :letter_start => 0
     :letter_end => @letter.text.size
   }
@@ -79,7 +143,7 @@ fn App.move(edit self, move: Move) {
 }
 
 fn App.rows_away(edit self, rows_down: Int) -> Size {
-  column = @goal_column else @page.cursor_column(@letter)
+  column = @goal_column else @page.cursor_column(@letter.text, @letter.cursor)
   @goal_column = column
-  @page.position_at(@letter, rows_down, column)
+  @page.position_at(@letter.text, @letter.cursor, rows_down, column)
 }

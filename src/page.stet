@@ -2,7 +2,7 @@
 // near the cursor are laid out, so a long letter is as quick as a short one.
 import unicode
 import extra/tui
-import ./letter { Letter, Span }
+import ./letter { Span }
 
 const tab_as_spaces = "    "
 
@@ -22,14 +22,14 @@ pub fn Page.new() -> Page { Page {} }
 pub data Rows { spans: List<Span>, cursor_row: Size } where cursor_row < spans.size
 
 // Takes the screen's size, and scrolls no further than it must to show the cursor.
-pub fn Page.fit(edit self, letter: Letter, columns: Size, rows: Size) {
+pub fn Page.fit(edit self, text: Str, cursor: Size, columns: Size, rows: Size) {
   @width = max(columns - spare_columns, 1)
   @height = max(rows, 1)
-  @top = @visible_rows(letter).spans[0].start
+  @top = @visible_rows(text, cursor).spans[0].start
 }
 
-pub fn Page.visible_rows(self, letter: Letter) -> Rows {
-  near = @rows_near_cursor(letter, @height)
+pub fn Page.visible_rows(self, text: Str, cursor: Size) -> Rows {
+  near = @rows_near_cursor(text, cursor, @height)
   var first = near.cursor_row
   while first > 0 and near.cursor_row - first + 1 < @height and near.spans[first].start > @top {
     first -= 1
@@ -38,22 +38,22 @@ pub fn Page.visible_rows(self, letter: Letter) -> Rows {
   Rows { spans: near.spans[first..].first_items(@height), cursor_row: near.cursor_row - first }
 }
 
-pub fn Page.cursor_column(self, letter: Letter) -> Size {
-  near = @rows_near_cursor(letter, 0)
-  width_of(letter.text[near.spans[near.cursor_row].start..letter.cursor])
+pub fn Page.cursor_column(self, text: Str, cursor: Size) -> Size {
+  near = @rows_near_cursor(text, cursor, 0)
+  width_of(text[near.spans[near.cursor_row].start..cursor])
 }
 
 // Returns the position that's nearest to `column`, so many rows below the cursor, or above it if
 // the number is negative.
-pub fn Page.position_at(self, letter: Letter, rows_down: Int, column: Size) -> Size {
-  near = @rows_near_cursor(letter, rows_down.abs() + 1)
+pub fn Page.position_at(self, text: Str, cursor: Size, rows_down: Int, column: Size) -> Size {
+  near = @rows_near_cursor(text, cursor, rows_down.abs() + 1)
   index = (near.cursor_row + rows_down).clamp(0, near.spans.size - 1)
   row = near.spans[index]
 
   // The end of a row that wraps is the start of the next, so the cursor has to stop short of it.
   wraps = near.spans.get(index + 1) is some(next) and next.start == row.end
   var position = row.start, used = 0
-  for grapheme in unicode.graphemes(row.of(letter.text)) {
+  for grapheme in unicode.graphemes(row.of(text)) {
     used += width_of(grapheme)
     if used > column or (wraps and position + grapheme.size == row.end) { break }
     position += grapheme.size
@@ -63,12 +63,11 @@ pub fn Page.position_at(self, letter: Letter, rows_down: Int, column: Size) -> S
 }
 
 // Includes at least `reach` rows on each side of the cursor's, if the letter has that many.
-fn Page.rows_near_cursor(self, letter: Letter, reach: Size) -> Rows {
-  text = letter.text[..]
-  var start = paragraph_start(text, letter.cursor)
-  var end = paragraph_end(text, letter.cursor)
+fn Page.rows_near_cursor(self, text: Str, cursor: Size, reach: Size) -> Rows {
+  var start = paragraph_start(text, cursor)
+  var end = paragraph_end(text, cursor)
   var spans = wrap(text, start, @width)
-  var cursor_row = spans.find_last_where(row => row.start <= letter.cursor)
+  var cursor_row = spans.find_last_where(row => row.start <= cursor)
     else panic("a paragraph's first row starts where it does")
 
   while cursor_row < reach and start > 0 {

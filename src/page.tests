@@ -1,11 +1,13 @@
+import ./letter { Letter }
+
 fn page_for(letter: Letter, columns: Size, rows: Size) -> Page {
   var page = Page.new()
-  page.fit(letter, columns, rows)
+  page.fit(letter.text, letter.cursor, columns, rows)
   page
 }
 
 fn Page.lines(self, letter: Letter) -> List<Text> {
-  @visible_rows(letter).spans.map(row => copy row.of(letter.text))
+  @visible_rows(letter.text, letter.cursor).spans.map(row => copy row.of(letter.text))
 }
 
 fn wrapped(text: Str, width: Size) -> List<Text> {
@@ -24,8 +26,8 @@ test "the page only scrolls when the cursor leaves it" {
   var letter = Letter.new("a\nb\nc\nd\ne")
   var page = page_for(letter, 10, 3)
   for expected in ["cde", "cde", "bcd", "abc", "abc"] {
-    letter.move_to(page.position_at(letter, -1, 0))
-    page.fit(letter, 10, 3)
+    letter.move_to(page.position_at(letter.text, letter.cursor, -1, 0))
+    page.fit(letter.text, letter.cursor, 10, 3)
     expect page.lines(letter).join("") == expected
   }
 }
@@ -34,7 +36,8 @@ test "the end of a wrapped row is before its space" {
   var letter = Letter.new("one two three")
   letter.move_to(0)
   page = page_for(letter, 9, 5)
-  expect page.position_at(letter, 0, 99) == 7 and page.position_at(letter, 1, 99) == 13
+  expect page.position_at(letter.text, letter.cursor, 0, 99) == 7
+    and page.position_at(letter.text, letter.cursor, 1, 99) == 13
 }
 
 table Piece | text: Str {
@@ -63,8 +66,13 @@ test "every character is on one row, and the cursor is on the screen" (
   expect whole.lines(letter).all(line => width_of(line) < columns)
 
   page = page_for(letter, columns, 3)
-  rows = page.visible_rows(letter)
+  rows = page.visible_rows(letter.text, letter.cursor)
   row = rows.spans[rows.cursor_row]
   expect rows.spans.size <= 3 and row.start <= letter.cursor <= row.end
-  expect page.position_at(letter, 0, page.cursor_column(letter)) == letter.cursor
+  expect page.position_at(
+    letter.text,
+    letter.cursor,
+    0,
+    page.cursor_column(letter.text, letter.cursor),
+  ) == letter.cursor
 }

@@ -44,10 +44,8 @@ pub fn Saver.show(edit self, paths: Paths, app: App) {
   }
 
   if ui.every("save", save_interval) { @save(paths, app) }
-  if ui.is_pressed(:char('s'), mods: :ctrl, help: "save") { @save(paths, app) }
-  if ui.is_pressed(:char('q'), mods: :ctrl, help: "save and quit") and @save(paths, app) {
-    ui.quit()
-  }
+  if ui.is_pressed(:char('s'), mods: :ctrl) { @save(paths, app) }
+  if ui.is_pressed(:char('q'), mods: :ctrl) and @save(paths, app) { ui.quit() }
 }
 
 fn warn(problem: Str) {

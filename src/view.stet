@@ -1,11 +1,14 @@
 // What the screen shows, and what each key does.
 import extra/term_ui as ui
 import extra/tui { Event, Frame, Style }
-import ./app { Action, App }
+import ./app { Action, App, MenuAction }
 import ./letter { Span }
+import ./menu { Menu }
 import ./page
 
 const unknown_style = Style { color: :red, underline: true }
+const offered_style = Style { color: :yellow, reverse: true }
+const hint_style = Style { dim: true }
 
 // This runs several times for each key, so the letter is only changed inside a handler.
 pub fn show(edit app: App) {
@@ -14,12 +17,40 @@ pub fn show(edit app: App) {
     ui.canvas((edit frame) => draw_letter(edit frame, app))
   })
 
-  ui.key_help()
-  ui.on_event(event => {
-    action = action_for(event) else return false
-    app.apply(action)
-    true
-  })
+  if app.menu is some(open) {
+    show_menu(open, app.letter.text)
+    ui.label("Enter or a digit chooses  Tab earlier word  Shift-Tab later  Esc closes", hint_style)
+  } else if not app.notice.is_empty() {
+    ui.label(app.notice, Style { color: :cyan })
+  } else {
+    ui.label("Tab corrections  Ctrl-S save  Ctrl-Q save and quit", hint_style)
+  }
+
+  ui.on_event(event => handle(edit app, event))
+}
+
+// A key that the menu has no use for closes it and goes to the letter, so typing is never held up.
+fn handle(edit app: App, event: Event) -> Bool {
+  if app.menu is not none and menu_action_for(event) is some(action) {
+    app.apply_to_menu(action)
+  } else {
+    app.apply(action_for(event) else return false)
+  }
+
+  true
+}
+
+fn menu_action_for(event: Event) -> MenuAction? {
+  match event {
+    :key(:char(digit), :plain) if digit is '1'..='9' => :choose(Int(digit) - Int('1'))
+    :key(:enter, :plain) => :choose_selected
+    :key(:up, :plain) => :step(-1)
+    :key(:down, :plain) => :step(1)
+    :key(:tab, :plain) => :earlier_word
+    :key(:tab, :shift) => :later_word
+    :key(:escape, :plain) => :close
+    else => none
+  }
 }
 
 fn action_for(event: Event) -> Action? {
@@ -29,6 +60,7 @@ fn action_for(event: Event) -> Action? {
     :paste(pasted) => :paste(pasted)
     :key(:backspace, :plain) | :key(:char('h'), :ctrl) => :backspace
     :key(:delete, :plain) => :delete
+    :key(:tab, :plain) => :offer_corrections
     :key(:left, :plain) => :move(:left)
     :key(:right, :plain) => :move(:right)
     :key(:up, :plain) => :move(:up)
@@ -43,8 +75,20 @@ fn action_for(event: Event) -> Action? {
   }
 }
 
+fn show_menu(open: Menu, letter: Str) {
+  ui.panel(open.word.of(letter), padding: (1, 0), () => {
+    if open.choices.is_empty() { ui.label("No corrections found.", hint_style) }
+    for index, choice in open.choices {
+      ui.row(gap: 2, () => {
+        ui.label("{index + 1} {choice.text}", Style { reverse: index == open.selected })
+        if choice.span != open.word { ui.label("for \"{choice.span.of(letter)}\"", hint_style) }
+      })
+    }
+  })
+}
+
 fn draw_letter(edit frame: Frame, app: App) {
-  rows = app.page.visible_rows(app.letter)
+  rows = app.page.visible_rows(app.letter.text, app.focus())
   visible = Span { start: rows.spans[0].start, end: rows.spans[rows.spans.size - 1].end }
   underlined = app.underlined(visible)
   for index, row in rows.spans {
@@ -52,9 +96,15 @@ fn draw_letter(edit frame: Frame, app: App) {
     for word in underlined {
       restyle(edit frame, app.letter.text, index, row, word, unknown_style)
     }
+
+    if app.menu is some(open) {
+      restyle(edit frame, app.letter.text, index, row, open.selected_span(), offered_style)
+    }
   }
 
-  frame.cursor = (app.page.cursor_column(app.letter), rows.cursor_row)
+  if app.menu is none {
+    frame.cursor = (app.page.cursor_column(app.letter.text, app.letter.cursor), rows.cursor_row)
+  }
 }
 
 // Draws again whatever part of `span` is in this row.

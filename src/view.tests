@@ -5,6 +5,9 @@ import ./word_list { WordList }
 const listed = "a and cat dear don't sat sir tea ten the"
 
 const up = "\x1b[A"
+const down = "\x1b[B"
+const escape = "\x1b"
+const shift_tab = "\x1b[Z"
 const left = "\x1b[D"
 const backspace = "\x7f"
 
@@ -66,4 +69,56 @@ test "an unknown word is underlined once it's finished" {
 test "a word that's broken over two rows is underlined on both" {
   var desk = Desk.new("x".repeat(60))
   expect underlined(desk.press("")) == ["x".repeat(58), "xx"]
+}
+
+fn Desk.offered_word(self) -> Str? { @app.menu.map(open => open.word.of(@app.letter.text)) }
+
+test "Tab offers corrections for the last mistake, and typing goes on where it was" {
+  var desk = Desk.new()
+  screen = desk.press("Teh cat sa\t{escape}").text()
+  expect not screen.contains("1 ")
+  expect desk.press("t \t").text().contains("1 The")
+  desk.press("\rand")
+  expect desk.app.letter.text == "The cat sat and"
+}
+
+test "a correction is chosen by its digit or with the arrows" {
+  var desk = Desk.new("teh")
+  desk.press(each("\t2", "\t{down}\r", "\t{up}{up}\r"))
+  expect desk.app.letter.text == "ten"
+}
+
+test "the menu says when a correction takes in the next word" {
+  var desk = Desk.new("th ecat")
+  frame = desk.press("\t")
+  expect frame.text().contains("1 the cat  for \"th ecat\"")
+  expect ui.highlighted_text(frame) == "th ecat\n1 the cat"
+}
+
+test "typing closes the menu and loses no key" {
+  var desk = Desk.new()
+  desk.press("teh\t cat")
+  expect desk.app.letter.text == "teh cat" and desk.app.menu is none
+}
+
+test "Tab and Shift-Tab go round the unknown words, and scroll to them" {
+  var desk = Desk.new("aaa\n" + "cat\n".repeat(50) + "bbb ccc cat")
+  for (keys, word) in [
+    ("\t", "ccc"),
+    ("\t", "bbb"),
+    ("\t", "aaa"),
+    ("\t", "ccc"),
+    (shift_tab, "aaa"),
+  ] {
+    frame = desk.press(keys)
+    expect desk.offered_word() == word and ui.highlighted_text(frame).contains(word)
+  }
+}
+
+test "Tab says so if there's nothing to correct, or no correction" {
+  var desk = Desk.new("the cat")
+  expect desk.press("\t").text().contains("no unknown words")
+  expect desk.press(" xqzj\t").text().contains("No corrections found")
+  desk.press("\r")
+  expect desk.app.letter.text == "the cat xqzj" and desk.app.menu is none
 }

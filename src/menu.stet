@@ -1,0 +1,40 @@
+// The corrections that are on offer for one word.
+import ./letter { Span }
+import ./speller { Speller }
+import ./suggestions { Suggestion }
+import ./words
+
+// Each choice has a digit as its key.
+const max_choices = 7
+
+pub type Menu {
+  pub readonly word: Span,
+  pub readonly choices: List<Suggestion>,
+  pub readonly selected: Size = 0,
+}
+
+pub fn Menu.new(speller: Speller, letter: Str, word: Span) -> Menu {
+  claim every choice in result.choices { speller.accepts_phrase(choice.text) }
+
+  Menu { word, choices: suggestions.suggest(speller, letter, word).first_items(max_choices) }
+}
+
+// What the selected choice would replace, which may take in a second word.
+pub fn Menu.selected_span(self) -> Span { @choices.get(@selected)?.span else @word }
+
+// Moves the selection, and goes round at either end.
+pub fn Menu.step(edit self, by: Int) {
+  if not @choices.is_empty() { @selected = (@selected + by).floor_mod(@choices.size) }
+}
+
+// Returns the last unknown word that starts before a position.
+pub fn unknown_before(speller: Speller, letter: Str, position: Int) -> Span? {
+  words.all_words(letter)
+    .last_where(word => word.start < position and not speller.accepts(word.of(letter)))
+}
+
+// Returns the first unknown word that starts at or after a position.
+pub fn unknown_from(speller: Speller, letter: Str, position: Int) -> Span? {
+  words.all_words(letter)
+    .first_where(word => word.start >= position and not speller.accepts(word.of(letter)))
+}
