@@ -1,0 +1,50 @@
+// The owner's dictionary: the words that he has added, and the corrections that he has accepted.
+
+// `typo` is a key, so "Teh" and "teh" are one mistake. Either side may have spaces in it.
+pub data Correction { typo: Text, fix: Text }
+
+// Whether a correction is made without asking. One that's `learning` has to earn that.
+pub type Mode = learning | always | never_automatic
+
+pub data History { accepted: u32 = 0, mode: Mode = :learning }
+
+pub type Entry = word(Text) | correction(Correction, History)
+
+pub data Personal {
+  words: Set<Text> = Set(),
+  corrections: Map<Correction, History> = Map(),
+  // The lines of its file that begin with #.
+  comments: List<Text> = [],
+}
+
+pub fn Personal.put(edit self, take entry: Entry) {
+  match take entry {
+    :word(word) => @words.put(word)
+    :correction(correction, history) => @corrections.put(correction, history)
+  }
+}
+
+// The words and then the corrections, each in alphabetical order.
+pub fn Personal.entries(self) -> List<Entry> {
+  words = @words.keys().sorted_by(word => (word.lower_ascii(), copy word))
+  corrections =
+    @corrections.keys().sorted_by(correction => (correction.typo[..], correction.fix[..]))
+  words.map(word => Entry.word(word))
+    + corrections.map(correction => Entry.correction(correction, @corrections[correction]))
+}
+
+pub fn Personal.times_accepted(self, correction: Correction) -> u32 {
+  @corrections.get(correction)?.accepted else 0
+}
+
+// The count stops at its type's limit, which only an edit by hand could bring it near.
+pub fn Personal.accept(edit self, correction: Correction) {
+  claim @times_accepted(correction)
+    == min(Int((old self).times_accepted(correction)) + 1, u32.max_value())
+  claim every other: Correction {
+    if other != correction { @corrections.get(other) == (old @corrections).get(other) }
+  }
+
+  edit history = @corrections.get_or_insert(correction, History {})
+  history.accepted = history.accepted.saturating_add(1)
+}

@@ -1,0 +1,72 @@
+// The personal dictionary as a text file that its owner can edit, with an entry on each line.
+import ./capitals
+import ./personal { Correction, Entry, History, Personal }
+
+pub const introduction = """
+  # Each line is a word to accept, or a correction such as "teh -> the, accepted 2".
+  # End a correction with ", always" or ", never" to say whether it's automatic.
+  """
+
+pub data BadLine { number: Int }
+
+pub fn parse(text: Str) -> Personal {
+  var parsed = Personal {}
+  for index, line in text.trim_prefix("\u{feff}").lines() {
+    if line.trim().starts_with("#") {
+      parsed.comments.push(line.trim())
+    } else if not line.is_blank() {
+      parsed.put(parse_entry(line) else fail BadLine { number: index + 1 })
+    }
+  }
+
+  parsed
+}
+
+pub fn parse_entry(line: Str) -> Entry? {
+  (left, right) = line.cut_text("->")
+  first = try single_spaced(left)
+  if first.starts_with("#") { return none }
+
+  rest = right else return if first.has(' ') { none } else { :word(first) }
+  parts = rest.split(',').list()
+  var history = History {}
+  for detail in parts[1..] {
+    match detail.words().list() {
+      ["accepted", times] => history.accepted = try u32.of(try times.to_int())
+      ["always"] => history.mode = :always
+      ["never"] => history.mode = :never_automatic
+      else => return none
+    }
+  }
+
+  :correction(
+    Correction { typo: capitals.key_of(first), fix: try single_spaced(parts[0]) },
+    history,
+  )
+}
+
+fn single_spaced(text: Str) -> Text? {
+  if text.is_blank() { none } else { text.words().list().join(" ") }
+}
+
+pub fn format(dictionary: Personal) -> Text {
+  var text = ""
+  for comment in dictionary.comments { text.add("{comment}\n") }
+  for entry in dictionary.entries() { text.add("{format_entry(entry)}\n") }
+  text
+}
+
+fn format_entry(entry: Entry) -> Text {
+  match entry {
+    :word(word) => word
+    :correction(correction, history) => {
+      mode = match history.mode {
+        :learning => ""
+        :always => ", always"
+        :never_automatic => ", never"
+      }
+
+      "{correction.typo} -> {correction.fix}, accepted {history.accepted}{mode}"
+    }
+  }
+}
