@@ -28,7 +28,14 @@ pub type Action =
   | offer_corrections
 
 // What a key does while corrections are on offer.
-pub type MenuAction = choose(Size) | choose_selected | step(Int) | earlier_word | later_word | close
+pub type MenuAction =
+  | choose(Size)
+  | choose_selected
+  | step(Int)
+  | earlier_word
+  | later_word
+  | add_word
+  | close
 
 pub type App {
   pub readonly letter: Letter,
@@ -115,6 +122,7 @@ pub fn App.apply_to_menu(edit self, action: MenuAction) {
     :step(by) => open.step(by)
     :earlier_word => @offer(@unknown_before(word.start) else @unknown_before(@letter.text.size))
     :later_word => @offer(@unknown_from(word.end) else @unknown_from(0))
+    :add_word => @add_word(copy word.of(@letter.text))
     :close => @menu = none
   }
 }
@@ -123,6 +131,13 @@ fn App.choose(edit self, index: Size) {
   open = @menu.take() else return
   choice = open.choices.get(index) else return
   @letter.replace(choice.span, choice.text)
+  @speller.edit_personal((edit personal) => personal.accept(choice.correction))
+}
+
+fn App.add_word(edit self, word: Str) {
+  @speller.edit_personal((edit personal) => personal.put(:word(word)))
+  @menu = none
+  @notice = "\"{word}\" is now in your dictionary."
 }
 
 fn App.move(edit self, move: Move) {

@@ -33,6 +33,14 @@ pub fn Personal.entries(self) -> List<Entry> {
     + corrections.map(correction => Entry.correction(correction, @corrections[correction]))
 }
 
+pub fn Personal.corrections_of(self, typo: Str) -> List<Correction> {
+  @corrections.filter_map((correction, _) => if correction.typo == typo {
+    correction
+  } else {
+    none
+  })
+}
+
 pub fn Personal.times_accepted(self, correction: Correction) -> u32 {
   @corrections.get(correction)?.accepted else 0
 }

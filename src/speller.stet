@@ -1,14 +1,23 @@
 // Decides which words are accepted.
 import ./capitals
 import ./endings { Ending }
+import ./personal { Personal }
 import ./word_list { WordList }
 
+// The editor's state is copied for each key, and what's Frozen is shared between the copies.
 pub type Speller {
-  // The editor's state is copied for each key, and a Frozen is shared between the copies.
   listed: Frozen<WordList>,
+  pub readonly personal: Frozen<Personal> = Frozen.of(Personal {}),
+  // The words of `personal`, ready to be looked up.
+  added: Frozen<WordList> = Frozen.of(WordList.new()),
 }
 
 pub fn Speller.new(take listed: WordList) -> Speller { Speller { listed: Frozen.of(listed) } }
+
+pub fn Speller.edit_personal(edit self, change: nonblocking fn(edit Personal)) {
+  @personal.edit_value(change)
+  @added = Frozen.of(WordList.parse(@personal.words.keys().join("\n")))
+}
 
 // A word with hyphens is accepted if it's known as a whole, or if all of its parts are.
 pub fn Speller.accepts(self, word: Str) -> Bool {
@@ -48,10 +57,10 @@ fn Speller.spell(self, word: Str) -> Text? {
 // Whether a word is there as it stands, and not by the rules for endings.
 pub fn Speller.is_listed(self, key: Str) -> Bool { not @listed_spellings(key).is_empty() }
 
-pub fn Speller.letters(self) -> List<Char> { @listed.letters.keys() }
+pub fn Speller.letters(self) -> List<Char> { @listed.letters.union(@added.letters).keys() }
 
 pub fn Speller.longest_word_bytes(self) -> Int {
-  @listed.longest_word_bytes + endings.max_added_bytes
+  max(@listed.longest_word_bytes, @added.longest_word_bytes) + endings.max_added_bytes
 }
 
 fn Speller.knows(self, word: Str) -> Bool {
@@ -63,9 +72,10 @@ fn Speller.spellings(self, key: Str) -> List<Text> {
   var found = @listed_spellings(key)
   for ending in Ending.all {
     for stem_key in endings.possible_stems(key, ending) {
-      // Any accepted word can be a possessive, as in "writer's".
-      is_possessive = ending is :apostrophe_s and not stem_key.has('\'')
-      stems = if is_possessive { @spellings(stem_key) } else { @listed_spellings(stem_key) }
+      // A possessive can follow another ending, as in "writer's", but not a plural.
+      may_be_second =
+        ending is :apostrophe_s and not stem_key.has('\'') and not stem_key.ends_with("s")
+      stems = if may_be_second { @spellings(stem_key) } else { @listed_spellings(stem_key) }
       for stem in stems {
         found.append(@joined(stem, ending).filter(form => capitals.key_of(form) == key))
       }
@@ -82,4 +92,6 @@ fn Speller.joined(self, stem: Str, ending: Ending) -> List<Text> {
   if listed.is_empty() { forms } else { listed }
 }
 
-fn Speller.listed_spellings(self, key: Str) -> List<Text> { @listed.spellings(key) }
+fn Speller.listed_spellings(self, key: Str) -> List<Text> {
+  copy @listed.spellings(key) + @added.spellings(key)
+}

@@ -15,7 +15,7 @@ test "a word with hyphens is accepted whole or by its parts" {
 // Each row has a stem, the forms that it should bring with it, and some that it shouldn't.
 const forms = [
   ("walk", "walks walked walking walker walkers walker's Walked WALKING", "walkes walkked walkeds"),
-  ("box", "boxes boxed boxing", "boxs boxxed"),
+  ("box", "boxes boxed boxing", "boxs boxxed boxes's"),
   ("carry", "carries carried carrying carrier", "carrys carryed carriing"),
   ("play", "plays played player", "plaies plaied playyed"),
   ("hope", "hopes hoped hoping", "hopeed hopeing hopping"),

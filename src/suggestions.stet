@@ -2,6 +2,7 @@
 import ./capitals
 import ./endings
 import ./letter { Span }
+import ./personal { Correction, Personal }
 import ./slips
 import ./speller { Speller }
 import ./words
@@ -9,47 +10,105 @@ import ./words
 // A guess that costs more than this, with the rarity of its words, isn't worth showing.
 const max_cost = 85
 
-// An offer to put `text` in place of `span`.
-pub data Suggestion { span: Span, text: Text, cost: Int }
+// What a guess's cost falls by for each time that the same slip was corrected, in any word.
+const habit_step = 5
+const max_habit_steps = 3
+
+// An offer to put `text` in place of `span`. `correction` is what accepting it would teach.
+pub data Suggestion { span: Span, text: Text, correction: Correction, cost: Int }
 
 // Returns the corrections for a word of the letter, the best first.
 pub fn suggest(speller: Speller, letter: Str, word: Span) -> List<Suggestion> {
   claim every suggestion in result { speller.accepts_phrase(suggestion.text) }
+  claim every later in 0..result.size {
+    every earlier in 0..later {
+      speller.personal.times_accepted(result[earlier].correction)
+        >= speller.personal.times_accepted(result[later].correction)
+    }
+  }
 
   var found = candidates(speller, letter, word)
   for pair in words.pairs_with(letter, word) { found.append(candidates(speller, letter, pair)) }
-  ranked(found.filter(suggestion => speller.accepts_phrase(suggestion.text)))
+  found
+    .filter(suggestion => speller.accepts_phrase(suggestion.text))
+    .sorted_by(suggestion => rank(speller.personal, suggestion))
 }
 
-// Ties go by the text, so the order never depends on how the words were stored or found.
-fn ranked(found: [Suggestion]) -> List<Suggestion> {
-  found.sorted_by(
-    suggestion => (suggestion.cost, suggestion.text[..], suggestion.span.start, suggestion.span.end)
-  )
+// The lowest comes first. No two suggestions tie, so their order never depends on how the words
+// were stored or found.
+fn rank(personal: Personal, offer: Suggestion) -> (Int, Int, Text, Text, Size, Size) {
+  times = Int(personal.times_accepted(offer.correction))
+  (-times, offer.cost, offer.text, offer.correction.fix, offer.span.start, offer.span.end)
 }
 
+// Has each text once, although it may be both remembered and guessed.
 fn candidates(speller: Speller, letter: Str, span: Span) -> List<Suggestion> {
+  var best = Map<Text, Suggestion>()
+  for offer in remembered(speller, letter, span) + guessed(speller, letter, span) {
+    edit kept = best.get_or_insert(offer.text, offer)
+    if rank(speller.personal, offer) < rank(speller.personal, kept) { kept = offer }
+  }
+
+  best.values()
+}
+
+fn remembered(speller: Speller, letter: Str, span: Span) -> List<Suggestion> {
+  typed = span.of(letter)
+  speller.personal.corrections_of(capitals.key_of(typed)).filter_map(correction => {
+    text = capitals.in_style_of(typed, try speller.spell_phrase(correction.fix))
+    if text == typed { none } else { Suggestion { span, text, correction, cost: Int.min_value() } }
+  })
+}
+
+fn guessed(speller: Speller, letter: Str, span: Span) -> List<Suggestion> {
   typed = span.of(letter)
   var found = List<Suggestion>()
 
   // Two spaces make three words, and anything longer than those can't be mended.
   if typed.size > 3 * speller.longest_word_bytes() { return found }
 
-  key = capitals.key_of(typed)
-  guesses = if key.has(' ') {
-    slips.space_guesses(key)
+  typo = capitals.key_of(typed)
+  habits = habits_of(speller.personal)
+  guesses = if typo.has(' ') {
+    slips.space_guesses(typo)
   } else {
-    slips.guesses(key, speller.letters())
+    slips.guesses(typo, speller.letters())
   }
 
   for guess, slips_cost in guesses {
-    spelling = speller.spell_phrase(guess) else continue
-    text = capitals.in_style_of(typed, spelling)
-    cost = slips_cost + rarity(speller, spelling, typed)
-    if cost <= max_cost { found.push(Suggestion { span, text, cost }) }
+    fix = speller.spell_phrase(guess) else continue
+    cost = slips_cost + rarity(speller, fix, typed)
+    if cost > max_cost { continue }
+
+    correction = Correction { typo, fix }
+    discount = habit_step * min(habits.get(difference(correction)) else 0, max_habit_steps)
+    found.push(Suggestion {
+      span,
+      text: capitals.in_style_of(typed, fix),
+      correction,
+      cost: cost - discount,
+    })
   }
 
   found
+}
+
+// Counts how often each slip has been corrected, such as "ei" for "ie".
+fn habits_of(personal: Personal) -> Map<(Text, Text), Int> {
+  var habits = Map<(Text, Text), Int>()
+  for correction, history in personal.corrections {
+    habits.get_or_insert(difference(correction), 0) += history.accepted
+  }
+
+  habits
+}
+
+// Returns what was typed and what was meant, without the start and the end that they share.
+fn difference(correction: Correction) -> (Text, Text) {
+  meant = capitals.key_of(correction.fix)
+  start = correction.typo.common_prefix(meant).size
+  shared_end = correction.typo[start..].common_suffix(meant[start..])
+  (correction.typo[start..].trim_suffix(shared_end), meant[start..].trim_suffix(shared_end))
 }
 
 // A word list doesn't say which words are common, so this goes by what kind of word each one is.

@@ -1,3 +1,4 @@
+import ./personal_text
 import ./word_list { WordList }
 import ./words
 
@@ -7,6 +8,13 @@ const listed = """
   """
 
 fn speller_of(list: Str) -> Speller { Speller.new(WordList.parse(list)) }
+
+fn taught(dictionary: Str) -> Speller {
+  var speller = speller_of(listed)
+  parsed = personal_text.parse(dictionary)
+  speller.edit_personal((edit personal) => { personal = parsed })
+  speller
+}
 
 // Returns the letter as each suggestion for its first unknown word would leave it.
 fn corrected(speller: Speller, letter: Str) -> List<Text> {
@@ -50,6 +58,25 @@ test "a correction keeps the capitals and apostrophes that were typed" {
   expect best("london") == "London" and best("i") == "I" and best("tolondon") == "to London"
 }
 
+test "the correction that's been accepted most comes first" {
+  speller = taught("teh -> tea, accepted 2\nteh -> ten, accepted 1")
+  expect corrected(speller, "Teh") == ["Tea", "Ten", "The"]
+}
+
+test "a slip that keeps being made counts in other words too" {
+  expect corrected(taught("vut -> cut, accepted 1"), "vat").first_items(2) == ["cat", "bat"]
+}
+
+test "a correction written by hand is offered, but only if it's made of accepted words" {
+  speller = taught("ds -> dear sir\nds -> dear madam")
+  expect corrected(speller, "ds").first() == "dear sir"
+  expect not corrected(speller, "ds").has("dear madam")
+}
+
+test "an added word is offered, with its endings" {
+  expect corrected(taught("Zoë"), "Zoe's") == ["Zoë's", "Zoës"]
+}
+
 test "a key that was held down has no corrections" { expect best("a".repeat(100_000)) is none }
 
 // A few letters that touch on the keyboard, so that words are often a slip apart.
@@ -69,4 +96,27 @@ test "suggestions are accepted words, in an order that the list's own doesn't ch
     expect words.all_words(text).all(word => speller.accepts(word.of(text)))
     expect offered.count(other => other == text) == 1
   }
+}
+
+test "the order depends on what was accepted, and not on when" (picks: List<(u8, u8)>) {
+  history = picks.map(((typo, fix)) => Correction {
+    typo: ["vat", "vut", "teh"][Int(typo) % 3],
+    fix: ["cat", "cut", "hat", "bat"][Int(fix) % 4],
+  })
+
+  var forward = speller_of(listed), backward = speller_of(listed)
+  for correction in history {
+    forward.edit_personal((edit personal) => personal.accept(correction))
+  }
+
+  for correction in reverse history {
+    backward.edit_personal((edit personal) => personal.accept(correction))
+  }
+
+  offered = corrected(forward, "vat")
+  expect offered == corrected(backward, "vat")
+  expect offered == corrected(taught(personal_text.format(forward.personal)), "vat")
+  expect offered
+    .map(text => -history.count(each => each == Correction { typo: "vat", fix: text }))
+    .is_sorted()
 }

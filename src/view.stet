@@ -48,6 +48,7 @@ fn menu_action_for(event: Event) -> MenuAction? {
     :key(:down, :plain) => :step(1)
     :key(:tab, :plain) => :earlier_word
     :key(:tab, :shift) => :later_word
+    :key(:char('+'), :plain) => :add_word
     :key(:escape, :plain) => :close
     else => none
   }
@@ -84,6 +85,8 @@ fn show_menu(open: Menu, letter: Str) {
         if choice.span != open.word { ui.label("for \"{choice.span.of(letter)}\"", hint_style) }
       })
     }
+
+    ui.label("+ Add to my dictionary", hint_style)
   })
 }
 

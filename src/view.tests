@@ -122,3 +122,13 @@ test "Tab says so if there's nothing to correct, or no correction" {
   desk.press("\r")
   expect desk.app.letter.text == "the cat xqzj" and desk.app.menu is none
 }
+
+test "a correction that was accepted is offered first the next time" {
+  var desk = Desk.new()
+  expect desk.press("teh\t3 teh\t").text().contains("1 tea")
+}
+
+test "+ adds the word, and its underlines go" {
+  var desk = Desk.new()
+  expect underlined(desk.press("zorb zorbs teh zorb\t+")) == ["teh"]
+}
