@@ -56,3 +56,35 @@ pub fn Personal.accept(edit self, correction: Correction) {
   edit history = @corrections.get_or_insert(correction, History {})
   history.accepted = history.accepted.saturating_add(1)
 }
+
+// Combines two dictionaries that both began as `base`. If both have changed an entry, mine wins.
+pub fn merge(base: Personal, mine: Personal, take theirs: Personal) -> Personal {
+  claim every word: Text {
+    result.words.has(word)
+      == if mine.words.has(word) != base.words.has(word) {
+        mine.words.has(word)
+      } else {
+        (old theirs).words.has(word)
+      }
+  }
+
+  claim every key: Correction {
+    result.corrections.get(key)
+      == if mine.corrections.get(key) != base.corrections.get(key) {
+        mine.corrections.get(key)
+      } else {
+        (old theirs).corrections.get(key)
+      }
+  }
+
+  claim result.comments == (old theirs).comments
+
+  theirs.words.retain(word => mine.words.has(word) or not base.words.has(word))
+  theirs.words.add_all(mine.words.difference(base.words))
+  theirs.corrections.retain((key, _) => mine.corrections.has(key) or not base.corrections.has(key))
+  for key, history in mine.corrections {
+    if base.corrections.get(key) != history { theirs.corrections[key] = history }
+  }
+
+  theirs
+}

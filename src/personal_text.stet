@@ -9,6 +9,10 @@ pub const introduction = """
 
 pub data BadLine { number: Int }
 
+pub BadLine is Shown {
+  fn text(self) -> LogLine { "line {@number} isn't a word or a correction" }
+}
+
 pub fn parse(text: Str) -> Personal {
   var parsed = Personal {}
   for index, line in text.trim_prefix("\u{feff}").lines() {
