@@ -20,3 +20,4 @@
 - A word is finished once something else is typed after it, or the cursor is moved.
 - Corrections undo one slip on a QWERTY keyboard, or two likely ones in a word of 5 to 20 letters. Among equally likely ones, small words come first, and words made with an ending, names and very short words last. Ties go alphabetically.
 - A correction that has been accepted before comes ahead of all that haven't. The same slip, such as "ei" for "ie", also counts as likelier in other words.
+- If the dictionary's file and the editor both change one entry within the same two seconds, the editor's change wins. Saving sorts the file, and moves its comments to the top.

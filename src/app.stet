@@ -2,6 +2,7 @@
 import ./letter { Letter, Span }
 import ./menu { Menu }
 import ./page { Page }
+import ./personal { Personal }
 import ./speller { Speller }
 import ./words
 
@@ -52,6 +53,14 @@ pub type App {
 
 pub fn App.new(text: Str, take speller: Speller) -> App {
   App { letter: Letter.new(text), speller }
+}
+
+// Takes in what has changed in the dictionary's file. That may put the menu out of date.
+pub fn App.set_personal(edit self, dictionary: Personal) {
+  if dictionary == @speller.personal.value { return }
+
+  @speller.edit_personal((edit personal) => { personal = dictionary })
+  @menu = none
 }
 
 // The position that the page keeps in view.

@@ -1,13 +1,16 @@
-// spell LETTER --words FILE
+// spell LETTER --words FILE [--personal FILE]
 //
 // An editor that checks spelling while you write.
 import cli
 import io
 import screen_io { ScreenIo }
+import settings
 import terminal
 import extra/term_ui as ui
 import ./app { App }
 import ./letter_file { LetterFile }
+import ./personal_file { PersonalFile }
+import ./personal_text
 import ./saving { Paths, Saver }
 import ./speller { Speller }
 import ./view
@@ -16,10 +19,13 @@ import ./word_list { WordList }
 // Edits the text file LETTER, and checks its spelling as you write.
 data Options {
   letter: cli.File,
-  words: cli.File,  // the word list, with a word on each line
+  words: cli.File,      // the word list, with a word on each line
+  personal: cli.File?,  // your dictionary, in place of ~/.local/share/spell/personal.txt
 }
 
-Options is cli.Cli { letter as "LETTER", words as "-w --words FILE" }
+Options is cli.Cli {
+  letter as "LETTER", words as "-w --words FILE", personal as "-p --personal FILE"
+}
 
 // How long the program has to finish after a signal such as SIGTERM.
 const time_to_stop = 5s
@@ -27,6 +33,43 @@ const time_to_stop = 5s
 type Failure { message: LogLine }
 
 type State { app: App, saver: Saver }
+
+fn usual_personal_path() -> Path {
+  folder = settings.path("XDG_DATA_HOME/spell")
+    else settings.path("HOME/.local/share/spell")
+    else fail settings.invalid("HOME", "it isn't set")
+  io.make_private_folders(folder)
+  "{folder}/personal.txt"
+}
+
+fn paths_for(options: Options) -> Paths {
+  personal = if options.personal is some(file) {
+    file.path()
+  } else {
+    usual_personal_path() catch e {
+      fail Failure { message: "there's nowhere to keep your dictionary, so give --personal: {e}" }
+    }
+  }
+
+  letter = options.letter.path()
+  words = options.words.path()
+  overlap = (is_one_file(letter, words)
+      or is_one_file(letter, personal)
+      or is_one_file(personal, words)) catch e {
+    fail Failure { message: "{e}" }
+  }
+
+  if overlap {
+    fail Failure { message: "the letter, the word list and your dictionary have to be three files" }
+  }
+
+  Paths { letter, personal }
+}
+
+// The names are compared too, since a file may not exist yet.
+fn is_one_file(first: Path, second: Path) -> Bool {
+  first.display() == second.display() or io.is_same_file(first, second)
+}
 
 fn load_word_list(path: Path) -> WordList {
   text = io.read_text(path) catch e { fail Failure { message: "can't read the word list: {e}" } }
@@ -41,7 +84,13 @@ fn load(paths: Paths, word_list: Path) -> State {
     fail Failure { message: "can't read the letter: {e}" }
   }
 
-  State { app: App.new(text, speller), saver: Saver.new(letter_file) }
+  (personal_file, dictionary) = PersonalFile.open(paths.personal) catch e {
+    fail Failure { message: "can't read your dictionary, {paths.personal}: {e}" }
+  }
+
+  var app = App.new(text, speller)
+  app.set_personal(dictionary)
+  State { app, saver: Saver.new(letter_file, personal_file) }
 }
 
 // Takes over the terminal, runs the view until it ends, and then puts the terminal back.
@@ -50,7 +99,7 @@ fn run_on_screen(paths: Paths, edit state: State) -> ui.Ending {
   options = ui.Options { uses_mouse: false }
   (ending, received) = terminal.full_screen(time_to_stop, screen => with ScreenIo = screen.io() {
     ui.run(edit state, options, (edit draft, edit provider) => with ui.View = edit provider {
-      draft.saver.show(paths, draft.app)
+      draft.saver.show(paths, edit draft.app)
       view.show(edit draft.app)
     })
   }) catch e {
@@ -64,15 +113,25 @@ fn run_on_screen(paths: Paths, edit state: State) -> ui.Ending {
 
 // What can't be saved is printed, so that it isn't lost.
 fn save_or_print(paths: Paths, edit state: State) {
-  state.saver.save(paths, state.app)
+  state.saver.save(paths, edit state.app)
+  var is_all_saved = true
+  if state.saver.personal_error is some(error) and not state.saver.has_saved_personal(state.app) {
+    Console.print(personal_text.format(state.app.speller.personal))
+    Log.line("spell: can't save your dictionary, so it's printed above: {error}")
+    is_all_saved = false
+  }
+
   if state.saver.letter_error is some(error) {
     Console.print(state.app.letter.text)
-    fail Failure { message: "can't save the letter, so it's printed above: {error}" }
+    Log.line("spell: can't save the letter, so it's printed above: {error}")
+    is_all_saved = false
   }
+
+  if not is_all_saved { fail Failure { message: "some of your work isn't saved" } }
 }
 
 fn run(options: Options) -> ui.Ending {
-  paths = Paths { letter: options.letter.path() }
+  paths = paths_for(options)
   var state = load(paths, options.words.path())
   ending = run_on_screen(paths, edit state)
   save_or_print(paths, edit state)

@@ -26,7 +26,7 @@ fn press(editor: HostProcess, keys: Str, expected: Str) {
 }
 
 fn start_editor(letter: Str = "letter") -> HostProcess {
-  editor = start_command("{letter} --words words", has_terminal: true)
+  editor = start_command("{letter} --words words -p mine", has_terminal: true)
   press(editor, "", "quit")
   editor
 }
@@ -94,14 +94,14 @@ test "a letter that can't be saved is printed at the end" with scenarios {
 test "a file that isn't text is refused" with scenarios {
   on_machine(() => {
     write_file("letter", [0xff, 0xfe])
-    result = run_command("letter --words words")
+    result = run_command("letter --words words -p mine")
     expect result.exit_code == 1 and result.stderr.contains("can't read the letter")
   })
 }
 
 test "it says so if there's no terminal" with scenarios {
   on_machine(() => {
-    result = run_command("letter --words words")
+    result = run_command("letter --words words -p mine")
     expect result.exit_code == 1 and result.stderr.contains("can't use the terminal")
   })
 }
@@ -109,7 +109,55 @@ test "it says so if there's no terminal" with scenarios {
 test "a word list that's missing or empty is refused" with scenarios {
   on_machine(() => {
     write_file("empty", "\n")
-    expect run_command("letter --words missing").stderr.contains("can't read the word list")
-    expect run_command("letter --words empty").stderr.contains("has no words")
+    expect run_command("letter --words missing -p mine").stderr.contains("can't read the word list")
+    expect run_command("letter --words empty -p mine").stderr.contains("has no words")
+  })
+}
+
+test "what's learned in one letter is used in the next" with scenarios {
+  on_machine(() => {
+    finish(start_editor("one"), "teh\t3 zorb\t+")
+    expect read_file("mine") is some(text) and text.ends_with("zorb\nteh -> tea, accepted 1\n")
+    press(start_editor("two"), "teh zorb\t", "1 tea")
+  })
+}
+
+test "two editors at once both add to the dictionary" with scenarios {
+  on_machine(() => {
+    first = start_editor("one")
+    second = start_editor("two")
+    first.type_text("zorb\t+{quit}")
+    second.type_text("quux\t+{quit}")
+    expect first.wait_for_exit(5s) == 0 and second.wait_for_exit(5s) == 0
+    expect read_file("mine") is some(text) and text.ends_with("quux\nzorb\n")
+  })
+}
+
+test "an edit by hand takes effect while the editor runs" with scenarios {
+  on_machine(() => {
+    editor = start_editor()
+    write_file("mine", "zorb")
+    scenarios.wait(3s)
+    press(editor, "zorb\t", "no unknown words")
+  })
+}
+
+test "a dictionary with a bad line is never overwritten" with scenarios {
+  on_machine(() => {
+    editor = start_editor()
+    write_file("mine", "two words")
+    press(editor, "zorb\t+{quit}", "line 1 isn't a word")
+    editor.type_text(interrupt)
+    expect editor.wait_for_exit(1s) == 1 and screen(editor).contains("zorb")
+    expect read_file("mine") == "two words" and read_file("letter") == "zorb"
+    expect run_command("letter --words words -p mine").stderr.contains("line 1 isn't a word")
+  })
+}
+
+test "one file can't be used for two things" with scenarios {
+  on_machine(() => {
+    for arguments in ["./words -w words -p mine", "new -w words -p new", "new -w words -p words"] {
+      expect run_command(arguments).stderr.contains("three files")
+    }
   })
 }

@@ -49,8 +49,9 @@ class Editor:
 
 def write_a_letter():
     Path("words.txt").write_text("cat\nthe\n")
-    Editor("letter.txt", "--words", "words.txt").finish("The cat\r")
+    Editor("letter.txt", "--words", "words.txt").finish("Teh\t1 cat\r")
     assert Path("letter.txt").read_text() == "The cat\n"
+    assert Path(".local/share/spell/personal.txt").read_text().endswith("teh -> the, accepted 1\n")
 
 
 write_a_letter()
