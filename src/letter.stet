@@ -6,7 +6,19 @@ pub data Span { start: Size, end: Size } where start <= end
 
 pub fn Span.of(self, text: Str) -> Str { text[@start..@end] }
 
-pub type Letter { pub readonly text: Text, pub readonly cursor: Size }
+// A correction that was made without asking. `span` is where it is now.
+pub data AutomaticChange { span: Span, typed: Text }
+
+// A spelling that the writer put back, and where it starts.
+type Kept { start: Size, typed: Text }
+
+pub type Letter {
+  pub readonly text: Text,
+  pub readonly cursor: Size,
+  // This lasts until the next edit or move.
+  pub readonly undoable: AutomaticChange? = none,
+  kept: List<Kept> = [],
+}
   claim @cursor <= @text.size and @text.is_boundary(@cursor)
 
 // The cursor starts at the end, so that the writer can carry on.
@@ -23,10 +35,42 @@ pub fn Letter.replace(edit self, span: Span, replacement: Str) {
   claim @text.bytes
     == (old @text).bytes[..span.start] + replacement.bytes + (old @text).bytes[span.end..]
 
+  @undoable = none
+  for edit kept in @kept { kept.start = kept.start_after(@text, span, replacement.size) }
   @text.replace_range(span.start, span.end, replacement)
   if @cursor >= span.start {
     @cursor = span.start + replacement.size + max(@cursor - span.end, 0)
   }
+}
+
+// Returns where a kept word starts once `span` is replaced. What's typed right at its start pushes
+// it along, unless its first letter has been deleted, when this is the word being typed again.
+fn Kept.start_after(self, text: Str, span: Span, new_size: Size) -> Size {
+  if @start < span.end { return min(@start, span.start) }
+
+  is_typed_again = @start == span.start and not text[@start..].starts_with(@typed.first_chars(1))
+  if is_typed_again { @start } else { span.start + new_size + (@start - span.end) }
+}
+
+// Replaces a word that's before the cursor, in a way that Backspace can undo.
+pub fn Letter.correct_automatically(edit self, span: Span, fix: Str) {
+  require span.end <= @cursor, @text.is_boundary(span.start), @text.is_boundary(span.end)
+
+  typed = copy span.of(@text)
+  @replace(span, fix)
+  @undoable = AutomaticChange {
+    span: Span { start: span.start, end: span.start + fix.size },
+    typed,
+  }
+}
+
+// Whether the writer has put this spelling back here, alone or with the word before it.
+pub fn Letter.is_kept(self, span: Span) -> Bool {
+  @kept.any(
+    kept => kept.start <= span.start
+      and @text.slice(kept.start, span.end) is some(written)
+      and unicode.fold_simple(written) == unicode.fold_simple(kept.typed)
+  )
 }
 
 pub fn Letter.insert(edit self, typed: Str) {
@@ -43,7 +87,24 @@ pub fn Letter.paste(edit self, pasted: Str) {
   @insert(pasted.replace("\r\n", "\n").replace("\r", "\n").replace("\n", @line_break()))
 }
 
-pub fn Letter.backspace(edit self) { @replace(Span { start: @one_left(), end: @cursor }, "") }
+// Straight after an automatic correction, this undoes that and deletes nothing.
+pub fn Letter.backspace(edit self) {
+  change = @undoable.take() else return @replace(Span { start: @one_left(), end: @cursor }, "")
+  @replace(change.span, change.typed)
+  @kept.push(Kept { start: change.span.start, typed: change.typed })
+}
+
+// Only here for its claim: Backspace gives back exactly what was typed, and marks it as kept.
+pub fn backspace_undoes_a_correction(before: Letter, span: Span, fix: Str) -> Bool {
+  require span.end <= before.cursor
+  require before.text.is_boundary(span.start), before.text.is_boundary(span.end)
+  claim result
+
+  var after = copy before
+  after.correct_automatically(span, fix)
+  after.backspace()
+  after.text == before.text and after.cursor == before.cursor and after.is_kept(span)
+}
 
 pub fn Letter.delete(edit self) { @replace(Span { start: @cursor, end: @one_right() }, "") }
 
@@ -51,6 +112,7 @@ pub fn Letter.move_to(edit self, position: Size) {
   require position <= @text.size, @text.is_boundary(position)
   claim @text == old @text
 
+  @undoable = none
   @cursor = position
 }
 

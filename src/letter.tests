@@ -42,3 +42,44 @@ test "a paste takes the letter's line breaks" {
   windows.paste("a\rb\r\nc\n")
   expect unix.text == "a\nb\nc\n" and windows.text == "\r\na\r\nb\r\nc\r\n"
 }
+
+// Has "teh" put back at 2, and the cursor after the space that follows it.
+fn with_kept_word() -> Letter {
+  var letter = Letter.new("a teh ")
+  letter.correct_automatically(Span { start: 2, end: 5 }, "these")
+  expect letter.shown() == "a these |"
+  letter.backspace()
+  expect letter.shown() == "a teh |"
+  letter
+}
+
+fn Letter.is_kept_at(self, start: Size) -> Bool { @is_kept(Span { start, end: start + 3 }) }
+
+test "Backspace only undoes a correction straight after it" {
+  var letter = Letter.new("teh ")
+  letter.correct_automatically(Span { start: 0, end: 3 }, "the")
+  if each(true, false) { letter.move_to(4) } else { letter.insert("x") }
+  letter.backspace()
+  expect letter.text.trim() == "the"
+}
+
+test "a kept word stays kept as the text before it changes" {
+  var letter = with_kept_word()
+  letter.move_to(each(0, 2))
+  for typed in ["t", "e", "h", " "] { letter.insert(typed) }
+  expect letter.is_kept_at(6) and not letter.is_kept_at(letter.cursor - 4)
+  letter.replace(Span { start: 0, end: 6 }, "")
+  expect letter.is_kept_at(0)
+}
+
+test "a kept word stays kept if it's deleted and typed again" {
+  var letter = with_kept_word()
+  for _ in 0..4 { letter.backspace() }
+  for typed in ["t", "e", "h", " ", "t", "e", "h"] { letter.insert(typed) }
+  expect letter.is_kept_at(2) and not letter.is_kept_at(6)
+
+  letter.move_to(2)
+  letter.delete()
+  letter.insert("T")
+  expect letter.is_kept_at(2)
+}
