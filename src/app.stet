@@ -1,4 +1,5 @@
 // The state of the editor, and what the writer can do to it. There are no ports here.
+import ./automatic
 import ./letter { Letter, Span }
 import ./menu { Menu }
 import ./page { Page }
@@ -90,8 +91,9 @@ pub fn App.apply(edit self, action: Action) {
   @menu = none
   @notice.clear()
   match action {
+    :type_char(' ') => @type_blank(" ")
     :type_char(typed) => @letter.insert("{typed}")
-    :new_line => @letter.insert(copy @letter.line_break())
+    :new_line => @type_blank(copy @letter.line_break())
     :paste(pasted) => @letter.paste(pasted)
     :backspace => @letter.backspace()
     :delete => @letter.delete()
@@ -100,6 +102,14 @@ pub fn App.apply(edit self, action: Action) {
   }
 
   @is_typing = action is not :move(_) | :offer_corrections
+}
+
+fn App.type_blank(edit self, blank: Str) {
+  position = @letter.cursor
+  @letter.insert(blank)
+  if automatic.change_before(@speller, @letter, position) is some(change) {
+    @letter.correct_automatically(change.span, change.text)
+  }
 }
 
 // Looks back from the cursor first, since that's where a typist's latest mistake is. A word that
@@ -141,6 +151,9 @@ fn App.choose(edit self, index: Size) {
   choice = open.choices.get(index) else return
   @letter.replace(choice.span, choice.text)
   @speller.edit_personal((edit personal) => personal.accept(choice.correction))
+  if automatic.is_automatic(@speller.personal, choice.correction) {
+    @notice = "\"{choice.correction.typo}\" is corrected as you type from now on."
+  }
 }
 
 fn App.add_word(edit self, word: Str) {

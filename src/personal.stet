@@ -41,6 +41,10 @@ pub fn Personal.corrections_of(self, typo: Str) -> List<Correction> {
   })
 }
 
+pub fn Personal.mode_of(self, correction: Correction) -> Mode? {
+  @corrections.get(correction)?.mode
+}
+
 pub fn Personal.times_accepted(self, correction: Correction) -> u32 {
   @corrections.get(correction)?.accepted else 0
 }

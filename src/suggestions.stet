@@ -53,11 +53,15 @@ fn candidates(speller: Speller, letter: Str, span: Span) -> List<Suggestion> {
 }
 
 fn remembered(speller: Speller, letter: Str, span: Span) -> List<Suggestion> {
+  speller.personal.corrections_of(capitals.key_of(span.of(letter)))
+    .filter_map(correction => recalled(speller, letter, span, correction))
+}
+
+// Fits a correction from the dictionary to the text. It goes ahead of every guess.
+pub fn recalled(speller: Speller, letter: Str, span: Span, correction: Correction) -> Suggestion? {
   typed = span.of(letter)
-  speller.personal.corrections_of(capitals.key_of(typed)).filter_map(correction => {
-    text = capitals.in_style_of(typed, try speller.spell_phrase(correction.fix))
-    if text == typed { none } else { Suggestion { span, text, correction, cost: Int.min_value() } }
-  })
+  text = capitals.in_style_of(typed, try speller.spell_phrase(correction.fix))
+  if text == typed { none } else { Suggestion { span, text, correction, cost: Int.min_value() } }
 }
 
 fn guessed(speller: Speller, letter: Str, span: Span) -> List<Suggestion> {

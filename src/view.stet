@@ -8,6 +8,8 @@ import ./page
 
 const unknown_style = Style { color: :red, underline: true }
 const offered_style = Style { color: :yellow, reverse: true }
+const corrected_style = Style { color: :green }
+const notice_style = Style { color: :cyan }
 const hint_style = Style { dim: true }
 
 // This runs several times for each key, so the letter is only changed inside a handler.
@@ -21,7 +23,9 @@ pub fn show(edit app: App) {
     show_menu(open, app.letter.text)
     ui.label("Enter or a digit chooses  Tab earlier word  Shift-Tab later  Esc closes", hint_style)
   } else if not app.notice.is_empty() {
-    ui.label(app.notice, Style { color: :cyan })
+    ui.label(app.notice, notice_style)
+  } else if app.letter.undoable is some(change) {
+    ui.label("Corrected \"{change.typed}\". Backspace puts it back.", notice_style)
   } else {
     ui.label("Tab corrections  Ctrl-S save  Ctrl-Q save and quit", hint_style)
   }
@@ -98,6 +102,10 @@ fn draw_letter(edit frame: Frame, app: App) {
     frame.put(0, index, page.drawn(row.of(app.letter.text)), Style {})
     for word in underlined {
       restyle(edit frame, app.letter.text, index, row, word, unknown_style)
+    }
+
+    if app.letter.undoable is some(change) {
+      restyle(edit frame, app.letter.text, index, row, change.span, corrected_style)
     }
 
     if app.menu is some(open) {

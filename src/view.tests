@@ -132,3 +132,10 @@ test "+ adds the word, and its underlines go" {
   var desk = Desk.new()
   expect underlined(desk.press("zorb zorbs teh zorb\t+")) == ["teh"]
 }
+
+test "an automatic correction is announced, and the word that's put back is underlined" {
+  var desk = Desk.new()
+  desk.press("teh\t1 ".repeat(3))
+  expect desk.press("teh ").text().contains("Corrected \"teh\"")
+  expect underlined(desk.press(backspace)) == ["teh"]
+}

@@ -1,0 +1,63 @@
+// Decides which corrections are made without asking.
+import ./capitals
+import ./letter { Letter, Span }
+import ./personal { Correction, Personal }
+import ./speller { Speller }
+import ./suggestions { Suggestion }
+import ./words
+
+// A correction becomes automatic once it's this far ahead of every other one for its mistake. So a
+// mistake that stands for two words by turns is always asked about.
+const lead_needed = 3
+
+pub fn automatic_correction(personal: Personal, typo: Str) -> Correction? {
+  claim if result is some(chosen) {
+    chosen.typo == typo
+      and personal.corrections.get(chosen) is some(history)
+      and (history.mode is :always or (history.mode is :learning and history.accepted >= 3))
+  }
+
+  known = personal.corrections_of(typo)
+  ordered = known.filter(correction => personal.mode_of(correction) is :always)
+  if not ordered.is_empty() { return ordered.min_by(correction => correction.fix[..]) }
+
+  known.first_where(correction => {
+    spare = Int(personal.times_accepted(correction)) - lead_needed
+    personal.mode_of(correction) is :learning
+      and spare >= 0
+      and known.all(other => other == correction or personal.times_accepted(other) <= spare)
+  })
+}
+
+pub fn is_automatic(personal: Personal, correction: Correction) -> Bool {
+  automatic_correction(personal, correction.typo) == correction
+}
+
+// Returns the change to make now that a blank has been typed at `blank`. Punctuation isn't enough,
+// since "teh" may still turn out to be "teh.example.com" or "teh-2".
+pub fn change_before(speller: Speller, letter: Letter, blank: Size) -> Suggestion? {
+  claim if result is some(change) {
+    not speller.accepts_phrase(change.span.of(letter.text))
+      and speller.accepts_phrase(change.text)
+      and not letter.is_kept(change.span)
+      and is_automatic(speller.personal, change.correction)
+      and change.correction.typo == capitals.key_of(change.span.of(letter.text))
+  }
+
+  word = try words.words_of(letter.text, words.run_around(letter.text, blank)).last()
+  if words.pair_ending_with(letter.text, word) is some(pair)
+      and change_for(speller, letter, pair) is some(change) {
+    return change
+  }
+
+  change_for(speller, letter, word)
+}
+
+fn change_for(speller: Speller, letter: Letter, span: Span) -> Suggestion? {
+  typed = span.of(letter.text)
+  if speller.accepts_phrase(typed) or letter.is_kept(span) { return none }
+
+  correction = try automatic_correction(speller.personal, capitals.key_of(typed))
+  change = try suggestions.recalled(speller, letter.text, span, correction)
+  if speller.accepts_phrase(change.text) { change } else { none }
+}
