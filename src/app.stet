@@ -56,12 +56,16 @@ pub fn App.new(text: Str, take speller: Speller) -> App {
   App { letter: Letter.new(text), speller }
 }
 
-// Takes in what has changed in the dictionary's file. That may put the menu out of date.
-pub fn App.set_personal(edit self, dictionary: Personal) {
-  if dictionary == @speller.personal.value { return }
-
-  @speller.edit_personal((edit personal) => { personal = dictionary })
+// This closes the menu, whose choices may no longer be accepted words.
+pub fn App.edit_personal(edit self, change: nonblocking fn(edit Personal)) {
+  @speller.edit_personal(change)
   @menu = none
+}
+
+pub fn App.set_personal(edit self, dictionary: Personal) {
+  if dictionary != @speller.personal.value {
+    @edit_personal((edit personal) => { personal = dictionary })
+  }
 }
 
 // The position that the page keeps in view.
@@ -150,15 +154,14 @@ fn App.choose(edit self, index: Size) {
   open = @menu.take() else return
   choice = open.choices.get(index) else return
   @letter.replace(choice.span, choice.text)
-  @speller.edit_personal((edit personal) => personal.accept(choice.correction))
+  @edit_personal((edit personal) => personal.accept(choice.correction))
   if automatic.is_automatic(@speller.personal, choice.correction) {
     @notice = "\"{choice.correction.typo}\" is corrected as you type from now on."
   }
 }
 
 fn App.add_word(edit self, word: Str) {
-  @speller.edit_personal((edit personal) => personal.put(:word(word)))
-  @menu = none
+  @edit_personal((edit personal) => personal.put(:word(word)))
   @notice = "\"{word}\" is now in your dictionary."
 }
 

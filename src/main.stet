@@ -32,7 +32,7 @@ const time_to_stop = 5s
 
 type Failure { message: LogLine }
 
-type State { app: App, saver: Saver }
+type State { app: App, saver: Saver, screen: view.Screen = :letter }
 
 fn usual_personal_path() -> Path {
   folder = settings.path("XDG_DATA_HOME/spell")
@@ -100,7 +100,7 @@ fn run_on_screen(paths: Paths, edit state: State) -> ui.Ending {
   (ending, received) = terminal.full_screen(time_to_stop, screen => with ScreenIo = screen.io() {
     ui.run(edit state, options, (edit draft, edit provider) => with ui.View = edit provider {
       draft.saver.show(paths, edit draft.app)
-      view.show(edit draft.app)
+      view.show(edit draft.screen, edit draft.app)
     })
   }) catch e {
     fail Failure { message: "can't use the terminal: {e}" }

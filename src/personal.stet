@@ -24,6 +24,42 @@ pub fn Personal.put(edit self, take entry: Entry) {
   }
 }
 
+// Whether they're the same word or the same correction, whatever its history.
+pub fn Entry.is_same_as(self, other: Entry) -> Bool {
+  match (self, other) {
+    (:correction(first, _), :correction(second, _)) => first == second
+    else => self == other
+  }
+}
+
+// Like `put`, but a correction that's entered again without a count keeps the one that it has.
+pub fn Personal.add(edit self, take entry: Entry) {
+  if edit entry is :correction(correction, history) and history.accepted == 0 {
+    history.accepted = @times_accepted(correction)
+  }
+
+  @put(entry)
+}
+
+pub fn Personal.remove(edit self, entry: Entry) {
+  match entry {
+    :word(word) => @words.swap_remove(word)
+    :correction(correction, _) => @corrections.swap_remove(correction)
+  }
+}
+
+// Goes round the three modes of a correction. A word has none.
+pub fn Personal.switch_mode(edit self, entry: Entry) {
+  :correction(correction, history) = entry else return
+  mode: Mode = match history.mode {
+    :learning => :always
+    :always => :never_automatic
+    :never_automatic => :learning
+  }
+
+  @corrections[correction] = History { ..history, mode }
+}
+
 // The words and then the corrections, each in alphabetical order.
 pub fn Personal.entries(self) -> List<Entry> {
   words = @words.keys().sorted_by(word => (word.lower_ascii(), copy word))

@@ -2,6 +2,7 @@
 import extra/term_ui as ui
 import extra/tui { Event, Frame, Style }
 import ./app { Action, App, MenuAction }
+import ./dictionary_view { DictionaryScreen }
 import ./letter { Span }
 import ./menu { Menu }
 import ./page
@@ -12,8 +13,20 @@ const corrected_style = Style { color: :green }
 const notice_style = Style { color: :cyan }
 const hint_style = Style { dim: true }
 
+pub type Screen = letter | dictionary(DictionaryScreen)
+
 // This runs several times for each key, so the letter is only changed inside a handler.
-pub fn show(edit app: App) {
+pub fn show(edit screen: Screen, edit app: App) {
+  if edit screen is :dictionary(dictionary) {
+    dictionary.show(edit app)
+    if ui.is_pressed(:escape) { screen = :letter }
+  } else {
+    if ui.is_pressed(:char('d'), mods: :ctrl) { screen = :dictionary(DictionaryScreen {}) }
+    show_letter(edit app)
+  }
+}
+
+fn show_letter(edit app: App) {
   ui.with_size((columns, rows) => {
     app.fit_page(columns, rows)
     ui.canvas((edit frame) => draw_letter(edit frame, app))
@@ -27,7 +40,7 @@ pub fn show(edit app: App) {
   } else if app.letter.undoable is some(change) {
     ui.label("Corrected \"{change.typed}\". Backspace puts it back.", notice_style)
   } else {
-    ui.label("Tab corrections  Ctrl-S save  Ctrl-Q save and quit", hint_style)
+    ui.label("Tab corrections  Ctrl-D dictionary  Ctrl-S save  Ctrl-Q save and quit", hint_style)
   }
 
   ui.on_event(event => handle(edit app, event))

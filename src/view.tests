@@ -6,12 +6,14 @@ const listed = "a and cat dear don't sat sir tea ten the"
 
 const up = "\x1b[A"
 const down = "\x1b[B"
+const dictionary = "\x04"
+const delete = "\x1b[3~"
 const escape = "\x1b"
 const shift_tab = "\x1b[Z"
 const left = "\x1b[D"
 const backspace = "\x7f"
 
-type Desk { app: App, session: ui.Session }
+type Desk { app: App, session: ui.Session, screen: Screen = :letter }
 
 fn Desk.new(text: Str = "") -> Desk {
   Desk {
@@ -22,7 +24,7 @@ fn Desk.new(text: Str = "") -> Desk {
 
 fn Desk.press(edit self, keys: Str) -> ignorable Frame {
   @session.send_keys(keys)
-  @session.render((edit provider) => with ui.View = edit provider { show(edit @app) })
+  @session.render((edit provider) => with ui.View = edit provider { show(edit @screen, edit @app) })
 }
 
 // Returns the text that a terminal would show underlined.
@@ -138,4 +140,39 @@ test "an automatic correction is announced, and the word that's put back is unde
   desk.press("teh\t1 ".repeat(3))
   expect desk.press("teh ").text().contains("Corrected \"teh\"")
   expect underlined(desk.press(backspace)) == ["teh"]
+}
+
+test "a word can be added to the dictionary and removed from it" {
+  var desk = Desk.new("zorb quux")
+  desk.press("{dictionary}zorb\rquux\r")
+  expect underlined(desk.press(escape)) == []
+  desk.press("{dictionary}{down}{delete}")
+  expect underlined(desk.press(escape)) == ["zorb"]
+  expect desk.app.letter.text == "zorb quux"
+}
+
+test "a correction can be written, made automatic and stopped" {
+  var desk = Desk.new()
+  expect desk.press("{dictionary}ann\rds -> dear sir\r").text().contains("not yet")
+  expect desk.press("\t").text().contains("always")
+  desk.press(escape)
+  expect desk.press("Ds {dictionary}{down}\t").text().contains("never")
+  desk.press(escape)
+  desk.press("ds ")
+  expect desk.app.letter.text == "Dear sir ds "
+}
+
+test "the dictionary says what's wrong with an entry" {
+  var desk = Desk.new()
+  expect desk.press("{dictionary}{delete}\tx -> zorb\r").text().contains("not a known word")
+  expect desk.press("two words\r").text().contains("Write one word")
+  expect desk.app.speller.personal.entries().size == 1
+}
+
+test "entering a correction again keeps its count" {
+  var desk = Desk.new()
+  desk.press("teh\t1{dictionary}teh -> the, never\r")
+  expect desk.app.speller.personal.entries() is [:correction(_, history)]
+    and history.accepted == 1
+    and history.mode is :never_automatic
 }
