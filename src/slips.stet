@@ -13,6 +13,7 @@ table Slip         | cost: Int {
   missing_space    | 35
   wrong_vowel      | 40
   extra_letter     | 45
+  letter_for_space | 45  // a key above the space bar
   wrong_letter     | 55
 }
 
@@ -113,7 +114,10 @@ fn omission(meant: Char, previous: Char?) -> Slip {
 
 fn substitution(meant: Char, struck: Char) -> Slip {
   if is_accented(meant, struck) { return :missing_mark }
-  if are_neighbors(meant, struck) { return :neighbor_instead }
+  if are_neighbors(meant, struck) {
+    return if meant == ' ' { :letter_for_space } else { :neighbor_instead }
+  }
+
   if is_vowel(meant) and is_vowel(struck) { :wrong_vowel } else { :wrong_letter }
 }
 

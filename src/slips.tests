@@ -9,7 +9,7 @@ test "each kind of slip is recognized" {
   expect cost_of("untill", "until") == Slip.wrong_doubling.cost
   expect cost_of("leter", "letter") == Slip.wrong_doubling.cost
   expect cost_of("cst", "cat") == Slip.neighbor_instead.cost
-  expect cost_of("thebcat", "the cat") == Slip.neighbor_instead.cost
+  expect cost_of("thebcat", "the cat") == Slip.letter_for_space.cost
   expect cost_of("cast", "cat") == Slip.neighbor_as_well.cost
   expect cost_of("at", "cat") == Slip.missing_letter.cost
   expect cost_of("thecat", "the cat") == Slip.missing_space.cost

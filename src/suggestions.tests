@@ -39,6 +39,10 @@ test "a correction may have an ending, a hyphen or a missing space" {
   expect best("alot") == "a lot" and best("thebcat") == "the cat"
 }
 
+test "a missing space is likelier than a letter struck in its place" {
+  expect corrected(speller_of("an can we"), "wecan").first_items(2) == ["we can", "we an"]
+}
+
 test "a space in the wrong place is mended with the word on either side" {
   expect best("th ecat") == "the cat" and best("Thec at.") == "The cat."
   expect best("(to morrow)") == "(tomorrow)" and best("a lett er") == "a letter"
