@@ -3,6 +3,7 @@
 import fcntl
 import os
 import pty
+import random
 import select
 import struct
 import termios
@@ -54,4 +55,31 @@ def write_a_letter():
     assert Path(".local/share/spell/personal.txt").read_text().endswith("teh -> the, accepted 1\n")
 
 
+def work_at_full_size():
+    """A list of 500,000 words, 20,000 entries in the dictionary, and a letter as long as a book."""
+    rng = random.Random(1)
+    words = ["".join(rng.choices("abcdefgilmnoprstu", k=rng.randint(4, 12))) for _ in range(510_000)]
+    listed, added = words[:500_000], words[500_000:]
+    Path("large.txt").write_text("\n".join(listed + ["the", "internationalization"]))
+    Path("mine.txt").write_text("".join(f"{word}\n{word}x -> {word}, accepted 3\n" for word in added))
+
+    for name, line_break in [("paragraphs", "\n"), ("one paragraph", " ")]:
+        book = line_break.join(" ".join(rng.choices(listed, k=100)) for _ in range(1200)) + " "
+        Path("book.txt").write_text(book)
+        editor = timed(f"{name}: start", Editor, "book.txt", "-w", "large.txt", "-p", "mine.txt")
+        timed(f"{name}: a sentence", editor.press, "the " * 10 + added[0] + "x ", "Corrected")
+        timed(f"{name}: corrections", editor.press, "itnernationalizatoin\t", "internationalization")
+        timed(f"{name}: accept and save", editor.finish, "1")
+        expected = book + "the " * 10 + added[0] + " internationalization"
+        assert Path("book.txt").read_text() == expected
+
+
+def timed(label, step, *arguments):
+    start = time.monotonic()
+    result = step(*arguments)
+    print(f"{label}: {time.monotonic() - start:.2f} s")
+    return result
+
+
 write_a_letter()
+work_at_full_size()
