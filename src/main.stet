@@ -95,8 +95,9 @@ fn load(paths: Paths, word_list: Path) -> State {
 
 // Takes over the terminal, runs the view until it ends, and then puts the terminal back.
 fn run_on_screen(paths: Paths, edit state: State) -> ui.Ending {
-  // Without the mouse, the terminal's own selecting and copying go on working.
-  options = ui.Options { uses_mouse: false }
+  // Without the mouse, the terminal's own selecting and copying go on working. Without Alt, a
+  // letter that's typed straight after Esc isn't lost.
+  options = ui.Options { uses_mouse: false, uses_alt: false }
   (ending, received) = terminal.full_screen(time_to_stop, screen => with ScreenIo = screen.io() {
     ui.run(edit state, options, (edit draft, edit provider) => with ui.View = edit provider {
       draft.saver.show(paths, edit draft.app)

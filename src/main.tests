@@ -122,6 +122,13 @@ test "what's learned in one letter is used in the next" with scenarios {
   })
 }
 
+test "a letter typed straight after Esc isn't lost" with scenarios {
+  on_machine(() => {
+    finish(start_editor(), "teh\t\x1bn")
+    expect read_file("letter") == "tehn"
+  })
+}
+
 test "two editors at once both add to the dictionary" with scenarios {
   on_machine(() => {
     first = start_editor("one")
