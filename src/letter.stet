@@ -68,6 +68,7 @@ pub fn Letter.correct_automatically(edit self, span: Span, fix: Str) {
 pub fn Letter.is_kept(self, span: Span) -> Bool {
   @kept.any(
     kept => kept.start <= span.start
+      and kept.start + kept.typed.size == span.end
       and @text.slice(kept.start, span.end) is some(written)
       and unicode.fold_simple(written) == unicode.fold_simple(kept.typed)
   )
