@@ -25,20 +25,29 @@ pub fn LetterFile.holds(self, text: Str) -> Bool {
   @failed_attempt is none and (@known.bytes else []) == text.bytes
 }
 
-// Fails with `changed`, and leaves the file alone, if another program has changed it.
+// Fails with `changed`, and leaves the file alone, if another program has changed or deleted it.
+// It looks even if there's nothing new to save, since the editor may now have the only copy.
 pub fn LetterFile.save(edit self, path: Path, text: Str) {
   claim never uses files except [file_changes.snapshot, Snapshot.replace_if_unchanged]
 
-  if @holds(text) { return }
-  if @failed_attempt is some(attempt) {
-    current = file_changes.snapshot(path)
-    if current.bytes is some(contents) and contents == attempt.bytes { @known = current }
+  current = file_changes.snapshot(path)
+  if current.bytes != @known.bytes {
+    if not @is_own_work(current, text) { fail io.error(path, :changed) }
+    @known = current
+  } else if @holds(text) {
+    return
   }
 
   @failed_attempt = text
   @known.replace_if_unchanged(path, text)
   @known = Snapshot { bytes: copy text.bytes }
   @failed_attempt = none
+}
+
+// Whether a file has nothing but the editor's own work, so that replacing it loses nobody else's.
+fn LetterFile.is_own_work(self, file: Snapshot, text: Str) -> Bool {
+  contents = file.bytes else return false
+  contents == text.bytes or (@failed_attempt is some(attempt) and contents == attempt.bytes)
 }
 
 // Lets the next save replace whatever the file holds now.

@@ -1,7 +1,7 @@
 // These tests run the real main on a simulated machine. Waiting there takes no time.
 import extra/tui
 import server/scenarios {
-  HostProcess, becomes_true, read_file, run_command, start_command, write_file,
+  HostProcess, becomes_true, read_file, remove_file, run_command, start_command, write_file,
 }
 
 const save = "\x13"
@@ -78,6 +78,39 @@ test "two editors on one letter don't overwrite each other unless told to" with 
 
     finish(second, overwrite)
     expect read_file("letter") == "second"
+  })
+}
+
+test "a letter whose file is changed or deleted isn't lost, even if nothing was typed"
+    with scenarios {
+  on_machine(() => {
+    write_file("letter", "Dear Sir")
+    editor = start_editor()
+    theirs: Text? = each("other", "", none)
+    if theirs is some(text) { write_file("letter", text) } else { remove_file("letter") }
+    press(editor, save + quit, "Another program has changed")
+    expect screen(editor).contains("edited") and read_file("letter") == theirs
+
+    if each(true, false) {
+      finish(editor, overwrite)
+      expect read_file("letter") == "Dear Sir"
+    } else {
+      editor.type_text(interrupt)
+      expect editor.wait_for_exit(1s) == 1 and screen(editor).contains("Dear Sir")
+      expect read_file("letter") == theirs
+    }
+  })
+}
+
+test "the warning about a changed letter comes and goes without a key" with scenarios {
+  on_machine(() => {
+    write_file("letter", "Dear Sir")
+    editor = start_editor()
+    write_file("letter", "other")
+    expect becomes_true(3s, () => screen(editor).contains("Another program has changed"))
+    write_file("letter", "Dear Sir")
+    expect becomes_true(3s, () => not screen(editor).contains("Another program has changed"))
+    finish(editor)
   })
 }
 

@@ -37,7 +37,7 @@ pub fn Saver.has_saved_personal(self, app: App) -> Bool {
 }
 
 fn Saver.has_saved_all(self, app: App) -> Bool {
-  @letter_file.holds(app.letter.text) and @has_saved_personal(app)
+  @letter_error is none and @letter_file.holds(app.letter.text) and @has_saved_personal(app)
 }
 
 fn Saver.overwrite_letter(edit self, paths: Paths, edit app: App) {
