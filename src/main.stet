@@ -116,7 +116,7 @@ fn run_on_screen(paths: Paths, edit state: State) -> ui.Ending {
 fn save_or_print(paths: Paths, edit state: State) {
   state.saver.save(paths, edit state.app)
   var is_all_saved = true
-  if state.saver.personal_error is some(error) and not state.saver.has_saved_personal(state.app) {
+  if state.saver.personal_error is some(error) {
     Console.print(personal_text.format(state.app.speller.personal))
     Log.line("spell: can't save your dictionary, so it's printed above: {error}")
     is_all_saved = false

@@ -194,6 +194,29 @@ test "a dictionary with a bad line is never overwritten" with scenarios {
   })
 }
 
+test "a dictionary whose file is deleted is written again" with scenarios {
+  on_machine(() => {
+    write_file("mine", "ann\n")
+    editor = start_editor()
+    remove_file("mine")
+    (keys, expected) = each(("", "ann\n"), ("zorb\t+", "ann\nzorb\n"))
+    finish(editor, keys)
+    expect read_file("mine") == expected
+  })
+}
+
+test "a dictionary whose file is ruined is printed, even if nothing was learned" with scenarios {
+  on_machine(() => {
+    write_file("mine", "zorb\n")
+    editor = start_editor()
+    write_file("mine", [0xff, 0xfe])
+    press(editor, quit, "Your dictionary can't be updated")
+    expect screen(editor).contains("edited")
+    editor.type_text(interrupt)
+    expect editor.wait_for_exit(1s) == 1 and screen(editor).contains("zorb")
+  })
+}
+
 test "one file can't be used for two things" with scenarios {
   on_machine(() => {
     for arguments in ["./words -w words -p mine", "new -w words -p new", "new -w words -p words"] {

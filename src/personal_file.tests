@@ -27,6 +27,17 @@ test "a file that has become unreadable isn't overwritten" {
   expect io.read_text("mine") == "half an edit"
 }
 
+test "a file that's emptied clears the dictionary, and none is made until it's needed" {
+  (opened, empty) = PersonalFile.open("mine")
+  var file = opened
+  expect file.sync("mine", empty) == empty and not io.exists("mine")
+
+  io.save("mine", "ann\n")
+  dictionary = file.sync("mine", empty)
+  io.save("mine", "")
+  expect file.sync("mine", dictionary) == Personal {}
+}
+
 test "a power cut leaves the old dictionary or the new one" {
   io.save("mine", "ann\n")
   (opened, saved) = PersonalFile.open("mine")
@@ -47,5 +58,5 @@ test "a save that failed at any step is counted once when it's tried again" {
 
   Fs.failing_changes = []
   _ = file.sync("mine", dictionary)
-  expect read("mine").times_accepted(teh) == 1
+  expect read("mine")?.times_accepted(teh) == 1
 }

@@ -32,12 +32,11 @@ pub fn Saver.save(edit self, paths: Paths, edit app: App) {
   }
 }
 
-pub fn Saver.has_saved_personal(self, app: App) -> Bool {
-  @personal_file.holds(app.speller.personal)
-}
-
 fn Saver.has_saved_all(self, app: App) -> Bool {
-  @letter_error is none and @letter_file.holds(app.letter.text) and @has_saved_personal(app)
+  @letter_error is none
+    and @personal_error is none
+    and @letter_file.holds(app.letter.text)
+    and @personal_file.holds(app.speller.personal)
 }
 
 fn Saver.overwrite_letter(edit self, paths: Paths, edit app: App) {
