@@ -7,6 +7,9 @@ pub const introduction = """
   # End a correction with ", always" or ", never" to say whether it's automatic.
   """
 
+// This is dropped wherever it is, since sorting can bring any entry to the start of the file.
+const byte_order_mark = "\u{feff}"
+
 pub data BadLine { number: Int }
 
 pub BadLine is Shown {
@@ -15,7 +18,7 @@ pub BadLine is Shown {
 
 pub fn parse(text: Str) -> Personal {
   var parsed = Personal {}
-  for index, line in text.trim_prefix("\u{feff}").lines() {
+  for index, line in text.replace(byte_order_mark, "").lines() {
     if line.trim().starts_with("#") {
       parsed.comments.push(line.trim())
     } else if not line.is_blank() {
@@ -27,7 +30,8 @@ pub fn parse(text: Str) -> Personal {
 }
 
 pub fn parse_entry(line: Str) -> Entry? {
-  (left, right) = line.cut_text("->")
+  visible = line.replace(byte_order_mark, "")
+  (left, right) = visible.cut_text("->")
   first = try single_spaced(left)
   if first.starts_with("#") { return none }
 

@@ -30,3 +30,30 @@ test "whatever is learned from a letter reads back the same" (letter: Text, hist
 
   expect parse(format(dictionary)) == dictionary
 }
+
+table Token | text: Str {
+  word      | "Teh"
+  wide      | "É’"
+  space     | " "
+  arrow     | "->"
+  dash      | "-"
+  angle     | ">"
+  comma     | ","
+  hash      | "#"
+  mark      | "\u{feff}"
+  count     | ", accepted 2"
+  always    | ", always"
+}
+
+// Otherwise one odd entry could leave a file that the program refuses the next time it starts.
+test "any entry that can be typed reads back the same" (lines: List<List<Token>>) {
+  for tokens in lines {
+    var dictionary = Personal {}
+    dictionary.put(parse_entry(tokens.map(token => token.text).join("")) else continue)
+    expect parse(format(dictionary)) == dictionary
+  }
+}
+
+test "a byte-order mark isn't part of an entry" {
+  expect parse_entry("\u{feff}É’") == :word("É’") and parse_entry("\u{feff}") is none
+}
