@@ -48,7 +48,7 @@ fn show_letter(edit app: App) {
 
 // A key that the menu has no use for closes it and goes to the letter, so typing is never held up.
 fn handle(edit app: App, event: Event) -> Bool {
-  if app.menu is not none and menu_action_for(event) is some(action) {
+  if app.menu is some(open) and menu_action_for(open, event) is some(action) {
     app.apply_to_menu(action)
   } else {
     app.apply(action_for(event) else return false)
@@ -57,9 +57,12 @@ fn handle(edit app: App, event: Event) -> Bool {
   true
 }
 
-fn menu_action_for(event: Event) -> MenuAction? {
+fn menu_action_for(open: Menu, event: Event) -> MenuAction? {
   match event {
-    :key(:char(digit), :plain) if digit is '1'..='9' => :choose(Int(digit) - Int('1'))
+    :key(:char(digit), :plain) if digit is '1'..='9' => {
+      index = Int(digit) - Int('1')
+      if index < open.choices.size { :choose(index) } else { none }
+    }
     :key(:enter, :plain) => :choose_selected
     :key(:up, :plain) => :step(-1)
     :key(:down, :plain) => :step(1)

@@ -103,6 +103,13 @@ test "typing closes the menu and loses no key" {
   expect desk.app.letter.text == "teh cat" and desk.app.menu is none
 }
 
+test "a digit that has no choice is typed" {
+  (typed, digit) = each(("teh", "4"), ("teh", "8"), ("teh", "9"), ("teh", "0"), ("xqzj", "1"))
+  var desk = Desk.new()
+  desk.press("{typed}\t{digit}")
+  expect desk.app.letter.text == typed + digit and desk.app.menu is none
+}
+
 test "Tab and Shift-Tab go round the unknown words, and scroll to them" {
   var desk = Desk.new("aaa\n" + "cat\n".repeat(50) + "bbb ccc cat")
   for (keys, word) in [
