@@ -22,6 +22,9 @@ pub table Ending | suffix: Str {
 // The most that an ending adds to a stem, as "ally" and "ness" do.
 pub const max_added_bytes = 4
 
+// The letters that endings, and the rules for joining them, can bring to a stem.
+pub const added_letters: Set<Char> = Set.of("adegiklmnrstvy".char_list())
+
 // These take only endings with apostrophes. Otherwise "ther" and "thats" would be accepted.
 const small_word_list = """
   a am an and any are as at been but by could did does for from had has have he her here him his

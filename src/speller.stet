@@ -57,7 +57,10 @@ fn Speller.spell(self, word: Str) -> Text? {
 // Whether a word is there as it stands, and not by the rules for endings.
 pub fn Speller.is_listed(self, key: Str) -> Bool { not @listed_spellings(key).is_empty() }
 
-pub fn Speller.letters(self) -> List<Char> { @listed.letters.union(@added.letters).keys() }
+// Returns every letter that an accepted word can have.
+pub fn Speller.letters(self) -> List<Char> {
+  @listed.letters.union(@added.letters).union(endings.added_letters).keys()
+}
 
 pub fn Speller.longest_word_bytes(self) -> Int {
   max(@listed.longest_word_bytes, @added.longest_word_bytes) + endings.max_added_bytes

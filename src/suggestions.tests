@@ -1,3 +1,4 @@
+import ./endings { Ending }
 import ./personal_text
 import ./word_list { WordList }
 import ./words
@@ -123,4 +124,67 @@ test "the order depends on what was accepted, and not on when" (picks: List<(u8,
   expect offered
     .map(text => -history.count(each => each == Correction { typo: "vat", fix: text }))
     .is_sorted()
+}
+
+test "an ending is mended with letters that no listed word has" {
+  expect corrected(speller_of("box the"), "boxjng").first() == "boxing"
+  expect corrected(speller_of("panic"), "panicjed").first() == "panicked"
+  expect corrected(speller_of("fry"), "frjed").first() == "fried"
+}
+
+// Between them, these take every ending in every way that it can be joined.
+const stems = [
+  "box", "stop", "carry", "die", "hope", "panic", "gentle", "go", "café", "Kennedy", "vis-a-vis",
+  "I", "you", "do",
+]
+
+// The list has only the stem, so no other word can supply a letter or stretch a limit.
+fn accepted_forms(stem: Str) -> List<Text> {
+  forms = Ending.all.flat_map(ending => endings.join(stem, ending))
+  ([copy stem] + forms + forms.map(form => "{form}'s")).filter(
+    form => speller_of(stem).accepts(form)
+  )
+}
+
+type Slip = left_out | added | struck_instead | swapped | doubled | stray_space
+
+fn slipped(word: Str, slip: Slip, at: Size, key: Char) -> Text {
+  var chars = word.char_list()
+  match slip {
+    :left_out => _ = chars.remove(at)
+    :added => chars.insert(at + Int(key) % 2, key)
+    :struck_instead => chars[at] = key
+    :swapped => chars.swap(at, min(at + 1, chars.size - 1))
+    :doubled => chars.insert(at, copy chars[at])
+    :stray_space => chars.insert(at, ' ')
+  }
+
+  Text.from_chars(chars)
+}
+
+// Says nothing of a slip that leaves no unknown word, or that moves punctuation out of one.
+fn expect_back(speller: Speller, meant: Str, typed: Str) {
+  found = words.all_words(typed).map(word => copy word.of(typed))
+  if found.is_empty() or found.join(" ") != typed or speller.accepts_phrase(typed) { return }
+
+  // A name that has lost its capital too has had two slips.
+  if capitals.has_capitals(meant) and not capitals.has_capitals(typed) { return }
+  expect corrected(speller, typed).map(text => capitals.key_of(text)).has(capitals.key_of(meant))
+}
+
+test "an accepted word with one slip in it is offered back" (picks: (u8, u8, u8, u8), slip: Slip) {
+  stem = stems[Int(picks.0) % stems.size]
+  forms = accepted_forms(stem)
+  meant = forms[Int(picks.1) % forms.size]
+  typed = slipped(meant, slip, Int(picks.2) % meant.char_count(), Char('a' + picks.3 % 26))
+  expect_back(speller_of(stem), meant, typed)
+}
+
+test "every letter of every ending can be put right" {
+  stem = stems[each(0..stems.size)]
+  for meant in accepted_forms(stem) {
+    for at in 0..meant.char_count() {
+      expect_back(speller_of(stem), meant, slipped(meant, :struck_instead, at, 'z'))
+    }
+  }
 }
