@@ -1,13 +1,20 @@
 import ./personal_text
 import ./word_list { WordList }
 
-const listed = "a and cat form from I the"
+const listed = "a and cat form from I the they"
 
 const dictionary = """
   teh -> the, always
   th ecat -> the cat, always
   i -> I, always
   form -> from, always
+  hte -> the, always
+  hte y -> they, always
+  tehy -> they, always
+  iand -> and, always
+  ecat -> cat, always
+  fo rm -> form, always
+  fo -> from, always
   zzz -> unlisted, always
   """
 
@@ -17,11 +24,15 @@ fn new_app() -> App {
   app
 }
 
-// A < stands for Backspace.
+// A < stands for Backspace, a > for Delete, a ^ for Ctrl-Home, a $ for Ctrl-End and a ~ for Right.
 fn App.type_in(edit self, keys: Str) {
   for key in keys.chars {
     @apply(match key {
       '<' => :backspace
+      '>' => :delete
+      '^' => :move(:letter_start)
+      '$' => :move(:letter_end)
+      '~' => :move(:right)
       '\n' => :new_line
       else => :type_char(key)
     })
@@ -57,6 +68,25 @@ test "Backspace puts back what was typed, and it's left alone there but not else
   expect after_typing("teh <<\n") == "teh\n"
   expect after_typing("teh <<<<<teh teh ") == "teh the "
   expect after_typing("th ecat << ") == "th ecat "
+}
+
+test "a word that was put back stays so when its letters are typed again" {
+  expect after_typing("teh <^T>$< ") == "Teh "
+  expect after_typing("Teh <^>t^so $< ") == "so teh "
+  expect after_typing("teh <^T>E>H>$<, ") == "TEH, "
+  expect after_typing("teh <^>>>teh^so $< ") == "so teh "
+  expect after_typing("teh <cat^>>>>teh ") == "teh cat"
+}
+
+test "a word that was put back isn't corrected along with its neighbor, or by halves" {
+  expect after_typing("hte <y ") == "hte y " and after_typing("hte <<<<<a hte ") == "a the "
+  expect after_typing("ecat <^th $< ") == "th ecat "
+  expect after_typing("o rm^f$ <^~~> ") == "fo rm "
+}
+
+test "another mistake in the same place is still corrected" {
+  expect after_typing("teh <<<<<hte ") == "the "
+  expect after_typing("i <<and ") == "and " and after_typing("teh <<y ") == "they "
 }
 
 test "the third acceptance makes a correction automatic" {
@@ -109,5 +139,76 @@ test "after any keys, a space changes nothing that Backspace doesn't put back fo
     expect app.letter.text == typed
     app.type_in("< ")
     expect app.letter.text == typed
+  }
+}
+
+type Side = before | after
+
+// Each of these leaves the word as it was, but for its capitals.
+type Rework =
+  | write_around(Side, Fragment)
+  | delete_around(Side)
+  | retype_letter(at: u8, is_capital: Bool, order: Order)
+  | retype_word(is_capital: Bool)
+
+type Order = delete_first | type_before_it | type_after_it
+
+// `start` is where the word "teh" is, before and after.
+fn App.rework(edit self, edit start: Size, rework: Rework) {
+  match rework {
+    :write_around(:before, fragment) => {
+      @letter.move_to(start)
+      @type_in("{fragment.keys} ")
+      start = @letter.cursor
+    }
+    :write_around(:after, fragment) => {
+      @letter.move_to(start + 3)
+      @type_in(" {fragment.keys}")
+    }
+    :delete_around(:before) => {
+      @letter.move_to(0)
+      while start > 0 {
+        size = @letter.text.size
+        @type_in(">")
+        start -= size - @letter.text.size
+      }
+    }
+    :delete_around(:after) => {
+      @letter.move_to(start + 3)
+      while @letter.text.size > start + 3 { @type_in(">") }
+    }
+    :retype_letter(at, is_capital, order) => {
+      index = Int(at) % 3
+      key = (if is_capital { "TEH" } else { "teh" })[index..index + 1]
+      @letter.move_to(start + index)
+      @type_in(match order {
+        :delete_first => ">{key}"
+        :type_before_it => "{key}>"
+        :type_after_it => "~{key}"
+      })
+
+      if order is :type_after_it {
+        @letter.move_to(start + index)
+        @type_in(">")
+      }
+    }
+    :retype_word(is_capital) => {
+      @letter.move_to(start + 3)
+      @type_in(if is_capital { "<<<Teh" } else { "<<<teh" })
+    }
+  }
+}
+
+test "however it's reworked, a word that was put back is left alone, and a new one isn't" (
+  reworks: List<Rework>,
+) {
+  var app = new_app(), start: Size = 0
+  app.type_in("teh <")
+  for rework in reworks {
+    app.rework(edit start, rework)
+    var tried = copy app
+    tried.letter.move_to(start + 3)
+    tried.type_in(" teh ")
+    expect tried.letter.text[start..].lower_ascii().starts_with("teh the ")
   }
 }

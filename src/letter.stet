@@ -1,16 +1,17 @@
 // The text that's being written, and the cursor in it. Positions are byte offsets.
 import unicode
+import ./capitals
+import ./kept { Kept }
 
 // The bytes of a text from `start` up to `end`.
 pub data Span { start: Size, end: Size } where start <= end
 
 pub fn Span.of(self, text: Str) -> Str { text[@start..@end] }
 
+pub fn Span.size(self) -> Size { @end - @start }
+
 // A correction that was made without asking. `span` is where it is now.
 pub data AutomaticChange { span: Span, typed: Text }
-
-// A spelling that the writer put back, and where it starts.
-type Kept { start: Size, typed: Text }
 
 pub type Letter {
   pub readonly text: Text,
@@ -36,20 +37,11 @@ pub fn Letter.replace(edit self, span: Span, replacement: Str) {
     == (old @text).bytes[..span.start] + replacement.bytes + (old @text).bytes[span.end..]
 
   @undoable = none
-  for edit kept in @kept { kept.start = kept.start_after(@text, span, replacement.size) }
   @text.replace_range(span.start, span.end, replacement)
+  for edit mark in @kept { mark.follow(@text, span, replacement.size) }
   if @cursor >= span.start {
     @cursor = span.start + replacement.size + max(@cursor - span.end, 0)
   }
-}
-
-// Returns where a kept word starts once `span` is replaced. What's typed right at its start pushes
-// it along, unless its first letter has been deleted, when this is the word being typed again.
-fn Kept.start_after(self, text: Str, span: Span, new_size: Size) -> Size {
-  if @start < span.end { return min(@start, span.start) }
-
-  is_typed_again = @start == span.start and not text[@start..].starts_with(@typed.first_chars(1))
-  if is_typed_again { @start } else { span.start + new_size + (@start - span.end) }
 }
 
 // Replaces a word that's before the cursor, in a way that Backspace can undo.
@@ -64,15 +56,8 @@ pub fn Letter.correct_automatically(edit self, span: Span, fix: Str) {
   }
 }
 
-// Whether the writer has put this spelling back here, alone or with the word before it.
-pub fn Letter.is_kept(self, span: Span) -> Bool {
-  @kept.any(
-    kept => kept.start <= span.start
-      and kept.start + kept.typed.size == span.end
-      and @text.slice(kept.start, span.end) is some(written)
-      and unicode.fold_simple(written) == unicode.fold_simple(kept.typed)
-  )
-}
+// Whether replacing these words would change a spelling that the writer has put back.
+pub fn Letter.is_kept(self, span: Span) -> Bool { @kept.any(mark => mark.is_in(@text, span)) }
 
 pub fn Letter.insert(edit self, typed: Str) {
   @replace(Span { start: @cursor, end: @cursor }, typed)
@@ -92,7 +77,8 @@ pub fn Letter.paste(edit self, pasted: Str) {
 pub fn Letter.backspace(edit self) {
   change = @undoable.take() else return @replace(Span { start: @one_left(), end: @cursor }, "")
   @replace(change.span, change.typed)
-  @kept.push(Kept { start: change.span.start, typed: change.typed })
+  restored = Span { start: change.span.start, end: change.span.start + change.typed.size }
+  @kept.push(Kept { span: restored, key: capitals.key_of(change.typed) })
 }
 
 // Only here for its claim: Backspace gives back exactly what was typed, and marks it as kept.
