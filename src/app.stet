@@ -51,6 +51,13 @@ pub type App {
   // Whether the last key changed the text, so that a word at the cursor may not be finished.
   is_typing: Bool = false,
 }
+  // The choices are never left over from an earlier text or dictionary.
+  claim if @menu is some(open) {
+    every choice in open.choices {
+      @speller.accepts_phrase(choice.text)
+        and words.spares_addresses(@letter.text.bytes, choice.span)
+    }
+  }
 
 pub fn App.new(text: Str, take speller: Speller) -> App {
   App { letter: Letter.new(text), speller }
@@ -79,6 +86,8 @@ pub fn App.fit_page(edit self, columns: Size, rows: Size) {
 
 // Returns the words to underline in a part of the letter.
 pub fn App.underlined(self, part: Span) -> List<Span> {
+  claim every word in result { words.spares_addresses(@letter.text.bytes, word) }
+
   words.words_near(@letter.text, part)
     .filter(word => not @is_unfinished(word) and not @speller.accepts(word.of(@letter.text)))
 }
@@ -109,6 +118,8 @@ pub fn App.apply(edit self, action: Action) {
 }
 
 fn App.type_blank(edit self, blank: Str) {
+  proved require @menu is none
+
   position = @letter.cursor
   @letter.insert(blank)
   if automatic.change_before(@speller, @letter, position) is some(change) {
@@ -124,6 +135,8 @@ fn App.offer_nearest(edit self) {
 }
 
 fn App.offer(edit self, word: Span?) {
+  proved require if word is some(span) { words.spares_addresses(@letter.text.bytes, span) }
+
   @menu = word.map(span => Menu.new(@speller, @letter.text, span))
   if word is none { @notice = "There are no unknown words." }
 }
@@ -137,6 +150,12 @@ fn App.unknown_from(self, position: Int) -> Span? {
 }
 
 pub fn App.apply_to_menu(edit self, action: MenuAction) {
+  // The letter only changes by one of the choices that were shown.
+  claim @letter.text == old @letter.text
+    or (old @menu is some(shown) and any choice in shown.choices {
+      letter.is_replaced(old @letter.text.bytes, choice.span, choice.text.bytes, @letter.text.bytes)
+    })
+
   edit open = @menu else return
   word = open.word
   match action {

@@ -44,6 +44,8 @@ pub fn change_before(speller: Speller, letter: Letter, blank: Size) -> Suggestio
       and change.correction.typo == capitals.key_of(change.span.of(letter.text))
   }
 
+  claim if result is some(change) { words.spares_addresses(letter.text.bytes, change.span) }
+
   word = try words.words_of(letter.text, words.run_around(letter.text, blank)).last()
   if words.pair_ending_with(letter.text, word) is some(pair)
       and change_for(speller, letter, pair) is some(change) {

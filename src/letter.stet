@@ -10,6 +10,11 @@ pub fn Span.of(self, text: Str) -> Str { text[@start..@end] }
 
 pub fn Span.size(self) -> Size { @end - @start }
 
+// Whether `after` is `before` with `replacement` in place of the span.
+pub spec fn is_replaced(before: [u8], span: Span, replacement: [u8], after: [u8]) -> Bool {
+  span.end <= before.size and after == before[..span.start] + replacement + before[span.end..]
+}
+
 // A correction that was made without asking. `span` is where it is now.
 pub data AutomaticChange { span: Span, typed: Text }
 
@@ -83,7 +88,7 @@ pub fn Letter.backspace(edit self) {
 
 // Only here for its claim: Backspace gives back exactly what was typed, and marks it as kept.
 pub fn backspace_undoes_a_correction(before: Letter, span: Span, fix: Str) -> Bool {
-  require span.end <= before.cursor
+  require span.start < span.end <= before.cursor
   require before.text.is_boundary(span.start), before.text.is_boundary(span.end)
   claim result
 

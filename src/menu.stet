@@ -15,6 +15,9 @@ pub type Menu {
 
 pub fn Menu.new(speller: Speller, letter: Str, word: Span) -> Menu {
   claim every choice in result.choices { speller.accepts_phrase(choice.text) }
+  claim if words.spares_addresses(letter.bytes, word) {
+    every choice in result.choices { words.spares_addresses(letter.bytes, choice.span) }
+  }
 
   Menu { word, choices: suggestions.suggest(speller, letter, word).first_items(max_choices) }
 }
@@ -29,12 +32,16 @@ pub fn Menu.step(edit self, by: Int) {
 
 // Returns the last unknown word that starts before a position.
 pub fn unknown_before(speller: Speller, letter: Str, position: Int) -> Span? {
+  claim if result is some(word) { words.spares_addresses(letter.bytes, word) }
+
   words.all_words(letter)
     .last_where(word => word.start < position and not speller.accepts(word.of(letter)))
 }
 
 // Returns the first unknown word that starts at or after a position.
 pub fn unknown_from(speller: Speller, letter: Str, position: Int) -> Span? {
+  claim if result is some(word) { words.spares_addresses(letter.bytes, word) }
+
   words.all_words(letter)
     .first_where(word => word.start >= position and not speller.accepts(word.of(letter)))
 }

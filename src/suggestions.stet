@@ -20,6 +20,10 @@ pub data Suggestion { span: Span, text: Text, correction: Correction, cost: Int 
 // Returns the corrections for a word of the letter, the best first.
 pub fn suggest(speller: Speller, letter: Str, word: Span) -> List<Suggestion> {
   claim every suggestion in result { speller.accepts_phrase(suggestion.text) }
+  claim if words.spares_addresses(letter.bytes, word) {
+    every suggestion in result { words.spares_addresses(letter.bytes, suggestion.span) }
+  }
+
   claim every later in 0..result.size {
     every earlier in 0..later {
       speller.personal.times_accepted(result[earlier].correction)
@@ -43,6 +47,8 @@ fn rank(personal: Personal, offer: Suggestion) -> (Int, Int, Text, Text, Size, S
 
 // Has each text once, although it may be both remembered and guessed.
 fn candidates(speller: Speller, letter: Str, span: Span) -> List<Suggestion> {
+  claim every offer in result { offer.span == span }
+
   var best = Map<Text, Suggestion>()
   for offer in remembered(speller, letter, span) + guessed(speller, letter, span) {
     edit kept = best.get_or_insert(offer.text, offer)
@@ -65,6 +71,8 @@ pub fn recalled(speller: Speller, letter: Str, span: Span, correction: Correctio
 }
 
 fn guessed(speller: Speller, letter: Str, span: Span) -> List<Suggestion> {
+  claim every offer in result { offer.span == span }
+
   typed = span.of(letter)
   var found = List<Suggestion>()
 

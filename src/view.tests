@@ -68,6 +68,23 @@ test "an unknown word is underlined once it's finished" {
   expect underlined(desk.press(left)) == ["Teh", "sta", "adn"]
 }
 
+test "nothing that's left alone is underlined, or taken into a correction of its neighbors" {
+  run = each(
+    "ecat.com/th",
+    "ecat@th",
+    "ecat-2-th",
+    "ecat://th",
+    "ecat٣th",
+    "ecaté.éth",
+    "www.",
+    "http:th",
+  )
+  var desk = Desk.new("th {run} ecat")
+  expect underlined(desk.press("")) == ["th", "ecat"]
+  desk.press("\t" + each("", "\t") + down.repeat(each(0..4)) + "\r")
+  expect desk.app.letter.text.contains(" {run} ") and desk.app.letter.text != "th {run} ecat"
+}
+
 test "a word that's broken over two rows is underlined on both" {
   var desk = Desk.new("x".repeat(60))
   expect underlined(desk.press("")) == ["x".repeat(58), "xx"]

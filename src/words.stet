@@ -7,9 +7,43 @@ import ./letter { Span }
 
 pub fn is_blank(byte: u8) -> Bool { byte is ' ' | '\t' | '\n' | '\r' }
 
+// Whether a byte shows that it's in a number or an address: a digit, an @, the start of "://", or a
+// dot between two letters. This is rule 3 in its own words, so it uses none of the code below.
+pub spec fn is_sign(text: [u8], at: Int) -> Bool {
+  0 <= at < text.size
+    and (text[at] is '0'..='9' | '@'
+      or (at + 2 < text.size and text[at] == ':' and text[at + 1] == '/' and text[at + 2] == '/')
+      or (0 < at < text.size - 1
+        and text[at] == '.'
+        and text[at - 1] is 'a'..='z' | 'A'..='Z'
+        and text[at + 1] is 'a'..='z' | 'A'..='Z'))
+}
+
+pub spec fn has_no_blank(text: [u8], start: Int, end: Int) -> Bool {
+  every at in max(start, 0)..min(end, text.size) { text[at] is not ' ' | '\t' | '\n' | '\r' }
+}
+
+// Whether a span is clear of every address and word with digits: it has no sign of one, and there's
+// a blank between it and each sign on either side.
+pub spec fn spares_addresses(text: [u8], span: Span) -> Bool {
+  every at in 0..text.size {
+    if is_sign(text, at) {
+      (at < span.start and not has_no_blank(text, at, span.start))
+        or (at >= span.end and not has_no_blank(text, span.end, at))
+    }
+  }
+}
+
+spec fn is_run(text: [u8], run: Span) -> Bool {
+  run.end <= text.size
+    and (run.start == 0 or text[run.start - 1] is ' ' | '\t' | '\n' | '\r')
+    and (run.end == text.size or text[run.end] is ' ' | '\t' | '\n' | '\r')
+}
+
 // Returns the run that touches a position. It's empty if there are blanks on both sides.
 pub fn run_around(text: Str, position: Size) -> Span {
   require position <= text.size
+  claim is_run(text.bytes, result) and result.start <= position <= result.end
 
   var start = position, end = position
   while start > 0 and not is_blank(text[start - 1]) { start -= 1 }
@@ -20,6 +54,7 @@ pub fn run_around(text: Str, position: Size) -> Span {
 // Returns, in order, the words of every run that touches the span.
 pub fn words_near(text: Str, span: Span) -> List<Span> {
   require span.end <= text.size
+  claim every word in result { spares_addresses(text.bytes, word) }
 
   var found = List<Span>(), position = span.start
   while position <= span.end {
@@ -31,11 +66,19 @@ pub fn words_near(text: Str, span: Span) -> List<Span> {
   found
 }
 
-pub fn all_words(text: Str) -> List<Span> { words_near(text, Span { start: 0, end: text.size }) }
+pub fn all_words(text: Str) -> List<Span> {
+  claim every word in result { spares_addresses(text.bytes, word) }
+
+  words_near(text, Span { start: 0, end: text.size })
+}
 
 // Returns the word together with the one before it, and with the one after it, wherever there's
 // just one space between them.
 pub fn pairs_with(text: Str, word: Span) -> List<Span> {
+  claim if spares_addresses(text.bytes, word) {
+    every pair in result { spares_addresses(text.bytes, pair) }
+  }
+
   var pairs = List<Span>()
   if pair_ending_with(text, word) is some(pair) { pairs.push(pair) }
   if text.get(word.end) == ' '
@@ -48,6 +91,10 @@ pub fn pairs_with(text: Str, word: Span) -> List<Span> {
 }
 
 pub fn pair_ending_with(text: Str, word: Span) -> Span? {
+  claim if spares_addresses(text.bytes, word) and result is some(pair) {
+    spares_addresses(text.bytes, pair) and pair.end == word.end
+  }
+
   if text.get(word.start - 1) != ' ' { return none }
 
   previous = try words_of(text, run_around(text, word.start - 1)).last()
@@ -57,14 +104,21 @@ pub fn pair_ending_with(text: Str, word: Span) -> Span? {
 // A word is made of letters, with single apostrophes or hyphens between them.
 pub fn words_of(text: Str, run: Span) -> List<Span> {
   claim if is_left_alone(run.of(text)) { result.is_empty() }
+  claim every word in result { run.start <= word.start < word.end <= run.end }
+  claim if is_run(text.bytes, run) {
+    every word in result { spares_addresses(text.bytes, word) }
+  }
 
   var found = List<Span>()
   if is_left_alone(run.of(text)) { return found }
 
-  var can_extend = false
-  for (offset, char) in unicode.char_indices(run.of(text)) {
-    start = run.start + offset
-    end = start + char.utf8_size()
+  var can_extend = false, end = run.start
+  for char in run.of(text).chars {
+    invariant end + _rest.size == run.end and end >= run.start
+    invariant every word in found { run.start <= word.start < word.end <= end }
+
+    start = end
+    end += char.utf8_size()
     if not is_word_char(char) {
       can_extend = is_joiner(char) and found.last() is some(word) and word.end == start
     } else if can_extend {
@@ -79,6 +133,8 @@ pub fn words_of(text: Str, run: Span) -> List<Span> {
 }
 
 pub fn is_word_char(char: Char) -> Bool {
+  claim if char is 'a'..='z' | 'A'..='Z' { result }
+
   unicode.is_letter(char) or unicode.category(char) is :nonspacing_mark | :spacing_mark
 }
 
@@ -86,6 +142,9 @@ pub fn is_joiner(char: Char) -> Bool { char is '\'' | '’' | '-' }
 
 fn is_left_alone(run: Str) -> Bool {
   claim if run.bytes.any(byte => '0' <= byte <= '9') or run.contains("://") { result }
+  claim every at in 0..run.size {
+    if is_sign(run.bytes, at) { result }
+  }
 
   run.bytes.any(byte => byte.is_digit())
     or run.contains("://")
@@ -104,8 +163,21 @@ fn starts_address(run: Str) -> Bool {
 
 // As in "example.com", and also "notes.txt" and "p.m."
 fn has_inner_dot(run: Str) -> Bool {
+  claim every at in 0..run.size {
+    if run[at] == '.' and is_sign(run.bytes, at) { result }
+  }
+
   var is_after_letter = false, is_after_dot = false
   for char in run.chars {
+    invariant _rest.size <= run.size and _rest.bytes == run.bytes[run.size - _rest.size..]
+    invariant every at in 0..run.size {
+      if run[at] == '.' and is_sign(run.bytes, at) {
+        run.size - _rest.size <= at + 1
+          and (if run.size - _rest.size == at { is_after_letter })
+          and (if run.size - _rest.size == at + 1 { is_after_dot })
+      }
+    }
+
     if is_after_dot and is_word_char(char) { return true }
     is_after_dot = is_after_letter and char == '.'
     is_after_letter = is_word_char(char)
