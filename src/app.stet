@@ -5,6 +5,7 @@ import ./menu { Menu }
 import ./page { Page }
 import ./personal { Personal }
 import ./speller { Speller }
+import ./suggestions
 import ./words
 
 pub type Move =
@@ -52,6 +53,11 @@ pub type App {
   is_typing: Bool = false,
 }
   // The choices are never left over from an earlier text or dictionary.
+  claim if @menu is some(open) {
+    open.has_favorites_first(@speller.personal)
+      and suggestions.is_ranked(@speller.personal, open.choices)
+  }
+
   claim if @menu is some(open) {
     every choice in open.choices {
       @speller.accepts_phrase(choice.text)
@@ -170,6 +176,13 @@ pub fn App.apply_to_menu(edit self, action: MenuAction) {
 }
 
 fn App.choose(edit self, index: Size) {
+  // The choice that's put in is the one that's counted.
+  claim if old @menu is some(shown) and shown.choices.get(index) is some(chosen) {
+    letter.is_replaced(old @letter.text.bytes, chosen.span, chosen.text.bytes, @letter.text.bytes)
+      and @speller.personal.times_accepted(chosen.correction)
+        == min(Int((old @speller).personal.times_accepted(chosen.correction)) + 1, u32.max_value())
+  }
+
   open = @menu.take() else return
   choice = open.choices.get(index) else return
   @letter.replace(choice.span, choice.text)

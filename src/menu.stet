@@ -1,5 +1,6 @@
 // The corrections that are on offer for one word.
 import ./letter { Span }
+import ./personal { Personal }
 import ./speller { Speller }
 import ./suggestions { Suggestion }
 import ./words
@@ -13,7 +14,22 @@ pub type Menu {
   pub readonly selected: Size = 0,
 }
 
+// Whether no choice is above one that has been accepted more often.
+pub spec fn Menu.has_favorites_first(self, personal: Personal) -> Bool {
+  every later in 0..@choices.size {
+    every earlier in 0..later {
+      personal.times_accepted(@choices[earlier].correction)
+        >= personal.times_accepted(@choices[later].correction)
+    }
+  }
+}
+
 pub fn Menu.new(speller: Speller, letter: Str, word: Span) -> Menu {
+  claim result.word == word and result.has_favorites_first(speller.personal)
+  claim suggestions.is_ranked(speller.personal, result.choices)
+
+  // Only the worst are left out, and only for lack of room.
+  claim result.choices == suggestions.suggest(speller, letter, word).first_items(7)
   claim every choice in result.choices { speller.accepts_phrase(choice.text) }
   claim if words.spares_addresses(letter.bytes, word) {
     every choice in result.choices { words.spares_addresses(letter.bytes, choice.span) }

@@ -97,6 +97,22 @@ pub fn Personal.accept(edit self, correction: Correction) {
   history.accepted = history.accepted.saturating_add(1)
 }
 
+// Only here for its claim: a history is what was accepted, and not when.
+pub fn order_of_acceptances_is_forgotten(
+  start: Personal,
+  first: Correction,
+  second: Correction,
+) -> Bool {
+  claim result
+
+  var forward = copy start, backward = copy start
+  forward.accept(first)
+  forward.accept(second)
+  backward.accept(second)
+  backward.accept(first)
+  forward == backward
+}
+
 // Combines two dictionaries that both began as `base`. If both have changed an entry, mine wins.
 pub fn merge(base: Personal, mine: Personal, take theirs: Personal) -> Personal {
   claim every word: Text {

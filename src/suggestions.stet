@@ -31,6 +31,8 @@ pub fn suggest(speller: Speller, letter: Str, word: Span) -> List<Suggestion> {
     }
   }
 
+  claim is_ranked(speller.personal, result)
+
   var found = candidates(speller, letter, word)
   for pair in words.pairs_with(letter, word) { found.append(candidates(speller, letter, pair)) }
   found
@@ -40,9 +42,39 @@ pub fn suggest(speller: Speller, letter: Str, word: Span) -> List<Suggestion> {
 
 // The lowest comes first. No two suggestions tie, so their order never depends on how the words
 // were stored or found.
-fn rank(personal: Personal, offer: Suggestion) -> (Int, Int, Text, Text, Size, Size) {
+fn rank(personal: Personal, offer: Suggestion) -> (Int, Int, Text, Text, Size, Size, Text) {
   times = Int(personal.times_accepted(offer.correction))
-  (-times, offer.cost, offer.text, offer.correction.fix, offer.span.start, offer.span.end)
+  (
+    -times,
+    offer.cost,
+    offer.text,
+    offer.correction.fix,
+    offer.span.start,
+    offer.span.end,
+    offer.correction.typo,
+  )
+}
+
+pub spec fn is_ranked(personal: Personal, offers: [Suggestion]) -> Bool {
+  every later in 0..offers.size {
+    every earlier in 0..later {
+      not (rank(personal, offers[later]) < rank(personal, offers[earlier]))
+    }
+  }
+}
+
+// Equal dictionaries put the same suggestions in one order, however either was stored or found.
+pub proof fn same_history_gives_same_order(
+  mine: Personal,
+  yours: Personal,
+  my_offers: [Suggestion],
+  your_offers: [Suggestion],
+) {
+  require mine.corrections == yours.corrections, is_permutation(my_offers, your_offers)
+  require is_ranked(mine, my_offers), is_ranked(yours, your_offers)
+  claim my_offers == your_offers
+
+  permutation_sorted(my_offers, your_offers, (a, b) => rank(mine, a) < rank(mine, b))
 }
 
 // Has each text once, although it may be both remembered and guessed.

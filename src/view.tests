@@ -154,6 +154,21 @@ test "a correction that was accepted is offered first the next time" {
   expect desk.press("teh\t3 teh\t").text().contains("1 tea")
 }
 
+test "the screen lists the seven most accepted corrections, in whatever order they were entered" {
+  var entries = List<Text>()
+  for count, fix in ["the", "a", "tea", "sir", "and", "ten", "cat", "sat", "dear"] {
+    entries.push("teh -> {fix}, accepted {count}\r")
+  }
+
+  if each(true, false) { entries.reverse() }
+  var desk = Desk.new("teh")
+  desk.press(dictionary + entries.join(""))
+  desk.press(escape)
+  rows = desk.press("\t").text().lines().map(line => copy line.replace("│", "").trim())
+  expect rows.filter(row => row.get(0) is some('0'..='9'))
+    == ["1 dear", "2 sat", "3 cat", "4 ten", "5 and", "6 sir", "7 tea"]
+}
+
 test "+ adds the word, and its underlines go" {
   var desk = Desk.new()
   expect underlined(desk.press("zorb zorbs teh zorb\t+")) == ["teh"]
