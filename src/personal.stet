@@ -70,6 +70,10 @@ pub fn Personal.entries(self) -> List<Entry> {
 }
 
 pub fn Personal.corrections_of(self, typo: Str) -> List<Correction> {
+  claim every correction: Correction {
+    result.has(correction) == (correction.typo == typo and @corrections.has(correction))
+  }
+
   @corrections.filter_map((correction, _) => if correction.typo == typo {
     correction
   } else {

@@ -33,11 +33,30 @@ pub fn suggest(speller: Speller, letter: Str, word: Span) -> List<Suggestion> {
 
   claim is_ranked(speller.personal, result)
 
+  // A correction that was taught for this mistake is offered, if it can be made of accepted words.
+  claim every taught in remembered(speller, letter, word) {
+    if speller.accepts_phrase(taught.text) returns true {
+      has_offer(speller.personal, result, taught)
+    }
+  }
+
   var found = candidates(speller, letter, word)
-  for pair in words.pairs_with(letter, word) { found.append(candidates(speller, letter, pair)) }
-  found
-    .filter(suggestion => speller.accepts_phrase(suggestion.text))
-    .sorted_by(suggestion => rank(speller.personal, suggestion))
+  spec for_word = found
+  for pair in words.pairs_with(letter, word) {
+    invariant every offer in for_word { found.has(offer) }
+
+    found.append(candidates(speller, letter, pair))
+  }
+
+  accepted = found.filter(suggestion => speller.accepts_phrase(suggestion.text))
+  prove every offer in for_word {
+    if speller.accepts_phrase(offer.text) returns true { accepted.has(offer) }
+  }
+
+  spec unsorted = accepted
+  ranked = accepted.sorted_by(suggestion => rank(speller.personal, suggestion))
+  prove every offer in unsorted { ranked.has(offer) }
+  ranked
 }
 
 // The lowest comes first. No two suggestions tie, so their order never depends on how the words
@@ -77,12 +96,32 @@ pub proof fn same_history_gives_same_order(
   permutation_sorted(my_offers, your_offers, (a, b) => rank(mine, a) < rank(mine, b))
 }
 
+// Whether the same change is among the offers, and credited with at least as many acceptances.
+spec fn has_offer(personal: Personal, offers: [Suggestion], wanted: Suggestion) -> Bool {
+  any offer in offers {
+    offer.span == wanted.span
+      and offer.text == wanted.text
+      and personal.times_accepted(offer.correction) >= personal.times_accepted(wanted.correction)
+  }
+}
+
 // Has each text once, although it may be both remembered and guessed.
 fn candidates(speller: Speller, letter: Str, span: Span) -> List<Suggestion> {
   claim every offer in result { offer.span == span }
+  claim every taught in remembered(speller, letter, span) {
+    has_offer(speller.personal, result, taught)
+  }
 
+  offers = remembered(speller, letter, span) + guessed(speller, letter, span)
   var best = Map<Text, Suggestion>()
-  for offer in remembered(speller, letter, span) + guessed(speller, letter, span) {
+  for at, offer in offers {
+    invariant every text, kept in best { kept.text == text and kept.span == span }
+    invariant every done in offers[..at] {
+      best.get(done.text) is some(kept)
+        and speller.personal.times_accepted(kept.correction)
+          >= speller.personal.times_accepted(done.correction)
+    }
+
     edit kept = best.get_or_insert(offer.text, offer)
     if rank(speller.personal, offer) < rank(speller.personal, kept) { kept = offer }
   }
@@ -91,6 +130,14 @@ fn candidates(speller: Speller, letter: Str, span: Span) -> List<Suggestion> {
 }
 
 fn remembered(speller: Speller, letter: Str, span: Span) -> List<Suggestion> {
+  claim every offer in result { offer.span == span }
+  claim every correction, _ in speller.personal.corrections {
+    if correction.typo == capitals.key_of(span.of(letter))
+        and recalled(speller, letter, span, correction) returns some(taught) {
+      result.has(taught)
+    }
+  }
+
   speller.personal.corrections_of(capitals.key_of(span.of(letter)))
     .filter_map(correction => recalled(speller, letter, span, correction))
 }
