@@ -10,11 +10,32 @@ import ./words
 // mistake that stands for two words by turns is always asked about.
 const lead_needed = 3
 
+// Whether the owner has taught a correction. It's the first of those that he has marked "always",
+// or he has marked none so, and has accepted it three times more than any other.
+pub spec fn is_taught(personal: Personal, correction: Correction) -> Bool {
+  history = personal.corrections.get(correction) else return false
+  (history.mode is :always or (history.mode is :learning and history.accepted >= 3))
+    and every rival, its in personal.corrections {
+      if rival.typo == correction.typo and rival != correction {
+        if history.mode is :always {
+          its.mode is not :always or correction.fix < rival.fix
+        } else {
+          its.mode is not :always and history.accepted >= its.accepted + 3
+        }
+      }
+    }
+}
+
 pub fn automatic_correction(personal: Personal, typo: Str) -> Correction? {
   claim if result is some(chosen) {
     chosen.typo == typo
       and personal.corrections.get(chosen) is some(history)
       and (history.mode is :always or (history.mode is :learning and history.accepted >= 3))
+  }
+
+  claim if result is some(chosen) { is_taught(personal, chosen) }
+  claim every correction: Correction {
+    if correction.typo == typo and is_taught(personal, correction) { result == correction }
   }
 
   known = personal.corrections_of(typo)
@@ -42,6 +63,12 @@ pub fn change_before(speller: Speller, letter: Letter, blank: Size) -> Suggestio
       and not letter.is_kept(change.span)
       and is_automatic(speller.personal, change.correction)
       and change.correction.typo == capitals.key_of(change.span.of(letter.text))
+  }
+
+  // The words that are put in are the taught ones, but for their capitals and apostrophes.
+  claim if result is some(change) {
+    is_taught(speller.personal, change.correction)
+      and capitals.key_of(change.text) == capitals.key_of(change.correction.fix)
   }
 
   claim if result is some(change) { words.spares_addresses(letter.text.bytes, change.span) }

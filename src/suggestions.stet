@@ -144,9 +144,19 @@ fn remembered(speller: Speller, letter: Str, span: Span) -> List<Suggestion> {
 
 // Fits a correction from the dictionary to the text. It goes ahead of every guess.
 pub fn recalled(speller: Speller, letter: Str, span: Span, correction: Correction) -> Suggestion? {
+  claim if result is some(offer) {
+    offer.span == span
+      and offer.correction == correction
+      and capitals.key_of(offer.text) == capitals.key_of(correction.fix)
+  }
+
   typed = span.of(letter)
   text = capitals.in_style_of(typed, try speller.spell_phrase(correction.fix))
-  if text == typed { none } else { Suggestion { span, text, correction, cost: Int.min_value() } }
+
+  // Capitals can change a word, as when a dotless ı becomes an I.
+  if text == typed or capitals.key_of(text) != capitals.key_of(correction.fix) { return none }
+
+  Suggestion { span, text, correction, cost: Int.min_value() }
 }
 
 fn guessed(speller: Speller, letter: Str, span: Span) -> List<Suggestion> {

@@ -78,6 +78,23 @@ test "a correction written by hand is offered, but only if it's made of accepted
   expect not corrected(speller, "ds").has("dear madam")
 }
 
+test "a taught correction is offered in any capitals and with either apostrophe" {
+  speller = taught("Zoë\ndn't -> don't\nzl -> zoë london\nwk -> Well-known")
+  for (typed, expected) in [
+    ("Dn’t", "Don’t"),
+    ("ZL", "ZOË LONDON"),
+    ("zl", "Zoë London"),
+    ("WK", "WELL-KNOWN"),
+  ] {
+    expect corrected(speller, typed).first() == expected
+  }
+}
+
+test "capitals don't turn a taught correction into another word" {
+  speller = taught("sık\nsik\nqq -> sık")
+  expect corrected(speller, "qq") == ["sık"] and corrected(speller, "QQ") == []
+}
+
 test "an added word is offered, with its endings" {
   expect corrected(taught("Zoë"), "Zoe's") == ["Zoë's", "Zoës"]
 }
