@@ -71,7 +71,9 @@ pub fn change_before(speller: Speller, letter: Letter, blank: Size) -> Suggestio
       and capitals.key_of(change.text) == capitals.key_of(change.correction.fix)
   }
 
-  claim if result is some(change) { words.spares_addresses(letter.text.bytes, change.span) }
+  claim if result is some(change) {
+    change.span.size() > 0 and words.spares_addresses(letter.text.bytes, change.span)
+  }
 
   word = try words.words_of(letter.text, words.run_around(letter.text, blank)).last()
   if words.pair_ending_with(letter.text, word) is some(pair)

@@ -9,6 +9,14 @@ pub data Kept { span: Span, key: Text }
 
 // `text` is the letter after `edited` was replaced by `new_size` bytes.
 pub fn Kept.follow(edit self, text: Str, edited: Span, new_size: Size) {
+  claim if (old @span).start < (old @span).end {
+    (if (old @span).end <= edited.start { @span == old @span })
+      and (if edited.end <= (old @span).start {
+        @span.start == (old @span).start + new_size - edited.size()
+          and @span.size() == (old @span).size()
+      })
+  }
+
   if edited.start < @span.end {
     end = edited.start + new_size + max(@span.end - edited.end, 0)
     is_whole = edited.end <= @span.start

@@ -18,6 +18,11 @@ pub spec fn is_replaced(before: [u8], span: Span, replacement: [u8], after: [u8]
 // A correction that was made without asking. `span` is where it is now.
 pub data AutomaticChange { span: Span, typed: Text }
 
+// Where the text was before it was corrected, and is again once that's undone.
+pub fn AutomaticChange.typed_span(self) -> Span {
+  Span { start: @span.start, end: @span.start + @typed.size }
+}
+
 pub type Letter {
   pub readonly text: Text,
   pub readonly cursor: Size,
@@ -26,6 +31,11 @@ pub type Letter {
   kept: List<Kept> = [],
 }
   claim @cursor <= @text.size and @text.is_boundary(@cursor)
+
+// Whether a spelling that the writer put back is at just these bytes.
+pub spec fn Letter.has_mark(self, start: Int, end: Int) -> Bool {
+  start < end and any mark in @kept { mark.span.start == start and mark.span.end == end }
+}
 
 // The cursor starts at the end, so that the writer can carry on.
 pub fn Letter.new(text: Str) -> Letter {
@@ -41,6 +51,19 @@ pub fn Letter.replace(edit self, span: Span, replacement: Str) {
   claim @text.bytes
     == (old @text).bytes[..span.start] + replacement.bytes + (old @text).bytes[span.end..]
 
+  // A word that was put back keeps its mark through any edit that isn't inside it.
+  claim every word: Span {
+    if (old self).has_mark(word.start, word.end) {
+      (if word.end <= span.start { @has_mark(word.start, word.end) })
+        and (if span.end <= word.start {
+          @has_mark(
+            word.start + replacement.size - span.size(),
+            word.end + replacement.size - span.size(),
+          )
+        })
+    }
+  }
+
   @undoable = none
   @text.replace_range(span.start, span.end, replacement)
   for edit mark in @kept { mark.follow(@text, span, replacement.size) }
@@ -53,6 +76,13 @@ pub fn Letter.replace(edit self, span: Span, replacement: Str) {
 pub fn Letter.correct_automatically(edit self, span: Span, fix: Str) {
   require span.end <= @cursor, @text.is_boundary(span.start), @text.is_boundary(span.end)
 
+  claim is_replaced((old @text).bytes, span, fix.bytes, @text.bytes)
+  claim @cursor == old @cursor + fix.size - span.size()
+  claim @undoable is some(change)
+    and change.span.start == span.start
+    and change.span.size() == fix.size
+    and change.typed.bytes == (old @text).bytes[span.start..span.end]
+
   typed = copy span.of(@text)
   @replace(span, fix)
   @undoable = AutomaticChange {
@@ -62,7 +92,19 @@ pub fn Letter.correct_automatically(edit self, span: Span, fix: Str) {
 }
 
 // Whether replacing these words would change a spelling that the writer has put back.
-pub fn Letter.is_kept(self, span: Span) -> Bool { @kept.any(mark => mark.is_in(@text, span)) }
+pub fn Letter.is_kept(self, span: Span) -> Bool {
+  // A marked word counts, alone or with the word on either side of it.
+  claim every word: Span {
+    if @has_mark(word.start, word.end)
+        and (span.start == word.start
+          or (span.start < word.start and @text.get(word.start - 1) == ' '))
+        and (span.end == word.end or (span.end > word.end and @text.get(word.end) == ' ')) {
+      result
+    }
+  }
+
+  @kept.any(mark => mark.is_in(@text, span))
+}
 
 pub fn Letter.insert(edit self, typed: Str) {
   @replace(Span { start: @cursor, end: @cursor }, typed)
@@ -80,10 +122,19 @@ pub fn Letter.paste(edit self, pasted: Str) {
 
 // Straight after an automatic correction, this undoes that and deletes nothing.
 pub fn Letter.backspace(edit self) {
+  claim if old @undoable is some(change) {
+    is_replaced((old @text).bytes, change.span, change.typed.bytes, @text.bytes)
+      and (if change.span.end <= old @cursor {
+        @cursor == old @cursor + change.typed.size - change.span.size()
+      })
+      and (if change.typed.size > 0 {
+        @has_mark(change.span.start, change.span.start + change.typed.size)
+      })
+  }
+
   change = @undoable.take() else return @replace(Span { start: @one_left(), end: @cursor }, "")
   @replace(change.span, change.typed)
-  restored = Span { start: change.span.start, end: change.span.start + change.typed.size }
-  @kept.push(Kept { span: restored, key: capitals.key_of(change.typed) })
+  @kept.push(Kept { span: change.typed_span(), key: capitals.key_of(change.typed) })
 }
 
 // Only here for its claim: Backspace gives back exactly what was typed, and marks it as kept.
@@ -102,7 +153,10 @@ pub fn Letter.delete(edit self) { @replace(Span { start: @cursor, end: @one_righ
 
 pub fn Letter.move_to(edit self, position: Size) {
   require position <= @text.size, @text.is_boundary(position)
-  claim @text == old @text
+  claim @text == old @text and @cursor == position
+  claim every word: Span {
+    @has_mark(word.start, word.end) == (old self).has_mark(word.start, word.end)
+  }
 
   @undoable = none
   @cursor = position

@@ -155,6 +155,19 @@ test "what's learned in one letter is used in the next" with scenarios {
   })
 }
 
+test "a save between a correction and Backspace doesn't stop it being put back" with scenarios {
+  on_machine(() => {
+    write_file("mine", "teh -> the, always")
+    editor = start_editor()
+    press(editor, "teh ", "Corrected")
+    write_file("mine", "zorb\nteh -> the, always")
+    scenarios.wait(3s)
+    expect read_file("letter") == "the "
+    finish(editor, "\x7f\x7f teh ")
+    expect read_file("letter") == "teh the "
+  })
+}
+
 test "a letter typed straight after Esc isn't lost" with scenarios {
   on_machine(() => {
     finish(start_editor(), "teh\t\x1bn")

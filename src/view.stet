@@ -1,11 +1,16 @@
 // What the screen shows, and what each key does.
+part key_rules
+
 import extra/term_ui as ui
 import extra/tui { Event, Frame, Style }
 import ./app { Action, App, MenuAction }
+import ./automatic
+import ./capitals
 import ./dictionary_view { DictionaryScreen }
-import ./letter { Span }
+import ./letter { Letter, Span }
 import ./menu { Menu }
 import ./page
+import ./words
 
 const unknown_style = Style { color: :red, underline: true }
 const offered_style = Style { color: :yellow, reverse: true }

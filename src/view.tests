@@ -181,6 +181,18 @@ test "an automatic correction is announced, and the word that's put back is unde
   expect underlined(desk.press(backspace)) == ["teh"]
 }
 
+// The claims in key_rules.stet would hold if no key ever corrected anything.
+test "every key for a blank corrects a word, and either Backspace puts it back" {
+  var desk = Desk.new()
+  desk.press("{dictionary}teh -> the, always\r")
+  desk.press(escape)
+  (key, blank) = each((" ", " "), ("\r", "\n"), ("\n", "\n"))
+  desk.press("tEh{key}")
+  expect desk.app.letter.text == "The{blank}"
+  desk.press(each(backspace, "\x08"))
+  expect desk.app.letter.text == "tEh{blank}"
+}
+
 test "a word can be added to the dictionary and removed from it" {
   var desk = Desk.new("zorb quux")
   desk.press("{dictionary}zorb\rquux\r")

@@ -92,7 +92,7 @@ pub fn pairs_with(text: Str, word: Span) -> List<Span> {
 
 pub fn pair_ending_with(text: Str, word: Span) -> Span? {
   claim if spares_addresses(text.bytes, word) and result is some(pair) {
-    spares_addresses(text.bytes, pair) and pair.end == word.end
+    spares_addresses(text.bytes, pair) and pair.start < word.start and pair.end == word.end
   }
 
   if text.get(word.start - 1) != ' ' { return none }

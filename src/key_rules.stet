@@ -1,0 +1,101 @@
+// Rules 3, 4 and 5 of NOTES.md, stated of the keys themselves. The program never calls these
+// functions. Each presses keys in any state of the editor, and is proved to return true.
+part of view
+
+table BlankKey | event: Event {
+  space        | :key(:char(' '), :plain)
+  enter        | :key(:enter, :plain)
+  ctrl_j       | :key(:char('j'), :ctrl)
+}
+
+table BackspaceKey | event: Event {
+  backspace        | :key(:backspace, :plain)
+  ctrl_h           | :key(:char('h'), :ctrl)
+}
+
+// Returns the letter as it would be if nothing were ever corrected.
+fn as_typed(before: App, key: BlankKey) -> Letter {
+  var typed = copy before.letter
+  typed.insert(if key is :space { " " } else { before.letter.line_break() })
+  typed
+}
+
+// A space or a line break changes nothing else, but for one stretch of text that isn't in an
+// address and wasn't put back.
+pub fn a_blank_spares_addresses_and_kept_words(before: App, key: BlankKey) -> ProofOnly<Bool> {
+  require key is not :enter or before.menu is none
+  claim result
+
+  typed = as_typed(before, key)
+  var after = copy before
+  _ = handle(edit after, key.event)
+  change = after.letter.undoable else return proof_only(after.letter.text == typed.text)
+
+  mistake = change.typed_span()
+  fix = change.span.of(after.letter.text)
+  prove letter.is_replaced(typed.text.bytes, mistake, fix.bytes, after.letter.text.bytes)
+  prove words.spares_addresses(typed.text.bytes, mistake)
+  prove not typed.is_kept(mistake)
+  proof_only(
+    letter.is_replaced(typed.text.bytes, mistake, fix.bytes, after.letter.text.bytes)
+      and words.spares_addresses(typed.text.bytes, mistake)
+      and not typed.is_kept(mistake)
+  )
+}
+
+// What it replaces is misspelled, and what it puts in is the correction that was taught for that.
+pub fn a_blank_only_corrects_as_taught(before: App, key: BlankKey) -> Bool {
+  require key is not :enter or before.menu is none
+  claim result
+
+  var after = copy before
+  _ = handle(edit after, key.event)
+  change = after.letter.undoable else return true
+
+  fix = change.span.of(after.letter.text)
+  taught = automatic.automatic_correction(before.speller.personal, capitals.key_of(change.typed))
+    else return false
+  not before.speller.accepts_phrase(change.typed)
+    and before.speller.accepts_phrase(fix)
+    and capitals.key_of(fix) == capitals.key_of(taught.fix)
+}
+
+// If a space or a line break set off a correction, Backspace gives back the text and the cursor
+// exactly as they were typed, and marks the word as kept.
+pub fn backspace_gives_back_what_was_typed(
+  before: App,
+  key: BlankKey,
+  undo: BackspaceKey,
+) -> ProofOnly<Bool> {
+  require key is not :enter or before.menu is none
+  claim result
+
+  typed = as_typed(before, key)
+  var after = copy before
+  _ = handle(edit after, key.event)
+  change = after.letter.undoable else return proof_only(true)
+
+  _ = handle(edit after, undo.event)
+  mistake = change.typed_span()
+  proof_only(
+    after.letter.text == typed.text
+      and after.letter.cursor == typed.cursor
+      and after.letter.has_mark(mistake.start, mistake.end)
+  )
+}
+
+// Every other character goes into the letter as it is, unless the open menu shows it as a key.
+pub fn a_character_is_never_lost(before: App, char: Char) -> Bool {
+  require char != ' '
+  claim result
+
+  if before.menu is some(open)
+      and (char == '+' or Int('1') <= Int(char) < Int('1') + min(open.choices.size, 9)) {
+    return true
+  }
+
+  var typed = copy before.letter, after = copy before
+  typed.insert("{char}")
+  _ = handle(edit after, :key(:char(char), :plain))
+  after.letter.text == typed.text and after.menu is none
+}
