@@ -30,6 +30,24 @@ pub fn LetterFile.holds(self, text: Str) -> Bool {
 pub fn LetterFile.save(edit self, path: Path, text: Str) {
   claim never uses files except [file_changes.snapshot, Snapshot.replace_if_unchanged]
 
+  // It only succeeds if it has just written the letter, or has just read it from the file.
+  claim if succeeds {
+    (any Snapshot.replace_if_unchanged(_, to, data, _) returned _ {
+      to == path and data == text.bytes
+    })
+      or (any file_changes.snapshot(from, _) returned found {
+        from == path and (found.bytes else []) == text.bytes
+      })
+  }
+
+  // It only writes over what it knew of, or the editor's own work.
+  claim before Snapshot.replace_if_unchanged(replaced, _, _, _) {
+    replaced.bytes == (old @known).bytes
+      or (replaced.bytes is some(contents)
+        and (contents == text.bytes
+          or (old @failed_attempt is some(attempt) and contents == attempt.bytes)))
+  }
+
   current = file_changes.snapshot(path)
   if current.bytes != @known.bytes {
     if not @is_own_work(current, text) { fail io.error(path, :changed) }

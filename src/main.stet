@@ -114,6 +114,12 @@ fn run_on_screen(paths: Paths, edit state: State) -> ui.Ending {
 
 // What can't be saved is printed, so that it isn't lost.
 fn save_or_print(paths: Paths, edit state: State) {
+  claim (any LetterFile.save(_, path, text) returned _ {
+    path == paths.letter and text == (old state).app.letter.text
+  }) or (fails and any Console.print(line) returned _ { line == (old state).app.letter.text })
+
+  claim if succeeds { PersonalFile.sync returned _ }
+
   state.saver.save(paths, edit state.app)
   var is_all_saved = true
   if state.saver.personal_error is some(error) {
@@ -132,6 +138,8 @@ fn save_or_print(paths: Paths, edit state: State) {
 }
 
 fn run(options: Options) -> ui.Ending {
+  claim after run_on_screen returned _ { save_or_print called }
+
   paths = paths_for(options)
   var state = load(paths, options.words.path())
   ending = run_on_screen(paths, edit state)

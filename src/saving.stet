@@ -23,6 +23,15 @@ pub fn Saver.new(take letter_file: LetterFile, take personal_file: PersonalFile)
 
 // Writing goes on after a failure, which is kept to be shown.
 pub fn Saver.save(edit self, paths: Paths, edit app: App) {
+  claim identical(app.letter, (old app).letter)
+  claim if @letter_error is none {
+    any LetterFile.save(_, path, text) returned _ {
+      path == paths.letter and text == app.letter.text
+    }
+  }
+
+  claim if @personal_error is none { PersonalFile.sync returned _ }
+
   @letter_error = none
   @letter_file.save(paths.letter, app.letter.text) catch e { @letter_error = e }
 
