@@ -107,6 +107,10 @@ pub fn Letter.is_kept(self, span: Span) -> Bool {
 }
 
 pub fn Letter.insert(edit self, typed: Str) {
+  claim @text.bytes
+    == (old @text).bytes[..old @cursor] + typed.bytes + (old @text).bytes[old @cursor..]
+  claim @cursor == old @cursor + typed.size
+
   @replace(Span { start: @cursor, end: @cursor }, typed)
 }
 
