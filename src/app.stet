@@ -125,6 +125,12 @@ pub fn App.apply(edit self, action: Action) {
 
 fn App.type_blank(edit self, blank: Str) {
   proved require @menu is none
+  claim if @letter.undoable is some(change) {
+    change.typed.size > 0
+      and change.span.end <= @letter.cursor
+      and @letter.cursor + change.typed.size - change.span.size()
+        == (old @letter).cursor + blank.size
+  }
 
   position = @letter.cursor
   @letter.insert(blank)

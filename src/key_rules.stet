@@ -53,6 +53,8 @@ pub fn a_blank_only_corrects_as_taught(before: App, key: BlankKey) -> Bool {
   change = after.letter.undoable else return true
 
   fix = change.span.of(after.letter.text)
+  prove not before.speller.accepts_phrase(change.typed)
+  prove before.speller.accepts_phrase(fix)
   taught = automatic.automatic_correction(before.speller.personal, capitals.key_of(change.typed))
     else return false
   not before.speller.accepts_phrase(change.typed)
@@ -74,6 +76,14 @@ pub fn backspace_gives_back_what_was_typed(
   var after = copy before
   _ = handle(edit after, key.event)
   change = after.letter.undoable else return proof_only(true)
+
+  // The correction left all that Backspace needs.
+  prove after.menu is none and change.typed.size > 0 and change.span.end <= after.letter.cursor
+
+  // Putting the typed text back in its place gives the letter as it was typed.
+  prove letter.is_replaced(
+    after.letter.text.bytes, change.span, change.typed.bytes, typed.text.bytes,
+  )
 
   _ = handle(edit after, undo.event)
   mistake = change.typed_span()
