@@ -132,6 +132,8 @@ fn App.type_blank(edit self, blank: Str) {
         == (old @letter).cursor + blank.size
   }
 
+  claim if @letter.undoable is some(change) { not (old @speller).accepts_phrase(change.typed) }
+
   position = @letter.cursor
   @letter.insert(blank)
   if automatic.change_before(@speller, @letter, position) is some(change) {

@@ -53,7 +53,6 @@ pub fn a_blank_only_corrects_as_taught(before: App, key: BlankKey) -> Bool {
   change = after.letter.undoable else return true
 
   fix = change.span.of(after.letter.text)
-  prove not before.speller.accepts_phrase(change.typed)
   prove before.speller.accepts_phrase(fix)
   taught = automatic.automatic_correction(before.speller.personal, capitals.key_of(change.typed))
     else return false

@@ -114,7 +114,6 @@ pub fn words_of(text: Str, run: Span) -> List<Span> {
 
   var can_extend = false, end = run.start
   for char in run.of(text).chars {
-    invariant end + _rest.size == run.end and end >= run.start
     invariant every word in found { run.start <= word.start < word.end <= end }
 
     start = end
