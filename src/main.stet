@@ -139,10 +139,18 @@ fn save_or_print(paths: Paths, edit state: State) {
 
 fn run(options: Options) -> ui.Ending {
   claim after run_on_screen returned _ { save_or_print called }
+  claim after run_on_screen failed _ { save_or_print called }
+  claim if succeeds { save_or_print returned _ }
 
   paths = paths_for(options)
   var state = load(paths, options.words.path())
-  ending = run_on_screen(paths, edit state)
+
+  // The terminal may fail after something has been typed.
+  ending = run_on_screen(paths, edit state) catch failure {
+    save_or_print(paths, edit state)
+    fail failure
+  }
+
   save_or_print(paths, edit state)
   ending
 }

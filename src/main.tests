@@ -136,6 +136,7 @@ test "it says so if there's no terminal" with scenarios {
   on_machine(() => {
     result = run_command("letter --words words -p mine")
     expect result.exit_code == 1 and result.stderr.contains("can't use the terminal")
+    expect read_file("letter") is none and read_file("mine") is none
   })
 }
 
