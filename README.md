@@ -22,7 +22,7 @@ The arrows, Home, End, Page Up, Page Down, Ctrl-Home and Ctrl-End move the curso
 Try typing `teh`, Tab, Enter and a space, three times over. The fourth `teh` is corrected as you type the space.
 
 ## Your files
-The letter and your dictionary are saved every two seconds, and when the program ends. If another program has changed the letter, it isn't overwritten until you press Ctrl-O. What can't be saved at the end is printed.
+The letter and your dictionary are saved every two seconds, and when the program ends. If another program has changed or deleted the letter, you're warned, and it isn't written again until you press Ctrl-O. What can't be saved at the end is printed.
 
 The dictionary is ~/.local/share/spell/personal.txt (or spell/personal.txt under XDG_DATA_HOME), unless you give `--personal FILE`. You can edit it by hand, even while the editor is running:
 
@@ -33,14 +33,20 @@ The dictionary is ~/.local/share/spell/personal.txt (or spell/personal.txt under
     fomr -> form, accepted 7, never
 
 ## What's proved
-- Every word of every suggestion passes the test that decides what's underlined. That test itself, with its endings and capitals, is only tested.
-- A correction that you've accepted more often is never below one that you've accepted less. Accepting one adds one to its count and to no other.
-- No words are taken for checking from a run of text that has a digit from 0 to 9 or a "://". Finding the runs, and the other signs of an address, are only tested.
-- Undoing an automatic correction restores the text and the cursor exactly, and marks the word as kept. While it's marked, that text isn't corrected again. That the mark follows the word through later edits is only tested.
-- An automatic correction only replaces text that isn't accepted, and only by accepted words. It needs an entry for that mistake which is marked "always", or has been accepted at least three times and isn't marked "never". That the words put in are that entry's is only tested.
-- Merging the dictionary with its file keeps each side's changes, and the editor's where both have changed one entry.
+The numbers are those of the rules in NOTES.md. A proof covers the calls that return, so none says that the program can't panic.
+
+1. **Accepted words.** Every word of every choice in an open menu passes the test that decides what's underlined, with the dictionary as it is now. That test itself, with its endings and capitals, is only tested.
+2. **Order.** In the menu, a correction that you've accepted more often is never below one that you've accepted less, and only those after the seventh are left out. Choosing one puts it in and adds one to its count, and counting it changes no other.
+   - The order in which you accepted corrections leaves no trace in the dictionary's counts, and equal dictionaries put the same suggestions in the same order. That they also find the same suggestions, and think each as likely, is only tested.
+   - A correction that you taught for a word is among its suggestions, if it can be fitted to the word's capitals and is then accepted. Fitting it is only tested.
+3. **Addresses and digits.** Nothing is picked for underlining, or replaced from the menu or automatically, in text between two blanks that has a digit from 0 to 9, an @, a "://" or a dot between two letters from A to Z. Other scripts' digits and letters, a bare "www." or "http:", and drawing the underlines are only tested.
+4. **Backspace.** In any state of the editor, if a space or a line break sets off a correction, Backspace gives back exactly the text and the cursor that you typed, and marks the word. A marked word isn't corrected automatically, alone or with a neighbor. The mark follows it through every move, and every edit that isn't inside it. That it's found again after an edit inside it is only tested.
+5. **Automatic corrections.** A space or a line break changes nothing else in the letter, unless it replaces text that isn't accepted by accepted words. That needs an entry for the mistake which is marked "always", or isn't marked "never" and has been accepted three times more than any rival. That the words put in are that entry's, but for capitals and apostrophes, is checked on every call. Any other character goes in as you typed it, unless it's + or the digit of a choice in the open menu. That a taught correction does get made is only tested.
+6. **Your files.** When the editor's screen closes or fails, the letter is written to its file, found to be there already, or printed and the run fails. It also fails unless the dictionary was brought into step with its file. A save only asks to replace what the editor last read or wrote, or its own text, and Ctrl-O counts as reading. Merging the dictionary with its file keeps each side's changes, and the editor's where both have changed one entry. The dictionary's format, what's written to its file, printing it, and the exit code are only tested.
+
+src/key_rules.stet states 3, 4 and 5 of the keys. Those proofs start from a key's event on the letter's screen, so reading the keys from the terminal is only tested.
 
 ## What's only tested
-The keys and the screen, wrapping, which corrections are found and how likely each is, and that their order doesn't depend on the order of the word list or of your history. So is saving, with power cuts, failing disks and two editors at once.
+The other keys and the screen, wrapping, that unknown words are underlined, which corrections are guessed and how likely each is. One test makes a slip in an accepted word and expects the word back. Saving is tested with power cuts, failing disks, two editors at once, and files that another program changes or deletes.
 
 test/run.py runs the built program with 500,000 words, 20,000 dictionary entries and a 1 MB letter. A key then takes about a millisecond, or about 80 ms if the whole letter is one paragraph.
