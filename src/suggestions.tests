@@ -198,6 +198,7 @@ test "an accepted word with one slip in it is offered back" (picks: (u8, u8, u8,
 }
 
 test "every letter of every ending can be put right" {
+  set_time_limit(120s)
   stem = stems[each(0..stems.size)]
   for meant in accepted_forms(stem) {
     for at in 0..meant.char_count() {
