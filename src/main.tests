@@ -238,3 +238,11 @@ test "one file can't be used for two things" with scenarios {
     }
   })
 }
+
+test "a new letter can't be the dictionary under another name" with scenarios {
+  on_machine(() => {
+    for arguments in ["new -w words -p ./new", "./new -w words -p new", "new -w words -p .//new"] {
+      expect run_command(arguments).stderr.contains("three files")
+    }
+  })
+}
