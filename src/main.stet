@@ -53,9 +53,11 @@ fn paths_for(options: Options) -> Paths {
 
   letter = options.letter.path()
   words = options.words.path()
-  overlap = (is_one_file(letter, words)
-      or is_one_file(letter, personal)
-      or is_one_file(personal, words)) catch e {
+
+  // The word list has to exist already, and may be a pipe, whose name leads to no file.
+  overlap = (is_one_file(letter, personal)
+      or io.is_same_file(letter, words)
+      or io.is_same_file(personal, words)) catch e {
     fail Failure { message: "{e}" }
   }
 
@@ -66,9 +68,9 @@ fn paths_for(options: Options) -> Paths {
   Paths { letter, personal }
 }
 
-// The names are compared too, since a file may not exist yet.
+// Where the names lead is compared too, since a file may not exist yet.
 fn is_one_file(first: Path, second: Path) -> Bool {
-  first.display() == second.display() or io.is_same_file(first, second)
+  io.is_same_file(first, second) or (io.is_within(first, second) and io.is_within(second, first))
 }
 
 fn load_word_list(path: Path) -> WordList {
