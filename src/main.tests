@@ -10,7 +10,13 @@ const overwrite = "\x0f"
 const interrupt = "\x03"
 
 fn on_machine(scene: fn()) {
-  scenarios.run(main, autostart: false, files: [("words", "cat\ntea\nten\nthe\n")], scene)
+  scenarios.run(
+    main,
+    autostart: false,
+    settings: ["XDG_DATA_HOME=share"],
+    files: [("words", "cat\ntea\nten\nthe\n")],
+    scene,
+  )
 }
 
 fn screen(editor: HostProcess) -> Text {
@@ -121,6 +127,19 @@ test "a letter that can't be saved is printed at the end" with scenarios {
     editor.type_text(interrupt)
     expect editor.wait_for_exit(1s) == 1
     expect screen(editor).contains("Dear Sir")
+  })
+}
+
+test "a letter that can't be saved outlasts a closed window" with scenarios {
+  on_machine(() => {
+    editor = start_editor()
+    write_file("letter", "other")
+    press(editor, "Dear Sir{save}", "Another program has changed")
+    editor.close_output()
+    editor.signal(:hup)
+    expect editor.wait_for_exit(5s) is not none
+    expect read_file("letter") == "other"
+    expect read_file("share/spell/unsaved-letter-1.txt") == "Dear Sir"
   })
 }
 

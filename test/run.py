@@ -55,6 +55,16 @@ def write_a_letter():
     assert Path(".local/share/spell/personal.txt").read_text().endswith("teh -> the, accepted 1\n")
 
 
+def close_the_window_on_unsaved_work():
+    editor = Editor("contested.txt", "--words", "words.txt")
+    Path("contested.txt").write_text("other")
+    editor.press("Dear Sir", "Sir")
+    os.close(editor.terminal)
+    os.waitpid(editor.pid, 0)
+    assert Path("contested.txt").read_text() == "other"
+    assert Path(".local/share/spell/unsaved-letter-1.txt").read_text() == "Dear Sir"
+
+
 def work_at_full_size():
     """A list of 500,000 words, 20,000 entries in the dictionary, and a letter as long as a book."""
     rng = random.Random(1)
@@ -82,4 +92,5 @@ def timed(label, step, *arguments):
 
 
 write_a_letter()
+close_the_window_on_unsaved_work()
 work_at_full_size()
