@@ -143,6 +143,51 @@ test "a letter that can't be saved outlasts a closed window" with scenarios {
   })
 }
 
+type Trouble = no_trouble | ruined | no_folder
+type Exit = ctrl_c | terminated | window_closed
+
+fn path_with(trouble: Trouble, name: Str) -> Text {
+  if trouble is :no_folder { "no-folder/{name}" } else { name }
+}
+
+fn end_by(editor: HostProcess, exit: Exit) {
+  match exit {
+    :ctrl_c => editor.type_text(interrupt)
+    :terminated => editor.signal(:term)
+    :window_closed => {
+      editor.close_output()
+      editor.signal(:hup)
+    }
+  }
+}
+
+test "however two editors end at once, each letter and each new word is in one file"
+    with scenarios {
+  on_machine(() => {
+    (for_letter, for_dictionary) = (each(Trouble.all), each(Trouble.all))
+    exit = each(Exit.all)
+    names = ["zorb", "quux"]
+    var editors = List<HostProcess>()
+    for name in names {
+      letter = path_with(for_letter, "{name}.letter")
+      mine = path_with(for_dictionary, "{name}.words")
+      editor = start_command("{letter} -w words -p {mine}", has_terminal: true)
+      press(editor, "", "quit")
+      if for_letter is :ruined { write_file(letter, [0xff]) }
+      if for_dictionary is :ruined { write_file(mine, [0xff]) }
+      press(editor, "{name}\t+ the cat", "{name} the cat")
+      editors.push(editor)
+    }
+
+    for editor in editors { end_by(editor, exit) }
+    for editor in editors { expect editor.wait_for_exit(5s) is not none }
+    for name in names {
+      expect scenarios.count_files_containing("{name} the cat") == 1
+      expect scenarios.count_files_containing("{name}\n") == 1
+    }
+  })
+}
+
 test "a file that isn't text is refused" with scenarios {
   on_machine(() => {
     write_file("letter", [0xff, 0xfe])
