@@ -22,7 +22,7 @@ The arrows, Home, End, Page Up, Page Down, Ctrl-Home and Ctrl-End move the curso
 Try typing `teh`, Tab, Enter and a space, three times over. The fourth `teh` is corrected as you type the space.
 
 ## Your files
-The letter and your dictionary are saved every two seconds, and when the program ends. If another program has changed or deleted the letter, you're warned, and it isn't written again until you press Ctrl-O. What can't be saved at the end is printed.
+The letter and your dictionary are saved every two seconds, and when the program ends. If another program has changed or deleted the letter, you're warned, and it isn't written again until you press Ctrl-O. What can't be saved at the end is printed, and copied to a new file such as unsaved-letter-1.txt in the dictionary's usual folder, even if you've closed the window.
 
 The dictionary is ~/.local/share/spell/personal.txt (or spell/personal.txt under XDG_DATA_HOME), unless you give `--personal FILE`. You can edit it by hand, even while the editor is running:
 

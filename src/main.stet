@@ -34,13 +34,15 @@ type Failure { message: LogLine }
 
 type State { app: App, saver: Saver, screen: view.Screen = :letter }
 
-fn usual_personal_path() -> Path {
+fn data_folder() -> Path {
   folder = settings.path("XDG_DATA_HOME/spell")
     else settings.path("HOME/.local/share/spell")
     else fail settings.invalid("HOME", "it isn't set")
   io.make_private_folders(folder)
-  "{folder}/personal.txt"
+  folder
 }
+
+fn usual_personal_path() -> Path { "{data_folder()}/personal.txt" }
 
 fn paths_for(options: Options) -> Paths {
   personal = if options.personal is some(file) {
@@ -114,7 +116,25 @@ fn run_on_screen(paths: Paths, edit state: State) -> ui.Ending {
   ending
 }
 
-// What can't be saved is printed, so that it isn't lost.
+// Saves the text under the first name that's free, so that no earlier copy is lost.
+fn save_copy(what: Str, text: Str) -> Path {
+  folder = data_folder()
+  var number = 0
+  loop {
+    number += 1
+    path: Path = "{folder}/unsaved-{what}-{number}.txt"
+    io.save_new(path, text) catch io.Error { reason: :exists, .. } { continue }
+    return path
+  }
+}
+
+// Returns what to tell the writer.
+fn try_to_copy(what: Str, text: Str) -> LogLine {
+  path = save_copy(what, text) catch e { return "can't keep a copy of your {what}: {e}" }
+  "there's a copy of your {what} in {path}"
+}
+
+// What can't be saved is copied to the data folder and printed, so that it isn't lost.
 fn save_or_print(paths: Paths, edit state: State) {
   claim (any LetterFile.save(_, path, text) returned _ {
     path == paths.letter and text == (old state).app.letter.text
@@ -123,20 +143,27 @@ fn save_or_print(paths: Paths, edit state: State) {
   claim if succeeds { PersonalFile.sync returned _ }
 
   state.saver.save(paths, edit state.app)
-  var is_all_saved = true
+
+  // The copies come first, since printing to a terminal that has closed can end the program.
+  var reports = List<LogLine>()
+  if state.saver.letter_error is not none {
+    reports.push(try_to_copy("letter", state.app.letter.text))
+  }
+
   if state.saver.personal_error is some(error) {
-    Console.print(personal_text.format(state.app.speller.personal))
+    dictionary = personal_text.format(state.app.speller.personal)
+    reports.push(try_to_copy("dictionary", dictionary))
+    Console.print(dictionary)
     Log.line("spell: can't save your dictionary, so it's printed above: {error}")
-    is_all_saved = false
   }
 
   if state.saver.letter_error is some(error) {
     Console.print(state.app.letter.text)
     Log.line("spell: can't save the letter, so it's printed above: {error}")
-    is_all_saved = false
   }
 
-  if not is_all_saved { fail Failure { message: "some of your work isn't saved" } }
+  for report in reports { Log.line("spell: {report}") }
+  if not reports.is_empty() { fail Failure { message: "some of your work isn't saved" } }
 }
 
 fn run(options: Options) -> ui.Ending {
