@@ -78,6 +78,11 @@ test "a word that was put back stays so when its letters are typed again" {
   expect after_typing("teh <cat^>>>>teh ") == "teh cat"
 }
 
+test "a word that was put back stays so if Backspace goes too far, or it's retyped in quotes" {
+  expect after_typing("a teh <<<<<< teh ") == "a teh "
+  expect after_typing("teh <<<<<\"teh\" ") == "\"teh\" "
+}
+
 test "a word that was put back isn't corrected along with its neighbor, or by halves" {
   expect after_typing("hte <y ") == "hte y " and after_typing("hte <<<<<a hte ") == "a the "
   expect after_typing("ecat <^th $< ") == "th ecat "
