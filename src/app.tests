@@ -217,3 +217,17 @@ test "however it's reworked, a word that was put back is left alone, and a new o
     expect tried.letter.text[start..].lower_ascii().starts_with("teh the ")
   }
 }
+
+test "however much is erased and typed again, a word that was put back is left alone" {
+  lead = each("", "a ", "é日 cat,\n(")
+  mistake = each("teh", "i", "th ecat")
+  text = "{lead}{mistake} "
+  erased = each(1..=text.char_count())
+  again = "<".repeat(erased) + Text.from_chars(text.char_list().last_items(erased))
+  expect after_typing("{text}<{again.repeat(each(1, 2))}teh ") == "{text}the "
+}
+
+test "a word that was put back is left alone when it's typed again inside any punctuation" {
+  (opening, closing) = each(("\"", "\""), ("'", "'"), ("(“", "”),"), ("—", ""), ("...", "?"))
+  expect after_typing("a teh <<<<<{opening}teh{closing} teh ") == "a {opening}teh{closing} the "
+}
