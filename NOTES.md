@@ -2,7 +2,7 @@
 
 ## Open questions
 - The brief says that corrections "can become automatic", but not when. Here one does so by itself, once it has been accepted three times more than any other correction of the same mistake. The owner can also make one always or never automatic.
-- The brief doesn't say how long Backspace stops a correction "there". Here it's for that spelling in that place, whatever its capitals, until the program ends. It outlasts edits around the word and typing its letters again, and stops corrections that take in a neighboring word too. The letter is plain text, and has nowhere to record it.
+- The brief doesn't say how long Backspace stops a correction "there". Here it's for that spelling in that place, whatever its capitals, until the program ends. It outlasts edits around the word and typing it again, even in quotes or along with the text before it, and stops corrections that take in a neighboring word too. The letter is plain text, and has nowhere to record it.
 - The brief doesn't say how to tell the owner's edits to the dictionary's file from an accident. Here any text that can be understood is his edit, so emptying the file clears the dictionary. A file that's deleted while the editor runs is written again, and one that can't be understood counts as unsaved.
 
 ## Rules that must always hold

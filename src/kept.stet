@@ -3,32 +3,51 @@ import ./capitals
 import ./letter { Span }
 import ./words
 
-// `span` is where the spelling is. While it's being changed or typed again, the span is empty, and
-// stays just after the last letter that's left of it.
-pub data Kept { span: Span, key: Text }
+pub data Kept {
+  // Where the spelling is, or what's left of it while it's being changed or typed again.
+  span: Span,
+  key: Text,
+  is_whole: Bool = true,
+  // How many bytes Backspace went on to delete once all of it had gone. The empty span moves back
+  // to its place as they're typed again.
+  overshoot: Size = 0,
+}
 
 // `text` is the letter after `edited` was replaced by `new_size` bytes.
 pub fn Kept.follow(edit self, text: Str, edited: Span, new_size: Size) {
-  claim if (old @span).start < (old @span).end {
-    (if (old @span).end <= edited.start { @span == old @span })
+  claim if old @is_whole and (old @span).start < (old @span).end {
+    (if (old @span).end <= edited.start { @is_whole and @span == old @span })
       and (if edited.end <= (old @span).start {
-        @span.start == (old @span).start + new_size - edited.size()
+        @is_whole
+          and @span.start == (old @span).start + new_size - edited.size()
           and @span.size() == (old @span).size()
       })
   }
 
-  if edited.start < @span.end {
-    end = edited.start + new_size + max(@span.end - edited.end, 0)
-    is_whole = edited.end <= @span.start
-    @span = Span { start: if is_whole { end - @span.size() } else { end }, end }
+  growth = new_size - edited.size()
+  if @span.size() == 0 and edited.end == @span.end {
+    step = if edited.size() == 0 { min(growth, @overshoot) } else { growth }
+    @overshoot = max(@overshoot - step, 0)
+    @move_by(step)
+  } else if edited.end <= @span.start {
+    @move_by(growth)
+  } else if edited.start < @span.end {
+    @span = Span { start: min(@span.start, edited.start), end: max(@span.end, edited.end) + growth }
+    @is_whole = false
   }
 
-  if @span.size() == 0 { @span = @find_again(text) else @span }
+  if not @is_whole and @find_again(text) is some(span) { self = Kept { span, key: @key } }
 }
 
-// Looks for the spelling, which may be two words, where the empty span is.
+fn Kept.move_by(edit self, bytes: Int) {
+  @span = Span { start: @span.start + bytes, end: @span.end + bytes }
+}
+
+// Looks for the spelling, which may be two words, at the end of what's left of it, or just after
+// any punctuation there.
 fn Kept.find_again(self, text: Str) -> Span? {
-  word = try words.words_near(text, @span).first_where(near => near.start <= @span.end <= near.end)
+  word = try words.words_of(text, words.run_around(text, @span.end))
+    .first_where(near => near.end >= @span.end)
   ([word] + words.pairs_with(text, word)).first_where(
     span => capitals.key_of(span.of(text)) == @key
   )
@@ -37,7 +56,8 @@ fn Kept.find_again(self, text: Str) -> Span? {
 // Whether replacing these words would change the spelling. One that has become just a part of a
 // longer word doesn't count, since that's another mistake.
 pub fn Kept.is_in(self, text: Str, span: Span) -> Bool {
-  max(@span.start, span.start) < min(@span.end, span.end)
+  @is_whole
+    and max(@span.start, span.start) < min(@span.end, span.end)
     and (@span.start <= span.start or text.get(@span.start - 1) == ' ')
     and (@span.end >= span.end or text.get(@span.end) == ' ')
 }

@@ -34,7 +34,9 @@ pub type Letter {
 
 // Whether a spelling that the writer put back is at just these bytes.
 pub spec fn Letter.has_mark(self, start: Int, end: Int) -> Bool {
-  start < end and any mark in @kept { mark.span.start == start and mark.span.end == end }
+  start < end and any mark in @kept {
+    mark.is_whole and mark.span.start == start and mark.span.end == end
+  }
 }
 
 // The cursor starts at the end, so that the writer can carry on.
