@@ -57,3 +57,9 @@ test "any entry that can be typed reads back the same" (lines: List<List<Token>>
 test "a byte-order mark isn't part of an entry" {
   expect parse_entry("\u{feff}É’") == :word("É’") and parse_entry("\u{feff}") is none
 }
+
+test "a second line for a correction doesn't wipe its count or its mode" {
+  text =
+    each("teh -> the, never\nteh -> the, accepted 5", "teh -> the, accepted 5\nteh -> the, never")
+  expect format(parse(text)) == "teh -> the, accepted 5, never\n"
+}
