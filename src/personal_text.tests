@@ -63,3 +63,16 @@ test "a second line for a correction doesn't wipe its count or its mode" {
     each("teh -> the, never\nteh -> the, accepted 5", "teh -> the, accepted 5\nteh -> the, never")
   expect format(parse(text)) == "teh -> the, accepted 5, never\n"
 }
+
+test "no line of a file is overruled by where it stands" (histories: List<History>) {
+  teh = Correction { typo: "teh", fix: "the" }
+  lines = histories.map(history => format_entry(:correction(teh, history)))
+  parsed = parse(lines.join("\n"))
+  expect parsed == parse(lines.reversed().join("\n"))
+  expect parsed.times_accepted(teh) == (histories.map(history => history.accepted).max() else 0)
+
+  is_forbidden = histories.any(history => history.mode is :never_automatic)
+  is_ordered = histories.any(history => history.mode is :always)
+  expect (parsed.mode_of(teh) is :never_automatic) == is_forbidden
+  expect (parsed.mode_of(teh) is :always) == (is_ordered and not is_forbidden)
+}
