@@ -21,6 +21,6 @@
 - A word is finished once something else is typed after it, or the cursor is moved.
 - Corrections undo one slip on a QWERTY keyboard, or two likely ones in a word of 5 to 20 letters. Among equally likely ones, small words come first, and words made with an ending, names and very short words last. Ties go alphabetically. An unlikely slip isn't undone if it gives a single letter other than "a" or "I", or a name that has also lost its capital, and text that's over three times as long as any word has no corrections. A missing hyphen is only put in if some listed word has one.
 - A correction that has been accepted before comes ahead of all that haven't. The same slip, such as "ei" for "ie", also counts as likelier in other words.
-- If the dictionary's file and the editor both change one entry within the same two seconds, the editor's change wins. Saving sorts the file, and moves its comments to the top.
+- If the dictionary's file and the editor both change one entry within the same two seconds, the editor's change wins. Saving sorts the file, and moves its comments to the top. If it has several lines for one correction, the highest count stands, and "never" comes before "always".
 - A letter's file that another program has changed or deleted counts as unsaved, even if nothing was typed. Ctrl-Q then doesn't quit until Ctrl-O has written it again.
 - An automatic correction is made when a space or a line break is typed after the word and its punctuation. Pasted text isn't corrected, and an automatic correction doesn't count as an acceptance. The Backspace that undoes one leaves the space or line break in place.

@@ -41,6 +41,18 @@ pub fn Personal.add(edit self, take entry: Entry) {
   @put(entry)
 }
 
+// Like `put`, but for an entry that's no newer than the others, as with the lines of a file. If a
+// correction is there already, the higher count stands, and "never" comes before "always".
+pub fn Personal.combine(edit self, take entry: Entry) {
+  if edit entry is :correction(correction, history)
+      and @corrections.get(correction) is some(other) {
+    history.accepted = max(history.accepted, other.accepted)
+    if history.mode is :learning or other.mode is :never_automatic { history.mode = other.mode }
+  }
+
+  @put(entry)
+}
+
 pub fn Personal.remove(edit self, entry: Entry) {
   match entry {
     :word(word) => @words.swap_remove(word)
