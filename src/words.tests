@@ -43,3 +43,9 @@ test "the words of any text are in order, and have no digits or blanks" (text: T
     previous_end = word.end
   }
 }
+
+test "an emoji isn't a word, or part of the next one" {
+  expect checked("love ❤\u{fe0f} ❤\u{fe0f}thanks") == ["love", "thanks"]
+}
+
+test "a word with a raised or lowered digit is left alone" { expect checked("CO₂ km² i²") == [] }
