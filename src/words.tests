@@ -49,3 +49,26 @@ test "an emoji isn't a word, or part of the next one" {
 }
 
 test "a word with a raised or lowered digit is left alone" { expect checked("CO₂ km² i²") == [] }
+
+// Returns every character of a Unicode category.
+fn chars_in(category: Str) -> List<Char> {
+  ranges = unicode.category_ranges(category) else panic("it's the label of a category")
+  var found = List<Char>()
+  for range in ranges.chunks(2) {
+    for code in range[0]..=range[1] { found.push(Char.of(u32(code)) else panic("it's assigned")) }
+  }
+
+  found
+}
+
+test "every mark belongs to the character before it" {
+  for mark in chars_in(each("Mn", "Mc")) {
+    expect checked("{mark} ❤{mark} ❤{mark}so so{mark}") == ["so", "so{mark}"]
+  }
+}
+
+test "every kind of digit keeps a word from being checked" {
+  for digit in chars_in(each("Nd", "No")) {
+    expect checked("see teh{digit} {digit}teh now") == ["see", "now"]
+  }
+}
