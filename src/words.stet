@@ -101,7 +101,7 @@ pub fn pair_ending_with(text: Str, word: Span) -> Span? {
   if previous.end == word.start - 1 { Span { start: previous.start, end: word.end } } else { none }
 }
 
-// A word is made of letters, with single apostrophes or hyphens between them.
+// A word is made of letters and their marks, with single apostrophes or hyphens between them.
 pub fn words_of(text: Str, run: Span) -> List<Span> {
   claim if is_left_alone(run.of(text)) { result.is_empty() }
   claim every word in result { run.start <= word.start < word.end <= run.end }
@@ -122,7 +122,7 @@ pub fn words_of(text: Str, run: Span) -> List<Span> {
       can_extend = is_joiner(char) and found.last() is some(word) and word.end == start
     } else if can_extend {
       found[found.size - 1].end = end
-    } else {
+    } else if unicode.is_letter(char) {
       found.push(Span { start, end })
       can_extend = true
     }
@@ -150,7 +150,7 @@ fn is_left_alone(run: Str) -> Bool {
     or run.has('@')
     or starts_address(run)
     or has_inner_dot(run)
-    or run.chars.any(char => unicode.is_digit(char))
+    or run.chars.any(char => unicode.category(char) is :decimal_number | :other_number)
 }
 
 // An address that's only partly typed counts too, so that it isn't underlined on the way.
