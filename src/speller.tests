@@ -65,3 +65,11 @@ test "every form that the rules make is traced back to its stem" (
   stem = Text.from_chars(letters.first_items(6).map(at => Char("aeiouycklqstx"[Int(at) % 13])))
   expect endings.join(stem, ending).all(form => speller_of(stem).accepts(form))
 }
+
+test "everyday words are accepted from their stems" {
+  speller = speller_of("have our can will up public")
+  expect "having ours can't won't upped publicly".words().filter(word => not speller.accepts(word))
+    == []
+}
+
+test "an ending doesn't hide a common mistake" { expect not speller_of("thy").accepts("thier") }
