@@ -42,6 +42,12 @@ const forms = [
   ("that", "that's that'll", "thats that're that's's"),
   ("I", "I'm I'll I've I'd", "i'm Is I're"),
   ("do", "don't doing", "dont do'nt"),
+  ("have", "having Having haven't", "haveing haved"),
+  ("up", "upped upper ups", "uped uper"),
+  ("quiz", "quizzes quizzed", "quizes"),
+  ("whole", "wholly", "wholely"),
+  ("public", "publicly", "publically"),
+  ("day", "daily days", "dayly"),
 ]
 
 test "common endings are accepted, but only if they're spelled rightly" {
@@ -73,3 +79,34 @@ test "everyday words are accepted from their stems" {
 }
 
 test "an ending doesn't hide a common mistake" { expect not speller_of("thy").accepts("thier") }
+
+// English has few enough of these to list them all.
+test "every usual contraction and possessive pronoun comes with its stem" {
+  speller = speller_of("""
+    I you he she it we they who what where how that there let her our their your
+    is are was were do does did has have had can could will would shall should
+    might must need ought dare
+    """)
+  all_forms = """
+    I'm you're we're they're who're what're he's she's it's who's what's where's how's that's let's
+    I've you've we've they've who've what've could've would've should've might've must've
+    I'd you'd he'd she'd it'd we'd they'd who'd what'd where'd how'd that'd there'd
+    I'll you'll he'll she'll it'll we'll they'll who'll what'll that'll there'll
+    isn't aren't wasn't weren't don't doesn't didn't hasn't haven't hadn't can't couldn't won't
+    wouldn't shan't shouldn't mightn't mustn't needn't oughtn't daren't hers its ours theirs yours
+    """
+  expect all_forms.words().filter(word => not speller.accepts(word)) == []
+  expect all_forms.words().filter(word => speller_of("cat").accepts(word)) == []
+}
+
+test "whatever is listed, no ending makes a small word with two of its later letters swapped" {
+  for word in "does have their there these this those were where".words() {
+    for at in 1..word.size - 1 {
+      var chars = word.char_list()
+      chars.swap(at, at + 1)
+      typed = Text.from_chars(chars)
+      stems = Ending.all.flat_map(ending => endings.possible_stems(typed, ending))
+      expect not speller_of(stems.join(" ")).accepts(typed)
+    }
+  }
+}
