@@ -36,6 +36,39 @@ const small_words: Set<Text> = Set.of(small_word_list.words().map(word => copy w
 
 pub fn is_small_word(key: Str) -> Bool { small_words.has(key) }
 
+// Small words with two letters swapped, which no ending may make, or "thy" would bring "thier". A
+// swap of the first two is left out, since it turns "does" into "odes".
+const mistyped_small_words: Set<Text> =
+  Set.of(small_words.keys().flat_map(word => later_swaps(word)))
+
+fn later_swaps(word: Str) -> List<Text> {
+  var swaps = List<Text>()
+  for at in 2..word.size {
+    var chars = word.char_list()
+    chars.swap(at - 1, at)
+    swaps.push(Text.from_chars(chars))
+  }
+
+  swaps
+}
+
+// Common words that the rules below would refuse, or spell wrongly.
+const exceptions: List<(Text, Ending, Text)> = [
+  ("can", :n_t, "can't"),
+  ("shall", :n_t, "shan't"),
+  ("will", :n_t, "won't"),
+  ("have", :ing, "having"),
+  ("her", :s, "hers"),
+  ("it", :s, "its"),
+  ("our", :s, "ours"),
+  ("their", :s, "theirs"),
+  ("your", :s, "yours"),
+  ("quiz", :s, "quizzes"),
+  ("day", :ly, "daily"),
+  ("public", :ly, "publicly"),
+  ("whole", :ly, "wholly"),
+]
+
 // Returns every stem that a word could have been made from. `join` decides whether it was.
 pub fn possible_stems(word: Str, ending: Ending) -> List<Text> {
   base = word.strip_suffix(ending.suffix) else return []
@@ -51,12 +84,20 @@ pub fn possible_stems(word: Str, ending: Ending) -> List<Text> {
     stems.push(base[..base.size - 1])
   }
 
+  for (stem, _, form) in exceptions {
+    if form == word { stems.push(stem) }
+  }
+
   stems
 }
 
 // Returns the right spellings of a stem with an ending. There are two where the choice depends on
 // how the word is said, as with "visited" and "preferred", and none if the stem can't take it.
 pub fn join(stem: Str, ending: Ending) -> List<Text> {
+  for (its_stem, its_ending, form) in exceptions {
+    if its_stem == stem and its_ending == ending { return [form] }
+  }
+
   if not can_take(stem, ending) { return [] }
 
   starts: List<Text> = match ending {
@@ -68,17 +109,22 @@ pub fn join(stem: Str, ending: Ending) -> List<Text> {
     :apostrophe_re | :apostrophe_ve | :n_t => [stem]
   }
 
-  starts.map(start => "{start}{ending.suffix}")
+  starts.map(start => "{start}{ending.suffix}").filter(form => not mistyped_small_words.has(form))
 }
 
 fn can_take(stem: Str, ending: Ending) -> Bool {
   match ending {
     :apostrophe_s => not stem.is_empty() and not stem.has('\'')
-    :apostrophe_d | :apostrophe_ll => is_among(stem, "I you he she it we they who that there")
+    :apostrophe_d | :apostrophe_ll => {
+      is_among(stem, "I you he she it we they who what where how that there")
+    }
     :apostrophe_m => stem == "I"
-    :apostrophe_re => is_among(stem, "you we they who")
-    :apostrophe_ve => is_among(stem, "I you we they who could should would might must")
-    :n_t => is_among(stem, "do does did is are was were has have had could should would must need")
+    :apostrophe_re => is_among(stem, "you we they who what")
+    :apostrophe_ve => is_among(stem, "I you we they who what could should would might must")
+    :n_t => {
+      is_among(stem, "do does did is are was were has have had")
+        or is_among(stem, "could should would might must need ought dare")
+    }
     :s => is_full_word(stem)
     :ed | :ing | :er | :ers | :est | :ly | :ness => {
       is_full_word(stem) and not is_name(stem) and syllables(stem) > 0
@@ -135,11 +181,11 @@ fn after_consonant(stem: Str, end: Str) -> Str? {
   if not rest.is_empty() and is_consonant(rest, rest.size - 1) { rest } else { none }
 }
 
-// As in "stop" and "quit", but not "look", "fix" or "help".
+// As in "stop", "up" and "quit", but not "look", "fix" or "help".
 fn ends_in_short_syllable(stem: Str) -> Bool {
   last = stem.size - 1
-  last >= 2
-    and is_consonant(stem, last - 2)
+  last >= 1
+    and (last == 1 or is_consonant(stem, last - 2))
     and is_vowel(stem, last - 1)
     and is_consonant(stem, last)
     and stem[last] is not 'h' | 'w' | 'x'
