@@ -63,6 +63,11 @@ test "a correction keeps the capitals and apostrophes that were typed" {
   expect best("london") == "London" and best("i") == "I" and best("tolondon") == "to London"
 }
 
+test "a correction keeps the capitals after a hyphen or a misplaced space" {
+  expect best("Well-Knwon") == "Well-Known" and best("DearS ir") == "Dear Sir"
+  expect corrected(speller_of("us US base"), "US-bsaed").first() == "US-based"
+}
+
 test "the correction that's been accepted most comes first" {
   speller = taught("teh -> tea, accepted 2\nteh -> ten, accepted 1")
   expect corrected(speller, "Teh") == ["Tea", "Ten", "The"]
