@@ -211,3 +211,15 @@ test "every letter of every ending can be put right" {
     }
   }
 }
+
+test "two words get back their own capitals, wherever two of their keys are swapped" {
+  speller = speller_of("dear walk")
+  meant = each("dear", "Dear", "DEAR") + each(" ", "-") + each("walk", "Walk", "WALK")
+  for at in 0..meant.size - 1 {
+    expect corrected(speller, slipped(meant, :swapped, at, 'z')).has(meant)
+  }
+}
+
+test "a word that's only listed whole gets the capitals that it may have" {
+  expect corrected(speller_of("e-mail"), each("E-Mail", "E-Mial")).first() == "E-mail"
+}
