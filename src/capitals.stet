@@ -58,6 +58,44 @@ pub fn in_style_of(typed: Str, phrase: Str) -> Text {
   if typed.contains("’") { styled.join(" ").replace("'", "’") } else { styled.join(" ") }
 }
 
+// Like `in_style_of`, but each word, and each part between hyphens, follows its own letters in
+// `typed`. Returns none if the two can't be lined up, or there's no need to.
+pub fn in_style_of_each_part(typed: Str, phrase: Str) -> Text? {
+  parts = phrase.split_in(separators).map(part => copy part)
+  if parts.size == 1 or shape_of(typed) is :all_capitals { return none }
+
+  typed_parts = try lined_up(typed, parts)
+  var styled = "", end = 0
+  for at, part in parts {
+    styled.add(in_style_of(typed_parts[at], part))
+    end += part.size + 1
+    if end <= phrase.size { styled.add(phrase[end - 1..end]) }
+  }
+
+  styled
+}
+
+const separators = ascii_set(" -")
+
+// Cuts `typed` into a piece for each part, by counting letters if it has as many as they do, and
+// otherwise at its own spaces and hyphens.
+fn lined_up(typed: Str, parts: [Text]) -> List<Text>? {
+  pieces = typed.split_in(separators).map(piece => copy piece)
+  letters = pieces.join("")
+  if letters.char_count() != parts.sum(part => part.char_count()) {
+    return if pieces.size == parts.size { pieces } else { none }
+  }
+
+  var counted = List<Text>(), rest = letters[..]
+  for part in parts {
+    piece = rest.first_chars(part.char_count())
+    counted.push(piece)
+    rest = rest[piece.size..]
+  }
+
+  counted
+}
+
 // A capital in second place was meant for the first, as in "hTe".
 fn shape_of(typed: Str) -> Shape {
   capitals = typed.char_list().count(char => unicode.is_upper(char))

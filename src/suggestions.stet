@@ -151,7 +151,7 @@ pub fn recalled(speller: Speller, letter: Str, span: Span, correction: Correctio
   }
 
   typed = span.of(letter)
-  text = capitals.in_style_of(typed, try speller.spell_phrase(correction.fix))
+  text = styled(speller, typed, try speller.spell_phrase(correction.fix))
 
   // Capitals can change a word, as when a dotless ı becomes an I.
   if text == typed or capitals.key_of(text) != capitals.key_of(correction.fix) { return none }
@@ -185,13 +185,22 @@ fn guessed(speller: Speller, letter: Str, span: Span) -> List<Suggestion> {
     discount = habit_step * min(habits.get(difference(correction)) else 0, max_habit_steps)
     found.push(Suggestion {
       span,
-      text: capitals.in_style_of(typed, fix),
+      text: styled(speller, typed, fix),
       correction,
       cost: cost - discount,
     })
   }
 
   found
+}
+
+// A word that's only listed whole, such as "e-mail", can't have a capital for each part.
+fn styled(speller: Speller, typed: Str, fix: Str) -> Text {
+  if capitals.in_style_of_each_part(typed, fix) is some(text) and speller.accepts_phrase(text) {
+    text
+  } else {
+    capitals.in_style_of(typed, fix)
+  }
 }
 
 // Counts how often each slip has been corrected, such as "ei" for "ie".
