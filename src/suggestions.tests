@@ -107,6 +107,10 @@ test "an added word is offered, with its endings" {
 
 test "a key that was held down has no corrections" { expect best("a".repeat(100_000)) is none }
 
+test "a key that was held down has no corrections, even if one like it was added" {
+  expect corrected(taught("x".repeat(3000)), "x".repeat(3001)).is_empty()
+}
+
 // A few letters that touch on the keyboard, so that words are often a slip apart.
 fn word_from(picks: [u8]) -> Text {
   Text.from_chars(picks.first_items(6).map(pick => Char("asedAS"[Int(pick) % 6])))

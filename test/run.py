@@ -84,6 +84,15 @@ def work_at_full_size():
         assert Path("book.txt").read_text() == expected
 
 
+def correct_with_many_letters():
+    """A large list may have words from other scripts."""
+    foreign = "\n".join(chr(0x4E00 + index) for index in range(1200))
+    Path("mixed.txt").write_text(f"internationalization\n{foreign}", encoding="utf-8")
+    editor = Editor("short.txt", "--words", "mixed.txt")
+    timed("many letters: corrections", editor.press, "itnernationalizatoin\t", "internationalization")
+    editor.finish()
+
+
 def timed(label, step, *arguments):
     start = time.monotonic()
     result = step(*arguments)
@@ -94,3 +103,4 @@ def timed(label, step, *arguments):
 write_a_letter()
 close_the_window_on_unsaved_work()
 work_at_full_size()
+correct_with_many_letters()
