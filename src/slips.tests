@@ -52,3 +52,8 @@ test "neighbors are the keys that touch" {
     expect are_neighbors(first, ' ') == are_neighbors(' ', first)
   }
 }
+
+test "however long a text is, its guesses take little memory" {
+  typed = "abcde".repeat(each(1, 4, 5, 20, 40, 41, 200))
+  expect guesses(typed, alphabet).keys().sum(guess => guess.size) < 10_000_000
+}
