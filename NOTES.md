@@ -19,7 +19,7 @@
 - A listed word may also be capitalized or all in capitals, but a name needs its capital. Curly and straight apostrophes count as the same. A word with hyphens is accepted if it's listed, or if all its parts are.
 - Everything between two blanks is left alone if it has a digit (even ² or ½), an @, a "://" or a dot between two letters, or begins with "www.", "http:" or "https:". So "done.Then" isn't checked.
 - A word is finished once something else is typed after it, or the cursor is moved.
-- Corrections undo one slip on a QWERTY keyboard, or two likely ones in a word of 5 to 20 letters. Among equally likely ones, small words come first, and words made with an ending, names and very short words last. Ties go alphabetically. An unlikely slip isn't undone if it gives a single letter other than "a" or "I", or a name that has also lost its capital, and text that's over three times as long as any word has no corrections. A missing hyphen is only put in if some listed word has one.
+- Corrections undo one slip on a QWERTY keyboard, or two likely ones in a word of 5 to 20 letters. Among equally likely ones, small words come first, and words made with an ending, names and very short words last. Ties go alphabetically. An unlikely slip isn't undone if it gives a single letter other than "a" or "I", or a name that has also lost its capital, and no slip is looked for in a word of over 200 letters, or in text that's over three times as long as any word. A missing hyphen is only put in if some listed word has one.
 - A correction that has been accepted before comes ahead of all that haven't. The same slip, such as "ei" for "ie", also counts as likelier in other words.
 - If the dictionary's file and the editor both change one entry within the same two seconds, the editor's change wins. Saving sorts the file, and moves its comments to the top. If it has several lines for one correction, the highest count stands, and "never" comes before "always".
 - A letter's file that another program has changed or deleted counts as unsaved, even if nothing was typed. Ctrl-Q then doesn't quit until Ctrl-O has written it again.

@@ -23,17 +23,23 @@ const max_cost = 65
 const fewest_letters_for_two = 5
 const most_letters_for_two = 20
 
+// No real word is this long, and the memory for its guesses grows with the square of its length.
+const most_letters_for_one = 200
+
 // Returns each text that one or two slips could have turned into `typed`, with the least that
 // those slips cost. `letters` are the ones that words are made of. `typed` itself costs nothing.
 pub fn guesses(typed: Str, letters: [Char]) -> Map<Text, Int> {
   var costs = Map<Text, Int>()
   costs[typed] = 0
-  first_guesses = undo_one(typed, letters, max_cost)
+  if typed.char_count() > most_letters_for_one { return costs }
+
+  candidates = Candidates.new(letters)
+  first_guesses = undo_one(typed, candidates, max_cost)
   for guess in first_guesses { keep_least(edit costs, guess.text, guess.cost) }
   if not fewest_letters_for_two <= typed.char_count() <= most_letters_for_two { return costs }
 
   for first in first_guesses {
-    for second in undo_one(first.text, letters, max_cost - first.cost) {
+    for second in undo_one(first.text, candidates, max_cost - first.cost) {
       keep_least(edit costs, second.text, first.cost + second.cost)
     }
   }
@@ -68,12 +74,40 @@ fn keep_least(edit costs: Map<Text, Int>, text: Str, cost: Int) {
   least = min(least, cost)
 }
 
+// The characters that may have been meant.
+type Candidates {
+  all: List<Char>,
+  // For a character that was typed: itself, its neighbors and its forms with accents.
+  related: Map<Char, List<Char>>,
+}
+
+// A missing apostrophe is a likely slip next to any character.
+const always_likely: List<Char> = ['\'']
+
+fn Candidates.new(letters: [Char]) -> Candidates {
+  all = copy letters + ['\'', ' ']
+  var related = Map<Char, List<Char>>()
+  for meant in all {
+    for struck in neighbors(meant).char_list() + [meant, without_accents(meant)] {
+      related.get_or_insert(struck, always_likely).push_unique(meant)
+    }
+  }
+
+  Candidates { all, related }
+}
+
+// Includes all that `budget` allows after a character or in its place. Most second slips have a
+// small budget, and trying every letter for those would take the square of the alphabet's size.
+fn Candidates.near(self, typed: Char?, budget: Int) -> [Char] {
+  if budget >= Slip.missing_letter.cost { return @all }
+  if typed is some(key) and @related.get(key) is some(related) { related } else { always_likely }
+}
+
 type Guess { text: Text, cost: Int }
 
 // Tries every way to put in, take out, change or swap a character that costs no more than `budget`.
-fn undo_one(typed: Str, letters: [Char], budget: Int) -> List<Guess> {
+fn undo_one(typed: Str, candidates: Candidates, budget: Int) -> List<Guess> {
   var found = List<Guess>()
-  candidates = copy letters + ['\'', ' ']
   for at in 0..=typed.size {
     if not typed.is_boundary(at) { continue }
 
@@ -81,7 +115,7 @@ fn undo_one(typed: Str, letters: [Char], budget: Int) -> List<Guess> {
     var behind = before, after = typed[at..]
     previous = behind.next_back()
     current = after.next_char()
-    for meant in candidates {
+    for meant in candidates.near(previous, budget) {
       cost = omission(meant, previous).cost
       if cost <= budget {
         found.push(Guess { text: "{before}{meant}{typed[at..]}", cost })
@@ -89,7 +123,7 @@ fn undo_one(typed: Str, letters: [Char], budget: Int) -> List<Guess> {
     }
 
     struck = current else break
-    for meant in candidates {
+    for meant in candidates.near(struck, budget) {
       cost = substitution(meant, struck).cost
       if cost <= budget { found.push(Guess { text: "{before}{meant}{after}", cost }) }
     }
@@ -131,8 +165,10 @@ fn addition(struck: Char, previous: Char?, next: Char?) -> Slip {
 fn is_vowel(letter: Char) -> Bool { letter is 'a' | 'e' | 'i' | 'o' | 'u' }
 
 fn is_accented(letter: Char, plain: Char) -> Bool {
-  Int(letter) > 0x7f and unicode.nfd("{letter}").starts_with("{plain}")
+  Int(letter) > 0x7f and without_accents(letter) == plain
 }
+
+fn without_accents(letter: Char) -> Char { unicode.nfd("{letter}").char_list()[0] }
 
 fn are_neighbors(first: Char, second: Char) -> Bool {
   Int(second) <= 0x7f and neighbors(first).has(u8(Int(second)))

@@ -57,3 +57,19 @@ test "however long a text is, its guesses take little memory" {
   typed = "abcde".repeat(each(1, 4, 5, 20, 40, 41, 200))
   expect guesses(typed, alphabet).keys().sum(guess => guess.size) < 10_000_000
 }
+
+test "no letter is passed over that a slip within the budget could give" {
+  letters = alphabet + "ñüß日-' ".char_list()
+  candidates = Candidates.new(letters)
+  budget = each(Slip.all).cost
+  for typed in letters + ['ж'] {
+    tried = candidates.near(typed, budget)
+    for meant in letters {
+      if omission(meant, typed).cost <= budget or substitution(meant, typed).cost <= budget {
+        expect tried.has(meant)
+      }
+
+      if omission(meant, none).cost <= budget { expect candidates.near(none, budget).has(meant) }
+    }
+  }
+}
