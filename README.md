@@ -42,7 +42,7 @@ The numbers are those of the rules in NOTES.md. A proof covers the calls that re
 3. **Addresses and digits.** Nothing is picked for underlining, or replaced from the menu or automatically, in text between two blanks that has a digit from 0 to 9, an @, a "://" or a dot between two letters from A to Z. Other scripts' digits and letters, a bare "www." or "http:", and drawing the underlines are only tested.
 4. **Backspace.** In any state of the editor, if a space or a line break sets off a correction, Backspace gives back exactly the text and the cursor that you typed, and marks the word. A marked word isn't corrected automatically, alone or with a neighbor. The mark follows it through every move, and every edit that isn't inside it. That it's found again after an edit inside it is only tested.
 5. **Automatic corrections.** A space or a line break changes nothing else in the letter, unless it replaces text that isn't accepted by accepted words. That needs an entry for the mistake which is marked "always", or isn't marked "never" and has been accepted three times more than any rival. That the words put in are that entry's, but for capitals and apostrophes, is checked on every call. Any other character goes in as you typed it, unless it's + or the digit of a choice in the open menu. That a taught correction does get made is only tested.
-6. **Your files.** When the editor's screen closes or fails, the letter is written to its file, found to be there already, or printed and the run fails. It also fails unless the dictionary was brought into step with its file. A save only asks to replace what the editor last read or wrote, or its own text, and Ctrl-O counts as reading. Merging the dictionary with its file keeps each side's changes, and the editor's where both have changed one entry. The dictionary's format, what's written to its file, printing it, and the exit code are only tested.
+6. **Your files.** When the editor's screen closes or fails, the letter is written to its file, found to be there already, or printed and the run fails. It also fails unless the dictionary was brought into step with its file. A save only asks to replace what the editor last read or wrote, or its own text, and Ctrl-O counts as reading. Merging the dictionary with its file keeps each side's changes, and the editor's where both have changed one entry. The dictionary's format, what's written to its file, printing it, and the exit code are only tested. So are the copies of unsaved work, which are all that's left of it if the window has closed.
 
 src/key_rules.stet states 3, 4 and 5 of the keys. Those proofs start from a key's event on the letter's screen, so reading the keys from the terminal is only tested.
 
