@@ -1,4 +1,5 @@
 // A Session runs the view with no terminal.
+import ./personal_text
 import ./speller { Speller }
 import ./word_list { WordList }
 
@@ -11,6 +12,7 @@ const delete = "\x1b[3~"
 const escape = "\x1b"
 const shift_tab = "\x1b[Z"
 const left = "\x1b[D"
+const home = "\x1b[H"
 const backspace = "\x7f"
 
 type Desk { app: App, session: ui.Session, screen: Screen = :letter }
@@ -226,4 +228,29 @@ test "entering a correction again keeps its count" {
   expect desk.app.speller.personal.entries() is [:correction(_, history)]
     and history.accepted == 1
     and history.mode is :never_automatic
+}
+
+const sample_words: Str = embed "../sample/words.txt"
+
+// Has the sample word list and an empty letter.
+fn Desk.with_dictionary(entries: Str) -> Desk {
+  var app = App.new("", Speller.new(WordList.parse(sample_words)))
+  app.set_personal(personal_text.parse(entries))
+  Desk { app, session: ui.Session.new((60, 16)) }
+}
+
+fn Desk.entries(self) -> Text { personal_text.format(@app.speller.personal) }
+
+test "holding Delete clears the input, and then only asks" {
+  var desk = Desk.with_dictionary("Anna\nBrno\nZoë")
+  asking = desk.press("{dictionary}abc{home}{delete.repeat(7)}").text()
+  expect desk.entries() == "Anna\nBrno\nZoë\n"
+  expect asking.contains("Remove \"Anna\"?")
+  expect desk.screen is :dictionary(open) and open.draft == ""
+
+  withdrawn = desk.press(escape).text()
+  expect ["Your dictionary", "Anna", "Brno", "Zoë"].all(text => withdrawn.contains(text))
+  expect not withdrawn.contains("Remove \"")
+  desk.press("{delete}\r")
+  expect desk.entries() == "Brno\nZoë\n"
 }
