@@ -254,3 +254,80 @@ test "holding Delete clears the input, and then only asks" {
   desk.press("{delete}\r")
   expect desk.entries() == "Brno\nZoë\n"
 }
+
+table ScreenKey | keys: Str {
+  letter        | "x"
+  erase         | backspace
+  to_start      | home
+  row_up        | up
+  row_down      | down
+  tab           | "\t"
+  esc           | escape
+  paste         | "\x1b[200~y\x1b[201~"
+}
+
+table Line   | text: Str {
+  first      | "Abel"
+  word       | "Anna"
+  correction | "teh -> the, accepted 4"
+}
+
+type ScreenStep =
+  | delete_key
+  | enter_key
+  | other_key(ScreenKey)
+  | added_elsewhere(Line)
+  | removed_elsewhere(Line)
+
+fn Desk.take_step(edit self, step: ScreenStep) -> Text {
+  match step {
+    :delete_key => @press(delete)
+    :enter_key => @press("\r")
+    :other_key(key) => @press(key.keys)
+    :added_elsewhere(line) | :removed_elsewhere(line) => {
+      entry = personal_text.parse_entry(line.text) else panic("it's an entry")
+      @app.edit_personal((edit mine) => {
+        if step is :added_elsewhere(_) { mine.put(entry) } else { mine.remove(entry) }
+      })
+    }
+  }
+
+  @press("").text()
+}
+
+fn Desk.entry_names(self) -> List<Text> { @entries().lines().map(line => copy line.cut(',').0) }
+
+// An entry goes if Enter is pressed while the screen asks about it, and by no other key.
+fn expect_only_confirmed_removals(steps: [ScreenStep]) {
+  var desk = Desk.with_dictionary("Anna\nBrno\nteh -> tea\nteh -> the"), asked: Text? = none
+  for step in steps {
+    if desk.screen is :letter { desk.press(dictionary) }
+    before = desk.entry_names()
+    shown = desk.take_step(step)
+    gone = before.filter(name => not desk.entry_names().has(name))
+    if step is not :removed_elsewhere(_) {
+      expect gone == before.filter(name => step is :enter_key and asked == name)
+    }
+
+    question = shown.cut_text("Remove \"").1.map(rest => copy rest.cut('"').0)
+    if asked is not none {
+      expect desk.screen is :dictionary(_)
+      expect question == if step is :enter_key | :other_key(_) { none } else { asked }
+    }
+
+    asked = question
+  }
+}
+
+test "after any keys, only confirmed entries have gone" (steps: List<ScreenStep>) {
+  expect_only_confirmed_removals(steps)
+}
+
+test "whatever comes between Delete and Enter, only a confirmed entry goes" {
+  between = [ScreenStep.delete_key, :enter_key]
+    + ScreenKey.all.map(key => ScreenStep.other_key(key))
+    + Line.all.map(line => ScreenStep.added_elsewhere(line))
+    + Line.all.map(line => ScreenStep.removed_elsewhere(line))
+  to_row = List.filled(each(0, 3), ScreenStep.other_key(:row_down))
+  expect_only_confirmed_removals(to_row + [:delete_key, each(between), :enter_key])
+}
