@@ -1,13 +1,14 @@
 // The screen on which the owner edits his dictionary.
 import extra/term_ui as ui
-import extra/tui { Style }
+import extra/tui { Event, Style }
 import ./app { App }
 import ./automatic
-import ./personal { Entry, Personal }
+import ./personal { Entry }
 import ./personal_text
 import ./speller { Speller }
 
 const hint_style = Style { dim: true }
+const question_style = Style { color: :yellow, bold: true }
 
 const columns = [
   ui.TableColumn { title: "Entry", width: :fill },
@@ -15,19 +16,16 @@ const columns = [
   ui.TableColumn { title: "Automatic", width: :fixed(22) },
 ]
 
-pub data DictionaryScreen { draft: Text = "", selected: Size = 0, is_refused: Bool = false }
+pub data DictionaryScreen {
+  draft: Text = "",
+  selected: Size = 0,
+  is_refused: Bool = false,
+  // What he's being asked about. It isn't a row, since the list may change before he answers.
+  to_remove: Entry? = none,
+}
 
 pub fn DictionaryScreen.show(edit self, edit app: App) {
-  ui.intercept_keys(event => {
-    @is_refused = false
-    match event {
-      :key(:delete, :plain) if @draft.is_empty() => @change_selected(edit app, Personal.remove)
-      :key(:tab, :plain) => @change_selected(edit app, Personal.switch_mode)
-      else => return false
-    }
-
-    true
-  })
+  ui.intercept_keys(event => @answer(edit app, event) or @handle(edit app, event))
 
   ui.panel("Your dictionary", height: :fill, padding: (1, 0), () => {
     if ui.text_input("new entry", edit @draft, "A word, or a correction such as: teh -> the") {
@@ -38,15 +36,48 @@ pub fn DictionaryScreen.show(edit self, edit app: App) {
     @show_entries(app.speller)
   })
 
-  if @is_refused {
+  if @to_remove is some(entry) {
+    ui.text("Remove \"{name_of(entry)}\"? Enter removes it, and Esc keeps it.", question_style)
+  } else if @is_refused {
     ui.label("Write one word, or a correction such as: teh -> the", Style { color: :red })
   } else {
     ui.label("Enter adds  Delete removes  Tab automatic or not  Esc back", hint_style)
   }
 }
 
+// A key that isn't an answer withdraws the question, and goes on to do its usual job.
+fn DictionaryScreen.answer(edit self, edit app: App, event: Event) -> Bool {
+  entry = @to_remove.take() else return false
+  match event {
+    :key(:enter, :plain) => app.edit_personal((edit mine) => mine.remove(entry))
+    :key(:delete, :plain) => @to_remove = entry
+    :key(:escape, :plain) => {}
+    else => return false
+  }
+
+  true
+}
+
+fn DictionaryScreen.handle(edit self, edit app: App, event: Event) -> Bool {
+  @is_refused = false
+  match event {
+    :key(:delete, :plain) if @draft.is_empty() => @to_remove = @selected_entry(app)
+    :key(:tab, :plain) => if @selected_entry(app) is some(entry) {
+      app.edit_personal((edit mine) => mine.switch_mode(entry))
+    }
+    else => return false
+  }
+
+  true
+}
+
 fn DictionaryScreen.show_entries(edit self, speller: Speller) {
   entries = speller.personal.entries()
+  if @to_remove is some(entry)
+      and entries.find_where(listed => listed.is_same_as(entry)) is some(row) {
+    @selected = row
+  }
+
   @selected = ui.table_list(
     "entries",
     columns,
@@ -59,14 +90,8 @@ fn DictionaryScreen.show_entries(edit self, speller: Speller) {
   )
 }
 
-fn DictionaryScreen.change_selected(
-  self,
-  edit app: App,
-  change: nonblocking fn(edit Personal, Entry),
-) {
-  if app.speller.personal.entries().get(@selected) is some(entry) {
-    app.edit_personal((edit mine) => change(edit mine, entry))
-  }
+fn DictionaryScreen.selected_entry(self, app: App) -> Entry? {
+  app.speller.personal.entries().get(@selected)
 }
 
 fn DictionaryScreen.add_draft(edit self, edit app: App) {
@@ -79,6 +104,13 @@ fn DictionaryScreen.add_draft(edit self, edit app: App) {
   @selected = app.speller.personal.entries().find_where(listed => listed.is_same_as(entry))
     else panic("an entry that was just added is in the dictionary")
   @draft.clear()
+}
+
+fn name_of(entry: Entry) -> Text {
+  match entry {
+    :word(word) => word
+    :correction(correction, _) => "{correction.typo} -> {correction.fix}"
+  }
 }
 
 fn cells(speller: Speller, entry: Entry) -> [Text; 3] {
@@ -96,7 +128,7 @@ fn cells(speller: Speller, entry: Entry) -> [Text; 3] {
         }
       }
 
-      ["{correction.typo} -> {correction.fix}", "{history.accepted}", status]
+      [name_of(entry), "{history.accepted}", status]
     }
   }
 }

@@ -8,6 +8,8 @@ const save = "\x13"
 const quit = "\x11"
 const overwrite = "\x0f"
 const interrupt = "\x03"
+const open_dictionary = "\x04"
+const delete = "\x1b[3~"
 
 fn on_machine(scene: fn()) {
   scenarios.run(
@@ -308,5 +310,18 @@ test "a new letter can't be the dictionary under another name" with scenarios {
     for arguments in ["new -w words -p ./new", "./new -w words -p new", "new -w words -p .//new"] {
       expect run_command(arguments).stderr.contains("three files")
     }
+  })
+}
+
+test "Enter removes the entry that was named, though the file has changed since" with scenarios {
+  on_machine(() => {
+    write_file("mine", "Anna\nBrno\nZoë\n")
+    editor = start_editor()
+    press(editor, open_dictionary + delete, "Remove \"Anna\"?")
+    write_file("mine", "Anna\nBrno\nZoë\nAbel\n")
+    expect becomes_true(3s, () => screen(editor).contains("Abel"))
+    finish(editor, "\r")
+    expect read_file("mine") == "Abel\nBrno\nZoë\n"
+    expect scenarios.count_files_containing("Brno") == 1
   })
 }

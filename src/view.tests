@@ -199,7 +199,7 @@ test "a word can be added to the dictionary and removed from it" {
   var desk = Desk.new("zorb quux")
   desk.press("{dictionary}zorb\rquux\r")
   expect underlined(desk.press(escape)) == []
-  desk.press("{dictionary}{down}{delete}")
+  desk.press("{dictionary}{down}{delete}\r")
   expect underlined(desk.press(escape)) == ["zorb"]
   expect desk.app.letter.text == "zorb quux"
 }
@@ -330,4 +330,13 @@ test "whatever comes between Delete and Enter, only a confirmed entry goes" {
     + Line.all.map(line => ScreenStep.removed_elsewhere(line))
   to_row = List.filled(each(0, 3), ScreenStep.other_key(:row_down))
   expect_only_confirmed_removals(to_row + [:delete_key, each(between), :enter_key])
+}
+
+test "the selection stays on the entry that's asked about, and typing isn't held up" {
+  var desk = Desk.with_dictionary("Anna\nBrno")
+  desk.press("{dictionary}{delete}")
+  _ = desk.take_step(:added_elsewhere(:first))
+  expect ui.highlighted_text(desk.press("")).contains("Anna")
+  desk.press("Cy\r")
+  expect desk.entries() == "Abel\nAnna\nBrno\nCy\n"
 }
