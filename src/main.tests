@@ -325,3 +325,29 @@ test "Enter removes the entry that was named, though the file has changed since"
     expect scenarios.count_files_containing("Brno") == 1
   })
 }
+
+fn copy_name(number: Int) -> Text { "share/spell/old-dictionary-{number}.txt" }
+
+fn expect_told(editor: HostProcess, entries: Str, number: Int) {
+  expect becomes_true(3s, () => screen(editor).contains(copy_name(number)))
+  expect screen(editor).contains("removed or lowered {entries}")
+}
+
+test "an old file that's saved over the dictionary wins, once there's a copy" with scenarios {
+  on_machine(() => {
+    write_file("mine", "Anna\nBrno\nteh -> the, accepted 5\n")
+    editor = start_editor()
+    write_file("mine", "Anna\nZoë\nteh -> the, accepted 2\n")
+    expect_told(editor, "2 entries", 1)
+    press(editor, open_dictionary, "Zoë")
+    expect not screen(editor).contains("Brno")
+
+    write_file("mine", "")
+    expect_told(editor, "3 entries", 2)
+    expect not screen(editor).contains("Anna")
+    finish(editor)
+    expect read_file(copy_name(1)) == "Anna\nBrno\nteh -> the, accepted 5\n"
+    expect read_file(copy_name(2)) == "Anna\nZoë\nteh -> the, accepted 2\n"
+    expect read_file(copy_name(3)) is none and read_file("mine") == ""
+  })
+}
