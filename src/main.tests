@@ -3,6 +3,7 @@ import extra/tui
 import server/scenarios {
   HostProcess, becomes_true, read_file, remove_file, run_command, start_command, write_file,
 }
+import ./personal { Personal }
 
 const save = "\x13"
 const quit = "\x11"
@@ -349,5 +350,83 @@ test "an old file that's saved over the dictionary wins, once there's a copy" wi
     expect read_file(copy_name(1)) == "Anna\nBrno\nteh -> the, accepted 5\n"
     expect read_file(copy_name(2)) == "Anna\nZoë\nteh -> the, accepted 2\n"
     expect read_file(copy_name(3)) is none and read_file("mine") == ""
+  })
+}
+
+const full_dictionary = "# mine\nAnna\nteh -> the, accepted 5, always\n"
+
+table Rewrite    | text: Str                             | lost: Int {
+  emptied        | ""                                    | 2
+  word_gone      | "teh -> the, accepted 5"              | 1
+  word_respelled | "anna\nteh -> the, accepted 5"        | 1
+  fix_respelled  | "Anna\nteh -> The, accepted 9"        | 1
+  lowered        | "Anna\nteh -> the, accepted 4"        | 1
+  raised         | "Anna\nteh -> the, accepted 6"        | 0
+  marked         | "Anna\nteh -> the, accepted 5, never" | 0
+  added_to       | "Teh -> the, accepted 5\nteh -> the\nAbel\nAnna\n#" | 0
+}
+
+// Ends the editor, which first sees a change to the file at its timer, at a key or as it ends.
+fn end_in_every_way(editor: HostProcess) {
+  match each(0..4) {
+    0 => scenarios.wait(7s)
+    1 => editor.type_text(save + save)
+    2 => return finish(editor)
+    else => {}
+  }
+
+  editor.type_text(interrupt)
+  expect editor.wait_for_exit(1s) == 130
+}
+
+test "whenever a change is taken in, there's one copy if it loses anything, and he's told"
+    with scenarios {
+  on_machine(() => {
+    write_file("mine", full_dictionary)
+    editor = start_editor()
+    has_unsaved_word = each(true, false)
+    if has_unsaved_word { press(editor, "zorb\t+", "now in your dictionary") }
+    rewrite = each(Rewrite.all)
+    write_file("mine", rewrite.text)
+    end_in_every_way(editor)
+
+    added = if has_unsaved_word { "\nzorb" } else { "" }
+    expect dictionary_in("mine") == personal_text.parse(rewrite.text + added)
+    expect read_file(copy_name(2)) is none
+    if rewrite.lost == 0 {
+      expect read_file(copy_name(1)) is none
+    } else {
+      expect dictionary_in(copy_name(1)) == personal_text.parse(full_dictionary + added)
+      told = screen(editor).replace("\n", "")
+      expect told.contains("removed or lowered {rewrite.lost}") and told.contains(copy_name(1))
+    }
+  })
+}
+
+fn dictionary_in(name: Str) -> Personal? { personal_text.parse(try read_file(name)) }
+
+test "while no copy can be written, the editor keeps its entries and leaves the file alone"
+    with scenarios {
+  on_machine(() => {
+    write_file("share/spell", "a file in place of the folder")
+    write_file("mine", "Anna\n")
+    editor = start_editor()
+    (keys, added) = each(("", ""), ("zorb\t+ ", "zorb\n"))
+    press(editor, "{keys}Anna", "Anna")
+    write_file("mine", "")
+    press(editor, quit, "Your dictionary can't be updated")
+    scenarios.wait(5s)
+    press(editor, "\t", "no unknown words")
+    expect read_file("mine") == ""
+
+    if each(true, false) {
+      remove_file("share/spell")
+      finish(editor)
+      expect read_file(copy_name(1)) == "Anna\n{added}" and read_file("mine") == added
+    } else {
+      editor.type_text(interrupt)
+      expect editor.wait_for_exit(1s) == 1 and screen(editor).contains("Anna")
+      expect read_file("mine") == ""
+    }
   })
 }
