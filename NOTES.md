@@ -3,7 +3,6 @@
 ## Open questions
 - The brief says that corrections "can become automatic", but not when. Here one does so by itself, once it has been accepted three times more than any other correction of the same mistake. The owner can also make one always or never automatic.
 - The brief doesn't say how long Backspace stops a correction "there". Here it's for that spelling in that place, whatever its capitals, until the program ends. It outlasts edits around the word and typing it again, even in quotes or along with the text before it, and stops corrections that take in a neighboring word too. The letter is plain text, and has nowhere to record it.
-- The brief doesn't say how to tell the owner's edits to the dictionary's file from an accident. Here any text that can be understood is his edit, so emptying the file clears the dictionary, and saving an old copy over it drops what has been learned since. Keeping earlier versions would allow a way back. A file that's deleted while the editor runs is written again, and one that can't be understood counts as unsaved.
 - Should "never" ignore the capitals of a correction? Here they count, so that "ds -> Dear Sir" keeps them. So "Teh -> The, never" is another entry than "teh -> the", and doesn't stop it.
 - Are punctuation keys "neighboring keys"? Here only letters and the space bar are, so "don;t" and "ti,e" are each two words, and aren't mended.
 - Should endings be allowed if the list already has every form? Here they always are, so "childs" and "gaving" are accepted and may be offered. An option could turn them off.
@@ -15,6 +14,7 @@
 4. Backspace straight after an automatic correction gives me back exactly what I typed, and it isn't corrected there again.
 5. Nothing is corrected for me unless it's misspelled and I taught the program that correction.
 6. I don't lose my letter or my dictionary, even if the power fails during a save or another program has changed the file.
+7. While the editor runs, no entry leaves my dictionary unless I confirmed its removal or a copy has it.
 
 ## Other rules
 - The endings are -s, -ed, -ing, -er, -ers, -est, -ly, -ness, 's and the usual contractions, with the English rules for joining them ("stopped", "carries", "hoping"). The list doesn't say which words are verbs or irregular, so "childs" is accepted. Names take only -s and 's, and small words such as "the" and "that" take only endings with apostrophes. A few common exceptions are known, such as "having", "ours", "won't" and "publicly". No ending makes a small word with two of its later letters swapped, so "thy" doesn't bring "thier".
@@ -25,6 +25,8 @@
 - Corrections undo one slip on a QWERTY keyboard, or two likely ones in a word of 5 to 20 letters. Among equally likely ones, small words come first, and words made with an ending, names and very short words last. Ties go alphabetically. An unlikely slip isn't undone if it gives a single letter other than "a" or "I", or a name that has also lost its capital, and no slip is looked for in a word of over 200 letters, or in text that's over three times as long as any word. A missing hyphen is only put in if some listed word has one.
 - A correction that has been accepted before comes ahead of all that haven't. The same slip, such as "ei" for "ie", also counts as likelier in other words.
 - If the dictionary's file and the editor both change one entry within the same two seconds, the editor's change wins. Saving sorts the file, and moves its comments to the top. If it has several lines for one correction, the highest count stands, and "never" comes before "always".
+- Any text in the dictionary's file that can be understood is taken in, even none. A file that's deleted while the editor runs is written again, and one that can't be understood counts as unsaved.
+- The copy that's made before a loss includes what the editor hadn't saved yet. A second editor counts as another program, and an entry whose capitals are changed counts as removed. The latest loss stays at the top of both screens, and all of them are printed when the program ends.
 - A key that withdraws the question about removing an entry also does its usual job, unless it's Esc.
 - A letter's file that another program has changed or deleted counts as unsaved, even if nothing was typed. Ctrl-Q then doesn't quit until Ctrl-O has written it again.
 - An automatic correction is made when a space or a line break is typed after the word and its punctuation. Pasting corrects nothing, though a space that's typed after a pasted word does, and an automatic correction doesn't count as an acceptance. The Backspace that undoes one leaves the space or line break in place.

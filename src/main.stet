@@ -4,10 +4,10 @@
 import cli
 import io
 import screen_io { ScreenIo }
-import settings
 import terminal
 import extra/term_ui as ui
 import ./app { App }
+import ./copies
 import ./letter_file { LetterFile }
 import ./personal_file { PersonalFile }
 import ./personal_text
@@ -34,15 +34,7 @@ type Failure { message: LogLine }
 
 type State { app: App, saver: Saver, screen: view.Screen = :letter }
 
-fn data_folder() -> Path {
-  folder = settings.path("XDG_DATA_HOME/spell")
-    else settings.path("HOME/.local/share/spell")
-    else fail settings.invalid("HOME", "it isn't set")
-  io.make_private_folders(folder)
-  folder
-}
-
-fn usual_personal_path() -> Path { "{data_folder()}/personal.txt" }
+fn usual_personal_path() -> Path { "{copies.data_folder()}/personal.txt" }
 
 fn paths_for(options: Options) -> Paths {
   personal = if options.personal is some(file) {
@@ -116,21 +108,12 @@ fn run_on_screen(paths: Paths, edit state: State) -> ui.Ending {
   ending
 }
 
-// Saves the text under the first name that's free, so that no earlier copy is lost.
-fn save_copy(what: Str, text: Str) -> Path {
-  folder = data_folder()
-  var number = 0
-  loop {
-    number += 1
-    path: Path = "{folder}/unsaved-{what}-{number}.txt"
-    io.save_new(path, text) catch io.Error { reason: :exists, .. } { continue }
-    return path
-  }
-}
-
 // Returns what to tell the writer.
 fn try_to_copy(what: Str, text: Str) -> LogLine {
-  path = save_copy(what, text) catch e { return "can't keep a copy of your {what}: {e}" }
+  path = copies.save("unsaved-{what}", text) catch e {
+    return "can't keep a copy of your {what}: {e}"
+  }
+
   "there's a copy of your {what} in {path}"
 }
 
@@ -162,6 +145,8 @@ fn save_or_print(paths: Paths, edit state: State) {
     Log.line("spell: can't save the letter, so it's printed above: {error}")
   }
 
+  // The screen has only shown the latest of these, and none that came as it closed.
+  for loss in state.saver.losses() { Log.line("spell: {loss}") }
   for report in reports { Log.line("spell: {report}") }
   if not reports.is_empty() { fail Failure { message: "some of your work isn't saved" } }
 }

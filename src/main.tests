@@ -430,3 +430,18 @@ test "while no copy can be written, the editor keeps its entries and leaves the 
     }
   })
 }
+
+test "two editors that take in a loss at once each keep a copy of their own" with scenarios {
+  on_machine(() => {
+    write_file("mine", "Anna\n")
+    first = start_editor("one")
+    second = start_editor("two")
+    write_file("mine", "")
+    first.type_text("zorb\t+{quit}")
+    second.type_text("quux\t+{quit}")
+    expect first.wait_for_exit(5s) == 0 and second.wait_for_exit(5s) == 0
+    expect read_file("mine") == "quux\nzorb\n"
+    expect [1, 2, 3].filter_map(number => read_file(copy_name(number))).sorted()
+      == ["Anna\nquux\n", "Anna\nzorb\n"]
+  })
+}

@@ -129,6 +129,24 @@ pub fn order_of_acceptances_is_forgotten(
   forward == backward
 }
 
+// Whether `after` has every entry of `before`, with a count that's no lower.
+pub spec fn loses_nothing(before: Personal, after: Personal) -> Bool {
+  (every word in before.words { after.words.has(word) })
+    and every key, history in before.corrections {
+      after.corrections.get(key) is some(now) and now.accepted >= history.accepted
+    }
+}
+
+// Counts the entries that have been removed or lowered.
+pub fn count_lost(before: Personal, after: Personal) -> Int {
+  claim result >= 0 and (result == 0) == loses_nothing(before, after)
+
+  before.words.count(word => not after.words.has(word))
+    + before.corrections.count((key, history) => {
+      not after.corrections.has(key) or after.times_accepted(key) < history.accepted
+    })
+}
+
 // Combines two dictionaries that both began as `base`. If both have changed an entry, mine wins.
 pub fn merge(base: Personal, mine: Personal, take theirs: Personal) -> Personal {
   claim every word: Text {

@@ -1,7 +1,8 @@
-import system { FakeDisk }
+import system { FakeDisk, FakeEnv }
 import ./personal { Correction }
 
 with Fs, Disk, FileInfo, FileControl = FakeDisk.new()
+with Env = FakeEnv { vars: Map.of_pairs([("XDG_DATA_HOME", "share")]) }
 
 const teh = Correction { typo: "teh", fix: "the" }
 
@@ -59,4 +60,57 @@ test "a save that failed at any step is counted once when it's tried again" {
   Fs.failing_changes = []
   _ = file.sync("mine", dictionary)
   expect read("mine")?.times_accepted(teh) == 1
+}
+
+// The editor has a new correction to save, and the file has lost "ann".
+fn after_an_old_copy() -> (PersonalFile, Personal) {
+  io.save("mine", "ann\nbob\n")
+  (file, saved) = PersonalFile.open("mine")
+  var dictionary = saved
+  dictionary.accept(teh)
+  io.save("mine", "bob\n")
+  (file, dictionary)
+}
+
+fn read_copy(number: Int) -> Personal? { read("share/spell/old-dictionary-{number}.txt") }
+
+test "wherever the power fails, the file isn't written before the copy is safe" {
+  (opened, dictionary) = after_an_old_copy()
+  var file = opened
+  Disk.power_loss_after = each(0..40)
+  is_taken_in = (file.sync("mine", dictionary) != dictionary) catch _ { false }
+  Disk.restart(each(0..4))
+  expect read_copy(1) == dictionary or (not is_taken_in and io.read_text("mine") == "bob\n")
+}
+
+test "wherever the disk fails, a loss is told once, with a copy that has all the entries" {
+  (opened, before) = after_an_old_copy()
+  var file = opened
+  Fs.failing_changes = [each(0..40)]
+  dictionary = file.sync("mine", before) catch _ { before }
+
+  Fs.failing_changes = []
+  expect file.sync("mine", dictionary) == personal_text.parse("bob\nteh -> the, accepted 1")
+  expect file.losses is [loss] and loss.entries == 1 and read(loss.copy_path) == before
+}
+
+test "a file that can't be written is copied once, unless that copy will no longer do" {
+  (opened, before) = after_an_old_copy()
+  var file = opened, dictionary = before
+
+  // There's room for the copy, but not for the file with its long comment.
+  io.save("mine", "bob\n" + "#".repeat(200))
+  Fs.max_file_size = 100
+  for _ in 0..3 { expect file.sync("mine", dictionary) fails io.Error { .. } }
+  expect io.list_names("share/spell") == ["old-dictionary-1.txt"]
+
+  match each(0..3) {
+    0 => dictionary.put(:word("cy"))
+    1 => io.save("share/spell/old-dictionary-1.txt", "")
+    else => io.remove("share/spell/old-dictionary-1.txt")
+  }
+
+  Fs.max_file_size = 1000
+  _ = file.sync("mine", dictionary)
+  expect file.losses is [loss] and read(loss.copy_path) == dictionary
 }

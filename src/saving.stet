@@ -4,7 +4,8 @@ import extra/term_ui as ui
 import extra/tui { Style }
 import ./app { App }
 import ./letter_file { LetterFile }
-import ./personal_file { PersonalFile }
+import ./personal
+import ./personal_file { Loss, PersonalFile }
 
 const save_interval = 2s
 
@@ -31,6 +32,10 @@ pub fn Saver.save(edit self, paths: Paths, edit app: App) {
   }
 
   claim if @personal_error is none { PersonalFile.sync returned _ }
+  claim personal.loses_nothing((old app).speller.personal, app.speller.personal)
+    or any personal_file.keep_copy(copied, _) returned _ {
+      identical(copied, (old app).speller.personal.value)
+    }
 
   @letter_error = none
   @letter_file.save(paths.letter, app.letter.text) catch e { @letter_error = e }
@@ -40,6 +45,8 @@ pub fn Saver.save(edit self, paths: Paths, edit app: App) {
     @personal_error = "{e}"
   }
 }
+
+pub fn Saver.losses(self) -> [Loss] { @personal_file.losses }
 
 fn Saver.has_saved_all(self, app: App) -> Bool {
   @letter_error is none
@@ -72,6 +79,7 @@ pub fn Saver.show(edit self, paths: Paths, edit app: App) {
   }
 
   if @personal_error is some(error) { warn("Your dictionary can't be updated: {error}") }
+  if @losses().last() is some(loss) { ui.text("{loss}", style: Style { color: :yellow }) }
 
   if ui.every("save", save_interval) { @save(paths, edit app) }
   if ui.is_pressed(:char('s'), mods: :ctrl) { @save(paths, edit app) }

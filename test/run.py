@@ -65,6 +65,16 @@ def close_the_window_on_unsaved_work():
     assert Path(".local/share/spell/unsaved-letter-1.txt").read_text() == "Dear Sir"
 
 
+def save_an_old_copy_over_the_dictionary():
+    Path("names.txt").write_text("Anna\nBrno\n")
+    editor = Editor("note.txt", "--words", "words.txt", "--personal", "names.txt")
+    Path("older.txt").write_text("Anna\n")
+    Path("older.txt").replace("names.txt")
+    editor.press("", "removed or lowered 1 entry")
+    editor.finish()
+    assert Path(".local/share/spell/old-dictionary-1.txt").read_text() == "Anna\nBrno\n"
+
+
 def work_at_full_size():
     """A list of 500,000 words, 20,000 entries in the dictionary, and a letter as long as a book."""
     rng = random.Random(1)
@@ -102,5 +112,6 @@ def timed(label, step, *arguments):
 
 write_a_letter()
 close_the_window_on_unsaved_work()
+save_an_old_copy_over_the_dictionary()
 work_at_full_size()
 correct_with_many_letters()
