@@ -340,3 +340,20 @@ test "the selection stays on the entry that's asked about, and typing isn't held
   desk.press("Cy\r")
   expect desk.entries() == "Abel\nAnna\nBrno\nCy\n"
 }
+
+test "\"never\" stops the same correction in other capitals, until it's removed" {
+  entries = "ds -> Dear Sir, always\nteh -> the, accepted 5, always\nTeh -> The, never"
+  var desk = Desk.with_dictionary(entries)
+  desk.press("Teh teh TEH ds ")
+  expect desk.app.letter.text == "Teh teh TEH Dear Sir "
+  expect desk.press("\t\t").text().contains("1 the") and desk.offered_word() == "teh"
+
+  rows = desk.press(dictionary).text().lines().map(line => line.words().list().join(" "))
+  expect rows.has("│ teh -> The 0 never │") and rows.has("│ teh -> the 5 no, another says never │")
+  expect desk.app.speller.personal.value == personal_text.parse(entries)
+
+  desk.press("{down}{delete}\r")
+  desk.press(escape)
+  desk.press("teh ")
+  expect desk.app.letter.text == "Teh teh TEH Dear Sir the "
+}
