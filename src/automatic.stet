@@ -71,6 +71,16 @@ pub fn change_before(speller: Speller, letter: Letter, blank: Size) -> Suggestio
       and capitals.key_of(change.text) == capitals.key_of(change.correction.fix)
   }
 
+  // Whichever entry it comes from, it isn't a change that the owner has marked "never".
+  claim if result is some(change) {
+    every marked, history in speller.personal.corrections {
+      if history.mode is :never_automatic
+          and marked.typo == capitals.key_of(change.span.of(letter.text)) {
+        capitals.key_of(marked.fix) != capitals.key_of(change.text)
+      }
+    }
+  }
+
   claim if result is some(change) {
     change.span.size() > 0 and words.spares_addresses(letter.text.bytes, change.span)
   }
