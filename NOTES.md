@@ -3,7 +3,6 @@
 ## Open questions
 - The brief says that corrections "can become automatic", but not when. Here one does so by itself, once it has been accepted three times more than any other correction of the same mistake. The owner can also make one always or never automatic.
 - The brief doesn't say how long Backspace stops a correction "there". Here it's for that spelling in that place, whatever its capitals, until the program ends. It outlasts edits around the word and typing it again, even in quotes or along with the text before it, and stops corrections that take in a neighboring word too. The letter is plain text, and has nowhere to record it.
-- Should "never" ignore the capitals of a correction? Here they count, so that "ds -> Dear Sir" keeps them. So "Teh -> The, never" is another entry than "teh -> the", and doesn't stop it.
 - Are punctuation keys "neighboring keys"? Here only letters and the space bar are, so "don;t" and "ti,e" are each two words, and aren't mended.
 - Should endings be allowed if the list already has every form? Here they always are, so "childs" and "gaving" are accepted and may be offered. An option could turn them off.
 
@@ -15,6 +14,7 @@
 5. Nothing is corrected for me unless it's misspelled and I taught the program that correction.
 6. I don't lose my letter or my dictionary, even if the power fails during a save or another program has changed the file.
 7. While the editor runs, no entry leaves my dictionary unless I confirmed its removal or a copy has it.
+8. A correction that I marked "never" is never made for me, whatever its capitals.
 
 ## Other rules
 - The endings are -s, -ed, -ing, -er, -ers, -est, -ly, -ness, 's and the usual contractions, with the English rules for joining them ("stopped", "carries", "hoping"). The list doesn't say which words are verbs or irregular, so "childs" is accepted. Names take only -s and 's, and small words such as "the" and "that" take only endings with apostrophes. A few common exceptions are known, such as "having", "ours", "won't" and "publicly". No ending makes a small word with two of its later letters swapped, so "thy" doesn't bring "thier".

@@ -10,17 +10,29 @@ import ./words
 // mistake that stands for two words by turns is always asked about.
 const lead_needed = 3
 
+// Whether it's marked "never", or differs from one that is only in capitals or apostrophes.
+spec fn is_forbidden(personal: Personal, correction: Correction) -> Bool {
+  any marked, history in personal.corrections {
+    history.mode is :never_automatic
+      and marked.typo == correction.typo
+      and capitals.key_of(marked.fix) == capitals.key_of(correction.fix)
+  }
+}
+
 // Whether the owner has taught a correction. It's the first of those that he has marked "always",
-// or he has marked none so, and has accepted it three times more than any other.
+// or he has marked none so, and has accepted it three times more than any other. One that's
+// forbidden counts as marked "never", whatever its own mark.
 pub spec fn is_taught(personal: Personal, correction: Correction) -> Bool {
   history = personal.corrections.get(correction) else return false
   (history.mode is :always or (history.mode is :learning and history.accepted >= 3))
+    and not is_forbidden(personal, correction)
     and every rival, its in personal.corrections {
       if rival.typo == correction.typo and rival != correction {
+        is_ordered = its.mode is :always and not is_forbidden(personal, rival)
         if history.mode is :always {
-          its.mode is not :always or correction.fix < rival.fix
+          not is_ordered or correction.fix < rival.fix
         } else {
-          its.mode is not :always and history.accepted >= its.accepted + 3
+          not is_ordered and history.accepted >= its.accepted + 3
         }
       }
     }
@@ -39,15 +51,43 @@ pub fn automatic_correction(personal: Personal, typo: Str) -> Correction? {
   }
 
   known = personal.corrections_of(typo)
-  ordered = known.filter(correction => personal.mode_of(correction) is :always)
+  forbidden = forbidden_keys(personal, typo)
+  allowed = known.filter(correction => not forbidden.has(capitals.key_of(correction.fix)))
+  ordered = allowed.filter(correction => personal.mode_of(correction) is :always)
   if not ordered.is_empty() { return ordered.min_by(correction => correction.fix[..]) }
 
-  known.first_where(correction => {
+  allowed.first_where(correction => {
     spare = Int(personal.times_accepted(correction)) - lead_needed
     personal.mode_of(correction) is :learning
       and spare >= 0
       and known.all(other => other == correction or personal.times_accepted(other) <= spare)
   })
+}
+
+// Returns the key of each fix that's marked "never" for a mistake.
+pub fn forbidden_keys(personal: Personal, typo: Str) -> Set<Text> {
+  claim every marked, history in personal.corrections {
+    if history.mode is :never_automatic and marked.typo == typo {
+      result.has(capitals.key_of(marked.fix))
+    }
+  }
+
+  claim every key in result {
+    any marked, history in personal.corrections {
+      history.mode is :never_automatic
+        and marked.typo == typo
+        and capitals.key_of(marked.fix) == key
+    }
+  }
+
+  var keys = Set<Text>()
+  for marked, history in personal.corrections {
+    if history.mode is :never_automatic and marked.typo == typo {
+      keys.put(capitals.key_of(marked.fix))
+    }
+  }
+
+  keys
 }
 
 pub fn is_automatic(personal: Personal, correction: Correction) -> Bool {

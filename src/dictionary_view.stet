@@ -3,6 +3,7 @@ import extra/term_ui as ui
 import extra/tui { Event, Style }
 import ./app { App }
 import ./automatic
+import ./capitals
 import ./personal { Entry }
 import ./personal_text
 import ./speller { Speller }
@@ -118,13 +119,16 @@ fn cells(speller: Speller, entry: Entry) -> [Text; 3] {
     :word(word) => [word, "", ""]
     :correction(correction, history) => {
       is_automatic = automatic.is_automatic(speller.personal, correction)
+      is_forbidden = automatic.forbidden_keys(speller.personal, correction.typo)
+        .has(capitals.key_of(correction.fix))
       status = if speller.spell_phrase(correction.fix) is none {
         "no, not a known word"
       } else {
         match history.mode {
+          :never_automatic => "never"
+          :learning | :always if is_forbidden => "no, another says never"
           :learning => if is_automatic { "yes, learned" } else { "not yet" }
           :always => if is_automatic { "always" } else { "no, another one is" }
-          :never_automatic => "never"
         }
       }
 
