@@ -357,3 +357,11 @@ test "\"never\" stops the same correction in other capitals, until it's removed"
   desk.press("teh ")
   expect desk.app.letter.text == "Teh teh TEH Dear Sir the "
 }
+
+test "a slip onto punctuation is underlined whole, and the word that was meant comes first" {
+  var desk = Desk.with_dictionary("don\nt")
+  expect underlined(desk.press("don;t i;m ti,e ho[e yes,no yes,don;t "))
+    == ["don;t", "i;m", "ti,e", "ho[e", "don;t"]
+  desk.press("\t1".repeat(5))
+  expect desk.app.letter.text == "don't I'm time hope yes,no yes,don't "
+}
