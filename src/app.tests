@@ -231,3 +231,86 @@ test "a word that was put back is left alone when it's typed again inside any pu
   (opening, closing) = each(("\"", "\""), ("'", "'"), ("(“", "”),"), ("—", ""), ("...", "?"))
   expect after_typing("a teh <<<<<{opening}teh{closing} teh ") == "a {opening}teh{closing} the "
 }
+
+const sample_words: Str = embed "../sample/words.txt"
+
+fn sample_app(entries: Str = "") -> App {
+  var app = App.new("", Speller.new(WordList.parse(sample_words)))
+  app.set_personal(personal_text.parse(entries))
+  app
+}
+
+fn App.unknown_words(self) -> List<Text> {
+  @underlined(Span { start: 0, end: @letter.text.size }).map(word => copy word.of(@letter.text))
+}
+
+fn App.offers(edit self) -> List<Text> {
+  @apply(:offer_corrections)
+  open = @menu else return []
+  open.choices.map(choice => copy choice.text)
+}
+
+const slips_onto_marks = [
+  ('l', ";"),
+  ('p', ";"),
+  ('\'', ";"),
+  ('m', ","),
+  ('k', ","),
+  ('l', ","),
+  ('p', "["),
+  ('\'', "["),
+]
+
+// Returns each sample word that has the key between two letters, and the word with the mark there.
+fn slips_onto(key: Char, mark: Str) -> List<(Text, Text)> {
+  var found = List<(Text, Text)>()
+  for word in sample_words.words() {
+    for at in 1..word.size - 1 {
+      if Char(word[at]) == key { found.push((word, "{word[..at]}{mark}{word[at + 1..]}")) }
+    }
+  }
+
+  found
+}
+
+test "every slip onto a mark is one unknown word, unless it's in an address or beside a digit" {
+  (key, mark) = each(slips_onto_marks)
+  typed = slips_onto(key, mark).flat_map(((_, slip)) => [copy slip, slip.upper_ascii()])
+  var app = sample_app()
+  for slip in typed {
+    app.apply(:paste("({slip}), {slip}2 2{mark}{slip} a.com/{slip} {slip}@a\n"))
+  }
+
+  expect not typed.is_empty() and app.unknown_words() == typed
+}
+
+test "every kind of slip onto a mark is offered back, learned, put back and added" {
+  (key, mark) = each(slips_onto_marks)
+  (meant, slip) = slips_onto(key, mark).min_by(((word, _)) => word.size) else panic("there's one")
+  var app = sample_app()
+  for _ in 0..3 {
+    app.type_in("{slip} ")
+    expect app.offers().first() == meant
+    app.apply_to_menu(:choose(0))
+  }
+
+  app.type_in("{slip} {slip} << ")
+  expect app.letter.text == "{meant} ".repeat(4) + "{slip} "
+  app.apply(:offer_corrections)
+  app.apply_to_menu(:add_word)
+
+  // Adding it doesn't add its halves, in this run or the next.
+  var before = sample_app(), after = sample_app(personal_text.format(app.speller.personal))
+  before.type_in("{slip.replace(mark, " ")} ")
+  after.type_in("{slip} {slip.replace(mark, " ")} ")
+  expect app.unknown_words() == [] and after.unknown_words() == before.unknown_words()
+  expect after.letter.text.starts_with(slip)
+}
+
+test "a slip onto a mark that was put back is left alone, however much is typed again" {
+  var app = sample_app("ti,e -> time, always\nso,e ti,e -> some time, always")
+  text = each("", "yes,") + each("ti,e ", "so,e ti,e ")
+  erased = each(1..=text.size)
+  app.type_in("{text}<{"<".repeat(erased)}{text.last_bytes(erased)}ti,e ")
+  expect app.letter.text == "{text}time "
+}
