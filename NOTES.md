@@ -3,13 +3,12 @@
 ## Open questions
 - The brief says that corrections "can become automatic", but not when. Here one does so by itself, once it has been accepted three times more than any other correction of the same mistake. The owner can also make one always or never automatic.
 - The brief doesn't say how long Backspace stops a correction "there". Here it's for that spelling in that place, whatever its capitals, until the program ends. It outlasts edits around the word and typing it again, even in quotes or along with the text before it, and stops corrections that take in a neighboring word too. The letter is plain text, and has nowhere to record it.
-- Are punctuation keys "neighboring keys"? Here only letters and the space bar are, so "don;t" and "ti,e" are each two words, and aren't mended.
 - Should endings be allowed if the list already has every form? Here they always are, so "childs" and "gaving" are accepted and may be offered. An option could turn them off.
 
 ## Rules that must always hold
 1. Whatever I'm offered is made of accepted words.
 2. The same history gives me the same order, and a correction that I've accepted more often is never below one that I've accepted less.
-3. My web addresses and my words with digits in them are never underlined or changed.
+3. My web addresses and my words with digits in them are never underlined or changed, whatever punctuation they have.
 4. Backspace straight after an automatic correction gives me back exactly what I typed, and it isn't corrected there again.
 5. Nothing is corrected for me unless it's misspelled and I taught the program that correction.
 6. I don't lose my letter or my dictionary, even if the power fails during a save or another program has changed the file.
@@ -21,6 +20,7 @@
 - Where the rules allow two spellings ("occured", "occurred") and the list has one, the other is refused.
 - A listed word may also be capitalized or all in capitals, but a name needs its capital. Curly and straight apostrophes count as the same. A word with hyphens is accepted if it's listed, or if all its parts are.
 - Everything between two blanks is left alone if it has a digit (even ² or ½), an @, a "://" or a dot between two letters, or begins with "www.", "http:" or "https:". So "done.Then" isn't checked.
+- Where two pairs joined by a mark overlap, the left one is the word. A word such as "ti,e" that's in the dictionary is accepted, but doesn't bring its halves and is never guessed.
 - A word is finished once something else is typed after it, or the cursor is moved.
 - Corrections undo one slip on a QWERTY keyboard, or two likely ones in a word of 5 to 20 letters. Among equally likely ones, small words come first, and words made with an ending, names and very short words last. Ties go alphabetically. An unlikely slip isn't undone if it gives a single letter other than "a" or "I", or a name that has also lost its capital, and no slip is looked for in a word of over 200 letters, or in text that's over three times as long as any word. A missing hyphen is only put in if some listed word has one.
 - A correction that has been accepted before comes ahead of all that haven't. The same slip, such as "ei" for "ie", also counts as likelier in other words.

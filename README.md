@@ -22,6 +22,8 @@ The arrows, Home, End, Page Up, Page Down, Ctrl-Home and Ctrl-End move the curso
 
 Try typing `teh`, Tab, Enter and a space, three times over. The fourth `teh` is corrected as you type the space.
 
+Three punctuation keys have neighbors: `;` has l, p and the apostrophe, `,` has m, k and l, and `[` has p and the apostrophe. Two words joined by one of them count as one if a neighbor in its place makes an accepted word, capitals aside, and such words are its first guesses. So `don;t` is mended like any other mistake, while `yes,no` stays two words.
+
 ## Your files
 The letter and your dictionary are saved every two seconds, and when the program ends. If another program has changed or deleted the letter, you're warned, and it isn't written again until you press Ctrl-O. What can't be saved at the end is printed, and copied to a new file such as unsaved-letter-1.txt in the dictionary's usual folder, even if you've closed the window.
 
@@ -54,6 +56,6 @@ The numbers are those of the rules in NOTES.md. A proof covers the calls that re
 src/key_rules.stet states 3, 4 and 5 of the keys. Those proofs start from a key's event on the letter's screen, so reading the keys from the terminal is only tested.
 
 ## What's only tested
-The other keys and the screen, wrapping, that unknown words are underlined, which corrections are guessed and how likely each is. One test makes a slip in an accepted word and expects the word back. Saving is tested with power cuts, failing disks, two editors at once, and files that another program changes or deletes.
+The other keys and the screen, wrapping, that unknown words are underlined, which words a mark joins, which corrections are guessed and how likely each is. One test makes a slip in an accepted word and expects the word back. Saving is tested with power cuts, failing disks, two editors at once, and files that another program changes or deletes.
 
 test/run.py runs the built program with 500,000 words, 20,000 dictionary entries and a 1 MB letter. A key then takes about a millisecond, or about 80 ms if the whole letter is one paragraph.

@@ -1,6 +1,7 @@
 // The state of the editor, and what the writer can do to it. There are no ports here.
 import ./automatic
 import ./letter { Letter, Span }
+import ./letter_words
 import ./menu { Menu }
 import ./page { Page }
 import ./personal { Personal }
@@ -94,7 +95,7 @@ pub fn App.fit_page(edit self, columns: Size, rows: Size) {
 pub fn App.underlined(self, part: Span) -> List<Span> {
   claim every word in result { words.spares_addresses(@letter.text.bytes, word) }
 
-  words.words_near(@letter.text, part)
+  letter_words.near(@speller, @letter.text, part)
     .filter(word => not @is_unfinished(word) and not @speller.accepts(word.of(@letter.text)))
 }
 

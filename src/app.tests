@@ -314,3 +314,47 @@ test "a slip onto a mark that was put back is left alone, however much is typed 
   app.type_in("{text}<{"<".repeat(erased)}{text.last_bytes(erased)}ti,e ")
   expect app.letter.text == "{text}time "
 }
+
+test "only one mark with a fitting neighbor joins two words, and the left pair wins" {
+  (typed, expected) = each(
+    ("ti,,e ti;e ti:e ti, e", "ti e ti e ti e ti e"),
+    ("so,e,se", "so,e se"),
+    ("no,e,se", "e,se"),
+    ("ti,e,ti,e", "ti,e ti,e"),
+    ("tI,e eng,ish ho[ing well-,nown long-ti,e’s", "tI,e eng,ish ho[ing nown long-ti,e’s"),
+  )
+  var app = sample_app()
+  app.type_in("{typed} ")
+  expect app.unknown_words().join(" ") == expected
+}
+
+test "the neighbors' words come before likelier guesses, but after what has been accepted" {
+  var app = sample_app("Tike\ntie\ntile\nx,y -> xy, accepted 9")
+  app.type_in("ti,e")
+  expect app.offers().first_items(4) == ["tile", "time", "Tike", "tie"]
+  app.apply_to_menu(:choose(3))
+  app.type_in(" TI,E")
+  expect app.offers().first_items(4) == ["TIE", "TIKE", "TILE", "TIME"]
+  app.type_in(" {"long-".repeat(50)}ho[e")
+  expect app.offers() == ["{"long-".repeat(50)}hope"]
+}
+
+test "addresses, digits and two real words aren't corrected, whatever their marks" {
+  var app = sample_app("ti,e -> time, always\nyes,no -> yes, always")
+  app.type_in("ti,e2 www.example.com/ti,e yes,no ")
+  expect app.letter.text == "ti,e2 www.example.com/ti,e yes,no " and app.unknown_words() == []
+}
+
+test "half of a slip onto a mark isn't corrected, alone or with its neighbor" {
+  var app = sample_app("t -> it, always\nt he -> the, always")
+  app.type_in("don;t he don;t ime ")
+  expect app.letter.text == "don;t he don;t ime "
+  app.apply(:offer_corrections)
+  expect app.menu is some(open) and open.choices.all(choice => choice.span == open.word)
+}
+
+test "an added word with a mark is never guessed, and an entry of two words still brings both" {
+  var app = sample_app("ti,e\nAnna,Brno")
+  app.type_in("Anna Brno tie ")
+  expect app.unknown_words() == ["tie"] and not app.offers().any(offer => offer.has(','))
+}

@@ -1,6 +1,7 @@
 // Decides which corrections are made without asking.
 import ./capitals
 import ./letter { Letter, Span }
+import ./letter_words
 import ./personal { Correction, Personal }
 import ./speller { Speller }
 import ./suggestions { Suggestion }
@@ -125,8 +126,8 @@ pub fn change_before(speller: Speller, letter: Letter, blank: Size) -> Suggestio
     change.span.size() > 0 and words.spares_addresses(letter.text.bytes, change.span)
   }
 
-  word = try words.words_of(letter.text, words.run_around(letter.text, blank)).last()
-  if words.pair_ending_with(letter.text, word) is some(pair)
+  word = try letter_words.at(speller, letter.text, blank).last()
+  if letter_words.pair_ending_with(speller, letter.text, word) is some(pair)
       and change_for(speller, letter, pair) is some(change) {
     return change
   }

@@ -43,14 +43,23 @@ fn Kept.move_by(edit self, bytes: Int) {
   @span = Span { start: @span.start + bytes, end: @span.end + bytes }
 }
 
-// Looks for the spelling, which may be two words, at the end of what's left of it, or just after
-// any punctuation there.
+// Looks for the spelling at the end of what's left of it, or just after any punctuation there. It
+// may be in several pieces, as "th ecat" and "ti,e" are, and any of them may be the one there.
 fn Kept.find_again(self, text: Str) -> Span? {
-  word = try words.words_of(text, words.run_around(text, @span.end))
-    .first_where(near => near.end >= @span.end)
-  ([word] + words.pairs_with(text, word)).first_where(
-    span => capitals.key_of(span.of(text)) == @key
-  )
+  run = words.run_around(text, @span.end)
+  piece = try words.words_of(text, run).first_where(word => word.end >= @span.end)
+  near =
+    words.words_near(text, Span { start: max(run.start - 1, 0), end: min(run.end + 1, text.size) })
+  at = near.find(piece) else panic("a run's words are near it")
+  count = words.all_words(@key).size
+  for first in at + 1 - count..=at {
+    if near.get(first) is some(head) and near.get(first + count - 1) is some(tail) {
+      span = Span { start: head.start, end: tail.end }
+      if capitals.key_of(span.of(text)) == @key { return span }
+    }
+  }
+
+  none
 }
 
 // Whether replacing these words would change the spelling. One that has become just a part of a

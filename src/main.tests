@@ -12,6 +12,8 @@ const interrupt = "\x03"
 const open_dictionary = "\x04"
 const delete = "\x1b[3~"
 
+const sample_words: Str = embed "../sample/words.txt"
+
 fn on_machine(scene: fn()) {
   scenarios.run(
     main,
@@ -443,5 +445,21 @@ test "two editors that take in a loss at once each keep a copy of their own" wit
     expect read_file("mine") == "quux\nzorb\n"
     expect [1, 2, 3].filter_map(number => read_file(copy_name(number))).sorted()
       == ["Anna\nquux\n", "Anna\nzorb\n"]
+  })
+}
+
+test "a slip onto a mark is learned in one run, and corrected and put back in the next"
+    with scenarios {
+  on_machine(() => {
+    write_file("words", sample_words)
+    finish(start_editor("one"), "ti,e\t\r ".repeat(3))
+    expect read_file("mine") is some(text) and text.ends_with("\nti,e -> time, accepted 3\n")
+
+    editor = start_editor("two")
+    press(editor, "Ti,e ", "Time")
+    press(editor, "\x7f{save}", "Tab corrections")
+    expect becomes_true(1s, () => read_file("two") == "Ti,e ")
+    finish(editor, "\x7f ")
+    expect read_file("two") == "Ti,e "
   })
 }

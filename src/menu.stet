@@ -1,5 +1,6 @@
 // The corrections that are on offer for one word.
 import ./letter { Span }
+import ./letter_words
 import ./personal { Personal }
 import ./speller { Speller }
 import ./suggestions { Suggestion }
@@ -50,7 +51,7 @@ pub fn Menu.step(edit self, by: Int) {
 pub fn unknown_before(speller: Speller, letter: Str, position: Int) -> Span? {
   claim if result is some(word) { words.spares_addresses(letter.bytes, word) }
 
-  words.all_words(letter)
+  letter_words.all(speller, letter)
     .last_where(word => word.start < position and not speller.accepts(word.of(letter)))
 }
 
@@ -58,6 +59,6 @@ pub fn unknown_before(speller: Speller, letter: Str, position: Int) -> Span? {
 pub fn unknown_from(speller: Speller, letter: Str, position: Int) -> Span? {
   claim if result is some(word) { words.spares_addresses(letter.bytes, word) }
 
-  words.all_words(letter)
+  letter_words.all(speller, letter)
     .first_where(word => word.start >= position and not speller.accepts(word.of(letter)))
 }

@@ -69,6 +69,17 @@ pub fn space_guesses(typed: Str) -> Map<Text, Int> {
   costs
 }
 
+// The punctuation keys that have neighbors.
+const punctuation = ascii_set(";,[")
+
+pub fn has_punctuation(text: Str) -> Bool { text.find_in(punctuation) is not none }
+
+// Returns the text with each neighbor in place of its punctuation key, if it has one.
+pub fn punctuation_guesses(typed: Str) -> List<Text> {
+  at = typed.find_in(punctuation) else return []
+  neighbors(Char(typed[at])).char_list().map(key => "{typed[..at]}{key}{typed[at + 1..]}")
+}
+
 fn keep_least(edit costs: Map<Text, Int>, text: Str, cost: Int) {
   edit least = costs.get_or_insert(text, cost)
   least = min(least, cost)
@@ -185,7 +196,7 @@ table neighbors(key: Char) -> Str {
   'u'  => "yihj"
   'i'  => "uojk"
   'o'  => "ipkl"
-  'p'  => "ol"
+  'p'  => "ol;["
   'a'  => "qwsz"
   's'  => "weadzx"
   'd'  => "ersfxc"
@@ -193,15 +204,19 @@ table neighbors(key: Char) -> Str {
   'g'  => "tyfhvb"
   'h'  => "yugjbn"
   'j'  => "uihknm"
-  'k'  => "iojlm"
-  'l'  => "opk"
+  'k'  => "iojlm,"
+  'l'  => "opk;,"
   'z'  => "asx"
   'x'  => "sdzc"
   'c'  => "dfxv "
   'v'  => "fgcb "
   'b'  => "ghvn "
   'n'  => "hjbm "
-  'm'  => "jkn "
+  'm'  => "jkn ,"
   ' '  => "cvbnm"
+  ';'  => "lp'"
+  ','  => "mkl"
+  '['  => "p'"
+  '\'' => ";["
   else => ""
 }

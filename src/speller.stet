@@ -1,7 +1,9 @@
 // Decides which words are accepted.
 import ./capitals
 import ./endings { Ending }
+import ./letter_words
 import ./personal { Personal }
+import ./slips
 import ./word_list { WordList }
 
 // The editor's state is copied for each key, and what's Frozen is shared between the copies.
@@ -16,7 +18,22 @@ pub fn Speller.new(take listed: WordList) -> Speller { Speller { listed: Frozen.
 
 pub fn Speller.edit_personal(edit self, change: nonblocking fn(edit Personal)) {
   @personal.edit_value(change)
-  @added = Frozen.of(WordList.parse(@personal.words.keys().join("\n")))
+  entries = @personal.words.keys()
+  plain = entries.filter(entry => not slips.has_punctuation(entry))
+  @added = Frozen.of(WordList.parse(plain.join("\n")))
+
+  // The others count whole, and as the words that they'd be in a letter. So "Anna,Brno" brings both
+  // names, but "ti,e" doesn't bring "ti". None is added until all are read, so order doesn't
+  // matter.
+  var others = List<Text>()
+  for entry in entries.filter(entry => slips.has_punctuation(entry)) {
+    others.push(entry)
+    for word in letter_words.all(self, entry) { others.push(word.of(entry)) }
+  }
+
+  @added.edit_value((edit added) => {
+    for word in others { added.add(word) }
+  })
 }
 
 // A word with hyphens is accepted if it's known as a whole, or if all of its parts are.

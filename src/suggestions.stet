@@ -2,6 +2,7 @@
 import ./capitals
 import ./endings
 import ./letter { Span }
+import ./letter_words
 import ./personal { Correction, Personal }
 import ./slips
 import ./speller { Speller }
@@ -13,6 +14,10 @@ const max_cost = 85
 // What a guess's cost falls by for each time that the same slip was corrected, in any word.
 const habit_step = 5
 const max_habit_steps = 3
+
+// The cost of a neighbor in place of a punctuation key. No rarity or habit comes near outweighing
+// it.
+const punctuation_cost = -1000
 
 // An offer to put `text` in place of `span`. `correction` is what accepting it would teach.
 pub data Suggestion { span: Span, text: Text, correction: Correction, cost: Int }
@@ -42,7 +47,7 @@ pub fn suggest(speller: Speller, letter: Str, word: Span) -> List<Suggestion> {
 
   var found = candidates(speller, letter, word)
   spec for_word = found
-  for pair in words.pairs_with(letter, word) {
+  for pair in letter_words.pairs_with(speller, letter, word) {
     invariant every offer in for_word { found.has(offer) }
 
     found.append(candidates(speller, letter, pair))
@@ -163,20 +168,14 @@ fn guessed(speller: Speller, letter: Str, span: Span) -> List<Suggestion> {
   claim every offer in result { offer.span == span }
 
   typed = span.of(letter)
-  var found = List<Suggestion>()
-
-  // Two spaces make three words, and anything longer than those can't be mended.
-  if typed.size > 3 * speller.longest_word_bytes() { return found }
-
   typo = capitals.key_of(typed)
   habits = habits_of(speller.personal)
-  guesses = if typo.has(' ') {
-    slips.space_guesses(typo)
-  } else {
-    slips.guesses(typo, speller.letters())
-  }
+  var found = List<Suggestion>()
+  for guess, slips_cost in guesses_for(speller, typed) {
+    // An added word such as "ti,e" may read as two in the letter, and can't be a fix in the
+    // dictionary's file, where a comma ends one.
+    if slips.has_punctuation(guess) { continue }
 
-  for guess, slips_cost in guesses {
     fix = speller.spell_phrase(guess) else continue
     cost = slips_cost + rarity(speller, fix, typed)
     if cost > max_cost { continue }
@@ -192,6 +191,25 @@ fn guessed(speller: Speller, letter: Str, span: Span) -> List<Suggestion> {
   }
 
   found
+}
+
+fn guesses_for(speller: Speller, typed: Str) -> Map<Text, Int> {
+  typo = capitals.key_of(typed)
+
+  // Two spaces make three words, so it's no use trying every slip on anything longer than those.
+  var guesses = if typed.size > 3 * speller.longest_word_bytes() {
+    Map<Text, Int>()
+  } else if typo.has(' ') {
+    slips.space_guesses(typo)
+  } else {
+    slips.guesses(typo, speller.letters())
+  }
+
+  if not typo.has(' ') {
+    for guess in slips.punctuation_guesses(typo) { guesses[guess] = punctuation_cost }
+  }
+
+  guesses
 }
 
 // A word that's only listed whole, such as "e-mail", can't have a capital for each part.

@@ -72,33 +72,12 @@ pub fn all_words(text: Str) -> List<Span> {
   words_near(text, Span { start: 0, end: text.size })
 }
 
-// Returns the word together with the one before it, and with the one after it, wherever there's
-// just one space between them.
-pub fn pairs_with(text: Str, word: Span) -> List<Span> {
-  claim if spares_addresses(text.bytes, word) {
-    every pair in result { spares_addresses(text.bytes, pair) }
-  }
+// Returns the words of the run that touches a position.
+pub fn words_at(text: Str, position: Size) -> List<Span> {
+  require position <= text.size
+  claim every word in result { word.start < word.end and spares_addresses(text.bytes, word) }
 
-  var pairs = List<Span>()
-  if pair_ending_with(text, word) is some(pair) { pairs.push(pair) }
-  if text.get(word.end) == ' '
-      and words_of(text, run_around(text, word.end + 1)).first() is some(next)
-      and next.start == word.end + 1 {
-    pairs.push(Span { start: word.start, end: next.end })
-  }
-
-  pairs
-}
-
-pub fn pair_ending_with(text: Str, word: Span) -> Span? {
-  claim if spares_addresses(text.bytes, word) and result is some(pair) {
-    spares_addresses(text.bytes, pair) and pair.start < word.start and pair.end == word.end
-  }
-
-  if text.get(word.start - 1) != ' ' { return none }
-
-  previous = try words_of(text, run_around(text, word.start - 1)).last()
-  if previous.end == word.start - 1 { Span { start: previous.start, end: word.end } } else { none }
+  words_of(text, run_around(text, position))
 }
 
 // A word is made of letters and their marks, with single apostrophes or hyphens between them.
