@@ -1,9 +1,8 @@
 # Notes
 
 ## Open questions
-- The brief says that corrections "can become automatic", but not when. Here one does so by itself, once it has been accepted three times more than any other correction of the same mistake. The owner can also make one always or never automatic.
-- The brief doesn't say how long Backspace stops a correction "there". Here it's for that spelling in that place, whatever its capitals, until the program ends. It outlasts edits around the word and typing it again, even in quotes or along with the text before it, and stops corrections that take in a neighboring word too. The letter is plain text, and has nowhere to record it.
-- Should endings be allowed if the list already has every form? Here they always are, so "childs" and "gaving" are accepted and may be offered. An option could turn them off.
+- Should losing a mark count as a loss? An old file that has the same entries and counts, but lacks a newer "never", is taken in with no copy and no message, and the correction may then be made again.
+- Should a "never" for two words stop a correction of one of them? Here they're different mistakes, so "a teh -> a the, never" doesn't stop "teh -> the".
 
 ## Rules that must always hold
 1. Whatever I'm offered is made of accepted words.
@@ -16,11 +15,14 @@
 8. A correction that I marked "never" is never made for me, whatever its capitals.
 
 ## Other rules
+- A correction becomes automatic by itself once it's three acceptances ahead of every other correction of the same mistake.
+- Backspace stops a correction for that spelling in that place, whatever its capitals, until the program ends. That outlasts edits around the word and typing it again, even in quotes or along with the text before it, and stops corrections that take in a neighboring word too.
+- Endings are allowed with any word list, even one that already has every form.
 - The endings are -s, -ed, -ing, -er, -ers, -est, -ly, -ness, 's and the usual contractions, with the English rules for joining them ("stopped", "carries", "hoping"). The list doesn't say which words are verbs or irregular, so "childs" is accepted. Names take only -s and 's, and small words such as "the" and "that" take only endings with apostrophes. A few common exceptions are known, such as "having", "ours", "won't" and "publicly". No ending makes a small word with two of its later letters swapped, so "thy" doesn't bring "thier".
 - Where the rules allow two spellings ("occured", "occurred") and the list has one, the other is refused.
 - A listed word may also be capitalized or all in capitals, but a name needs its capital. Curly and straight apostrophes count as the same. A word with hyphens is accepted if it's listed, or if all its parts are.
 - Everything between two blanks is left alone if it has a digit (even ² or ½), an @, a "://" or a dot between two letters, or begins with "www.", "http:" or "https:". So "done.Then" isn't checked.
-- Where two pairs joined by a mark overlap, the left one is the word. A word such as "ti,e" that's in the dictionary is accepted, but doesn't bring its halves and is never guessed.
+- Where two pairs joined by a mark overlap, the left one is the word. Its neighbors' words are guessed however long it is. A word such as "ti,e" that's in the dictionary is accepted, but doesn't bring its halves and is never guessed.
 - A word is finished once something else is typed after it, or the cursor is moved.
 - Corrections undo one slip on a QWERTY keyboard, or two likely ones in a word of 5 to 20 letters. Among equally likely ones, small words come first, and words made with an ending, names and very short words last. Ties go alphabetically. An unlikely slip isn't undone if it gives a single letter other than "a" or "I", or a name that has also lost its capital, and no slip is looked for in a word of over 200 letters, or in text that's over three times as long as any word. A missing hyphen is only put in if some listed word has one.
 - A correction that has been accepted before comes ahead of all that haven't. The same slip, such as "ei" for "ie", also counts as likelier in other words.

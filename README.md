@@ -27,7 +27,7 @@ Three punctuation keys have neighbors: `;` has l, p and the apostrophe, `,` has 
 ## Your files
 The letter and your dictionary are saved every two seconds, and when the program ends. If another program has changed or deleted the letter, you're warned, and it isn't written again until you press Ctrl-O. What can't be saved at the end is printed, and copied to a new file such as unsaved-letter-1.txt in the dictionary's usual folder, even if you've closed the window.
 
-The dictionary is ~/.local/share/spell/personal.txt (or spell/personal.txt under XDG_DATA_HOME), unless you give `--personal FILE`. You can edit it by hand, even while the editor is running:
+The dictionary is ~/.local/share/spell/personal.txt (or spell/personal.txt under XDG_DATA_HOME), unless you give `--personal FILE`. A link that leads out of that usual folder is refused, so give `--personal` the real file instead. You can edit the dictionary by hand, even while the editor is running:
 
     # A word, a correction that's being learned, and two that you've decided about
     Zoë
