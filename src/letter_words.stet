@@ -16,7 +16,7 @@ pub fn all(speller: Speller, text: Str) -> List<Span> {
 
 // Returns the words of the run that touches a position.
 pub fn at(speller: Speller, text: Str, position: Size) -> List<Span> {
-  rejoined(speller, text, words.words_at(text, position))
+  rejoined(speller, text, words.words_of(text, words.run_around(text, position)))
 }
 
 // Where two pairs overlap, the left one is joined.

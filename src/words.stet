@@ -72,14 +72,6 @@ pub fn all_words(text: Str) -> List<Span> {
   words_near(text, Span { start: 0, end: text.size })
 }
 
-// Returns the words of the run that touches a position.
-pub fn words_at(text: Str, position: Size) -> List<Span> {
-  require position <= text.size
-  claim every word in result { word.start < word.end and spares_addresses(text.bytes, word) }
-
-  words_of(text, run_around(text, position))
-}
-
 // A word is made of letters and their marks, with single apostrophes or hyphens between them.
 pub fn words_of(text: Str, run: Span) -> List<Span> {
   claim if is_left_alone(run.of(text)) { result.is_empty() }
