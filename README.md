@@ -37,7 +37,7 @@ The dictionary is ~/.local/share/spell/personal.txt (or spell/personal.txt under
 
 A "never" covers every correction of that mistake that differs only in capitals or the kind of apostrophe, even one that's marked "always". Those are still offered, and keep their own lines, counts and marks.
 
-If a change to the dictionary's file removes an entry or lowers a count, the running editor first saves the dictionary as it was, to a new file such as old-dictionary-1.txt beside the copies of unsaved work. It tells you how many entries were affected, and the copy's name. You can give the copy to `--personal`, or paste its lines back. Until a copy can be written, the editor keeps its entries, leaves the file alone and warns you. It never removes a copy.
+If a change to the dictionary's file removes an entry, lowers a count or takes off a "never", the running editor first saves the dictionary as it was, to a new file such as old-dictionary-1.txt beside the copies of unsaved work. It tells you how many entries were affected, and the copy's name. You can give the copy to `--personal`, or paste its lines back. Until a copy can be written, the editor keeps its entries, leaves the file alone and warns you. It never removes a copy.
 
 ## What's proved
 The numbers are those of the rules in NOTES.md. A proof covers the calls that return, so none says that the program can't panic.
@@ -50,7 +50,7 @@ The numbers are those of the rules in NOTES.md. A proof covers the calls that re
 4. **Backspace.** In any state of the editor, if a space or a line break sets off a correction, Backspace gives back exactly the text and the cursor that you typed, and marks the word. A marked word isn't corrected automatically, alone or with a neighbor. The mark follows it through every move, and every edit that isn't inside it. That it's found again after an edit inside it is only tested.
 5. **Automatic corrections.** A space or a line break changes nothing else in the letter, unless it replaces text that isn't accepted by accepted words. That needs an entry for the mistake which no "never" covers, and which is marked "always" or has been accepted three times more than any rival. That the words put in are that entry's, but for capitals and apostrophes, is checked on every call. Any other character goes in as you typed it, unless it's + or the digit of a choice in the open menu. That a taught correction does get made is only tested.
 6. **Your files.** When the editor's screen closes or fails, the letter is written to its file, found to be there already, or printed and the run fails. It also fails unless the dictionary was brought into step with its file. A save only asks to replace what the editor last read or wrote, or its own text, and Ctrl-O counts as reading. Merging the dictionary with its file keeps each side's changes, and the editor's where both have changed one entry. The dictionary's format, what's written to its file, printing it, and the exit code are only tested. So are the copies of unsaved work, which are all that's left of it if the window has closed.
-7. **Your entries.** A save leaves the editor with every entry that it had, and no count lower, unless the step that copies the dictionary as it was has succeeded. No copy replaces a file. What's in the copy, that it's made before the dictionary's file is written, what you're told, and asking before Delete removes an entry are only tested.
+7. **Your entries.** A save leaves the editor with every entry that it had, no count lower and no "never" gone, unless the step that copies the dictionary as it was has succeeded. No copy replaces a file. What's in the copy, that it's made before the dictionary's file is written, what you're told, and asking before Delete removes an entry are only tested.
 8. **"Never".** The change that's chosen for a space or a line break is never one that any entry for that mistake marks "never", capitals and apostrophes aside. Telling which spellings differ only in those is only tested.
 
 src/key_rules.stet states 3, 4 and 5 of the keys. Those proofs start from a key's event on the letter's screen, so reading the keys from the terminal is only tested.

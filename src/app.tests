@@ -54,6 +54,12 @@ test "an accepted word isn't changed, and nothing is changed to an unknown one" 
   expect after_typing("form zzz ") == "form zzz "
 }
 
+test "a \"never\" for two words doesn't stop a correction of one of them" {
+  var app = sample_app("a teh -> a the, never\nteh -> the, always")
+  app.type_in("a teh ")
+  expect app.letter.text == "a the "
+}
+
 test "an address, a word with digits or a paste is never corrected" {
   text = each("teh.com ", "www.teh ", "http://a/teh ", "a@teh ", "teh2 ", "2-teh ", "teh-2 ")
   expect after_typing(text) == text

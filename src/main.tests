@@ -355,6 +355,19 @@ test "an old file that's saved over the dictionary wins, once there's a copy" wi
   })
 }
 
+test "a file that takes \"never\" off an entry has lowered it, which counts once" with scenarios {
+  on_machine(() => {
+    write_file("mine", "teh -> the, accepted 5, never\n")
+    editor = start_editor()
+    changed = "teh -> the, accepted " + each("5", "9", "4", "5, always") + "\n"
+    write_file("mine", changed)
+    expect_told(editor, "1 entry", 1)
+    finish(editor)
+    expect read_file(copy_name(1)) == "teh -> the, accepted 5, never\n"
+    expect read_file("mine") == changed
+  })
+}
+
 const full_dictionary = "# mine\nAnna\nteh -> the, accepted 5, always\n"
 
 table Rewrite    | text: Str                             | lost: Int {

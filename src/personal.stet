@@ -129,21 +129,26 @@ pub fn order_of_acceptances_is_forgotten(
   forward == backward
 }
 
-// Whether `after` has every entry of `before`, with a count that's no lower.
+// Whether `after` has every entry of `before`, with a count that's no lower, and still marked
+// "never" if it was.
 pub spec fn loses_nothing(before: Personal, after: Personal) -> Bool {
   (every word in before.words { after.words.has(word) })
     and every key, history in before.corrections {
-      after.corrections.get(key) is some(now) and now.accepted >= history.accepted
+      after.corrections.get(key) is some(now)
+        and now.accepted >= history.accepted
+        and (if history.mode is :never_automatic { now.mode is :never_automatic })
     }
 }
 
-// Counts the entries that have been removed or lowered.
+// Counts the entries that have been removed or lowered. Losing a "never" counts as being lowered.
 pub fn count_lost(before: Personal, after: Personal) -> Int {
   claim result >= 0 and (result == 0) == loses_nothing(before, after)
 
   before.words.count(word => not after.words.has(word))
     + before.corrections.count((key, history) => {
-      not after.corrections.has(key) or after.times_accepted(key) < history.accepted
+      not after.corrections.has(key)
+        or after.times_accepted(key) < history.accepted
+        or (history.mode is :never_automatic and after.mode_of(key) != history.mode)
     })
 }
 
