@@ -14,11 +14,12 @@ The word list is UTF-8 text with a word on each line. The sample has only some 7
 | +, in that menu | Adds the word to your dictionary |
 | Tab, Shift-Tab or Esc, in that menu | Goes to an earlier or a later unknown word, or closes it. Typing closes it too |
 | Backspace | Straight after an automatic correction, puts back what you typed and leaves it alone there |
+| Ctrl-Z, Ctrl-Y | Undoes the latest step, or redoes the latest one undone |
 | Ctrl-D | Opens your dictionary, to add and remove entries or say which are automatic |
 | Delete, on that screen | If the input is empty, asks whether to remove the selected entry. Enter removes the one named, more Deletes do nothing, and any other key keeps it |
 | Ctrl-S, Ctrl-Q | Saves, or saves and quits |
 
-The arrows, Home, End, Page Up, Page Down, Ctrl-Home and Ctrl-End move the cursor. There's no selection, and no general undo.
+The arrows, Home, End, Page Up, Page Down, Ctrl-Home and Ctrl-End move the cursor. There's no selection.
 
 Try typing `teh`, Tab, Enter and a space, three times over. The fourth `teh` is corrected as you type the space.
 

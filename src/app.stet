@@ -7,6 +7,7 @@ import ./page { Page }
 import ./personal { Personal }
 import ./speller { Speller }
 import ./suggestions
+import ./timeline { Way }
 import ./words
 
 pub type Move =
@@ -30,6 +31,7 @@ pub type Action =
   | delete
   | move(Move)
   | offer_corrections
+  | retrace(Way)
 
 // What a key does while corrections are on offer.
 pub type MenuAction =
@@ -50,7 +52,7 @@ pub type App {
   pub readonly notice: Text = "",
   // The column that a run of moves up and down began in, so that a short row doesn't lose it.
   goal_column: Size? = none,
-  // Whether the last key changed the text, so that a word at the cursor may not be finished.
+  // Whether the last key typed or deleted, so that a word at the cursor may not be finished.
   is_typing: Bool = false,
 }
   // The choices are never left over from an earlier text or dictionary.
@@ -119,9 +121,16 @@ pub fn App.apply(edit self, action: Action) {
     :delete => @letter.delete()
     :move(move) => @move(move)
     :offer_corrections => @offer_nearest()
+    :retrace(way) => @retrace(way)
   }
 
-  @is_typing = action is not :move(_) | :offer_corrections
+  @is_typing = action is not :move(_) | :offer_corrections | :retrace(_)
+}
+
+pub fn App.end_run(edit self) { @letter.end_run() }
+
+fn App.retrace(edit self, way: Way) {
+  if @letter.retrace(way) is none { @notice = "Nothing to {way.name}." }
 }
 
 fn App.type_blank(edit self, blank: Str) {
@@ -145,6 +154,7 @@ fn App.type_blank(edit self, blank: Str) {
 // Looks back from the cursor first, since that's where a typist's latest mistake is. A word that
 // starts at the cursor counts only if the writer has moved there.
 fn App.offer_nearest(edit self) {
+  @end_run()
   limit = if @is_typing { @letter.cursor } else { @letter.cursor + 1 }
   @offer(@unknown_before(limit) else @unknown_from(limit))
 }

@@ -2,6 +2,7 @@
 import unicode
 import ./capitals
 import ./kept { Kept }
+import ./timeline { Deed, Patch, Step, Timeline, Way }
 
 // The bytes of a text from `start` up to `end`.
 pub data Span { start: Size, end: Size } where start <= end
@@ -29,6 +30,7 @@ pub type Letter {
   // This lasts until the next edit or move.
   pub readonly undoable: AutomaticChange? = none,
   kept: List<Kept> = [],
+  timeline: Timeline = Timeline.new(),
 }
   claim @cursor <= @text.size and @text.is_boundary(@cursor)
 
@@ -46,9 +48,9 @@ pub fn Letter.new(text: Str) -> Letter {
   Letter { text, cursor: text.size }
 }
 
-// Every change to the text is made here. A cursor that's after the span keeps its place in the
-// text, and one that's in it goes to the end of the replacement.
-pub fn Letter.replace(edit self, span: Span, replacement: Str) {
+// Every edit is made here, and becomes a step or a part of one. A cursor that's after the span
+// keeps its place in the text, and one that's in it goes to the end of the replacement.
+pub fn Letter.replace(edit self, span: Span, replacement: Str, deed: Deed = :single_edit) {
   require span.end <= @text.size, @text.is_boundary(span.start), @text.is_boundary(span.end)
   claim @text.bytes
     == (old @text).bytes[..span.start] + replacement.bytes + (old @text).bytes[span.end..]
@@ -67,12 +69,47 @@ pub fn Letter.replace(edit self, span: Span, replacement: Str) {
   }
 
   @undoable = none
-  @text.replace_range(span.start, span.end, replacement)
-  for edit mark in @kept { mark.follow(@text, span, replacement.size) }
-  if @cursor >= span.start {
-    @cursor = span.start + replacement.size + max(@cursor - span.end, 0)
+  if span.size() == 0 and replacement.is_empty() { return }
+
+  patch = @inverse_of(span, replacement)
+  cursor_after = if @cursor < span.start {
+    @cursor
+  } else {
+    patch.span.end + max(@cursor - span.end, 0)
+  }
+
+  @timeline.record(@text, Step { deed, patch, cursor_before: @cursor, cursor_after })
+  @splice(span, replacement, cursor_after)
+}
+
+// Returns the patch that would take back this edit once it's made.
+fn Letter.inverse_of(self, span: Span, replacement: Str) -> Patch {
+  Patch {
+    span: Span { start: span.start, end: span.start + replacement.size },
+    text: span.of(@text),
   }
 }
+
+// Every change to the text is made here.
+fn Letter.splice(edit self, span: Span, replacement: Str, cursor: Size) {
+  @text.replace_range(span.start, span.end, replacement)
+  for edit mark in @kept { mark.follow(@text, span, replacement.size) }
+  @cursor = cursor
+}
+
+// Undoes or redoes a step, and returns what it was. Returns none if there's no step that way.
+pub fn Letter.retrace(edit self, way: Way) -> Deed? {
+  @undoable = none
+  step = try @timeline.begin(way)
+  inverse = @inverse_of(step.patch.span, step.patch.text)
+  cursor = if way is :undo { step.cursor_before } else { step.cursor_after }
+  @splice(step.patch.span, step.patch.text, cursor)
+  @timeline.finish(way, Step { ..step, patch: inverse })
+  step.deed
+}
+
+// Makes the next edit a step of its own.
+pub fn Letter.end_run(edit self) { @timeline.end_run() }
 
 // Replaces a word that's before the cursor, in a way that Backspace can undo.
 pub fn Letter.correct_automatically(edit self, span: Span, fix: Str) {
@@ -113,7 +150,8 @@ pub fn Letter.insert(edit self, typed: Str) {
     == (old @text).bytes[..old @cursor] + typed.bytes + (old @text).bytes[old @cursor..]
   claim @cursor == old @cursor + typed.size
 
-  @replace(Span { start: @cursor, end: @cursor }, typed)
+  @replace(Span { start: @cursor, end: @cursor }, typed, :typing)
+  if typed is " " | "\n" | "\r\n" { @end_run() }
 }
 
 // A letter that came with CR LF at the ends of its lines keeps to that.
@@ -123,7 +161,8 @@ pub fn Letter.line_break(self) -> Str {
 
 // Terminals send the line breaks of a paste as CR, LF or both.
 pub fn Letter.paste(edit self, pasted: Str) {
-  @insert(pasted.replace("\r\n", "\n").replace("\r", "\n").replace("\n", @line_break()))
+  lines = pasted.replace("\r\n", "\n").replace("\r", "\n").replace("\n", @line_break())
+  @replace(Span { start: @cursor, end: @cursor }, lines)
 }
 
 // Straight after an automatic correction, this undoes that and deletes nothing.
@@ -138,7 +177,8 @@ pub fn Letter.backspace(edit self) {
       })
   }
 
-  change = @undoable.take() else return @replace(Span { start: @one_left(), end: @cursor }, "")
+  change = @undoable.take()
+    else return @replace(Span { start: @one_left(), end: @cursor }, "", :backspaces)
   @replace(change.span, change.typed)
   @kept.push(Kept { span: change.typed_span(), key: capitals.key_of(change.typed) })
 }
@@ -155,7 +195,9 @@ pub fn backspace_undoes_a_correction(before: Letter, span: Span, fix: Str) -> Bo
   after.text == before.text and after.cursor == before.cursor and after.is_kept(span)
 }
 
-pub fn Letter.delete(edit self) { @replace(Span { start: @cursor, end: @one_right() }, "") }
+pub fn Letter.delete(edit self) {
+  @replace(Span { start: @cursor, end: @one_right() }, "", :deletes)
+}
 
 pub fn Letter.move_to(edit self, position: Size) {
   require position <= @text.size, @text.is_boundary(position)
@@ -165,6 +207,7 @@ pub fn Letter.move_to(edit self, position: Size) {
   }
 
   @undoable = none
+  @end_run()
   @cursor = position
 }
 

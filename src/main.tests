@@ -10,6 +10,8 @@ const quit = "\x11"
 const overwrite = "\x0f"
 const interrupt = "\x03"
 const open_dictionary = "\x04"
+const undo = "\x1a"
+const redo = "\x19"
 const delete = "\x1b[3~"
 
 const sample_words: Str = embed "../sample/words.txt"
@@ -470,9 +472,40 @@ test "a slip onto a mark is learned in one run, and corrected and put back in th
 
     editor = start_editor("two")
     press(editor, "Ti,e ", "Time")
-    press(editor, "\x7f{save}", "Tab corrections")
+    press(editor, "\x7f{save}", "Tab fixes")
     expect becomes_true(1s, () => read_file("two") == "Ti,e ")
     finish(editor, "\x7f ")
     expect read_file("two") == "Ti,e "
+  })
+}
+
+test "undo goes back across saves, to the letter as this run opened it" with scenarios {
+  on_machine(() => {
+    write_file("letter", "dear sir thank you")
+    editor = start_editor()
+    press(editor, "\x7f".repeat(4) + save, "dear sir thank\n")
+    expect becomes_true(1s, () => read_file("letter") == "dear sir thank")
+    scenarios.wait(3s)
+    press(editor, "\x7f".repeat(6) + "\x1b[200~ my friend\x1b[201~", "dear sir my friend\n")
+    press(editor, undo, "dear sir\n")
+    press(editor, undo, "dear sir thank you\n")
+    finish(editor)
+    expect read_file("letter") == "dear sir thank you"
+
+    next = start_editor()
+    press(next, undo, "Nothing to undo.")
+    press(next, redo, "Nothing to redo.")
+  })
+}
+
+test "the hints fit in 80 columns" with scenarios {
+  on_machine(() => {
+    hints = screen(start_editor())
+      .lines()
+      .first_where(line => line.contains("Tab"))
+      .map(line => copy line)
+    expect hints is some(line)
+      and line.ends_with("quit")
+      and ["Ctrl-Z undo", "Ctrl-Y redo"].all(hint => line.contains(hint))
   })
 }

@@ -18,15 +18,24 @@ const corrected_style = Style { color: :green }
 const notice_style = Style { color: :cyan }
 const hint_style = Style { dim: true }
 
+// This fills 80 columns.
+const hints = "Tab fixes  Ctrl-Z undo  Ctrl-Y redo  Ctrl-D dictionary  Ctrl-S save  Ctrl-Q quit"
+
 pub type Screen = letter | dictionary(DictionaryScreen)
 
 // This runs several times for each key, so the letter is only changed inside a handler.
 pub fn show(edit screen: Screen, edit app: App) {
   if edit screen is :dictionary(dictionary) {
+    // Otherwise Ctrl-Z would suspend the program, and Ctrl-Y would paste into the input.
+    ui.intercept_keys(event => action_for(event) is some(:retrace(_)))
     dictionary.show(edit app)
     if ui.is_pressed(:escape) { screen = :letter }
   } else {
-    if ui.is_pressed(:char('d'), mods: :ctrl) { screen = :dictionary(DictionaryScreen {}) }
+    if ui.is_pressed(:char('d'), mods: :ctrl) {
+      app.end_run()
+      screen = :dictionary(DictionaryScreen {})
+    }
+
     show_letter(edit app)
   }
 }
@@ -45,7 +54,7 @@ fn show_letter(edit app: App) {
   } else if app.letter.undoable is some(change) {
     ui.label("Corrected \"{change.typed}\". Backspace puts it back.", notice_style)
   } else {
-    ui.label("Tab corrections  Ctrl-D dictionary  Ctrl-S save  Ctrl-Q save and quit", hint_style)
+    ui.label(hints, hint_style)
   }
 
   ui.on_event(event => handle(edit app, event))
@@ -87,6 +96,8 @@ fn action_for(event: Event) -> Action? {
     :key(:backspace, :plain) | :key(:char('h'), :ctrl) => :backspace
     :key(:delete, :plain) => :delete
     :key(:tab, :plain) => :offer_corrections
+    :key(:char('z'), :ctrl) => :retrace(:undo)
+    :key(:char('y'), :ctrl) => :retrace(:redo)
     :key(:left, :plain) => :move(:left)
     :key(:right, :plain) => :move(:right)
     :key(:up, :plain) => :move(:up)

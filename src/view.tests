@@ -13,7 +13,10 @@ const escape = "\x1b"
 const shift_tab = "\x1b[Z"
 const left = "\x1b[D"
 const home = "\x1b[H"
+const end = "\x1b[F"
 const backspace = "\x7f"
+const undo = "\x1a"
+const redo = "\x19"
 
 type Desk { app: App, session: ui.Session, screen: Screen = :letter }
 
@@ -364,4 +367,80 @@ test "a slip onto punctuation is underlined whole, and the word that was meant c
     == ["don;t", "i;m", "ti,e", "ho[e", "don;t"]
   desk.press("\t1".repeat(5))
   expect desk.app.letter.text == "don't I'm time hope yes,no yes,don't "
+}
+
+fn pasted(text: Str) -> Text { "\x1b[200~{text}\x1b[201~" }
+
+// Returns the letter after the keys, with a bar for the cursor.
+fn Desk.after(edit self, keys: Str) -> Text {
+  @press(keys)
+  "{@app.letter.text[..@app.letter.cursor]}|{@app.letter.text[@app.letter.cursor..]}"
+}
+
+fn Desk.bottom_line(edit self, keys: Str = "") -> Text {
+  @press(keys).text().lines().last() else panic("the screen has rows")
+}
+
+test "typing is undone and redone a word at a time" {
+  var desk = Desk.with_dictionary("")
+  desk.press("dear sir\rthank you")
+  for letter in ["dear sir\nthank |", "dear sir\n|", "dear |", "|"] {
+    expect desk.after(undo) == letter
+  }
+
+  expect desk.bottom_line(undo) == "Nothing to undo."
+  expect desk.after(redo.repeat(4)) == "dear sir\nthank you|"
+  expect desk.bottom_line(redo) == "Nothing to redo."
+}
+
+test "undo and redo move the cursor, and only a new step drops what could be redone" {
+  var desk = Desk.with_dictionary("")
+  expect desk.after("so cat{left.repeat(3)}my {end}{undo}") == "so |cat"
+  expect desk.after("{home}{backspace}{pasted("")}{end}{delete}{redo}") == "so my |cat"
+  expect desk.after("{undo}the ") == "so the |cat"
+  expect desk.bottom_line(redo) == "Nothing to redo."
+}
+
+test "a cursor key, Tab, Ctrl-D, undo or redo ends any run, and a key that does nothing doesn't" {
+  (keys, ends_run) = each(
+    (left + "\x1b[C", true),
+    ("\t", true),
+    (dictionary + escape, true),
+    (redo, true),
+    (undo + redo, true),
+    (pasted(""), false),
+    (escape, false),
+  )
+  (key, after_one) = each(("x", "cax|t sat"), (backspace, "c|t sat"), (delete, "ca| sat"))
+  var desk = Desk.new("cat sat")
+  desk.press(left.repeat(5) + key)
+  desk.press(keys)
+  expect desk.after(key + undo) == if ends_run { after_one } else { "ca|t sat" }
+}
+
+test "each kind of edit makes its own step, and so does each paste and each blank" {
+  var desk = Desk.new("\r\né\r\n日本")
+  desk.press(
+    "{left}{left}{backspace}{backspace}{delete}{delete}a{delete}b \r{pasted("c\n")}{pasted("d")}"
+  )
+  for letter in ["ab \r\nc\r\n|", "ab \r\n|", "ab |", "|", "|日本", "é\r\n|日本"] {
+    expect desk.after(undo) == "\r\n{letter}"
+  }
+}
+
+test "undo and redo close the menu, finish the word and correct nothing" {
+  var desk = Desk.with_dictionary("")
+  desk.press("teh cat{dictionary}teh -> the, always\r")
+  desk.press(escape)
+  expect desk.after("\t{undo}") == "teh |" and desk.app.menu is none
+  expect desk.after("{undo}{redo}\t{redo}") == "teh cat|" and desk.app.menu is none
+  expect underlined(desk.press("z")) == ["teh"]
+  expect underlined(desk.press(each(redo, undo + redo))) == ["teh", "catz"]
+}
+
+test "undo and redo do nothing on the dictionary's screen" {
+  var desk = Desk.with_dictionary("Anna")
+  desk.press("so cat{undo}{dictionary}abc\x15")
+  before = desk.press(each("", "x", delete)).text()
+  expect desk.press(each(undo, redo)).text() == before and desk.app.letter.text == "so "
 }

@@ -11,6 +11,8 @@ import time
 from pathlib import Path
 
 QUIT = "\x11"
+UNDO = "\x1a"
+REDO = "\x19"
 TIME_LIMIT_SECONDS = 30
 
 
@@ -53,6 +55,13 @@ def write_a_letter():
     Editor("letter.txt", "--words", "words.txt").finish("Teh\t1 cat\r")
     assert Path("letter.txt").read_text() == "The cat\n"
     assert Path(".local/share/spell/personal.txt").read_text().endswith("teh -> the, accepted 1\n")
+
+
+def undo_without_being_suspended():
+    editor = Editor("undone.txt", "--words", "words.txt")
+    editor.press("the cat" + UNDO + "\x04" + UNDO + "zorb", "zorb")
+    editor.finish()
+    assert Path("undone.txt").read_text() == "the "
 
 
 def close_the_window_on_unsaved_work():
@@ -111,6 +120,7 @@ def timed(label, step, *arguments):
 
 
 write_a_letter()
+undo_without_being_suspended()
 close_the_window_on_unsaved_work()
 save_an_old_copy_over_the_dictionary()
 work_at_full_size()

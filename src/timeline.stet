@@ -1,0 +1,65 @@
+// The steps that can be undone and redone. Each keeps only the text that it would put back.
+import ./letter { Span }
+import ./stack { Stack }
+
+pub type Way = undo | redo
+
+// What the writer did. The first three go on as a run, until something ends it.
+pub type Deed = typing | backspaces | deletes | single_edit
+
+// A change that's ready to be made to the letter as it is now: `text` in place of `span`.
+pub data Patch { span: Span, text: Text = "" }
+
+// The patch undoes a step that's done, and redoes one that's undone.
+pub data Step { deed: Deed, patch: Patch, cursor_before: Size, cursor_after: Size }
+
+// The editor's state is copied for each key, so the steps are in stacks that the copies share.
+pub type Timeline {
+  done: Stack<Step> = Stack.new(),
+  undone: Stack<Step> = Stack.new(),
+  // What would be added to the latest step, and not make another.
+  run: Deed? = none,
+}
+
+pub fn Timeline.new() -> Timeline { Timeline {} }
+
+// Records an edit that's about to be made. `edit_step` is the step that it would be by itself.
+pub fn Timeline.record(edit self, text: Str, take edit_step: Step) {
+  if @run == edit_step.deed {
+    earlier = @done.pop() else panic("a run is the latest step")
+    edit_step.patch = joined(text, earlier.patch, edit_step.patch)
+    edit_step.cursor_before = earlier.cursor_before
+  }
+
+  @run = if edit_step.deed is :typing | :backspaces | :deletes { edit_step.deed } else { none }
+  @done.push(edit_step)
+  @undone = Stack.new()
+}
+
+// Returns a patch that undoes two edits. `between` is the text after the first of them.
+fn joined(between: Str, first: Patch, second: Patch) -> Patch {
+  start = min(first.span.start, second.span.start)
+  end = max(first.span.end, second.span.start + second.text.size)
+  Patch {
+    span: Span { start, end: end + second.span.size() - second.text.size },
+    text: between[start..first.span.start] + first.text + between[first.span.end..end],
+  }
+}
+
+pub fn Timeline.end_run(edit self) { @run = none }
+
+// Takes out the step to undo or redo. It has to be given to `finish` afterward.
+pub fn Timeline.begin(edit self, way: Way) -> Step? {
+  @end_run()
+  match way {
+    :undo => @done.pop()
+    :redo => @undone.pop()
+  }
+}
+
+pub fn Timeline.finish(edit self, way: Way, take step: Step) {
+  match way {
+    :undo => @undone.push(step)
+    :redo => @done.push(step)
+  }
+}
