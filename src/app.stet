@@ -7,7 +7,7 @@ import ./page { Page }
 import ./personal { Personal }
 import ./speller { Speller }
 import ./suggestions
-import ./timeline { Way }
+import ./timeline { Deed, Way }
 import ./words
 
 pub type Move =
@@ -130,7 +130,18 @@ pub fn App.apply(edit self, action: Action) {
 pub fn App.end_run(edit self) { @letter.end_run() }
 
 fn App.retrace(edit self, way: Way) {
-  if @letter.retrace(way) is none { @notice = "Nothing to {way.name}." }
+  deed = @letter.retrace(way)
+  @notice = if deed is some(done) { notice_for(way, done) } else { "Nothing to {way.name}." }
+}
+
+// Names the words of a step, since they may be off the screen.
+fn notice_for(way: Way, deed: Deed) -> Text {
+  did = if way is :undo { "Undid" } else { "Redid" }
+  match deed {
+    :typing | :backspaces | :deletes | :single_edit => ""
+    :automatic(wording) | :put_back(wording) =>
+      "{did} correcting \"{wording.typed}\" to \"{wording.fix}\"."
+  }
 }
 
 fn App.type_blank(edit self, blank: Str) {

@@ -2,7 +2,7 @@
 import unicode
 import ./capitals
 import ./kept { Kept }
-import ./timeline { Deed, Patch, Step, Timeline, Way }
+import ./timeline { Deed, Patch, Step, Timeline, Way, Wording }
 
 // The bytes of a text from `start` up to `end`.
 pub data Span { start: Size, end: Size } where start <= end
@@ -100,11 +100,17 @@ fn Letter.splice(edit self, span: Span, replacement: Str, cursor: Size) {
 // Undoes or redoes a step, and returns what it was. Returns none if there's no step that way.
 pub fn Letter.retrace(edit self, way: Way) -> Deed? {
   @undoable = none
-  step = try @timeline.begin(way)
+  var step = try @timeline.begin(way)
   inverse = @inverse_of(step.patch.span, step.patch.text)
   cursor = if way is :undo { step.cursor_before } else { step.cursor_after }
   @splice(step.patch.span, step.patch.text, cursor)
-  @timeline.finish(way, Step { ..step, patch: inverse })
+  step.patch = inverse
+  if step.deed is :automatic(wording) {
+    @kept.push(Kept { span: step.patch.span, key: capitals.key_of(wording.typed) })
+    step.deed = :put_back(wording)
+  }
+
+  @timeline.finish(way, step)
   step.deed
 }
 
@@ -123,7 +129,7 @@ pub fn Letter.correct_automatically(edit self, span: Span, fix: Str) {
     and change.typed.bytes == (old @text).bytes[span.start..span.end]
 
   typed = copy span.of(@text)
-  @replace(span, fix)
+  @replace(span, fix, :automatic(Wording { typed, fix }))
   @undoable = AutomaticChange {
     span: Span { start: span.start, end: span.start + fix.size },
     typed,
@@ -177,10 +183,11 @@ pub fn Letter.backspace(edit self) {
       })
   }
 
-  change = @undoable.take()
-    else return @replace(Span { start: @one_left(), end: @cursor }, "", :backspaces)
-  @replace(change.span, change.typed)
-  @kept.push(Kept { span: change.typed_span(), key: capitals.key_of(change.typed) })
+  if @undoable is none {
+    @replace(Span { start: @one_left(), end: @cursor }, "", :backspaces)
+  } else {
+    _ = @retrace(:undo)
+  }
 }
 
 // Only here for its claim: Backspace gives back exactly what was typed, and marks it as kept.

@@ -5,7 +5,16 @@ import ./stack { Stack }
 pub type Way = undo | redo
 
 // What the writer did. The first three go on as a run, until something ends it.
-pub type Deed = typing | backspaces | deletes | single_edit
+pub type Deed =
+  | typing
+  | backspaces
+  | deletes
+  | single_edit
+  | automatic(Wording)
+  // An automatic correction that has been undone, so that it's the writer's to redo.
+  | put_back(Wording)
+
+pub data Wording { typed: Text, fix: Text }
 
 // A change that's ready to be made to the letter as it is now: `text` in place of `span`.
 pub data Patch { span: Span, text: Text = "" }

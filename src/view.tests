@@ -444,3 +444,29 @@ test "undo and redo do nothing on the dictionary's screen" {
   before = desk.press(each("", "x", delete)).text()
   expect desk.press(each(undo, redo)).text() == before and desk.app.letter.text == "so "
 }
+
+test "an automatic correction is a step after the typing, and Backspace undoes it too" {
+  var desk = Desk.with_dictionary("teh -> the, always")
+  expect desk.after("teh cat") == "the cat|"
+  for letter in ["the |", "teh |", "|"] { expect desk.after(undo) == letter }
+  expect desk.after(redo) == "teh |" and desk.after("{backspace} ") == "teh |"
+  expect desk.after("teh ") == "teh the |" and desk.after(backspace) == "teh teh |"
+  expect desk.after(redo) == "teh the |"
+  expect desk.entries() == "teh -> the, accepted 0, always\n"
+}
+
+test "undo and redo name a correction, and Backspace then simply deletes" {
+  var desk = Desk.with_dictionary("teh -> the, always")
+  expect desk.bottom_line("Teh {undo}") == "Undid correcting \"Teh\" to \"The\"."
+  expect desk.bottom_line(redo) == "Redid correcting \"Teh\" to \"The\"."
+  expect desk.after(backspace) == "The|"
+  expect desk.after(" teh {redo}{backspace}") == "The the|"
+  expect desk.after(" teh cat{undo}{backspace}") == "The the the|"
+}
+
+test "a correction can be redone after it's marked \"never\"" {
+  var desk = Desk.with_dictionary("teh -> the, always")
+  desk.press("teh {undo}{dictionary}\t")
+  desk.press(escape)
+  expect desk.after("{redo}teh ") == "the teh |"
+}
