@@ -24,7 +24,8 @@ fn new_app() -> App {
   app
 }
 
-// A < stands for Backspace, a > for Delete, a ^ for Ctrl-Home, a $ for Ctrl-End and a ~ for Right.
+// A < stands for Backspace, a > for Delete, a ^ for Ctrl-Home, a $ for Ctrl-End, a ~ for Right,
+// a % for Ctrl-Z and a & for Ctrl-Y.
 fn App.type_in(edit self, keys: Str) {
   for key in keys.chars {
     @apply(match key {
@@ -33,6 +34,8 @@ fn App.type_in(edit self, keys: Str) {
       '^' => :move(:letter_start)
       '$' => :move(:letter_end)
       '~' => :move(:right)
+      '%' => :retrace(:undo)
+      '&' => :retrace(:redo)
       '\n' => :new_line
       else => :type_char(key)
     })
@@ -93,6 +96,32 @@ test "a word that was put back isn't corrected along with its neighbor, or by ha
   expect after_typing("hte <y ") == "hte y " and after_typing("hte <<<<<a hte ") == "a the "
   expect after_typing("ecat <^th $< ") == "th ecat "
   expect after_typing("o rm^f$ <^~~> ") == "fo rm "
+}
+
+test "a word that was put back is left alone when its deletion is undone" {
+  expect after_typing("a teh <cat^{">".repeat(9)}%{"~".repeat(5)} ") == "a teh  cat"
+  expect after_typing("a teh <cat{"<".repeat(9)}%^{"~".repeat(5)} ") == "a teh  cat"
+
+  // The mark goes back from the word that had come into its place.
+  var app = new_app()
+  app.apply(:paste("teh "))
+  app.type_in("teh <^$<<<<<%&%^~~~ $< ")
+  expect app.letter.text == "the  teh "
+}
+
+test "a word that was put back is left alone when its typing is redone, or done again" {
+  lead = each("", "a ", "yes,", "a (")
+  expect after_typing("{lead}teh %%%{"&".repeat(lead.count(" ") + 1)}< teh ") == "{lead}teh the "
+  expect after_typing("{lead}teh %%%{lead}teh teh ") == "{lead}teh the "
+
+  var app = new_app()
+  app.apply(:paste("a cat and teh"))
+  app.type_in(" %%%" + each("& ", "a cat and teh "))
+  expect app.letter.text == "a cat and teh "
+}
+
+test "redoing a correction doesn't lift the block on what was typed" {
+  expect after_typing("teh %&%< ") == "teh " and after_typing("teh %&<<<<teh teh ") == "teh the "
 }
 
 test "another mistake in the same place is still corrected" {

@@ -32,6 +32,11 @@ pub fn Kept.follow(edit self, text: Str, edited: Span, new_size: Size) {
   } else if edited.end <= @span.start {
     @move_by(growth)
   } else if edited.start < @span.end {
+    // Undo can delete it along with the text before it, which Backspace would take many keys to do.
+    if new_size == 0 and @span.end <= edited.end {
+      @overshoot += max(@span.start - edited.start, 0)
+    }
+
     @span = Span { start: min(@span.start, edited.start), end: max(@span.end, edited.end) + growth }
     @is_whole = false
   }
@@ -69,4 +74,16 @@ pub fn Kept.is_in(self, text: Str, span: Span) -> Bool {
     and max(@span.start, span.start) < min(@span.end, span.end)
     and (@span.start <= span.start or text.get(@span.start - 1) == ' ')
     and (@span.end >= span.end or text.get(@span.end) == ' ')
+}
+
+// Returns the marks that an edit would break, by their positions in the list.
+pub fn broken_by(marks: [Kept], edited: Span) -> Map<Size, Kept> {
+  var broken = Map<Size, Kept>()
+  for index, mark in marks {
+    if mark.is_whole and mark.span.start < edited.end and edited.start < mark.span.end {
+      broken[index] = mark
+    }
+  }
+
+  broken
 }

@@ -78,7 +78,7 @@ pub fn Letter.replace(edit self, span: Span, replacement: Str, deed: Deed = :sin
     patch.span.end + max(@cursor - span.end, 0)
   }
 
-  @timeline.record(@text, Step { deed, patch, cursor_before: @cursor, cursor_after })
+  @timeline.record(@text, @kept, Step { deed, patch, cursor_before: @cursor, cursor_after })
   @splice(span, replacement, cursor_after)
 }
 
@@ -87,6 +87,7 @@ fn Letter.inverse_of(self, span: Span, replacement: Str) -> Patch {
   Patch {
     span: Span { start: span.start, end: span.start + replacement.size },
     text: span.of(@text),
+    marks: kept.broken_by(@kept, span),
   }
 }
 
@@ -101,9 +102,16 @@ fn Letter.splice(edit self, span: Span, replacement: Str, cursor: Size) {
 pub fn Letter.retrace(edit self, way: Way) -> Deed? {
   @undoable = none
   var step = try @timeline.begin(way)
-  inverse = @inverse_of(step.patch.span, step.patch.text)
+  var inverse = @inverse_of(step.patch.span, step.patch.text)
+
+  // A mark may have found its spelling elsewhere since, and has to be able to go back there too.
+  for index, _ in step.patch.marks {
+    if @kept[index].is_whole { inverse.marks[index] = @kept[index] }
+  }
+
   cursor = if way is :undo { step.cursor_before } else { step.cursor_after }
   @splice(step.patch.span, step.patch.text, cursor)
+  for index, mark in step.patch.marks { @kept[index] = mark }
   step.patch = inverse
   if step.deed is :automatic(wording) {
     @kept.push(Kept { span: step.patch.span, key: capitals.key_of(wording.typed) })

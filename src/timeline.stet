@@ -1,4 +1,5 @@
 // The steps that can be undone and redone. Each keeps only the text that it would put back.
+import ./kept { Kept }
 import ./letter { Span }
 import ./stack { Stack }
 
@@ -17,7 +18,16 @@ pub type Deed =
 pub data Wording { typed: Text, fix: Text }
 
 // A change that's ready to be made to the letter as it is now: `text` in place of `span`.
-pub data Patch { span: Span, text: Text = "" }
+pub data Patch {
+  span: Span,
+  text: Text,
+  // The marks of put-back words that come back with the text, by their positions in the letter's
+  // list of them, which only grows.
+  marks: Map<Size, Kept> = Map(),
+}
+
+// Where the patch's text is once it's put in.
+pub fn Patch.new_span(self) -> Span { Span { start: @span.start, end: @span.start + @text.size } }
 
 // The patch undoes a step that's done, and redoes one that's undone.
 pub data Step { deed: Deed, patch: Patch, cursor_before: Size, cursor_after: Size }
@@ -26,21 +36,27 @@ pub data Step { deed: Deed, patch: Patch, cursor_before: Size, cursor_after: Siz
 pub type Timeline {
   done: Stack<Step> = Stack.new(),
   undone: Stack<Step> = Stack.new(),
-  // What would be added to the latest step, and not make another.
-  run: Deed? = none,
+  run: Run? = none,
 }
+
+// The latest step, while more of the same deed would be added to it.
+type Run { deed: Deed, marks_before: Frozen<List<Kept>> }
 
 pub fn Timeline.new() -> Timeline { Timeline {} }
 
 // Records an edit that's about to be made. `edit_step` is the step that it would be by itself.
-pub fn Timeline.record(edit self, text: Str, take edit_step: Step) {
-  if @run == edit_step.deed {
+pub fn Timeline.record(edit self, text: Str, marks: [Kept], take edit_step: Step) {
+  if @run is some(run) and run.deed == edit_step.deed {
     earlier = @done.pop() else panic("a run is the latest step")
     edit_step.patch = joined(text, earlier.patch, edit_step.patch)
+    edit_step.patch.marks = kept.broken_by(run.marks_before, edit_step.patch.new_span())
     edit_step.cursor_before = earlier.cursor_before
+  } else if edit_step.deed is :typing | :backspaces | :deletes {
+    @run = Run { deed: edit_step.deed, marks_before: Frozen.of(copy marks) }
+  } else {
+    @end_run()
   }
 
-  @run = if edit_step.deed is :typing | :backspaces | :deletes { edit_step.deed } else { none }
   @done.push(edit_step)
   @undone = Stack.new()
 }
@@ -48,7 +64,7 @@ pub fn Timeline.record(edit self, text: Str, take edit_step: Step) {
 // Returns a patch that undoes two edits. `between` is the text after the first of them.
 fn joined(between: Str, first: Patch, second: Patch) -> Patch {
   start = min(first.span.start, second.span.start)
-  end = max(first.span.end, second.span.start + second.text.size)
+  end = max(first.span.end, second.new_span().end)
   Patch {
     span: Span { start, end: end + second.span.size() - second.text.size },
     text: between[start..first.span.start] + first.text + between[first.span.end..end],
