@@ -1,5 +1,6 @@
 // The state of the editor, and what the writer can do to it. There are no ports here.
 import ./automatic
+import ./lessons { Removals }
 import ./letter { Letter, Span }
 import ./letter_words
 import ./menu { Menu }
@@ -7,7 +8,7 @@ import ./page { Page }
 import ./personal { Personal }
 import ./speller { Speller }
 import ./suggestions
-import ./timeline { Deed, Way }
+import ./timeline { Deed, Way, Wording }
 import ./words
 
 pub type Move =
@@ -54,6 +55,7 @@ pub type App {
   goal_column: Size? = none,
   // Whether the last key typed or deleted, so that a word at the cursor may not be finished.
   is_typing: Bool = false,
+  removals: Removals = Removals.new(),
 }
   // The choices are never left over from an earlier text or dictionary.
   claim if @menu is some(open) {
@@ -72,9 +74,12 @@ pub fn App.new(text: Str, take speller: Speller) -> App {
   App { letter: Letter.new(text), speller }
 }
 
-// This closes the menu, whose choices may no longer be accepted words.
+// Makes a change that isn't a step. This closes the menu, whose choices may no longer be accepted
+// words.
 pub fn App.edit_personal(edit self, change: nonblocking fn(edit Personal)) {
+  before = @speller.personal
   @speller.edit_personal(change)
+  @removals.note(before, @speller.personal)
   @menu = none
 }
 
@@ -130,17 +135,32 @@ pub fn App.apply(edit self, action: Action) {
 pub fn App.end_run(edit self) { @letter.end_run() }
 
 fn App.retrace(edit self, way: Way) {
-  deed = @letter.retrace(way)
+  deed = @letter.retrace(way, lesson => {
+    var remaining: lessons.Lesson? = none
+    @speller.edit_personal((edit personal) => {
+      remaining = lesson.retrace(way, @removals, edit personal)
+    })
+
+    remaining
+  })
+
   @notice = if deed is some(done) { notice_for(way, done) } else { "Nothing to {way.name}." }
 }
 
 // Names the words of a step, since they may be off the screen.
 fn notice_for(way: Way, deed: Deed) -> Text {
   did = if way is :undo { "Undid" } else { "Redid" }
-  match deed {
-    :typing | :backspaces | :deletes | :single_edit => ""
-    :automatic(wording) | :put_back(wording) =>
-      "{did} correcting \"{wording.typed}\" to \"{wording.fix}\"."
+  what = match deed {
+    :typing | :backspaces | :deletes | :single_edit => return ""
+    :automatic(wording) | :put_back(wording) | :choice(wording, _) =>
+      "correcting \"{wording.typed}\" to \"{wording.fix}\""
+    :addition(word, _) => "adding \"{word}\""
+  }
+
+  if deed is :choice(_, none) | :addition(_, none) {
+    "{did} {what}, but left your dictionary alone."
+  } else {
+    "{did} {what}."
   }
 }
 
@@ -215,15 +235,19 @@ fn App.choose(edit self, index: Size) {
 
   open = @menu.take() else return
   choice = open.choices.get(index) else return
-  @letter.replace(choice.span, choice.text)
-  @edit_personal((edit personal) => personal.accept(choice.correction))
+  wording = Wording { typed: choice.span.of(@letter.text), fix: choice.text }
+  lesson = lessons.lesson_for(@speller.personal, @removals, :correction(choice.correction))
+  @letter.replace(choice.span, choice.text, :choice(wording, lesson))
+  @speller.edit_personal((edit personal) => personal.accept(choice.correction))
   if automatic.is_automatic(@speller.personal, choice.correction) {
     @notice = "\"{choice.correction.typo}\" is corrected as you type from now on."
   }
 }
 
 fn App.add_word(edit self, word: Str) {
-  @edit_personal((edit personal) => personal.put(:word(word)))
+  @menu = none
+  @letter.add_step(:addition(word, lessons.lesson_for(@speller.personal, @removals, :word(word))))
+  @speller.edit_personal((edit personal) => personal.put(:word(word)))
   @notice = "\"{word}\" is now in your dictionary."
 }
 

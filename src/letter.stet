@@ -2,6 +2,7 @@
 import unicode
 import ./capitals
 import ./kept { Kept }
+import ./lessons { Lesson }
 import ./timeline { Deed, Patch, Step, Timeline, Way, Wording }
 
 // The bytes of a text from `start` up to `end`.
@@ -98,8 +99,21 @@ fn Letter.splice(edit self, span: Span, replacement: Str, cursor: Size) {
   @cursor = cursor
 }
 
-// Undoes or redoes a step, and returns what it was. Returns none if there's no step that way.
-pub fn Letter.retrace(edit self, way: Way) -> Deed? {
+// Records a step that leaves the text as it is.
+pub fn Letter.add_step(edit self, take deed: Deed) {
+  @undoable = none
+  patch = Patch { span: Span { start: @cursor, end: @cursor }, text: "" }
+  @timeline.record(@text, @kept, Step {
+    deed,
+    patch,
+    cursor_before: @cursor,
+    cursor_after: @cursor,
+  })
+}
+
+// Undoes or redoes a step, and returns what it was. Returns none if there's no step that way. If it
+// has a lesson, `relearn` deals with that, and returns what the step is to keep.
+pub fn Letter.retrace(edit self, way: Way, relearn: nonblocking fn(Lesson) -> Lesson?) -> Deed? {
   @undoable = none
   var step = try @timeline.begin(way)
   var inverse = @inverse_of(step.patch.span, step.patch.text)
@@ -116,6 +130,10 @@ pub fn Letter.retrace(edit self, way: Way) -> Deed? {
   if step.deed is :automatic(wording) {
     @kept.push(Kept { span: step.patch.span, key: capitals.key_of(wording.typed) })
     step.deed = :put_back(wording)
+  }
+
+  if edit step.deed is :choice(_, lesson) | :addition(_, lesson) and lesson is some(taught) {
+    lesson = relearn(taught)
   }
 
   @timeline.finish(way, step)
@@ -194,7 +212,7 @@ pub fn Letter.backspace(edit self) {
   if @undoable is none {
     @replace(Span { start: @one_left(), end: @cursor }, "", :backspaces)
   } else {
-    _ = @retrace(:undo)
+    _ = @retrace(:undo, lesson => lesson)
   }
 }
 

@@ -364,6 +364,7 @@ test "a file that takes \"never\" off an entry has lowered it, which counts once
     changed = "teh -> the, accepted " + each("5", "9", "4", "5, always") + "\n"
     write_file("mine", changed)
     expect_told(editor, "1 entry", 1)
+    press(editor, undo, "Nothing to undo.")
     finish(editor)
     expect read_file(copy_name(1)) == "teh -> the, accepted 5, never\n"
     expect read_file("mine") == changed
@@ -507,5 +508,83 @@ test "the hints fit in 80 columns" with scenarios {
     expect hints is some(line)
       and line.ends_with("quit")
       and ["Ctrl-Z undo", "Ctrl-Y redo"].all(hint => line.contains(hint))
+  })
+}
+
+// Saves, and waits for the dictionary's file to have just these entries.
+fn expect_saved(editor: HostProcess, letter: Str, entries: Str) {
+  editor.type_text(save)
+  expect becomes_true(1s, () => {
+    read_file("letter") == letter
+      and dictionary_in("mine")?.entries() == personal_text.parse(entries).entries()
+  })
+}
+
+test "a wrong choice is unlearned, and no copy is made" with scenarios {
+  on_machine(() => {
+    write_file("words", sample_words)
+    editor = start_editor()
+    editor.type_text("yhe\t\r")
+    expect_saved(editor, "he", "yhe -> he, accepted 1")
+    press(editor, undo, "Undid correcting \"yhe\" to \"he\".")
+    press(editor, "\t", "2 the")
+    finish(editor, "2")
+    expect dictionary_in("mine")?.entries()
+      == personal_text.parse("yhe -> the, accepted 1").entries()
+    expect read_file("letter") == "the" and read_file(copy_name(1)) is none
+  })
+}
+
+test "undo takes one off the count that another program has left" with scenarios {
+  on_machine(() => {
+    write_file("words", sample_words)
+    write_file("mine", "teh -> the, accepted 2")
+    editor = start_editor()
+    press(editor, "teh\t\r", "from now on")
+    editor.type_text("{undo} ")
+    expect_saved(editor, "teh ", "teh -> the, accepted 2")
+    editor.type_text("\t\r")
+    expect_saved(editor, "the ", "teh -> the, accepted 3")
+
+    write_file("mine", "teh -> the, accepted 7, never")
+    scenarios.wait(3s)
+    editor.type_text(undo)
+    expect_saved(editor, "teh ", "teh -> the, accepted 6, never")
+    editor.type_text(redo)
+    expect_saved(editor, "the ", "teh -> the, accepted 7, never")
+    expect read_file(copy_name(1)) is none
+  })
+}
+
+test "a step whose count another program has lowered to 0 leaves the dictionary alone for good"
+    with scenarios {
+  on_machine(() => {
+    editor = start_editor()
+    editor.type_text("teh\t\r")
+    expect_saved(editor, "the", "teh -> the, accepted 1")
+    write_file("mine", "teh -> the")
+    expect_told(editor, "1 entry", 1)
+    editor.type_text(undo)
+    expect_saved(editor, "teh", "teh -> the")
+
+    write_file("mine", "teh -> the, accepted 2")
+    scenarios.wait(3s)
+    for (key, letter) in [(redo, "the"), (undo, "teh")] {
+      editor.type_text(key)
+      expect_saved(editor, letter, "teh -> the, accepted 2")
+    }
+  })
+}
+
+test "two editors that save at once keep one's undo and the other's new word" with scenarios {
+  on_machine(() => {
+    first = start_editor()
+    first.type_text("zorb\t+")
+    expect_saved(first, "zorb", "zorb")
+    second = start_editor("two")
+    first.type_text(undo + quit)
+    second.type_text("quux\t+{quit}")
+    expect first.wait_for_exit(5s) == 0 and second.wait_for_exit(5s) == 0
+    expect dictionary_in("mine")?.words.keys() == ["quux"]
   })
 }

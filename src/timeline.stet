@@ -1,5 +1,6 @@
 // The steps that can be undone and redone. Each keeps only the text that it would put back.
 import ./kept { Kept }
+import ./lessons { Lesson }
 import ./letter { Span }
 import ./stack { Stack }
 
@@ -14,6 +15,9 @@ pub type Deed =
   | automatic(Wording)
   // An automatic correction that has been undone, so that it's the writer's to redo.
   | put_back(Wording)
+  // These have no lesson if they leave the dictionary alone.
+  | choice(Wording, Lesson?)
+  | addition(word: Text, Lesson?)
 
 pub data Wording { typed: Text, fix: Text }
 

@@ -470,3 +470,74 @@ test "a correction can be redone after it's marked \"never\"" {
   desk.press(escape)
   expect desk.after("{redo}teh ") == "the teh |"
 }
+
+test "undoing + removes the word, unless it has been removed by hand" {
+  var desk = Desk.with_dictionary("")
+  desk.press("Brno\t+")
+  expect underlined(desk.press(undo)) == ["Brno"] and desk.entries() == ""
+  expect desk.bottom_line() == "Undid adding \"Brno\"."
+  expect underlined(desk.press(redo)) == [] and desk.entries() == "Brno\n"
+  desk.press(dictionary + undo)
+  expect desk.entries() == "Brno\n"
+
+  desk.press("{delete}\r")
+  desk.press(escape)
+  expect desk.bottom_line(undo) == "Undid adding \"Brno\", but left your dictionary alone."
+  expect desk.entries() == "" and desk.after(redo) == "Brno|" and desk.entries() == ""
+}
+
+// Presses the keys on the dictionary's screen, and goes back.
+fn Desk.by_hand(edit self, keys: Str) {
+  @press(dictionary + keys)
+  @press(escape)
+}
+
+test "a word that was entered by hand stays, whether + was undone before or not" {
+  var desk = Desk.with_dictionary("")
+  desk.press("Brno\t+")
+  if each(true, false) { desk.press(undo) } else { desk.by_hand("{delete}\r") }
+  desk.by_hand("Brno\r")
+  for key in [redo, undo, redo, undo] {
+    desk.press(key)
+    expect desk.entries() == "Brno\n"
+  }
+}
+
+test "undoing a choice removes only an entry that it created, with no count or mark left" {
+  (before, by_hand, undone) = each(
+    ("", "", ""),
+    ("teh -> the", "", "teh -> the, accepted 0\n"),
+    ("", "\t", "teh -> the, accepted 0, always\n"),
+    ("", "\t\t", "teh -> the, accepted 0, never\n"),
+    ("", "teh -> the, accepted 2\r", "teh -> the, accepted 1\n"),
+    ("", "{delete}\r", ""),
+    ("", "{delete}\rteh -> the, accepted 1\r", "teh -> the, accepted 1\n"),
+    ("teh -> the, accepted 4294967295, never", "", "teh -> the, accepted 4294967295, never\n"),
+  )
+  var desk = Desk.with_dictionary(before)
+  desk.press("teh cat\t\r")
+  desk.by_hand(by_hand)
+  done = desk.entries()
+  for _ in 0..2 {
+    expect desk.after(undo) == "teh cat|" and desk.entries() == undone
+    expect desk.after(redo) == "the cat|" and desk.entries() == done
+  }
+}
+
+test "what's done by hand between undo and redo stands" {
+  (before, by_hand, redone, undone) = each(
+    ("", "teh -> the\r", "teh -> the, accepted 1\n", "teh -> the, accepted 0\n"),
+    ("teh -> the, accepted 2", "{delete}\r", "", ""),
+  )
+  var desk = Desk.with_dictionary(before)
+  desk.press("teh\t\r{undo}")
+  desk.by_hand(by_hand)
+  expect desk.after(redo) == "the|" and desk.entries() == redone
+  expect desk.after(undo) == "teh|" and desk.entries() == undone
+}
+
+test "undoing a choice puts the offers back in their old order" {
+  var desk = Desk.new()
+  expect desk.press("teh\t3 teh\t").text().contains("1 tea")
+  expect desk.press("{undo.repeat(3)}\t").text().contains("1 the")
+}
