@@ -1,0 +1,287 @@
+// Compares undo and redo with a slow model, which keeps the whole letter for each step.
+import random
+import ./app { App }
+import ./personal { Entry, History, Personal }
+import ./personal_text
+import ./speller { Speller }
+import ./word_list { WordList }
+
+table Piece  | text: Str {
+  typo       | "teh"
+  set_off    | "teh "
+  pair       | "th ecat "
+  unlearned  | "adn"
+  letter     | "t"
+  wide       | "é日,"
+  space      | " "
+  line_break | "\n"
+  nothing    | ""
+}
+
+table Line | text: Str {
+  word     | "adn"
+  unused   | "adn -> and"
+  used     | "adn -> and, accepted 2"
+  marked   | "adn -> and, accepted 1, never"
+}
+
+type Times = Int where 1 <= it <= 9
+
+type Key =
+  | write(Piece)
+  | paste(Piece)
+  | backspace(Times)
+  | delete(Times)
+  | left(Times)
+  | to_end
+  | choose
+  | add_word
+  | undo(Times)
+  | redo(Times)
+  | put_by_hand(Line)
+  | remove_by_hand(Line)
+
+// Each byte has a number of its own, so that a word can be told from another that's spelled alike.
+data Version { text: Text, ids: List<Int>, cursor: Size }
+
+data ModelStep {
+  before: Version,
+  after: Version,
+  // The bytes that an automatic correction replaced.
+  corrected: List<Int> = [],
+  taught: Entry? = none,
+  is_creator: Bool = false,
+}
+
+type Model {
+  now: Version = Version { text: "", ids: [], cursor: 0 },
+  dictionary: Personal,
+  steps: List<ModelStep> = [],
+  done: Size = 0,
+  run: Text = "",
+  can_put_back: Bool = false,
+  put_back: List<List<Int>> = [],
+  next_id: Int = 0,
+}
+
+// `run` is empty for an edit that's always a step by itself.
+fn Model.change(edit self, span: Span, text: Str, run: Str = "") {
+  @can_put_back = false
+  if span.size() == 0 and text.is_empty() { return }
+
+  before = copy @now
+  @now.text = before.text[..span.start] + text + before.text[span.end..]
+  new_ids = List.filled_by(text.size, at => @next_id + at)
+  @now.ids = copy before.ids[..span.start] + new_ids + before.ids[span.end..]
+  @next_id += text.size
+  if before.cursor >= span.start {
+    @now.cursor = max(before.cursor, span.end) + text.size - span.size()
+  }
+
+  if run != "" and run == @run { @steps[@done - 1].after = @now } else { @add_step(before) }
+  @run = run
+}
+
+fn Model.add_step(edit self, before: Version) {
+  @steps.truncate(@done)
+  @steps.push(ModelStep { before, after: @now })
+  @done += 1
+}
+
+fn Model.end_run(edit self) { (@run, @can_put_back) = ("", false) }
+
+fn Model.has(self, entry: Entry) -> Bool {
+  @dictionary.entries().any(listed => listed.is_same_as(entry))
+}
+
+// Does to the dictionary what a step does, the first time or at redo.
+fn Model.teach(edit self, entry: Entry) {
+  edit step = @steps[@done - 1]
+  step.taught = entry
+  match entry {
+    :word(word) => if not @dictionary.words.add(word) { step.taught = none }
+    :correction(correction, _) => {
+      if not @dictionary.corrections.has(correction) { step.is_creator = true }
+      @dictionary.corrections.get_or_insert(correction, History {}).accepted += 1
+    }
+  }
+}
+
+fn Model.undo(edit self) {
+  @end_run()
+  if @done == 0 { return }
+
+  @done -= 1
+  edit step = @steps[@done]
+  @now = step.before
+  if not step.corrected.is_empty() { @put_back.push_unique(step.corrected) }
+  match copy step.taught else return {
+    :word(word) => _ = @dictionary.words.swap_remove(word)
+    :correction(correction, _) => {
+      edit history = @dictionary.corrections[correction]
+      if history.accepted == 0 {
+        step.taught = none
+        return
+      }
+
+      history.accepted -= 1
+      if step.is_creator and history == History {} {
+        _ = @dictionary.corrections.swap_remove(correction)
+        step.is_creator = false
+      }
+    }
+  }
+}
+
+fn Model.redo(edit self) {
+  @end_run()
+  step = copy @steps.get(@done) else return
+  @done += 1
+  @now = step.after
+  if step.taught is some(entry) { @teach(entry) }
+}
+
+fn Model.remove_by_hand(edit self, entry: Entry) {
+  if not @has(entry) { return }
+
+  @dictionary.remove(entry)
+  for edit step in @steps {
+    if step.taught is some(taught) and taught.is_same_as(entry) { step.taught = none }
+  }
+}
+
+// The model takes the editor's word for which corrections are offered or made.
+fn press(edit app: App, edit model: Model, key: Key) {
+  match key {
+    :write(piece) => for char in piece.text.chars {
+      app.apply(if char == '\n' { :new_line } else { :type_char(char) })
+      model.change(Span { start: model.now.cursor, end: model.now.cursor }, "{char}", "typing")
+      if char.is_space() { model.end_run() }
+      if app.letter.undoable is some(change) {
+        corrected = copy model.now.ids[change.span.start..change.typed_span().end]
+        model.change(change.typed_span(), change.span.of(app.letter.text))
+        model.steps[model.done - 1].corrected = corrected
+        model.can_put_back = true
+      }
+    }
+    :paste(piece) => {
+      app.apply(:paste(piece.text))
+      model.change(Span { start: model.now.cursor, end: model.now.cursor }, piece.text)
+    }
+    :backspace(times) => for _ in 0..times {
+      span = Span { start: app.letter.one_left(), end: model.now.cursor }
+      app.apply(:backspace)
+      if model.can_put_back { model.undo() } else { model.change(span, "", "backspaces") }
+    }
+    :delete(times) => for _ in 0..times {
+      model.change(Span { start: model.now.cursor, end: app.letter.one_right() }, "", "deletes")
+      app.apply(:delete)
+    }
+    :left(_) | :to_end => {
+      if key is :left(times) {
+        for _ in 0..times { app.apply(:move(:left)) }
+      } else {
+        app.apply(:move(:letter_end))
+      }
+
+      model.end_run()
+      model.now.cursor = app.letter.cursor
+    }
+    :choose | :add_word => use_menu(edit app, edit model, key)
+    :undo(times) | :redo(times) => for _ in 0..times {
+      app.apply(:retrace(if key is :undo(_) { :undo } else { :redo }))
+      if key is :undo(_) { model.undo() } else { model.redo() }
+      expect_alike(app, model)
+      expect_put_back_words_kept(app, model)
+    }
+    :put_by_hand(line) | :remove_by_hand(line) => {
+      entry = personal_text.parse_entry(line.text) else panic("it's an entry")
+      if key is :put_by_hand(_) { model.dictionary.put(entry) } else { model.remove_by_hand(entry) }
+      app.set_personal(model.dictionary)
+    }
+  }
+
+  expect_alike(app, model)
+}
+
+fn use_menu(edit app: App, edit model: Model, key: Key) {
+  app.apply(:offer_corrections)
+  model.run = ""
+  open = copy app.menu else return
+  app.apply_to_menu(if key is :choose { :choose(0) } else { :add_word })
+  if key is :add_word {
+    model.end_run()
+    model.add_step(copy model.now)
+    model.teach(:word(copy open.word.of(model.now.text)))
+  } else if open.choices.first() is some(choice) {
+    model.change(choice.span, choice.text)
+    model.teach(:correction(choice.correction, History {}))
+  }
+}
+
+fn expect_alike(app: App, model: Model) {
+  expect app.letter.text == model.now.text and app.letter.cursor == model.now.cursor
+  expect app.speller.personal.value == model.dictionary
+}
+
+fn expect_put_back_words_kept(app: App, model: Model) {
+  for word in model.put_back {
+    start = model.now.ids.find(word[0]) else continue
+    span = Span { start, end: start + word.size }
+    if model.now.ids[start..].first_items(word.size) == word
+        and [span.start - 1, span.end].all(
+          at => model.now.text.get(at) is none | some(' ' | '\n' | ',')
+        ) {
+      expect app.letter.is_kept(span)
+    }
+  }
+}
+
+// Presses the keys, and then goes all the way back and forward again.
+fn compare(keys: [Key]) {
+  var app = App.new("", Speller.new(WordList.parse("and cat the")))
+  var model = Model {
+    dictionary: personal_text.parse("teh -> the, always\nth ecat -> the cat, always"),
+  }
+
+  app.set_personal(model.dictionary)
+  for key in keys { press(edit app, edit model, key) }
+  while model.done > 0 { press(edit app, edit model, :undo(1)) }
+  expect app.letter.text == ""
+  while model.done < model.steps.size { press(edit app, edit model, :redo(1)) }
+}
+
+test "after any keys, the letter, the dictionary and the put-back words agree with the model" (
+  keys: List<Key>,
+) {
+  compare(keys)
+}
+
+test "they agree in long runs too, where steps pile up on the same words" {
+  var rng = random.new(each(0..40))
+  var keys = List<Key>()
+  for _ in 0..60 {
+    piece = Piece.all[rng.below(Piece.all.size)]
+    line = Line.all[rng.below(Line.all.size)]
+    times = 1 + rng.below(6)
+    choices: List<Key> = [
+      :write(piece),
+      :write(piece),
+      :write(:set_off),
+      :paste(piece),
+      :backspace(times),
+      :delete(times),
+      :left(times),
+      :to_end,
+      :choose,
+      :add_word,
+      :undo(times),
+      :redo(times),
+      :put_by_hand(line),
+      :remove_by_hand(line),
+    ]
+    keys.push(choices[rng.below(choices.size)])
+  }
+
+  compare(keys)
+}
