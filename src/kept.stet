@@ -13,8 +13,8 @@ pub data Kept {
   overshoot: Size = 0,
 }
 
-// `text` is the letter after `edited` was replaced by `new_size` bytes.
-pub fn Kept.follow(edit self, text: Str, edited: Span, new_size: Size) {
+// `edited` has been replaced by `new_size` bytes.
+fn Kept.follow(edit self, edited: Span, new_size: Size) {
   claim if old @is_whole and (old @span).start < (old @span).end {
     (if (old @span).end <= edited.start { @is_whole and @span == old @span })
       and (if edited.end <= (old @span).start {
@@ -40,8 +40,42 @@ pub fn Kept.follow(edit self, text: Str, edited: Span, new_size: Size) {
     @span = Span { start: min(@span.start, edited.start), end: max(@span.end, edited.end) + growth }
     @is_whole = false
   }
+}
 
-  if not @is_whole and @find_again(text) is some(span) { self = Kept { span, key: @key } }
+// Moves the marks, and makes them whole again where the edit has brought their spellings back.
+// `text` is the letter after `edited` was replaced by `new_size` bytes.
+//
+// Undo leaves a mark for each automatic correction that it goes past, so there may be thousands,
+// and they gather at the cursor. Unless `may_stray`, those that aren't back in their places are
+// left waiting, or every step that has such a spelling would have to keep them all.
+pub fn follow_all(
+  edit marks: List<Kept>,
+  text: Str,
+  edited: Span,
+  new_size: Size,
+  may_stray: Bool,
+) {
+  changed = Span { start: edited.start, end: edited.start + new_size }
+  near = widened(text, widened(text, changed))
+  var found = Map<(Size, Text), Span?>()
+  for edit mark in marks {
+    mark.follow(edited, new_size)
+    if not mark.is_whole
+        and near.start <= mark.span.end <= near.end
+        and (may_stray or mark.overshoot == 0)
+        and found.get_or_insert_by((mark.span.end, mark.key), () => mark.find_again(text))
+          is some(span) {
+      mark = Kept { span, key: mark.key }
+    }
+  }
+}
+
+// Takes in one more run on each side.
+fn widened(text: Str, span: Span) -> Span {
+  Span {
+    start: words.run_around(text, max(span.start - 1, 0)).start,
+    end: words.run_around(text, min(span.end + 1, text.size)).end,
+  }
 }
 
 fn Kept.move_by(edit self, bytes: Int) {

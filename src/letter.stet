@@ -30,7 +30,7 @@ pub type Letter {
   pub readonly cursor: Size,
   // This lasts until the next edit or move.
   pub readonly undoable: AutomaticChange? = none,
-  kept: List<Kept> = [],
+  kept: Frozen<List<Kept>> = Frozen.of([]),
   timeline: Timeline = Timeline.new(),
 }
   claim @cursor <= @text.size and @text.is_boundary(@cursor)
@@ -81,6 +81,9 @@ pub fn Letter.replace(edit self, span: Span, replacement: Str, deed: Deed = :sin
 
   @timeline.record(@text, @kept, Step { deed, patch, cursor_before: @cursor, cursor_after })
   @splice(span, replacement, cursor_after)
+  @kept.edit_value(
+    (edit marks) => kept.follow_all(edit marks, @text, span, replacement.size, may_stray: true)
+  )
 }
 
 // Returns the patch that would take back this edit once it's made.
@@ -95,7 +98,6 @@ fn Letter.inverse_of(self, span: Span, replacement: Str) -> Patch {
 // Every change to the text is made here.
 fn Letter.splice(edit self, span: Span, replacement: Str, cursor: Size) {
   @text.replace_range(span.start, span.end, replacement)
-  for edit mark in @kept { mark.follow(@text, span, replacement.size) }
   @cursor = cursor
 }
 
@@ -125,13 +127,16 @@ pub fn Letter.retrace(edit self, way: Way, relearn: nonblocking fn(Lesson) -> Le
 
   cursor = if way is :undo { step.cursor_before } else { step.cursor_after }
   @splice(step.patch.span, step.patch.text, cursor)
-  for index, mark in step.patch.marks { @kept[index] = mark }
-  step.patch = inverse
-  if step.deed is :automatic(wording) {
-    @kept.push(Kept { span: step.patch.span, key: capitals.key_of(wording.typed) })
-    step.deed = :put_back(wording)
-  }
+  @kept.edit_value((edit marks) => {
+    kept.follow_all(edit marks, @text, step.patch.span, step.patch.text.size, may_stray: false)
+    for index, mark in step.patch.marks { marks[index] = mark }
+    if step.deed is :automatic(wording) {
+      marks.push(Kept { span: inverse.span, key: capitals.key_of(wording.typed) })
+    }
+  })
 
+  step.patch = inverse
+  if step.deed is :automatic(wording) { step.deed = :put_back(wording) }
   if edit step.deed is :choice(_, lesson) | :addition(_, lesson) and lesson is some(taught) {
     lesson = relearn(taught)
   }

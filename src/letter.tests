@@ -83,3 +83,15 @@ test "a kept word stays kept if it's deleted and typed again" {
   letter.insert("T")
   expect letter.is_kept_at(2)
 }
+
+test "undo doesn't give the marks of later words to an earlier one, which would keep them all" {
+  var letter = Letter.new("a ")
+  letter.paste("teh")
+  for _ in 0..3 {
+    letter.paste(" teh")
+    letter.correct_automatically(Span { start: letter.cursor - 3, end: letter.cursor }, "the")
+  }
+
+  for _ in 0..6 { _ = letter.retrace(:undo, lesson => lesson) }
+  expect letter.text == "a teh" and not letter.is_kept_at(2)
+}

@@ -49,14 +49,14 @@ type Run { deed: Deed, marks_before: Frozen<List<Kept>> }
 pub fn Timeline.new() -> Timeline { Timeline {} }
 
 // Records an edit that's about to be made. `edit_step` is the step that it would be by itself.
-pub fn Timeline.record(edit self, text: Str, marks: [Kept], take edit_step: Step) {
+pub fn Timeline.record(edit self, text: Str, marks: Frozen<List<Kept>>, take edit_step: Step) {
   if @run is some(run) and run.deed == edit_step.deed {
     earlier = @done.pop() else panic("a run is the latest step")
     edit_step.patch = joined(text, earlier.patch, edit_step.patch)
     edit_step.patch.marks = kept.broken_by(run.marks_before, edit_step.patch.new_span())
     edit_step.cursor_before = earlier.cursor_before
   } else if edit_step.deed is :typing | :backspaces | :deletes {
-    @run = Run { deed: edit_step.deed, marks_before: Frozen.of(copy marks) }
+    @run = Run { deed: edit_step.deed, marks_before: marks }
   } else {
     @end_run()
   }
