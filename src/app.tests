@@ -120,6 +120,11 @@ test "a word that was put back is left alone when its typing is redone, or done 
   expect app.letter.text == "a cat and teh "
 }
 
+test "several words that were undone are each left alone when they're typed again" {
+  text = each("teh cat teh ", "a teh, teh teh\n")
+  expect after_typing("{text}{"%".repeat(9)}{text}teh ") == "{text}the "
+}
+
 test "redoing a correction doesn't lift the block on what was typed" {
   expect after_typing("teh %&%< ") == "teh " and after_typing("teh %&<<<<teh teh ") == "teh the "
 }

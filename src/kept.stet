@@ -57,16 +57,33 @@ pub fn follow_all(
 ) {
   changed = Span { start: edited.start, end: edited.start + new_size }
   near = widened(text, widened(text, changed))
-  var found = Map<(Size, Text), Span?>()
+  var taken = Set<Span>(), found = Findings()
   for edit mark in marks {
     mark.follow(edited, new_size)
-    if not mark.is_whole
-        and near.start <= mark.span.end <= near.end
-        and (may_stray or mark.overshoot == 0)
-        and found.get_or_insert_by((mark.span.end, mark.key), () => mark.find_again(text))
-          is some(span) {
-      mark = Kept { span, key: mark.key }
+    if mark.overshoot == 0 and mark.ends_in(near) {
+      mark.look_again(text, edit found, Set())
+      if mark.is_whole { taken.put(mark.span) }
     }
+  }
+
+  // One that's on its way back passes by a word that has a mark of its own.
+  if may_stray {
+    for edit mark in marks {
+      if mark.overshoot > 0 and mark.ends_in(near) { mark.look_again(text, edit found, taken) }
+    }
+  }
+}
+
+fn Kept.ends_in(self, span: Span) -> Bool { span.start <= @span.end <= span.end }
+
+// What `find_again` has returned, for each position and spelling.
+type Findings = Map<(Size, Text), Span?>
+
+fn Kept.look_again(edit self, text: Str, edit found: Findings, taken: Set<Span>) {
+  if not @is_whole
+      and found.get_or_insert_by((@span.end, @key), () => @find_again(text)) is some(span)
+      and not taken.has(span) {
+    self = Kept { span, key: @key }
   }
 }
 
