@@ -135,6 +135,8 @@ pub fn App.apply(edit self, action: Action) {
 pub fn App.end_run(edit self) { @letter.end_run() }
 
 fn App.retrace(edit self, way: Way) {
+  proved require @menu is none
+
   deed = @letter.retrace(way, lesson => {
     var remaining: lessons.Lesson? = none
     @speller.edit_personal((edit personal) => {

@@ -13,16 +13,23 @@ pub data Kept {
   overshoot: Size = 0,
 }
 
+// Whether a whole mark is still on its word, if the edit wasn't inside that.
+pub spec fn is_carried(before: Kept, after: Kept, edited: Span, new_size: Int) -> Bool {
+  if before.is_whole and before.span.start < before.span.end {
+    (if before.span.end <= edited.start { after.is_whole and after.span == before.span })
+      and (if edited.end <= before.span.start {
+        after.is_whole
+          and after.span.start == before.span.start + new_size - edited.size()
+          and after.span.end == before.span.end + new_size - edited.size()
+      })
+  } else {
+    true
+  }
+}
+
 // `edited` has been replaced by `new_size` bytes.
 fn Kept.follow(edit self, edited: Span, new_size: Size) {
-  claim if old @is_whole and (old @span).start < (old @span).end {
-    (if (old @span).end <= edited.start { @is_whole and @span == old @span })
-      and (if edited.end <= (old @span).start {
-        @is_whole
-          and @span.start == (old @span).start + new_size - edited.size()
-          and @span.size() == (old @span).size()
-      })
-  }
+  claim is_carried(old self, self, edited, new_size)
 
   growth = new_size - edited.size()
   if @span.size() == 0 and edited.end == @span.end {
@@ -55,6 +62,11 @@ pub fn follow_all(
   new_size: Size,
   may_stray: Bool,
 ) {
+  claim marks.size == (old marks).size
+  claim every index in 0..marks.size {
+    is_carried((old marks)[index], marks[index], edited, new_size)
+  }
+
   changed = Span { start: edited.start, end: edited.start + new_size }
   near = widened(text, widened(text, changed))
   var taken = Set<Span>(), found = Findings()

@@ -1,4 +1,4 @@
-// Rules 3, 4 and 5 of NOTES.md, stated of the keys themselves. The program never calls these
+// Rules 3, 4, 5 and 9 of NOTES.md, stated of the keys themselves. The program never calls these
 // functions. Each presses keys in any state of the editor, and is proved to return true.
 part of view
 
@@ -107,4 +107,25 @@ pub fn a_character_is_never_lost(before: App, char: Char) -> Bool {
   typed.insert("{char}")
   _ = handle(edit after, :key(:char(char), :plain))
   after.letter.text == typed.text and after.menu is none
+}
+
+table RetraceKey | event: Event            | way: Way {
+  ctrl_z         | :key(:char('z'), :ctrl) | :undo
+  ctrl_y         | :key(:char('y'), :ctrl) | :redo
+}
+
+// Ctrl-Z and Ctrl-Y go one step along the letter's texts, if there is one, and change none of them.
+pub fn undo_and_redo_keep_every_text(before: App, key: RetraceKey) -> ProofOnly<Bool> {
+  claim result
+
+  var after = copy before
+  _ = handle(edit after, key.event)
+  proof_only(
+    after.letter.has_texts_of(
+      before.letter,
+      if before.letter.has_step(key.way) { key.way.offset } else { 0 },
+    )
+      and after.menu is none
+      and after.letter.undoable is none
+  )
 }

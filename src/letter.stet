@@ -35,10 +35,36 @@ pub type Letter {
 }
   claim @cursor <= @text.size and @text.is_boundary(@cursor)
 
+  // So Backspace can put back what was typed by undoing the latest step.
+  claim if @undoable is some(change) {
+    @timeline.next(:undo) is some(step)
+      and step.deed is :automatic(_)
+      and step.patch.span == change.span
+      and step.patch.text == change.typed
+      and step.cursor_before == @cursor + change.typed.size - change.span.size()
+  }
+
 // Whether a spelling that the writer put back is at just these bytes.
 pub spec fn Letter.has_mark(self, start: Int, end: Int) -> Bool {
   start < end and any mark in @kept {
     mark.is_whole and mark.span.start == start and mark.span.end == end
+  }
+}
+
+// The text that so many redos would give, or so many undos if the number is negative.
+pub spec fn Letter.text_at(self, offset: Int) -> [u8] { @timeline.text_at(@text.bytes, offset) }
+
+pub spec fn Letter.has_step(self, way: Way) -> Bool { @timeline.next(way) is not none }
+
+// Whether the texts that undo and redo lead to are those of `before`, counted from `offset`.
+pub spec fn Letter.has_texts_of(self, before: Letter, offset: Int) -> Bool {
+  every steps: Int { @text_at(steps) == before.text_at(steps + offset) }
+}
+
+// Whether undo leads to the texts that it did for `before`, after so many more steps.
+pub spec fn Letter.has_past_of(self, before: Letter, new_steps: Int) -> Bool {
+  every undos: Int {
+    if undos >= 1 { @text_at(-undos) == before.text_at(new_steps - undos) }
   }
 }
 
@@ -55,6 +81,15 @@ pub fn Letter.replace(edit self, span: Span, replacement: Str, deed: Deed = :sin
   require span.end <= @text.size, @text.is_boundary(span.start), @text.is_boundary(span.end)
   claim @text.bytes
     == (old @text).bytes[..span.start] + replacement.bytes + (old @text).bytes[span.end..]
+
+  // Undo can reach every text that it could before, and the one before this edit if it's a new
+  // step.
+  claim if span.size() == 0 and replacement.is_empty() {
+    @has_texts_of(old self, 0)
+  } else {
+    @has_step(:undo)
+      and @has_past_of(old self, if (old @timeline).has_run_of(deed) { 0 } else { 1 })
+  }
 
   // A word that was put back keeps its mark through any edit that isn't inside it.
   claim every word: Span {
@@ -97,13 +132,19 @@ fn Letter.inverse_of(self, span: Span, replacement: Str) -> Patch {
 
 // Every change to the text is made here.
 fn Letter.splice(edit self, span: Span, replacement: Str, cursor: Size) {
+  proved require @undoable is none
+
   @text.replace_range(span.start, span.end, replacement)
+  if cursor > @text.size or not @text.is_boundary(cursor) { panic("the cursor is in the text") }
   @cursor = cursor
 }
 
 // Records a step that leaves the text as it is.
 pub fn Letter.add_step(edit self, take deed: Deed) {
+  claim @text == old @text and @has_past_of(old self, 1)
+
   @undoable = none
+  @end_run()
   patch = Patch { span: Span { start: @cursor, end: @cursor }, text: "" }
   @timeline.record(@text, @kept, Step {
     deed,
@@ -116,6 +157,9 @@ pub fn Letter.add_step(edit self, take deed: Deed) {
 // Undoes or redoes a step, and returns what it was. Returns none if there's no step that way. If it
 // has a lesson, `relearn` deals with that, and returns what the step is to keep.
 pub fn Letter.retrace(edit self, way: Way, relearn: nonblocking fn(Lesson) -> Lesson?) -> Deed? {
+  claim (result is not none) == (old self).has_step(way)
+  claim @has_texts_of(old self, if result is none { 0 } else { way.offset })
+
   @undoable = none
   var step = try @timeline.begin(way)
   var inverse = @inverse_of(step.patch.span, step.patch.text)
@@ -150,7 +194,8 @@ pub fn Letter.end_run(edit self) { @timeline.end_run() }
 
 // Replaces a word that's before the cursor, in a way that Backspace can undo.
 pub fn Letter.correct_automatically(edit self, span: Span, fix: Str) {
-  require span.end <= @cursor, @text.is_boundary(span.start), @text.is_boundary(span.end)
+  require span.start < span.end <= @cursor
+  require @text.is_boundary(span.start), @text.is_boundary(span.end)
 
   claim is_replaced((old @text).bytes, span, fix.bytes, @text.bytes)
   claim @cursor == old @cursor + fix.size - span.size()
@@ -239,7 +284,7 @@ pub fn Letter.delete(edit self) {
 
 pub fn Letter.move_to(edit self, position: Size) {
   require position <= @text.size, @text.is_boundary(position)
-  claim @text == old @text and @cursor == position
+  claim @text == old @text and @cursor == position and @has_texts_of(old self, 0)
   claim every word: Span {
     @has_mark(word.start, word.end) == (old self).has_mark(word.start, word.end)
   }

@@ -1,7 +1,7 @@
 // A stack whose copies share their items, so that it takes no time to copy however tall it is.
 
-pub type Stack<T: Copy + Owned> { top: Frozen<Link<T>>? }
-type Link<T: Copy + Owned> { item: T, below: Stack<T> }
+pub type Stack<T: Copy + Owned> { pub readonly top: Frozen<Link<T>>? }
+pub data Link<T: Copy + Owned> { item: T, below: Stack<T> }
 
 pub fn Stack.new() -> Stack<T> { Stack { top: none } }
 

@@ -4,7 +4,10 @@ import ./lessons { Lesson }
 import ./letter { Span }
 import ./stack { Stack }
 
-pub type Way = undo | redo
+pub table Way | offset: Int {
+  undo        | -1
+  redo        | 1
+}
 
 // What the writer did. The first three go on as a run, until something ends it.
 pub type Deed =
@@ -45,6 +48,31 @@ pub type Timeline {
 
 // The latest step, while more of the same deed would be added to it.
 type Run { deed: Deed, marks_before: Frozen<List<Kept>> }
+  claim @deed is :typing | :backspaces | :deletes
+
+// The step that would be undone or redone.
+pub spec fn Timeline.next(self, way: Way) -> Step? {
+  if way is :undo { @done.top?.item } else { @undone.top?.item }
+}
+
+// The text that so many redos would give, or so many undos if the number is negative.
+pub spec fn Timeline.text_at(self, text: [u8], offset: Int) -> [u8] {
+  if offset < 0 { patched(@done, text, -offset) } else { patched(@undone, text, offset) }
+}
+
+spec fn patched(steps: Stack<Step>, text: [u8], count: Int) -> [u8] {
+  if count > 0 and steps.top is some(link) {
+    patched(link.below, link.item.patch.applied_to(text), count - 1)
+  } else {
+    text
+  }
+}
+
+spec fn Patch.applied_to(self, text: [u8]) -> [u8] {
+  if @span.end > text.size { text } else { text[..@span.start] + @text.bytes + text[@span.end..] }
+}
+
+pub spec fn Timeline.has_run_of(self, deed: Deed) -> Bool { @run is some(run) and run.deed == deed }
 
 pub fn Timeline.new() -> Timeline { Timeline {} }
 

@@ -10,6 +10,7 @@ import ./dictionary_view { DictionaryScreen }
 import ./letter { Letter, Span }
 import ./menu { Menu }
 import ./page
+import ./timeline { Way }
 import ./words
 
 const unknown_style = Style { color: :red, underline: true }
