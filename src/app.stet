@@ -1,6 +1,6 @@
 // The state of the editor, and what the writer can do to it. There are no ports here.
 import ./automatic
-import ./lessons { Removals }
+import ./lessons { Lesson, Removals, Topic }
 import ./letter { Letter, Span }
 import ./letter_words
 import ./menu { Menu }
@@ -138,7 +138,7 @@ fn App.retrace(edit self, way: Way) {
   proved require @menu is none
 
   deed = @letter.retrace(way, lesson => {
-    var remaining: lessons.Lesson? = none
+    var remaining: Lesson? = none
     @speller.edit_personal((edit personal) => {
       remaining = lesson.retrace(way, @removals, edit personal)
     })
@@ -238,9 +238,10 @@ fn App.choose(edit self, index: Size) {
   open = @menu.take() else return
   choice = open.choices.get(index) else return
   wording = Wording { typed: choice.span.of(@letter.text), fix: choice.text }
-  lesson = lessons.lesson_for(@speller.personal, @removals, :correction(choice.correction))
+  topic = Topic.correction(choice.correction)
+  lesson = lessons.lesson_for(@speller.personal, @removals, topic)
   @letter.replace(choice.span, choice.text, :choice(wording, lesson))
-  @speller.edit_personal((edit personal) => personal.accept(choice.correction))
+  @speller.edit_personal((edit personal) => topic.teach(edit personal))
   if automatic.is_automatic(@speller.personal, choice.correction) {
     @notice = "\"{choice.correction.typo}\" is corrected as you type from now on."
   }
@@ -248,8 +249,9 @@ fn App.choose(edit self, index: Size) {
 
 fn App.add_word(edit self, word: Str) {
   @menu = none
-  @letter.add_step(:addition(word, lessons.lesson_for(@speller.personal, @removals, :word(word))))
-  @speller.edit_personal((edit personal) => personal.put(:word(word)))
+  topic = Topic.word(word)
+  @letter.add_step(:addition(word, lessons.lesson_for(@speller.personal, @removals, topic)))
+  @speller.edit_personal((edit personal) => topic.teach(edit personal))
   @notice = "\"{word}\" is now in your dictionary."
 }
 

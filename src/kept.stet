@@ -139,14 +139,41 @@ pub fn Kept.is_in(self, text: Str, span: Span) -> Bool {
     and (@span.end >= span.end or text.get(@span.end) == ' ')
 }
 
-// Returns the marks that an edit would break, by their positions in the list.
-pub fn broken_by(marks: [Kept], edited: Span) -> Map<Size, Kept> {
-  var broken = Map<Size, Kept>()
-  for index, mark in marks {
-    if mark.is_whole and mark.span.start < edited.end and edited.start < mark.span.end {
-      broken[index] = mark
+// Some of a letter's marks, by their positions in its list of them, which only grows.
+pub type Saved = Map<Size, Kept>
+
+// Returns the whole marks that an edit would take from their words: those that it's inside, and
+// those that it restores, which may have found their spellings elsewhere since they were saved.
+pub fn displaced(marks: [Kept], edited: Span, restored: Saved = Map()) -> Saved {
+  claim every index, mark in result { marks.get(index) == mark }
+  claim every index in 0..marks.size {
+    if marks[index].is_whole and (marks[index].is_hit_by(edited) or restored.has(index)) {
+      result.has(index)
     }
   }
 
-  broken
+  var saved = Saved()
+  for index, mark in marks {
+    if mark.is_whole and (mark.is_hit_by(edited) or restored.has(index)) { saved[index] = mark }
+  }
+
+  saved
+}
+
+fn Kept.is_hit_by(self, edited: Span) -> Bool {
+  @span.start < edited.end and edited.start < @span.end
+}
+
+pub fn restore(edit marks: List<Kept>, saved: Saved) {
+  claim marks.size == (old marks).size
+  claim every index in 0..marks.size { marks[index] == (saved.get(index) else (old marks)[index]) }
+
+  for index, mark in saved {
+    invariant marks.size == (old marks).size
+    invariant every at in 0..marks.size {
+      marks[at] == if saved.has(at) and not _rest.has(at) { saved[at] } else { (old marks)[at] }
+    }
+
+    marks[index] = mark
+  }
 }

@@ -5,6 +5,25 @@ import ./timeline { Way }
 // The name of an entry.
 pub type Topic = word(Text) | correction(Correction)
 
+fn Topic.is_in(self, personal: Personal) -> Bool {
+  match self {
+    :word(word) => personal.words.has(word)
+    :correction(correction) => personal.corrections.has(correction)
+  }
+}
+
+fn Topic.if_gone_from(take self, personal: Personal) -> Topic? {
+  if @is_in(personal) { none } else { self }
+}
+
+// Adds the word, or counts an acceptance of the correction.
+pub fn Topic.teach(self, edit personal: Personal) {
+  match self {
+    :word(word) => personal.put(:word(word))
+    :correction(correction) => personal.accept(correction)
+  }
+}
+
 // A word that a step added, or one acceptance of a correction.
 pub data Lesson {
   topic: Topic,
@@ -23,35 +42,65 @@ pub fn Removals.new() -> Removals { Removals { counts: Frozen.of(Map()) } }
 pub fn Removals.of(self, topic: Topic) -> Int { @counts.get(topic) else 0 }
 
 pub fn Removals.note(edit self, before: Personal, after: Personal) {
-  for word in before.words {
-    if not after.words.has(word) { @add(:word(word)) }
+  claim every topic: Topic {
+    if topic.is_in(before) and not topic.is_in(after) {
+      @of(topic) > (old self).of(topic)
+    } else {
+      @of(topic) == (old self).of(topic)
+    }
   }
 
-  for correction, _ in before.corrections {
-    if not after.corrections.has(correction) { @add(:correction(correction)) }
-  }
-}
+  words = before.words.filter_map(word => Topic.word(word).if_gone_from(after))
+  gone =
+    words + before.corrections.filter_map((key, _) => Topic.correction(key).if_gone_from(after))
+  for at, topic in gone {
+    invariant every other: Topic {
+      if gone[..at].has(other) {
+        @of(other) > (old self).of(other)
+      } else {
+        @of(other) == (old self).of(other)
+      }
+    }
 
-fn Removals.add(edit self, take topic: Topic) {
-  @counts.edit_value((edit counts) => counts.increment(topic))
+    @counts.edit_value((edit counts) => { counts.get_or_insert(topic, 0) += 1 })
+  }
 }
 
 // Returns what a step would put in the dictionary, or none if it would change nothing there.
 pub fn lesson_for(personal: Personal, removals: Removals, take topic: Topic) -> Lesson? {
-  made_entry = match topic {
-    :word(word) => if personal.words.has(word) { return none } else { true }
-    :correction(correction) => {
-      if personal.times_accepted(correction) == u32.max_value() { return none }
-      not personal.corrections.has(correction)
-    }
+  is_full = match topic {
+    :word(word) => personal.words.has(word)
+    :correction(correction) => personal.times_accepted(correction) == u32.max_value()
   }
 
-  Lesson { made_entry, removals: removals.of(topic), topic }
+  if is_full { return none }
+
+  Lesson { made_entry: not topic.is_in(personal), removals: removals.of(topic), topic }
 }
 
 // Takes a lesson out of the dictionary or gives it back, and returns what the step should keep.
 // That's none if it changed nothing, so the step leaves the dictionary alone from then on.
 pub fn Lesson.retrace(self, way: Way, removals: Removals, edit personal: Personal) -> Lesson? {
+  claim if result is none or removals.of(@topic) != @removals { personal == old personal }
+  claim personal.comments == (old personal).comments
+
+  // No other word comes or goes.
+  claim every word: Text {
+    if @topic != :word(word) { personal.words.has(word) == (old personal).words.has(word) }
+  }
+
+  // Only its own correction changes, by one acceptance. Its entry goes only if the step created
+  // it, and there's nothing else in it.
+  claim every key, before in (old personal).corrections {
+    if @topic != :correction(key) or result is none {
+      personal.corrections.get(key) == before
+    } else if personal.corrections.get(key) is some(after) {
+      after.mode == before.mode and after.accepted == before.accepted + way.offset
+    } else {
+      way is :undo and @made_entry and before.accepted == 1 and before.mode is :learning
+    }
+  }
+
   if removals.of(@topic) != @removals { return none }
 
   match way {
@@ -61,14 +110,12 @@ pub fn Lesson.retrace(self, way: Way, removals: Removals, edit personal: Persona
 }
 
 fn Lesson.take_back(self, edit personal: Personal) -> Lesson? {
+  if not @topic.is_in(personal) { return none }
+
   match @topic {
-    :word(word) => if not personal.words.has(word) {
-      return none
-    } else {
-      personal.remove(:word(word))
-    }
+    :word(word) => personal.remove(:word(word))
     :correction(correction) => {
-      history = try personal.corrections.get(correction)
+      history = personal.corrections[correction]
       if history.accepted == 0 { return none }
 
       lowered = History { ..history, accepted: history.accepted - 1 }
@@ -86,10 +133,23 @@ fn Lesson.take_back(self, edit personal: Personal) -> Lesson? {
 
 fn Lesson.give_back(self, removals: Removals, edit personal: Personal) -> Lesson? {
   again = try lesson_for(personal, removals, @topic)
-  match @topic {
-    :word(word) => personal.put(:word(word))
-    :correction(correction) => personal.accept(correction)
-  }
-
+  @topic.teach(edit personal)
   Lesson { ..again, made_entry: again.made_entry or @made_entry }
+}
+
+// Only here for its claim: if nothing else has changed the dictionary, undo leaves it exactly as it
+// was before the step, and redo as it was after, however often they take turns.
+pub fn undo_and_redo_are_exact(before: Personal, removals: Removals, topic: Topic) -> Bool {
+  claim result
+
+  var after = copy before
+  topic.teach(edit after)
+  lesson = lesson_for(before, removals, topic) else return after == before
+
+  var now = copy after
+  undone = lesson.retrace(:undo, removals, edit now) else return false
+  if now != before { return false }
+
+  redone = undone.retrace(:redo, removals, edit now)
+  now == after and redone == lesson
 }

@@ -91,6 +91,12 @@ pub fn Letter.replace(edit self, span: Span, replacement: Str, deed: Deed = :sin
       and @has_past_of(old self, if (old @timeline).has_run_of(deed) { 0 } else { 1 })
   }
 
+  // A new step keeps the marks that it takes away.
+  claim if (span.size() > 0 or not replacement.is_empty())
+      and not (old @timeline).has_run_of(deed) {
+    @timeline.next(:undo) is some(step) and step.patch.leads_back(@kept, old @kept)
+  }
+
   // A word that was put back keeps its mark through any edit that isn't inside it.
   claim every word: Span {
     if (old self).has_mark(word.start, word.end) {
@@ -107,7 +113,7 @@ pub fn Letter.replace(edit self, span: Span, replacement: Str, deed: Deed = :sin
   @undoable = none
   if span.size() == 0 and replacement.is_empty() { return }
 
-  patch = @inverse_of(span, replacement)
+  patch = @inverse_of(Patch { span, text: replacement })
   cursor_after = if @cursor < span.start {
     @cursor
   } else {
@@ -121,12 +127,12 @@ pub fn Letter.replace(edit self, span: Span, replacement: Str, deed: Deed = :sin
   )
 }
 
-// Returns the patch that would take back this edit once it's made.
-fn Letter.inverse_of(self, span: Span, replacement: Str) -> Patch {
+// Returns the patch that would take this one back once it's made.
+fn Letter.inverse_of(self, patch: Patch) -> Patch {
   Patch {
-    span: Span { start: span.start, end: span.start + replacement.size },
-    text: span.of(@text),
-    marks: kept.broken_by(@kept, span),
+    span: patch.new_span(),
+    text: patch.span.of(@text),
+    marks: kept.displaced(@kept, patch.span, patch.marks),
   }
 }
 
@@ -135,7 +141,10 @@ fn Letter.splice(edit self, span: Span, replacement: Str, cursor: Size) {
   proved require @undoable is none
 
   @text.replace_range(span.start, span.end, replacement)
-  if cursor > @text.size or not @text.is_boundary(cursor) { panic("the cursor is in the text") }
+  if cursor > @text.size or not @text.is_boundary(cursor) {
+    panic("the cursor would be outside the text")
+  }
+
   @cursor = cursor
 }
 
@@ -160,20 +169,27 @@ pub fn Letter.retrace(edit self, way: Way, relearn: nonblocking fn(Lesson) -> Le
   claim (result is not none) == (old self).has_step(way)
   claim @has_texts_of(old self, if result is none { 0 } else { way.offset })
 
-  @undoable = none
-  var step = try @timeline.begin(way)
-  var inverse = @inverse_of(step.patch.span, step.patch.text)
-
-  // A mark may have found its spelling elsewhere since, and has to be able to go back there too.
-  for index, _ in step.patch.marks {
-    if @kept[index].is_whole { inverse.marks[index] = @kept[index] }
+  // The step's marks come back, and it keeps those that it takes away.
+  claim if (old @timeline).next(way) is some(step) {
+    @timeline.next(way.back()) is some(back)
+      and back.patch.leads_back(@kept, old @kept)
+      and every index in 0..(old @kept).size {
+        if step.patch.marks.get(index) is some(mark) {
+          @kept[index] == mark
+        } else {
+          kept.is_carried((old @kept)[index], @kept[index], step.patch.span, step.patch.text.size)
+        }
+      }
   }
 
+  @undoable = none
+  var step = try @timeline.begin(way)
+  inverse = @inverse_of(step.patch)
   cursor = if way is :undo { step.cursor_before } else { step.cursor_after }
   @splice(step.patch.span, step.patch.text, cursor)
   @kept.edit_value((edit marks) => {
     kept.follow_all(edit marks, @text, step.patch.span, step.patch.text.size, may_stray: false)
-    for index, mark in step.patch.marks { marks[index] = mark }
+    kept.restore(edit marks, step.patch.marks)
     if step.deed is :automatic(wording) {
       marks.push(Kept { span: inverse.span, key: capitals.key_of(wording.typed) })
     }
@@ -301,4 +317,35 @@ pub fn Letter.one_left(self) -> Size {
 
 pub fn Letter.one_right(self) -> Size {
   @cursor + unicode.first_graphemes(@text[@cursor..], 1).size
+}
+
+// Whether every word that's marked as put back in `before` is marked here too.
+spec fn Letter.has_marks_of(self, before: Letter) -> Bool {
+  every word: Span {
+    if before.has_mark(word.start, word.end) { @has_mark(word.start, word.end) }
+  }
+}
+
+// Only here for its claim: undoing an edit brings back the mark of every word that had one.
+pub fn undo_brings_back_marks(before: Letter, span: Span, replacement: Str) -> ProofOnly<Bool> {
+  require span.end <= before.text.size, span.size() > 0 or not replacement.is_empty()
+  require before.text.is_boundary(span.start), before.text.is_boundary(span.end)
+  claim result
+
+  var after = copy before
+  after.replace(span, replacement)
+  _ = after.retrace(:undo, lesson => lesson)
+  proof_only(after.has_marks_of(before))
+}
+
+// Only here for its claim: so does redoing a step that was undone, or undoing one that was redone.
+pub fn going_back_brings_back_marks(before: Letter, way: Way) -> ProofOnly<Bool> {
+  claim result
+
+  var after = copy before
+  if after.retrace(way, lesson => lesson) is not none {
+    _ = after.retrace(way.back(), lesson => lesson)
+  }
+
+  proof_only(after.has_marks_of(before))
 }

@@ -9,6 +9,10 @@ pub table Way | offset: Int {
   redo        | 1
 }
 
+pub fn Way.back(self) -> Way {
+  if self is :undo { :redo } else { :undo }
+}
+
 // What the writer did. The first three go on as a run, until something ends it.
 pub type Deed =
   | typing
@@ -28,13 +32,28 @@ pub data Wording { typed: Text, fix: Text }
 pub data Patch {
   span: Span,
   text: Text,
-  // The marks of put-back words that come back with the text, by their positions in the letter's
-  // list of them, which only grows.
-  marks: Map<Size, Kept> = Map(),
+  // The marks of put-back words that come back with the text.
+  marks: kept.Saved = Map(),
 }
 
 // Where the patch's text is once it's put in.
 pub fn Patch.new_span(self) -> Span { Span { start: @span.start, end: @span.start + @text.size } }
+
+// Whether making the patch, when the marks are `now`, makes whole all those that were `then`. It
+// either has a mark, or only moves it.
+pub spec fn Patch.leads_back(self, now: [Kept], then: [Kept]) -> Bool {
+  then.size <= now.size and every index in 0..then.size {
+    was = then[index]
+    if was.is_whole and was.span.start < was.span.end {
+      if @marks.get(index) is some(mark) {
+        mark == was
+      } else {
+        (was.span.end <= @span.start or @span.start + @text.size <= was.span.start)
+          and kept.is_carried(was, now[index], @new_span(), @span.size())
+      }
+    }
+  }
+}
 
 // The patch undoes a step that's done, and redoes one that's undone.
 pub data Step { deed: Deed, patch: Patch, cursor_before: Size, cursor_after: Size }
@@ -81,7 +100,7 @@ pub fn Timeline.record(edit self, text: Str, marks: Frozen<List<Kept>>, take edi
   if @run is some(run) and run.deed == edit_step.deed {
     earlier = @done.pop() else panic("a run is the latest step")
     edit_step.patch = joined(text, earlier.patch, edit_step.patch)
-    edit_step.patch.marks = kept.broken_by(run.marks_before, edit_step.patch.new_span())
+    edit_step.patch.marks = kept.displaced(run.marks_before, edit_step.patch.new_span())
     edit_step.cursor_before = earlier.cursor_before
   } else if edit_step.deed is :typing | :backspaces | :deletes {
     @run = Run { deed: edit_step.deed, marks_before: marks }
