@@ -169,7 +169,6 @@ pub fn restore(edit marks: List<Kept>, saved: Saved) {
   claim every index in 0..marks.size { marks[index] == (saved.get(index) else (old marks)[index]) }
 
   for index, mark in saved {
-    invariant marks.size == (old marks).size
     invariant every at in 0..marks.size {
       marks[at] == if saved.has(at) and not _rest.has(at) { saved[at] } else { (old marks)[at] }
     }
