@@ -84,13 +84,19 @@ pub fn Lesson.retrace(self, way: Way, removals: Removals, edit personal: Persona
   claim if result is none or removals.of(@topic) != @removals { personal == old personal }
   claim personal.comments == (old personal).comments
 
-  // No other word comes or goes.
+  // No other entry comes, goes or changes.
   claim every word: Text {
     if @topic != :word(word) { personal.words.has(word) == (old personal).words.has(word) }
   }
 
-  // Only its own correction changes, by one acceptance. Its entry goes only if the step created
-  // it, and there's nothing else in it.
+  claim every key: Correction {
+    if @topic != :correction(key) {
+      personal.corrections.get(key) == (old personal).corrections.get(key)
+    }
+  }
+
+  // Its own correction changes by one acceptance. The entry goes only if the step created it, and
+  // there's nothing else in it.
   claim every key, before in (old personal).corrections {
     if @topic != :correction(key) or result is none {
       personal.corrections.get(key) == before
