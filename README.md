@@ -23,6 +23,8 @@ The arrows, Home, End, Page Up, Page Down, Ctrl-Home and Ctrl-End move the curso
 
 Try typing `teh`, Tab, Enter and a space, three times over. The fourth `teh` is corrected as you type the space.
 
+A step is a word with its space, a run of Backspaces or of Deletes, a paste, a choice from the menu, a + or an automatic correction. Undo goes back without limit, across saves, to the letter as you opened it. Undoing a choice or a + also takes back what it taught your dictionary, and undoing an automatic correction does what Backspace does straight after it. What you change on the dictionary's screen or in its file isn't undone. Ctrl-Z doesn't suspend the program.
+
 Three punctuation keys have neighbors: `;` has l, p and the apostrophe, `,` has m, k and l, and `[` has p and the apostrophe. Two words joined by one of them count as one if a neighbor in its place makes an accepted word, capitals aside, and such words are its first guesses. So `don;t` is mended like any other mistake, while `yes,no` stays two words.
 
 ## Your files
@@ -53,10 +55,15 @@ The numbers are those of the rules in NOTES.md. A proof covers the calls that re
 6. **Your files.** When the editor's screen closes or fails, the letter is written to its file, found to be there already, or printed and the run fails. It also fails unless the dictionary was brought into step with its file. A save only asks to replace what the editor last read or wrote, or its own text, and Ctrl-O counts as reading. Merging the dictionary with its file keeps each side's changes, and the editor's where both have changed one entry. The dictionary's format, what's written to its file, printing it, and the exit code are only tested. So are the copies of unsaved work, which are all that's left of it if the window has closed.
 7. **Your entries.** A save leaves the editor with every entry that it had, no count lower and no "never" gone, unless the step that copies the dictionary as it was has succeeded. No copy replaces a file. What's in the copy, that it's made before the dictionary's file is written, what you're told, and asking before Delete removes an entry are only tested.
 8. **"Never".** The change that's chosen for a space or a line break is never one that any entry for that mistake marks "never", capitals and apostrophes aside. Telling which spellings differ only in those is only tested.
+9. **Undo and redo.** Ctrl-Z and Ctrl-Y go one step back or forward among the letter's texts, if there's one that way, and change none of those texts, however far away. An edit keeps every earlier text within reach, and one that begins a step adds the text from just before it. Where steps begin and end, and where the cursor goes, are only tested.
+10. **What undo takes.** Taking back what a step taught changes no entry but its own. A correction loses one acceptance and keeps its mark, and goes only if the step created it and nothing is left in it. An entry that has been counted as removed by hand since the step isn't touched. If nothing else has changed the dictionary, it's then exactly as it was before the step, and redo makes it as it was after. That each step is given what it taught, and that every change by hand is looked at, are only tested.
+11. **Put-back words.** Every word that's marked is marked again after an edit that's a step by itself is undone, after an undo is redone, and after a redo is undone. Runs of several keys, going several steps and back, and typing an undone word again are only tested.
 
-src/key_rules.stet states 3, 4 and 5 of the keys. Those proofs start from a key's event on the letter's screen, so reading the keys from the terminal is only tested.
+src/key_rules.stet states 3, 4, 5 and the first sentence of 9 of the keys. Those proofs start from a key's event on the letter's screen, so reading the keys from the terminal is only tested.
 
 ## What's only tested
-The other keys and the screen, wrapping, that unknown words are underlined, which words a mark joins, which corrections are guessed and how likely each is. One test makes a slip in an accepted word and expects the word back. Saving is tested with power cuts, failing disks, two editors at once, and files that another program changes or deletes.
+The other keys and the screen, wrapping, that unknown words are underlined, which words a mark joins, which corrections are guessed and how likely each is. One test makes a slip in an accepted word and expects the word back. Undo and redo are compared with a slow model that keeps the whole letter for each step. Saving is tested with power cuts, failing disks, two editors at once, and files that another program changes or deletes.
 
 test/run.py runs the built program with 500,000 words, 20,000 dictionary entries and a 1 MB letter. A key then takes about a millisecond, or about 80 ms if the whole letter is one paragraph.
+
+slow/undo.py, which the gate doesn't run, makes 100,000 steps in a 1 MB letter. Typing, undo and redo each stay at about half a millisecond a key, and a step takes about 300 bytes. Once 10,000 automatic corrections have been undone, a key takes 1 to 1.5 ms. Undoing a choice or a + takes about 7 ms with 20,000 dictionary entries.

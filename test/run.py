@@ -4,7 +4,7 @@ import os
 import random
 from pathlib import Path
 
-from editor import UNDO, Editor, timed
+from editor import REDO, UNDO, Editor, timed
 
 
 def write_a_letter():
@@ -55,7 +55,8 @@ def work_at_full_size():
         editor = timed(f"{name}: start", Editor, "book.txt", "-w", "large.txt", "-p", "mine.txt")
         timed(f"{name}: a sentence", editor.press, "the " * 10 + added[0] + "x ", "Corrected")
         timed(f"{name}: corrections", editor.press, "itnernationalizatoin\t", "internationalization")
-        timed(f"{name}: accept and save", editor.finish, "1")
+        timed(f"{name}: accept and undo", editor.press, "1" + UNDO, "Undid correcting")
+        timed(f"{name}: redo and save", editor.finish, UNDO * 5 + REDO * 6)
         expected = book + "the " * 10 + added[0] + " internationalization"
         assert Path("book.txt").read_text() == expected
 
