@@ -1,8 +1,9 @@
 # Notes
 
 ## Open questions
-- Should redo bring back an entry that I removed after the undo? And should undo touch one that I removed and then entered again? Here neither does, since my changes stand: once an entry is removed on the dictionary's screen or in its file, no earlier step changes it again.
-- Should a change to the dictionary's file win over an undo or redo of the same entry that comes before the change is taken in, up to two seconds later? Here the editor's change wins, as it does for a choice, and no copy has the file's line.
+- Should Ctrl-A correct a word that I put back? Here it doesn't, since rule 4 says that it isn't corrected there again, unless the menu is open on that very place.
+- Should Ctrl-A change a word that's accepted in its own capitals, such as the name "Teh" when the mistake is "teh"? Here it doesn't, since it isn't misspelled (rule 5) and has no menu of its own.
+- Should Ctrl-A make a correction that I marked "never" in the other places too? Here it does, since I chose it and asked for them all, so it isn't made for me (rule 8). The mark stays.
 
 ## Rules that must always hold
 1. Whatever I'm offered is made of accepted words.
@@ -12,10 +13,12 @@
 5. Nothing is corrected for me unless it's misspelled and I taught the program that correction.
 6. I don't lose my letter or my dictionary, even if the power fails during a save or another program has changed the file.
 7. While the editor runs, no entry leaves my dictionary unless I confirmed its removal or a copy has it. Undo counts as confirming it.
-8. A correction that I marked "never" is never made for me, whatever its capitals. Redoing one is my own doing.
+8. A correction that I marked "never" is never made for me, whatever its capitals. Choosing or redoing one is my own doing.
 9. Undoing any number of steps gives back exactly the text that I had before them, and redoing them gives back exactly the text that I had after.
 10. Undo takes from my dictionary only what that step put there.
 11. A word that I put back is still left alone wherever undo or redo brings it back.
+12. Ctrl-A changes nothing in my letter but that mistake.
+13. One Ctrl-Z takes back all that Ctrl-A did, in the letter and in the dictionary.
 
 ## Other rules
 - A correction becomes automatic by itself once it's three acceptances ahead of every other correction of the same mistake.
@@ -30,15 +33,19 @@
 - A word is finished once something else is typed after it, the cursor is moved, or Ctrl-Z or Ctrl-Y is pressed.
 - Corrections undo one slip on a QWERTY keyboard, or two likely ones in a word of 5 to 20 letters. Among equally likely ones, small words come first, and words made with an ending, names and very short words last. Ties go alphabetically. An unlikely slip isn't undone if it gives a single letter other than "a" or "I", or a name that has also lost its capital, and no slip is looked for in a word of over 200 letters, or in text that's over three times as long as any word. A missing hyphen is only put in if some listed word has one.
 - A correction that has been accepted before comes ahead of all that haven't. The same slip, such as "ei" for "ie", also counts as likelier in other words.
-- If the dictionary's file and the editor both change one entry within the same two seconds, the editor's change wins. Saving sorts the file, and moves its comments to the top. If it has several lines for one correction, the highest count stands, and "never" comes before "always".
+- If the dictionary's file and the editor both change one entry before the file is taken in, up to two seconds later, the editor's change wins, even if it's an undo or a redo, and no copy has the file's line. Saving sorts the file, and moves its comments to the top. If it has several lines for one correction, the highest count stands, and "never" comes before "always".
 - Any text in the dictionary's file that can be understood is taken in, even none. A file that's deleted while the editor runs is written again, and one that can't be understood counts as unsaved.
 - The copy that's made before a loss includes what the editor hadn't saved yet. A second editor counts as another program, an entry whose capitals are changed counts as removed, and one that loses its "never" counts as lowered. The latest loss stays at the top of both screens, and all of them are printed when the program ends.
 - A key that withdraws the question about removing an entry also does its usual job, unless it's Esc.
 - A letter's file that another program has changed or deleted counts as unsaved, even if nothing was typed. Ctrl-Q then doesn't quit until Ctrl-O has written it again.
 - An automatic correction is made when a space or a line break is typed after the word and its punctuation. Pasting corrects nothing, though a space that's typed after a pasted word does, and an automatic correction doesn't count as an acceptance. The Backspace that undoes one leaves the space or line break in place.
-- A step is a run of typed characters up to and including the next space or line break, a run of Backspaces, a run of Deletes, a paste, a choice from the menu, a +, or an automatic correction, which follows the typing that set it off. Another kind of step, a cursor key, Tab, Ctrl-D, Ctrl-Z or Ctrl-Y ends a run, and saves and pauses don't. An edit that changes nothing makes no step, ends no run and drops nothing that could be redone.
+- A step is a run of typed characters up to and including the next space or line break, a run of Backspaces, a run of Deletes, a paste, a choice from the menu in however many places, a +, or an automatic correction, which follows the typing that set it off. Another kind of step, a cursor key, Tab, Ctrl-D, Ctrl-Z or Ctrl-Y ends a run, and saves and pauses don't. An edit that changes nothing makes no step, ends no run and drops nothing that could be redone.
 - Undo goes back without limit, across saves, to the letter as this run opened it. A new step drops what could be redone, and moving doesn't. Undo puts the cursor where it was just before the step, and redo where it was just after.
 - Ctrl-Z and Ctrl-Y close an open menu first, and set off no correction. Backspace after either simply deletes, even if there was nothing to undo or redo. The bottom line says so if there was nothing, and names the words of a choice, a + or an automatic correction. On the dictionary's screen they do nothing, and don't withdraw its question.
 - Backspace straight after an automatic correction counts as undoing that step, but leaves the bottom line to the hints. Neither undo nor redo of an automatic correction changes a count.
 - Undoing a choice takes one off the correction's present count. If the choice created the entry, and that leaves it at 0 with no mark, the entry goes. Undoing + removes the word. Redo gives back what the undo took. A choice whose count was too high to be raised has nothing to take back.
-- Changes on the dictionary's screen or in its file aren't steps, and they stand. If undo finds its entry gone or already at 0, or redo finds its word already added, that step leaves the dictionary alone from then on. Its text is still undone and redone.
+- Changes on the dictionary's screen or in its file aren't steps, and they stand. No earlier step touches an entry that I removed by hand, even once it's entered again, and redo doesn't bring it back. If undo finds its entry gone or already at 0, or redo finds its word already added, that step leaves the dictionary alone from then on. Its text is still undone and redone.
+- In the menu, Ctrl-A accepts the selected choice, and makes that correction wherever else the letter has the same mistake. That's the same whole word, capitals and the kind of apostrophe aside, or the same two words with one space between them. Where two places overlap, the menu's own wins, and otherwise the earlier. A place that's left alone blocks no other.
+- Each place gets the capitals that the correction would have in its own menu, and is left alone if those wouldn't make accepted words. However many places change, it's one acceptance.
+- Ctrl-A closes the menu, and the cursor keeps its place in the text. One that's just before a corrected place stays before it, and one that's inside goes to its end.
+- After Ctrl-A the bottom line says `Corrected "teh" in 3 places.` (or `1 place`), with the mistake as the menu's own place had it, and then the usual notice if the correction is now automatic. With no menu, or one that has no choices, Ctrl-A does nothing.
