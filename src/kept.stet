@@ -1,6 +1,7 @@
 // Follows a spelling that the writer has put back, as the letter is edited in it and around it.
 import ./capitals
 import ./letter { Span }
+import ./splices { Splice, Splices }
 import ./words
 
 pub data Kept {
@@ -13,24 +14,26 @@ pub data Kept {
   overshoot: Size = 0,
 }
 
-// Whether a whole mark is still on its word, if the edit wasn't inside that.
-pub spec fn is_carried(before: Kept, after: Kept, edited: Span, new_size: Int) -> Bool {
-  if before.is_whole and before.span.start < before.span.end {
-    (if before.span.end <= edited.start { after.is_whole and after.span == before.span })
-      and (if edited.end <= before.span.start {
-        after.is_whole
-          and after.span.start == before.span.start + new_size - edited.size()
-          and after.span.end == before.span.end + new_size - edited.size()
-      })
+// Whether a whole mark is still on its word, if no edit was inside that.
+pub spec fn is_carried(before: Kept, after: Kept, edits: [Splice]) -> Bool {
+  if before.is_whole
+      and before.span.start < before.span.end
+      and splices.new_start(edits, before.span) is some(start) {
+    after.is_whole and after.span.start == start and after.span.size() == before.span.size()
   } else {
     true
   }
 }
 
+// Takes the last first, so that each span is still where it was.
+fn Kept.follow_each(edit self, edits: Splices) {
+  claim is_carried(old self, self, edits)
+
+  for splice in reverse edits { @follow(splice.span, splice.text.size) }
+}
+
 // `edited` has been replaced by `new_size` bytes.
 fn Kept.follow(edit self, edited: Span, new_size: Size) {
-  claim is_carried(old self, self, edited, new_size)
-
   growth = new_size - edited.size()
   if @span.size() == 0 and edited.end == @span.end {
     step = if edited.size() == 0 { min(growth, @overshoot) } else { growth }
@@ -50,28 +53,21 @@ fn Kept.follow(edit self, edited: Span, new_size: Size) {
 }
 
 // Moves the marks, and makes them whole again where the edit has brought their spellings back.
-// `text` is the letter after `edited` was replaced by `new_size` bytes.
+// `text` is the letter after the edits.
 //
 // Undo leaves a mark for each automatic correction that it goes past, so there may be thousands,
 // and they gather at the cursor. Unless `may_stray`, those that aren't back in their places are
 // left waiting, or every step that has such a spelling would have to keep them all.
-pub fn follow_all(
-  edit marks: List<Kept>,
-  text: Str,
-  edited: Span,
-  new_size: Size,
-  may_stray: Bool,
-) {
+pub fn follow_all(edit marks: List<Kept>, text: Str, edits: Splices, may_stray: Bool) {
   claim marks.size == (old marks).size
-  claim every index in 0..marks.size {
-    is_carried((old marks)[index], marks[index], edited, new_size)
-  }
+  claim every index in 0..marks.size { is_carried((old marks)[index], marks[index], edits) }
 
-  changed = Span { start: edited.start, end: edited.start + new_size }
+  edited = splices.extent(edits)
+  changed = Span { start: edited.start, end: edited.end + edits.sum(splice => splice.growth()) }
   near = widened(text, widened(text, changed))
   var taken = Set<Span>(), found = Findings()
   for edit mark in marks {
-    mark.follow(edited, new_size)
+    mark.follow_each(edits)
     if mark.overshoot == 0 and mark.ends_in(near) {
       mark.look_again(text, edit found, Set())
       if mark.is_whole { taken.put(mark.span) }
@@ -144,7 +140,7 @@ pub type Saved = Map<Size, Kept>
 
 // Returns the whole marks that an edit would take from their words: those that it's inside, and
 // those that it restores, which may have found their spellings elsewhere since they were saved.
-pub fn displaced(marks: [Kept], edited: Span, restored: Saved = Map()) -> Saved {
+pub fn displaced(marks: [Kept], edited: [Span], restored: Saved = Map()) -> Saved {
   claim every index, mark in result { marks.get(index) == mark }
   claim every index in 0..marks.size {
     if marks[index].is_whole and (marks[index].is_hit_by(edited) or restored.has(index)) {
@@ -160,8 +156,8 @@ pub fn displaced(marks: [Kept], edited: Span, restored: Saved = Map()) -> Saved 
   saved
 }
 
-fn Kept.is_hit_by(self, edited: Span) -> Bool {
-  @span.start < edited.end and edited.start < @span.end
+fn Kept.is_hit_by(self, edited: [Span]) -> Bool {
+  edited.any(span => @span.start < span.end and span.start < @span.end)
 }
 
 pub fn restore(edit marks: List<Kept>, saved: Saved) {

@@ -3,6 +3,7 @@ import unicode
 import ./capitals
 import ./kept { Kept }
 import ./lessons { Lesson }
+import ./splices { Splice, Splices }
 import ./timeline { Deed, Patch, Step, Timeline, Way, Wording }
 
 // The bytes of a text from `start` up to `end`.
@@ -39,8 +40,9 @@ pub type Letter {
   claim if @undoable is some(change) {
     @timeline.next(:undo) is some(step)
       and step.deed is :automatic(_)
-      and step.patch.span == change.span
-      and step.patch.text == change.typed
+      and step.patch.splices is [splice]
+      and splice.span == change.span
+      and splice.text == change.typed
       and step.cursor_before == @cursor + change.typed.size - change.span.size()
   }
 
@@ -75,8 +77,8 @@ pub fn Letter.new(text: Str) -> Letter {
   Letter { text, cursor: text.size }
 }
 
-// Every edit is made here, and becomes a step or a part of one. A cursor that's after the span
-// keeps its place in the text, and one that's in it goes to the end of the replacement.
+// A cursor that's after the span keeps its place in the text, and one that's in it goes to the end
+// of the replacement.
 pub fn Letter.replace(edit self, span: Span, replacement: Str, deed: Deed = :single_edit) {
   require span.end <= @text.size, @text.is_boundary(span.start), @text.is_boundary(span.end)
   claim @text.bytes
@@ -113,34 +115,47 @@ pub fn Letter.replace(edit self, span: Span, replacement: Str, deed: Deed = :sin
   @undoable = none
   if span.size() == 0 and replacement.is_empty() { return }
 
-  patch = @inverse_of(Patch { span, text: replacement })
   cursor_after = if @cursor < span.start {
     @cursor
   } else {
-    patch.span.end + max(@cursor - span.end, 0)
+    span.start + replacement.size + max(@cursor - span.end, 0)
   }
 
-  @timeline.record(@text, @kept, Step { deed, patch, cursor_before: @cursor, cursor_after })
-  @splice(span, replacement, cursor_after)
-  @kept.edit_value(
-    (edit marks) => kept.follow_all(edit marks, @text, span, replacement.size, may_stray: true)
-  )
+  @make_edit([Splice { span, text: replacement }], deed, cursor_after)
 }
 
-// Returns the patch that would take this one back once it's made.
-fn Letter.inverse_of(self, patch: Patch) -> Patch {
+// Changes several places in one step. The cursor keeps its place in the text, unless it's inside
+// one of them.
+pub fn Letter.replace_all(edit self, edits: Splices, deed: Deed = :single_edit) {
+  require deed is not :typing | :backspaces | :deletes
+
+  @undoable = none
+  @make_edit(edits, deed, splices.follow(edits, @cursor))
+}
+
+// Every edit is made here, and becomes a step or a part of one.
+fn Letter.make_edit(edit self, edits: Splices, deed: Deed, cursor_after: Size) {
+  proved require @undoable is none
+
+  patch = @inverse_of(edits)
+  @timeline.record(@text, @kept, Step { deed, patch, cursor_before: @cursor, cursor_after })
+  @splice(edits, cursor_after)
+  @kept.edit_value((edit marks) => kept.follow_all(edit marks, @text, edits, may_stray: true))
+}
+
+// Returns the patch that would take these edits back once they're made, and the marks restored.
+fn Letter.inverse_of(self, edits: Splices, restored: kept.Saved = Map()) -> Patch {
   Patch {
-    span: patch.new_span(),
-    text: patch.span.of(@text),
-    marks: kept.displaced(@kept, patch.span, patch.marks),
+    splices: splices.inverse(edits, @text),
+    marks: kept.displaced(@kept, edits.map(splice => splice.span), restored),
   }
 }
 
 // Every change to the text is made here.
-fn Letter.splice(edit self, span: Span, replacement: Str, cursor: Size) {
+fn Letter.splice(edit self, edits: Splices, cursor: Size) {
   proved require @undoable is none
 
-  @text.replace_range(span.start, span.end, replacement)
+  splices.apply(edits, edit @text)
   if cursor > @text.size or not @text.is_boundary(cursor) {
     panic("the cursor would be outside the text")
   }
@@ -154,7 +169,7 @@ pub fn Letter.add_step(edit self, take deed: Deed) {
 
   @undoable = none
   @end_run()
-  patch = Patch { span: Span { start: @cursor, end: @cursor }, text: "" }
+  patch = Patch { splices: [Splice { span: Span { start: @cursor, end: @cursor }, text: "" }] }
   @timeline.record(@text, @kept, Step {
     deed,
     patch,
@@ -177,21 +192,24 @@ pub fn Letter.retrace(edit self, way: Way, relearn: nonblocking fn(Lesson) -> Le
         if step.patch.marks.get(index) is some(mark) {
           @kept[index] == mark
         } else {
-          kept.is_carried((old @kept)[index], @kept[index], step.patch.span, step.patch.text.size)
+          kept.is_carried((old @kept)[index], @kept[index], step.patch.splices)
         }
       }
   }
 
   @undoable = none
   var step = try @timeline.begin(way)
-  inverse = @inverse_of(step.patch)
+  inverse = @inverse_of(step.patch.splices, step.patch.marks)
   cursor = if way is :undo { step.cursor_before } else { step.cursor_after }
-  @splice(step.patch.span, step.patch.text, cursor)
+  @splice(step.patch.splices, cursor)
   @kept.edit_value((edit marks) => {
-    kept.follow_all(edit marks, @text, step.patch.span, step.patch.text.size, may_stray: false)
+    kept.follow_all(edit marks, @text, step.patch.splices, may_stray: false)
     kept.restore(edit marks, step.patch.marks)
     if step.deed is :automatic(wording) {
-      marks.push(Kept { span: inverse.span, key: capitals.key_of(wording.typed) })
+      marks.push(Kept {
+        span: splices.extent(inverse.splices),
+        key: capitals.key_of(wording.typed),
+      })
     }
   })
 

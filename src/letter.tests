@@ -95,3 +95,53 @@ test "undo doesn't give the marks of later words to an earlier one, which would 
   for _ in 0..6 { _ = letter.retrace(:undo, lesson => lesson) }
   expect letter.text == "a teh" and not letter.is_kept_at(2)
 }
+
+fn splice_at(start: Size, end: Size, text: Str) -> Splice {
+  Splice { span: Span { start, end }, text }
+}
+
+test "several places change in one step, and the cursor keeps its place among them" {
+  (cursor, expected) = each(
+    (0, "|three a b é"),
+    (1, "three| a b é"),
+    (3, "three| a b é"),
+    (4, "three |a b é"),
+    (6, "three a| b é"),
+    (8, "three a |b é"),
+    (10, "three a b |é"),
+    (13, "three a b é|"),
+  )
+  var letter = Letter.new("two one b six")
+  letter.move_to(cursor)
+  before = letter.shown()
+  letter.replace_all([splice_at(0, 3, "three"), splice_at(4, 7, "a"), splice_at(10, 13, "é")])
+  for _ in 0..2 {
+    expect letter.shown() == expected
+    _ = letter.retrace(:undo, lesson => lesson)
+    expect letter.shown() == before and letter.retrace(:undo, lesson => lesson) is none
+    _ = letter.retrace(:redo, lesson => lesson)
+  }
+}
+
+test "a kept word stays kept between places that change, even while it's half typed again" {
+  var letter = with_kept_word()
+  letter.paste("b")
+  letter.move_to(5)
+  letter.backspace()
+  is_whole = each(true, false)
+  if is_whole { letter.insert("h") }
+  size = letter.text.size
+  letter.replace_all([splice_at(0, 1, "one"), splice_at(size - 1, size, "three")])
+  ways = [Way.undo, :redo].first_items(each(0..=2)).map(way => way)
+  for way in ways { _ = letter.retrace(way, lesson => lesson) }
+  if not is_whole { letter.insert("h") }
+  expect letter.is_kept_at(if ways.size == 1 { 2 } else { 4 })
+}
+
+test "a kept word that's one of the places is kept again after undo" {
+  var letter = with_kept_word()
+  letter.replace_all([splice_at(0, 1, "one"), splice_at(2, 5, "the")])
+  expect not letter.is_kept_at(4)
+  _ = letter.retrace(:undo, lesson => lesson)
+  expect letter.text == "a teh " and letter.is_kept_at(2)
+}

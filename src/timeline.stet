@@ -2,6 +2,7 @@
 import ./kept { Kept }
 import ./lessons { Lesson }
 import ./letter { Span }
+import ./splices { Splice, Splices }
 import ./stack { Stack }
 
 pub table Way | offset: Int {
@@ -28,16 +29,12 @@ pub type Deed =
 
 pub data Wording { typed: Text, fix: Text }
 
-// A change that's ready to be made to the letter as it is now: `text` in place of `span`.
+// A change that's ready to be made to the letter as it is now.
 pub data Patch {
-  span: Span,
-  text: Text,
+  splices: Splices,
   // The marks of put-back words that come back with the text.
   marks: kept.Saved = Map(),
 }
-
-// Where the patch's text is once it's put in.
-pub fn Patch.new_span(self) -> Span { Span { start: @span.start, end: @span.start + @text.size } }
 
 // Whether making the patch, when the marks are `now`, makes whole all those that were `then`. It
 // either has a mark, or only moves it.
@@ -48,8 +45,9 @@ pub spec fn Patch.leads_back(self, now: [Kept], then: [Kept]) -> Bool {
       if @marks.get(index) is some(mark) {
         mark == was
       } else {
-        (was.span.end <= @span.start or @span.start + @text.size <= was.span.start)
-          and kept.is_carried(was, now[index], @new_span(), @span.size())
+        now[index].is_whole
+          and now[index].span.size() == was.span.size()
+          and splices.new_start(@splices, now[index].span) == was.span.start
       }
     }
   }
@@ -81,14 +79,10 @@ pub spec fn Timeline.text_at(self, text: [u8], offset: Int) -> [u8] {
 
 spec fn patched(steps: Stack<Step>, text: [u8], count: Int) -> [u8] {
   if count > 0 and steps.top is some(link) {
-    patched(link.below, link.item.patch.applied_to(text), count - 1)
+    patched(link.below, splices.applied(link.item.patch.splices, text), count - 1)
   } else {
     text
   }
-}
-
-spec fn Patch.applied_to(self, text: [u8]) -> [u8] {
-  if @span.end > text.size { text } else { text[..@span.start] + @text.bytes + text[@span.end..] }
 }
 
 pub spec fn Timeline.has_run_of(self, deed: Deed) -> Bool { @run is some(run) and run.deed == deed }
@@ -99,8 +93,14 @@ pub fn Timeline.new() -> Timeline { Timeline {} }
 pub fn Timeline.record(edit self, text: Str, marks: Frozen<List<Kept>>, take edit_step: Step) {
   if @run is some(run) and run.deed == edit_step.deed {
     earlier = @done.pop() else panic("a run is the latest step")
-    edit_step.patch = joined(text, earlier.patch, edit_step.patch)
-    edit_step.patch.marks = kept.displaced(run.marks_before, edit_step.patch.new_span())
+    [first] = earlier.patch.splices else panic("a run is in one place")
+    [second] = edit_step.patch.splices else panic("a run is in one place")
+    both = joined(text, first, second)
+    edit_step.patch = Patch {
+      marks: kept.displaced(run.marks_before, [both.new_span()]),
+      splices: [both],
+    }
+
     edit_step.cursor_before = earlier.cursor_before
   } else if edit_step.deed is :typing | :backspaces | :deletes {
     @run = Run { deed: edit_step.deed, marks_before: marks }
@@ -112,12 +112,12 @@ pub fn Timeline.record(edit self, text: Str, marks: Frozen<List<Kept>>, take edi
   @undone = Stack.new()
 }
 
-// Returns a patch that undoes two edits. `between` is the text after the first of them.
-fn joined(between: Str, first: Patch, second: Patch) -> Patch {
+// Returns a splice that undoes two edits. `between` is the text after the first of them.
+fn joined(between: Str, first: Splice, second: Splice) -> Splice {
   start = min(first.span.start, second.span.start)
   end = max(first.span.end, second.new_span().end)
-  Patch {
-    span: Span { start, end: end + second.span.size() - second.text.size },
+  Splice {
+    span: Span { start, end: end - second.growth() },
     text: between[start..first.span.start] + first.text + between[first.span.end..end],
   }
 }
