@@ -48,6 +48,21 @@ fn is_slip(speller: Speller, pair: Str) -> Bool {
   slips.punctuation_guesses(pair).any(guess => speller.spell_phrase(guess) is not none)
 }
 
+// Returns, in order, every two words that have just one space between them.
+pub fn all_pairs(speller: Speller, text: Str) -> List<Span> {
+  singles = all(speller, text)
+  var pairs = List<Span>()
+  for index, word in singles {
+    if singles.get(index + 1) is some(next)
+        and next.start == word.end + 1
+        and text[word.end] == ' ' {
+      pairs.push(Span { start: word.start, end: next.end })
+    }
+  }
+
+  pairs
+}
+
 // Returns the word together with the one before it, and with the one after it, wherever there's
 // just one space between them.
 pub fn pairs_with(speller: Speller, text: Str, word: Span) -> List<Span> {

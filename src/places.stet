@@ -1,0 +1,58 @@
+// The places in a letter that have the same mistake as a choice from the menu.
+import ./capitals
+import ./letter { Letter, Span }
+import ./letter_words
+import ./personal { Correction }
+import ./speller { Speller }
+import ./splices { Splice, Splices }
+import ./suggestions { Suggestion }
+
+// Returns the choice, and the same correction for every other place that has its mistake.
+pub fn of_choice(speller: Speller, letter: Letter, choice: Suggestion) -> Splices {
+  spans = spans_like(speller, letter.text, choice.span)
+  earlier = spans.filter(span => span.end <= choice.span.start)
+  later = spans.filter(span => span.start >= choice.span.end)
+  corrected(speller, letter, earlier, choice.correction)
+    + [Splice { span: choice.span, text: choice.text }]
+    + corrected(speller, letter, later, choice.correction)
+}
+
+// Returns, in order, each word or pair of words that's spelled as the mistake is.
+fn spans_like(speller: Speller, text: Str, mistake: Span) -> List<Span> {
+  key = capitals.key_of(mistake.of(text))
+  spans = if key.has(' ') {
+    letter_words.all_pairs(speller, text)
+  } else {
+    letter_words.all(speller, text)
+  }
+
+  spans.filter(span => capitals.key_of(span.of(text)) == key)
+}
+
+// Where two spans overlap, the earlier is corrected.
+fn corrected(
+  speller: Speller,
+  letter: Letter,
+  spans: [Span],
+  correction: Correction,
+) -> List<Splice> {
+  var found = List<Splice>()
+  for span in spans {
+    if found.last() is some(previous) and span.start < previous.span.end { continue }
+
+    if fix_for(speller, letter, span, correction) is some(text) {
+      found.push(Splice { span, text })
+    }
+  }
+
+  found
+}
+
+// The writer may never have looked at this place, so it's left alone if he put it back, or if it's
+// accepted with the capitals that it has, as a name may be.
+fn fix_for(speller: Speller, letter: Letter, span: Span, correction: Correction) -> Text? {
+  if speller.accepts_phrase(span.of(letter.text)) or letter.is_kept(span) { return none }
+
+  offer = try suggestions.recalled(speller, letter.text, span, correction)
+  if speller.accepts_phrase(offer.text) { offer.text } else { none }
+}
