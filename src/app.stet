@@ -6,8 +6,9 @@ import ./letter_words
 import ./menu { Menu }
 import ./page { Page }
 import ./personal { Personal }
+import ./places
 import ./speller { Speller }
-import ./suggestions
+import ./suggestions { Suggestion }
 import ./timeline { Deed, Way, Wording }
 import ./words
 
@@ -38,6 +39,7 @@ pub type Action =
 pub type MenuAction =
   | choose(Size)
   | choose_selected
+  | choose_everywhere
   | step(Int)
   | earlier_word
   | later_word
@@ -208,8 +210,9 @@ fn App.unknown_from(self, position: Int) -> Span? {
 }
 
 pub fn App.apply_to_menu(edit self, action: MenuAction) {
-  // The letter only changes by one of the choices that were shown.
-  claim @letter.text == old @letter.text
+  // Unless it's made everywhere, the letter only changes by one of the choices that were shown.
+  claim action is :choose_everywhere
+    or @letter.text == old @letter.text
     or (old @menu is some(shown) and any choice in shown.choices {
       letter.is_replaced(old @letter.text.bytes, choice.span, choice.text.bytes, @letter.text.bytes)
     })
@@ -219,6 +222,7 @@ pub fn App.apply_to_menu(edit self, action: MenuAction) {
   match action {
     :choose(index) => @choose(index)
     :choose_selected => @choose(copy open.selected)
+    :choose_everywhere => @choose_everywhere()
     :step(by) => open.step(by)
     :earlier_word => @offer(@unknown_before(word.start) else @unknown_before(@letter.text.size))
     :later_word => @offer(@unknown_from(word.end) else @unknown_from(0))
@@ -237,14 +241,37 @@ fn App.choose(edit self, index: Size) {
 
   open = @menu.take() else return
   choice = open.choices.get(index) else return
+  @letter.replace(choice.span, choice.text, @deed_for(choice))
+  if @count_acceptance(choice) is some(news) { @notice = news }
+}
+
+fn App.choose_everywhere(edit self) {
+  open = @menu else return
+  choice = copy open.choices.get(open.selected) else return
+  @menu = none
+  edits = places.of_choice(@speller, @letter, choice)
+  noun = if edits.size == 1 { "place" } else { "places" }
+  @notice = "Corrected \"{choice.span.of(@letter.text)}\" in {edits.size} {noun}."
+  @letter.replace_all(edits, @deed_for(choice))
+  if @count_acceptance(choice) is some(news) { @notice.add(" {news}") }
+}
+
+// This has to be asked before the letter or the dictionary changes.
+fn App.deed_for(self, choice: Suggestion) -> Deed {
   wording = Wording { typed: choice.span.of(@letter.text), fix: choice.text }
-  topic = Topic.correction(choice.correction)
-  lesson = lessons.lesson_for(@speller.personal, @removals, topic)
-  @letter.replace(choice.span, choice.text, :choice(wording, lesson))
-  @speller.edit_personal((edit personal) => topic.teach(edit personal))
-  if automatic.is_automatic(@speller.personal, choice.correction) {
-    @notice = "\"{choice.correction.typo}\" is corrected as you type from now on."
-  }
+  :choice(wording, lessons.lesson_for(@speller.personal, @removals, :correction(choice.correction)))
+}
+
+// Returns what to tell the writer, if the correction is now automatic.
+fn App.count_acceptance(edit self, choice: Suggestion) -> Text? {
+  proved require @menu is none
+
+  @speller.edit_personal(
+    (edit personal) => Topic.correction(choice.correction).teach(edit personal)
+  )
+  if not automatic.is_automatic(@speller.personal, choice.correction) { return none }
+
+  "\"{choice.correction.typo}\" is corrected as you type from now on."
 }
 
 fn App.add_word(edit self, word: Str) {

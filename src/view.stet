@@ -21,6 +21,7 @@ const hint_style = Style { dim: true }
 
 // This fills 80 columns.
 const hints = "Tab fixes  Ctrl-Z undo  Ctrl-Y redo  Ctrl-D dictionary  Ctrl-S save  Ctrl-Q quit"
+const menu_hints = "Enter or a digit chooses  Ctrl-A all  Tab earlier  Shift-Tab later  Esc closes"
 
 pub type Screen = letter | dictionary(DictionaryScreen)
 
@@ -49,7 +50,7 @@ fn show_letter(edit app: App) {
 
   if app.menu is some(open) {
     show_menu(open, app.letter.text)
-    ui.label("Enter or a digit chooses  Tab earlier word  Shift-Tab later  Esc closes", hint_style)
+    ui.label(menu_hints, hint_style)
   } else if not app.notice.is_empty() {
     ui.label(app.notice, notice_style)
   } else if app.letter.undoable is some(change) {
@@ -79,6 +80,7 @@ fn menu_action_for(open: Menu, event: Event) -> MenuAction? {
       if index < open.choices.size { :choose(index) } else { none }
     }
     :key(:enter, :plain) => :choose_selected
+    :key(:char('a'), :ctrl) => :choose_everywhere
     :key(:up, :plain) => :step(-1)
     :key(:down, :plain) => :step(1)
     :key(:tab, :plain) => :earlier_word

@@ -17,6 +17,9 @@ const end = "\x1b[F"
 const backspace = "\x7f"
 const undo = "\x1a"
 const redo = "\x19"
+const everywhere = "\x01"
+const right = "\x1b[C"
+const letter_start = "\x1b[1;5H"
 
 type Desk { app: App, session: ui.Session, screen: Screen = :letter }
 
@@ -540,4 +543,108 @@ test "undoing a choice puts the offers back in their old order" {
   var desk = Desk.new()
   expect desk.press("teh\t3 teh\t").text().contains("1 tea")
   expect desk.press("{undo.repeat(3)}\t").text().contains("1 the")
+}
+
+// Has the sample word list and 80 columns, and the cursor at the end of the letter.
+fn Desk.with_draft(text: Str, entries: Str = "") -> Desk {
+  var app = App.new(text, Speller.new(WordList.parse(sample_words)))
+  app.set_personal(personal_text.parse(entries))
+  Desk { app, session: ui.Session.new((80, 16)) }
+}
+
+test "Ctrl-A corrects every place, as one acceptance and one step" {
+  var desk = Desk.with_draft("Teh cat, TEH dog and (teh) end")
+  expect desk.after("\t{everywhere}") == "The cat, THE dog and (the) end|" and desk.app.menu is none
+  expect desk.bottom_line() == "Corrected \"teh\" in 3 places."
+  expect desk.entries() == "teh -> the, accepted 1\n"
+  expect desk.after(undo) == "Teh cat, TEH dog and (teh) end|" and desk.entries() == ""
+  expect desk.bottom_line(undo) == "Nothing to undo."
+  expect desk.after(redo) == "The cat, THE dog and (the) end|"
+  expect desk.entries() == "teh -> the, accepted 1\n"
+}
+
+test "Ctrl-A takes the choice that's selected" {
+  var desk = Desk.with_draft("fomr me and fomr you")
+  shown = desk.press("\t").text()
+  expect shown.contains("1 form ") and shown.contains("2 for ")
+  expect desk.after(down + everywhere) == "for me and for you|"
+  expect desk.entries() == "fomr -> for, accepted 1\n"
+}
+
+test "the cursor keeps its place through Ctrl-A, undo and redo" {
+  var desk = Desk.with_draft("dont go, dont stay, dont")
+  desk.press(letter_start + right.repeat(14))
+  expect desk.after("\t{everywhere}") == "don't go, don't |stay, don't"
+  expect desk.after(undo) == "dont go, dont |stay, dont"
+  expect desk.after(redo) == "don't go, don't |stay, don't"
+}
+
+test "the bottom line has the mistake as the menu's own place had it" {
+  var desk = Desk.with_draft("DONT dont")
+  expect desk.after("{letter_start}\t{everywhere}") == "|DON'T don't"
+  expect desk.bottom_line() == "Corrected \"DONT\" in 2 places."
+}
+
+test "Ctrl-A changes only whole words" {
+  var desk = Desk.with_draft("tehran teh-cat teh")
+  expect desk.after("\t{everywhere}") == "tehran teh-cat the|"
+  expect desk.bottom_line() == "Corrected \"teh\" in 1 place."
+}
+
+test "Ctrl-A corrects two words wherever they have one space between them" {
+  var desk = Desk.with_draft("thec at and Thec at, thec\nat thec at")
+  expect desk.press("\t").text().contains("1 the cat  for \"thec at\"")
+  expect desk.after(everywhere) == "the cat and The cat, thec\nat the cat|"
+  expect desk.bottom_line() == "Corrected \"thec at\" in 3 places."
+}
+
+test "Ctrl-A counts once toward making a correction automatic, and says when it is" {
+  var desk = Desk.with_draft("teh teh teh", "teh -> the, accepted 1")
+  expect desk.after("\t{everywhere}") == "the the the|"
+  expect desk.entries() == "teh -> the, accepted 2\n"
+  expect desk.after(" teh ") == "the the the teh |"
+  expect desk.after("\t{everywhere}") == "the the the the |"
+  expect desk.entries() == "teh -> the, accepted 3\n"
+  expect desk.bottom_line()
+    == "Corrected \"teh\" in 1 place. \"teh\" is corrected as you type from now on."
+}
+
+test "Ctrl-A does nothing with no menu, and Enter and the digits still correct one place" {
+  var desk = Desk.with_draft("teh teh")
+  expect desk.after(everywhere) == "teh teh|" and desk.bottom_line(undo) == "Nothing to undo."
+  expect desk.after(each("\t\r", "\t1")) == "teh the|"
+}
+
+test "with no menu, Ctrl-A ends no run, and doesn't stop Backspace putting a word back" {
+  var desk = Desk.with_dictionary("teh -> the, always")
+  expect desk.after("teh {everywhere}{backspace}") == "teh |"
+  expect desk.after("c{everywhere}at{undo}") == "teh |"
+}
+
+test "Ctrl-A leaves a menu with no choices open" {
+  var desk = Desk.with_draft("zzzzqq zzzzqq")
+  before = desk.press("\t").text()
+  expect before.contains("No corrections found") and desk.press(everywhere).text() == before
+  expect desk.app.letter.text == "zzzzqq zzzzqq" and desk.entries() == ""
+}
+
+test "Ctrl-A leaves a word that was put back alone, unless the menu is on it" {
+  var desk = Desk.with_draft("dont teh ", "teh -> the, always")
+  desk.press("teh {backspace}dont\t{everywhere}")
+  expect desk.after("\t\t{everywhere}") == "don't the teh don't|"
+  expect desk.bottom_line().starts_with("Corrected \"teh\" in 1 place.")
+  expect desk.after("{undo}\t{everywhere}") == "don't the the don't|"
+  expect desk.after("{undo}{undo}\t\t\t{everywhere}") == "dont the teh dont|"
+}
+
+test "Ctrl-A makes a correction that's marked \"never\", and leaves it marked" {
+  var desk = Desk.with_draft("teh teh", "teh -> the, never")
+  expect desk.after("\t{everywhere} teh ") == "the the teh |"
+  expect desk.entries() == "teh -> the, accepted 1, never\n"
+}
+
+test "the menu's hints show Ctrl-A, and fit in 80 columns" {
+  var desk = Desk.with_draft("teh")
+  line = desk.bottom_line("\t")
+  expect line.contains("Ctrl-A") and line.ends_with("Esc closes")
 }
