@@ -1,9 +1,11 @@
-// Compares undo and redo with a slow model, which keeps the whole letter for each step.
+// Compares undo, redo and Ctrl-A with a slow model, which keeps the whole letter for each step.
 import random
+import unicode
 import ./app { App }
 import ./personal { Entry, History, Personal }
 import ./personal_text
 import ./speller { Speller }
+import ./suggestions { Suggestion }
 import ./word_list { WordList }
 
 table Piece  | text: Str {
@@ -11,6 +13,7 @@ table Piece  | text: Str {
   set_off    | "teh "
   pair       | "th ecat "
   unlearned  | "adn"
+  repeated   | "Adn adn, ADN "
   letter     | "t"
   wide       | "é日,"
   space      | " "
@@ -35,6 +38,7 @@ type Key =
   | left(Times)
   | to_end
   | choose
+  | choose_everywhere
   | add_word
   | undo(Times)
   | redo(Times)
@@ -80,6 +84,18 @@ fn Model.change(edit self, span: Span, text: Str, run: Str = "") {
 
   if run != "" and run == @run { @steps[@done - 1].after = @now } else { @add_step(before) }
   @run = run
+}
+
+// The places are in order. A cursor that's just before one stays there.
+fn Model.change_all(edit self, places: [Suggestion]) {
+  for place in reverse places {
+    cursor = @now.cursor
+    @change(place.span, place.text, "everywhere")
+    if cursor == place.span.start { @now.cursor = cursor }
+  }
+
+  @steps[@done - 1].after = @now
+  @end_run()
 }
 
 fn Model.add_step(edit self, before: Version) {
@@ -187,7 +203,7 @@ fn press(edit app: App, edit model: Model, key: Key) {
       model.end_run()
       model.now.cursor = app.letter.cursor
     }
-    :choose | :add_word => use_menu(edit app, edit model, key)
+    :choose | :choose_everywhere | :add_word => use_menu(edit app, edit model, key)
     :undo(times) | :redo(times) => for _ in 0..times {
       app.apply(:retrace(if key is :undo(_) { :undo } else { :redo }))
       if key is :undo(_) { model.undo() } else { model.redo() }
@@ -208,15 +224,51 @@ fn use_menu(edit app: App, edit model: Model, key: Key) {
   app.apply(:offer_corrections)
   model.run = ""
   open = copy app.menu else return
-  app.apply_to_menu(if key is :choose { :choose(0) } else { :add_word })
   if key is :add_word {
+    app.apply_to_menu(:add_word)
     model.end_run()
     model.add_step(copy model.now)
     model.teach(:word(copy open.word.of(model.now.text)))
-  } else if open.choices.first() is some(choice) {
-    model.change(choice.span, choice.text)
+    return
+  }
+
+  if open.choices.first() is some(choice) {
+    if key is :choose {
+      model.change(choice.span, choice.text)
+    } else {
+      model.change_all(places_like(app, choice))
+    }
+
     model.teach(:correction(choice.correction, History {}))
   }
+
+  app.apply_to_menu(if key is :choose { :choose(0) } else { :choose_everywhere })
+}
+
+// Tries every position, and asks each place's own menu what to put there.
+fn places_like(app: App, choice: Suggestion) -> List<Suggestion> {
+  text = app.letter.text
+  var found: List<Suggestion> = [choice]
+  for start in 0..=text.size - choice.span.size() {
+    span = Span { start, end: start + choice.span.size() }
+    typed = text.slice(span.start, span.end) else continue
+    sides = [text[..span.start].char_list().last(), text[span.end..].char_list().first()]
+    if typed.lower_ascii() != choice.correction.typo
+        or sides.any(side => side is some(char) and unicode.is_letter(char))
+        or found.any(other => other.span.start < span.end and span.start < other.span.end)
+        or app.speller.accepts_phrase(typed)
+        or app.letter.is_kept(span) {
+      continue
+    }
+
+    first_word = Span { start, end: start + typed.find_or_end(' ') }
+    found.extend(
+      suggestions.suggest(app.speller, text, first_word)
+        .filter(offer => offer.span == span and offer.correction == choice.correction)
+    )
+  }
+
+  found.sorted_by(place => place.span.start)
 }
 
 fn expect_alike(app: App, model: Model) {
@@ -274,6 +326,7 @@ test "they agree in long runs too, where steps pile up on the same words" {
       :left(times),
       :to_end,
       :choose,
+      :choose_everywhere,
       :add_word,
       :undo(times),
       :redo(times),
