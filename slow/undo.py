@@ -9,13 +9,11 @@ import time
 from pathlib import Path
 
 sys.path.insert(0, str(Path(__file__).resolve().parent.parent / "test"))
-from editor import REDO, UNDO, Editor
+from editor import REDO, REDRAW, SAVE, UNDO, Editor
 
 ROUNDS = int(os.environ.get("ROUNDS", 10_000))
 BACKSPACE = "\x7f"
 ESCAPE = "\x1b"
-REDRAW = "\x0c"
-SAVE = "\x13"
 
 # A mistake that's mended by hand, and one that's corrected automatically.
 ROUND = "teh" + BACKSPACE * 2 + "he a a a a teh a\r"

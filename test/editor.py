@@ -10,6 +10,9 @@ import time
 QUIT = "\x11"
 UNDO = "\x1a"
 REDO = "\x19"
+EVERYWHERE = "\x01"
+REDRAW = "\x0c"
+SAVE = "\x13"
 TIME_LIMIT_SECONDS = 30
 
 

@@ -2,9 +2,10 @@
 """Types into the built program, PROGRAM, on a pseudo-terminal, and checks what it saves."""
 import os
 import random
+import time
 from pathlib import Path
 
-from editor import REDO, UNDO, Editor, timed
+from editor import EVERYWHERE, REDO, REDRAW, SAVE, UNDO, Editor, timed
 
 
 def write_a_letter():
@@ -61,6 +62,33 @@ def work_at_full_size():
         assert Path("book.txt").read_text() == expected
 
 
+def correct_all_through_a_book():
+    """1 MB in 10,000 lines, each with one mistake. The second correction moves the text too."""
+    sample = str(Path(__file__).resolve().parent.parent / "sample" / "words.txt")
+    for mistake, fix in [("teh", "the"), ("dont", "don't")]:
+        line = "the cat and the dog go " * 2 + mistake + " for me and you" * 3 + " stay\n"
+        before = line * 10_000
+        after = before.replace(mistake, fix)
+        assert len(before) >= 1_000_000
+        Path("draft.txt").write_text(before)
+        editor = Editor("draft.txt", "-w", sample, "-p", f"{mistake}.txt")
+        editor.press("\t", "Ctrl-A")
+        for key, notice, letter in [
+            (EVERYWHERE, f'Corrected "{mistake}" in 10000 places.', after),
+            (UNDO, "Undid correcting", before),
+            (REDO, "Redid correcting", after),
+        ]:
+            start = time.monotonic()
+            editor.press(key + REDRAW, notice)
+            seconds = time.monotonic() - start
+            print(f"{mistake}: {notice}: {seconds:.2f} s")
+            assert seconds < 1
+            editor.press(SAVE + REDRAW, "saved")
+            assert Path("draft.txt").read_text() == letter
+        editor.finish()
+        assert Path(f"{mistake}.txt").read_text().endswith(f"{mistake} -> {fix}, accepted 1\n")
+
+
 def correct_with_many_letters():
     """A large list may have words from other scripts."""
     foreign = "\n".join(chr(0x4E00 + index) for index in range(1200))
@@ -75,4 +103,5 @@ undo_without_being_suspended()
 close_the_window_on_unsaved_work()
 save_an_old_copy_over_the_dictionary()
 work_at_full_size()
+correct_all_through_a_book()
 correct_with_many_letters()
