@@ -18,7 +18,7 @@ pub data Kept {
 pub spec fn is_carried(before: Kept, after: Kept, edits: [Splice]) -> Bool {
   if before.is_whole
       and before.span.start < before.span.end
-      and splices.new_start(edits, before.span) is some(start) {
+      and splices.new_start(edits, before.span.start, before.span.end) is some(start) {
     after.is_whole and after.span.start == start and after.span.size() == before.span.size()
   } else {
     true
@@ -29,7 +29,22 @@ pub spec fn is_carried(before: Kept, after: Kept, edits: [Splice]) -> Bool {
 fn Kept.follow_each(edit self, edits: Splices) {
   claim is_carried(old self, self, edits)
 
-  for splice in reverse edits { @follow(splice.span, splice.text.size) }
+  spec was = self
+  for at, splice in reverse edits {
+    invariant if was.is_whole
+        and was.span.start < was.span.end
+        and splices.new_start(edits, was.span.start, was.span.end) is some(goal) {
+      splices.new_start(edits[..at], was.span.start, was.span.end)
+          == goal + was.span.start - @span.start
+        and @is_whole
+        and @span.size() == was.span.size()
+        and (at == 0
+          or @span == was.span
+          or edits[at - 1].span.end <= min(was.span.start, @span.start))
+    }
+
+    @follow(splice.span, splice.text.size)
+  }
 }
 
 // `edited` has been replaced by `new_size` bytes.

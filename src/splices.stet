@@ -24,12 +24,24 @@ pub spec fn applied(splices: [Splice], text: [u8]) -> [u8] {
 }
 
 // Where a word starts once they're made, or none if one of them is inside it.
-pub spec fn new_start(splices: [Splice], word: Span) -> Int? {
-  last = splices.last() else return word.start
-  start = try new_start(splices[..splices.size - 1], word)
-  if word.end <= last.span.start { return start }
+pub spec fn new_start(splices: [Splice], start: Int, end: Int) -> Int? {
+  claim (result is none)
+    == any splice in splices { start < splice.span.end and splice.span.start < end }
 
-  if last.span.end <= word.start { start + last.growth() } else { none }
+  last = splices.last() else return start
+  moved = try new_start(splices[..splices.size - 1], start, end)
+  if end <= last.span.start { return moved }
+
+  if last.span.end <= start { moved + last.growth() } else { none }
+}
+
+// Whether `back` returns every word that `splices` only move to where it was.
+pub spec fn moves_back(back: [Splice], splices: [Splice]) -> Bool {
+  every start: Int, end: Int {
+    if start < end and new_start(splices, start, end) is some(moved) {
+      new_start(back, moved, moved + end - start) == start
+    }
+  }
 }
 
 // From the start of the first to the end of the last.
@@ -39,11 +51,17 @@ pub fn extent(splices: Splices) -> Span {
 
 // The rest of the text is moved just once, however many there are.
 pub fn apply(splices: Splices, edit text: Text) {
+  require every splice in splices { splice.span.end <= text.size }
   claim text.bytes == applied(splices, (old text).bytes)
 
   whole = extent(splices)
   var middle = "", done = whole.start
-  for splice in splices {
+  for at, splice in splices {
+    invariant done == if at == 0 { whole.start } else { splices[at - 1].span.end }
+    invariant done <= text.size
+    invariant text.bytes[..whole.start] + middle.bytes == applied(splices[..at], text.bytes[..done])
+
+    proof applied_next(splices, at, text.bytes, done)
     middle.add(text[done..splice.span.start])
     middle.add(splice.text)
     done = splice.span.end
@@ -54,16 +72,37 @@ pub fn apply(splices: Splices, edit text: Text) {
 
 // Returns those that would give `text` back once these are made.
 pub fn inverse(splices: Splices, text: Str) -> Splices {
+  require every splice in splices { splice.span.end <= text.size }
+  claim applied(result, applied(splices, text.bytes)) == text.bytes
+  claim moves_back(result, splices)
+  claim result.size == splices.size
+  claim result[0].span == splices[0].new_span()
+  claim result[0].text.bytes == text.bytes[splices[0].span.start..splices[0].span.end]
+
   var back = List<Splice>(), growth = 0
   back.reserve(splices.size)  // Every step keeps one of these, and most have one item.
-  for splice in splices {
+  spec var done = 0
+  for at, splice in splices {
+    invariant back.size == at and done <= text.size
+    invariant done == if at == 0 { 0 } else { splices[at - 1].span.end }
+    invariant if at > 0 { back[at - 1].span.end == done + growth }
+    invariant applied(splices[..at], text.bytes[..done]).size == done + growth
+    invariant applied(back, applied(splices[..at], text.bytes[..done])) == text.bytes[..done]
+    invariant if at > 0 {
+      back[0].text.bytes == text.bytes[splices[0].span.start..splices[0].span.end]
+    }
+
+    invariant mirrors(back, splices[..at], done, growth)
+
     start = splice.span.start + growth
     back.push(Splice {
       span: Span { start, end: start + splice.text.size },
       text: splice.span.of(text),
     })
 
+    proof mirrors_next(back, splices, at, done, growth)
     growth += splice.growth()
+    spec done = splice.span.end
   }
 
   back
@@ -77,4 +116,72 @@ pub fn follow(splices: Splices, position: Size) -> Size {
   }
 
   moved
+}
+
+// What comes after the last splice is left as it is.
+proof fn keeps_rest(splices: [Splice], text: [u8], rest: [u8]) {
+  require if splices.last() is some(last) { last.span.end <= text.size }
+  claim applied(splices, text + rest) == applied(splices, text) + rest
+}
+
+proof fn applied_next(splices: [Splice], at: Int, text: [u8], done: Int) {
+  require 0 <= at < splices.size, 0 <= done <= splices[at].span.start
+  require if at > 0 { splices[at - 1].span.end <= done }
+  claim if splices[at].span.end <= text.size {
+    applied(splices[..at + 1], text[..splices[at].span.end])
+      == applied(splices[..at], text[..done])
+        + text[done..splices[at].span.start]
+        + splices[at].text.bytes
+  }
+
+  if splices[at].span.end <= text.size {
+    keeps_rest(splices[..at], text[..done], text[done..splices[at].span.start])
+  }
+}
+
+proof fn moves_later_word(splices: [Splice], start: Int, end: Int) {
+  require start < end, every splice in splices { splice.span.end <= start }
+  claim new_start(splices, start, end) == start + splices.sum(splice => splice.growth())
+
+  if splices.size > 0 { moves_later_word(splices[..splices.size - 1], start, end) }
+}
+
+// What `moves_back` needs of the splices so far, which end at `done` and add `growth` bytes.
+spec fn mirrors(back: [Splice], splices: [Splice], done: Int, growth: Int) -> Bool {
+  back.sum(splice => splice.growth()) == -growth
+    and (every splice in back { splice.span.end <= done + growth })
+    and every start: Int, end: Int {
+      if start < end and new_start(splices, start, end) is some(moved) {
+        new_start(back, moved, moved + end - start) == start
+          and (if done <= start { moved == start + growth })
+          and moved + end - start <= max(end, done) + growth
+      }
+    }
+}
+
+proof fn mirrors_next(back: [Splice], splices: [Splice], at: Int, done: Int, growth: Int) {
+  require 0 <= at < splices.size, back.size == at + 1, done <= splices[at].span.start
+  require mirrors(back[..at], splices[..at], done, growth)
+  require back[at].span.start == splices[at].span.start + growth
+  require back[at].span.size() == splices[at].text.size
+  require back[at].text.size == splices[at].span.size()
+  claim mirrors(back, splices[..at + 1], splices[at].span.end, growth + splices[at].growth())
+
+  prove every start: Int, end: Int {
+    if start < end and new_start(splices[..at + 1], start, end) is some(moved) {
+      new_start(back, moved, moved + end - start) == start
+    }
+  } by {
+    if start < end and new_start(splices[..at], start, end) is some(earlier) {
+      if end <= splices[at].span.start {
+        prove new_start(splices[..at + 1], start, end) == earlier
+        prove new_start(back, earlier, earlier + end - start) == start
+      } else if splices[at].span.end <= start {
+        moved = start + growth + splices[at].growth()
+        prove new_start(splices[..at + 1], start, end) == moved
+        moves_later_word(back[..at], moved, moved + end - start)
+        prove new_start(back, moved, moved + end - start) == start
+      }
+    }
+  }
 }

@@ -47,7 +47,8 @@ pub spec fn Patch.leads_back(self, now: [Kept], then: [Kept]) -> Bool {
       } else {
         now[index].is_whole
           and now[index].span.size() == was.span.size()
-          and splices.new_start(@splices, now[index].span) == was.span.start
+          and splices.new_start(@splices, now[index].span.start, now[index].span.end)
+            == was.span.start
       }
     }
   }
