@@ -8,6 +8,7 @@ import ./page { Page }
 import ./personal { Personal }
 import ./places
 import ./speller { Speller }
+import ./splices
 import ./suggestions { Suggestion }
 import ./timeline { Deed, Way, Wording }
 import ./words
@@ -71,6 +72,13 @@ pub type App {
         and words.spares_addresses(@letter.text.bytes, choice.span)
     }
   }
+
+// Whether the latest step is a choice, whose lesson is all that the dictionary has gained.
+pub spec fn App.has_learned_since(self, before: Personal) -> Bool {
+  some(:choice(_, taught)) = @letter.latest_deed() else return false
+  lesson = taught else return @speller.personal.value == before
+  lesson.leads(@removals, before, @speller.personal)
+}
 
 pub fn App.new(text: Str, take speller: Speller) -> App {
   App { letter: Letter.new(text), speller }
@@ -138,6 +146,9 @@ pub fn App.end_run(edit self) { @letter.end_run() }
 
 fn App.retrace(edit self, way: Way) {
   proved require @menu is none
+  claim every before: Personal {
+    if way is :undo and (old self).has_learned_since(before) { @speller.personal.value == before }
+  }
 
   deed = @letter.retrace(way, lesson => {
     var remaining: Lesson? = none
@@ -246,6 +257,17 @@ fn App.choose(edit self, index: Size) {
 }
 
 fn App.choose_everywhere(edit self) {
+  claim if old @menu is some(shown) and shown.choices.get(shown.selected) is some(chosen) {
+    @letter.text.bytes == splices.applied(
+      places.of_choice(old @speller, old @letter, chosen),
+      old @letter.text.bytes,
+    )
+      and @has_learned_since((old @speller).personal)
+      and @menu is none
+  } else {
+    identical(self, old self)
+  }
+
   open = @menu else return
   choice = copy open.choices.get(open.selected) else return
   @menu = none
@@ -265,6 +287,12 @@ fn App.deed_for(self, choice: Suggestion) -> Deed {
 // Returns what to tell the writer, if the correction is now automatic.
 fn App.count_acceptance(edit self, choice: Suggestion) -> Text? {
   proved require @menu is none
+  claim if lessons.lesson_for((old @speller).personal, @removals, :correction(choice.correction))
+      is some(lesson) {
+    lesson.leads(@removals, (old @speller).personal, @speller.personal)
+  } else {
+    @speller.personal == (old @speller).personal
+  }
 
   @speller.edit_personal(
     (edit personal) => Topic.correction(choice.correction).teach(edit personal)

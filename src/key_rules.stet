@@ -1,5 +1,5 @@
-// Rules 3, 4, 5 and 9 of NOTES.md, stated of the keys themselves. The program never calls these
-// functions. Each presses keys in any state of the editor, and is proved to return true.
+// Rules 3, 4, 5, 9, 12 and 13 of NOTES.md, stated of the keys themselves. The program never calls
+// these functions. Each presses keys in any state of the editor, and is proved to return true.
 part of view
 
 table BlankKey | event: Event {
@@ -128,4 +128,47 @@ pub fn undo_and_redo_keep_every_text(before: App, key: RetraceKey) -> ProofOnly<
       and after.menu is none
       and after.letter.undoable is none
   )
+}
+
+const ctrl_a: Event = :key(:char('a'), :ctrl)
+
+// Ctrl-A changes the places that have the selected choice's mistake and nothing else, and counts
+// one acceptance. With no choice, it does nothing.
+pub fn ctrl_a_changes_only_the_mistake(before: App) -> ProofOnly<Bool> {
+  claim result
+
+  var after = copy before
+  _ = handle(edit after, ctrl_a)
+  open = before.menu else return proof_only(identical(after, before))
+  choice = open.choices.get(open.selected) else return proof_only(identical(after, before))
+
+  edits = places.of_choice(before.speller, before.letter, choice)
+  var counted = copy before.speller.personal.value
+  counted.accept(choice.correction)
+  prove after.menu is none
+  prove after.speller.personal.value == counted
+  prove after.letter.text.bytes == splices.applied(edits, before.letter.text.bytes)
+  proof_only(
+    after.letter.text.bytes == splices.applied(edits, before.letter.text.bytes)
+      and after.speller.personal.value == counted
+      and after.menu is none
+  )
+}
+
+// One Ctrl-Z gives back the text, the cursor and the dictionary as they were before Ctrl-A.
+pub fn one_undo_takes_back_ctrl_a(before: App) -> Bool {
+  require before.menu is some(open) and open.selected < open.choices.size
+  claim result
+
+  var after = copy before
+  _ = handle(edit after, ctrl_a)
+  prove after.has_learned_since(before.speller.personal)
+  _ = handle(edit after, RetraceKey.ctrl_z.event)
+  prove after.letter.text_at(0) == before.letter.text_at(0)
+  prove after.letter.text == before.letter.text
+  prove after.letter.cursor == before.letter.cursor
+  prove after.speller.personal.value == before.speller.personal.value
+  after.letter.text == before.letter.text
+    and after.letter.cursor == before.letter.cursor
+    and after.speller.personal.value == before.speller.personal.value
 }

@@ -33,6 +33,24 @@ pub data Lesson {
   removals: Int,
 }
 
+// Whether it's one acceptance of a correction, and is all that has changed from `before` to
+// `after`.
+pub spec fn Lesson.leads(self, removals: Removals, before: Personal, after: Personal) -> Bool {
+  :correction(key) = @topic else return false
+  now = after.corrections.get(key) else return false
+  @removals == removals.of(@topic)
+    and @made_entry == not before.corrections.has(key)
+    and now.accepted == before.times_accepted(key) + 1
+    and now.mode == (before.mode_of(key) else :learning)
+    and after.words == before.words
+    and after.comments == before.comments
+    and every other: Correction {
+      if other != key {
+        after.corrections.get(other) == before.corrections.get(other)
+      }
+    }
+}
+
 // Counts how often each entry has been removed on the dictionary's screen or in its file. One
 // that's entered again afterward has the same name, but nothing that an earlier step put there.
 pub type Removals { counts: Frozen<Map<Topic, Int>> }
@@ -83,6 +101,9 @@ pub fn lesson_for(personal: Personal, removals: Removals, take topic: Topic) -> 
 pub fn Lesson.retrace(self, way: Way, removals: Removals, edit personal: Personal) -> Lesson? {
   claim if result is none or removals.of(@topic) != @removals { personal == old personal }
   claim personal.comments == (old personal).comments
+  claim every before: Personal {
+    if way is :undo and @leads(removals, before, old personal) { personal == before }
+  }
 
   // No other entry comes, goes or changes.
   claim every word: Text {

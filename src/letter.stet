@@ -58,6 +58,8 @@ pub spec fn Letter.text_at(self, offset: Int) -> [u8] { @timeline.text_at(@text.
 
 pub spec fn Letter.has_step(self, way: Way) -> Bool { @timeline.next(way) is not none }
 
+pub spec fn Letter.latest_deed(self) -> Deed? { @timeline.next(:undo)?.deed }
+
 // Whether the texts that undo and redo lead to are those of `before`, counted from `offset`.
 pub spec fn Letter.has_texts_of(self, before: Letter, offset: Int) -> Bool {
   every steps: Int { @text_at(steps) == before.text_at(steps + offset) }
@@ -128,6 +130,19 @@ pub fn Letter.replace(edit self, span: Span, replacement: Str, deed: Deed = :sin
 // one of them.
 pub fn Letter.replace_all(edit self, edits: Splices, deed: Deed = :single_edit) {
   require deed is not :typing | :backspaces | :deletes
+  claim @text.bytes == splices.applied(edits, (old @text).bytes)
+  claim @has_step(:undo) and @has_past_of(old self, 1)
+  claim @timeline.next(:undo) is some(step)
+    and step.deed == deed
+    and step.patch.leads_back(@kept, old @kept)
+
+  // A word that was put back keeps its mark, unless one of the edits is inside it.
+  claim every word: Span {
+    if (old self).has_mark(word.start, word.end)
+        and splices.new_start(edits, word.start, word.end) is some(start) {
+      @has_mark(start, start + word.size())
+    }
+  }
 
   @undoable = none
   @make_edit(edits, deed, splices.follow(edits, @cursor))
@@ -352,6 +367,16 @@ pub fn undo_brings_back_marks(before: Letter, span: Span, replacement: Str) -> P
 
   var after = copy before
   after.replace(span, replacement)
+  _ = after.retrace(:undo, lesson => lesson)
+  proof_only(after.has_marks_of(before))
+}
+
+// Only here for its claim: so does undoing an edit in several places.
+pub fn undo_brings_back_marks_everywhere(before: Letter, edits: Splices) -> ProofOnly<Bool> {
+  claim result
+
+  var after = copy before
+  after.replace_all(edits)
   _ = after.retrace(:undo, lesson => lesson)
   proof_only(after.has_marks_of(before))
 }

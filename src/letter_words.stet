@@ -50,6 +50,8 @@ fn is_slip(speller: Speller, pair: Str) -> Bool {
 
 // Returns, in order, every two words that have just one space between them.
 pub fn all_pairs(speller: Speller, text: Str) -> List<Span> {
+  claim every pair in result { spares_addresses(text.bytes, pair) }
+
   singles = all(speller, text)
   var pairs = List<Span>()
   for index, word in singles {

@@ -6,9 +6,25 @@ import ./personal { Correction }
 import ./speller { Speller }
 import ./splices { Splice, Splices }
 import ./suggestions { Suggestion }
+import ./words
 
 // Returns the choice, and the same correction for every other place that has its mistake.
 pub fn of_choice(speller: Speller, letter: Letter, choice: Suggestion) -> Splices {
+  claim any place in result { place.span == choice.span and place.text == choice.text }
+
+  // Each of the others is that mistake, where it's misspelled, isn't in an address and wasn't put
+  // back. It gets the correction's words, and they're accepted.
+  claim every place in result {
+    (place.span == choice.span and place.text == choice.text)
+      or (capitals.key_of(place.span.of(letter.text))
+          == capitals.key_of(choice.span.of(letter.text))
+        and not speller.accepts_phrase(place.span.of(letter.text))
+        and words.spares_addresses(letter.text.bytes, place.span)
+        and not letter.is_kept(place.span)
+        and capitals.key_of(place.text) == capitals.key_of(choice.correction.fix)
+        and speller.accepts_phrase(place.text))
+  }
+
   spans = spans_like(speller, letter.text, choice.span)
   earlier = spans.filter(span => span.end <= choice.span.start)
   later = spans.filter(span => span.start >= choice.span.end)
@@ -19,6 +35,11 @@ pub fn of_choice(speller: Speller, letter: Letter, choice: Suggestion) -> Splice
 
 // Returns, in order, each word or pair of words that's spelled as the mistake is.
 fn spans_like(speller: Speller, text: Str, mistake: Span) -> List<Span> {
+  claim every span in result {
+    words.spares_addresses(text.bytes, span)
+      and capitals.key_of(span.of(text)) == capitals.key_of(mistake.of(text))
+  }
+
   key = capitals.key_of(mistake.of(text))
   spans = if key.has(' ') {
     letter_words.all_pairs(speller, text)
@@ -36,6 +57,10 @@ fn corrected(
   spans: [Span],
   correction: Correction,
 ) -> List<Splice> {
+  claim every place in result {
+    spans.has(place.span) and fix_for(speller, letter, place.span, correction) == place.text
+  }
+
   var found = List<Splice>()
   for span in spans {
     if found.last() is some(previous) and span.start < previous.span.end { continue }
@@ -51,6 +76,13 @@ fn corrected(
 // The writer may never have looked at this place, so it's left alone if he put it back, or if it's
 // accepted with the capitals that it has, as a name may be.
 fn fix_for(speller: Speller, letter: Letter, span: Span, correction: Correction) -> Text? {
+  claim if result is some(text) {
+    not speller.accepts_phrase(span.of(letter.text))
+      and not letter.is_kept(span)
+      and capitals.key_of(text) == capitals.key_of(correction.fix)
+      and speller.accepts_phrase(text)
+  }
+
   if speller.accepts_phrase(span.of(letter.text)) or letter.is_kept(span) { return none }
 
   offer = try suggestions.recalled(speller, letter.text, span, correction)

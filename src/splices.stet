@@ -118,6 +118,27 @@ pub fn follow(splices: Splices, position: Size) -> Size {
   moved
 }
 
+// Every byte that's in none of the spans is still there, and nothing is added but their texts.
+pub proof fn other_bytes_stay(splices: [Splice], text: [u8], at: Int) {
+  require every later in 1..splices.size {
+    splices[later - 1].span.end <= splices[later].span.start
+  }
+
+  require if splices.last() is some(last) { last.span.end <= text.size }
+  claim applied(splices, text).size == text.size + splices.sum(splice => splice.growth())
+  claim if 0 <= at < text.size and new_start(splices, at, at + 1) is some(moved) {
+    applied(splices, text).get(moved) == text[at]
+  }
+
+  if splices.last() is some(last) {
+    other_bytes_stay(splices[..splices.size - 1], text[..last.span.start], at)
+    if last.span.end <= at {
+      all_end_by(splices, at)
+      moves_later_word(splices, at, at + 1)
+    }
+  }
+}
+
 // What comes after the last splice is left as it is.
 proof fn keeps_rest(splices: [Splice], text: [u8], rest: [u8]) {
   require if splices.last() is some(last) { last.span.end <= text.size }
@@ -137,6 +158,17 @@ proof fn applied_next(splices: [Splice], at: Int, text: [u8], done: Int) {
   if splices[at].span.end <= text.size {
     keeps_rest(splices[..at], text[..done], text[done..splices[at].span.start])
   }
+}
+
+proof fn all_end_by(splices: [Splice], position: Int) {
+  require every later in 1..splices.size {
+    splices[later - 1].span.end <= splices[later].span.start
+  }
+
+  require if splices.last() is some(last) { last.span.end <= position }
+  claim every splice in splices { splice.span.end <= position }
+
+  if splices.size > 0 { all_end_by(splices[..splices.size - 1], position) }
 }
 
 proof fn moves_later_word(splices: [Splice], start: Int, end: Int) {

@@ -10,6 +10,8 @@ import ./dictionary_view { DictionaryScreen }
 import ./letter { Letter, Span }
 import ./menu { Menu }
 import ./page
+import ./places
+import ./splices
 import ./timeline { Way }
 import ./words
 
