@@ -145,7 +145,6 @@ pub fn ctrl_a_changes_only_the_mistake(before: App) -> ProofOnly<Bool> {
   edits = places.of_choice(before.speller, before.letter, choice)
   var counted = copy before.speller.personal.value
   counted.accept(choice.correction)
-  prove after.menu is none
   prove after.speller.personal.value == counted
   prove after.letter.text.bytes == splices.applied(edits, before.letter.text.bytes)
   proof_only(

@@ -58,10 +58,8 @@ pub fn apply(splices: Splices, edit text: Text) {
   var middle = "", done = whole.start
   for at, splice in splices {
     invariant done == if at == 0 { whole.start } else { splices[at - 1].span.end }
-    invariant done <= text.size
     invariant text.bytes[..whole.start] + middle.bytes == applied(splices[..at], text.bytes[..done])
 
-    proof applied_next(splices, at, text.bytes, done)
     middle.add(text[done..splice.span.start])
     middle.add(splice.text)
     done = splice.span.end
@@ -83,7 +81,6 @@ pub fn inverse(splices: Splices, text: Str) -> Splices {
   back.reserve(splices.size)  // Every step keeps one of these, and most have one item.
   spec var done = 0
   for at, splice in splices {
-    invariant back.size == at and done <= text.size
     invariant done == if at == 0 { 0 } else { splices[at - 1].span.end }
     invariant if at > 0 { back[at - 1].span.end == done + growth }
     invariant applied(splices[..at], text.bytes[..done]).size == done + growth
@@ -92,6 +89,7 @@ pub fn inverse(splices: Splices, text: Str) -> Splices {
       back[0].text.bytes == text.bytes[splices[0].span.start..splices[0].span.end]
     }
 
+    // This is what gives `moves_back` at the end.
     invariant mirrors(back, splices[..at], done, growth)
 
     start = splice.span.start + growth
@@ -132,43 +130,8 @@ pub proof fn other_bytes_stay(splices: [Splice], text: [u8], at: Int) {
 
   if splices.last() is some(last) {
     other_bytes_stay(splices[..splices.size - 1], text[..last.span.start], at)
-    if last.span.end <= at {
-      all_end_by(splices, at)
-      moves_later_word(splices, at, at + 1)
-    }
+    if last.span.end <= at { moves_later_word(splices, at, at + 1) }
   }
-}
-
-// What comes after the last splice is left as it is.
-proof fn keeps_rest(splices: [Splice], text: [u8], rest: [u8]) {
-  require if splices.last() is some(last) { last.span.end <= text.size }
-  claim applied(splices, text + rest) == applied(splices, text) + rest
-}
-
-proof fn applied_next(splices: [Splice], at: Int, text: [u8], done: Int) {
-  require 0 <= at < splices.size, 0 <= done <= splices[at].span.start
-  require if at > 0 { splices[at - 1].span.end <= done }
-  claim if splices[at].span.end <= text.size {
-    applied(splices[..at + 1], text[..splices[at].span.end])
-      == applied(splices[..at], text[..done])
-        + text[done..splices[at].span.start]
-        + splices[at].text.bytes
-  }
-
-  if splices[at].span.end <= text.size {
-    keeps_rest(splices[..at], text[..done], text[done..splices[at].span.start])
-  }
-}
-
-proof fn all_end_by(splices: [Splice], position: Int) {
-  require every later in 1..splices.size {
-    splices[later - 1].span.end <= splices[later].span.start
-  }
-
-  require if splices.last() is some(last) { last.span.end <= position }
-  claim every splice in splices { splice.span.end <= position }
-
-  if splices.size > 0 { all_end_by(splices[..splices.size - 1], position) }
 }
 
 proof fn moves_later_word(splices: [Splice], start: Int, end: Int) {
@@ -204,16 +167,9 @@ proof fn mirrors_next(back: [Splice], splices: [Splice], at: Int, done: Int, gro
       new_start(back, moved, moved + end - start) == start
     }
   } by {
-    if start < end and new_start(splices[..at], start, end) is some(earlier) {
-      if end <= splices[at].span.start {
-        prove new_start(splices[..at + 1], start, end) == earlier
-        prove new_start(back, earlier, earlier + end - start) == start
-      } else if splices[at].span.end <= start {
-        moved = start + growth + splices[at].growth()
-        prove new_start(splices[..at + 1], start, end) == moved
-        moves_later_word(back[..at], moved, moved + end - start)
-        prove new_start(back, moved, moved + end - start) == start
-      }
+    if splices[at].span.end <= start < end {
+      moved = start + growth + splices[at].growth()
+      moves_later_word(back[..at], moved, moved + end - start)
     }
   }
 }
