@@ -48,4 +48,4 @@
 - In the menu, Ctrl-A accepts the selected choice, and makes that correction wherever else the letter has the same mistake. That's the same whole word, capitals and the kind of apostrophe aside, or the same two words with one space between them. Where two places overlap, the menu's own wins, and otherwise the earlier. A place that's left alone blocks no other.
 - Each place gets the capitals that the correction would have in its own menu, and is left alone if those wouldn't make accepted words. However many places change, it's one acceptance.
 - Ctrl-A closes the menu, and the cursor keeps its place in the text. One that's just before a corrected place stays before it, and one that's inside goes to its end.
-- After Ctrl-A the bottom line says `Corrected "teh" in 3 places.` (or `1 place`), with the mistake as the menu's own place had it, and then the usual notice if the correction is now automatic. With no menu, or one that has no choices, Ctrl-A does nothing.
+- After Ctrl-A the bottom line says `Corrected "teh" in 3 places.` (or `1 place`), with the mistake as the menu's own place had it, and then the usual notice if the correction is now automatic. What doesn't fit the line is cut off, as with any notice. With no menu, or one that has no choices, Ctrl-A does nothing.

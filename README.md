@@ -11,6 +11,7 @@ The word list is UTF-8 text with a word on each line. The sample has only some 7
 |-|-|
 | Tab | Offers corrections for the nearest unknown word, looking back from the cursor first |
 | 1 to 7, or Up, Down and Enter | Accepts one, and leaves the cursor where you were typing |
+| Ctrl-A, in that menu | Accepts the selected one, and makes it wherever else the letter has that mistake |
 | +, in that menu | Adds the word to your dictionary |
 | Tab, Shift-Tab or Esc, in that menu | Goes to an earlier or a later unknown word, or closes it. Typing closes it too |
 | Backspace | Straight after an automatic correction, puts back what you typed and leaves it alone there |
@@ -22,6 +23,8 @@ The word list is UTF-8 text with a word on each line. The sample has only some 7
 The arrows, Home, End, Page Up, Page Down, Ctrl-Home and Ctrl-End move the cursor. There's no selection.
 
 Try typing `teh`, Tab, Enter and a space, three times over. The fourth `teh` is corrected as you type the space.
+
+Ctrl-A corrects the same whole word, or the same two words with one space between them, whatever their capitals and apostrophes, and each place keeps its own. It counts as one acceptance and is one step. Other than the menu's own place, it leaves alone a word that you put back, and one that's accepted with the capitals that it has, such as a name.
 
 A step is a word with its space, a run of Backspaces or of Deletes, a paste, a choice from the menu, a + or an automatic correction. Undo goes back without limit, across saves, to the letter as you opened it. Undoing a choice or a + also takes back what it taught your dictionary, and undoing an automatic correction does what Backspace does straight after it. What you change on the dictionary's screen or in its file isn't undone. Ctrl-Z doesn't suspend the program.
 
@@ -58,12 +61,14 @@ The numbers are those of the rules in NOTES.md. A proof covers the calls that re
 9. **Undo and redo.** Ctrl-Z and Ctrl-Y go one step back or forward among the letter's texts, if there's one that way, and change none of those texts, however far away. An edit keeps every earlier text within reach, and one that begins a step adds the text from just before it. Where steps begin and end, and where the cursor goes, are only tested.
 10. **What undo takes.** Taking back what a step taught changes no entry but its own. A correction loses one acceptance and keeps its mark, and goes only if the step created it and nothing is left in it. An entry that has been counted as removed by hand since the step isn't touched. If nothing else has changed the dictionary, it's then exactly as it was before the step, and redo makes it as it was after. That each step is given what it taught, and that every change by hand is looked at, are only tested.
 11. **Put-back words.** Every word that's marked is marked again after an edit that's a step by itself is undone, after an undo is redone, and after a redo is undone. Runs of several keys, going several steps and back, and typing an undone word again are only tested.
+12. **Ctrl-A.** It puts the selected choice in, adds one to its count and changes no other entry. Any other text that it replaces is that mistake, capitals and apostrophes aside, and is misspelled, clear of addresses and digits, and not put back. It's replaced by accepted words, and the rest of the letter stays as it was. That those words are the correction's, but for capitals and apostrophes, is checked on every call. With no menu or no choice, nothing changes. That it finds every place and only whole words, which of two overlapping places wins, telling which spellings differ only in capitals or apostrophes, each place's capitals and where the cursor goes are only tested.
+13. **Undoing Ctrl-A.** In any state of the editor, Ctrl-Z straight after a Ctrl-A that accepted a choice gives back exactly the text, the cursor and the dictionary. If other keys or changes come between them, 9 and 10 apply.
 
-src/key_rules.stet states 3, 4, 5 and the first sentence of 9 of the keys. Those proofs start from a key's event on the letter's screen, so reading the keys from the terminal is only tested.
+src/key_rules.stet states 3, 4, 5, 12, 13 and the first sentence of 9 of the keys. Those proofs start from a key's event on the letter's screen, so reading the keys from the terminal is only tested.
 
 ## What's only tested
-The other keys and the screen, wrapping, that unknown words are underlined, which words a mark joins, which corrections are guessed and how likely each is. One test makes a slip in an accepted word and expects the word back. Undo and redo are compared with a slow model that keeps the whole letter for each step. Saving is tested with power cuts, failing disks, two editors at once, and files that another program changes or deletes.
+The other keys and the screen, wrapping, that unknown words are underlined, which words a mark joins, which corrections are guessed and how likely each is. One test makes a slip in an accepted word and expects the word back. Undo, redo and Ctrl-A are compared with a slow model that keeps the whole letter for each step. Saving is tested with power cuts, failing disks, two editors at once, and files that another program changes or deletes.
 
-test/run.py runs the built program with 500,000 words, 20,000 dictionary entries and a 1 MB letter. A key then takes about a millisecond, or about 80 ms if the whole letter is one paragraph.
+test/run.py runs the built program with 500,000 words, 20,000 dictionary entries and a 1 MB letter. A key then takes about a millisecond, or about 80 ms if the whole letter is one paragraph. It also corrects 10,000 places in a 1 MB letter, where Ctrl-A takes about 60 ms, and undoing or redoing it about 10 ms.
 
 slow/undo.py, which the gate doesn't run, makes 100,000 steps in a 1 MB letter. Typing, undo and redo each stay at about half a millisecond a key, and a step takes about 300 bytes. Once 10,000 automatic corrections have been undone, a key takes 1 to 1.5 ms. Undoing a choice or a + takes about 7 ms with 20,000 dictionary entries.
