@@ -46,25 +46,35 @@ A "never" covers every correction of that mistake that differs only in capitals 
 If a change to the dictionary's file removes an entry, lowers a count or takes off a "never", the running editor first saves the dictionary as it was, to a new file such as old-dictionary-1.txt beside the copies of unsaved work. It tells you how many entries were affected, and the copy's name. You can give the copy to `--personal`, or paste its lines back. Until a copy can be written, the editor keeps its entries, leaves the file alone and warns you. It never removes a copy.
 
 ## What's proved
-The numbers are those of the rules in NOTES.md. A proof covers the calls that return, so none says that the program can't panic.
+The numbers are those of the rules in NOTES.md. These limits apply to all of them:
+- No proof says that the program can't panic.
+- Reading keys from the terminal and drawing the screen are only tested.
+- Which words are accepted, with their endings and capitals, is only tested. "Misspelled" means not accepted.
+- Telling which spellings differ only in capitals or apostrophes is only tested.
+- A word that you put back is protected by a hidden *mark*. Finding the word again after you edit it, or erase and retype it, is only tested, and REVIEWS.md has cases where that fails.
 
-1. **Accepted words.** Every word of every choice in an open menu passes the test that decides what's underlined, with the dictionary as it is now. That test itself, with its endings and capitals, is only tested.
+1. **Accepted words.** Every choice in an open menu is made of words that are accepted with your dictionary as it is now.
 2. **Order.** In the menu, a correction that you've accepted more often is never below one that you've accepted less, and only those after the seventh are left out. Choosing one puts it in and adds one to its count, and counting it changes no other.
-   - The order in which you accepted corrections leaves no trace in the dictionary's counts, and equal dictionaries put the same suggestions in the same order. That they also find the same suggestions, and think each as likely, is only tested.
+   - The counts don't depend on the order in which you accepted corrections, and equal dictionaries put the same suggestions in the same order. That they also find the same suggestions, and think each as likely, is only tested.
    - A correction that you taught for a word is among its suggestions, if it can be fitted to the word's capitals and is then accepted. Fitting it is only tested.
-3. **Addresses and digits.** Nothing is picked for underlining, or replaced from the menu or automatically, in text between two blanks that has a digit from 0 to 9, an @, a "://" or a dot between two letters from A to Z. Other scripts' digits and letters, a bare "www." or "http:", and drawing the underlines are only tested.
-4. **Backspace.** In any state of the editor, if a space or a line break sets off a correction, Backspace gives back exactly the text and the cursor that you typed, and marks the word. A marked word isn't corrected automatically, alone or with a neighbor. The mark follows it through every move, and every edit that isn't inside it. That it's found again after an edit inside it is only tested.
-5. **Automatic corrections.** A space or a line break changes nothing else in the letter, unless it replaces text that isn't accepted by accepted words. That needs an entry for the mistake which no "never" covers, and which is marked "always" or has been accepted three times more than any rival. That the words put in are that entry's, but for capitals and apostrophes, is checked on every call. Any other character goes in as you typed it, unless it's + or the digit of a choice in the open menu. That a taught correction does get made is only tested.
-6. **Your files.** When the editor's screen closes or fails, the letter is written to its file, found to be there already, or printed and the run fails. It also fails unless the dictionary was brought into step with its file. A save only asks to replace what the editor last read or wrote, or its own text, and Ctrl-O counts as reading. Merging the dictionary with its file keeps each side's changes, and the editor's where both have changed one entry. The dictionary's format, what's written to its file, printing it, and the exit code are only tested. So are the copies of unsaved work, which are all that's left of it if the window has closed.
-7. **Your entries.** A save leaves the editor with every entry that it had, no count lower and no "never" gone, unless the step that copies the dictionary as it was has succeeded. No copy replaces a file. What's in the copy, that it's made before the dictionary's file is written, what you're told, and asking before Delete removes an entry are only tested.
-8. **"Never".** The change that's chosen for a space or a line break is never one that any entry for that mistake marks "never", capitals and apostrophes aside. Telling which spellings differ only in those is only tested.
-9. **Undo and redo.** Ctrl-Z and Ctrl-Y go one step back or forward among the letter's texts, if there's one that way, and change none of those texts, however far away. An edit keeps every earlier text within reach, and one that begins a step adds the text from just before it. Where steps begin and end, and where the cursor goes, are only tested.
-10. **What undo takes.** Taking back what a step taught changes no entry but its own. A correction loses one acceptance and keeps its mark, and goes only if the step created it and nothing is left in it. An entry that has been counted as removed by hand since the step isn't touched. If nothing else has changed the dictionary, it's then exactly as it was before the step, and redo makes it as it was after. That each step is given what it taught, and that every change by hand is looked at, are only tested.
-11. **Put-back words.** Every word that's marked is marked again after an edit that's a step by itself is undone, after an undo is redone, and after a redo is undone. Runs of several keys, going several steps and back, and typing an undone word again are only tested.
-12. **Ctrl-A.** It puts the selected choice in, adds one to its count and changes no other entry. Any other text that it replaces is that mistake, capitals and apostrophes aside, and is misspelled, clear of addresses and digits, and not put back. It's replaced by accepted words, and the rest of the letter stays as it was. That those words are the correction's, but for capitals and apostrophes, is checked on every call. With no menu or no choice, nothing changes. That it finds every place and only whole words, which of two overlapping places wins, telling which spellings differ only in capitals or apostrophes, each place's capitals and where the cursor goes are only tested.
-13. **Undoing Ctrl-A.** In any state of the editor, Ctrl-Z straight after a Ctrl-A that accepted a choice gives back exactly the text, the cursor and the dictionary. If other keys or changes come between them, 9 and 10 apply.
+3. **Addresses and digits.** Text between two blanks is never underlined or corrected if it has a digit from 0 to 9, an @, a "://" or a dot between two letters from A to Z. Other scripts' digits and letters, and a bare "www." or "http:", are only tested.
+4. **Backspace.** Straight after an automatic correction, Backspace gives back exactly the text and the cursor that you had typed, and marks the word. A marked word isn't corrected automatically, alone or with a neighbor. It stays marked as you move about, and as you edit other text.
+5. **Automatic corrections.** Typing a space or a line break changes nothing else, except that it may replace misspelled text with accepted words. That takes a correction in your dictionary that says "always", or is three acceptances ahead of every other for that mistake. That the words put in are that correction's is checked on every call. That a taught correction does get made is only tested.
+   - Any other character goes in as you typed it, unless it's + or the digit of a choice in the open menu.
+6. **Your files.** When the editor's screen closes or fails, the letter is written to its file or found to be there already. If not, it's printed and the run fails. The run also fails if saving the dictionary reports an error.
+   - Saving the letter only asks to replace the editor's own text, or the version of the file that the editor has on record. Keeping that record right between saves is only tested, so noticing another program's change is only partly proved.
+   - Merging two versions of the dictionary keeps each side's changes, and the editor's where both changed one entry. That a save merges the right versions, and writes the result to the file, is only tested.
+   - Also only tested are saving every two seconds, power cuts, the dictionary's format, printing the dictionary and the exit code. So are the copies of unsaved work, which are all that's left of it if the window has closed.
+7. **Your entries.** A save takes no entry from the editor, lowers no count and removes no "never", unless copying the dictionary as it was has succeeded. No copy replaces a file. What's in the copy, that it's made before the dictionary's file is written, what you're told, and changes on the dictionary's screen are only tested.
+8. **"Never".** A space or a line break never sets off a correction that your dictionary says "never" to, capitals and apostrophes aside. You can still make it yourself, from the menu, with Ctrl-A or by redo.
+9. **Undo and redo.** Ctrl-Z and Ctrl-Y go one step back or forward among the letter's versions, if there's one that way, and alter none of them. An edit keeps every earlier version within reach, and one that begins a step adds the version from just before it. Where steps begin and end, and where the cursor goes, are only tested.
+10. **What undo takes.** Taking back what a step taught changes no entry but its own. A correction loses one acceptance and keeps its "always" or "never". It goes only if the step created it and nothing is left in it. If nothing else has changed the dictionary, it's then exactly as it was before the step, and redo makes it as it was after. An entry isn't touched if the editor has noticed that you removed it by hand since the step. That it notices every removal, and that each step remembers what it taught, are only tested.
+11. **Put-back words.** A marked word is marked again after you undo a single edit such as a paste or a choice, redo the step that you just undid, or undo the one that you just redid. Undoing a run of typing or deleting, and going several steps and back, are only tested.
+12. **Ctrl-A.** It puts the selected choice in, adds one to its count and changes no other entry. Any other text that it replaces is spelled as that mistake is, capitals and apostrophes aside, and is misspelled, unmarked and clear of addresses and digits. It's replaced by accepted words, and the rest of the letter stays as it was. That those words are the correction's is checked on every call. With no menu or no choice, nothing changes.
+    - That it finds every place, which of two overlapping places wins, each place's capitals and where the cursor goes are only tested. So is that it replaces only whole words, and REVIEWS.md has a case where that fails.
+13. **Undoing Ctrl-A.** Ctrl-Z straight after a Ctrl-A that accepted a choice gives back exactly the text, the cursor and the dictionary. If other keys or changes come between them, 9 and 10 apply.
 
-src/key_rules.stet states 3, 4, 5, 12, 13 and the first sentence of 9 of the keys. Those proofs start from a key's event on the letter's screen, so reading the keys from the terminal is only tested.
+The claims about what keys do (3, 4, 5, 12, 13 and the first sentence of 9) are in src/key_rules.stet. They hold in any state of the letter's screen.
 
 ## What's only tested
 The other keys and the screen, wrapping, that unknown words are underlined, which words a mark joins, which corrections are guessed and how likely each is. One test makes a slip in an accepted word and expects the word back. Undo, redo and Ctrl-A are compared with a slow model that keeps the whole letter for each step. Saving is tested with power cuts, failing disks, two editors at once, and files that another program changes or deletes.
