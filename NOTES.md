@@ -1,9 +1,7 @@
 # Notes
 
 ## Open questions
-- Should Ctrl-A correct a word that I put back? Here it doesn't, since rule 4 says that it isn't corrected there again, unless the menu is open on that very place.
-- Should Ctrl-A change a word that's accepted in its own capitals, such as the name "Teh" when the mistake is "teh"? Here it doesn't, since it isn't misspelled (rule 5) and has no menu of its own.
-- Should Ctrl-A make a correction that I marked "never" in the other places too? Here it does, since I chose it and asked for them all, so it isn't made for me (rule 8). The mark stays.
+None.
 
 ## Rules that must always hold
 1. Whatever I'm offered is made of accepted words.
@@ -46,6 +44,9 @@
 - Undoing a choice takes one off the correction's present count. If the choice created the entry, and that leaves it at 0 with no mark, the entry goes. Undoing + removes the word. Redo gives back what the undo took. A choice whose count was too high to be raised has nothing to take back.
 - Changes on the dictionary's screen or in its file aren't steps, and they stand. No earlier step touches an entry that I removed by hand, even once it's entered again, and redo doesn't bring it back. If undo finds its entry gone or already at 0, or redo finds its word already added, that step leaves the dictionary alone from then on. Its text is still undone and redone.
 - In the menu, Ctrl-A accepts the selected choice, and makes that correction wherever else the letter has the same mistake. That's the same whole word, capitals and the kind of apostrophe aside, or the same two words with one space between them. Where two places overlap, the menu's own wins, and otherwise the earlier. A place that's left alone blocks no other.
+- Ctrl-A leaves alone a word that I put back, unless the menu is open on that very place.
+- Ctrl-A leaves alone a word that's accepted in its own capitals, such as the name "Teh" when the mistake is "teh".
+- Ctrl-A makes a correction that I marked "never" in the other places too, since I chose it and asked for them all. The mark stays.
 - Each place gets the capitals that the correction would have in its own menu, and is left alone if those wouldn't make accepted words. However many places change, it's one acceptance.
 - Ctrl-A closes the menu, and the cursor keeps its place in the text. One that's just before a corrected place stays before it, and one that's inside goes to its end.
 - After Ctrl-A the bottom line says `Corrected "teh" in 3 places.` (or `1 place`), with the mistake as the menu's own place had it, and then the usual notice if the correction is now automatic. What doesn't fit the line is cut off, as with any notice. With no menu, or one that has no choices, Ctrl-A does nothing.
