@@ -1,3 +1,4 @@
+import ./made_up
 import ./personal_text
 import ./word_list { WordList }
 
@@ -397,4 +398,16 @@ test "an added word with a mark is never guessed, and an entry of two words stil
   var app = sample_app("ti,e\nAnna,Brno")
   app.type_in("Anna Brno tie ")
   expect app.unknown_words() == ["tie"] and not app.offers().any(offer => offer.has(','))
+}
+
+test "with a full list, only the dictionary's words take endings without apostrophes" {
+  (pairs, unknown) = each((10_000, "writting cats truely"), (9_999, "truely"))
+  list = WordList.parse(made_up.plural_pairs(pairs) + "writ writing grue truly cat")
+  var app = App.new("writting cats cat's writing blogs blogging truely", Speller.new(list))
+  app.set_personal(personal_text.parse("blog"))
+  expect app.unknown_words().join(" ") == unknown
+
+  offers = app.offers()
+  expect offers.has("gruely") == (pairs == 9_999)
+  if pairs == 10_000 { expect offers.first() == "truly" }
 }
