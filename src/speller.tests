@@ -1,3 +1,5 @@
+import ./made_up
+
 fn speller_of(listed: Str) -> Speller { Speller.new(WordList.parse(listed)) }
 
 test "a name needs its capital, and other words may have one" {
@@ -109,4 +111,44 @@ test "whatever is listed, no ending makes a small word with two of its later let
       expect not speller_of(stems.join(" ")).accepts(typed)
     }
   }
+}
+
+test "a full list brings no word that it lacks but by an apostrophe, and the dictionary still does" {
+  stems = forms.map(((stem, _, _)) => copy stem)
+  full = speller_of(made_up.plural_pairs(10_000) + stems.join("\n"))
+  var with_own_words = copy full
+  with_own_words.edit_personal((edit personal) => personal.words.extend(stems))
+  for stem in stems {
+    for ending in Ending.all {
+      for form in endings.join(stem, ending) {
+        is_known = ending.suffix.has('\'') or stems.has(form)
+        for word in [copy form, form.upper_ascii().replace("é", "É")] {
+          expect full.accepts(word) == is_known and with_own_words.accepts(word)
+          expect full.accepts("walk-{word}") == is_known
+          expect (full.spell_phrase(word) is not none) == is_known
+        }
+
+        if not form.has('\'') { expect full.accepts("{form}'s") == is_known }
+      }
+    }
+  }
+}
+
+test "a list is full by its different words that are another plus \"s\", in any order" {
+  almost = made_up.plural_pairs(9_999) + "cat walk "
+  for (more, is_full) in [
+    ("cats", true),
+    ("dogs dog", true),
+    ("Annas Anna", true),
+    ("zqaaas zqaaa dogs cat's Cats box boxes", false),
+  ] {
+    expect speller_of(almost + more).accepts("walked") == not is_full
+  }
+}
+
+test "the dictionary's words neither make a list full nor lose their endings" {
+  var speller = speller_of("walk")
+  added = made_up.plural_pairs(10_000).words().map(word => copy word)
+  speller.edit_personal((edit personal) => personal.words.extend(added))
+  expect speller.accepts_phrase("walked zqabaing")
 }
