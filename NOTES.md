@@ -22,7 +22,7 @@ None.
 - A correction becomes automatic by itself once it's three acceptances ahead of every other correction of the same mistake.
 - A "never" for two words doesn't stop a correction of one of them, so "a teh -> a the, never" doesn't stop "teh -> the".
 - Backspace or undo stops a correction for that spelling in that place, whatever its capitals, until the program ends. That outlasts edits around the word and typing it again, even in quotes or along with the text before it, and stops corrections that take in a neighboring word too.
-- Endings are allowed with any word list, even one that already has every form.
+- In telling whether a list is full, a word that's listed twice counts once, capitals have to match ("Cats" isn't "cat" plus "s"), and my dictionary's words don't count.
 - The endings are -s, -ed, -ing, -er, -ers, -est, -ly, -ness, 's and the usual contractions, with the English rules for joining them ("stopped", "carries", "hoping"). The list doesn't say which words are verbs or irregular, so "childs" is accepted. Names take only -s and 's, and small words such as "the" and "that" take only endings with apostrophes. A few common exceptions are known, such as "having", "ours", "won't" and "publicly". No ending makes a small word with two of its later letters swapped, so "thy" doesn't bring "thier".
 - Where the rules allow two spellings ("occured", "occurred") and the list has one, the other is refused.
 - A listed word may also be capitalized or all in capitals, but a name needs its capital. Curly and straight apostrophes count as the same. A word with hyphens is accepted if it's listed, or if all its parts are.

@@ -7,6 +7,8 @@ A terminal editor for letters. It underlines unknown words, ranks corrections by
 
 The word list is UTF-8 text with a word on each line. The sample has only some 750 words, so for real letters give it a full list, such as /usr/share/dict/words. Common English endings needn't be listed.
 
+A list is *full* if at least 10,000 of its words are another of its words plus "s". A full list's words take only the endings with apostrophes, such as 's and n't, in checking and in offers. The words of any other list, and those in your dictionary, take every ending.
+
 | Key | What it does |
 |-|-|
 | Tab | Offers corrections for the nearest unknown word, looking back from the cursor first |

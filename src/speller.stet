@@ -9,12 +9,15 @@ import ./word_list { WordList }
 // The editor's state is copied for each key, and what's Frozen is shared between the copies.
 pub type Speller {
   listed: Frozen<WordList>,
+  has_full_list: Bool,
   pub readonly personal: Frozen<Personal> = Frozen.of(Personal {}),
   // The words of `personal`, ready to be looked up.
   added: Frozen<WordList> = Frozen.of(WordList.new()),
 }
 
-pub fn Speller.new(take listed: WordList) -> Speller { Speller { listed: Frozen.of(listed) } }
+pub fn Speller.new(take listed: WordList) -> Speller {
+  Speller { has_full_list: listed.is_full(), listed: Frozen.of(listed) }
+}
 
 pub fn Speller.edit_personal(edit self, change: nonblocking fn(edit Personal)) {
   @personal.edit_value(change)
@@ -92,17 +95,23 @@ fn Speller.spellings(self, key: Str) -> List<Text> {
   var found = @listed_spellings(key)
   for ending in Ending.all {
     for stem_key in endings.possible_stems(key, ending) {
-      // A possessive can follow another ending, as in "writer's", but not a plural.
-      may_be_second =
-        ending is :apostrophe_s and not stem_key.has('\'') and not stem_key.ends_with("s")
-      stems = if may_be_second { @spellings(stem_key) } else { @listed_spellings(stem_key) }
-      for stem in stems {
+      for stem in @stems_for(ending, stem_key) {
         found.append(@joined(stem, ending).filter(form => capitals.key_of(form) == key))
       }
     }
   }
 
   found
+}
+
+// Returns the spellings with this key that the ending may be joined to.
+fn Speller.stems_for(self, ending: Ending, key: Str) -> List<Text> {
+  // A full list has the forms that are right, so the rules would only add wrong ones.
+  if @has_full_list and not ending.suffix.has('\'') { return @added.spellings(key) }
+
+  // A possessive can follow another ending, as in "writer's", but not a plural.
+  may_be_second = ending is :apostrophe_s and not key.has('\'') and not key.ends_with("s")
+  if may_be_second { @spellings(key) } else { @listed_spellings(key) }
 }
 
 // Where the rules allow two spellings and the list has one of them, the other is a mistake.

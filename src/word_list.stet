@@ -2,6 +2,9 @@
 import ./capitals
 import ./words
 
+// A list with this many plurals is taken to have its own endings.
+const plurals_in_full_list = 10_000
+
 pub type WordList {
   // The spellings for each key, such as "polish" and "Polish".
   by_key: Map<Text, List<Text>> = Map(),
@@ -27,6 +30,17 @@ pub fn WordList.add(edit self, word: Str) {
 }
 
 pub fn WordList.is_empty(self) -> Bool { @by_key.is_empty() }
+
+// A plural is any word that's another of the list's words plus "s".
+pub fn WordList.is_full(self) -> Bool {
+  var plurals = 0
+  for key, spellings in @by_key {
+    stems = @spellings(key.strip_suffix("s") else continue)
+    plurals += stems.count(stem => spellings.has("{stem}s"))
+  }
+
+  plurals >= plurals_in_full_list
+}
 
 pub fn WordList.spellings(self, key: Str) -> [Text] {
   if @by_key.get(key) is some(spellings) { spellings } else { [] }
