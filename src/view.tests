@@ -648,3 +648,26 @@ test "the menu's hints show Ctrl-A, and fit in 80 columns" {
   line = desk.bottom_line("\t")
   expect line.contains("Ctrl-A") and line.ends_with("Esc closes")
 }
+
+test "Ctrl-A leaves alone a word with a soft or a non-breaking hyphen" {
+  var desk = Desk.with_dictionary("Tehran")
+  others = "Teh\u{ad}ran, teh\u{2011}cat, teh\u{2010}cat and"
+  expect underlined(desk.press(pasted("{others} teh") + end))
+    == ["teh\u{2011}cat", "teh\u{2010}cat", "teh"]
+  expect desk.after("\t{everywhere}") == "{others} the|"
+  expect desk.bottom_line() == "Corrected \"teh\" in 1 place."
+}
+
+test "a no-break space ends a word with digits, and other hyphens don't make a word unknown" {
+  var desk = Desk.with_dictionary("")
+  expect underlined(desk.press(pasted("let\u{ad}ter well\u{2011}known teh\u{a0}5"))) == ["teh"]
+}
+
+test "a correction drops a soft hyphen, and keeps the word's own kind of hyphen" {
+  (typed, corrected, entry) = each(
+    ("te\u{ad}h", "the|", "teh -> the"),
+    ("teh\u{2011}cat", "the\u{2011}cat|", "teh-cat -> the-cat"),
+  )
+  var desk = Desk.with_draft(typed)
+  expect desk.after("\t\r") == corrected and desk.entries() == "{entry}, accepted 1\n"
+}
