@@ -411,3 +411,101 @@ test "with a full list, only the dictionary's words take endings without apostro
   expect offers.has("gruely") == (pairs == 9_999)
   if pairs == 10_000 { expect offers.first() == "truly" }
 }
+
+// Right words, mistakes, words that have a mistake as a part, and what's left alone.
+const typeset_words = [
+  "teh", "Teh,", "hTe", "Tehran", "teh-cat", "well-teh-known", "Well-Knwon", "teh's", "don;t",
+  "ti,e", "ti", "th ecat", "teh.com", "http:teh", "teh2", "5",
+]
+
+fn App.with_letter(self, text: Str) -> App { App.new(text, @speller) }
+
+// What the writer sees of a letter: its unknown words, the offers for the last of them, and what
+// Ctrl-A then makes of it.
+fn App.reactions(take self) -> List<Text> {
+  seen = @unknown_words() + @offers()
+  @apply_to_menu(:choose_everywhere)
+  seen + [@letter.text, personal_text.format(@speller.personal)]
+}
+
+test "a soft hyphen anywhere in a word changes nothing that can be seen" {
+  set_time_limit(120s)
+  app = sample_app("Tehran\nti -> it, accepted 1")
+  word = each(typeset_words)
+  for ending in ["", " teh", " ti"] {
+    plain = app.with_letter(word + ending).reactions()
+    for at in 1..word.size {
+      if word[at - 1] == ' ' or word[at] == ' ' { continue }
+
+      marked = word[..at] + "\u{ad}".repeat(1 + at % 2) + word[at..]
+      seen = app.with_letter(marked + ending).reactions()
+      expect seen.map(text => text.replace("\u{ad}", "")) == plain
+
+      // It goes with a correction of its word, and with nothing else.
+      if word.bytes[at - 1].is_letter() and word.bytes[at].is_letter() {
+        letter = seen[seen.size - 2]
+        expect letter.contains("\u{ad}") == plain[plain.size - 2].starts_with(word)
+        expect not seen[seen.size - 1].contains("\u{ad}")
+      }
+    }
+  }
+}
+
+test "every kind of hyphen is treated as the plain one is, and stays the kind that it was" {
+  app = sample_app("Tehran")
+  hyphen = each("\u{2010}", "\u{2011}")
+  text = each(typeset_words.filter(word => word.has('-'))) + each("", " teh")
+  plain = app.with_letter(text).reactions()
+  seen = app.with_letter(text.replace("-", hyphen)).reactions()
+  expect seen.last() == plain.last()
+  expect seen[..seen.size - 1] == plain[..plain.size - 1].map(shown => shown.replace("-", hyphen))
+}
+
+test "each hyphen and each place keeps its own kind, however the correction is made" {
+  (text, corrected) = each(
+    ("teh\u{2011}big-cat\u{2010}dog", "the\u{2011}big-cat\u{2010}dog"),
+    ("we-ll\u{2011}known", "well\u{2011}known"),
+    ("teh-cat teh\u{2010}cat TEH\u{2011}CAT", "the-cat the\u{2010}cat THE\u{2011}CAT"),
+    ("wk w\u{ad}k", "well\u{2011}known well\u{2011}known"),
+  )
+  var typed = sample_app("""
+    teh-cat -> the\u{2011}cat, always
+    teh-big-cat\u{2011}dog -> the-big-cat-dog, always
+    we-ll-known -> well-known, always
+    wk -> well\u{2011}known, always
+    """)
+  var chosen = typed.with_letter(text)
+  chosen.apply(:offer_corrections)
+  chosen.apply_to_menu(:choose_everywhere)
+  typed.type_in("{text} ")
+  expect chosen.letter.text == corrected and typed.letter.text == "{corrected} "
+}
+
+test "a word isn't finished by any kind of hyphen, and + adds it with plain ones" {
+  var app = sample_app()
+  (hyphen, added) =
+    each(("\u{ad}", "zorbquux"), ("\u{2010}", "zorb-quux"), ("\u{2011}", "zorb-quux"))
+  app.type_in("zorb{hyphen}")
+  expect app.unknown_words() == []
+  app.type_in("quux {added} ")
+  app.type_in("^")
+  app.apply(:offer_corrections)
+  app.apply_to_menu(:add_word)
+  expect app.unknown_words() == [] and personal_text.format(app.speller.personal) == "{added}\n"
+}
+
+test "the same words are underlined beside a no-break space as beside a space" {
+  app = sample_app("Tehran")
+  for first in typeset_words {
+    for second in typeset_words {
+      expect app.with_letter("{first}\u{a0}{second}").unknown_words()
+        == app.with_letter("{first} {second}").unknown_words()
+    }
+  }
+}
+
+test "a space corrects the word whose punctuation it follows, even across a no-break space" {
+  expect after_typing("5\u{a0}teh teh\u{a0}! ") == "5\u{a0}the the\u{a0}! "
+  text = "teh\u{a0}" + each("", "5 ", "a.com ", "www. ", "cat ")
+  expect after_typing(text) == text
+}

@@ -41,6 +41,8 @@ table Token | text: Str {
   comma     | ","
   hash      | "#"
   mark      | "\u{feff}"
+  soft      | "\u{ad}"
+  hyphen    | "\u{2011}"
   count     | ", accepted 2"
   always    | ", always"
 }
@@ -52,6 +54,12 @@ test "any entry that can be typed reads back the same" (lines: List<List<Token>>
     dictionary.put(parse_entry(tokens.map(token => token.text).join("")) else continue)
     expect parse(format(dictionary)) == dictionary
   }
+}
+
+test "a mistake that would read as something else with plain hyphens still reads back the same" {
+  typo = each("\u{ad}", "\u{ad}#a", "a \u{ad} b", "a\u{2011}>b", "a-\u{ad}>b")
+  line = "{typo} -> the, accepted 2\n"
+  expect format(parse(line)) == line
 }
 
 test "a byte-order mark isn't part of an entry" {

@@ -14,6 +14,7 @@ table Piece  | text: Str {
   pair       | "th ecat "
   unlearned  | "adn"
   repeated   | "Adn adn, ADN "
+  typeset    | "a\u{ad}dn adn\u{ad}t adn\u{2011}t adn "
   letter     | "t"
   wide       | "é日,"
   space      | " "
@@ -245,16 +246,42 @@ fn use_menu(edit app: App, edit model: Model, key: Key) {
   app.apply_to_menu(if key is :choose { :choose(0) } else { :choose_everywhere })
 }
 
+// Returns the text as it reads, and where each of its bytes really is.
+fn as_read(text: Str) -> (Text, List<Size>) {
+  var read = "", positions = List<Size>()
+  for (at, char) in unicode.char_indices(text) {
+    shown = match char {
+      '\u{ad}' => ""
+      '\u{2010}' | '\u{2011}' => "-"
+      else => "{char}"
+    }
+
+    read.add(shown)
+    for offset in 0..shown.size { positions.push(at + offset) }
+  }
+
+  (read, positions)
+}
+
+// Whether a word goes on into these characters, the nearest first.
+fn goes_on(chars: [Char]) -> Bool {
+  chars.get(if chars.first() == '-' { 1 } else { 0 }) is some(char) and unicode.is_letter(char)
+}
+
 // Tries every position, and asks each place's own menu what to put there.
 fn places_like(app: App, choice: Suggestion) -> List<Suggestion> {
   text = app.letter.text
+  (read, positions) = as_read(text)
+  size = choice.correction.typo.size
   var found: List<Suggestion> = [choice]
-  for start in 0..=text.size - choice.span.size() {
-    span = Span { start, end: start + choice.span.size() }
-    typed = text.slice(span.start, span.end) else continue
-    sides = [text[..span.start].char_list().last(), text[span.end..].char_list().first()]
-    if typed.lower_ascii() != choice.correction.typo
-        or sides.any(side => side is some(char) and unicode.is_letter(char))
+  for at in 0..=read.size - size {
+    if read.slice(at, at + size)?.lower_ascii() != choice.correction.typo { continue }
+
+    start = positions[at]
+    span = Span { start, end: positions[at + size - 1] + 1 }
+    typed = span.of(text)
+    if goes_on(read[..at].char_list().reversed())
+        or goes_on(read[at + size..].char_list())
         or found.any(other => other.span.start < span.end and span.start < other.span.end)
         or app.speller.accepts_phrase(typed)
         or app.letter.is_kept(span) {
