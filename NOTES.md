@@ -1,7 +1,7 @@
 # Notes
 
 ## Open questions
-None.
+- Should other kinds of space and hyphen count too, such as the narrow no-break space (U+202F) or the full-width hyphen (U+FF0D)? Here they don't, since the ticket names only U+00A0, U+00AD, U+2010 and U+2011.
 
 ## Rules that must always hold
 1. Whatever I'm offered is made of accepted words.
@@ -15,7 +15,7 @@ None.
 9. Undoing any number of steps gives back exactly the text that I had before them, and redoing them gives back exactly the text that I had after.
 10. Undo takes from my dictionary only what that step put there.
 11. A word that I put back is still left alone wherever undo or redo brings it back.
-12. Ctrl-A changes nothing in my letter but that mistake.
+12. Ctrl-A changes nothing in my letter but that mistake, and never part of a word, whatever kind of hyphen it has.
 13. One Ctrl-Z takes back all that Ctrl-A did, in the letter and in the dictionary.
 
 ## Other rules
@@ -26,6 +26,9 @@ None.
 - The endings are -s, -ed, -ing, -er, -ers, -est, -ly, -ness, 's and the usual contractions, with the English rules for joining them ("stopped", "carries", "hoping"). The list doesn't say which words are verbs or irregular, so "childs" is accepted. Names take only -s and 's, and small words such as "the" and "that" take only endings with apostrophes. A few common exceptions are known, such as "having", "ours", "won't" and "publicly". No ending makes a small word with two of its later letters swapped, so "thy" doesn't bring "thier".
 - Where the rules allow two spellings ("occured", "occurred") and the list has one, the other is refused.
 - A listed word may also be capitalized or all in capitals, but a name needs its capital. Curly and straight apostrophes count as the same. A word with hyphens is accepted if it's listed, or if all its parts are.
+- A soft hyphen (U+00AD) inside a word or an address doesn't split it or count in its spelling, and correcting that word drops it.
+- U+2010 and U+2011 count as hyphens. Each hyphen of a correction keeps the kind that the word had there, and a word that had none gets the dictionary's. What a choice or a + puts in the dictionary has plain hyphens.
+- A no-break space (U+00A0) ends an address or a word with digits, as a space does. Otherwise it counts as punctuation, so it sets off no correction, ends no step and doesn't make two words a pair.
 - Everything between two blanks is left alone if it has a digit (even ² or ½), an @, a "://" or a dot between two letters, or begins with "www.", "http:" or "https:". So "done.Then" isn't checked.
 - Where two pairs joined by a mark overlap, the left one is the word. Its neighbors' words are guessed however long it is. A word such as "ti,e" that's in the dictionary is accepted, but doesn't bring its halves and is never guessed.
 - A word is finished once something else is typed after it, the cursor is moved, or Ctrl-Z or Ctrl-Y is pressed.
@@ -43,7 +46,7 @@ None.
 - Backspace straight after an automatic correction counts as undoing that step, but leaves the bottom line to the hints. Neither undo nor redo of an automatic correction changes a count.
 - Undoing a choice takes one off the correction's present count. If the choice created the entry, and that leaves it at 0 with no mark, the entry goes. Undoing + removes the word. Redo gives back what the undo took. A choice whose count was too high to be raised has nothing to take back.
 - Changes on the dictionary's screen or in its file aren't steps, and they stand. No earlier step touches an entry that I removed by hand, even once it's entered again, and redo doesn't bring it back. If undo finds its entry gone or already at 0, or redo finds its word already added, that step leaves the dictionary alone from then on. Its text is still undone and redone.
-- In the menu, Ctrl-A accepts the selected choice, and makes that correction wherever else the letter has the same mistake. That's the same whole word, capitals and the kind of apostrophe aside, or the same two words with one space between them. Where two places overlap, the menu's own wins, and otherwise the earlier. A place that's left alone blocks no other.
+- In the menu, Ctrl-A accepts the selected choice, and makes that correction wherever else the letter has the same mistake. That's the same whole word, capitals and the kinds of apostrophe and hyphen aside, or the same two words with one space between them. Where two places overlap, the menu's own wins, and otherwise the earlier. A place that's left alone blocks no other.
 - Ctrl-A leaves alone a word that I put back, unless the menu is open on that very place.
 - Ctrl-A leaves alone a word that's accepted in its own capitals, such as the name "Teh" when the mistake is "teh".
 - Ctrl-A makes a correction that I marked "never" in the other places too, since I chose it and asked for them all. The mark stays.

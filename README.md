@@ -26,9 +26,11 @@ The arrows, Home, End, Page Up, Page Down, Ctrl-Home and Ctrl-End move the curso
 
 Try typing `teh`, Tab, Enter and a space, three times over. The fourth `teh` is corrected as you type the space.
 
-Ctrl-A corrects the same whole word, or the same two words with one space between them, whatever their capitals and apostrophes, and each place keeps its own. It counts as one acceptance and is one step. Other than the menu's own place, it leaves alone a word that you put back, and one that's accepted with the capitals that it has, such as a name.
+Ctrl-A corrects the same whole word, or the same two words with one space between them, whatever their capitals, apostrophes and hyphens, and each place keeps its own. It counts as one acceptance and is one step. Other than the menu's own place, it leaves alone a word that you put back, and one that's accepted with the capitals that it has, such as a name.
 
 A step is a word with its space, a run of Backspaces or of Deletes, a paste, a choice from the menu, a + or an automatic correction. Undo goes back without limit, across saves, to the letter as you opened it. Undoing a choice or a + also takes back what it taught your dictionary, and undoing an automatic correction does what Backspace does straight after it. What you change on the dictionary's screen or in its file isn't undone. Ctrl-Z doesn't suspend the program.
+
+Pasted text is checked as it reads. A soft hyphen doesn't split a word, U+2010 and U+2011 count as hyphens, and a no-break space ends an address or a number.
 
 Three punctuation keys have neighbors: `;` has l, p and the apostrophe, `,` has m, k and l, and `[` has p and the apostrophe. Two words joined by one of them count as one if a neighbor in its place makes an accepted word, capitals aside, and such words are its first guesses. So `don;t` is mended like any other mistake, while `yes,no` stays two words.
 
@@ -43,7 +45,7 @@ The dictionary is ~/.local/share/spell/personal.txt (or spell/personal.txt under
     ds -> dear sir, always
     fomr -> form, accepted 7, never
 
-A "never" covers every correction of that mistake that differs only in capitals or the kind of apostrophe, even one that's marked "always". Those are still offered, and keep their own lines, counts and marks.
+A "never" covers every correction of that mistake that differs only in capitals or the kind of apostrophe or hyphen, even one that's marked "always". Those are still offered, and keep their own lines, counts and marks.
 
 If a change to the dictionary's file removes an entry, lowers a count or takes off a "never", the running editor first saves the dictionary as it was, to a new file such as old-dictionary-1.txt beside the copies of unsaved work. It tells you how many entries were affected, and the copy's name. You can give the copy to `--personal`, or paste its lines back. Until a copy can be written, the editor keeps its entries, leaves the file alone and warns you. It never removes a copy.
 
@@ -52,14 +54,14 @@ The numbers are those of the rules in NOTES.md. These limits apply to all of the
 - No proof says that the program can't panic.
 - Reading keys from the terminal and drawing the screen are only tested.
 - Which words are accepted, with their endings and capitals, is only tested. "Misspelled" means not accepted.
-- Telling which spellings differ only in capitals or apostrophes is only tested.
+- Telling which spellings differ only in capitals, apostrophes or hyphens is only tested. "Capitals and apostrophes aside" covers kinds of hyphen too.
 - A word that you put back is protected by a hidden *mark*. Finding the word again after you edit it, or erase and retype it, is only tested, and REVIEWS.md has cases where that fails.
 
 1. **Accepted words.** Every choice in an open menu is made of words that are accepted with your dictionary as it is now.
 2. **Order.** In the menu, a correction that you've accepted more often is never below one that you've accepted less, and only those after the seventh are left out. Choosing one puts it in and adds one to its count, and counting it changes no other.
    - The counts don't depend on the order in which you accepted corrections, and equal dictionaries put the same suggestions in the same order. That they also find the same suggestions, and think each as likely, is only tested.
    - A correction that you taught for a word is among its suggestions, if it can be fitted to the word's capitals and is then accepted. Fitting it is only tested.
-3. **Addresses and digits.** Text between two blanks is never underlined or corrected if it has a digit from 0 to 9, an @, a "://" or a dot between two letters from A to Z. Other scripts' digits and letters, and a bare "www." or "http:", are only tested.
+3. **Addresses and digits.** Text between two blanks or no-break spaces is never underlined or corrected if it has a digit from 0 to 9, an @, a "://" or a dot between two letters from A to Z. Other scripts' digits and letters, a soft hyphen beside the dot, and a bare "www." or "http:" are only tested.
 4. **Backspace.** Straight after an automatic correction, Backspace gives back exactly the text and the cursor that you had typed, and marks the word. A marked word isn't corrected automatically, alone or with a neighbor. It stays marked as you move about, and as you edit other text.
 5. **Automatic corrections.** Typing a space or a line break changes nothing else, except that it may replace misspelled text with accepted words. That takes a correction in your dictionary that says "always", or is three acceptances ahead of every other for that mistake. That the words put in are that correction's is checked on every call. That a taught correction does get made is only tested.
    - Any other character goes in as you typed it, unless it's + or the digit of a choice in the open menu.
@@ -73,7 +75,7 @@ The numbers are those of the rules in NOTES.md. These limits apply to all of the
 10. **What undo takes.** Taking back what a step taught changes no entry but its own. A correction loses one acceptance and keeps its "always" or "never". It goes only if the step created it and nothing is left in it. If nothing else has changed the dictionary, it's then exactly as it was before the step, and redo makes it as it was after. An entry isn't touched if the editor has noticed that you removed it by hand since the step. That it notices every removal, and that each step remembers what it taught, are only tested.
 11. **Put-back words.** A marked word is marked again after you undo a single edit such as a paste or a choice, redo the step that you just undid, or undo the one that you just redid. Undoing a run of typing or deleting, and going several steps and back, are only tested.
 12. **Ctrl-A.** It puts the selected choice in, adds one to its count and changes no other entry. Any other text that it replaces is spelled as that mistake is, capitals and apostrophes aside, and is misspelled, unmarked and clear of addresses and digits. It's replaced by accepted words, and the rest of the letter stays as it was. That those words are the correction's is checked on every call. With no menu or no choice, nothing changes.
-    - That it finds every place, which of two overlapping places wins, each place's capitals and where the cursor goes are only tested. So is that it replaces only whole words, and REVIEWS.md has a case where that fails.
+    - That it finds every place, which of two overlapping places wins, each place's capitals and where the cursor goes are only tested. So is that it replaces only whole words.
 13. **Undoing Ctrl-A.** Ctrl-Z straight after a Ctrl-A that accepted a choice gives back exactly the text, the cursor and the dictionary. If other keys or changes come between them, 9 and 10 apply.
 
 The claims about what keys do (3, 4, 5, 12, 13 and the first sentence of 9) are in src/key_rules.stet. They hold in any state of the letter's screen.

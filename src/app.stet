@@ -1,5 +1,6 @@
 // The state of the editor, and what the writer can do to it. There are no ports here.
 import ./automatic
+import ./hyphens
 import ./lessons { Lesson, Removals, Topic }
 import ./letter { Letter, Span }
 import ./letter_words
@@ -116,11 +117,10 @@ pub fn App.underlined(self, part: Span) -> List<Span> {
     .filter(word => not @is_unfinished(word) and not @speller.accepts(word.of(@letter.text)))
 }
 
-// A word may still go on after an apostrophe or a hyphen.
 fn App.is_unfinished(self, word: Span) -> Bool {
   if not @is_typing or @letter.cursor <= word.start { return false }
 
-  @letter.cursor <= word.end or @letter.text[word.end..@letter.cursor] is "'" | "’" | "-"
+  @letter.cursor <= word.end or words.may_go_on_after(@letter.text[word.end..@letter.cursor])
 }
 
 pub fn App.apply(edit self, action: Action) {
@@ -237,7 +237,7 @@ pub fn App.apply_to_menu(edit self, action: MenuAction) {
     :step(by) => open.step(by)
     :earlier_word => @offer(@unknown_before(word.start) else @unknown_before(@letter.text.size))
     :later_word => @offer(@unknown_from(word.end) else @unknown_from(0))
-    :add_word => @add_word(copy word.of(@letter.text))
+    :add_word => @add_word(hyphens.plain(word.of(@letter.text)))
     :close => @menu = none
   }
 }

@@ -127,6 +127,10 @@ pub fn change_before(speller: Speller, letter: Letter, blank: Size) -> Suggestio
   }
 
   word = try letter_words.at(speller, letter.text, blank).last()
+
+  // After a no-break space, the run may go on with a number or an address.
+  if words.is_left_alone(letter.text[word.end..blank]) { return none }
+
   if letter_words.pair_ending_with(speller, letter.text, word) is some(pair)
       and change_for(speller, letter, pair) is some(change) {
     return change

@@ -1,14 +1,16 @@
-// The ways that one word can be written: with or without capitals, and with either apostrophe.
+// The ways that one word can be written: with or without capitals, and with any kind of
+// apostrophe or hyphen.
 import unicode
+import ./hyphens
 
 // Returns what all the ways of writing a word have in common.
 pub fn key_of(word: Str) -> Text {
   if word.is_ascii() { word.lower_ascii() } else { unicode.fold_simple(normalized(word)) }
 }
 
-// Makes apostrophes straight, and joins accents to their letters.
+// Makes apostrophes straight and hyphens plain, and joins accents to their letters.
 pub fn normalized(word: Str) -> Text {
-  if word.is_ascii() { word } else { unicode.nfc(word).replace("’", "'") }
+  if word.is_ascii() { word } else { unicode.nfc(hyphens.plain(word)).replace("’", "'") }
 }
 
 type Shape = as_listed | capitalized | all_capitals

@@ -31,7 +31,7 @@ fn rejoined(speller: Speller, text: Str, pieces: [Span]) -> List<Span> {
   while index < pieces.size {
     left = pieces[index]
     if pieces.get(index + 1) is some(right)
-        and right.start == left.end + 1
+        and is_one_key_apart(text, left, right)
         and is_slip(speller, text[left.start..right.end]) {
       found.push(Span { start: left.start, end: right.end })
       index += 2
@@ -42,6 +42,10 @@ fn rejoined(speller: Speller, text: Str, pieces: [Span]) -> List<Span> {
   }
 
   found
+}
+
+fn is_one_key_apart(text: Str, left: Span, right: Span) -> Bool {
+  right.start == words.skip_soft_hyphens(text, words.skip_soft_hyphens(text, left.end) + 1)
 }
 
 fn is_slip(speller: Speller, pair: Str) -> Bool {

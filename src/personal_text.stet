@@ -47,10 +47,15 @@ pub fn parse_entry(line: Str) -> Entry? {
     }
   }
 
-  :correction(
-    Correction { typo: capitals.key_of(first), fix: try single_spaced(parts[0]) },
-    history,
-  )
+  :correction(Correction { typo: typo_of(first), fix: try single_spaced(parts[0]) }, history)
+}
+
+// A key has plain hyphens, which can make it read as something else in the file. Such a mistake is
+// never a word of a letter, so it stays as it was written.
+fn typo_of(written: Str) -> Text {
+  key = capitals.key_of(written)
+  reads_back = single_spaced(key) == key and not key.starts_with("#") and not key.contains("->")
+  if reads_back { key } else { written }
 }
 
 fn single_spaced(text: Str) -> Text? {

@@ -1,6 +1,7 @@
 // Decides which words are accepted.
 import ./capitals
 import ./endings { Ending }
+import ./hyphens
 import ./letter_words
 import ./personal { Personal }
 import ./slips
@@ -41,7 +42,8 @@ pub fn Speller.edit_personal(edit self, change: nonblocking fn(edit Personal)) {
 
 // A word with hyphens is accepted if it's known as a whole, or if all of its parts are.
 pub fn Speller.accepts(self, word: Str) -> Bool {
-  @knows(word) or (word.has('-') and word.split('-').all(part => @knows(part)))
+  plain = hyphens.plain(word)
+  @knows(plain) or (plain.has('-') and plain.split('-').all(part => @knows(part)))
 }
 
 // A phrase is one word, or several with single spaces between them.
@@ -49,10 +51,14 @@ pub fn Speller.accepts_phrase(self, phrase: Str) -> Bool {
   phrase.split(' ').all(word => @accepts(word))
 }
 
-// Gives each word the capitals that it needs to be accepted. Returns none if that isn't enough.
+// Gives each word plain hyphens, and the capitals that it needs to be accepted. Returns none if
+// that isn't enough.
 pub fn Speller.spell_phrase(self, phrase: Str) -> Text? {
   var spelled = List<Text>()
-  for word in phrase.split(' ') { spelled.push(try (@spell(word) else @spell_parts(word))) }
+  for word in hyphens.plain(phrase).split(' ') {
+    spelled.push(try (@spell(word) else @spell_parts(word)))
+  }
+
   spelled.join(" ")
 }
 

@@ -1,6 +1,7 @@
 // The corrections for an unknown word, and their order.
 import ./capitals
 import ./endings
+import ./hyphens
 import ./letter { Span }
 import ./letter_words
 import ./personal { Correction, Personal }
@@ -20,7 +21,8 @@ const max_habit_steps = 3
 const punctuation_cost = -1000
 
 // An offer to put `text` in place of `span`. `correction` is what accepting it would teach.
-pub data Suggestion { span: Span, text: Text, correction: Correction, cost: Int }
+// `plain_text` has plain hyphens, so that their kind doesn't change its alphabetical place.
+pub data Suggestion { span: Span, text: Text, plain_text: Text, correction: Correction, cost: Int }
 
 // Returns the corrections for a word of the letter, the best first.
 pub fn suggest(speller: Speller, letter: Str, word: Span) -> List<Suggestion> {
@@ -66,11 +68,12 @@ pub fn suggest(speller: Speller, letter: Str, word: Span) -> List<Suggestion> {
 
 // The lowest comes first. No two suggestions tie, so their order never depends on how the words
 // were stored or found.
-fn rank(personal: Personal, offer: Suggestion) -> (Int, Int, Text, Text, Size, Size, Text) {
+fn rank(personal: Personal, offer: Suggestion) -> (Int, Int, Text, Text, Text, Size, Size, Text) {
   times = Int(personal.times_accepted(offer.correction))
   (
     -times,
     offer.cost,
+    offer.plain_text,
     offer.text,
     offer.correction.fix,
     offer.span.start,
@@ -156,12 +159,15 @@ pub fn recalled(speller: Speller, letter: Str, span: Span, correction: Correctio
   }
 
   typed = span.of(letter)
-  text = styled(speller, typed, try speller.spell_phrase(correction.fix))
+  plain_text = styled(speller, typed, try speller.spell_phrase(correction.fix))
+
+  // The dictionary's kind of hyphen is only for a word that had none of its own.
+  text = hyphens.in_style_of(typed, hyphens.in_style_of(correction.fix, plain_text))
 
   // Capitals can change a word, as when a dotless ı becomes an I.
   if text == typed or capitals.key_of(text) != capitals.key_of(correction.fix) { return none }
 
-  Suggestion { span, text, correction, cost: Int.min_value() }
+  Suggestion { span, text, plain_text, correction, cost: Int.min_value() }
 }
 
 fn guessed(speller: Speller, letter: Str, span: Span) -> List<Suggestion> {
@@ -182,9 +188,11 @@ fn guessed(speller: Speller, letter: Str, span: Span) -> List<Suggestion> {
 
     correction = Correction { typo, fix }
     discount = habit_step * min(habits.get(difference(correction)) else 0, max_habit_steps)
+    plain_text = styled(speller, typed, fix)
     found.push(Suggestion {
       span,
-      text: styled(speller, typed, fix),
+      text: hyphens.in_style_of(typed, plain_text),
+      plain_text,
       correction,
       cost: cost - discount,
     })
@@ -197,7 +205,7 @@ fn guesses_for(speller: Speller, typed: Str) -> Map<Text, Int> {
   typo = capitals.key_of(typed)
 
   // Two spaces make three words, so it's no use trying every slip on anything longer than those.
-  var guesses = if typed.size > 3 * speller.longest_word_bytes() {
+  var guesses = if hyphens.plain(typed).size > 3 * speller.longest_word_bytes() {
     Map<Text, Int>()
   } else if typo.has(' ') {
     slips.space_guesses(typo)
@@ -214,10 +222,11 @@ fn guesses_for(speller: Speller, typed: Str) -> Map<Text, Int> {
 
 // A word that's only listed whole, such as "e-mail", can't have a capital for each part.
 fn styled(speller: Speller, typed: Str, fix: Str) -> Text {
-  if capitals.in_style_of_each_part(typed, fix) is some(text) and speller.accepts_phrase(text) {
+  plain = hyphens.plain(typed)
+  if capitals.in_style_of_each_part(plain, fix) is some(text) and speller.accepts_phrase(text) {
     text
   } else {
-    capitals.in_style_of(typed, fix)
+    capitals.in_style_of(plain, fix)
   }
 }
 

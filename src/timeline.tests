@@ -229,7 +229,7 @@ fn use_menu(edit app: App, edit model: Model, key: Key) {
     app.apply_to_menu(:add_word)
     model.end_run()
     model.add_step(copy model.now)
-    model.teach(:word(copy open.word.of(model.now.text)))
+    model.teach(:word(as_read(open.word.of(model.now.text)).0))
     return
   }
 
