@@ -588,3 +588,31 @@ test "two editors that save at once keep one's undo and the other's new word" wi
     expect dictionary_in("mine")?.words.keys() == ["quux"]
   })
 }
+
+test "a \"never\" that's added along with a bad line outlasts an acceptance" with scenarios {
+  on_machine(() => {
+    write_file("words", sample_words)
+    write_file("mine", "teh -> the, accepted 2")
+    editor = start_editor()
+    write_file("mine", "teh -> the, accepted 2, never\nNew York")
+    press(editor, save, "line 2 isn't a word")
+    press(editor, "teh\t\r", "from now on")
+    write_file("mine", "teh -> the, accepted 2, never")
+    expect_saved(editor, "the", "teh -> the, accepted 3, never")
+    finish(editor, " teh ")
+    expect read_file("letter") == "the teh "
+  })
+}
+
+test "a \"never\" that's added just before an undo stands, with the editor's count" with scenarios {
+  on_machine(() => {
+    write_file("words", sample_words)
+    write_file("mine", "teh -> the, accepted 1")
+    editor = start_editor()
+    editor.type_text("teh\t\r")
+    expect_saved(editor, "the", "teh -> the, accepted 2")
+    write_file("mine", "teh -> the, accepted 9, never")
+    editor.type_text(undo)
+    expect_saved(editor, "teh", "teh -> the, accepted 1, never")
+  })
+}
