@@ -172,6 +172,13 @@ pub fn merge(base: Personal, mine: Personal, take theirs: Personal) -> Personal 
       }
   }
 
+  // Whatever I've done to an entry, a "never" that they've added to it isn't lost.
+  claim every key, history in (old theirs).corrections {
+    if history.mode is :never_automatic and base.mode_of(key) != history.mode {
+      result.mode_of(key) == history.mode
+    }
+  }
+
   claim result.comments == (old theirs).comments
 
   theirs.words.retain(word => mine.words.has(word) or not base.words.has(word))

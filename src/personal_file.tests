@@ -1,5 +1,5 @@
 import system { FakeDisk, FakeEnv }
-import ./personal { Correction }
+import ./personal { Correction, History, Mode }
 
 with Fs, Disk, FileInfo, FileControl = FakeDisk.new()
 with Env = FakeEnv { vars: Map.of_pairs([("XDG_DATA_HOME", "share")]) }
@@ -113,4 +113,36 @@ test "a file that can't be written is copied once, unless that copy will no long
   Fs.max_file_size = 1000
   _ = file.sync("mine", dictionary)
   expect file.losses is [loss] and read(loss.copy_path) == dictionary
+}
+
+fn with_teh(history: History?) -> Personal {
+  var dictionary = Personal {}
+  if history is some(its) { dictionary.put(:correction(teh, its)) }
+  dictionary
+}
+
+test "whatever the editor has done to an entry, a \"never\" that's added in the file stands" {
+  known = Mode.all.flat_map(mode => [1, 2].map(times => History { accepted: u32(times), mode }))
+  histories = known.map(history => some(history)) + [none]
+  before = each(histories.filter(history => history?.mode != Mode.never_automatic))
+  details = each("accepted 9, never", "always, accepted 9, never", "never, accepted 9, always")
+  for in_editor in histories {
+    io.save("mine", personal_text.format(with_teh(before)))
+    var file = PersonalFile.open("mine").0
+    io.save("mine", "teh -> the, {details}\nNew York")
+    expect file.sync("mine", with_teh(in_editor)) fails personal_text.BadLine { number: 2 }
+
+    io.save("mine", "teh -> the, {details}")
+    accepted = if in_editor == before { 9 } else { in_editor?.accepted else 9 }
+    expected = with_teh(History { accepted, mode: :never_automatic })
+    expect file.sync("mine", with_teh(in_editor)) == expected and read("mine") == expected
+  }
+}
+
+test "a \"never\" that the file already had can still be taken off in the editor" {
+  io.save("mine", "teh -> the, accepted 2, never")
+  var file = PersonalFile.open("mine").0
+  io.save("mine", "teh -> the, accepted {each(2, 9)}, never")
+  in_editor = with_teh(each(none, some(History { accepted: 2 })))
+  expect file.sync("mine", in_editor) == in_editor
 }
