@@ -17,6 +17,7 @@
 11. A word that I put back is still left alone wherever undo or redo brings it back.
 12. Ctrl-A changes nothing in my letter but that mistake, and never part of a word, whatever kind of hyphen it has.
 13. One Ctrl-Z takes back all that Ctrl-A did, in the letter and in the dictionary.
+14. Taking in the dictionary's file never loses a "never" that I added there.
 
 ## Other rules
 - A correction becomes automatic by itself once it's three acceptances ahead of every other correction of the same mistake.
@@ -34,7 +35,8 @@
 - A word is finished once something else is typed after it, the cursor is moved, or Ctrl-Z or Ctrl-Y is pressed.
 - Corrections undo one slip on a QWERTY keyboard, or two likely ones in a word of 5 to 20 letters. Among equally likely ones, small words come first, and words made with an ending, names and very short words last. Ties go alphabetically. An unlikely slip isn't undone if it gives a single letter other than "a" or "I", or a name that has also lost its capital, and no slip is looked for in a word of over 200 letters, or in text that's over three times as long as any word. A missing hyphen is only put in if some listed word has one.
 - A correction that has been accepted before comes ahead of all that haven't. The same slip, such as "ei" for "ie", also counts as likelier in other words.
-- If the dictionary's file and the editor both change one entry before the file is taken in, up to two seconds later, the editor's change wins, even if it's an undo or a redo, and no copy has the file's line. Saving sorts the file, and moves its comments to the top. If it has several lines for one correction, the highest count stands, and "never" comes before "always".
+- If the dictionary's file and the editor both change one entry before the file is taken in, the editor's change wins, even if it's an undo or a redo, and no copy has the file's line. But a "never" that was added in the file stands, with the editor's count, or with the file's if the editor had removed the entry. The file is taken in within two seconds, unless it has a bad line.
+- Saving sorts the dictionary's file, and moves its comments to the top. If it has several lines for one correction, the highest count stands. "Never" comes before "always", on one line or on several.
 - Any text in the dictionary's file that can be understood is taken in, even none. A file that's deleted while the editor runs is written again, and one that can't be understood counts as unsaved.
 - The copy that's made before a loss includes what the editor hadn't saved yet. A second editor counts as another program, an entry whose capitals are changed counts as removed, and one that loses its "never" counts as lowered. The latest loss stays at the top of both screens, and all of them are printed when the program ends.
 - A key that withdraws the question about removing an entry also does its usual job, unless it's Esc.

@@ -45,7 +45,7 @@ The dictionary is ~/.local/share/spell/personal.txt (or spell/personal.txt under
     ds -> dear sir, always
     fomr -> form, accepted 7, never
 
-A "never" covers every correction of that mistake that differs only in capitals or the kind of apostrophe or hyphen, even one that's marked "always". Those are still offered, and keep their own lines, counts and marks.
+A "never" covers every correction of that mistake that differs only in capitals or the kind of apostrophe or hyphen, even one that's marked "always". Those are still offered, and keep their own lines, counts and marks. A "never" that you add in the file stands, whatever the editor did to that entry before taking it in.
 
 If a change to the dictionary's file removes an entry, lowers a count or takes off a "never", the running editor first saves the dictionary as it was, to a new file such as old-dictionary-1.txt beside the copies of unsaved work. It tells you how many entries were affected, and the copy's name. You can give the copy to `--personal`, or paste its lines back. Until a copy can be written, the editor keeps its entries, leaves the file alone and warns you. It never removes a copy.
 
@@ -67,7 +67,7 @@ The numbers are those of the rules in NOTES.md. These limits apply to all of the
    - Any other character goes in as you typed it, unless it's + or the digit of a choice in the open menu.
 6. **Your files.** When the editor's screen closes or fails, the letter is written to its file or found to be there already. If not, it's printed and the run fails. The run also fails if saving the dictionary reports an error.
    - Saving the letter only asks to replace the editor's own text, or the version of the file that the editor has on record. Keeping that record right between saves is only tested, so noticing another program's change is only partly proved.
-   - Merging two versions of the dictionary keeps each side's changes, and the editor's where both changed one entry. That a save merges the right versions, and writes the result to the file, is only tested.
+   - Merging two versions of the dictionary keeps each side's changes, and the editor's where both changed one entry, except as 14 says. That a save merges the right versions, and writes the result to the file, is only tested.
    - Also only tested are saving every two seconds, power cuts, the dictionary's format, printing the dictionary and the exit code. So are the copies of unsaved work, which are all that's left of it if the window has closed.
 7. **Your entries.** A save takes no entry from the editor, lowers no count and removes no "never", unless copying the dictionary as it was has succeeded. No copy replaces a file. What's in the copy, that it's made before the dictionary's file is written, what you're told, and changes on the dictionary's screen are only tested.
 8. **"Never".** A space or a line break never sets off a correction that your dictionary says "never" to, capitals and apostrophes aside. You can still make it yourself, from the menu, with Ctrl-A or by redo.
@@ -77,6 +77,7 @@ The numbers are those of the rules in NOTES.md. These limits apply to all of the
 12. **Ctrl-A.** It puts the selected choice in, adds one to its count and changes no other entry. Any other text that it replaces is spelled as that mistake is, capitals and apostrophes aside, and is misspelled, unmarked and clear of addresses and digits. It's replaced by accepted words, and the rest of the letter stays as it was. That those words are the correction's is checked on every call. With no menu or no choice, nothing changes.
     - That it finds every place, which of two overlapping places wins, each place's capitals and where the cursor goes are only tested. So is that it replaces only whole words.
 13. **Undoing Ctrl-A.** Ctrl-Z straight after a Ctrl-A that accepted a choice gives back exactly the text, the cursor and the dictionary. If other keys or changes come between them, 9 and 10 apply.
+14. **A "never" in the file.** Merging keeps a "never" that the file has gained, whatever the editor did to that entry. If the editor changed the entry, its count wins, and if it removed the entry, the file's line stands. Reading the file, and that a save merges the right versions, are only tested.
 
 The claims about what keys do (3, 4, 5, 12, 13 and the first sentence of 9) are in src/key_rules.stet. They hold in any state of the letter's screen.
 

@@ -152,7 +152,8 @@ pub fn count_lost(before: Personal, after: Personal) -> Int {
     })
 }
 
-// Combines two dictionaries that both began as `base`. If both have changed an entry, mine wins.
+// Combines two dictionaries that both began as `base`. If both have changed an entry, mine wins,
+// except over a "never" that they've added.
 pub fn merge(base: Personal, mine: Personal, take theirs: Personal) -> Personal {
   claim every word: Text {
     result.words.has(word)
@@ -164,12 +165,15 @@ pub fn merge(base: Personal, mine: Personal, take theirs: Personal) -> Personal 
   }
 
   claim every key: Correction {
-    result.corrections.get(key)
-      == if mine.corrections.get(key) != base.corrections.get(key) {
-        mine.corrections.get(key)
-      } else {
-        (old theirs).corrections.get(key)
-      }
+    if mine.corrections.get(key) == base.corrections.get(key) {
+      result.corrections.get(key) == (old theirs).corrections.get(key)
+    } else if (old theirs).mode_of(key) is some(:never_automatic)
+        and base.mode_of(key) is not some(:never_automatic) {
+      result.times_accepted(key)
+        == (mine.corrections.get(key)?.accepted else (old theirs).times_accepted(key))
+    } else {
+      result.corrections.get(key) == mine.corrections.get(key)
+    }
   }
 
   // Whatever I've done to an entry, a "never" that they've added to it isn't lost.
@@ -183,10 +187,23 @@ pub fn merge(base: Personal, mine: Personal, take theirs: Personal) -> Personal 
 
   theirs.words.retain(word => mine.words.has(word) or not base.words.has(word))
   theirs.words.add_all(mine.words.difference(base.words))
-  theirs.corrections.retain((key, _) => mine.corrections.has(key) or not base.corrections.has(key))
+  theirs.corrections.retain((key, history) => {
+    mine.corrections.has(key) or not base.corrections.has(key) or adds_never(base, key, history)
+  })
+
   for key, history in mine.corrections {
-    if base.corrections.get(key) != history { theirs.corrections[key] = history }
+    if base.corrections.get(key) == history { continue }
+
+    if edit theirs.corrections.get(key) is some(their) and adds_never(base, key, their) {
+      their.accepted = history.accepted
+    } else {
+      theirs.corrections[key] = history
+    }
   }
 
   theirs
+}
+
+fn adds_never(base: Personal, key: Correction, history: History) -> Bool {
+  history.mode is :never_automatic and base.mode_of(key) != history.mode
 }

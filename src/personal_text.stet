@@ -41,7 +41,7 @@ pub fn parse_entry(line: Str) -> Entry? {
   for detail in parts[1..] {
     match detail.words().list() {
       ["accepted", times] => history.accepted = try u32.of(try times.to_int())
-      ["always"] => history.mode = :always
+      ["always"] => if history.mode is :learning { history.mode = :always }
       ["never"] => history.mode = :never_automatic
       else => return none
     }
