@@ -671,3 +671,34 @@ test "a correction drops a soft hyphen, and keeps the word's own kind of hyphen"
   var desk = Desk.with_draft(typed)
   expect desk.after("\t\r") == corrected and desk.entries() == "{entry}, accepted 1\n"
 }
+
+const automatic_teh = "teh -> the, always"
+
+test "a put-back word that's erased keeps its place, and an earlier word doesn't take it" {
+  var desk = Desk.with_draft("teh cat", automatic_teh)
+  expect desk.after(" teh {backspace.repeat(10)}") == "teh|"
+  if each(true, false) {
+    expect desk.after(" cat teh ") == "the cat teh |"
+  } else {
+    expect desk.after("{pasted(" cat teh dog teh")}\t{everywhere}") == "the cat teh dog the|"
+    expect desk.bottom_line().starts_with("Corrected \"teh\" in 2 places.")
+  }
+}
+
+test "a put-back word's place is counted in words, so those before it can be mended" {
+  (typed, erased, again, letter) = each(
+    ("my ct teh ", 6, "at teh ", "my cat teh |"),
+    ("my ct teh ", 7, "big cat teh ", "my big cat the |"),
+    ("dont teh ", 5, "\t\r teh ", "don't teh |"),
+  )
+  var desk = Desk.with_dictionary(automatic_teh)
+  expect desk.after(typed + backspace.repeat(1 + erased) + again) == letter
+}
+
+test "after a sentence is undone, only mistakes in the same places go uncorrected" {
+  var desk = Desk.with_dictionary(automatic_teh)
+  expect desk.after("so teh cat and teh dog {undo.repeat(8)}") == "|"
+  (typed, letter) =
+    each(("teh house and teh car ", "the house and the car |"), ("so teh ", "so teh |"))
+  expect desk.after(typed) == letter
+}
