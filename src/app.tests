@@ -509,3 +509,86 @@ test "a space corrects the word whose punctuation it follows, even across a no-b
   text = "teh\u{a0}" + each("", "5 ", "a.com ", "www. ", "cat ")
   expect after_typing(text) == text
 }
+
+table Filler | text: Str {
+  mistake    | "teh"
+  capital    | "(Teh)"
+  short      | "a"
+  long       | "well-known,"
+  slip       | "don;t"
+  number     | "2nd"
+  wide       | "é日"
+}
+
+type Fillers = List<Filler> where it.size <= 4
+type Erasing = backspaces | undos
+
+fn spaced(fillers: [Filler]) -> Text { fillers.map(filler => "{filler.text} ").join("") }
+
+// Returns the number of each word that's left alone as put back, counting from 0.
+fn App.spared_words(self) -> List<Int> {
+  words.all_words(@letter.text)
+    .filter(word => @letter.is_kept(word))
+    .map(word => @letter.text[..word.start].count(" "))
+}
+
+// The letter has `before` and `after`. Between them `erased` and a put-back "teh" are written and
+// erased, and `again` is written instead.
+test "only a word that's written in an erased put-back word's place is spared for it" (
+  before: Fillers,
+  erased: Fillers,
+  again: Fillers,
+  after: Fillers,
+  erasing: Erasing,
+  is_pasted: Bool,
+) {
+  var app = new_app().with_letter(spaced(before) + spaced(after))
+  app.letter.move_to(spaced(before).size)
+  app.apply(:paste(spaced(erased)))
+  app.type_in("teh <")
+  app.type_in(if erasing is :undos { "%%" } else { "<".repeat(spaced(erased).char_count() + 4) })
+  expect app.letter.text == spaced(before) + spaced(after) and app.spared_words() == []
+
+  // Nothing is corrected from here on, so that every mistake stays to be asked about.
+  app.set_personal(Personal {})
+  for written, filler in again {
+    if is_pasted { app.apply(:paste("{filler.text} ")) } else { app.type_in("{filler.text} ") }
+    is_back = written >= erased.size and again[erased.size] is :mistake | :capital
+    expect app.spared_words() == if is_back { [before.size + erased.size] } else { [] }
+  }
+}
+
+// `keys` begin where a put-back word has just been erased from between `before` and `after`.
+fn spared_after(before: Str, mistake: Str, after: Str, keys: Str) -> List<Int> {
+  var app = new_app().with_letter(before + after)
+  app.letter.move_to(before.size)
+  app.type_in("{mistake} <{"<".repeat(mistake.size + 1)}")
+  app.set_personal(Personal {})
+  app.type_in(keys)
+  app.spared_words()
+}
+
+test "a word that was in the letter isn't spared, however it's touched in a put-back word's place" {
+  keys = each("", "x<", "\"", "t>", "~~~ ", "~~~<h", "~~~> ", "~~~x<", ">>>%", ">>>%~~~ ", ">>>%&%")
+  expect spared_after("a ", "teh", "teh cat", keys) == []
+}
+
+test "a word that's written somewhere else isn't spared when it slides into the place" {
+  expect spared_after("", "teh", "", "a teh^>>" + each("", "$ ", "$,")) == []
+}
+
+test "a word is spared in the place however it comes to be typed there" {
+  keys =
+    each("th^~~~e", "txeh^~~~>", "te^I$h", "big cat^~~>>>>$<<<teh", "te^~~~~ cat^~~~~h", "x%teh")
+  expect spared_after("a ", "teh", "", keys) == [1]
+}
+
+test "half of a put-back pair doesn't take in a word that was in the letter" {
+  var app = new_app().with_letter("ecat")
+  app.type_in("^th ecat <<<<<<")
+  expect app.letter.text == "th ecat" and not app.spared_words().has(1)
+}
+
+test "what undo brings back of a put-back word can be typed out again" {
+  expect after_typing("teh <<<$<<%h ") == "teh " and after_typing("a teh %%%&teh ") == "a teh "
+}

@@ -7,6 +7,7 @@ import ./personal_text
 import ./speller { Speller }
 import ./suggestions { Suggestion }
 import ./word_list { WordList }
+import ./words
 
 table Piece  | text: Str {
   typo       | "teh"
@@ -364,4 +365,36 @@ test "they agree in long runs too, where steps pile up on the same words" {
   }
 
   compare(keys)
+}
+
+// Puts one word back between others that are spelled alike, and then presses the keys.
+fn expect_no_other_spared(keys: [Key]) {
+  var app = App.new("", Speller.new(WordList.parse("and cat the")))
+  var model = Model { dictionary: personal_text.parse("teh -> the, always") }
+  app.set_personal(model.dictionary)
+  for key in [Key.paste(:set_off), :paste(:set_off), :paste(:set_off), :left(8)] {
+    press(edit app, edit model, key)
+  }
+
+  first_new_id = model.next_id
+  for key in [Key.write(:set_off), :backspace(1)] { press(edit app, edit model, key) }
+
+  // So no other word is corrected and put back, unless the keys teach a correction again.
+  model.dictionary = Personal {}
+  app.set_personal(model.dictionary)
+  for key in keys {
+    press(edit app, edit model, key)
+    if model.put_back.size > 1 { return }
+
+    spared = words.all_words(model.now.text).filter(word => app.letter.is_kept(word))
+    expect spared.size <= 1
+    expect spared.all(word => model.now.ids[word.start..word.end].any(id => id >= first_new_id))
+  }
+}
+
+test "after any keys, putting one word back has spared none that was in the letter" (
+  erased: Times,
+  keys: List<Key>,
+) {
+  expect_no_other_spared([Key.backspace(erased)] + keys)
 }
