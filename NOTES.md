@@ -18,11 +18,15 @@
 12. Ctrl-A changes nothing in my letter but that mistake, and never part of a word, whatever kind of hyphen it has.
 13. One Ctrl-Z takes back all that Ctrl-A did, in the letter and in the dictionary.
 14. Taking in the dictionary's file never loses a "never" that I added there.
+15. Putting one word back never spares another that's already in my letter.
 
 ## Other rules
 - A correction becomes automatic by itself once it's three acceptances ahead of every other correction of the same mistake.
 - A "never" for two words doesn't stop a correction of one of them, so "a teh -> a the, never" doesn't stop "teh -> the".
-- Backspace or undo stops a correction for that spelling in that place, whatever its capitals, until the program ends. That outlasts edits around the word and typing it again, even in quotes or along with the text before it, and stops corrections that take in a neighboring word too.
+- Backspace or undo stops a correction for that spelling in that place, whatever its capitals, until the program ends. That outlasts edits around the word or inside it, and stops corrections that take in a neighboring word too.
+- A put-back word that's erased or undone keeps its place, counted in words from where the erasing stopped. Only a word of that spelling that I type or paste in that place is left alone for it. One that slides there isn't, and nor is one that undo or redo brings, unless it's the put-back word itself.
+- In counting that place, a word counts if it starts at or after where the erasing stopped. Numbers count, and punctuation doesn't. "well-known" and "don;t" are one word each, and "ti,e" and "example.com" are two. Words that Delete took before reaching the put-back word don't count, and more erasing back from that point does.
+- A word counts as already in my letter if any of its letters was there when a put-back word last lost one.
 - In telling whether a list is full, a word that's listed twice counts once, capitals have to match ("Cats" isn't "cat" plus "s"), and my dictionary's words don't count.
 - The endings are -s, -ed, -ing, -er, -ers, -est, -ly, -ness, 's and the usual contractions, with the English rules for joining them ("stopped", "carries", "hoping"). The list doesn't say which words are verbs or irregular, so "childs" is accepted. Names take only -s and 's, and small words such as "the" and "that" take only endings with apostrophes. A few common exceptions are known, such as "having", "ours", "won't" and "publicly". No ending makes a small word with two of its later letters swapped, so "thy" doesn't bring "thier".
 - Where the rules allow two spellings ("occured", "occurred") and the list has one, the other is refused.

@@ -30,6 +30,8 @@ Ctrl-A corrects the same whole word, or the same two words with one space betwee
 
 A step is a word with its space, a run of Backspaces or of Deletes, a paste, a choice from the menu, a + or an automatic correction. Undo goes back without limit, across saves, to the letter as you opened it. Undoing a choice or a + also takes back what it taught your dictionary, and undoing an automatic correction does what Backspace does straight after it. What you change on the dictionary's screen or in its file isn't undone. Ctrl-Z doesn't suspend the program.
 
+A word that you put back and then erase or undo keeps its place, counted in words from where the erasing stopped. Only a word of that spelling that you type or paste in that place is left alone for it, never one that was already in the letter. The limit is that a different number of words before it makes a different place. If you erase `ct teh`, typing `cat teh` leaves "teh" alone, but typing `big cat teh` corrects it. Words that Delete took before reaching it don't count.
+
 Pasted text is checked as it reads. A soft hyphen doesn't split a word, U+2010 and U+2011 count as hyphens, and a no-break space ends an address or a number.
 
 Three punctuation keys have neighbors: `;` has l, p and the apostrophe, `,` has m, k and l, and `[` has p and the apostrophe. Two words joined by one of them count as one if a neighbor in its place makes an accepted word, capitals aside, and such words are its first guesses. So `don;t` is mended like any other mistake, while `yes,no` stays two words.
@@ -55,7 +57,7 @@ The numbers are those of the rules in NOTES.md. These limits apply to all of the
 - Reading keys from the terminal and drawing the screen are only tested.
 - Which words are accepted, with their endings and capitals, is only tested. "Misspelled" means not accepted.
 - Telling which spellings differ only in capitals, apostrophes or hyphens is only tested. "Capitals and apostrophes aside" covers kinds of hyphen too.
-- A word that you put back is protected by a hidden *mark*. Finding the word again after you edit it, or erase and retype it, is only tested, and REVIEWS.md has cases where that fails.
+- A word that you put back is protected by a hidden *mark*. Finding the word again after you edit it, or erase and retype it, is only tested. So is that no other word gets its mark (rule 15).
 
 1. **Accepted words.** Every choice in an open menu is made of words that are accepted with your dictionary as it is now.
 2. **Order.** In the menu, a correction that you've accepted more often is never below one that you've accepted less, and only those after the seventh are left out. Choosing one puts it in and adds one to its count, and counting it changes no other.
@@ -82,7 +84,7 @@ The numbers are those of the rules in NOTES.md. These limits apply to all of the
 The claims about what keys do (3, 4, 5, 12, 13 and the first sentence of 9) are in src/key_rules.stet. They hold in any state of the letter's screen.
 
 ## What's only tested
-The other keys and the screen, wrapping, that unknown words are underlined, which words a mark joins, which corrections are guessed and how likely each is. One test makes a slip in an accepted word and expects the word back. Undo, redo and Ctrl-A are compared with a slow model that keeps the whole letter for each step. Saving is tested with power cuts, failing disks, two editors at once, and files that another program changes or deletes.
+The other keys and the screen, wrapping, that unknown words are underlined, which words a mark joins, which corrections are guessed and how likely each is. One test makes a slip in an accepted word and expects the word back. Undo, redo and Ctrl-A are compared with a slow model that keeps the whole letter for each step, and can tell a word that was put back from another that's spelled alike. Saving is tested with power cuts, failing disks, two editors at once, and files that another program changes or deletes.
 
 test/run.py runs the built program with 500,000 words, 20,000 dictionary entries and a 1 MB letter. A key then takes about a millisecond, or about 80 ms if the whole letter is one paragraph. It also corrects 10,000 places in a 1 MB letter, where Ctrl-A takes about 60 ms, and undoing or redoing it about 10 ms.
 

@@ -583,6 +583,10 @@ test "a word is spared in the place however it comes to be typed there" {
   expect spared_after("a ", "teh", "", keys) == [1]
 }
 
+test "a word is spared in the place once it's parted from a number or an address that follows" {
+  expect spared_after("a ", "teh", each("2nd", "a.com"), "(teh) ") == [1]
+}
+
 test "half of a put-back pair doesn't take in a word that was in the letter" {
   var app = new_app().with_letter("ecat")
   app.type_in("^th ecat <<<<<<")

@@ -1,18 +1,21 @@
 // Follows a spelling that the writer has put back, as the letter is edited in it and around it.
 import ./capitals
+import ./fresh { Fresh }
 import ./letter { Span }
 import ./splices { Splice, Splices }
 import ./words
 
 pub data Kept {
-  // Where the spelling is, or what's left of it while it's being changed or typed again.
+  // Where the spelling is, or what's left of it while it's being changed. Once it has all gone,
+  // this is empty, and is where the erasing stopped.
   span: Span,
   key: Text,
   is_whole: Bool = true,
-  // How many bytes Backspace went on to delete once all of it had gone. The empty span moves back
-  // to its place as they're typed again.
-  overshoot: Size = 0,
+  // How many words there were between that place and the spelling.
+  words_before: Size = 0,
 }
+
+fn Kept.is_erased(self) -> Bool { not @is_whole and @span.size() == 0 }
 
 // Whether a whole mark is still on its word, if no edit was inside that.
 pub spec fn is_carried(before: Kept, after: Kept, edits: [Splice]) -> Bool {
@@ -26,7 +29,7 @@ pub spec fn is_carried(before: Kept, after: Kept, edits: [Splice]) -> Bool {
 }
 
 // Takes the last first, so that each span is still where it was.
-fn Kept.follow_each(edit self, edits: Splices) {
+fn Kept.follow_each(edit self, edits: Splices, starts: [Size]) {
   claim is_carried(old self, self, edits)
 
   spec was = self
@@ -43,71 +46,147 @@ fn Kept.follow_each(edit self, edits: Splices) {
           or edits[at - 1].span.end <= min(was.span.start, @span.start))
     }
 
-    @follow(splice.span, splice.text.size)
+    @follow(splice, starts)
   }
 }
 
-// `edited` has been replaced by `new_size` bytes.
-fn Kept.follow(edit self, edited: Span, new_size: Size) {
-  growth = new_size - edited.size()
-  if @span.size() == 0 and edited.end == @span.end {
-    step = if edited.size() == 0 { min(growth, @overshoot) } else { growth }
-    @overshoot = max(@overshoot - step, 0)
-    @move_by(step)
-  } else if edited.end <= @span.start {
-    @move_by(growth)
-  } else if edited.start < @span.end {
-    // Undo can delete it along with the text before it, which Backspace would take many keys to do.
-    if new_size == 0 and @span.end <= edited.end {
-      @overshoot += max(@span.start - edited.start, 0)
+// `starts` has the start of each word that's replaced, in order.
+fn Kept.follow(edit self, splice: Splice, starts: [Size]) {
+  edited = splice.span
+  if @is_erased() {
+    if edited.start >= @span.start { return }
+
+    // A word that's corrected where the erasing stopped is still before that place.
+    if edited.end < @span.start or (edited.end == @span.start and not splice.text.is_empty()) {
+      @move_by(splice.growth())
+    } else {
+      @erase_back_to(edited.start, starts)
     }
-
-    @span = Span { start: min(@span.start, edited.start), end: max(@span.end, edited.end) + growth }
+  } else if edited.end <= @span.start {
+    @move_by(splice.growth())
+  } else if edited.start < @span.end {
     @is_whole = false
+    left = splice.around(@span)
+    if left.size() > 0 { @span = left } else { @erase_back_to(edited.start, starts) }
   }
 }
 
-// Moves the marks, and makes them whole again where the edit has brought their spellings back.
-// `text` is the letter after the edits.
-//
-// Undo leaves a mark for each automatic correction that it goes past, so there may be thousands,
-// and they gather at the cursor. Unless `may_stray`, those that aren't back in their places are
-// left waiting, or every step that has such a spelling would have to keep them all.
-pub fn follow_all(edit marks: List<Kept>, text: Str, edits: Splices, may_stray: Bool) {
+fn Kept.erase_back_to(edit self, position: Size, starts: [Size]) {
+  @words_before += count_before(starts, @span.start) - count_before(starts, position)
+  @span = Span { start: position, end: position }
+}
+
+fn count_before(starts: [Size], position: Size) -> Int {
+  starts.partition_point(start => start < position)
+}
+
+// Moves the marks for edits that are about to be made to `text`. Returns whether any loses letters.
+pub fn follow_all(edit marks: List<Kept>, text: Str, edits: Splices) -> Bool {
   claim marks.size == (old marks).size
   claim every index in 0..marks.size { is_carried((old marks)[index], marks[index], edits) }
+
+  if marks.is_empty() { return false }
+
+  starts = edits.flat_map(splice => words.starts_in(text, splice.span))
+  var is_any_cut = false
+  for edit mark in marks {
+    size = mark.span.size()
+    mark.follow_each(edits, starts)
+    if mark.span.size() < size { is_any_cut = true }
+  }
+
+  is_any_cut
+}
+
+spec fn keeps_whole_marks(before: [Kept], after: [Kept]) -> Bool {
+  after.size == before.size and every index in 0..before.size {
+    if before[index].is_whole { after[index] == before[index] }
+  }
+}
+
+// Makes whole the marks whose spellings the edits have mended. `text` is the letter after them.
+pub fn find_changed(edit marks: List<Kept>, text: Str, fresh: Fresh, edits: Splices) {
+  claim keeps_whole_marks(old marks, marks)
 
   edited = splices.extent(edits)
   changed = Span { start: edited.start, end: edited.end + edits.sum(splice => splice.growth()) }
   near = widened(text, widened(text, changed))
-  var taken = Set<Span>(), found = Findings()
-  for edit mark in marks {
-    mark.follow_each(edits)
-    if mark.overshoot == 0 and mark.ends_in(near) {
-      mark.look_again(text, edit found, Set())
-      if mark.is_whole { taken.put(mark.span) }
-    }
-  }
 
-  // One that's on its way back passes by a word that has a mark of its own.
-  if may_stray {
-    for edit mark in marks {
-      if mark.overshoot > 0 and mark.ends_in(near) { mark.look_again(text, edit found, taken) }
+  // Many marks may be on one word.
+  var found = Map<(Size, Text), List<Span>>()
+  for edit mark in marks {
+    if mark.is_whole or mark.is_erased() or not near.start <= mark.span.end <= near.end { continue }
+
+    pieces = found.get_or_insert_by((mark.span.end, mark.key), () => mark.find_again(text))
+
+    // Half of "th ecat" mustn't take in a word that was there beside it.
+    if not pieces.is_empty()
+        and pieces.all(piece => piece.overlaps(mark.span) or fresh.covers(piece)) {
+      mark = Kept { span: extent_of(pieces), key: mark.key }
     }
   }
 }
 
-fn Kept.ends_in(self, span: Span) -> Bool { span.start <= @span.end <= span.end }
+// Returns a span that overlaps each word that an edit to `text` is about to make: those that it
+// writes in, or parts from what follows. Returns none if that can't bring an erased spelling back.
+pub fn written_by(marks: [Kept], text: Str, edits: Splices) -> Span? {
+  [splice] = edits else return none
+  if not marks.any(mark => mark.is_erased()) { return none }
 
-// What `find_again` has returned, for each position and spelling.
-type Findings = Map<(Size, Text), Span?>
+  run = words.run_around(text, splice.span.start)
+  untouched = words.words_of(text, run).last_where(word => word.end <= splice.span.start)
+  Span { start: untouched?.end else run.start, end: splice.new_span().end }
+}
 
-fn Kept.look_again(edit self, text: Str, edit found: Findings, taken: Set<Span>) {
-  if not @is_whole
-      and found.get_or_insert_by((@span.end, @key), () => @find_again(text)) is some(span)
-      and not taken.has(span) {
-    self = Kept { span, key: @key }
+// Makes whole the erased marks whose spellings have just been written in their places. Undo leaves
+// a mark for each automatic correction that it goes past, so there may be thousands, and the words
+// are counted just once for them all.
+pub fn find_erased(edit marks: List<Kept>, text: Str, fresh: Fresh, written: Span) {
+  claim keeps_whole_marks(old marks, marks)
+
+  var keys = Set<Text>(), furthest = 0
+  for mark in marks {
+    if mark.is_erased() {
+      if not keys.has(mark.key) { keys.put(mark.key) }
+      furthest = max(furthest, mark.words_before)
+    }
   }
+
+  spans = spellings_at(text, written, keys).filter(span => fresh.covers(span))
+  first = spans.map(span => span.start).min() else return
+  counted = Span { start: words.back_by(text, first, furthest + 1), end: written.end }
+  starts = words.starts_in(text, counted)
+  by_place = Map.of(spans, span => {
+    ((count_before(starts, span.start), capitals.key_of(span.of(text))), span)
+  })
+
+  for edit mark in marks {
+    if mark.is_erased()
+        and mark.span.start >= counted.start
+        and by_place.get((count_before(starts, mark.span.start) + mark.words_before, mark.key))
+          is some(span)
+        and mark.span.start <= span.start {
+      mark = Kept { span, key: mark.key }
+    }
+  }
+}
+
+// Returns each place that overlaps the span and has one of these spellings.
+fn spellings_at(text: Str, span: Span, keys: Set<Text>) -> List<Span> {
+  near = words.words_near(text, widened(text, widened(text, span)))
+  var found = List<Span>()
+  for count in Set.of(keys.map(key => words.all_words(key).size)) {
+    for first in 0..=near.size - count {
+      place = extent_of(near[first..first + count])
+      if place.overlaps(span) and keys.has(capitals.key_of(place.of(text))) { found.push(place) }
+    }
+  }
+
+  found
+}
+
+fn extent_of(pieces: [Span]) -> Span {
+  Span { start: pieces[0].start, end: pieces[pieces.size - 1].end }
 }
 
 // Takes in one more run on each side.
@@ -122,23 +201,21 @@ fn Kept.move_by(edit self, bytes: Int) {
   @span = Span { start: @span.start + bytes, end: @span.end + bytes }
 }
 
-// Looks for the spelling at the end of what's left of it, or just after any punctuation there. It
-// may be in several pieces, as "th ecat" and "ti,e" are, and any of them may be the one there.
-fn Kept.find_again(self, text: Str) -> Span? {
+// Looks for the spelling at the end of what's left of it, and returns its pieces, if it's there. It
+// may have several, as "th ecat" and "ti,e" do, and any of them may be the one at that end.
+fn Kept.find_again(self, text: Str) -> List<Span> {
   run = words.run_around(text, @span.end)
-  piece = try words.words_of(text, run).first_where(word => word.end >= @span.end)
+  piece = words.words_of(text, run).first_where(word => word.end >= @span.end) else return []
   near =
     words.words_near(text, Span { start: max(run.start - 1, 0), end: min(run.end + 1, text.size) })
   at = near.find(piece) else panic("a run's words are near it")
   count = words.all_words(@key).size
-  for first in at + 1 - count..=at {
-    if near.get(first) is some(head) and near.get(first + count - 1) is some(tail) {
-      span = Span { start: head.start, end: tail.end }
-      if capitals.key_of(span.of(text)) == @key { return span }
-    }
+  for first in max(at + 1 - count, 0)..=min(at, near.size - count) {
+    pieces = near[first..first + count]
+    if capitals.key_of(extent_of(pieces).of(text)) == @key { return pieces }
   }
 
-  none
+  []
 }
 
 // Whether replacing these words would change the spelling. One that has become just a part of a
@@ -153,8 +230,9 @@ pub fn Kept.is_in(self, text: Str, span: Span) -> Bool {
 // Some of a letter's marks, by their positions in its list of them, which only grows.
 pub type Saved = Map<Size, Kept>
 
-// Returns the whole marks that an edit would take from their words: those that it's inside, and
-// those that it restores, which may have found their spellings elsewhere since they were saved.
+// Returns the marks that an edit would take from their words, or from what's left of those: the
+// ones that it's inside, and those that it restores, which may have found their spellings elsewhere
+// since they were saved.
 pub fn displaced(marks: [Kept], edited: [Span], restored: Saved = Map()) -> Saved {
   claim every index, mark in result { marks.get(index) == mark }
   claim every index in 0..marks.size {
@@ -165,14 +243,18 @@ pub fn displaced(marks: [Kept], edited: [Span], restored: Saved = Map()) -> Save
 
   var saved = Saved()
   for index, mark in marks {
-    if mark.is_whole and (mark.is_hit_by(edited) or restored.has(index)) { saved[index] = mark }
+    if not mark.is_erased() and (mark.is_hit_by(edited) or restored.has(index)) {
+      saved[index] = mark
+    }
   }
 
   saved
 }
 
+// What's left of a spelling can be made whole from beside it, and undo has to take that back too.
 fn Kept.is_hit_by(self, edited: [Span]) -> Bool {
-  edited.any(span => @span.start < span.end and span.start < @span.end)
+  reach = if @is_whole { 0 } else { @key.size }
+  edited.any(span => @span.start - reach < span.end and span.start - reach < @span.end)
 }
 
 pub fn restore(edit marks: List<Kept>, saved: Saved) {

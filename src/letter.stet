@@ -1,6 +1,7 @@
 // The text that's being written, and the cursor in it. Positions are byte offsets.
 import unicode
 import ./capitals
+import ./fresh { Fresh }
 import ./kept { Kept }
 import ./lessons { Lesson }
 import ./splices { Splice, Splices }
@@ -12,6 +13,8 @@ pub data Span { start: Size, end: Size } where start <= end
 pub fn Span.of(self, text: Str) -> Str { text[@start..@end] }
 
 pub fn Span.size(self) -> Size { @end - @start }
+
+pub fn Span.overlaps(self, other: Span) -> Bool { @start < other.end and other.start < @end }
 
 // Whether `after` is `before` with `replacement` in place of the span.
 pub spec fn is_replaced(before: [u8], span: Span, replacement: [u8], after: [u8]) -> Bool {
@@ -32,6 +35,8 @@ pub type Letter {
   // This lasts until the next edit or move.
   pub readonly undoable: AutomaticChange? = none,
   kept: Frozen<List<Kept>> = Frozen.of([]),
+  // What has been written since a put-back word last lost any of its letters.
+  fresh: Frozen<Fresh> = Frozen.of(Fresh.new()),
   timeline: Timeline = Timeline.new(),
 }
   claim @cursor <= @text.size and @text.is_boundary(@cursor)
@@ -154,8 +159,7 @@ fn Letter.make_edit(edit self, edits: Splices, deed: Deed, cursor_after: Size) {
 
   patch = @inverse_of(edits)
   @timeline.record(@text, @kept, Step { deed, patch, cursor_before: @cursor, cursor_after })
-  @splice(edits, cursor_after)
-  @kept.edit_value((edit marks) => kept.follow_all(edit marks, @text, edits, may_stray: true))
+  @splice(edits, cursor_after, is_new: true)
 }
 
 // Returns the patch that would take these edits back once they're made, and the marks restored.
@@ -166,11 +170,24 @@ fn Letter.inverse_of(self, edits: Splices, restored: kept.Saved = Map()) -> Patc
   }
 }
 
-// Every change to the text is made here.
-fn Letter.splice(edit self, edits: Splices, cursor: Size) {
+// Every change to the text is made here, and the marks follow it. Undo and redo aren't new.
+fn Letter.splice(edit self, edits: Splices, cursor: Size, is_new: Bool) {
   proved require @undoable is none
 
+  written = if is_new { kept.written_by(@kept, @text, edits) } else { none }
+  var is_any_cut = false
+  @kept.edit_value((edit marks) => { is_any_cut = kept.follow_all(edit marks, @text, edits) })
+  if is_any_cut { @fresh = Frozen.of(Fresh.new()) }
+  @fresh.edit_value((edit fresh) => {
+    for splice in reverse edits { fresh.follow(splice, is_new) }
+  })
+
   splices.apply(edits, edit @text)
+  @kept.edit_value((edit marks) => {
+    kept.find_changed(edit marks, @text, @fresh, edits)
+    if written is some(span) { kept.find_erased(edit marks, @text, @fresh, span) }
+  })
+
   if cursor > @text.size or not @text.is_boundary(cursor) {
     panic("the cursor would be outside the text")
   }
@@ -216,9 +233,8 @@ pub fn Letter.retrace(edit self, way: Way, relearn: nonblocking fn(Lesson) -> Le
   var step = try @timeline.begin(way)
   inverse = @inverse_of(step.patch.splices, step.patch.marks)
   cursor = if way is :undo { step.cursor_before } else { step.cursor_after }
-  @splice(step.patch.splices, cursor)
+  @splice(step.patch.splices, cursor, is_new: false)
   @kept.edit_value((edit marks) => {
-    kept.follow_all(edit marks, @text, step.patch.splices, may_stray: false)
     kept.restore(edit marks, step.patch.marks)
     if step.deed is :automatic(wording) {
       marks.push(Kept {

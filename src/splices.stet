@@ -9,6 +9,11 @@ pub fn Splice.growth(self) -> Int { @text.size - @span.size() }
 // Where its text is once it's put in, if nothing before it has changed.
 pub fn Splice.new_span(self) -> Span { Span { start: @span.start, end: @span.start + @text.size } }
 
+// Where a span that it touches is once it's made, taking in its text.
+pub fn Splice.around(self, span: Span) -> Span {
+  Span { start: min(span.start, @span.start), end: max(span.end, @span.end) + @growth() }
+}
+
 // There's at least one, and they're in order and don't overlap.
 pub type Splices = List<Splice>
   where it.size > 0 and every at in 1..it.size { it[at - 1].span.end <= it[at].span.start }

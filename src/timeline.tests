@@ -338,7 +338,11 @@ test "after any keys, the letter, the dictionary and the put-back words agree wi
 }
 
 test "they agree in long runs too, where steps pile up on the same words" {
-  var rng = random.new(each(0..40))
+  compare(long_run(each(0..40)))
+}
+
+fn long_run(seed: Int) -> List<Key> {
+  var rng = random.new(seed)
   var keys = List<Key>()
   for _ in 0..60 {
     piece = Piece.all[rng.below(Piece.all.size)]
@@ -364,7 +368,7 @@ test "they agree in long runs too, where steps pile up on the same words" {
     keys.push(choices[rng.below(choices.size)])
   }
 
-  compare(keys)
+  keys
 }
 
 // Puts one word back between others that are spelled alike, and then presses the keys.
@@ -376,7 +380,7 @@ fn expect_no_other_spared(keys: [Key]) {
     press(edit app, edit model, key)
   }
 
-  first_new_id = model.next_id
+  others = words.all_words(model.now.text).map(word => copy model.now.ids[word.start..word.end])
   for key in [Key.write(:set_off), :backspace(1)] { press(edit app, edit model, key) }
 
   // So no other word is corrected and put back, unless the keys teach a correction again.
@@ -388,7 +392,7 @@ fn expect_no_other_spared(keys: [Key]) {
 
     spared = words.all_words(model.now.text).filter(word => app.letter.is_kept(word))
     expect spared.size <= 1
-    expect spared.all(word => model.now.ids[word.start..word.end].any(id => id >= first_new_id))
+    expect spared.all(word => not others.has(copy model.now.ids[word.start..word.end]))
   }
 }
 
@@ -397,4 +401,12 @@ test "after any keys, putting one word back has spared none that was in the lett
   keys: List<Key>,
 ) {
   expect_no_other_spared([Key.backspace(erased)] + keys)
+}
+
+test "none is spared in long runs either" { expect_no_other_spared(long_run(each(0..40))) }
+
+test "none is spared after its letters have been run together with the put-back word's" {
+  expect_no_other_spared([:backspace(2), :delete(1), :backspace(5)])
+  expect_no_other_spared([:backspace(2), :delete(2), :undo(1), :backspace(2)])
+  expect_no_other_spared([:backspace(4), :add_word, :paste(:typo), :choose, :undo(2)])
 }
