@@ -702,3 +702,10 @@ test "after a sentence is undone, only mistakes in the same places go uncorrecte
     each(("teh house and teh car ", "the house and the car |"), ("so teh ", "so teh |"))
   expect desk.after(typed) == letter
 }
+
+test "a cursor that's just before a word stays before it when a correction is chosen" {
+  var desk = Desk.with_draft("teh cat")
+  expect desk.after("{letter_start}for \t{each("\r", "1")}") == "for |the cat"
+  expect desk.after(undo) == "for |teh cat" and desk.after(redo) == "for |the cat"
+  expect desk.after("me ") == "for me |the cat"
+}
