@@ -91,6 +91,12 @@ pub fn Letter.replace(edit self, span: Span, replacement: Str, deed: Deed = :sin
   claim @text.bytes
     == (old @text).bytes[..span.start] + replacement.bytes + (old @text).bytes[span.end..]
 
+  // Replacing some text never carries the cursor past any, unless it was inside.
+  claim if span.size() > 0 {
+    (if old @cursor <= span.start { @cursor == old @cursor })
+      and (if old @cursor >= span.end { @text.size - @cursor == (old @text).size - old @cursor })
+  }
+
   // Undo can reach every text that it could before, and the one before this edit if it's a new
   // step.
   claim if span.size() == 0 and replacement.is_empty() {

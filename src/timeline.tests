@@ -80,7 +80,7 @@ fn Model.change(edit self, span: Span, text: Str, run: Str = "") {
   new_ids = List.filled_by(text.size, at => @next_id + at)
   @now.ids = copy before.ids[..span.start] + new_ids + before.ids[span.end..]
   @next_id += text.size
-  if before.cursor >= span.start {
+  if before.cursor > span.start or span.size() == 0 {
     @now.cursor = max(before.cursor, span.end) + text.size - span.size()
   }
 
@@ -88,14 +88,9 @@ fn Model.change(edit self, span: Span, text: Str, run: Str = "") {
   @run = run
 }
 
-// The places are in order. A cursor that's just before one stays there.
+// The places are in order.
 fn Model.change_all(edit self, places: [Suggestion]) {
-  for place in reverse places {
-    cursor = @now.cursor
-    @change(place.span, place.text, "everywhere")
-    if cursor == place.span.start { @now.cursor = cursor }
-  }
-
+  for place in reverse places { @change(place.span, place.text, "everywhere") }
   @steps[@done - 1].after = @now
   @end_run()
 }

@@ -709,3 +709,18 @@ test "a cursor that's just before a word stays before it when a correction is ch
   expect desk.after(undo) == "for |teh cat" and desk.after(redo) == "for |the cat"
   expect desk.after("me ") == "for me |the cat"
 }
+
+test "wherever the cursor is, every key that chooses leaves it in its place in the text" {
+  (mistake, fix) = each(("teh", "the"), ("dont", "don't"), ("thec at", "the cat"))
+  text = "a {mistake} go"
+  for at in 0..=text.size {
+    var desk = Desk.with_draft(text)
+    shown = desk.after(letter_start + right.repeat(at))
+    expected = if shown.contains(mistake) { shown.replace(mistake, fix) } else { "a {fix}| go" }
+    for key in ["\r", "1", everywhere] {
+      expect desk.after("\t{key}") == expected
+      expect desk.after(undo) == shown and desk.after(redo) == expected
+      desk.press(undo)
+    }
+  }
+}
