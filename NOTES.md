@@ -57,5 +57,5 @@
 - Ctrl-A leaves alone a word that's accepted in its own capitals, such as the name "Teh" when the mistake is "teh".
 - Ctrl-A makes a correction that I marked "never" in the other places too, since I chose it and asked for them all. The mark stays.
 - Each place gets the capitals that the correction would have in its own menu, and is left alone if those wouldn't make accepted words. However many places change, it's one acceptance.
-- Ctrl-A closes the menu, and the cursor keeps its place in the text. One that's just before a corrected place stays before it, and one that's inside goes to its end.
+- Enter, a digit or Ctrl-A closes the menu, and the cursor keeps its place in the text. One that's just before a corrected place stays before it, and one that's inside goes to its end.
 - After Ctrl-A the bottom line says `Corrected "teh" in 3 places.` (or `1 place`), with the mistake as the menu's own place had it, and then the usual notice if the correction is now automatic. What doesn't fit the line is cut off, as with any notice. With no menu, or one that has no choices, Ctrl-A does nothing.

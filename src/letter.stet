@@ -84,8 +84,8 @@ pub fn Letter.new(text: Str) -> Letter {
   Letter { text, cursor: text.size }
 }
 
-// A cursor that's after the span keeps its place in the text, and one that's in it goes to the end
-// of the replacement.
+// A cursor that's before or after the span keeps its place in the text. One that's inside it, or at
+// an empty span, goes to the end of the replacement.
 pub fn Letter.replace(edit self, span: Span, replacement: Str, deed: Deed = :single_edit) {
   require span.end <= @text.size, @text.is_boundary(span.start), @text.is_boundary(span.end)
   claim @text.bytes
@@ -128,7 +128,7 @@ pub fn Letter.replace(edit self, span: Span, replacement: Str, deed: Deed = :sin
   @undoable = none
   if span.size() == 0 and replacement.is_empty() { return }
 
-  cursor_after = if @cursor < span.start {
+  cursor_after = if @cursor <= span.start and @cursor < span.end {
     @cursor
   } else {
     span.start + replacement.size + max(@cursor - span.end, 0)
