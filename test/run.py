@@ -89,6 +89,27 @@ def correct_all_through_a_book():
         assert Path(f"{mistake}.txt").read_text().endswith(f"{mistake} -> {fix}, accepted 1\n")
 
 
+def correct_a_typeset_book_with_a_full_list():
+    """500,000 words, and 1 MB with every kind of hyphen. Then a word is put back at its end, and
+    it's all undone and pasted again."""
+    rng = random.Random(2)
+    stems = ["".join(rng.choices("abcdefgilmnoprtu", k=8)) for _ in range(250_000)]
+    Path("full.txt").write_text("".join(f"{stem}\n{stem}s\n" for stem in stems) + "the cat Tehran")
+    Path("teh.txt").write_text("teh -> the, always\n")
+    line = "Teh\u00adran the\u2011cat teh\u2010cat te\u00adh\u00a05 " + "the cat " * 8 + "\n"
+    book = line * 10_000
+    paste = f"\x1b[200~{book}\x1b[201~"
+    editor = timed("typeset: start", Editor, "typeset.txt", "-w", "full.txt", "-p", "teh.txt")
+    timed("typeset: paste", editor.press, paste + "teh ", "Corrected")
+    timed("typeset: undo", editor.press, UNDO * 4 + REDRAW, "Nothing to undo")
+    timed("typeset: paste again", editor.press, paste + "teh teh " + REDRAW, "Corrected")
+    timed("typeset: corrections", editor.press, "\t\t", "Ctrl-A")
+    timed("typeset: Ctrl-A", editor.press, EVERYWHERE + REDRAW, "in 10000 places")
+    editor.finish()
+    expected = book.replace("te\u00adh", "the") + "teh the "
+    assert Path("typeset.txt").read_text(encoding="utf-8") == expected
+
+
 def correct_with_many_letters():
     """A large list may have words from other scripts."""
     foreign = "\n".join(chr(0x4E00 + index) for index in range(1200))
@@ -104,4 +125,5 @@ close_the_window_on_unsaved_work()
 save_an_old_copy_over_the_dictionary()
 work_at_full_size()
 correct_all_through_a_book()
+correct_a_typeset_book_with_a_full_list()
 correct_with_many_letters()
