@@ -88,4 +88,4 @@ The other keys and the screen, wrapping, that unknown words are underlined, whic
 
 test/run.py runs the built program with 500,000 words, 20,000 dictionary entries and a 1 MB letter. A key then takes about a millisecond, or about 80 ms if the whole letter is one paragraph. It also corrects 10,000 places in a 1 MB letter, where Ctrl-A takes about 60 ms, and undoing or redoing it about 10 ms.
 
-slow/undo.py, which the gate doesn't run, makes 100,000 steps in a 1 MB letter. Typing, undo and redo each stay at about half a millisecond a key, and a step takes about 300 bytes. Once 10,000 automatic corrections have been undone, a key takes 1 to 1.5 ms. Undoing a choice or a + takes about 7 ms with 20,000 dictionary entries.
+slow/undo.py, which the gate doesn't run, makes 100,000 steps in a 1 MB letter. Typing, undo and redo each stay at about half a millisecond a key, and a step takes about 300 bytes. Once 10,000 automatic corrections have been undone, a key takes about 1 ms. Undoing a choice or a + takes about 7 ms with 20,000 dictionary entries.

@@ -180,19 +180,19 @@ fn Letter.inverse_of(self, edits: Splices, restored: kept.Saved = Map()) -> Patc
 fn Letter.splice(edit self, edits: Splices, cursor: Size, is_new: Bool) {
   proved require @undoable is none
 
-  written = if is_new { kept.written_by(@kept, @text, edits) } else { none }
-  var is_any_cut = false
-  @kept.edit_value((edit marks) => { is_any_cut = kept.follow_all(edit marks, @text, edits) })
+  // There may be thousands of marks, and taking them out gets them copied just once.
+  var marks = replace(edit @kept, Frozen.of([])).into_owned()
+  written = if is_new { kept.written_by(marks, @text, edits) } else { none }
+  is_any_cut = kept.follow_all(edit marks, @text, edits)
   if is_any_cut { @fresh = Frozen.of(Fresh.new()) }
   @fresh.edit_value((edit fresh) => {
     for splice in reverse edits { fresh.follow(splice, is_new) }
   })
 
   splices.apply(edits, edit @text)
-  @kept.edit_value((edit marks) => {
-    kept.find_changed(edit marks, @text, @fresh, edits)
-    if written is some(span) { kept.find_erased(edit marks, @text, @fresh, span) }
-  })
+  kept.find_changed(edit marks, @text, @fresh, edits)
+  if written is some(span) { kept.find_erased(edit marks, @text, @fresh, span) }
+  @kept = Frozen.of(marks)
 
   if cursor > @text.size or not @text.is_boundary(cursor) {
     panic("the cursor would be outside the text")
