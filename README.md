@@ -60,7 +60,7 @@ The numbers are those of the rules in NOTES.md. These limits apply to all of the
 - A word that you put back is protected by a hidden *mark*. Finding the word again after you edit it, or erase and retype it, is only tested. So is that no other word gets its mark (rule 15).
 
 1. **Accepted words.** Every choice in an open menu is made of words that are accepted with your dictionary as it is now.
-2. **Order.** In the menu, a correction that you've accepted more often is never below one that you've accepted less, and only those after the seventh are left out. Choosing one puts it in and adds one to its count, and counting it changes no other.
+2. **Order.** In the menu, a correction that you've accepted more often is never below one that you've accepted less, and only those after the seventh are left out. Choosing one puts it in and adds one to its count, and counting it changes no other. The edit that puts it in leaves the cursor in its place in the text, unless it was inside the mistake.
    - The counts don't depend on the order in which you accepted corrections, and equal dictionaries put the same suggestions in the same order. That they also find the same suggestions, and think each as likely, is only tested.
    - A correction that you taught for a word is among its suggestions, if it can be fitted to the word's capitals and is then accepted. Fitting it is only tested.
 3. **Addresses and digits.** Text between two blanks or no-break spaces is never underlined or corrected if it has a digit from 0 to 9, an @, a "://" or a dot between two letters from A to Z. Other scripts' digits and letters, a soft hyphen beside the dot, and a bare "www." or "http:" are only tested.
