@@ -26,8 +26,11 @@ pub fn in_style_of(model: Str, text: Str) -> Text {
   var chars = text.char_list()
   ours = placed(chars)
   for index, (at, _) in ours {
-    nearest = theirs.min_by(((other, _)) => (other - at).abs()) else break
-    chars[at] = if theirs.size == ours.size { theirs[index].1 } else { nearest.1 }
+    if theirs.size == ours.size {
+      chars[at] = theirs[index].1
+    } else if theirs.min_by(((other, _)) => (other - at).abs()) is some((_, nearest)) {
+      chars[at] = nearest
+    }
   }
 
   Text.from_chars(chars)
