@@ -24,7 +24,7 @@ A list is *full* if at least 10,000 of its words are another of its words plus "
 
 The arrows, Home, End, Page Up, Page Down, Ctrl-Home and Ctrl-End move the cursor. There's no selection.
 
-Try typing `teh`, Tab, Enter and a space, three times over. The fourth `teh` is corrected as you type the space.
+Try typing `teh`, Tab, Enter and a space, three times over. A correction becomes automatic once it's three acceptances ahead of every other for its mistake, so the fourth `teh` is corrected as you type the space.
 
 Ctrl-A corrects the same whole word, or the same two words with one space between them, whatever their capitals, apostrophes and hyphens, and each place keeps its own. It counts as one acceptance and is one step. Other than the menu's own place, it leaves alone a word that you put back, and one that's accepted with the capitals that it has, such as a name.
 
@@ -51,41 +51,51 @@ A "never" covers every correction of that mistake that differs only in capitals 
 
 If a change to the dictionary's file removes an entry, lowers a count or takes off a "never", the running editor first saves the dictionary as it was, to a new file such as old-dictionary-1.txt beside the copies of unsaved work. It tells you how many entries were affected, and the copy's name. You can give the copy to `--personal`, or paste its lines back. Until a copy can be written, the editor keeps its entries, leaves the file alone and warns you. It never removes a copy.
 
+## Limits
+- Text that's typed at the top of a letter goes in before its byte-order mark, if it has one.
+- The dictionary's screen says "always" or "yes, learned" for a correction that's never made, because its mistake is an accepted word or has a digit.
+- A mistake with a capital H and U+0331 is never learned, and the editor then takes its own save of the dictionary for another program's.
+- Other spaces and hyphens, such as U+202F and U+FF0D, are punctuation. So in rule 10 of NOTES.md, "whatever kind of hyphen" means the plain one, U+00AD, U+2010 and U+2011.
+
 ## What's proved
-The numbers are those of the rules in NOTES.md. These limits apply to all of them:
-- No proof says that the program can't panic.
-- Reading keys from the terminal and drawing the screen are only tested.
-- Which words are accepted, with their endings and capitals, is only tested. "Misspelled" means not accepted.
-- Telling which spellings differ only in capitals, apostrophes or hyphens is only tested. "Capitals and apostrophes aside" covers kinds of hyphen too.
-- A word that you put back is protected by a hidden *mark*. Finding the word again after you edit it, or erase and retype it, is only tested. So is that no other word gets its mark (rule 15).
+The numbers are those of the rules in NOTES.md. Each proof stops somewhere, and the next section says where. "Misspelled" means not accepted, and "spelled alike" means the same but for capitals and the kinds of apostrophe and hyphen.
 
 1. **Accepted words.** Every choice in an open menu is made of words that are accepted with your dictionary as it is now.
-2. **Order.** In the menu, a correction that you've accepted more often is never below one that you've accepted less, and only those after the seventh are left out. Choosing one puts it in and adds one to its count, and counting it changes no other. The edit that puts it in leaves the cursor in its place in the text, unless it was inside the mistake.
-   - The counts don't depend on the order in which you accepted corrections, and equal dictionaries put the same suggestions in the same order. That they also find the same suggestions, and think each as likely, is only tested.
-   - A correction that you taught for a word is among its suggestions, if it can be fitted to the word's capitals and is then accepted. Fitting it is only tested.
-3. **Addresses and digits.** Text between two blanks or no-break spaces is never underlined or corrected if it has a digit from 0 to 9, an @, a "://" or a dot between two letters from A to Z. Other scripts' digits and letters, a soft hyphen beside the dot, and a bare "www." or "http:" are only tested.
-4. **Backspace.** Straight after an automatic correction, Backspace gives back exactly the text and the cursor that you had typed, and marks the word. A marked word isn't corrected automatically, alone or with a neighbor. It stays marked as you move about, and as you edit other text.
-5. **Automatic corrections.** Typing a space or a line break changes nothing else, except that it may replace misspelled text with accepted words. That takes a correction in your dictionary that says "always", or is three acceptances ahead of every other for that mistake. That the words put in are that correction's is checked on every call. That a taught correction does get made is only tested.
-   - Any other character goes in as you typed it, unless it's + or the digit of a choice in the open menu.
-6. **Your files.** When the editor's screen closes or fails, the letter is written to its file or found to be there already. If not, it's printed and the run fails. The run also fails if saving the dictionary reports an error.
-   - Saving the letter only asks to replace the editor's own text, or the version of the file that the editor has on record. Keeping that record right between saves is only tested, so noticing another program's change is only partly proved.
-   - Merging two versions of the dictionary keeps each side's changes, and the editor's where both changed one entry, except as 14 says. That a save merges the right versions, and writes the result to the file, is only tested.
-   - Also only tested are saving every two seconds, power cuts, the dictionary's format, printing the dictionary and the exit code. So are the copies of unsaved work, which are all that's left of it if the window has closed.
-7. **Your entries.** A save takes no entry from the editor, lowers no count and removes no "never", unless copying the dictionary as it was has succeeded. No copy replaces a file. What's in the copy, that it's made before the dictionary's file is written, what you're told, and changes on the dictionary's screen are only tested.
-8. **"Never".** A space or a line break never sets off a correction that your dictionary says "never" to, capitals and apostrophes aside. You can still make it yourself, from the menu, with Ctrl-A or by redo.
-9. **Undo and redo.** Ctrl-Z and Ctrl-Y go one step back or forward among the letter's versions, if there's one that way, and alter none of them. An edit keeps every earlier version within reach, and one that begins a step adds the version from just before it. Where steps begin and end, and where the cursor goes, are only tested.
-10. **What undo takes.** Taking back what a step taught changes no entry but its own. A correction loses one acceptance and keeps its "always" or "never". It goes only if the step created it and nothing is left in it. If nothing else has changed the dictionary, it's then exactly as it was before the step, and redo makes it as it was after. An entry isn't touched if the editor has noticed that you removed it by hand since the step. That it notices every removal, and that each step remembers what it taught, are only tested.
-11. **Put-back words.** A marked word is marked again after you undo a single edit such as a paste or a choice, redo the step that you just undid, or undo the one that you just redid. Undoing a run of typing or deleting, and going several steps and back, are only tested.
-12. **Ctrl-A.** It puts the selected choice in, adds one to its count and changes no other entry. Any other text that it replaces is spelled as that mistake is, capitals and apostrophes aside, and is misspelled, unmarked and clear of addresses and digits. It's replaced by accepted words, and the rest of the letter stays as it was. That those words are the correction's is checked on every call. With no menu or no choice, nothing changes.
-    - That it finds every place, which of two overlapping places wins, each place's capitals and where the cursor goes are only tested. So is that it replaces only whole words.
-13. **Undoing Ctrl-A.** Ctrl-Z straight after a Ctrl-A that accepted a choice gives back exactly the text, the cursor and the dictionary. If other keys or changes come between them, 9 and 10 apply.
-14. **A "never" in the file.** Merging keeps a "never" that the file has gained, whatever the editor did to that entry. If the editor changed the entry, its count wins, and if it removed the entry, the file's line stands. Reading the file, and that a save merges the right versions, are only tested.
+2. **Order.** In the menu, a correction that you've accepted more often is never below one that you've accepted less, and only those after the seventh are left out. Choosing one puts it in and adds one to its count, and counting it changes no other. The edit that puts it in leaves the cursor in its place in the text, unless it was inside the mistake. The counts don't depend on the order in which you accepted corrections, and equal dictionaries put the same suggestions in the same order. A correction that you taught for a word is among its suggestions, if it can be fitted to the word's capitals and is then accepted.
+3. **Addresses and digits.** Text between two spaces, tabs, line breaks or no-break spaces is never underlined or corrected if it has a digit from 0 to 9, an @, a "://" or a dot between two letters from A to Z.
+4. **Put-back words.** Straight after an automatic correction, Backspace gives back exactly the text and the cursor that you had typed, and the word counts as put back. Such a word isn't corrected automatically, alone or with a neighbor. It still counts as put back as you move about and edit other text. It does again after you undo a single edit such as a paste or a choice, redo the step that you just undid, or undo the one that you just redid.
+5. **Automatic corrections.** Typing a space or a line break changes nothing else, except that it may replace misspelled text with accepted words. That takes a correction in your dictionary that says "always", or is three acceptances ahead of every other for that mistake. That the words put in are that correction's is checked on every call. Any other character goes in as you typed it, unless it's + or the digit of a choice in the open menu.
+6. **Your files.** When the editor's screen closes or fails, the letter is written to its file or found to be there already. If not, it's printed and the run fails. The run also fails if saving the dictionary reports an error. Saving the letter only asks to replace the editor's own text, or the version of the file that the editor has on record. Merging two versions of the dictionary keeps each side's changes, and the editor's where both changed one entry, except as 8 says.
+7. **Your entries.** A save takes no entry from the editor, lowers no count and removes no "never", unless copying the dictionary as it was has succeeded. No copy replaces a file.
+8. **"Never".** A space or a line break never sets off a correction that your dictionary says "never" to, or one that's spelled alike. Merging keeps a "never" that the file has gained, whatever the editor did to that entry. If the editor changed the entry, its count wins, and if it removed the entry, the file's count does.
+9. **Undo and redo.** Ctrl-Z and Ctrl-Y go one step back or forward among the letter's versions, if there's one that way, and alter none of them. An edit keeps every earlier version within reach, and one that begins a step adds the version from just before it.
 
-The claims about what keys do (3, 4, 5, 12, 13 and the first sentence of 9) are in src/key_rules.stet. They hold in any state of the letter's screen.
+   Taking back what a step taught changes no entry but its own. A correction loses one acceptance and keeps its "always" or "never". It goes only if the step created it and nothing is left in it. If nothing else has changed the dictionary, it's then exactly as it was before the step, and redo makes it as it was after. An entry isn't touched if the editor has noticed that you removed it by hand since the step.
+10. **Ctrl-A.** It puts the selected choice in, adds one to its count and changes no other entry. Any other text that it replaces is spelled like that mistake, is misspelled, doesn't count as put back and is clear of addresses and digits. It's replaced by accepted words, and the rest of the letter stays as it was. That those words are the correction's is checked on every call. With no menu or no choice, nothing changes. Ctrl-Z straight after a Ctrl-A that accepted a choice gives back exactly the text, the cursor and the dictionary.
 
 ## What's only tested
-The other keys and the screen, wrapping, that unknown words are underlined, which words a mark joins, which corrections are guessed and how likely each is. One test makes a slip in an accepted word and expects the word back. Undo, redo and Ctrl-A are compared with a slow model that keeps the whole letter for each step, and can tell a word that was put back from another that's spelled alike. Saving is tested with power cuts, failing disks, two editors at once, and files that another program changes or deletes.
+No proof says that the program can't panic. All of the proofs also rely on these jobs, which have tests and no proof:
+- The program reads keys from the terminal, wraps the letter, draws the screen and underlines unknown words.
+- It decides which words are accepted, with their endings and capitals, and which two a punctuation key joins.
+- It tells which words are spelled alike.
 
+The same goes for the keys that aren't named above, and for these parts of each rule:
+
+| Rule | What has tests and no proof |
+|-|-|
+| 2. Order | The program guesses corrections, says how likely each is, and fits it to the word's capitals. Equal dictionaries find the same suggestions, and think each as likely. |
+| 3. Addresses and digits | The rule also holds for other scripts' digits and letters, a soft hyphen beside the dot, and a bare "www." or "http:". |
+| 4. Put-back words | The word is found again after you edit it, erase and retype it, undo a run of typing or deleting, or go several steps and back. No other word is spared in its stead. |
+| 5. Automatic corrections | A correction that you taught does get made, and the dictionary's screen says which are automatic. |
+| 6. Your files | The editor keeps its record of the letter's file right between saves, which is how it notices another program's change. It saves every two seconds, and survives power cuts. It reads the dictionary's format, merges the right versions and writes the result. If it can't save, it prints the dictionary, gives the right exit code and makes copies, which are all that's left of the work if the window has closed. |
+| 7. Your entries | The copy has your dictionary in it, it's made before the dictionary's file is written, and you're told of it. The dictionary's screen removes only what you confirm. |
+| 8. "Never" | A "never" is read from the file, and a save merges the right versions. |
+| 9. Undo and redo | Steps begin and end where they should, and the cursor goes to the right place. Each step remembers what it taught, and the editor notices every removal by hand. |
+| 10. Ctrl-A | It finds every place, and replaces only whole words. The right one of two overlapping places wins, each gets its own capitals, and the cursor keeps its place. |
+
+One test makes a slip in an accepted word and expects the word back. Undo, redo and Ctrl-A are compared with a slow model that keeps the whole letter for each step, and can tell a word that was put back from another that's spelled alike. Saving is tested with power cuts, failing disks, two editors at once, and files that another program changes or deletes.
+
+## Speed
 test/run.py runs the built program with 500,000 words, 20,000 dictionary entries and a 1 MB letter. A key then takes about a millisecond, or about 80 ms if the whole letter is one paragraph. It also corrects 10,000 places in a 1 MB letter, where Ctrl-A takes about 60 ms, and undoing or redoing it about 10 ms.
 
 slow/undo.py, which the gate doesn't run, makes 100,000 steps in a 1 MB letter. Typing, undo and redo each stay at about half a millisecond a key, and a step takes about 300 bytes. Once 10,000 automatic corrections have been undone, a key takes about 1 ms. Undoing a choice or a + takes about 7 ms with 20,000 dictionary entries.

@@ -1,4 +1,4 @@
-// Rules 3, 4, 5, 9, 12 and 13 of NOTES.md, stated of the keys themselves. The program never calls
+// Rules 3, 4, 5, 9 and 10 of NOTES.md, stated of the keys themselves. The program never calls
 // these functions. Each presses keys in any state of the editor, and is proved to return true.
 part of view
 
