@@ -1,18 +1,11 @@
 import ./menu { Menu }
-import ./personal_text
-import ./word_list { WordList }
+import ./tests/helpers/samples { new_speller }
 
 const listed = "a and at café cat dear don't London sir the time well-known"
 
-fn new_speller(entries: Str) -> Speller {
-  var speller = Speller.new(WordList.parse(listed))
-  speller.edit_personal((edit personal) => { personal = personal_text.parse(entries) })
-  speller
-}
-
 // The menu is opened on the word that follows the bar, and `fix` is chosen there.
 fn everywhere(marked: Str, fix: Str, entries: Str = "") -> Text {
-  speller = new_speller(entries)
+  speller = new_speller(listed, entries)
   var letter = Letter.new(marked.replace("|", ""))
   word = menu.unknown_from(speller, letter.text, marked.find_or_end('|')) else panic("there's one")
   choice = copy Menu.new(speller, letter.text, word).choices.first_where(offer => offer.text == fix)

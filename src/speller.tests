@@ -1,15 +1,13 @@
-import ./made_up
-
-fn speller_of(listed: Str) -> Speller { Speller.new(WordList.parse(listed)) }
+import ./tests/helpers/samples { new_speller, plural_pairs }
 
 test "a name needs its capital, and other words may have one" {
-  speller = speller_of("the London don't")
+  speller = new_speller("the London don't")
   expect ["the", "The", "THE", "London", "LONDON", "don’t"].all(word => speller.accepts(word))
   expect not speller.accepts(each("london", "THe", "teh", "dont", ""))
 }
 
 test "a word with hyphens is accepted whole or by its parts" {
-  speller = speller_of("well known vis-a-vis")
+  speller = new_speller("well known vis-a-vis")
   expect speller.accepts("Well-Known") and speller.accepts("vis-a-vis")
   expect not speller.accepts(each("well-knwon", "vis", "well-"))
 }
@@ -54,16 +52,16 @@ const forms = [
 
 test "common endings are accepted, but only if they're spelled rightly" {
   for (stem, right, wrong) in forms {
-    speller = speller_of(stem)
+    speller = new_speller(stem)
     expect right.words().filter(word => not speller.accepts(word)) == []
     expect wrong.words().filter(word => speller.accepts(word)) == []
   }
 }
 
 test "the list decides whether a long word doubles its last letter" {
-  expect speller_of("occur").accepts("occurred")
-  expect not speller_of("occur occurred").accepts("occured")
-  expect not speller_of("visit visited").accepts("visitted")
+  expect new_speller("occur").accepts("occurred")
+  expect not new_speller("occur occurred").accepts("occured")
+  expect not new_speller("visit visited").accepts("visitted")
 }
 
 test "every form that the rules make is traced back to its stem" (
@@ -71,20 +69,20 @@ test "every form that the rules make is traced back to its stem" (
   ending: Ending,
 ) {
   stem = Text.from_chars(letters.first_items(6).map(at => Char("aeiouycklqstx"[Int(at) % 13])))
-  expect endings.join(stem, ending).all(form => speller_of(stem).accepts(form))
+  expect endings.join(stem, ending).all(form => new_speller(stem).accepts(form))
 }
 
 test "everyday words are accepted from their stems" {
-  speller = speller_of("have our can will up public")
+  speller = new_speller("have our can will up public")
   expect "having ours can't won't upped publicly".words().filter(word => not speller.accepts(word))
     == []
 }
 
-test "an ending doesn't hide a common mistake" { expect not speller_of("thy").accepts("thier") }
+test "an ending doesn't hide a common mistake" { expect not new_speller("thy").accepts("thier") }
 
 // English has few enough of these to list them all.
 test "every usual contraction and possessive pronoun comes with its stem" {
-  speller = speller_of("""
+  speller = new_speller("""
     I you he she it we they who what where how that there let her our their your
     is are was were do does did has have had can could will would shall should
     might must need ought dare
@@ -98,7 +96,7 @@ test "every usual contraction and possessive pronoun comes with its stem" {
     wouldn't shan't shouldn't mightn't mustn't needn't oughtn't daren't hers its ours theirs yours
     """
   expect all_forms.words().filter(word => not speller.accepts(word)) == []
-  expect all_forms.words().filter(word => speller_of("cat").accepts(word)) == []
+  expect all_forms.words().filter(word => new_speller("cat").accepts(word)) == []
 }
 
 test "whatever is listed, no ending makes a small word with two of its later letters swapped" {
@@ -108,14 +106,14 @@ test "whatever is listed, no ending makes a small word with two of its later let
       chars.swap(at, at + 1)
       typed = Text.from_chars(chars)
       stems = Ending.all.flat_map(ending => endings.possible_stems(typed, ending))
-      expect not speller_of(stems.join(" ")).accepts(typed)
+      expect not new_speller(stems.join(" ")).accepts(typed)
     }
   }
 }
 
 test "a full list brings no word that it lacks but by an apostrophe, and the dictionary still does" {
   stems = forms.map(((stem, _, _)) => copy stem)
-  full = speller_of(made_up.plural_pairs(10_000) + stems.join("\n"))
+  full = new_speller(plural_pairs(10_000) + stems.join("\n"))
   var with_own_words = copy full
   with_own_words.edit_personal((edit personal) => personal.words.extend(stems))
   for stem in stems {
@@ -135,20 +133,20 @@ test "a full list brings no word that it lacks but by an apostrophe, and the dic
 }
 
 test "a list is full by its different words that are another plus \"s\", in any order" {
-  almost = made_up.plural_pairs(9_999) + "cat walk "
+  almost = plural_pairs(9_999) + "cat walk "
   for (more, is_full) in [
     ("cats", true),
     ("dogs dog", true),
     ("Annas Anna", true),
     ("zqaaas zqaaa dogs cat's Cats box boxes", false),
   ] {
-    expect speller_of(almost + more).accepts("walked") == not is_full
+    expect new_speller(almost + more).accepts("walked") == not is_full
   }
 }
 
 test "the dictionary's words neither make a list full nor lose their endings" {
-  var speller = speller_of("walk")
-  added = made_up.plural_pairs(10_000).words().map(word => copy word)
+  var speller = new_speller("walk")
+  added = plural_pairs(10_000).words().map(word => copy word)
   speller.edit_personal((edit personal) => personal.words.extend(added))
   expect speller.accepts_phrase("walked zqabaing")
 }

@@ -1,21 +1,12 @@
 import ./endings { Ending }
 import ./personal_text
-import ./word_list { WordList }
+import ./tests/helpers/samples { new_speller }
 import ./words
 
 const listed = """
   a and at bat car cat cut dear don't hat I known letter London lot receive sir tea ten the to
   tomorrow walk well
   """
-
-fn speller_of(list: Str) -> Speller { Speller.new(WordList.parse(list)) }
-
-fn taught(dictionary: Str) -> Speller {
-  var speller = speller_of(listed)
-  parsed = personal_text.parse(dictionary)
-  speller.edit_personal((edit personal) => { personal = parsed })
-  speller
-}
 
 // Returns the letter as each suggestion for its first unknown word would leave it.
 fn corrected(speller: Speller, letter: Str) -> List<Text> {
@@ -25,11 +16,11 @@ fn corrected(speller: Speller, letter: Str) -> List<Text> {
     .map(found => "{letter[..found.span.start]}{found.text}{letter[found.span.end..]}")
 }
 
-fn best(letter: Str) -> Text? { corrected(speller_of(listed), letter).first() }
+fn best(letter: Str) -> Text? { corrected(new_speller(listed), letter).first() }
 
 test "likelier slips come first" {
-  expect corrected(speller_of(listed), "teh") == ["the", "ten", "tea"]
-  expect corrected(speller_of(listed), "vat") == ["bat", "cat", "at", "hat"]
+  expect corrected(new_speller(listed), "teh") == ["the", "ten", "tea"]
+  expect corrected(new_speller(listed), "vat") == ["bat", "cat", "at", "hat"]
   expect best("recieve") == "receive" and best("tommorow") == "tomorrow"
   expect best("xqzj") is none
 }
@@ -41,7 +32,7 @@ test "a correction may have an ending, a hyphen or a missing space" {
 }
 
 test "a missing space is likelier than a letter struck in its place" {
-  expect corrected(speller_of("an can we"), "wecan").first_items(2) == ["we can", "we an"]
+  expect corrected(new_speller("an can we"), "wecan").first_items(2) == ["we can", "we an"]
 }
 
 test "a space in the wrong place is mended with the word on either side" {
@@ -51,10 +42,10 @@ test "a space in the wrong place is mended with the word on either side" {
 
 test "a word isn't joined across punctuation or a line, or to an address or a number" {
   for letter in ["to, morrow", "to\nmorrow", "to  morrow", "bit.to morrow", "2to morrow"] {
-    expect corrected(speller_of(listed), letter).all(text => text.starts_with(letter.cut('m').0))
+    expect corrected(new_speller(listed), letter).all(text => text.starts_with(letter.cut('m').0))
   }
 
-  expect corrected(speller_of(listed), "lett er.com").all(text => text.ends_with(" er.com"))
+  expect corrected(new_speller(listed), "lett er.com").all(text => text.ends_with(" er.com"))
 }
 
 test "a correction keeps the capitals and apostrophes that were typed" {
@@ -65,27 +56,28 @@ test "a correction keeps the capitals and apostrophes that were typed" {
 
 test "a correction keeps the capitals after a hyphen or a misplaced space" {
   expect best("Well-Knwon") == "Well-Known"
-  expect corrected(speller_of(listed), "DearS ir").first_items(2) == ["Dears ir", "Dear Sir"]
-  expect corrected(speller_of("us US base"), "US-bsaed").first() == "US-based"
+  expect corrected(new_speller(listed), "DearS ir").first_items(2) == ["Dears ir", "Dear Sir"]
+  expect corrected(new_speller("us US base"), "US-bsaed").first() == "US-based"
 }
 
 test "the correction that's been accepted most comes first" {
-  speller = taught("teh -> tea, accepted 2\nteh -> ten, accepted 1")
+  speller = new_speller(listed, "teh -> tea, accepted 2\nteh -> ten, accepted 1")
   expect corrected(speller, "Teh") == ["Tea", "Ten", "The"]
 }
 
 test "a slip that keeps being made counts in other words too" {
-  expect corrected(taught("vut -> cut, accepted 1"), "vat").first_items(2) == ["cat", "bat"]
+  expect corrected(new_speller(listed, "vut -> cut, accepted 1"), "vat").first_items(2)
+    == ["cat", "bat"]
 }
 
 test "a correction written by hand is offered, but only if it's made of accepted words" {
-  speller = taught("ds -> dear sir\nds -> dear madam")
+  speller = new_speller(listed, "ds -> dear sir\nds -> dear madam")
   expect corrected(speller, "ds").first() == "dear sir"
   expect not corrected(speller, "ds").has("dear madam")
 }
 
 test "a taught correction is offered in any capitals and with either apostrophe" {
-  speller = taught("Zoë\ndn't -> don't\nzl -> zoë london\nwk -> Well-known")
+  speller = new_speller(listed, "Zoë\ndn't -> don't\nzl -> zoë london\nwk -> Well-known")
   for (typed, expected) in [
     ("Dn’t", "Don’t"),
     ("ZL", "ZOË LONDON"),
@@ -97,18 +89,18 @@ test "a taught correction is offered in any capitals and with either apostrophe"
 }
 
 test "capitals don't turn a taught correction into another word" {
-  speller = taught("sık\nsik\nqq -> sık")
+  speller = new_speller(listed, "sık\nsik\nqq -> sık")
   expect corrected(speller, "qq") == ["sık"] and corrected(speller, "QQ") == []
 }
 
 test "an added word is offered, with its endings" {
-  expect corrected(taught("Zoë"), "Zoe's") == ["Zoë's", "Zoës"]
+  expect corrected(new_speller(listed, "Zoë"), "Zoe's") == ["Zoë's", "Zoës"]
 }
 
 test "a key that was held down has no corrections" { expect best("a".repeat(100_000)) is none }
 
 test "a key that was held down has no corrections, even if one like it was added" {
-  expect corrected(taught("x".repeat(3000)), "x".repeat(3001)).is_empty()
+  expect corrected(new_speller(listed, "x".repeat(3000)), "x".repeat(3001)).is_empty()
 }
 
 // A few letters that touch on the keyboard, so that words are often a slip apart.
@@ -121,9 +113,9 @@ test "suggestions are accepted words, in an order that the list's own doesn't ch
   typed: List<u8>,
 ) {
   entries = list.map(picks => word_from(picks))
-  speller = speller_of(entries.join("\n"))
+  speller = new_speller(entries.join("\n"))
   offered = corrected(speller, word_from(typed))
-  expect offered == corrected(speller_of(entries.reversed().join("\n")), word_from(typed))
+  expect offered == corrected(new_speller(entries.reversed().join("\n")), word_from(typed))
   for text in offered {
     expect words.all_words(text).all(word => speller.accepts(word.of(text)))
     expect offered.count(other => other == text) == 1
@@ -136,7 +128,7 @@ test "the order depends on what was accepted, and not on when" (picks: List<(u8,
     fix: ["cat", "cut", "hat", "bat"][Int(fix) % 4],
   })
 
-  var forward = speller_of(listed), backward = speller_of(listed)
+  var forward = new_speller(listed), backward = new_speller(listed)
   for correction in history {
     forward.edit_personal((edit personal) => personal.accept(correction))
   }
@@ -147,16 +139,16 @@ test "the order depends on what was accepted, and not on when" (picks: List<(u8,
 
   offered = corrected(forward, "vat")
   expect offered == corrected(backward, "vat")
-  expect offered == corrected(taught(personal_text.format(forward.personal)), "vat")
+  expect offered == corrected(new_speller(listed, personal_text.format(forward.personal)), "vat")
   expect offered
     .map(text => -history.count(each => each == Correction { typo: "vat", fix: text }))
     .is_sorted()
 }
 
 test "an ending is mended with letters that no listed word has" {
-  expect corrected(speller_of("box the"), "boxjng").first() == "boxing"
-  expect corrected(speller_of("panic"), "panicjed").first() == "panicked"
-  expect corrected(speller_of("fry"), "frjed").first() == "fried"
+  expect corrected(new_speller("box the"), "boxjng").first() == "boxing"
+  expect corrected(new_speller("panic"), "panicjed").first() == "panicked"
+  expect corrected(new_speller("fry"), "frjed").first() == "fried"
 }
 
 // Between them, these take every ending in every way that it can be joined.
@@ -169,7 +161,7 @@ const stems = [
 fn accepted_forms(stem: Str) -> List<Text> {
   forms = Ending.all.flat_map(ending => endings.join(stem, ending))
   ([copy stem] + forms + forms.map(form => "{form}'s")).filter(
-    form => speller_of(stem).accepts(form)
+    form => new_speller(stem).accepts(form)
   )
 }
 
@@ -204,7 +196,7 @@ test "an accepted word with one slip in it is offered back" (picks: (u8, u8, u8,
   forms = accepted_forms(stem)
   meant = forms[Int(picks.1) % forms.size]
   typed = slipped(meant, slip, Int(picks.2) % meant.char_count(), Char('a' + picks.3 % 26))
-  expect_back(speller_of(stem), meant, typed)
+  expect_back(new_speller(stem), meant, typed)
 }
 
 test "every letter of every ending can be put right" {
@@ -212,13 +204,13 @@ test "every letter of every ending can be put right" {
   stem = stems[each(0..stems.size)]
   for meant in accepted_forms(stem) {
     for at in 0..meant.char_count() {
-      expect_back(speller_of(stem), meant, slipped(meant, :struck_instead, at, 'z'))
+      expect_back(new_speller(stem), meant, slipped(meant, :struck_instead, at, 'z'))
     }
   }
 }
 
 test "two words get back their own capitals, wherever two of their keys are swapped" {
-  speller = speller_of("dear walk")
+  speller = new_speller("dear walk")
   meant = each("dear", "Dear", "DEAR") + each(" ", "-") + each("walk", "Walk", "WALK")
   for at in 0..meant.size - 1 {
     expect corrected(speller, slipped(meant, :swapped, at, 'z')).has(meant)
@@ -226,5 +218,5 @@ test "two words get back their own capitals, wherever two of their keys are swap
 }
 
 test "a word that's only listed whole gets the capitals that it may have" {
-  expect corrected(speller_of("e-mail"), each("E-Mail", "E-Mial")).first() == "E-mail"
+  expect corrected(new_speller("e-mail"), each("E-Mail", "E-Mial")).first() == "E-mail"
 }

@@ -4,9 +4,8 @@ import unicode
 import ./app { App }
 import ./personal { Entry, History, Personal }
 import ./personal_text
-import ./speller { Speller }
 import ./suggestions { Suggestion }
-import ./word_list { WordList }
+import ./tests/helpers/apps { new_app }
 import ./words
 
 table Piece  | text: Str {
@@ -314,7 +313,7 @@ fn expect_put_back_words_kept(app: App, model: Model) {
 
 // Presses the keys, and then goes all the way back and forward again.
 fn compare(keys: [Key]) {
-  var app = App.new("", Speller.new(WordList.parse("and cat the")))
+  var app = new_app(list: "and cat the")
   var model = Model {
     dictionary: personal_text.parse("teh -> the, always\nth ecat -> the cat, always"),
   }
@@ -368,7 +367,7 @@ fn long_run(seed: Int) -> List<Key> {
 
 // Puts one word back between others that are spelled alike, and then presses the keys.
 fn expect_no_other_spared(keys: [Key]) {
-  var app = App.new("", Speller.new(WordList.parse("and cat the")))
+  var app = new_app(list: "and cat the")
   var model = Model { dictionary: personal_text.parse("teh -> the, always") }
   app.set_personal(model.dictionary)
   for key in [Key.paste(:set_off), :paste(:set_off), :paste(:set_off), :left(8)] {
