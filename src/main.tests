@@ -1,53 +1,15 @@
 // These tests run the real main on a simulated machine. Waiting there takes no time.
-import extra/tui
 import server/scenarios {
   HostProcess, becomes_true, read_file, remove_file, run_command, start_command, write_file,
 }
-import ./personal { Personal }
-
-const save = "\x13"
-const quit = "\x11"
-const overwrite = "\x0f"
-const interrupt = "\x03"
-const open_dictionary = "\x04"
-const undo = "\x1a"
-const redo = "\x19"
-const delete = "\x1b[3~"
-
-const sample_words: Str = embed "../sample/words.txt"
-
-fn on_machine(scene: fn()) {
-  scenarios.run(
-    main,
-    autostart: false,
-    settings: ["XDG_DATA_HOME=share"],
-    files: [("words", "cat\ntea\nten\nthe\n")],
-    scene,
-  )
+import ./tests/helpers/key_codes {
+  backspace, delete, escape, interrupt, open_dictionary, overwrite, pasted, quit, redo, save, undo,
 }
-
-fn screen(editor: HostProcess) -> Text {
-  var pane = tui.Pane.new(80, 24, 0)
-  _ = pane.push(editor.terminal_output().bytes)
-  pane.frame(0).text()
+import ./tests/helpers/machine {
+  copy_name, dictionary_in, expect_saved, expect_told, finish, on_machine, press, screen,
+  start_editor,
 }
-
-// Types the keys, and waits for the screen to show the text.
-fn press(editor: HostProcess, keys: Str, expected: Str) {
-  editor.type_text(keys)
-  expect becomes_true(1s, () => screen(editor).contains(expected))
-}
-
-fn start_editor(letter: Str = "letter") -> HostProcess {
-  editor = start_command("{letter} --words words -p mine", has_terminal: true)
-  press(editor, "", "quit")
-  editor
-}
-
-fn finish(editor: HostProcess, keys: Str = "") {
-  editor.type_text(keys + quit)
-  expect editor.wait_for_exit(1s) == 0
-}
+import ./tests/helpers/samples { sample_words }
 
 test "a letter is saved, and carried on later" with scenarios {
   on_machine(() => {
@@ -235,14 +197,14 @@ test "a save between a correction and Backspace doesn't stop it being put back" 
     write_file("mine", "zorb\nteh -> the, always")
     scenarios.wait(3s)
     expect read_file("letter") == "the "
-    finish(editor, "\x7f\x7f teh ")
+    finish(editor, "{backspace}{backspace} teh ")
     expect read_file("letter") == "teh the "
   })
 }
 
 test "a letter typed straight after Esc isn't lost" with scenarios {
   on_machine(() => {
-    finish(start_editor(), "teh\t\x1bn")
+    finish(start_editor(), "teh\t{escape}n")
     expect read_file("letter") == "tehn"
   })
 }
@@ -331,13 +293,6 @@ test "Enter removes the entry that was named, though the file has changed since"
   })
 }
 
-fn copy_name(number: Int) -> Text { "share/spell/old-dictionary-{number}.txt" }
-
-fn expect_told(editor: HostProcess, entries: Str, number: Int) {
-  expect becomes_true(3s, () => screen(editor).contains(copy_name(number)))
-  expect screen(editor).contains("removed or lowered {entries}")
-}
-
 test "an old file that's saved over the dictionary wins, once there's a copy" with scenarios {
   on_machine(() => {
     write_file("mine", "Anna\nBrno\nteh -> the, accepted 5\n")
@@ -421,8 +376,6 @@ test "whenever a change is taken in, there's one copy if it loses anything, and 
   })
 }
 
-fn dictionary_in(name: Str) -> Personal? { personal_text.parse(try read_file(name)) }
-
 test "while no copy can be written, the editor keeps its entries and leaves the file alone"
     with scenarios {
   on_machine(() => {
@@ -473,9 +426,9 @@ test "a slip onto a mark is learned in one run, and corrected and put back in th
 
     editor = start_editor("two")
     press(editor, "Ti,e ", "Time")
-    press(editor, "\x7f{save}", "Tab fixes")
+    press(editor, backspace + save, "Tab fixes")
     expect becomes_true(1s, () => read_file("two") == "Ti,e ")
-    finish(editor, "\x7f ")
+    finish(editor, "{backspace} ")
     expect read_file("two") == "Ti,e "
   })
 }
@@ -484,10 +437,10 @@ test "undo goes back across saves, to the letter as this run opened it" with sce
   on_machine(() => {
     write_file("letter", "dear sir thank you")
     editor = start_editor()
-    press(editor, "\x7f".repeat(4) + save, "dear sir thank\n")
+    press(editor, backspace.repeat(4) + save, "dear sir thank\n")
     expect becomes_true(1s, () => read_file("letter") == "dear sir thank")
     scenarios.wait(3s)
-    press(editor, "\x7f".repeat(6) + "\x1b[200~ my friend\x1b[201~", "dear sir my friend\n")
+    press(editor, backspace.repeat(6) + pasted(" my friend"), "dear sir my friend\n")
     press(editor, undo, "dear sir\n")
     press(editor, undo, "dear sir thank you\n")
     finish(editor)
@@ -508,15 +461,6 @@ test "the hints fit in 80 columns" with scenarios {
     expect hints is some(line)
       and line.ends_with("quit")
       and ["Ctrl-Z undo", "Ctrl-Y redo"].all(hint => line.contains(hint))
-  })
-}
-
-// Saves, and waits for the dictionary's file to have just these entries.
-fn expect_saved(editor: HostProcess, letter: Str, entries: Str) {
-  editor.type_text(save)
-  expect becomes_true(1s, () => {
-    read_file("letter") == letter
-      and dictionary_in("mine")?.entries() == personal_text.parse(entries).entries()
   })
 }
 

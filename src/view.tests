@@ -1,74 +1,32 @@
 // A Session runs the view with no terminal.
 import ./personal_text
-import ./speller { Speller }
-import ./word_list { WordList }
-
-const listed = "a and cat dear don't sat sir tea ten the"
-
-const up = "\x1b[A"
-const down = "\x1b[B"
-const dictionary = "\x04"
-const delete = "\x1b[3~"
-const escape = "\x1b"
-const shift_tab = "\x1b[Z"
-const left = "\x1b[D"
-const home = "\x1b[H"
-const end = "\x1b[F"
-const backspace = "\x7f"
-const undo = "\x1a"
-const redo = "\x19"
-const everywhere = "\x01"
-const right = "\x1b[C"
-const letter_start = "\x1b[1;5H"
-
-type Desk { app: App, session: ui.Session, screen: Screen = :letter }
-
-fn Desk.new(text: Str = "") -> Desk {
-  Desk {
-    app: App.new(text, Speller.new(WordList.parse(listed))),
-    session: ui.Session.new((60, 16)),
-  }
+import ./tests/helpers/desk { Desk, underlined }
+import ./tests/helpers/key_codes {
+  backspace, clear_input, ctrl_h, delete, down, end, escape, everywhere, home, left, letter_start,
+  open_dictionary, pasted, redo, right, shift_tab, undo, up,
 }
-
-fn Desk.press(edit self, keys: Str) -> ignorable Frame {
-  @session.send_keys(keys)
-  @session.render((edit provider) => with ui.View = edit provider { show(edit @screen, edit @app) })
-}
-
-// Returns the text that a terminal would show underlined.
-fn underlined(frame: Frame) -> List<Text> {
-  var pane = tui.Pane.new(60, 16, 0), display = tui.Display.new(tui.Modes {})
-  _ = pane.push(display.draw(frame).bytes)
-  var found = List<Text>()
-  for row in 0..16 {
-    for run in pane.row(row) {
-      if run.style.underline { found.push(run.text) }
-    }
-  }
-
-  found
-}
+import ./tests/helpers/samples { few_words }
 
 test "what's typed appears on the screen" {
-  var desk = Desk.new()
-  frame = desk.press("Dear Sr{left}i\x1b[C,,{backspace}\rHello")
+  var desk = Desk.new(list: few_words)
+  frame = desk.press("Dear Sr{left}i{right},,{backspace}\rHello")
   expect frame.text().starts_with("Dear Sir,\nHello\n")
 }
 
 test "Up keeps its column across a short row" {
-  var desk = Desk.new("a long row\nab\nlast row")
+  var desk = Desk.new("a long row\nab\nlast row", list: few_words)
   expect desk.press(up).cursor == (2, 1)
   expect desk.press(up).cursor == (8, 0)
 }
 
 test "a long letter scrolls, and Ctrl-Home goes back to its start" {
-  var desk = Desk.new("first\n" + "more\n".repeat(50))
+  var desk = Desk.new("first\n" + "more\n".repeat(50), list: few_words)
   expect not desk.press("").text().contains("first")
-  expect desk.press("\x1b[1;5H").text().starts_with("first")
+  expect desk.press(letter_start).text().starts_with("first")
 }
 
 test "an unknown word is underlined once it's finished" {
-  var desk = Desk.new()
+  var desk = Desk.new(list: few_words)
   expect underlined(desk.press("Teh")) == []
   expect underlined(desk.press(" cat don'")) == ["Teh"]
   expect underlined(desk.press("t sta,")) == ["Teh", "sta"]
@@ -87,21 +45,19 @@ test "nothing that's left alone is underlined, or taken into a correction of its
     "www.",
     "http:th",
   )
-  var desk = Desk.new("th {run} ecat")
+  var desk = Desk.new("th {run} ecat", list: few_words)
   expect underlined(desk.press("")) == ["th", "ecat"]
   desk.press("\t" + each("", "\t") + down.repeat(each(0..4)) + "\r")
   expect desk.app.letter.text.contains(" {run} ") and desk.app.letter.text != "th {run} ecat"
 }
 
 test "a word that's broken over two rows is underlined on both" {
-  var desk = Desk.new("x".repeat(60))
+  var desk = Desk.new("x".repeat(60), list: few_words)
   expect underlined(desk.press("")) == ["x".repeat(58), "xx"]
 }
 
-fn Desk.offered_word(self) -> Str? { @app.menu.map(open => open.word.of(@app.letter.text)) }
-
 test "Tab offers corrections for the last mistake, and typing goes on where it was" {
-  var desk = Desk.new()
+  var desk = Desk.new(list: few_words)
   screen = desk.press("Teh cat sa\t{escape}").text()
   expect not screen.contains("1 ")
   expect desk.press("t \t").text().contains("1 The")
@@ -110,33 +66,33 @@ test "Tab offers corrections for the last mistake, and typing goes on where it w
 }
 
 test "a correction is chosen by its digit or with the arrows" {
-  var desk = Desk.new("teh")
+  var desk = Desk.new("teh", list: few_words)
   desk.press(each("\t2", "\t{down}\r", "\t{up}{up}\r"))
   expect desk.app.letter.text == "ten"
 }
 
 test "the menu says when a correction takes in the next word" {
-  var desk = Desk.new("th ecat")
+  var desk = Desk.new("th ecat", list: few_words)
   frame = desk.press("\t")
   expect frame.text().contains("1 the cat  for \"th ecat\"")
   expect ui.highlighted_text(frame) == "th ecat\n1 the cat"
 }
 
 test "typing closes the menu and loses no key" {
-  var desk = Desk.new()
+  var desk = Desk.new(list: few_words)
   desk.press("teh\t cat")
   expect desk.app.letter.text == "teh cat" and desk.app.menu is none
 }
 
 test "a digit that has no choice is typed" {
   (typed, digit) = each(("teh", "4"), ("teh", "8"), ("teh", "9"), ("teh", "0"), ("xqzj", "1"))
-  var desk = Desk.new()
+  var desk = Desk.new(list: few_words)
   desk.press("{typed}\t{digit}")
   expect desk.app.letter.text == typed + digit and desk.app.menu is none
 }
 
 test "Tab and Shift-Tab go round the unknown words, and scroll to them" {
-  var desk = Desk.new("aaa\n" + "cat\n".repeat(50) + "bbb ccc cat")
+  var desk = Desk.new("aaa\n" + "cat\n".repeat(50) + "bbb ccc cat", list: few_words)
   for (keys, word) in [
     ("\t", "ccc"),
     ("\t", "bbb"),
@@ -150,7 +106,7 @@ test "Tab and Shift-Tab go round the unknown words, and scroll to them" {
 }
 
 test "Tab says so if there's nothing to correct, or no correction" {
-  var desk = Desk.new("the cat")
+  var desk = Desk.new("the cat", list: few_words)
   expect desk.press("\t").text().contains("no unknown words")
   expect desk.press(" xqzj\t").text().contains("No corrections found")
   desk.press("\r")
@@ -158,7 +114,7 @@ test "Tab says so if there's nothing to correct, or no correction" {
 }
 
 test "a correction that was accepted is offered first the next time" {
-  var desk = Desk.new()
+  var desk = Desk.new(list: few_words)
   expect desk.press("teh\t3 teh\t").text().contains("1 tea")
 }
 
@@ -169,8 +125,8 @@ test "the screen lists the seven most accepted corrections, in whatever order th
   }
 
   if each(true, false) { entries.reverse() }
-  var desk = Desk.new("teh")
-  desk.press(dictionary + entries.join(""))
+  var desk = Desk.new("teh", list: few_words)
+  desk.press(open_dictionary + entries.join(""))
   desk.press(escape)
   rows = desk.press("\t").text().lines().map(line => copy line.replace("│", "").trim())
   expect rows.filter(row => row.get(0) is some('0'..='9'))
@@ -178,12 +134,12 @@ test "the screen lists the seven most accepted corrections, in whatever order th
 }
 
 test "+ adds the word, and its underlines go" {
-  var desk = Desk.new()
+  var desk = Desk.new(list: few_words)
   expect underlined(desk.press("zorb zorbs teh zorb\t+")) == ["teh"]
 }
 
 test "an automatic correction is announced, and the word that's put back is underlined" {
-  var desk = Desk.new()
+  var desk = Desk.new(list: few_words)
   desk.press("teh\t1 ".repeat(3))
   expect desk.press("teh ").text().contains("Corrected \"teh\"")
   expect underlined(desk.press(backspace)) == ["teh"]
@@ -191,65 +147,54 @@ test "an automatic correction is announced, and the word that's put back is unde
 
 // The claims in key_rules.stet would hold if no key ever corrected anything.
 test "every key for a blank corrects a word, and either Backspace puts it back" {
-  var desk = Desk.new()
-  desk.press("{dictionary}teh -> the, always\r")
+  var desk = Desk.new(list: few_words)
+  desk.press("{open_dictionary}teh -> the, always\r")
   desk.press(escape)
   (key, blank) = each((" ", " "), ("\r", "\n"), ("\n", "\n"))
   desk.press("tEh{key}")
   expect desk.app.letter.text == "The{blank}"
-  desk.press(each(backspace, "\x08"))
+  desk.press(each(backspace, ctrl_h))
   expect desk.app.letter.text == "tEh{blank}"
 }
 
 test "a word can be added to the dictionary and removed from it" {
-  var desk = Desk.new("zorb quux")
-  desk.press("{dictionary}zorb\rquux\r")
+  var desk = Desk.new("zorb quux", list: few_words)
+  desk.press("{open_dictionary}zorb\rquux\r")
   expect underlined(desk.press(escape)) == []
-  desk.press("{dictionary}{down}{delete}\r")
+  desk.press("{open_dictionary}{down}{delete}\r")
   expect underlined(desk.press(escape)) == ["zorb"]
   expect desk.app.letter.text == "zorb quux"
 }
 
 test "a correction can be written, made automatic and stopped" {
-  var desk = Desk.new()
-  expect desk.press("{dictionary}ann\rds -> dear sir\r").text().contains("not yet")
+  var desk = Desk.new(list: few_words)
+  expect desk.press("{open_dictionary}ann\rds -> dear sir\r").text().contains("not yet")
   expect desk.press("\t").text().contains("always")
   desk.press(escape)
-  expect desk.press("Ds {dictionary}{down}\t").text().contains("never")
+  expect desk.press("Ds {open_dictionary}{down}\t").text().contains("never")
   desk.press(escape)
   desk.press("ds ")
   expect desk.app.letter.text == "Dear sir ds "
 }
 
 test "the dictionary says what's wrong with an entry" {
-  var desk = Desk.new()
-  expect desk.press("{dictionary}{delete}\tx -> zorb\r").text().contains("not a known word")
+  var desk = Desk.new(list: few_words)
+  expect desk.press("{open_dictionary}{delete}\tx -> zorb\r").text().contains("not a known word")
   expect desk.press("two words\r").text().contains("Write one word")
   expect desk.app.speller.personal.entries().size == 1
 }
 
 test "entering a correction again keeps its count" {
-  var desk = Desk.new()
-  desk.press("teh\t1{dictionary}teh -> the, never\r")
+  var desk = Desk.new(list: few_words)
+  desk.press("teh\t1{open_dictionary}teh -> the, never\r")
   expect desk.app.speller.personal.entries() is [:correction(_, history)]
     and history.accepted == 1
     and history.mode is :never_automatic
 }
 
-const sample_words: Str = embed "../sample/words.txt"
-
-// Has the sample word list and an empty letter.
-fn Desk.with_dictionary(entries: Str) -> Desk {
-  var app = App.new("", Speller.new(WordList.parse(sample_words)))
-  app.set_personal(personal_text.parse(entries))
-  Desk { app, session: ui.Session.new((60, 16)) }
-}
-
-fn Desk.entries(self) -> Text { personal_text.format(@app.speller.personal) }
-
 test "holding Delete clears the input, and then only asks" {
-  var desk = Desk.with_dictionary("Anna\nBrno\nZoë")
-  asking = desk.press("{dictionary}abc{home}{delete.repeat(7)}").text()
+  var desk = Desk.new(entries: "Anna\nBrno\nZoë")
+  asking = desk.press("{open_dictionary}abc{home}{delete.repeat(7)}").text()
   expect desk.entries() == "Anna\nBrno\nZoë\n"
   expect asking.contains("Remove \"Anna\"?")
   expect desk.screen is :dictionary(open) and open.draft == ""
@@ -269,7 +214,7 @@ table ScreenKey | keys: Str {
   row_down      | down
   tab           | "\t"
   esc           | escape
-  paste         | "\x1b[200~y\x1b[201~"
+  paste         | pasted("y")
 }
 
 table Line   | text: Str {
@@ -305,9 +250,9 @@ fn Desk.entry_names(self) -> List<Text> { @entries().lines().map(line => copy li
 
 // An entry goes if Enter is pressed while the screen asks about it, and by no other key.
 fn expect_only_confirmed_removals(steps: [ScreenStep]) {
-  var desk = Desk.with_dictionary("Anna\nBrno\nteh -> tea\nteh -> the"), asked: Text? = none
+  var desk = Desk.new(entries: "Anna\nBrno\nteh -> tea\nteh -> the"), asked: Text? = none
   for step in steps {
-    if desk.screen is :letter { desk.press(dictionary) }
+    if desk.screen is :letter { desk.press(open_dictionary) }
     before = desk.entry_names()
     shown = desk.take_step(step)
     gone = before.filter(name => not desk.entry_names().has(name))
@@ -339,8 +284,8 @@ test "whatever comes between Delete and Enter, only a confirmed entry goes" {
 }
 
 test "the selection stays on the entry that's asked about, and typing isn't held up" {
-  var desk = Desk.with_dictionary("Anna\nBrno")
-  desk.press("{dictionary}{delete}")
+  var desk = Desk.new(entries: "Anna\nBrno")
+  desk.press("{open_dictionary}{delete}")
   _ = desk.take_step(:added_elsewhere(:first))
   expect ui.highlighted_text(desk.press("")).contains("Anna")
   desk.press("Cy\r")
@@ -349,12 +294,12 @@ test "the selection stays on the entry that's asked about, and typing isn't held
 
 test "\"never\" stops the same correction in other capitals, until it's removed" {
   entries = "ds -> Dear Sir, always\nteh -> the, accepted 5, always\nTeh -> The, never"
-  var desk = Desk.with_dictionary(entries)
+  var desk = Desk.new(entries: entries)
   desk.press("Teh teh TEH ds ")
   expect desk.app.letter.text == "Teh teh TEH Dear Sir "
   expect desk.press("\t\t").text().contains("1 the") and desk.offered_word() == "teh"
 
-  rows = desk.press(dictionary).text().lines().map(line => line.words().list().join(" "))
+  rows = desk.press(open_dictionary).text().lines().map(line => line.words().list().join(" "))
   expect rows.has("│ teh -> The 0 never │") and rows.has("│ teh -> the 5 no, another says never │")
   expect desk.app.speller.personal.value == personal_text.parse(entries)
 
@@ -365,27 +310,15 @@ test "\"never\" stops the same correction in other capitals, until it's removed"
 }
 
 test "a slip onto punctuation is underlined whole, and the word that was meant comes first" {
-  var desk = Desk.with_dictionary("don\nt")
+  var desk = Desk.new(entries: "don\nt")
   expect underlined(desk.press("don;t i;m ti,e ho[e yes,no yes,don;t "))
     == ["don;t", "i;m", "ti,e", "ho[e", "don;t"]
   desk.press("\t1".repeat(5))
   expect desk.app.letter.text == "don't I'm time hope yes,no yes,don't "
 }
 
-fn pasted(text: Str) -> Text { "\x1b[200~{text}\x1b[201~" }
-
-// Returns the letter after the keys, with a bar for the cursor.
-fn Desk.after(edit self, keys: Str) -> Text {
-  @press(keys)
-  "{@app.letter.text[..@app.letter.cursor]}|{@app.letter.text[@app.letter.cursor..]}"
-}
-
-fn Desk.bottom_line(edit self, keys: Str = "") -> Text {
-  @press(keys).text().lines().last() else panic("the screen has rows")
-}
-
 test "typing is undone and redone a word at a time" {
-  var desk = Desk.with_dictionary("")
+  var desk = Desk.new()
   desk.press("dear sir\rthank you")
   for letter in ["dear sir\nthank |", "dear sir\n|", "dear |", "|"] {
     expect desk.after(undo) == letter
@@ -397,7 +330,7 @@ test "typing is undone and redone a word at a time" {
 }
 
 test "undo and redo move the cursor, and only a new step drops what could be redone" {
-  var desk = Desk.with_dictionary("")
+  var desk = Desk.new()
   expect desk.after("so cat{left.repeat(3)}my {end}{undo}") == "so |cat"
   expect desk.after("{home}{backspace}{pasted("")}{end}{delete}{redo}") == "so my |cat"
   expect desk.after("{undo}the ") == "so the |cat"
@@ -406,23 +339,23 @@ test "undo and redo move the cursor, and only a new step drops what could be red
 
 test "a cursor key, Tab, Ctrl-D, undo or redo ends any run, and a key that does nothing doesn't" {
   (keys, ends_run) = each(
-    (left + "\x1b[C", true),
+    (left + right, true),
     ("\t", true),
-    (dictionary + escape, true),
+    (open_dictionary + escape, true),
     (redo, true),
     (undo + redo, true),
     (pasted(""), false),
     (escape, false),
   )
   (key, after_one) = each(("x", "cax|t sat"), (backspace, "c|t sat"), (delete, "ca| sat"))
-  var desk = Desk.new("cat sat")
+  var desk = Desk.new("cat sat", list: few_words)
   desk.press(left.repeat(5) + key)
   desk.press(keys)
   expect desk.after(key + undo) == if ends_run { after_one } else { "ca|t sat" }
 }
 
 test "each kind of edit makes its own step, and so does each paste and each blank" {
-  var desk = Desk.new("\r\né\r\n日本")
+  var desk = Desk.new("\r\né\r\n日本", list: few_words)
   desk.press(
     "{left}{left}{backspace}{backspace}{delete}{delete}a{delete}b \r{pasted("c\n")}{pasted("d")}"
   )
@@ -432,8 +365,8 @@ test "each kind of edit makes its own step, and so does each paste and each blan
 }
 
 test "undo and redo close the menu, finish the word and correct nothing" {
-  var desk = Desk.with_dictionary("")
-  desk.press("teh cat{dictionary}teh -> the, always\r")
+  var desk = Desk.new()
+  desk.press("teh cat{open_dictionary}teh -> the, always\r")
   desk.press(escape)
   expect desk.after("\t{undo}") == "teh |" and desk.app.menu is none
   expect desk.after("{undo}{redo}\t{redo}") == "teh cat|" and desk.app.menu is none
@@ -442,14 +375,14 @@ test "undo and redo close the menu, finish the word and correct nothing" {
 }
 
 test "undo and redo do nothing on the dictionary's screen" {
-  var desk = Desk.with_dictionary("Anna")
-  desk.press("so cat{undo}{dictionary}abc\x15")
+  var desk = Desk.new(entries: "Anna")
+  desk.press("so cat{undo}{open_dictionary}abc{clear_input}")
   before = desk.press(each("", "x", delete)).text()
   expect desk.press(each(undo, redo)).text() == before and desk.app.letter.text == "so "
 }
 
 test "an automatic correction is a step after the typing, and Backspace undoes it too" {
-  var desk = Desk.with_dictionary("teh -> the, always")
+  var desk = Desk.new(entries: "teh -> the, always")
   expect desk.after("teh cat") == "the cat|"
   for letter in ["the |", "teh |", "|"] { expect desk.after(undo) == letter }
   expect desk.after(redo) == "teh |" and desk.after("{backspace} ") == "teh |"
@@ -459,7 +392,7 @@ test "an automatic correction is a step after the typing, and Backspace undoes i
 }
 
 test "undo and redo name a correction, and Backspace then simply deletes" {
-  var desk = Desk.with_dictionary("teh -> the, always")
+  var desk = Desk.new(entries: "teh -> the, always")
   expect desk.bottom_line("Teh {undo}") == "Undid correcting \"Teh\" to \"The\"."
   expect desk.bottom_line(redo) == "Redid correcting \"Teh\" to \"The\"."
   expect desk.after(backspace) == "The|"
@@ -468,19 +401,19 @@ test "undo and redo name a correction, and Backspace then simply deletes" {
 }
 
 test "a correction can be redone after it's marked \"never\"" {
-  var desk = Desk.with_dictionary("teh -> the, always")
-  desk.press("teh {undo}{dictionary}\t")
+  var desk = Desk.new(entries: "teh -> the, always")
+  desk.press("teh {undo}{open_dictionary}\t")
   desk.press(escape)
   expect desk.after("{redo}teh ") == "the teh |"
 }
 
 test "undoing + removes the word, unless it has been removed by hand" {
-  var desk = Desk.with_dictionary("")
+  var desk = Desk.new()
   desk.press("Brno\t+")
   expect underlined(desk.press(undo)) == ["Brno"] and desk.entries() == ""
   expect desk.bottom_line() == "Undid adding \"Brno\"."
   expect underlined(desk.press(redo)) == [] and desk.entries() == "Brno\n"
-  desk.press(dictionary + undo)
+  desk.press(open_dictionary + undo)
   expect desk.entries() == "Brno\n"
 
   desk.press("{delete}\r")
@@ -489,14 +422,8 @@ test "undoing + removes the word, unless it has been removed by hand" {
   expect desk.entries() == "" and desk.after(redo) == "Brno|" and desk.entries() == ""
 }
 
-// Presses the keys on the dictionary's screen, and goes back.
-fn Desk.by_hand(edit self, keys: Str) {
-  @press(dictionary + keys)
-  @press(escape)
-}
-
 test "a word that was entered by hand stays, whether + was undone before or not" {
-  var desk = Desk.with_dictionary("")
+  var desk = Desk.new()
   desk.press("Brno\t+")
   if each(true, false) { desk.press(undo) } else { desk.by_hand("{delete}\r") }
   desk.by_hand("Brno\r")
@@ -517,7 +444,7 @@ test "undoing a choice removes only an entry that it created, with no count or m
     ("", "{delete}\rteh -> the, accepted 1\r", "teh -> the, accepted 1\n"),
     ("teh -> the, accepted 4294967295, never", "", "teh -> the, accepted 4294967295, never\n"),
   )
-  var desk = Desk.with_dictionary(before)
+  var desk = Desk.new(entries: before)
   desk.press("teh cat\t\r")
   desk.by_hand(by_hand)
   done = desk.entries()
@@ -532,7 +459,7 @@ test "what's done by hand between undo and redo stands" {
     ("", "teh -> the\r", "teh -> the, accepted 1\n", "teh -> the, accepted 0\n"),
     ("teh -> the, accepted 2", "{delete}\r", "", ""),
   )
-  var desk = Desk.with_dictionary(before)
+  var desk = Desk.new(entries: before)
   desk.press("teh\t\r{undo}")
   desk.by_hand(by_hand)
   expect desk.after(redo) == "the|" and desk.entries() == redone
@@ -540,20 +467,13 @@ test "what's done by hand between undo and redo stands" {
 }
 
 test "undoing a choice puts the offers back in their old order" {
-  var desk = Desk.new()
+  var desk = Desk.new(list: few_words)
   expect desk.press("teh\t3 teh\t").text().contains("1 tea")
   expect desk.press("{undo.repeat(3)}\t").text().contains("1 the")
 }
 
-// Has the sample word list and 80 columns, and the cursor at the end of the letter.
-fn Desk.with_draft(text: Str, entries: Str = "") -> Desk {
-  var app = App.new(text, Speller.new(WordList.parse(sample_words)))
-  app.set_personal(personal_text.parse(entries))
-  Desk { app, session: ui.Session.new((80, 16)) }
-}
-
 test "Ctrl-A corrects every place, as one acceptance and one step" {
-  var desk = Desk.with_draft("Teh cat, TEH dog and (teh) end")
+  var desk = Desk.new("Teh cat, TEH dog and (teh) end", columns: 80)
   expect desk.after("\t{everywhere}") == "The cat, THE dog and (the) end|" and desk.app.menu is none
   expect desk.bottom_line() == "Corrected \"teh\" in 3 places."
   expect desk.entries() == "teh -> the, accepted 1\n"
@@ -564,7 +484,7 @@ test "Ctrl-A corrects every place, as one acceptance and one step" {
 }
 
 test "Ctrl-A takes the choice that's selected" {
-  var desk = Desk.with_draft("fomr me and fomr you")
+  var desk = Desk.new("fomr me and fomr you", columns: 80)
   shown = desk.press("\t").text()
   expect shown.contains("1 form ") and shown.contains("2 for ")
   expect desk.after(down + everywhere) == "for me and for you|"
@@ -572,7 +492,7 @@ test "Ctrl-A takes the choice that's selected" {
 }
 
 test "the cursor keeps its place through Ctrl-A, undo and redo" {
-  var desk = Desk.with_draft("dont go, dont stay, dont")
+  var desk = Desk.new("dont go, dont stay, dont", columns: 80)
   desk.press(letter_start + right.repeat(14))
   expect desk.after("\t{everywhere}") == "don't go, don't |stay, don't"
   expect desk.after(undo) == "dont go, dont |stay, dont"
@@ -580,26 +500,26 @@ test "the cursor keeps its place through Ctrl-A, undo and redo" {
 }
 
 test "the bottom line has the mistake as the menu's own place had it" {
-  var desk = Desk.with_draft("DONT dont")
+  var desk = Desk.new("DONT dont", columns: 80)
   expect desk.after("{letter_start}\t{everywhere}") == "|DON'T don't"
   expect desk.bottom_line() == "Corrected \"DONT\" in 2 places."
 }
 
 test "Ctrl-A changes only whole words" {
-  var desk = Desk.with_draft("tehran teh-cat teh")
+  var desk = Desk.new("tehran teh-cat teh", columns: 80)
   expect desk.after("\t{everywhere}") == "tehran teh-cat the|"
   expect desk.bottom_line() == "Corrected \"teh\" in 1 place."
 }
 
 test "Ctrl-A corrects two words wherever they have one space between them" {
-  var desk = Desk.with_draft("thec at and Thec at, thec\nat thec at")
+  var desk = Desk.new("thec at and Thec at, thec\nat thec at", columns: 80)
   expect desk.press("\t").text().contains("1 the cat  for \"thec at\"")
   expect desk.after(everywhere) == "the cat and The cat, thec\nat the cat|"
   expect desk.bottom_line() == "Corrected \"thec at\" in 3 places."
 }
 
 test "Ctrl-A counts once toward making a correction automatic, and says when it is" {
-  var desk = Desk.with_draft("teh teh teh", "teh -> the, accepted 1")
+  var desk = Desk.new("teh teh teh", "teh -> the, accepted 1", columns: 80)
   expect desk.after("\t{everywhere}") == "the the the|"
   expect desk.entries() == "teh -> the, accepted 2\n"
   expect desk.after(" teh ") == "the the the teh |"
@@ -610,26 +530,26 @@ test "Ctrl-A counts once toward making a correction automatic, and says when it 
 }
 
 test "Ctrl-A does nothing with no menu, and Enter and the digits still correct one place" {
-  var desk = Desk.with_draft("teh teh")
+  var desk = Desk.new("teh teh", columns: 80)
   expect desk.after(everywhere) == "teh teh|" and desk.bottom_line(undo) == "Nothing to undo."
   expect desk.after(each("\t\r", "\t1")) == "teh the|"
 }
 
 test "with no menu, Ctrl-A ends no run, and doesn't stop Backspace putting a word back" {
-  var desk = Desk.with_dictionary("teh -> the, always")
+  var desk = Desk.new(entries: "teh -> the, always")
   expect desk.after("teh {everywhere}{backspace}") == "teh |"
   expect desk.after("c{everywhere}at{undo}") == "teh |"
 }
 
 test "Ctrl-A leaves a menu with no choices open" {
-  var desk = Desk.with_draft("zzzzqq zzzzqq")
+  var desk = Desk.new("zzzzqq zzzzqq", columns: 80)
   before = desk.press("\t").text()
   expect before.contains("No corrections found") and desk.press(everywhere).text() == before
   expect desk.app.letter.text == "zzzzqq zzzzqq" and desk.entries() == ""
 }
 
 test "Ctrl-A leaves a word that was put back alone, unless the menu is on it" {
-  var desk = Desk.with_draft("dont teh ", "teh -> the, always")
+  var desk = Desk.new("dont teh ", "teh -> the, always", columns: 80)
   desk.press("teh {backspace}dont\t{everywhere}")
   expect desk.after("\t\t{everywhere}") == "don't the teh don't|"
   expect desk.bottom_line().starts_with("Corrected \"teh\" in 1 place.")
@@ -638,19 +558,19 @@ test "Ctrl-A leaves a word that was put back alone, unless the menu is on it" {
 }
 
 test "Ctrl-A makes a correction that's marked \"never\", and leaves it marked" {
-  var desk = Desk.with_draft("teh teh", "teh -> the, never")
+  var desk = Desk.new("teh teh", "teh -> the, never", columns: 80)
   expect desk.after("\t{everywhere} teh ") == "the the teh |"
   expect desk.entries() == "teh -> the, accepted 1, never\n"
 }
 
 test "the menu's hints show Ctrl-A, and fit in 80 columns" {
-  var desk = Desk.with_draft("teh")
+  var desk = Desk.new("teh", columns: 80)
   line = desk.bottom_line("\t")
   expect line.contains("Ctrl-A") and line.ends_with("Esc closes")
 }
 
 test "Ctrl-A leaves alone a word with a soft or a non-breaking hyphen" {
-  var desk = Desk.with_dictionary("Tehran")
+  var desk = Desk.new(entries: "Tehran")
   others = "Teh\u{ad}ran, teh\u{2011}cat, teh\u{2010}cat and"
   expect underlined(desk.press(pasted("{others} teh") + end))
     == ["teh\u{2011}cat", "teh\u{2010}cat", "teh"]
@@ -659,7 +579,7 @@ test "Ctrl-A leaves alone a word with a soft or a non-breaking hyphen" {
 }
 
 test "a no-break space ends a word with digits, and other hyphens don't make a word unknown" {
-  var desk = Desk.with_dictionary("")
+  var desk = Desk.new()
   expect underlined(desk.press(pasted("let\u{ad}ter well\u{2011}known teh\u{a0}5"))) == ["teh"]
 }
 
@@ -668,14 +588,14 @@ test "a correction drops a soft hyphen, and keeps the word's own kind of hyphen"
     ("te\u{ad}h", "the|", "teh -> the"),
     ("teh\u{2011}cat", "the\u{2011}cat|", "teh-cat -> the-cat"),
   )
-  var desk = Desk.with_draft(typed)
+  var desk = Desk.new(typed, columns: 80)
   expect desk.after("\t\r") == corrected and desk.entries() == "{entry}, accepted 1\n"
 }
 
 const automatic_teh = "teh -> the, always"
 
 test "a put-back word that's erased keeps its place, and an earlier word doesn't take it" {
-  var desk = Desk.with_draft("teh cat", automatic_teh)
+  var desk = Desk.new("teh cat", automatic_teh, columns: 80)
   expect desk.after(" teh {backspace.repeat(10)}") == "teh|"
   if each(true, false) {
     expect desk.after(" cat teh ") == "the cat teh |"
@@ -691,12 +611,12 @@ test "a put-back word's place is counted in words, so those before it can be men
     ("my ct teh ", 7, "big cat teh ", "my big cat the |"),
     ("dont teh ", 5, "\t\r teh ", "don't teh |"),
   )
-  var desk = Desk.with_dictionary(automatic_teh)
+  var desk = Desk.new(entries: automatic_teh)
   expect desk.after(typed + backspace.repeat(1 + erased) + again) == letter
 }
 
 test "after a sentence is undone, only mistakes in the same places go uncorrected" {
-  var desk = Desk.with_dictionary(automatic_teh)
+  var desk = Desk.new(entries: automatic_teh)
   expect desk.after("so teh cat and teh dog {undo.repeat(8)}") == "|"
   (typed, letter) =
     each(("teh house and teh car ", "the house and the car |"), ("so teh ", "so teh |"))
@@ -704,7 +624,7 @@ test "after a sentence is undone, only mistakes in the same places go uncorrecte
 }
 
 test "a cursor that's just before a word stays before it when a correction is chosen" {
-  var desk = Desk.with_draft("teh cat")
+  var desk = Desk.new("teh cat", columns: 80)
   expect desk.after("{letter_start}for \t{each("\r", "1")}") == "for |the cat"
   expect desk.after(undo) == "for |teh cat" and desk.after(redo) == "for |the cat"
   expect desk.after("me ") == "for me |the cat"
@@ -714,7 +634,7 @@ test "wherever the cursor is, every key that chooses leaves it in its place in t
   (mistake, fix) = each(("teh", "the"), ("dont", "don't"), ("thec at", "the cat"))
   text = "a {mistake} go"
   for at in 0..=text.size {
-    var desk = Desk.with_draft(text)
+    var desk = Desk.new(text, columns: 80)
     shown = desk.after(letter_start + right.repeat(at))
     expected = if shown.contains(mistake) { shown.replace(mistake, fix) } else { "a {fix}| go" }
     for key in ["\r", "1", everywhere] {
