@@ -1,7 +1,5 @@
 import ./personal_text
-import ./tests/helpers/apps {
-  after_typing, move_to, new_app, offers, taught_app, type_in, unknown_words,
-}
+import ./tests/helpers/apps { after_typing, new_app, offers, taught_app, type_in, unknown_words }
 import ./tests/helpers/samples { new_speller, plural_pairs, sample_words }
 
 test "a learned mistake is corrected at the next space or line break" {
@@ -28,68 +26,6 @@ test "an address, a word with digits or a paste is never corrected" {
   expect app.letter.text == "teh "
 }
 
-test "Backspace puts back what was typed, and it's left alone there but not elsewhere" {
-  expect after_typing("a tEh, <") == "a tEh, "
-  expect after_typing("teh <<\n") == "teh\n"
-  expect after_typing("teh <<<<<teh teh ") == "teh the "
-  expect after_typing("th ecat << ") == "th ecat "
-}
-
-test "a word that was put back stays so when its letters are typed again" {
-  expect after_typing("teh <^T>$< ") == "Teh "
-  expect after_typing("Teh <^>t^so $< ") == "so teh "
-  expect after_typing("teh <^T>E>H>$<, ") == "TEH, "
-  expect after_typing("teh <^>>>teh^so $< ") == "so teh "
-  expect after_typing("teh <cat^>>>>teh ") == "teh cat"
-}
-
-test "a word that was put back stays so if Backspace goes too far, or it's retyped in quotes" {
-  expect after_typing("a teh <<<<<< teh ") == "a teh "
-  expect after_typing("teh <<<<<\"teh\" ") == "\"teh\" "
-}
-
-test "a word that was put back isn't corrected along with its neighbor, or by halves" {
-  expect after_typing("hte <y ") == "hte y " and after_typing("hte <<<<<a hte ") == "a the "
-  expect after_typing("ecat <^th $< ") == "th ecat "
-  expect after_typing("o rm^f$ <^~~> ") == "fo rm "
-}
-
-test "a word that was put back is left alone when its deletion is undone" {
-  expect after_typing("a teh <cat^{">".repeat(9)}%{"~".repeat(5)} ") == "a teh  cat"
-  expect after_typing("a teh <cat{"<".repeat(9)}%^{"~".repeat(5)} ") == "a teh  cat"
-
-  // The mark goes back from the word that had come into its place.
-  var app = taught_app()
-  app.apply(:paste("teh "))
-  type_in(edit app, "teh <^$<<<<<%&%^~~~ $< ")
-  expect app.letter.text == "the  teh "
-}
-
-test "a word that was put back is left alone when its typing is redone, or done again" {
-  lead = each("", "a ", "yes,", "a (")
-  expect after_typing("{lead}teh %%%{"&".repeat(lead.count(" ") + 1)}< teh ") == "{lead}teh the "
-  expect after_typing("{lead}teh %%%{lead}teh teh ") == "{lead}teh the "
-
-  var app = taught_app()
-  app.apply(:paste("a cat and teh"))
-  type_in(edit app, " %%%" + each("& ", "a cat and teh "))
-  expect app.letter.text == "a cat and teh "
-}
-
-test "several words that were undone are each left alone when they're typed again" {
-  text = each("teh cat teh ", "a teh, teh teh\n")
-  expect after_typing("{text}{"%".repeat(9)}{text}teh ") == "{text}the "
-}
-
-test "redoing a correction doesn't lift the block on what was typed" {
-  expect after_typing("teh %&%< ") == "teh " and after_typing("teh %&<<<<teh teh ") == "teh the "
-}
-
-test "another mistake in the same place is still corrected" {
-  expect after_typing("teh <<<<<hte ") == "the "
-  expect after_typing("i <<and ") == "and " and after_typing("teh <<y ") == "they "
-}
-
 test "the third acceptance makes a correction automatic" {
   var app = taught_app()
   for _ in 0..3 {
@@ -102,130 +38,6 @@ test "the third acceptance makes a correction automatic" {
   expect app.notice.contains("from now on")
   type_in(edit app, "adn ")
   expect app.letter.text == "and and and and "
-}
-
-table Fragment | keys: Str {
-  typo         | "teh"
-  first_half   | "th"
-  second_half  | "ecat"
-  word         | "cat"
-  wide         | "é日"
-  accent       | "\u{301}"
-  dot          | "."
-  digit        | "7"
-  space        | " "
-}
-
-type Step = fragment(Fragment) | on_letter(Action) | on_menu(MenuAction) | resize(u8, u8)
-
-test "after any keys, a space changes nothing that Backspace doesn't put back for good" (
-  steps: List<Step>,
-  last: Fragment,
-) {
-  var app = taught_app()
-  for step in steps {
-    match step {
-      :fragment(fragment) => type_in(edit app, fragment.keys)
-      :on_letter(action) => app.apply(action)
-      :on_menu(action) => app.apply_to_menu(action)
-      :resize(columns, rows) => app.fit_page(columns, rows)
-    }
-  }
-
-  type_in(edit app, last.keys)
-  typed = "{app.letter.text[..app.letter.cursor]} {app.letter.text[app.letter.cursor..]}"
-  type_in(edit app, " ")
-  if app.letter.text != typed {
-    type_in(edit app, "<")
-    expect app.letter.text == typed
-    type_in(edit app, "< ")
-    expect app.letter.text == typed
-  }
-}
-
-type Side = before | after
-
-// Each of these leaves the word as it was, but for its capitals.
-type Rework =
-  | write_around(Side, Fragment)
-  | delete_around(Side)
-  | retype_letter(at: u8, is_capital: Bool, order: Order)
-  | retype_word(is_capital: Bool)
-
-type Order = delete_first | type_before_it | type_after_it
-
-// `start` is where the word "teh" is, before and after.
-fn make_rework(edit app: App, edit start: Size, rework: Rework) {
-  match rework {
-    :write_around(:before, fragment) => {
-      move_to(edit app, start)
-      type_in(edit app, "{fragment.keys} ")
-      start = app.letter.cursor
-    }
-    :write_around(:after, fragment) => {
-      move_to(edit app, start + 3)
-      type_in(edit app, " {fragment.keys}")
-    }
-    :delete_around(:before) => {
-      move_to(edit app, 0)
-      while start > 0 {
-        size = app.letter.text.size
-        type_in(edit app, ">")
-        start -= size - app.letter.text.size
-      }
-    }
-    :delete_around(:after) => {
-      move_to(edit app, start + 3)
-      while app.letter.text.size > start + 3 { type_in(edit app, ">") }
-    }
-    :retype_letter(at, is_capital, order) => {
-      index = Int(at) % 3
-      key = (if is_capital { "TEH" } else { "teh" })[index..index + 1]
-      move_to(edit app, start + index)
-      type_in(edit app, match order {
-        :delete_first => ">{key}"
-        :type_before_it => "{key}>"
-        :type_after_it => "~{key}"
-      })
-
-      if order is :type_after_it {
-        move_to(edit app, start + index)
-        type_in(edit app, ">")
-      }
-    }
-    :retype_word(is_capital) => {
-      move_to(edit app, start + 3)
-      type_in(edit app, if is_capital { "<<<Teh" } else { "<<<teh" })
-    }
-  }
-}
-
-test "however it's reworked, a word that was put back is left alone, and a new one isn't" (
-  reworks: List<Rework>,
-) {
-  var app = taught_app(), start: Size = 0
-  type_in(edit app, "teh <")
-  for rework in reworks {
-    make_rework(edit app, edit start, rework)
-    var tried = copy app
-    move_to(edit tried, start + 3)
-    type_in(edit tried, " teh ")
-    expect tried.letter.text[start..].lower_ascii().starts_with("teh the ")
-  }
-}
-
-test "however much is erased and typed again, a word that was put back is left alone" {
-  lead = each("", "a ", "é日 cat,\n(")
-  mistake = each("teh", "i", "th ecat")
-  text = "{lead}{mistake} "
-  erased = each(1..=text.char_count())
-  again = "<".repeat(erased) + Text.from_chars(text.char_list().last_items(erased))
-  expect after_typing("{text}<{again.repeat(each(1, 2))}teh ") == "{text}the "
-}
-
-test "a word that was put back is left alone when it's typed again inside any punctuation" {
-  (opening, closing) = each(("\"", "\""), ("'", "'"), ("(“", "”),"), ("—", ""), ("...", "?"))
-  expect after_typing("a teh <<<<<{opening}teh{closing} teh ") == "a {opening}teh{closing} the "
 }
 
 const slips_onto_marks = [
@@ -443,99 +255,4 @@ test "a space corrects the word whose punctuation it follows, even across a no-b
   expect after_typing("5\u{a0}teh teh\u{a0}! ") == "5\u{a0}the the\u{a0}! "
   text = "teh\u{a0}" + each("", "5 ", "a.com ", "www. ", "cat ")
   expect after_typing(text) == text
-}
-
-table Filler | text: Str {
-  mistake    | "teh"
-  capital    | "(Teh)"
-  short      | "a"
-  long       | "well-known,"
-  slip       | "don;t"
-  number     | "2nd"
-  wide       | "é日"
-}
-
-type Fillers = List<Filler> where it.size <= 4
-type Erasing = backspaces | undos
-
-fn spaced(fillers: [Filler]) -> Text { fillers.map(filler => "{filler.text} ").join("") }
-
-// Returns the number of each word that's left alone as put back, counting from 0.
-fn spared_words(app: App) -> List<Int> {
-  words.all_words(app.letter.text)
-    .filter(word => app.letter.is_kept(word))
-    .map(word => app.letter.text[..word.start].count(" "))
-}
-
-// The letter has `before` and `after`. Between them `erased` and a put-back "teh" are written and
-// erased, and `again` is written instead.
-test "only a word that's written in an erased put-back word's place is spared for it" (
-  before: Fillers,
-  erased: Fillers,
-  again: Fillers,
-  after: Fillers,
-  erasing: Erasing,
-  is_pasted: Bool,
-) {
-  var app = taught_app(spaced(before) + spaced(after))
-  move_to(edit app, spaced(before).size)
-  app.apply(:paste(spaced(erased)))
-  type_in(edit app, "teh <")
-  type_in(
-    edit app,
-    if erasing is :undos { "%%" } else { "<".repeat(spaced(erased).char_count() + 4) },
-  )
-  expect app.letter.text == spaced(before) + spaced(after) and spared_words(app) == []
-
-  // Nothing is corrected from here on, so that every mistake stays to be asked about.
-  app.set_personal(Personal {})
-  for written, filler in again {
-    if is_pasted {
-      app.apply(:paste("{filler.text} "))
-    } else {
-      type_in(edit app, "{filler.text} ")
-    }
-
-    is_back = written >= erased.size and again[erased.size] is :mistake | :capital
-    expect spared_words(app) == if is_back { [before.size + erased.size] } else { [] }
-  }
-}
-
-// `keys` begin where a put-back word has just been erased from between `before` and `after`.
-fn spared_after(before: Str, mistake: Str, after: Str, keys: Str) -> List<Int> {
-  var app = taught_app(before + after)
-  move_to(edit app, before.size)
-  type_in(edit app, "{mistake} <{"<".repeat(mistake.size + 1)}")
-  app.set_personal(Personal {})
-  type_in(edit app, keys)
-  spared_words(app)
-}
-
-test "a word that was in the letter isn't spared, however it's touched in a put-back word's place" {
-  keys = each("", "x<", "\"", "t>", "~~~ ", "~~~<h", "~~~> ", "~~~x<", ">>>%", ">>>%~~~ ", ">>>%&%")
-  expect spared_after("a ", "teh", "teh cat", keys) == []
-}
-
-test "a word that's written somewhere else isn't spared when it slides into the place" {
-  expect spared_after("", "teh", "", "a teh^>>" + each("", "$ ", "$,")) == []
-}
-
-test "a word is spared in the place however it comes to be typed there" {
-  keys =
-    each("th^~~~e", "txeh^~~~>", "te^I$h", "big cat^~~>>>>$<<<teh", "te^~~~~ cat^~~~~h", "x%teh")
-  expect spared_after("a ", "teh", "", keys) == [1]
-}
-
-test "a word is spared in the place once it's parted from a number or an address that follows" {
-  expect spared_after("a ", "teh", each("2nd", "a.com"), "(teh) ") == [1]
-}
-
-test "half of a put-back pair doesn't take in a word that was in the letter" {
-  var app = taught_app("ecat")
-  type_in(edit app, "^th ecat <<<<<<")
-  expect app.letter.text == "th ecat" and not spared_words(app).has(1)
-}
-
-test "what undo brings back of a put-back word can be typed out again" {
-  expect after_typing("teh <<<$<<%h ") == "teh " and after_typing("a teh %%%&teh ") == "a teh "
 }

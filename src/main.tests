@@ -9,19 +9,6 @@ import ./tests/helpers/machine {
 }
 import ./tests/helpers/samples { sample_words }
 
-test "a save between a correction and Backspace doesn't stop it being put back" with scenarios {
-  on_machine(() => {
-    write_file("mine", "teh -> the, always")
-    editor = start_editor()
-    press(editor, "teh ", "Corrected")
-    write_file("mine", "zorb\nteh -> the, always")
-    scenarios.wait(3s)
-    expect read_file("letter") == "the "
-    finish(editor, "{backspace}{backspace} teh ")
-    expect read_file("letter") == "teh the "
-  })
-}
-
 test "a letter typed straight after Esc isn't lost" with scenarios {
   on_machine(() => {
     finish(start_editor(), "teh\t{escape}n")

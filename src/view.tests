@@ -2,7 +2,7 @@
 import ./personal_text
 import ./tests/helpers/desk { Desk, underlined }
 import ./tests/helpers/key_codes {
-  backspace, clear_input, ctrl_h, delete, down, end, escape, everywhere, home, left, letter_start,
+  backspace, clear_input, delete, down, end, escape, everywhere, home, left, letter_start,
   open_dictionary, pasted, redo, right, shift_tab, undo, up,
 }
 import ./tests/helpers/samples { few_words }
@@ -136,25 +136,6 @@ test "the screen lists the seven most accepted corrections, in whatever order th
 test "+ adds the word, and its underlines go" {
   var desk = Desk.new(list: few_words)
   expect underlined(desk.press("zorb zorbs teh zorb\t+")) == ["teh"]
-}
-
-test "an automatic correction is announced, and the word that's put back is underlined" {
-  var desk = Desk.new(list: few_words)
-  desk.press("teh\t1 ".repeat(3))
-  expect desk.press("teh ").text().contains("Corrected \"teh\"")
-  expect underlined(desk.press(backspace)) == ["teh"]
-}
-
-// The claims in key_rules.stet would hold if no key ever corrected anything.
-test "every key for a blank corrects a word, and either Backspace puts it back" {
-  var desk = Desk.new(list: few_words)
-  desk.press("{open_dictionary}teh -> the, always\r")
-  desk.press(escape)
-  (key, blank) = each((" ", " "), ("\r", "\n"), ("\n", "\n"))
-  desk.press("tEh{key}")
-  expect desk.app.letter.text == "The{blank}"
-  desk.press(each(backspace, ctrl_h))
-  expect desk.app.letter.text == "tEh{blank}"
 }
 
 test "\"never\" stops the same correction in other capitals, until it's removed" {
@@ -455,37 +436,6 @@ test "a correction drops a soft hyphen, and keeps the word's own kind of hyphen"
   )
   var desk = Desk.new(typed, columns: 80)
   expect desk.after("\t\r") == corrected and desk.entries() == "{entry}, accepted 1\n"
-}
-
-const automatic_teh = "teh -> the, always"
-
-test "a put-back word that's erased keeps its place, and an earlier word doesn't take it" {
-  var desk = Desk.new("teh cat", automatic_teh, columns: 80)
-  expect desk.after(" teh {backspace.repeat(10)}") == "teh|"
-  if each(true, false) {
-    expect desk.after(" cat teh ") == "the cat teh |"
-  } else {
-    expect desk.after("{pasted(" cat teh dog teh")}\t{everywhere}") == "the cat teh dog the|"
-    expect desk.bottom_line().starts_with("Corrected \"teh\" in 2 places.")
-  }
-}
-
-test "a put-back word's place is counted in words, so those before it can be mended" {
-  (typed, erased, again, letter) = each(
-    ("my ct teh ", 6, "at teh ", "my cat teh |"),
-    ("my ct teh ", 7, "big cat teh ", "my big cat the |"),
-    ("dont teh ", 5, "\t\r teh ", "don't teh |"),
-  )
-  var desk = Desk.new(entries: automatic_teh)
-  expect desk.after(typed + backspace.repeat(1 + erased) + again) == letter
-}
-
-test "after a sentence is undone, only mistakes in the same places go uncorrected" {
-  var desk = Desk.new(entries: automatic_teh)
-  expect desk.after("so teh cat and teh dog {undo.repeat(8)}") == "|"
-  (typed, letter) =
-    each(("teh house and teh car ", "the house and the car |"), ("so teh ", "so teh |"))
-  expect desk.after(typed) == letter
 }
 
 test "a cursor that's just before a word stays before it when a correction is chosen" {

@@ -1,6 +1,6 @@
 // Drives the editor's state with no screen, which is the quickest way to test it.
 import /src/app { App }
-import /src/letter { Span }
+import /src/letter { Letter, Span }
 import ./samples { new_speller, sample_words }
 
 // The cursor is at the end of the letter.
@@ -59,6 +59,11 @@ pub fn move_to(edit app: App, position: Size) {
   app.apply(:move(:letter_start))
   while app.letter.cursor < position { app.apply(:move(:right)) }
   if app.letter.cursor != position { panic("no key puts the cursor there") }
+}
+
+// Shows the cursor as a bar.
+pub fn with_cursor(letter: Letter) -> Text {
+  "{letter.text[..letter.cursor]}|{letter.text[letter.cursor..]}"
 }
 
 pub fn unknown_words(app: App) -> List<Text> {

@@ -4,7 +4,7 @@ import extra/tui { Frame }
 import /src/app { App }
 import /src/personal_text
 import /src/view { Screen }
-import ./apps { new_app }
+import ./apps { new_app, with_cursor }
 import ./key_codes { escape, open_dictionary }
 import ./samples { sample_words }
 
@@ -31,7 +31,7 @@ pub fn Desk.press(edit self, keys: Str) -> ignorable Frame {
 // Returns the letter after the keys, with a bar for the cursor.
 pub fn Desk.after(edit self, keys: Str) -> Text {
   @press(keys)
-  "{@app.letter.text[..@app.letter.cursor]}|{@app.letter.text[@app.letter.cursor..]}"
+  with_cursor(@app.letter)
 }
 
 pub fn Desk.bottom_line(edit self, keys: Str = "") -> Text {

@@ -1,12 +1,13 @@
 // Compares undo, redo and Ctrl-A with a slow model, which keeps the whole letter for each step.
 import random
 import unicode
-import ./app { App }
-import ./personal { Entry, History, Personal }
-import ./personal_text
-import ./suggestions { Suggestion }
-import ./tests/helpers/apps { new_app }
-import ./words
+import /src/app { App }
+import /src/letter { Span }
+import /src/personal { Entry, History, Personal }
+import /src/personal_text
+import /src/suggestions { Suggestion }
+import ./helpers/apps { new_app }
+import /src/words
 
 table Piece  | text: Str {
   typo       | "teh"
