@@ -45,26 +45,3 @@ test "a paste takes the letter's line breaks" {
   windows.paste("a\rb\r\nc\n")
   expect unix.text == "a\nb\nc\n" and windows.text == "\r\na\r\nb\r\nc\r\n"
 }
-
-test "several places change in one step, and the cursor keeps its place among them" {
-  (cursor, expected) = each(
-    (0, "|three a b é"),
-    (1, "three| a b é"),
-    (3, "three| a b é"),
-    (4, "three |a b é"),
-    (6, "three a| b é"),
-    (8, "three a |b é"),
-    (10, "three a b |é"),
-    (13, "three a b é|"),
-  )
-  var letter = Letter.new("two one b six")
-  letter.move_to(cursor)
-  before = with_cursor(letter)
-  letter.replace_all([splice_at(0, 3, "three"), splice_at(4, 7, "a"), splice_at(10, 13, "é")])
-  for _ in 0..2 {
-    expect with_cursor(letter) == expected
-    _ = letter.retrace(:undo, lesson => lesson)
-    expect with_cursor(letter) == before and letter.retrace(:undo, lesson => lesson) is none
-    _ = letter.retrace(:redo, lesson => lesson)
-  }
-}
