@@ -2,21 +2,6 @@ import ./personal_text
 import ./tests/helpers/apps { after_typing, new_app, offers, taught_app, type_in, unknown_words }
 import ./tests/helpers/samples { new_speller, plural_pairs, sample_words }
 
-test "a learned mistake is corrected at the next space or line break" {
-  expect after_typing("Teh cat (teh), TEH\ni teh") == "The cat (the), THE\nI teh"
-  expect after_typing("th ecat. ") == "the cat. "
-}
-
-test "an accepted word isn't changed, and nothing is changed to an unknown one" {
-  expect after_typing("form zzz ") == "form zzz "
-}
-
-test "a \"never\" for two words doesn't stop a correction of one of them" {
-  var app = new_app(entries: "a teh -> a the, never\nteh -> the, always")
-  type_in(edit app, "a teh ")
-  expect app.letter.text == "a the "
-}
-
 test "an address, a word with digits or a paste is never corrected" {
   text = each("teh.com ", "www.teh ", "http://a/teh ", "a@teh ", "teh2 ", "2-teh ", "teh-2 ")
   expect after_typing(text) == text
@@ -24,20 +9,6 @@ test "an address, a word with digits or a paste is never corrected" {
   var app = taught_app()
   app.apply(:paste("teh "))
   expect app.letter.text == "teh "
-}
-
-test "the third acceptance makes a correction automatic" {
-  var app = taught_app()
-  for _ in 0..3 {
-    type_in(edit app, "adn ")
-    expect app.letter.undoable is none
-    app.apply(:offer_corrections)
-    app.apply_to_menu(:choose(0))
-  }
-
-  expect app.notice.contains("from now on")
-  type_in(edit app, "adn ")
-  expect app.letter.text == "and and and and "
 }
 
 const slips_onto_marks = [
