@@ -1,4 +1,15 @@
-fn checked(text: Str) -> List<Text> { all_words(text).map(word => copy word.of(text)) }
+pub fn checked(text: Str) -> List<Text> { all_words(text).map(word => copy word.of(text)) }
+
+// Returns every character of a Unicode category.
+pub fn chars_in(category: Str) -> List<Char> {
+  ranges = unicode.category_ranges(category) else panic("it's the label of a category")
+  var found = List<Char>()
+  for range in ranges.chunks(2) {
+    for code in range[0]..=range[1] { found.push(Char.of(u32(code)) else panic("it's assigned")) }
+  }
+
+  found
+}
 
 test "punctuation isn't part of a word" {
   expect checked("\"Hello,\" (she)\tsaid...\r\nand/or") == ["Hello", "she", "said", "and", "or"]
@@ -10,24 +21,6 @@ test "an apostrophe or a hyphen joins letters" {
   expect checked("don't it’s well-known") == ["don't", "it’s", "well-known"]
   expect checked("'dogs' yes--no") == ["dogs", "yes", "no"]
   expect checked("café cafe\u{301}") == ["café", "cafe\u{301}"]
-}
-
-test "addresses and words with digits are left alone" {
-  run = each(
-    "https://exmple.com/teh?q=adn",
-    "(WWW.exmple.org),",
-    "exmple.co.uk/teh",
-    "<ann@exmple>",
-    "ftp://hst",
-    "www.",
-    "(https:",
-    "localhost:8080/teh",
-    "covid-19",
-    "2nd",
-    "mp3's",
-    "teh٣",
-  )
-  expect checked("see {run} now") == ["see", "now"]
 }
 
 test "a span that cuts a run still sees all of it" {
@@ -48,27 +41,8 @@ test "an emoji isn't a word, or part of the next one" {
   expect checked("love ❤\u{fe0f} ❤\u{fe0f}thanks") == ["love", "thanks"]
 }
 
-test "a word with a raised or lowered digit is left alone" { expect checked("CO₂ km² i²") == [] }
-
-// Returns every character of a Unicode category.
-fn chars_in(category: Str) -> List<Char> {
-  ranges = unicode.category_ranges(category) else panic("it's the label of a category")
-  var found = List<Char>()
-  for range in ranges.chunks(2) {
-    for code in range[0]..=range[1] { found.push(Char.of(u32(code)) else panic("it's assigned")) }
-  }
-
-  found
-}
-
 test "every mark belongs to the character before it" {
   for mark in chars_in(each("Mn", "Mc")) {
     expect checked("{mark} ❤{mark} ❤{mark}so so{mark}") == ["so", "so{mark}"]
-  }
-}
-
-test "every kind of digit keeps a word from being checked" {
-  for digit in chars_in(each("Nd", "No")) {
-    expect checked("see teh{digit} {digit}teh now") == ["see", "now"]
   }
 }
