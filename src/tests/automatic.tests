@@ -4,7 +4,7 @@ import server/scenarios { read_file, write_file }
 import /src/automatic { automatic_correction }
 import /src/personal_text
 import ./helpers/apps { after_typing, new_app, taught_app, type_in }
-import ./helpers/desk { Desk }
+import ./helpers/desk { Desk, rows_of, underlined }
 import ./helpers/key_codes { delete, down, escape, open_dictionary, redo, save, undo }
 import ./helpers/machine { expect_saved, finish, on_machine, press, start_editor }
 import ./helpers/samples { sample_words }
@@ -69,14 +69,25 @@ test "\"never\" stops the same correction in other capitals, until it's removed"
   expect desk.app.letter.text == "Teh teh TEH Dear Sir "
   expect desk.press("\t\t").text().contains("1 the") and desk.offered_word() == "teh"
 
-  rows = desk.press(open_dictionary).text().lines().map(line => line.words().list().join(" "))
-  expect rows.has("│ teh -> The 0 never │") and rows.has("│ teh -> the 5 no, another says never │")
+  rows = rows_of(desk.press(open_dictionary))
+  expect rows.has("teh -> The 0 never") and rows.has("teh -> the 5 no, another says never")
   expect desk.app.speller.personal.value == personal_text.parse(entries)
 
   desk.press("{down}{delete}\r")
   desk.press(escape)
   desk.press("teh ")
   expect desk.app.letter.text == "Teh teh TEH Dear Sir the "
+}
+
+test "\"never\" stops the same correction with another kind of hyphen" {
+  entries = "teh-cat -> the-cat, always\nteh\u{2011}cat -> The\u{2010}cat, never"
+  var desk = Desk.new(entries: entries)
+  expect underlined(desk.press("teh-cat teh\u{2011}cat ")) == ["teh-cat", "teh\u{2011}cat"]
+  expect desk.app.letter.text == "teh-cat teh\u{2011}cat "
+
+  rows = rows_of(desk.press(open_dictionary))
+  expect rows.has("teh-cat -> the-cat 0 no, another says never")
+  expect rows.has("teh-cat -> The\u{2010}cat 0 never")
 }
 
 test "a covered correction is still a rival, and another mistake isn't covered" {

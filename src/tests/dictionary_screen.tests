@@ -2,7 +2,7 @@
 import extra/term_ui as ui
 import server/scenarios { becomes_true, read_file, write_file }
 import /src/personal_text
-import ./helpers/desk { Desk, underlined }
+import ./helpers/desk { Desk, rows_of, underlined }
 import ./helpers/key_codes { backspace, delete, down, escape, home, open_dictionary, pasted, up }
 import ./helpers/machine { finish, on_machine, press, screen, start_editor }
 import ./helpers/samples { few_words }
@@ -153,4 +153,12 @@ test "Enter removes the entry that was named, though the file has changed since"
     expect read_file("mine") == "Abel\nBrno\nZoë\n"
     expect scenarios.count_files_containing("Brno") == 1
   })
+}
+
+test "the Automatic column says which correction of a mistake is made, and why" {
+  var desk = Desk.new(entries: "teh -> the, always\nteh -> ten, always\nadn -> and, accepted 3")
+  expect desk.after("teh adn ") == "ten and |"
+  rows = rows_of(desk.press(open_dictionary))
+  expect rows.has("adn -> and 3 yes, learned")
+  expect rows.has("teh -> ten 0 always") and rows.has("teh -> the 0 no, another one is")
 }

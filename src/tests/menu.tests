@@ -2,7 +2,7 @@
 // in what order.
 import extra/term_ui as ui
 import server/scenarios { read_file }
-import ./helpers/desk { Desk, underlined }
+import ./helpers/desk { Desk, rows_of, underlined }
 import ./helpers/key_codes {
   down, escape, everywhere, letter_start, open_dictionary, redo, right, shift_tab, undo, up,
 }
@@ -93,7 +93,7 @@ test "the screen lists the seven most accepted corrections, in whatever order th
   var desk = Desk.new("teh", list: few_words)
   desk.press(open_dictionary + entries.join(""))
   desk.press(escape)
-  rows = desk.press("\t").text().lines().map(line => copy line.replace("│", "").trim())
+  rows = rows_of(desk.press("\t"))
   expect rows.filter(row => row.get(0) is some('0'..='9'))
     == ["1 dear", "2 sat", "3 cat", "4 ten", "5 and", "6 sir", "7 tea"]
 }

@@ -5,7 +5,7 @@ import /src/personal { Personal }
 import /src/words
 import ./helpers/apps { after_typing, move_to, taught_app, type_in }
 import ./helpers/desk { Desk }
-import ./helpers/key_codes { backspace, everywhere, pasted, undo }
+import ./helpers/key_codes { backspace, delete, everywhere, home, pasted, undo }
 
 table Filler | text: Str {
   mistake    | "teh"
@@ -165,4 +165,21 @@ test "half of a put-back pair doesn't take in a word that was in the letter" {
   var app = taught_app("ecat")
   type_in(edit app, "^th ecat <<<<<<")
   expect app.letter.text == "th ecat" and not spared_words(app).has(1)
+}
+
+test "words that Delete took before it reached a put-back word don't count toward its place" {
+  var desk = Desk.new(entries: "teh -> the, always")
+  expect desk.after("cat teh {backspace}{home}{delete.repeat(8)}") == "|"
+  (typed, letter) = each(("cat teh ", "cat the |"), ("teh ", "teh |"))
+  expect desk.after(typed) == letter
+}
+
+test "an address or a slip onto a comma counts as two words, and a word with a hyphen as one" {
+  (first, is_two_words) = each(("example.com", true), ("ti,e", true), ("well-known", false))
+  (lead, has_two_words) = each(("my cat", true), ("my -", false))
+  var desk = Desk.new(entries: "teh -> the, always")
+  expect desk.after("{first} teh {backspace}") == "{first} teh |"
+  expect desk.after(backspace.repeat(desk.app.letter.text.size)) == "|"
+  expect desk.after("{lead} teh ")
+    == if is_two_words == has_two_words { "{lead} teh |" } else { "{lead} the |" }
 }

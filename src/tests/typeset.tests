@@ -1,9 +1,11 @@
 // Soft hyphens, other kinds of hyphen and no-break spaces, which come with pasted text.
 import /src/app { App }
+import /src/letter { Span }
 import /src/personal_text
 import /src/speller { Speller }
 import ./helpers/apps { new_app, offers, type_in, unknown_words }
-import ./helpers/desk { Desk }
+import ./helpers/desk { Desk, underlined }
+import ./helpers/key_codes { everywhere, undo }
 import ./helpers/samples { new_speller, sample_words }
 
 // Right words, mistakes, words that have a mistake as a part, and what's left alone.
@@ -104,4 +106,19 @@ test "the same words are underlined beside a no-break space as beside a space" {
         == unknown_words(App.new("{first} {second}", speller))
     }
   }
+}
+
+test "a no-break space ends no step, and doesn't make two words a pair" {
+  var desk = Desk.new(entries: "thec at -> the cat, always")
+  expect desk.after("dear\u{a0}sir {undo}") == "|"
+  expect desk.after("thec\u{a0}at ") == "thec\u{a0}at |" and underlined(desk.press("")) == ["thec"]
+  expect offers(edit desk.app) == ["the", "them", "then", "they"]
+}
+
+test "other spaces and hyphens are punctuation" {
+  var desk = Desk.new("teh\u{202f}5 teh\u{ff0d}cat teh")
+  expect desk.app.underlined(Span { start: 0, end: desk.app.letter.text.size })
+    == [Span { start: 8, end: 11 }, Span { start: 18, end: 21 }]
+  expect desk.after("\t{everywhere}") == "teh\u{202f}5 the\u{ff0d}cat the|"
+  expect desk.bottom_line() == "Corrected \"teh\" in 2 places."
 }

@@ -1,9 +1,9 @@
 // Typing and moving about the letter. src/letter.tests and src/page.tests have the finer points of
 // editing and wrapping.
-import server/scenarios
+import server/scenarios { read_file, write_file }
 import ./helpers/desk { Desk }
-import ./helpers/key_codes { backspace, left, letter_start, right, up }
-import ./helpers/machine { on_machine, screen, start_editor }
+import ./helpers/key_codes { backspace, left, letter_start, page_down, page_up, right, up }
+import ./helpers/machine { finish, on_machine, press, screen, start_editor }
 import ./helpers/samples { few_words }
 
 test "what's typed appears on the screen" {
@@ -33,5 +33,17 @@ test "the hints fit in 80 columns" with scenarios {
     expect hints is some(line)
       and line.ends_with("quit")
       and ["Ctrl-Z undo", "Ctrl-Y redo"].all(hint => line.contains(hint))
+  })
+}
+
+test "Page Down and Page Up move by the rows that are shown, and keep the column" with scenarios {
+  on_machine(() => {
+    lines = List.filled_by(60, at => "row {at + 1}")
+    write_file("letter", lines.join("\n"))
+    editor = start_editor()
+    press(editor, "{letter_start}{right}{right}{page_down}x", "roxw 23")
+    finish(editor, page_up.repeat(each(1, 2)) + "|")
+    expect read_file("letter")
+      == lines.join("\n").replace("row 23", "roxw 23").replace("row 1\n", "row| 1\n")
   })
 }

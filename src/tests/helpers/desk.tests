@@ -61,3 +61,8 @@ pub fn underlined(frame: Frame) -> List<Text> {
 
   found
 }
+
+// Returns the screen's rows with no borders, and with one space between their words.
+pub fn rows_of(frame: Frame) -> List<Text> {
+  frame.text().lines().map(line => line.replace("│", "").words().list().join(" "))
+}
