@@ -101,7 +101,7 @@ pub fn change_before(speller: Speller, letter: Letter, blank: Size) -> Suggestio
   claim if result is some(change) {
     not speller.accepts_phrase(change.span.of(letter.text))
       and speller.accepts_phrase(change.text)
-      and not letter.is_kept(change.span)
+      and not letter.is_put_back(change.span)
       and is_automatic(speller.personal, change.correction)
       and change.correction.typo == capitals.key_of(change.span.of(letter.text))
   }
@@ -141,7 +141,7 @@ pub fn change_before(speller: Speller, letter: Letter, blank: Size) -> Suggestio
 
 fn change_for(speller: Speller, letter: Letter, span: Span) -> Suggestion? {
   typed = span.of(letter.text)
-  if speller.accepts_phrase(typed) or letter.is_kept(span) { return none }
+  if speller.accepts_phrase(typed) or letter.is_put_back(span) { return none }
 
   correction = try automatic_correction(speller.personal, capitals.key_of(typed))
   change = try suggestions.recalled(speller, letter.text, span, correction)

@@ -22,7 +22,7 @@ fn as_typed(before: App, key: BlankKey) -> Letter {
 
 // A space or a line break changes nothing else, but for one stretch of text that isn't in an
 // address and wasn't put back.
-pub fn a_blank_spares_addresses_and_kept_words(before: App, key: BlankKey) -> ProofOnly<Bool> {
+pub fn a_blank_spares_addresses_and_put_backs(before: App, key: BlankKey) -> ProofOnly<Bool> {
   require key is not :enter or before.menu is none
   claim result
 
@@ -35,11 +35,11 @@ pub fn a_blank_spares_addresses_and_kept_words(before: App, key: BlankKey) -> Pr
   fix = change.span.of(after.letter.text)
   prove letter.is_replaced(typed.text.bytes, mistake, fix.bytes, after.letter.text.bytes)
   prove words.spares_addresses(typed.text.bytes, mistake)
-  prove not typed.is_kept(mistake)
+  prove not typed.is_put_back(mistake)
   proof_only(
     letter.is_replaced(typed.text.bytes, mistake, fix.bytes, after.letter.text.bytes)
       and words.spares_addresses(typed.text.bytes, mistake)
-      and not typed.is_kept(mistake)
+      and not typed.is_put_back(mistake)
   )
 }
 
@@ -62,7 +62,7 @@ pub fn a_blank_only_corrects_as_taught(before: App, key: BlankKey) -> Bool {
 }
 
 // If a space or a line break set off a correction, Backspace gives back the text and the cursor
-// exactly as they were typed, and marks the word as kept.
+// exactly as they were typed, and the word counts as put back.
 pub fn backspace_gives_back_what_was_typed(
   before: App,
   key: BlankKey,
@@ -89,7 +89,7 @@ pub fn backspace_gives_back_what_was_typed(
   proof_only(
     after.letter.text == typed.text
       and after.letter.cursor == typed.cursor
-      and after.letter.has_mark(mistake.start, mistake.end)
+      and after.letter.has_put_back(mistake.start, mistake.end)
   )
 }
 

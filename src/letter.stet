@@ -2,7 +2,7 @@
 import unicode
 import ./capitals
 import ./fresh { Fresh }
-import ./kept { Kept }
+import ./put_back { PutBack }
 import ./lessons { Lesson }
 import ./splices { Splice, Splices }
 import ./timeline { Deed, Patch, Step, Timeline, Way, Wording }
@@ -34,7 +34,7 @@ pub type Letter {
   pub readonly cursor: Size,
   // This lasts until the next edit or move.
   pub readonly undoable: AutomaticChange? = none,
-  kept: Frozen<List<Kept>> = Frozen.of([]),
+  put_backs: Frozen<List<PutBack>> = Frozen.of([]),
   // What has been written since a put-back word last lost any of its letters.
   fresh: Frozen<Fresh> = Frozen.of(Fresh.new()),
   timeline: Timeline = Timeline.new(),
@@ -51,10 +51,10 @@ pub type Letter {
       and step.cursor_before == @cursor + change.typed.size - change.span.size()
   }
 
-// Whether a spelling that the writer put back is at just these bytes.
-pub spec fn Letter.has_mark(self, start: Int, end: Int) -> Bool {
-  start < end and any mark in @kept {
-    mark.is_whole and mark.span.start == start and mark.span.end == end
+// Whether a put-back word is at just these bytes.
+pub spec fn Letter.has_put_back(self, start: Int, end: Int) -> Bool {
+  start < end and any word in @put_backs {
+    word.is_whole and word.span.start == start and word.span.end == end
   }
 }
 
@@ -106,18 +106,18 @@ pub fn Letter.replace(edit self, span: Span, replacement: Str, deed: Deed = :sin
       and @has_past_of(old self, if (old @timeline).has_run_of(deed) { 0 } else { 1 })
   }
 
-  // A new step keeps the marks that it takes away.
+  // A new step saves the put-back words that it changes.
   claim if (span.size() > 0 or not replacement.is_empty())
       and not (old @timeline).has_run_of(deed) {
-    @timeline.next(:undo) is some(step) and step.patch.leads_back(@kept, old @kept)
+    @timeline.next(:undo) is some(step) and step.patch.leads_back(@put_backs, old @put_backs)
   }
 
-  // A word that was put back keeps its mark through any edit that isn't inside it.
+  // A put-back word stays so through any edit that isn't inside it.
   claim every word: Span {
-    if (old self).has_mark(word.start, word.end) {
-      (if word.end <= span.start { @has_mark(word.start, word.end) })
+    if (old self).has_put_back(word.start, word.end) {
+      (if word.end <= span.start { @has_put_back(word.start, word.end) })
         and (if span.end <= word.start {
-          @has_mark(
+          @has_put_back(
             word.start + replacement.size - span.size(),
             word.end + replacement.size - span.size(),
           )
@@ -145,13 +145,13 @@ pub fn Letter.replace_all(edit self, edits: Splices, deed: Deed = :single_edit) 
   claim @has_step(:undo) and @has_past_of(old self, 1)
   claim @timeline.next(:undo) is some(step)
     and step.deed == deed
-    and step.patch.leads_back(@kept, old @kept)
+    and step.patch.leads_back(@put_backs, old @put_backs)
 
-  // A word that was put back keeps its mark, unless one of the edits is inside it.
+  // A put-back word stays so, unless one of the edits is inside it.
   claim every word: Span {
-    if (old self).has_mark(word.start, word.end)
+    if (old self).has_put_back(word.start, word.end)
         and splices.new_start(edits, word.start, word.end) is some(start) {
-      @has_mark(start, start + word.size())
+      @has_put_back(start, start + word.size())
     }
   }
 
@@ -164,35 +164,37 @@ fn Letter.make_edit(edit self, edits: Splices, deed: Deed, cursor_after: Size) {
   proved require @undoable is none
 
   patch = @inverse_of(edits)
-  @timeline.record(@text, @kept, Step { deed, patch, cursor_before: @cursor, cursor_after })
+  @timeline.record(@text, @put_backs, Step { deed, patch, cursor_before: @cursor, cursor_after })
   @splice(edits, cursor_after, is_new: true)
 }
 
-// Returns the patch that would take these edits back once they're made, and the marks restored.
-fn Letter.inverse_of(self, edits: Splices, restored: kept.Saved = Map()) -> Patch {
+// Returns the patch that would take these edits back once they're made, and the put-back words
+// restored.
+fn Letter.inverse_of(self, edits: Splices, restored: put_back.Saved = Map()) -> Patch {
   Patch {
     splices: splices.inverse(edits, @text),
-    marks: kept.displaced(@kept, edits.map(splice => splice.span), restored),
+    put_backs: put_back.displaced(@put_backs, edits.map(splice => splice.span), restored),
   }
 }
 
-// Every change to the text is made here, and the marks follow it. Undo and redo aren't new.
+// Every change to the text is made here, and the put-back words follow it. Undo and redo aren't
+// new.
 fn Letter.splice(edit self, edits: Splices, cursor: Size, is_new: Bool) {
   proved require @undoable is none
 
-  // There may be thousands of marks, and taking them out gets them copied just once.
-  var marks = replace(edit @kept, Frozen.of([])).into_owned()
-  written = if is_new { kept.written_by(marks, @text, edits) } else { none }
-  is_any_cut = kept.follow_all(edit marks, @text, edits)
+  // There may be thousands, and taking them out gets them copied just once.
+  var put_backs = replace(edit @put_backs, Frozen.of([])).into_owned()
+  written = if is_new { put_back.written_by(put_backs, @text, edits) } else { none }
+  is_any_cut = put_back.follow_all(edit put_backs, @text, edits)
   if is_any_cut { @fresh = Frozen.of(Fresh.new()) }
   @fresh.edit_value((edit fresh) => {
     for splice in reverse edits { fresh.follow(splice, is_new) }
   })
 
   splices.apply(edits, edit @text)
-  kept.find_changed(edit marks, @text, @fresh, edits)
-  if written is some(span) { kept.find_erased(edit marks, @text, @fresh, span) }
-  @kept = Frozen.of(marks)
+  put_back.find_changed(edit put_backs, @text, @fresh, edits)
+  if written is some(span) { put_back.find_erased(edit put_backs, @text, @fresh, span) }
+  @put_backs = Frozen.of(put_backs)
 
   if cursor > @text.size or not @text.is_boundary(cursor) {
     panic("the cursor would be outside the text")
@@ -208,7 +210,7 @@ pub fn Letter.add_step(edit self, take deed: Deed) {
   @undoable = none
   @end_run()
   patch = Patch { splices: [Splice { span: Span { start: @cursor, end: @cursor }, text: "" }] }
-  @timeline.record(@text, @kept, Step {
+  @timeline.record(@text, @put_backs, Step {
     deed,
     patch,
     cursor_before: @cursor,
@@ -222,28 +224,28 @@ pub fn Letter.retrace(edit self, way: Way, relearn: nonblocking fn(Lesson) -> Le
   claim (result is not none) == (old self).has_step(way)
   claim @has_texts_of(old self, if result is none { 0 } else { way.offset })
 
-  // The step's marks come back, and it keeps those that it takes away.
+  // The put-back words that the step saved come back, and it saves those that it changes.
   claim if (old @timeline).next(way) is some(step) {
     @timeline.next(way.back()) is some(back)
-      and back.patch.leads_back(@kept, old @kept)
-      and every index in 0..(old @kept).size {
-        if step.patch.marks.get(index) is some(mark) {
-          @kept[index] == mark
+      and back.patch.leads_back(@put_backs, old @put_backs)
+      and every index in 0..(old @put_backs).size {
+        if step.patch.put_backs.get(index) is some(saved) {
+          @put_backs[index] == saved
         } else {
-          kept.is_carried((old @kept)[index], @kept[index], step.patch.splices)
+          put_back.is_carried((old @put_backs)[index], @put_backs[index], step.patch.splices)
         }
       }
   }
 
   @undoable = none
   var step = try @timeline.begin(way)
-  inverse = @inverse_of(step.patch.splices, step.patch.marks)
+  inverse = @inverse_of(step.patch.splices, step.patch.put_backs)
   cursor = if way is :undo { step.cursor_before } else { step.cursor_after }
   @splice(step.patch.splices, cursor, is_new: false)
-  @kept.edit_value((edit marks) => {
-    kept.restore(edit marks, step.patch.marks)
+  @put_backs.edit_value((edit put_backs) => {
+    put_back.restore(edit put_backs, step.patch.put_backs)
     if step.deed is :automatic(wording) {
-      marks.push(Kept {
+      put_backs.push(PutBack {
         span: splices.extent(inverse.splices),
         key: capitals.key_of(wording.typed),
       })
@@ -283,11 +285,11 @@ pub fn Letter.correct_automatically(edit self, span: Span, fix: Str) {
   }
 }
 
-// Whether replacing these words would change a spelling that the writer has put back.
-pub fn Letter.is_kept(self, span: Span) -> Bool {
-  // A marked word counts, alone or with the word on either side of it.
+// Whether replacing these words would change a put-back word.
+pub fn Letter.is_put_back(self, span: Span) -> Bool {
+  // A put-back word counts, alone or with the word on either side of it.
   claim every word: Span {
-    if @has_mark(word.start, word.end)
+    if @has_put_back(word.start, word.end)
         and (span.start == word.start
           or (span.start < word.start and @text.get(word.start - 1) == ' '))
         and (span.end == word.end or (span.end > word.end and @text.get(word.end) == ' ')) {
@@ -295,7 +297,7 @@ pub fn Letter.is_kept(self, span: Span) -> Bool {
     }
   }
 
-  @kept.any(mark => mark.is_in(@text, span))
+  @put_backs.any(word => word.is_in(@text, span))
 }
 
 pub fn Letter.insert(edit self, typed: Str) {
@@ -326,7 +328,7 @@ pub fn Letter.backspace(edit self) {
         @cursor == old @cursor + change.typed.size - change.span.size()
       })
       and (if change.typed.size > 0 {
-        @has_mark(change.span.start, change.span.start + change.typed.size)
+        @has_put_back(change.span.start, change.span.start + change.typed.size)
       })
   }
 
@@ -337,7 +339,7 @@ pub fn Letter.backspace(edit self) {
   }
 }
 
-// Only here for its claim: Backspace gives back exactly what was typed, and marks it as kept.
+// Only here for its claim: Backspace gives back exactly what was typed, and it counts as put back.
 pub fn backspace_undoes_a_correction(before: Letter, span: Span, fix: Str) -> Bool {
   require span.start < span.end <= before.cursor
   require before.text.is_boundary(span.start), before.text.is_boundary(span.end)
@@ -346,7 +348,7 @@ pub fn backspace_undoes_a_correction(before: Letter, span: Span, fix: Str) -> Bo
   var after = copy before
   after.correct_automatically(span, fix)
   after.backspace()
-  after.text == before.text and after.cursor == before.cursor and after.is_kept(span)
+  after.text == before.text and after.cursor == before.cursor and after.is_put_back(span)
 }
 
 pub fn Letter.delete(edit self) {
@@ -357,7 +359,7 @@ pub fn Letter.move_to(edit self, position: Size) {
   require position <= @text.size, @text.is_boundary(position)
   claim @text == old @text and @cursor == position and @has_texts_of(old self, 0)
   claim every word: Span {
-    @has_mark(word.start, word.end) == (old self).has_mark(word.start, word.end)
+    @has_put_back(word.start, word.end) == (old self).has_put_back(word.start, word.end)
   }
 
   @undoable = none
@@ -374,15 +376,15 @@ pub fn Letter.one_right(self) -> Size {
   @cursor + unicode.first_graphemes(@text[@cursor..], 1).size
 }
 
-// Whether every word that's marked as put back in `before` is marked here too.
-spec fn Letter.has_marks_of(self, before: Letter) -> Bool {
+// Whether every put-back word of `before` is one here too.
+spec fn Letter.has_put_backs_of(self, before: Letter) -> Bool {
   every word: Span {
-    if before.has_mark(word.start, word.end) { @has_mark(word.start, word.end) }
+    if before.has_put_back(word.start, word.end) { @has_put_back(word.start, word.end) }
   }
 }
 
-// Only here for its claim: undoing an edit brings back the mark of every word that had one.
-pub fn undo_brings_back_marks(before: Letter, span: Span, replacement: Str) -> ProofOnly<Bool> {
+// Only here for its claim: undoing an edit restores every put-back word.
+pub fn undo_restores_put_backs(before: Letter, span: Span, replacement: Str) -> ProofOnly<Bool> {
   require span.end <= before.text.size, span.size() > 0 or not replacement.is_empty()
   require before.text.is_boundary(span.start), before.text.is_boundary(span.end)
   claim result
@@ -390,21 +392,21 @@ pub fn undo_brings_back_marks(before: Letter, span: Span, replacement: Str) -> P
   var after = copy before
   after.replace(span, replacement)
   _ = after.retrace(:undo, lesson => lesson)
-  proof_only(after.has_marks_of(before))
+  proof_only(after.has_put_backs_of(before))
 }
 
 // Only here for its claim: so does undoing an edit in several places.
-pub fn undo_brings_back_marks_everywhere(before: Letter, edits: Splices) -> ProofOnly<Bool> {
+pub fn undo_restores_put_backs_everywhere(before: Letter, edits: Splices) -> ProofOnly<Bool> {
   claim result
 
   var after = copy before
   after.replace_all(edits)
   _ = after.retrace(:undo, lesson => lesson)
-  proof_only(after.has_marks_of(before))
+  proof_only(after.has_put_backs_of(before))
 }
 
 // Only here for its claim: so does redoing a step that was undone, or undoing one that was redone.
-pub fn going_back_brings_back_marks(before: Letter, way: Way) -> ProofOnly<Bool> {
+pub fn going_back_restores_put_backs(before: Letter, way: Way) -> ProofOnly<Bool> {
   claim result
 
   var after = copy before
@@ -412,5 +414,5 @@ pub fn going_back_brings_back_marks(before: Letter, way: Way) -> ProofOnly<Bool>
     _ = after.retrace(way.back(), lesson => lesson)
   }
 
-  proof_only(after.has_marks_of(before))
+  proof_only(after.has_put_backs_of(before))
 }

@@ -20,7 +20,7 @@ pub fn of_choice(speller: Speller, letter: Letter, choice: Suggestion) -> Splice
           == capitals.key_of(choice.span.of(letter.text))
         and not speller.accepts_phrase(place.span.of(letter.text))
         and words.spares_addresses(letter.text.bytes, place.span)
-        and not letter.is_kept(place.span)
+        and not letter.is_put_back(place.span)
         and capitals.key_of(place.text) == capitals.key_of(choice.correction.fix)
         and speller.accepts_phrase(place.text))
   }
@@ -78,12 +78,12 @@ fn corrected(
 fn fix_for(speller: Speller, letter: Letter, span: Span, correction: Correction) -> Text? {
   claim if result is some(text) {
     not speller.accepts_phrase(span.of(letter.text))
-      and not letter.is_kept(span)
+      and not letter.is_put_back(span)
       and capitals.key_of(text) == capitals.key_of(correction.fix)
       and speller.accepts_phrase(text)
   }
 
-  if speller.accepts_phrase(span.of(letter.text)) or letter.is_kept(span) { return none }
+  if speller.accepts_phrase(span.of(letter.text)) or letter.is_put_back(span) { return none }
 
   offer = try suggestions.recalled(speller, letter.text, span, correction)
   if speller.accepts_phrase(offer.text) { offer.text } else { none }

@@ -1,5 +1,5 @@
 // The steps that can be undone and redone. Each keeps only the text that it would put back.
-import ./kept { Kept }
+import ./put_back { PutBack }
 import ./lessons { Lesson }
 import ./letter { Span }
 import ./splices { Splice, Splices }
@@ -32,18 +32,18 @@ pub data Wording { typed: Text, fix: Text }
 // A change that's ready to be made to the letter as it is now.
 pub data Patch {
   splices: Splices,
-  // The marks of put-back words that come back with the text.
-  marks: kept.Saved = Map(),
+  // The put-back words that come back with the text.
+  put_backs: put_back.Saved = Map(),
 }
 
-// Whether making the patch, when the marks are `now`, makes whole all those that were `then`. It
-// either has a mark, or only moves it.
-pub spec fn Patch.leads_back(self, now: [Kept], then: [Kept]) -> Bool {
+// Whether making the patch, when the put-back words are `now`, makes whole all those that were
+// `then`. It either has saved a word, or only moves it.
+pub spec fn Patch.leads_back(self, now: [PutBack], then: [PutBack]) -> Bool {
   then.size <= now.size and every index in 0..then.size {
     was = then[index]
     if was.is_whole and was.span.start < was.span.end {
-      if @marks.get(index) is some(mark) {
-        mark == was
+      if @put_backs.get(index) is some(saved) {
+        saved == was
       } else {
         now[index].is_whole
           and now[index].span.size() == was.span.size()
@@ -65,7 +65,7 @@ pub type Timeline {
 }
 
 // The latest step, while more of the same deed would be added to it.
-type Run { deed: Deed, marks_before: Frozen<List<Kept>> }
+type Run { deed: Deed, put_backs_before: Frozen<List<PutBack>> }
   claim @deed is :typing | :backspaces | :deletes
 
 // The step that would be undone or redone.
@@ -91,20 +91,25 @@ pub spec fn Timeline.has_run_of(self, deed: Deed) -> Bool { @run is some(run) an
 pub fn Timeline.new() -> Timeline { Timeline {} }
 
 // Records an edit that's about to be made. `edit_step` is the step that it would be by itself.
-pub fn Timeline.record(edit self, text: Str, marks: Frozen<List<Kept>>, take edit_step: Step) {
+pub fn Timeline.record(
+  edit self,
+  text: Str,
+  put_backs: Frozen<List<PutBack>>,
+  take edit_step: Step,
+) {
   if @run is some(run) and run.deed == edit_step.deed {
     earlier = @done.pop() else panic("a run is the latest step")
     [first] = earlier.patch.splices else panic("a run is in one place")
     [second] = edit_step.patch.splices else panic("a run is in one place")
     both = joined(text, first, second)
     edit_step.patch = Patch {
-      marks: kept.displaced(run.marks_before, [both.new_span()]),
+      put_backs: put_back.displaced(run.put_backs_before, [both.new_span()]),
       splices: [both],
     }
 
     edit_step.cursor_before = earlier.cursor_before
   } else if edit_step.deed is :typing | :backspaces | :deletes {
-    @run = Run { deed: edit_step.deed, marks_before: marks }
+    @run = Run { deed: edit_step.deed, put_backs_before: put_backs }
   } else {
     @end_run()
   }

@@ -11,7 +11,7 @@ import ./helpers/machine { finish, on_machine, press, start_editor }
 import ./helpers/samples { few_words }
 
 // Has "teh" put back at 2, and the cursor after the space that follows it.
-fn with_kept_word() -> Letter {
+fn with_put_back_word() -> Letter {
   var letter = Letter.new("a teh ")
   letter.correct_automatically(Span { start: 2, end: 5 }, "these")
   expect with_cursor(letter) == "a these |"
@@ -20,7 +20,7 @@ fn with_kept_word() -> Letter {
   letter
 }
 
-fn Letter.is_kept_at(self, start: Size) -> Bool { @is_kept(Span { start, end: start + 3 }) }
+fn Letter.is_put_back_at(self, start: Size) -> Bool { @is_put_back(Span { start, end: start + 3 }) }
 
 table Fragment | keys: Str {
   typo         | "teh"
@@ -169,17 +169,17 @@ test "after any keys, a space changes nothing that Backspace doesn't put back fo
 
 // Editing in it and around it
 
-test "a kept word stays kept as the text before it changes" {
-  var letter = with_kept_word()
+test "a put-back word stays so as the text before it changes" {
+  var letter = with_put_back_word()
   letter.move_to(each(0, 2))
   for typed in ["t", "e", "h", " "] { letter.insert(typed) }
-  expect letter.is_kept_at(6) and not letter.is_kept_at(letter.cursor - 4)
+  expect letter.is_put_back_at(6) and not letter.is_put_back_at(letter.cursor - 4)
   letter.replace(Span { start: 0, end: 6 }, "")
-  expect letter.is_kept_at(0)
+  expect letter.is_put_back_at(0)
 }
 
-test "a kept word stays kept between places that change, even while it's half typed again" {
-  var letter = with_kept_word()
+test "a put-back word stays so between places that change, even while it's half typed again" {
+  var letter = with_put_back_word()
   letter.paste("b")
   letter.move_to(5)
   letter.backspace()
@@ -190,7 +190,7 @@ test "a kept word stays kept between places that change, even while it's half ty
   ways = [Way.undo, :redo].first_items(each(0..=2)).map(way => way)
   for way in ways { _ = letter.retrace(way, lesson => lesson) }
   if not is_whole { letter.insert("h") }
-  expect letter.is_kept_at(if ways.size == 1 { 2 } else { 4 })
+  expect letter.is_put_back_at(if ways.size == 1 { 2 } else { 4 })
 }
 
 test "a word that was put back stays so when its letters are typed again" {
@@ -226,16 +226,16 @@ test "however it's reworked, a word that was put back is left alone, and a new o
   }
 }
 
-test "a kept word stays kept if it's deleted and typed again" {
-  var letter = with_kept_word()
+test "a put-back word stays so if it's deleted and typed again" {
+  var letter = with_put_back_word()
   for _ in 0..4 { letter.backspace() }
   for typed in ["t", "e", "h", " ", "t", "e", "h"] { letter.insert(typed) }
-  expect letter.is_kept_at(2) and not letter.is_kept_at(6)
+  expect letter.is_put_back_at(2) and not letter.is_put_back_at(6)
 
   letter.move_to(2)
   letter.delete()
   letter.insert("T")
-  expect letter.is_kept_at(2)
+  expect letter.is_put_back_at(2)
 }
 
 // Undo and redo
@@ -244,7 +244,7 @@ test "a word that was put back is left alone when its deletion is undone" {
   expect after_typing("a teh <cat^{">".repeat(9)}%{"~".repeat(5)} ") == "a teh  cat"
   expect after_typing("a teh <cat{"<".repeat(9)}%^{"~".repeat(5)} ") == "a teh  cat"
 
-  // The mark goes back from the word that had come into its place.
+  // The word that had come into its place isn't spared any longer.
   var app = taught_app()
   app.apply(:paste("teh "))
   type_in(edit app, "teh <^$<<<<<%&%^~~~ $< ")
@@ -255,15 +255,15 @@ test "redoing a correction doesn't lift the block on what was typed" {
   expect after_typing("teh %&%< ") == "teh " and after_typing("teh %&<<<<teh teh ") == "teh the "
 }
 
-test "a kept word that's one of the places is kept again after undo" {
-  var letter = with_kept_word()
+test "a put-back word that's one of the places is spared again after undo" {
+  var letter = with_put_back_word()
   letter.replace_all([splice_at(0, 1, "one"), splice_at(2, 5, "the")])
-  expect not letter.is_kept_at(4)
+  expect not letter.is_put_back_at(4)
   _ = letter.retrace(:undo, lesson => lesson)
-  expect letter.text == "a teh " and letter.is_kept_at(2)
+  expect letter.text == "a teh " and letter.is_put_back_at(2)
 }
 
-test "undo doesn't give the marks of later words to an earlier one, which would keep them all" {
+test "undo doesn't pile later put-back words on an earlier word, which would keep them all" {
   var letter = Letter.new("a ")
   letter.paste("teh")
   for _ in 0..3 {
@@ -272,7 +272,7 @@ test "undo doesn't give the marks of later words to an earlier one, which would 
   }
 
   for _ in 0..6 { _ = letter.retrace(:undo, lesson => lesson) }
-  expect letter.text == "a teh" and not letter.is_kept_at(2)
+  expect letter.text == "a teh" and not letter.is_put_back_at(2)
 }
 
 test "what undo brings back of a put-back word can be typed out again" {

@@ -26,7 +26,7 @@ fn spaced(fillers: [Filler]) -> Text { fillers.map(filler => "{filler.text} ").j
 // Returns the number of each word that's left alone as put back, counting from 0.
 fn spared_words(app: App) -> List<Int> {
   words.all_words(app.letter.text)
-    .filter(word => app.letter.is_kept(word))
+    .filter(word => app.letter.is_put_back(word))
     .map(word => app.letter.text[..word.start].count(" "))
 }
 

@@ -205,7 +205,7 @@ fn press(edit app: App, edit model: Model, key: Key) {
       app.apply(:retrace(if key is :undo(_) { :undo } else { :redo }))
       if key is :undo(_) { model.undo() } else { model.redo() }
       expect_alike(app, model)
-      expect_put_back_words_kept(app, model)
+      expect_put_back_words_spared(app, model)
     }
     :put_by_hand(line) | :remove_by_hand(line) => {
       entry = personal_text.parse_entry(line.text) else panic("it's an entry")
@@ -280,7 +280,7 @@ fn places_like(app: App, choice: Suggestion) -> List<Suggestion> {
         or goes_on(read[at + size..].char_list())
         or found.any(other => other.span.start < span.end and span.start < other.span.end)
         or app.speller.accepts_phrase(typed)
-        or app.letter.is_kept(span) {
+        or app.letter.is_put_back(span) {
       continue
     }
 
@@ -299,7 +299,7 @@ fn expect_alike(app: App, model: Model) {
   expect app.speller.personal.value == model.dictionary
 }
 
-fn expect_put_back_words_kept(app: App, model: Model) {
+fn expect_put_back_words_spared(app: App, model: Model) {
   for word in model.put_back {
     start = model.now.ids.find(word[0]) else continue
     span = Span { start, end: start + word.size }
@@ -307,7 +307,7 @@ fn expect_put_back_words_kept(app: App, model: Model) {
         and [span.start - 1, span.end].all(
           at => model.now.text.get(at) is none | some(' ' | '\n' | ',')
         ) {
-      expect app.letter.is_kept(span)
+      expect app.letter.is_put_back(span)
     }
   }
 }
@@ -385,7 +385,7 @@ fn expect_no_other_spared(keys: [Key]) {
     press(edit app, edit model, key)
     if model.put_back.size > 1 { return }
 
-    spared = words.all_words(model.now.text).filter(word => app.letter.is_kept(word))
+    spared = words.all_words(model.now.text).filter(word => app.letter.is_put_back(word))
     expect spared.size <= 1
     expect spared.all(word => not others.has(copy model.now.ids[word.start..word.end]))
   }

@@ -1,11 +1,13 @@
-// Follows a spelling that the writer has put back, as the letter is edited in it and around it.
+// A *put-back word* is what the writer had typed before an automatic correction that he undid. It
+// may be two words, as "th ecat" is. This follows each one as the letter is edited in it and
+// around it, so that it isn't corrected there again.
 import ./capitals
 import ./fresh { Fresh }
 import ./letter { Span }
 import ./splices { Splice, Splices }
 import ./words
 
-pub data Kept {
+pub data PutBack {
   // Where the spelling is, or what's left of it while it's being changed. Once it has all gone,
   // this is empty, and is where the erasing stopped.
   span: Span,
@@ -15,10 +17,10 @@ pub data Kept {
   words_before: Size = 0,
 }
 
-fn Kept.is_erased(self) -> Bool { not @is_whole and @span.size() == 0 }
+fn PutBack.is_erased(self) -> Bool { not @is_whole and @span.size() == 0 }
 
-// Whether a whole mark is still on its word, if no edit was inside that.
-pub spec fn is_carried(before: Kept, after: Kept, edits: [Splice]) -> Bool {
+// Whether a whole word is still where its text is, if no edit was inside that.
+pub spec fn is_carried(before: PutBack, after: PutBack, edits: [Splice]) -> Bool {
   if before.is_whole
       and before.span.start < before.span.end
       and splices.new_start(edits, before.span.start, before.span.end) is some(start) {
@@ -29,7 +31,7 @@ pub spec fn is_carried(before: Kept, after: Kept, edits: [Splice]) -> Bool {
 }
 
 // Takes the last first, so that each span is still where it was.
-fn Kept.follow_each(edit self, edits: Splices, starts: [Size]) {
+fn PutBack.follow_each(edit self, edits: Splices, starts: [Size]) {
   claim is_carried(old self, self, edits)
 
   spec was = self
@@ -51,7 +53,7 @@ fn Kept.follow_each(edit self, edits: Splices, starts: [Size]) {
 }
 
 // `starts` has the start of each word that's replaced, in order.
-fn Kept.follow(edit self, splice: Splice, starts: [Size]) {
+fn PutBack.follow(edit self, splice: Splice, starts: [Size]) {
   edited = splice.span
   if @is_erased() {
     if edited.start >= @span.start { return }
@@ -71,7 +73,7 @@ fn Kept.follow(edit self, splice: Splice, starts: [Size]) {
   }
 }
 
-fn Kept.erase_back_to(edit self, position: Size, starts: [Size]) {
+fn PutBack.erase_back_to(edit self, position: Size, starts: [Size]) {
   @words_before += count_before(starts, @span.start) - count_before(starts, position)
   @span = Span { start: position, end: position }
 }
@@ -80,75 +82,77 @@ fn count_before(starts: [Size], position: Size) -> Int {
   starts.partition_point(start => start < position)
 }
 
-// Moves the marks for edits that are about to be made to `text`. Returns whether any loses letters.
-pub fn follow_all(edit marks: List<Kept>, text: Str, edits: Splices) -> Bool {
-  claim marks.size == (old marks).size
-  claim every index in 0..marks.size { is_carried((old marks)[index], marks[index], edits) }
+// Moves the words for edits that are about to be made to `text`. Returns whether any loses letters.
+pub fn follow_all(edit put_backs: List<PutBack>, text: Str, edits: Splices) -> Bool {
+  claim put_backs.size == (old put_backs).size
+  claim every index in 0..put_backs.size {
+    is_carried((old put_backs)[index], put_backs[index], edits)
+  }
 
-  if marks.is_empty() { return false }
+  if put_backs.is_empty() { return false }
 
   starts = edits.flat_map(splice => words.starts_in(text, splice.span))
   var is_any_cut = false
-  for edit mark in marks {
-    size = mark.span.size()
-    mark.follow_each(edits, starts)
-    if mark.span.size() < size { is_any_cut = true }
+  for edit word in put_backs {
+    size = word.span.size()
+    word.follow_each(edits, starts)
+    if word.span.size() < size { is_any_cut = true }
   }
 
   is_any_cut
 }
 
-spec fn keeps_whole_marks(before: [Kept], after: [Kept]) -> Bool {
+spec fn keeps_whole_words(before: [PutBack], after: [PutBack]) -> Bool {
   after.size == before.size and every index in 0..before.size {
     if before[index].is_whole { after[index] == before[index] }
   }
 }
 
-// Makes whole the marks whose spellings the edits have mended. `text` is the letter after them.
-pub fn find_changed(edit marks: List<Kept>, text: Str, fresh: Fresh, edits: Splices) {
-  claim keeps_whole_marks(old marks, marks)
+// Makes whole the words that the edits have mended. `text` is the letter after them.
+pub fn find_changed(edit put_backs: List<PutBack>, text: Str, fresh: Fresh, edits: Splices) {
+  claim keeps_whole_words(old put_backs, put_backs)
 
   edited = splices.extent(edits)
   changed = Span { start: edited.start, end: edited.end + edits.sum(splice => splice.growth()) }
   near = widened(text, widened(text, changed))
 
-  // Many marks may be on one word.
+  // Many put-back words may be in one place.
   var found = Map<(Size, Text), List<Span>>()
-  for edit mark in marks {
-    if mark.is_whole or mark.is_erased() or not near.start <= mark.span.end <= near.end { continue }
+  for edit word in put_backs {
+    if word.is_whole or word.is_erased() or not near.start <= word.span.end <= near.end { continue }
 
-    pieces = found.get_or_insert_by((mark.span.end, mark.key), () => mark.find_again(text))
+    pieces = found.get_or_insert_by((word.span.end, word.key), () => word.find_again(text))
 
     // Half of "th ecat" mustn't take in a word that was there beside it.
     if not pieces.is_empty()
-        and pieces.all(piece => piece.overlaps(mark.span) or fresh.covers(piece)) {
-      mark = Kept { span: extent_of(pieces), key: mark.key }
+        and pieces.all(piece => piece.overlaps(word.span) or fresh.covers(piece)) {
+      word = PutBack { span: extent_of(pieces), key: word.key }
     }
   }
 }
 
 // Returns a span that overlaps each word that an edit to `text` is about to make: those that it
 // writes in, or parts from what follows. Returns none if that can't bring an erased spelling back.
-pub fn written_by(marks: [Kept], text: Str, edits: Splices) -> Span? {
+pub fn written_by(put_backs: [PutBack], text: Str, edits: Splices) -> Span? {
   [splice] = edits else return none
-  if not marks.any(mark => mark.is_erased()) { return none }
+  if not put_backs.any(word => word.is_erased()) { return none }
 
   run = words.run_around(text, splice.span.start)
   untouched = words.words_of(text, run).last_where(word => word.end <= splice.span.start)
   Span { start: untouched?.end else run.start, end: splice.new_span().end }
 }
 
-// Makes whole the erased marks whose spellings have just been written in their places. Undo leaves
-// a mark for each automatic correction that it goes past, so there may be thousands, and the words
+// Makes whole the erased words that have just been written again in their places. Undo leaves
+// one for each automatic correction that it goes past, so there may be thousands, and the words
 // are counted just once for them all.
-pub fn find_erased(edit marks: List<Kept>, text: Str, fresh: Fresh, written: Span) {
-  claim keeps_whole_marks(old marks, marks)
+pub fn find_erased(edit put_backs: List<PutBack>, text: Str, fresh: Fresh, written: Span) {
+  claim keeps_whole_words(old put_backs, put_backs)
 
   var keys = Set<Text>(), furthest = 0
-  for mark in marks {
-    if mark.is_erased() {
-      if not keys.has(mark.key) { keys.put(mark.key) }
-      furthest = max(furthest, mark.words_before)
+  for word in put_backs {
+    if word.is_erased() {
+      if not keys.has(word.key) { keys.put(word.key) }
+      furthest = max(furthest, word.words_before)
     }
   }
 
@@ -160,13 +164,13 @@ pub fn find_erased(edit marks: List<Kept>, text: Str, fresh: Fresh, written: Spa
     ((count_before(starts, span.start), capitals.key_of(span.of(text))), span)
   })
 
-  for edit mark in marks {
-    if mark.is_erased()
-        and mark.span.start >= counted.start
-        and by_place.get((count_before(starts, mark.span.start) + mark.words_before, mark.key))
+  for edit word in put_backs {
+    if word.is_erased()
+        and word.span.start >= counted.start
+        and by_place.get((count_before(starts, word.span.start) + word.words_before, word.key))
           is some(span)
-        and mark.span.start <= span.start {
-      mark = Kept { span, key: mark.key }
+        and word.span.start <= span.start {
+      word = PutBack { span, key: word.key }
     }
   }
 }
@@ -197,15 +201,15 @@ fn widened(text: Str, span: Span) -> Span {
   }
 }
 
-fn Kept.move_by(edit self, bytes: Int) {
+fn PutBack.move_by(edit self, bytes: Int) {
   @span = Span { start: @span.start + bytes, end: @span.end + bytes }
 }
 
 // Looks for the spelling at the end of what's left of it, and returns its pieces, if it's there. It
 // may have several, as "th ecat" and "ti,e" do, and any of them may be the one at that end.
-fn Kept.find_again(self, text: Str) -> List<Span> {
+fn PutBack.find_again(self, text: Str) -> List<Span> {
   run = words.run_around(text, @span.end)
-  piece = words.words_of(text, run).first_where(word => word.end >= @span.end) else return []
+  piece = words.words_of(text, run).first_where(found => found.end >= @span.end) else return []
   near =
     words.words_near(text, Span { start: max(run.start - 1, 0), end: min(run.end + 1, text.size) })
   at = near.find(piece) else panic("a run's words are near it")
@@ -220,31 +224,30 @@ fn Kept.find_again(self, text: Str) -> List<Span> {
 
 // Whether replacing these words would change the spelling. One that has become just a part of a
 // longer word doesn't count, since that's another mistake.
-pub fn Kept.is_in(self, text: Str, span: Span) -> Bool {
+pub fn PutBack.is_in(self, text: Str, span: Span) -> Bool {
   @is_whole
     and max(@span.start, span.start) < min(@span.end, span.end)
     and (@span.start <= span.start or text.get(@span.start - 1) == ' ')
     and (@span.end >= span.end or text.get(@span.end) == ' ')
 }
 
-// Some of a letter's marks, by their positions in its list of them, which only grows.
-pub type Saved = Map<Size, Kept>
+// Some of a letter's put-back words, by their positions in its list of them, which only grows.
+pub type Saved = Map<Size, PutBack>
 
-// Returns the marks that an edit would take from their words, or from what's left of those: the
-// ones that it's inside, and those that it restores, which may have found their spellings elsewhere
-// since they were saved.
-pub fn displaced(marks: [Kept], edited: [Span], restored: Saved = Map()) -> Saved {
-  claim every index, mark in result { marks.get(index) == mark }
-  claim every index in 0..marks.size {
-    if marks[index].is_whole and (marks[index].is_hit_by(edited) or restored.has(index)) {
+// Returns the words that an edit would change: those that it's inside, and those that it restores,
+// which may have been found elsewhere since they were saved.
+pub fn displaced(put_backs: [PutBack], edited: [Span], restored: Saved = Map()) -> Saved {
+  claim every index, word in result { put_backs.get(index) == word }
+  claim every index in 0..put_backs.size {
+    if put_backs[index].is_whole and (put_backs[index].is_hit_by(edited) or restored.has(index)) {
       result.has(index)
     }
   }
 
   var saved = Saved()
-  for index, mark in marks {
-    if not mark.is_erased() and (mark.is_hit_by(edited) or restored.has(index)) {
-      saved[index] = mark
+  for index, word in put_backs {
+    if not word.is_erased() and (word.is_hit_by(edited) or restored.has(index)) {
+      saved[index] = word
     }
   }
 
@@ -252,20 +255,23 @@ pub fn displaced(marks: [Kept], edited: [Span], restored: Saved = Map()) -> Save
 }
 
 // What's left of a spelling can be made whole from beside it, and undo has to take that back too.
-fn Kept.is_hit_by(self, edited: [Span]) -> Bool {
+fn PutBack.is_hit_by(self, edited: [Span]) -> Bool {
   reach = if @is_whole { 0 } else { @key.size }
   edited.any(span => @span.start - reach < span.end and span.start - reach < @span.end)
 }
 
-pub fn restore(edit marks: List<Kept>, saved: Saved) {
-  claim marks.size == (old marks).size
-  claim every index in 0..marks.size { marks[index] == (saved.get(index) else (old marks)[index]) }
+pub fn restore(edit put_backs: List<PutBack>, saved: Saved) {
+  claim put_backs.size == (old put_backs).size
+  claim every index in 0..put_backs.size {
+    put_backs[index] == (saved.get(index) else (old put_backs)[index])
+  }
 
-  for index, mark in saved {
-    invariant every at in 0..marks.size {
-      marks[at] == if saved.has(at) and not _rest.has(at) { saved[at] } else { (old marks)[at] }
+  for index, word in saved {
+    invariant every at in 0..put_backs.size {
+      put_backs[at]
+        == if saved.has(at) and not _rest.has(at) { saved[at] } else { (old put_backs)[at] }
     }
 
-    marks[index] = mark
+    put_backs[index] = word
   }
 }
