@@ -16,6 +16,8 @@ pub fn Span.size(self) -> Size { @end - @start }
 
 pub fn Span.overlaps(self, other: Span) -> Bool { @start < other.end and other.start < @end }
 
+pub fn Span.moved_by(self, bytes: Int) -> Span { Span { start: @start + bytes, end: @end + bytes } }
+
 // Whether `after` is `before` with `replacement` in place of the span.
 pub spec fn is_replaced(before: [u8], span: Span, replacement: [u8], after: [u8]) -> Bool {
   span.end <= before.size and after == before[..span.start] + replacement + before[span.end..]
@@ -54,7 +56,7 @@ pub type Letter {
 // Whether a put-back word is at just these bytes.
 pub spec fn Letter.has_put_back(self, start: Int, end: Int) -> Bool {
   start < end and any word in @put_backs {
-    word.is_whole and word.span.start == start and word.span.end == end
+    word.state is :whole(span) and span.start == start and span.end == end
   }
 }
 
@@ -246,8 +248,8 @@ pub fn Letter.retrace(edit self, way: Way, relearn: nonblocking fn(Lesson) -> Le
     put_back.restore(edit put_backs, step.patch.put_backs)
     if step.deed is :automatic(wording) {
       put_backs.push(PutBack {
-        span: splices.extent(inverse.splices),
         key: capitals.key_of(wording.typed),
+        state: :whole(splices.extent(inverse.splices)),
       })
     }
   })

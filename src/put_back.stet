@@ -7,24 +7,34 @@ import ./letter { Span }
 import ./splices { Splice, Splices }
 import ./words
 
-pub data PutBack {
-  // Where the spelling is, or what's left of it while it's being changed. Once it has all gone,
-  // this is empty, and is where the erasing stopped.
-  span: Span,
-  key: Text,
-  is_whole: Bool = true,
-  // How many words there were between that place and the spelling.
-  words_before: Size = 0,
+// `key` is its spelling, as `capitals.key_of` gives it.
+pub data PutBack { key: Text, state: State }
+
+pub type State =
+  // It's in the letter, and is left alone there.
+  | whole(Span)
+  // An edit was inside it. The span has what's left of it, and whatever was written in it.
+  | changed(Span)
+  // None of it is left. `at` is where the erasing stopped, and `words_before` is how many words
+  // there were from there to this one.
+  | erased(at: Size, words_before: Size)
+
+// Where it is, or what's left of it.
+fn PutBack.span(self) -> Span? {
+  match @state {
+    :whole(span) | :changed(span) => span
+    :erased(_, _) => none
+  }
 }
 
-fn PutBack.is_erased(self) -> Bool { not @is_whole and @span.size() == 0 }
+fn PutBack.bytes_left(self) -> Size { @span()?.size() else 0 }
 
 // Whether a whole word is still where its text is, if no edit was inside that.
 pub spec fn is_carried(before: PutBack, after: PutBack, edits: [Splice]) -> Bool {
-  if before.is_whole
-      and before.span.start < before.span.end
-      and splices.new_start(edits, before.span.start, before.span.end) is some(start) {
-    after.is_whole and after.span.start == start and after.span.size() == before.span.size()
+  if before.state is :whole(was)
+      and was.start < was.end
+      and splices.new_start(edits, was.start, was.end) is some(start) {
+    after.state is :whole(now) and now.start == start and now.size() == was.size()
   } else {
     true
   }
@@ -34,48 +44,56 @@ pub spec fn is_carried(before: PutBack, after: PutBack, edits: [Splice]) -> Bool
 fn PutBack.follow_each(edit self, edits: Splices, starts: [Size]) {
   claim is_carried(old self, self, edits)
 
-  spec was = self
+  spec before = @state
   for at, splice in reverse edits {
-    invariant if was.is_whole
-        and was.span.start < was.span.end
-        and splices.new_start(edits, was.span.start, was.span.end) is some(goal) {
-      splices.new_start(edits[..at], was.span.start, was.span.end)
-          == goal + was.span.start - @span.start
-        and @is_whole
-        and @span.size() == was.span.size()
-        and (at == 0
-          or @span == was.span
-          or edits[at - 1].span.end <= min(was.span.start, @span.start))
+    invariant if before is :whole(was)
+        and was.start < was.end
+        and splices.new_start(edits, was.start, was.end) is some(goal) {
+      @state is :whole(now)
+        and splices.new_start(edits[..at], was.start, was.end) == goal + was.start - now.start
+        and now.size() == was.size()
+        and (at == 0 or now == was or edits[at - 1].span.end <= min(was.start, now.start))
     }
 
-    @follow(splice, starts)
+    @state = @state.after(splice, starts)
   }
 }
 
 // `starts` has the start of each word that's replaced, in order.
-fn PutBack.follow(edit self, splice: Splice, starts: [Size]) {
+fn State.after(self, splice: Splice, starts: [Size]) -> State {
   edited = splice.span
-  if @is_erased() {
-    if edited.start >= @span.start { return }
+  match self {
+    :whole(span) | :changed(span) => {
+      if edited.end <= span.start { return @moved_by(splice.growth()) }
+      if edited.start >= span.end { return self }
 
-    // A word that's corrected where the erasing stopped is still before that place.
-    if edited.end < @span.start or (edited.end == @span.start and not splice.text.is_empty()) {
-      @move_by(splice.growth())
-    } else {
-      @erase_back_to(edited.start, starts)
+      left = splice.around(span)
+      if left.size() > 0 { return :changed(left) }
+      :erased(edited.start, count_between(starts, edited.start, span.start))
     }
-  } else if edited.end <= @span.start {
-    @move_by(splice.growth())
-  } else if edited.start < @span.end {
-    @is_whole = false
-    left = splice.around(@span)
-    if left.size() > 0 { @span = left } else { @erase_back_to(edited.start, starts) }
+    :erased(at, words_before) => {
+      if edited.start >= at { return self }
+
+      // A word that's corrected where the erasing stopped is still before that place.
+      if edited.end < at or (edited.end == at and not splice.text.is_empty()) {
+        return @moved_by(splice.growth())
+      }
+
+      :erased(edited.start, words_before + count_between(starts, edited.start, at))
+    }
   }
 }
 
-fn PutBack.erase_back_to(edit self, position: Size, starts: [Size]) {
-  @words_before += count_before(starts, @span.start) - count_before(starts, position)
-  @span = Span { start: position, end: position }
+fn State.moved_by(self, bytes: Int) -> State {
+  match self {
+    :whole(span) => :whole(span.moved_by(bytes))
+    :changed(span) => :changed(span.moved_by(bytes))
+    :erased(at, words_before) => :erased(at + bytes, words_before)
+  }
+}
+
+fn count_between(starts: [Size], from: Size, to: Size) -> Int {
+  count_before(starts, to) - count_before(starts, from)
 }
 
 fn count_before(starts: [Size], position: Size) -> Int {
@@ -94,9 +112,9 @@ pub fn follow_all(edit put_backs: List<PutBack>, text: Str, edits: Splices) -> B
   starts = edits.flat_map(splice => words.starts_in(text, splice.span))
   var is_any_cut = false
   for edit word in put_backs {
-    size = word.span.size()
+    size = word.bytes_left()
     word.follow_each(edits, starts)
-    if word.span.size() < size { is_any_cut = true }
+    if word.bytes_left() < size { is_any_cut = true }
   }
 
   is_any_cut
@@ -104,7 +122,7 @@ pub fn follow_all(edit put_backs: List<PutBack>, text: Str, edits: Splices) -> B
 
 spec fn keeps_whole_words(before: [PutBack], after: [PutBack]) -> Bool {
   after.size == before.size and every index in 0..before.size {
-    if before[index].is_whole { after[index] == before[index] }
+    if before[index].state is :whole(_) { after[index] == before[index] }
   }
 }
 
@@ -119,14 +137,15 @@ pub fn find_changed(edit put_backs: List<PutBack>, text: Str, fresh: Fresh, edit
   // Many put-back words may be in one place.
   var found = Map<(Size, Text), List<Span>>()
   for edit word in put_backs {
-    if word.is_whole or word.is_erased() or not near.start <= word.span.end <= near.end { continue }
+    :changed(left) = word.state else continue
+    if not near.start <= left.end <= near.end { continue }
 
-    pieces = found.get_or_insert_by((word.span.end, word.key), () => word.find_again(text))
+    pieces =
+      found.get_or_insert_by((left.end, word.key), () => find_again(text, left.end, word.key))
 
     // Half of "th ecat" mustn't take in a word that was there beside it.
-    if not pieces.is_empty()
-        and pieces.all(piece => piece.overlaps(word.span) or fresh.covers(piece)) {
-      word = PutBack { span: extent_of(pieces), key: word.key }
+    if not pieces.is_empty() and pieces.all(piece => piece.overlaps(left) or fresh.covers(piece)) {
+      word.state = :whole(extent_of(pieces))
     }
   }
 }
@@ -135,7 +154,7 @@ pub fn find_changed(edit put_backs: List<PutBack>, text: Str, fresh: Fresh, edit
 // writes in, or parts from what follows. Returns none if that can't bring an erased spelling back.
 pub fn written_by(put_backs: [PutBack], text: Str, edits: Splices) -> Span? {
   [splice] = edits else return none
-  if not put_backs.any(word => word.is_erased()) { return none }
+  if not put_backs.any(word => word.state is :erased(_, _)) { return none }
 
   run = words.run_around(text, splice.span.start)
   untouched = words.words_of(text, run).last_where(word => word.end <= splice.span.start)
@@ -150,9 +169,9 @@ pub fn find_erased(edit put_backs: List<PutBack>, text: Str, fresh: Fresh, writt
 
   var keys = Set<Text>(), furthest = 0
   for word in put_backs {
-    if word.is_erased() {
+    if word.state is :erased(_, words_before) {
       if not keys.has(word.key) { keys.put(word.key) }
-      furthest = max(furthest, word.words_before)
+      furthest = max(furthest, words_before)
     }
   }
 
@@ -165,12 +184,11 @@ pub fn find_erased(edit put_backs: List<PutBack>, text: Str, fresh: Fresh, writt
   })
 
   for edit word in put_backs {
-    if word.is_erased()
-        and word.span.start >= counted.start
-        and by_place.get((count_before(starts, word.span.start) + word.words_before, word.key))
-          is some(span)
-        and word.span.start <= span.start {
-      word = PutBack { span, key: word.key }
+    if word.state is :erased(at, words_before)
+        and at >= counted.start
+        and by_place.get((count_before(starts, at) + words_before, word.key)) is some(span)
+        and at <= span.start {
+      word.state = :whole(span)
     }
   }
 }
@@ -201,34 +219,30 @@ fn widened(text: Str, span: Span) -> Span {
   }
 }
 
-fn PutBack.move_by(edit self, bytes: Int) {
-  @span = Span { start: @span.start + bytes, end: @span.end + bytes }
-}
-
 // Looks for the spelling at the end of what's left of it, and returns its pieces, if it's there. It
 // may have several, as "th ecat" and "ti,e" do, and any of them may be the one at that end.
-fn PutBack.find_again(self, text: Str) -> List<Span> {
-  run = words.run_around(text, @span.end)
-  piece = words.words_of(text, run).first_where(found => found.end >= @span.end) else return []
+fn find_again(text: Str, end: Size, key: Str) -> List<Span> {
+  run = words.run_around(text, end)
+  piece = words.words_of(text, run).first_where(found => found.end >= end) else return []
   near =
     words.words_near(text, Span { start: max(run.start - 1, 0), end: min(run.end + 1, text.size) })
   at = near.find(piece) else panic("a run's words are near it")
-  count = words.all_words(@key).size
+  count = words.all_words(key).size
   for first in max(at + 1 - count, 0)..=min(at, near.size - count) {
     pieces = near[first..first + count]
-    if capitals.key_of(extent_of(pieces).of(text)) == @key { return pieces }
+    if capitals.key_of(extent_of(pieces).of(text)) == key { return pieces }
   }
 
   []
 }
 
-// Whether replacing these words would change the spelling. One that has become just a part of a
-// longer word doesn't count, since that's another mistake.
+// Whether replacing the words in a span would change this one. If it has become just a part of a
+// longer word, it doesn't count, since that's another mistake.
 pub fn PutBack.is_in(self, text: Str, span: Span) -> Bool {
-  @is_whole
-    and max(@span.start, span.start) < min(@span.end, span.end)
-    and (@span.start <= span.start or text.get(@span.start - 1) == ' ')
-    and (@span.end >= span.end or text.get(@span.end) == ' ')
+  @state is :whole(own)
+    and max(own.start, span.start) < min(own.end, span.end)
+    and (own.start <= span.start or text.get(own.start - 1) == ' ')
+    and (own.end >= span.end or text.get(own.end) == ' ')
 }
 
 // Some of a letter's put-back words, by their positions in its list of them, which only grows.
@@ -239,14 +253,15 @@ pub type Saved = Map<Size, PutBack>
 pub fn displaced(put_backs: [PutBack], edited: [Span], restored: Saved = Map()) -> Saved {
   claim every index, word in result { put_backs.get(index) == word }
   claim every index in 0..put_backs.size {
-    if put_backs[index].is_whole and (put_backs[index].is_hit_by(edited) or restored.has(index)) {
+    if put_backs[index].state is :whole(_)
+        and (put_backs[index].is_hit_by(edited) or restored.has(index)) {
       result.has(index)
     }
   }
 
   var saved = Saved()
   for index, word in put_backs {
-    if not word.is_erased() and (word.is_hit_by(edited) or restored.has(index)) {
+    if word.state is not :erased(_, _) and (word.is_hit_by(edited) or restored.has(index)) {
       saved[index] = word
     }
   }
@@ -254,10 +269,13 @@ pub fn displaced(put_backs: [PutBack], edited: [Span], restored: Saved = Map()) 
   saved
 }
 
-// What's left of a spelling can be made whole from beside it, and undo has to take that back too.
 fn PutBack.is_hit_by(self, edited: [Span]) -> Bool {
-  reach = if @is_whole { 0 } else { @key.size }
-  edited.any(span => @span.start - reach < span.end and span.start - reach < @span.end)
+  own = @span() else return false
+
+  // A changed word can be made whole by an edit beside what's left of it, and undo has to take
+  // that back too. The letters that it lacks can't take more room than all of its spelling does.
+  reach = if @state is :changed(_) { @key.size } else { 0 }
+  edited.any(span => own.start - reach < span.end and span.start - reach < own.end)
 }
 
 pub fn restore(edit put_backs: List<PutBack>, saved: Saved) {

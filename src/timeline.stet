@@ -40,15 +40,13 @@ pub data Patch {
 // `then`. It either has saved a word, or only moves it.
 pub spec fn Patch.leads_back(self, now: [PutBack], then: [PutBack]) -> Bool {
   then.size <= now.size and every index in 0..then.size {
-    was = then[index]
-    if was.is_whole and was.span.start < was.span.end {
+    if then[index].state is :whole(was) and was.start < was.end {
       if @put_backs.get(index) is some(saved) {
-        saved == was
+        saved == then[index]
       } else {
-        now[index].is_whole
-          and now[index].span.size() == was.span.size()
-          and splices.new_start(@splices, now[index].span.start, now[index].span.end)
-            == was.span.start
+        now[index].state is :whole(span)
+          and span.size() == was.size()
+          and splices.new_start(@splices, span.start, span.end) == was.start
       }
     }
   }
