@@ -1,8 +1,6 @@
 // The text that's being written, and the cursor in it. Positions are byte offsets.
 import unicode
-import ./capitals
-import ./fresh { Fresh }
-import ./put_back { PutBack }
+import ./put_back { PutBacks }
 import ./lessons { Lesson }
 import ./splices { Splice, Splices }
 import ./timeline { Deed, Patch, Step, Timeline, Way, Wording }
@@ -36,9 +34,7 @@ pub type Letter {
   pub readonly cursor: Size,
   // This lasts until the next edit or move.
   pub readonly undoable: AutomaticChange? = none,
-  put_backs: Frozen<List<PutBack>> = Frozen.of([]),
-  // What has been written since a put-back word last lost any of its letters.
-  fresh: Frozen<Fresh> = Frozen.of(Fresh.new()),
+  put_backs: Frozen<PutBacks> = Frozen.of(PutBacks.new()),
   timeline: Timeline = Timeline.new(),
 }
   claim @cursor <= @text.size and @text.is_boundary(@cursor)
@@ -55,7 +51,7 @@ pub type Letter {
 
 // Whether a put-back word is at just these bytes.
 pub spec fn Letter.has_put_back(self, start: Int, end: Int) -> Bool {
-  start < end and any word in @put_backs {
+  start < end and any word in @put_backs.all {
     word.state is :whole(span) and span.start == start and span.end == end
   }
 }
@@ -111,7 +107,8 @@ pub fn Letter.replace(edit self, span: Span, replacement: Str, deed: Deed = :sin
   // A new step saves the put-back words that it changes.
   claim if (span.size() > 0 or not replacement.is_empty())
       and not (old @timeline).has_run_of(deed) {
-    @timeline.next(:undo) is some(step) and step.patch.leads_back(@put_backs, old @put_backs)
+    @timeline.next(:undo) is some(step)
+      and step.patch.leads_back(@put_backs.all, old @put_backs.all)
   }
 
   // A put-back word stays so through any edit that isn't inside it.
@@ -147,7 +144,7 @@ pub fn Letter.replace_all(edit self, edits: Splices, deed: Deed = :single_edit) 
   claim @has_step(:undo) and @has_past_of(old self, 1)
   claim @timeline.next(:undo) is some(step)
     and step.deed == deed
-    and step.patch.leads_back(@put_backs, old @put_backs)
+    and step.patch.leads_back(@put_backs.all, old @put_backs.all)
 
   // A put-back word stays so, unless one of the edits is inside it.
   claim every word: Span {
@@ -175,7 +172,7 @@ fn Letter.make_edit(edit self, edits: Splices, deed: Deed, cursor_after: Size) {
 fn Letter.inverse_of(self, edits: Splices, restored: put_back.Saved = Map()) -> Patch {
   Patch {
     splices: splices.inverse(edits, @text),
-    put_backs: put_back.displaced(@put_backs, edits.map(splice => splice.span), restored),
+    put_backs: @put_backs.displaced(edits.map(splice => splice.span), restored),
   }
 }
 
@@ -185,17 +182,10 @@ fn Letter.splice(edit self, edits: Splices, cursor: Size, is_new: Bool) {
   proved require @undoable is none
 
   // There may be thousands, and taking them out gets them copied just once.
-  var put_backs = replace(edit @put_backs, Frozen.of([])).into_owned()
-  written = if is_new { put_back.written_by(put_backs, @text, edits) } else { none }
-  is_any_cut = put_back.follow_all(edit put_backs, @text, edits)
-  if is_any_cut { @fresh = Frozen.of(Fresh.new()) }
-  @fresh.edit_value((edit fresh) => {
-    for splice in reverse edits { fresh.follow(splice, is_new) }
-  })
-
+  var put_backs = replace(edit @put_backs, Frozen.of(PutBacks.new())).into_owned()
+  search = put_backs.follow(@text, edits, is_new)
   splices.apply(edits, edit @text)
-  put_back.find_changed(edit put_backs, @text, @fresh, edits)
-  if written is some(span) { put_back.find_erased(edit put_backs, @text, @fresh, span) }
+  put_backs.find_again(@text, search)
   @put_backs = Frozen.of(put_backs)
 
   if cursor > @text.size or not @text.is_boundary(cursor) {
@@ -229,12 +219,16 @@ pub fn Letter.retrace(edit self, way: Way, relearn: nonblocking fn(Lesson) -> Le
   // The put-back words that the step saved come back, and it saves those that it changes.
   claim if (old @timeline).next(way) is some(step) {
     @timeline.next(way.back()) is some(back)
-      and back.patch.leads_back(@put_backs, old @put_backs)
-      and every index in 0..(old @put_backs).size {
+      and back.patch.leads_back(@put_backs.all, old @put_backs.all)
+      and every index in 0..(old @put_backs.all).size {
         if step.patch.put_backs.get(index) is some(saved) {
-          @put_backs[index] == saved
+          @put_backs.all[index] == saved
         } else {
-          put_back.is_carried((old @put_backs)[index], @put_backs[index], step.patch.splices)
+          put_back.is_carried(
+            (old @put_backs.all)[index],
+            @put_backs.all[index],
+            step.patch.splices,
+          )
         }
       }
   }
@@ -245,12 +239,9 @@ pub fn Letter.retrace(edit self, way: Way, relearn: nonblocking fn(Lesson) -> Le
   cursor = if way is :undo { step.cursor_before } else { step.cursor_after }
   @splice(step.patch.splices, cursor, is_new: false)
   @put_backs.edit_value((edit put_backs) => {
-    put_back.restore(edit put_backs, step.patch.put_backs)
+    put_backs.restore(step.patch.put_backs)
     if step.deed is :automatic(wording) {
-      put_backs.push(PutBack {
-        key: capitals.key_of(wording.typed),
-        state: :whole(splices.extent(inverse.splices)),
-      })
+      put_backs.add(splices.extent(inverse.splices), wording.typed)
     }
   })
 
@@ -299,7 +290,7 @@ pub fn Letter.is_put_back(self, span: Span) -> Bool {
     }
   }
 
-  @put_backs.any(word => word.is_in(@text, span))
+  @put_backs.all.any(word => word.is_in(@text, span))
 }
 
 pub fn Letter.insert(edit self, typed: Str) {

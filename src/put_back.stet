@@ -100,8 +100,57 @@ fn count_before(starts: [Size], position: Size) -> Int {
   starts.partition_point(start => start < position)
 }
 
+// All the put-back words of a letter.
+pub type PutBacks {
+  // This only grows, so a step can save a word by its index.
+  pub readonly all: List<PutBack> = [],
+  // What has been written since one of them last lost any of its letters. A word that's found
+  // again has to be made of that, or it could be another that was in the letter already.
+  fresh: Fresh = Fresh.new(),
+}
+
+pub fn PutBacks.new() -> PutBacks { PutBacks {} }
+
+pub fn PutBacks.add(edit self, span: Span, typed: Str) {
+  @all.push(PutBack { key: capitals.key_of(typed), state: :whole(span) })
+}
+
+// Where some edits may have made words whole again, in the text as it is after them.
+pub type Search {
+  // From the first edit to the last.
+  edited: Span,
+  // Where an erased word may have been written again.
+  written: Span?,
+}
+
+// Following some edits takes two calls. This one needs the text from before them, to count the
+// words that they erase. Once they're made, `find_again` takes its result and the new text.
+// `is_new` is false for undo and redo, which write nothing new.
+pub fn PutBacks.follow(edit self, text: Str, edits: Splices, is_new: Bool) -> Search {
+  claim @all.size == (old @all).size
+  claim every index in 0..@all.size { is_carried((old @all)[index], @all[index], edits) }
+
+  can_find_erased = is_new and @all.any(word => word.state is :erased(_, _))
+  is_any_cut = follow_all(edit @all, text, edits)
+  if is_any_cut { @fresh = Fresh.new() }
+  for splice in reverse edits { @fresh.follow(splice, is_new) }
+
+  Search {
+    edited: splices.new_extent(edits),
+    written: if can_find_erased and edits is [splice] { written_by(text, splice) } else { none },
+  }
+}
+
+// Makes whole the words whose spellings are back in their places.
+pub fn PutBacks.find_again(edit self, text: Str, search: Search) {
+  claim keeps_whole_words(old @all, @all)
+
+  @find_changed(text, search.edited)
+  if search.written is some(written) { @find_erased(text, written) }
+}
+
 // Moves the words for edits that are about to be made to `text`. Returns whether any loses letters.
-pub fn follow_all(edit put_backs: List<PutBack>, text: Str, edits: Splices) -> Bool {
+fn follow_all(edit put_backs: List<PutBack>, text: Str, edits: Splices) -> Bool {
   claim put_backs.size == (old put_backs).size
   claim every index in 0..put_backs.size {
     is_carried((old put_backs)[index], put_backs[index], edits)
@@ -126,56 +175,51 @@ spec fn keeps_whole_words(before: [PutBack], after: [PutBack]) -> Bool {
   }
 }
 
-// Makes whole the words that the edits have mended. `text` is the letter after them.
-pub fn find_changed(edit put_backs: List<PutBack>, text: Str, fresh: Fresh, edits: Splices) {
-  claim keeps_whole_words(old put_backs, put_backs)
+fn PutBacks.find_changed(edit self, text: Str, edited: Span) {
+  claim keeps_whole_words(old @all, @all)
 
-  edited = splices.extent(edits)
-  changed = Span { start: edited.start, end: edited.end + edits.sum(splice => splice.growth()) }
-  near = widened(text, widened(text, changed))
+  near = widened(text, widened(text, edited))
 
   // Many put-back words may be in one place.
   var found = Map<(Size, Text), List<Span>>()
-  for edit word in put_backs {
+  for edit word in @all {
     :changed(left) = word.state else continue
     if not near.start <= left.end <= near.end { continue }
 
-    pieces =
-      found.get_or_insert_by((left.end, word.key), () => find_again(text, left.end, word.key))
+    pieces = found.get_or_insert_by(
+      (left.end, word.key),
+      () => spelling_ending_near(text, left.end, word.key),
+    )
 
     // Half of "th ecat" mustn't take in a word that was there beside it.
-    if not pieces.is_empty() and pieces.all(piece => piece.overlaps(left) or fresh.covers(piece)) {
+    if not pieces.is_empty() and pieces.all(piece => piece.overlaps(left) or @fresh.covers(piece)) {
       word.state = :whole(extent_of(pieces))
     }
   }
 }
 
 // Returns a span that overlaps each word that an edit to `text` is about to make: those that it
-// writes in, or parts from what follows. Returns none if that can't bring an erased spelling back.
-pub fn written_by(put_backs: [PutBack], text: Str, edits: Splices) -> Span? {
-  [splice] = edits else return none
-  if not put_backs.any(word => word.state is :erased(_, _)) { return none }
-
+// writes in, or parts from what follows.
+fn written_by(text: Str, splice: Splice) -> Span {
   run = words.run_around(text, splice.span.start)
   untouched = words.words_of(text, run).last_where(word => word.end <= splice.span.start)
   Span { start: untouched?.end else run.start, end: splice.new_span().end }
 }
 
-// Makes whole the erased words that have just been written again in their places. Undo leaves
-// one for each automatic correction that it goes past, so there may be thousands, and the words
-// are counted just once for them all.
-pub fn find_erased(edit put_backs: List<PutBack>, text: Str, fresh: Fresh, written: Span) {
-  claim keeps_whole_words(old put_backs, put_backs)
+// Undo leaves an erased word for each automatic correction that it goes past, so there may be
+// thousands, and the letter's words are counted just once for them all.
+fn PutBacks.find_erased(edit self, text: Str, written: Span) {
+  claim keeps_whole_words(old @all, @all)
 
   var keys = Set<Text>(), furthest = 0
-  for word in put_backs {
+  for word in @all {
     if word.state is :erased(_, words_before) {
       if not keys.has(word.key) { keys.put(word.key) }
       furthest = max(furthest, words_before)
     }
   }
 
-  spans = spellings_at(text, written, keys).filter(span => fresh.covers(span))
+  spans = spellings_at(text, written, keys).filter(span => @fresh.covers(span))
   first = spans.map(span => span.start).min() else return
   counted = Span { start: words.back_by(text, first, furthest + 1), end: written.end }
   starts = words.starts_in(text, counted)
@@ -183,7 +227,7 @@ pub fn find_erased(edit put_backs: List<PutBack>, text: Str, fresh: Fresh, writt
     ((count_before(starts, span.start), capitals.key_of(span.of(text))), span)
   })
 
-  for edit word in put_backs {
+  for edit word in @all {
     if word.state is :erased(at, words_before)
         and at >= counted.start
         and by_place.get((count_before(starts, at) + words_before, word.key)) is some(span)
@@ -221,7 +265,7 @@ fn widened(text: Str, span: Span) -> Span {
 
 // Looks for the spelling at the end of what's left of it, and returns its pieces, if it's there. It
 // may have several, as "th ecat" and "ti,e" do, and any of them may be the one at that end.
-fn find_again(text: Str, end: Size, key: Str) -> List<Span> {
+fn spelling_ending_near(text: Str, end: Size, key: Str) -> List<Span> {
   run = words.run_around(text, end)
   piece = words.words_of(text, run).first_where(found => found.end >= end) else return []
   near =
@@ -245,22 +289,21 @@ pub fn PutBack.is_in(self, text: Str, span: Span) -> Bool {
     and (own.end >= span.end or text.get(own.end) == ' ')
 }
 
-// Some of a letter's put-back words, by their positions in its list of them, which only grows.
+// Some of a letter's put-back words, by their indexes.
 pub type Saved = Map<Size, PutBack>
 
 // Returns the words that an edit would change: those that it's inside, and those that it restores,
 // which may have been found elsewhere since they were saved.
-pub fn displaced(put_backs: [PutBack], edited: [Span], restored: Saved = Map()) -> Saved {
-  claim every index, word in result { put_backs.get(index) == word }
-  claim every index in 0..put_backs.size {
-    if put_backs[index].state is :whole(_)
-        and (put_backs[index].is_hit_by(edited) or restored.has(index)) {
+pub fn PutBacks.displaced(self, edited: [Span], restored: Saved = Map()) -> Saved {
+  claim every index, word in result { @all.get(index) == word }
+  claim every index in 0..@all.size {
+    if @all[index].state is :whole(_) and (@all[index].is_hit_by(edited) or restored.has(index)) {
       result.has(index)
     }
   }
 
   var saved = Saved()
-  for index, word in put_backs {
+  for index, word in @all {
     if word.state is not :erased(_, _) and (word.is_hit_by(edited) or restored.has(index)) {
       saved[index] = word
     }
@@ -278,18 +321,15 @@ fn PutBack.is_hit_by(self, edited: [Span]) -> Bool {
   edited.any(span => own.start - reach < span.end and span.start - reach < own.end)
 }
 
-pub fn restore(edit put_backs: List<PutBack>, saved: Saved) {
-  claim put_backs.size == (old put_backs).size
-  claim every index in 0..put_backs.size {
-    put_backs[index] == (saved.get(index) else (old put_backs)[index])
-  }
+pub fn PutBacks.restore(edit self, saved: Saved) {
+  claim @all.size == (old @all).size
+  claim every index in 0..@all.size { @all[index] == (saved.get(index) else (old @all)[index]) }
 
   for index, word in saved {
-    invariant every at in 0..put_backs.size {
-      put_backs[at]
-        == if saved.has(at) and not _rest.has(at) { saved[at] } else { (old put_backs)[at] }
+    invariant every at in 0..@all.size {
+      @all[at] == if saved.has(at) and not _rest.has(at) { saved[at] } else { (old @all)[at] }
     }
 
-    put_backs[index] = word
+    @all[index] = word
   }
 }

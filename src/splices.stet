@@ -54,6 +54,12 @@ pub fn extent(splices: Splices) -> Span {
   Span { start: splices[0].span.start, end: splices[splices.size - 1].span.end }
 }
 
+// The same, once they're made.
+pub fn new_extent(splices: Splices) -> Span {
+  before = extent(splices)
+  Span { start: before.start, end: before.end + splices.sum(splice => splice.growth()) }
+}
+
 // The rest of the text is moved just once, however many there are.
 pub fn apply(splices: Splices, edit text: Text) {
   require every splice in splices { splice.span.end <= text.size }

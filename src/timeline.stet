@@ -1,5 +1,5 @@
 // The steps that can be undone and redone. Each keeps only the text that it would put back.
-import ./put_back { PutBack }
+import ./put_back { PutBack, PutBacks }
 import ./lessons { Lesson }
 import ./letter { Span }
 import ./splices { Splice, Splices }
@@ -63,7 +63,7 @@ pub type Timeline {
 }
 
 // The latest step, while more of the same deed would be added to it.
-type Run { deed: Deed, put_backs_before: Frozen<List<PutBack>> }
+type Run { deed: Deed, put_backs_before: Frozen<PutBacks> }
   claim @deed is :typing | :backspaces | :deletes
 
 // The step that would be undone or redone.
@@ -89,19 +89,14 @@ pub spec fn Timeline.has_run_of(self, deed: Deed) -> Bool { @run is some(run) an
 pub fn Timeline.new() -> Timeline { Timeline {} }
 
 // Records an edit that's about to be made. `edit_step` is the step that it would be by itself.
-pub fn Timeline.record(
-  edit self,
-  text: Str,
-  put_backs: Frozen<List<PutBack>>,
-  take edit_step: Step,
-) {
+pub fn Timeline.record(edit self, text: Str, put_backs: Frozen<PutBacks>, take edit_step: Step) {
   if @run is some(run) and run.deed == edit_step.deed {
     earlier = @done.pop() else panic("a run is the latest step")
     [first] = earlier.patch.splices else panic("a run is in one place")
     [second] = edit_step.patch.splices else panic("a run is in one place")
     both = joined(text, first, second)
     edit_step.patch = Patch {
-      put_backs: put_back.displaced(run.put_backs_before, [both.new_span()]),
+      put_backs: run.put_backs_before.displaced([both.new_span()]),
       splices: [both],
     }
 
