@@ -178,21 +178,21 @@ spec fn keeps_whole_words(before: [PutBack], after: [PutBack]) -> Bool {
 fn PutBacks.find_changed(edit self, text: Str, edited: Span) {
   claim keeps_whole_words(old @all, @all)
 
-  near = widened(text, widened(text, edited))
+  near = with_neighbors(text, edited)
 
   // Many put-back words may be in one place.
-  var found = Map<(Size, Text), List<Span>>()
+  var found = Map<(Size, Text), Pieces?>()
   for edit word in @all {
     :changed(left) = word.state else continue
     if not near.start <= left.end <= near.end { continue }
 
     pieces = found.get_or_insert_by(
       (left.end, word.key),
-      () => spelling_ending_near(text, left.end, word.key),
-    )
+      () => spelling_at_end(text, left, word.key),
+    ) else continue
 
     // Half of "th ecat" mustn't take in a word that was there beside it.
-    if not pieces.is_empty() and pieces.all(piece => piece.overlaps(left) or @fresh.covers(piece)) {
+    if pieces.all(piece => piece.overlaps(left) or @fresh.covers(piece)) {
       word.state = :whole(extent_of(pieces))
     }
   }
@@ -219,7 +219,7 @@ fn PutBacks.find_erased(edit self, text: Str, written: Span) {
     }
   }
 
-  spans = spellings_at(text, written, keys).filter(span => @fresh.covers(span))
+  spans = spellings_at(text, written, keys).map(extent_of).filter(span => @fresh.covers(span))
   first = spans.map(span => span.start).min() else return
   counted = Span { start: words.back_by(text, first, furthest + 1), end: written.end }
   starts = words.starts_in(text, counted)
@@ -237,14 +237,27 @@ fn PutBacks.find_erased(edit self, text: Str, written: Span) {
   }
 }
 
-// Returns each place that overlaps the span and has one of these spellings.
-fn spellings_at(text: Str, span: Span, keys: Set<Text>) -> List<Span> {
-  near = words.words_near(text, widened(text, widened(text, span)))
-  var found = List<Span>()
+// Looks for a changed word's spelling at the end of what's left of it. Any of its pieces may be the
+// one at that end.
+fn spelling_at_end(text: Str, left: Span, key: Str) -> Pieces? {
+  run = words.run_around(text, left.end)
+  last = try words.words_of(text, run).first_where(piece => piece.end >= left.end)
+  spellings_at(text, last, Set.of([copy key])).first()
+}
+
+// The words that a spelling is made of. "th ecat" and "ti,e" each have two.
+type Pieces = List<Span>
+
+// Returns each place that overlaps the span and has one of these spellings. Those with one spelling
+// are in order.
+fn spellings_at(text: Str, span: Span, keys: Set<Text>) -> List<Pieces> {
+  near = words.words_near(text, with_neighbors(text, span))
+  var found = List<Pieces>()
   for count in Set.of(keys.map(key => words.all_words(key).size)) {
     for first in 0..=near.size - count {
-      place = extent_of(near[first..first + count])
-      if place.overlaps(span) and keys.has(capitals.key_of(place.of(text))) { found.push(place) }
+      pieces = near[first..first + count]
+      place = extent_of(pieces)
+      if place.overlaps(span) and keys.has(capitals.key_of(place.of(text))) { found.push(pieces) }
     }
   }
 
@@ -255,29 +268,15 @@ fn extent_of(pieces: [Span]) -> Span {
   Span { start: pieces[0].start, end: pieces[pieces.size - 1].end }
 }
 
-// Takes in one more run on each side.
-fn widened(text: Str, span: Span) -> Span {
+// Returns the span's own runs and one more on each side. A put-back word has at most one space in
+// it, so this has all of any that touches the span.
+fn with_neighbors(text: Str, span: Span) -> Span {
+  start = words.run_around(text, span.start).start
+  end = words.run_around(text, span.end).end
   Span {
-    start: words.run_around(text, max(span.start - 1, 0)).start,
-    end: words.run_around(text, min(span.end + 1, text.size)).end,
+    start: words.run_around(text, max(start - 1, 0)).start,
+    end: words.run_around(text, min(end + 1, text.size)).end,
   }
-}
-
-// Looks for the spelling at the end of what's left of it, and returns its pieces, if it's there. It
-// may have several, as "th ecat" and "ti,e" do, and any of them may be the one at that end.
-fn spelling_ending_near(text: Str, end: Size, key: Str) -> List<Span> {
-  run = words.run_around(text, end)
-  piece = words.words_of(text, run).first_where(found => found.end >= end) else return []
-  near =
-    words.words_near(text, Span { start: max(run.start - 1, 0), end: min(run.end + 1, text.size) })
-  at = near.find(piece) else panic("a run's words are near it")
-  count = words.all_words(key).size
-  for first in max(at + 1 - count, 0)..=min(at, near.size - count) {
-    pieces = near[first..first + count]
-    if capitals.key_of(extent_of(pieces).of(text)) == key { return pieces }
-  }
-
-  []
 }
 
 // Whether replacing the words in a span would change this one. If it has become just a part of a
