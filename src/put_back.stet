@@ -5,6 +5,7 @@ import ./capitals
 import ./fresh { Fresh }
 import ./letter { Span }
 import ./splices { Splice, Splices }
+import ./word_counts { count_before, count_between }
 import ./words
 
 // `key` is its spelling, as `capitals.key_of` gives it.
@@ -92,14 +93,6 @@ fn State.moved_by(self, bytes: Int) -> State {
   }
 }
 
-fn count_between(starts: [Size], from: Size, to: Size) -> Int {
-  count_before(starts, to) - count_before(starts, from)
-}
-
-fn count_before(starts: [Size], position: Size) -> Int {
-  starts.partition_point(start => start < position)
-}
-
 // All the put-back words of a letter.
 pub type PutBacks {
   // This only grows, so a step can save a word by its index.
@@ -158,7 +151,7 @@ fn follow_all(edit put_backs: List<PutBack>, text: Str, edits: Splices) -> Bool 
 
   if put_backs.is_empty() { return false }
 
-  starts = edits.flat_map(splice => words.starts_in(text, splice.span))
+  starts = edits.flat_map(splice => word_counts.starts_in(text, splice.span))
   var is_any_cut = false
   for edit word in put_backs {
     size = word.bytes_left()
@@ -221,8 +214,8 @@ fn PutBacks.find_erased(edit self, text: Str, written: Span) {
 
   spans = spellings_at(text, written, keys).map(extent_of).filter(span => @fresh.covers(span))
   first = spans.map(span => span.start).min() else return
-  counted = Span { start: words.back_by(text, first, furthest + 1), end: written.end }
-  starts = words.starts_in(text, counted)
+  counted = Span { start: word_counts.back_by(text, first, furthest + 1), end: written.end }
+  starts = word_counts.starts_in(text, counted)
   by_place = Map.of(spans, span => {
     ((count_before(starts, span.start), capitals.key_of(span.of(text))), span)
   })

@@ -141,61 +141,13 @@ fn words_of_part(text: Str, part: Span) -> List<Span> {
   found
 }
 
-// Returns, in order, where each word in the span starts. This is for counting words, so those with
-// digits are among them.
-pub fn starts_in(text: Str, span: Span) -> List<Size> {
-  var starts = List<Size>()
-  for at in span.start..span.end {
-    if is_start(text, at) { starts.push(at) }
-  }
-
-  starts
-}
-
-// Returns the start of the word that's so many before a position, or 0 if there aren't that many.
-pub fn back_by(text: Str, position: Size, count: Size) -> Size {
-  var at = position, passed = 0
-  while at > 0 and passed < count {
-    at -= 1
-    if is_start(text, at) { passed += 1 }
-  }
-
-  at
-}
-
-// This never looks ahead, so a word starts in the same place however much of it has been erased. A
-// ; or a [ is taken for a slip, as in "don;t". A comma isn't, as it's likelier to part two words.
-fn is_start(text: Str, at: Size) -> Bool {
-  if not text.is_boundary(at) { return false }
-
-  var before = text[..at], after = text[at..]
-  if not is_counted(after.next_char()) { return false }
-
-  previous = last_seen(edit before) else return true
-  not is_counted(
-    if is_joiner(previous) or previous is ';' | '[' { last_seen(edit before) } else { previous }
-  )
-}
-
-fn is_counted(char: Char?) -> Bool {
-  char is some(it) and (unicode.is_letter(it) or unicode.is_digit(it))
-}
-
-// Takes off the last character, along with any accents and soft hyphens after it.
-fn last_seen(edit text: Str) -> Char? {
-  loop {
-    char = try text.next_back()
-    if char != hyphens.soft and (unicode.is_letter(char) or not is_word_char(char)) { return char }
-  }
-}
-
 pub fn is_word_char(char: Char) -> Bool {
   claim if char is 'a'..='z' | 'A'..='Z' { result }
 
   unicode.is_letter(char) or unicode.category(char) is :nonspacing_mark | :spacing_mark
 }
 
-fn is_joiner(char: Char) -> Bool { char is '\'' | '’' or hyphens.is_hyphen(char) }
+pub fn is_joiner(char: Char) -> Bool { char is '\'' | '’' or hyphens.is_hyphen(char) }
 
 // Returns where the soft hyphens at a position end, which is that position if there are none.
 pub fn skip_soft_hyphens(text: [u8], position: Size) -> Size {
