@@ -1,4 +1,5 @@
 // The state of the editor, and what the writer can do to it. There are no ports here.
+import ./address_rule { spares_addresses }
 import ./automatic
 import ./hyphens
 import ./lessons { Lesson, Removals, Topic }
@@ -69,8 +70,7 @@ pub type App {
 
   claim if @menu is some(open) {
     every choice in open.choices {
-      @speller.accepts_phrase(choice.text)
-        and words.spares_addresses(@letter.text.bytes, choice.span)
+      @speller.accepts_phrase(choice.text) and spares_addresses(@letter.text.bytes, choice.span)
     }
   }
 
@@ -111,7 +111,7 @@ pub fn App.fit_page(edit self, columns: Size, rows: Size) {
 
 // Returns the words to underline in a part of the letter.
 pub fn App.underlined(self, part: Span) -> List<Span> {
-  claim every word in result { words.spares_addresses(@letter.text.bytes, word) }
+  claim every word in result { spares_addresses(@letter.text.bytes, word) }
 
   letter_words.near(@speller, @letter.text, part)
     .filter(word => not @is_unfinished(word) and not @speller.accepts(word.of(@letter.text)))
@@ -206,7 +206,7 @@ fn App.offer_nearest(edit self) {
 }
 
 fn App.offer(edit self, word: Span?) {
-  proved require if word is some(span) { words.spares_addresses(@letter.text.bytes, span) }
+  proved require if word is some(span) { spares_addresses(@letter.text.bytes, span) }
 
   @menu = word.map(span => Menu.new(@speller, @letter.text, span))
   if word is none { @notice = "There are no unknown words." }

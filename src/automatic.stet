@@ -1,11 +1,11 @@
 // Decides which corrections are made without asking.
+import ./address_rule { spares_addresses }
 import ./capitals
 import ./letter { Letter, Span }
 import ./letter_words
 import ./personal { Correction, Personal }
 import ./speller { Speller }
 import ./suggestions { Suggestion }
-import ./words
 
 // A correction becomes automatic once it's this far ahead of every other one for its mistake. So a
 // mistake that stands for two words by turns is always asked about.
@@ -123,14 +123,10 @@ pub fn change_before(speller: Speller, letter: Letter, blank: Size) -> Suggestio
   }
 
   claim if result is some(change) {
-    change.span.size() > 0 and words.spares_addresses(letter.text.bytes, change.span)
+    change.span.size() > 0 and spares_addresses(letter.text.bytes, change.span)
   }
 
-  word = try letter_words.at(speller, letter.text, blank).last()
-
-  // After a no-break space, the run may go on with a number or an address.
-  if words.is_left_alone(letter.text[word.end..blank]) { return none }
-
+  word = try letter_words.before_blank(speller, letter.text, blank)
   if letter_words.pair_ending_with(speller, letter.text, word) is some(pair)
       and change_for(speller, letter, pair) is some(change) {
     return change

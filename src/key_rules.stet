@@ -34,11 +34,11 @@ pub fn a_blank_spares_addresses_and_put_backs(before: App, key: BlankKey) -> Pro
   mistake = change.typed_span()
   fix = change.span.of(after.letter.text)
   prove letter.is_replaced(typed.text.bytes, mistake, fix.bytes, after.letter.text.bytes)
-  prove words.spares_addresses(typed.text.bytes, mistake)
+  prove spares_addresses(typed.text.bytes, mistake)
   prove not typed.is_put_back(mistake)
   proof_only(
     letter.is_replaced(typed.text.bytes, mistake, fix.bytes, after.letter.text.bytes)
-      and words.spares_addresses(typed.text.bytes, mistake)
+      and spares_addresses(typed.text.bytes, mistake)
       and not typed.is_put_back(mistake)
   )
 }

@@ -1,9 +1,11 @@
 // The words of a letter as they're checked and corrected. They're those that words.stet finds,
 // except that a slip onto a punctuation key, as in "don;t", doesn't split one in two.
+import ./address_rule { spares_addresses }
+import ./addresses
 import ./letter { Span }
 import ./slips
 import ./speller { Speller }
-import ./words { spares_addresses }
+import ./words
 
 // Returns, in order, the words of every run that touches the span.
 pub fn near(speller: Speller, text: Str, span: Span) -> List<Span> {
@@ -17,6 +19,13 @@ pub fn all(speller: Speller, text: Str) -> List<Span> {
 // Returns the words of the run that touches a position.
 pub fn at(speller: Speller, text: Str, position: Size) -> List<Span> {
   rejoined(speller, text, words.words_of(text, words.run_around(text, position)))
+}
+
+// Returns the word that a blank at this position follows. Punctuation may come between them, but an
+// address or a number may not.
+pub fn before_blank(speller: Speller, text: Str, blank: Size) -> Span? {
+  word = try at(speller, text, blank).last()
+  if addresses.has_any(text[word.end..blank]) { none } else { word }
 }
 
 // Where two pairs overlap, the left one is joined.

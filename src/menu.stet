@@ -1,10 +1,10 @@
 // The corrections that are on offer for one word.
+import ./address_rule { spares_addresses }
 import ./letter { Span }
 import ./letter_words
 import ./personal { Personal }
 import ./speller { Speller }
 import ./suggestions { Suggestion }
-import ./words
 
 // Each choice has a digit as its key.
 const max_choices = 7
@@ -32,8 +32,8 @@ pub fn Menu.new(speller: Speller, letter: Str, word: Span) -> Menu {
   // Only the worst are left out, and only for lack of room.
   claim result.choices == suggestions.suggest(speller, letter, word).first_items(7)
   claim every choice in result.choices { speller.accepts_phrase(choice.text) }
-  claim if words.spares_addresses(letter.bytes, word) {
-    every choice in result.choices { words.spares_addresses(letter.bytes, choice.span) }
+  claim if spares_addresses(letter.bytes, word) {
+    every choice in result.choices { spares_addresses(letter.bytes, choice.span) }
   }
 
   Menu { word, choices: suggestions.suggest(speller, letter, word).first_items(max_choices) }
@@ -49,7 +49,7 @@ pub fn Menu.step(edit self, by: Int) {
 
 // Returns the last unknown word that starts before a position.
 pub fn unknown_before(speller: Speller, letter: Str, position: Int) -> Span? {
-  claim if result is some(word) { words.spares_addresses(letter.bytes, word) }
+  claim if result is some(word) { spares_addresses(letter.bytes, word) }
 
   letter_words.all(speller, letter)
     .last_where(word => word.start < position and not speller.accepts(word.of(letter)))
@@ -57,7 +57,7 @@ pub fn unknown_before(speller: Speller, letter: Str, position: Int) -> Span? {
 
 // Returns the first unknown word that starts at or after a position.
 pub fn unknown_from(speller: Speller, letter: Str, position: Int) -> Span? {
-  claim if result is some(word) { words.spares_addresses(letter.bytes, word) }
+  claim if result is some(word) { spares_addresses(letter.bytes, word) }
 
   letter_words.all(speller, letter)
     .first_where(word => word.start >= position and not speller.accepts(word.of(letter)))

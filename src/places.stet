@@ -1,4 +1,5 @@
 // The places in a letter that have the same mistake as a choice from the menu.
+import ./address_rule { spares_addresses }
 import ./capitals
 import ./letter { Letter, Span }
 import ./letter_words
@@ -6,7 +7,6 @@ import ./personal { Correction }
 import ./speller { Speller }
 import ./splices { Splice, Splices }
 import ./suggestions { Suggestion }
-import ./words
 
 // Returns the choice, and the same correction for every other place that has its mistake.
 pub fn of_choice(speller: Speller, letter: Letter, choice: Suggestion) -> Splices {
@@ -19,7 +19,7 @@ pub fn of_choice(speller: Speller, letter: Letter, choice: Suggestion) -> Splice
       or (capitals.key_of(place.span.of(letter.text))
           == capitals.key_of(choice.span.of(letter.text))
         and not speller.accepts_phrase(place.span.of(letter.text))
-        and words.spares_addresses(letter.text.bytes, place.span)
+        and spares_addresses(letter.text.bytes, place.span)
         and not letter.is_put_back(place.span)
         and capitals.key_of(place.text) == capitals.key_of(choice.correction.fix)
         and speller.accepts_phrase(place.text))
@@ -36,7 +36,7 @@ pub fn of_choice(speller: Speller, letter: Letter, choice: Suggestion) -> Splice
 // Returns, in order, each word or pair of words that's spelled as the mistake is.
 fn spans_like(speller: Speller, text: Str, mistake: Span) -> List<Span> {
   claim every span in result {
-    words.spares_addresses(text.bytes, span)
+    spares_addresses(text.bytes, span)
       and capitals.key_of(span.of(text)) == capitals.key_of(mistake.of(text))
   }
 

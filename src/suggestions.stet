@@ -1,4 +1,5 @@
 // The corrections for an unknown word, and their order.
+import ./address_rule { spares_addresses }
 import ./capitals
 import ./endings
 import ./hyphens
@@ -7,7 +8,6 @@ import ./letter_words
 import ./personal { Correction, Personal }
 import ./slips
 import ./speller { Speller }
-import ./words
 
 // A guess that costs more than this, with the rarity of its words, isn't worth showing.
 const max_cost = 85
@@ -27,8 +27,8 @@ pub data Suggestion { span: Span, text: Text, plain_text: Text, correction: Corr
 // Returns the corrections for a word of the letter, the best first.
 pub fn suggest(speller: Speller, letter: Str, word: Span) -> List<Suggestion> {
   claim every suggestion in result { speller.accepts_phrase(suggestion.text) }
-  claim if words.spares_addresses(letter.bytes, word) {
-    every suggestion in result { words.spares_addresses(letter.bytes, suggestion.span) }
+  claim if spares_addresses(letter.bytes, word) {
+    every suggestion in result { spares_addresses(letter.bytes, suggestion.span) }
   }
 
   claim every later in 0..result.size {

@@ -3,6 +3,7 @@ part key_rules
 
 import extra/term_ui as ui
 import extra/tui { Event, Frame, Style }
+import ./address_rule { spares_addresses }
 import ./app { Action, App, MenuAction }
 import ./automatic
 import ./capitals
@@ -13,7 +14,6 @@ import ./page
 import ./places
 import ./splices
 import ./timeline { Way }
-import ./words
 
 const unknown_style = Style { color: :red, underline: true }
 const offered_style = Style { color: :yellow, reverse: true }
