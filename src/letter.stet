@@ -82,8 +82,7 @@ pub fn Letter.new(text: Str) -> Letter {
   Letter { text, cursor: text.size }
 }
 
-// A cursor that's before or after the span keeps its place in the text. One that's inside it, or at
-// an empty span, goes to the end of the replacement.
+// Changes one place. `Splice.follow` says where the cursor goes.
 pub fn Letter.replace(edit self, span: Span, replacement: Str, deed: Deed = :single_edit) {
   require span.end <= @text.size, @text.is_boundary(span.start), @text.is_boundary(span.end)
   claim @text.bytes
@@ -127,17 +126,10 @@ pub fn Letter.replace(edit self, span: Span, replacement: Str, deed: Deed = :sin
   @undoable = none
   if span.size() == 0 and replacement.is_empty() { return }
 
-  cursor_after = if @cursor <= span.start and @cursor < span.end {
-    @cursor
-  } else {
-    span.start + replacement.size + max(@cursor - span.end, 0)
-  }
-
-  @make_edit([Splice { span, text: replacement }], deed, cursor_after)
+  @make_edit([Splice { span, text: replacement }], deed)
 }
 
-// Changes several places in one step. The cursor keeps its place in the text, unless it's inside
-// one of them.
+// Changes several places in one step.
 pub fn Letter.replace_all(edit self, edits: Splices, deed: Deed = :single_edit) {
   require deed is not :typing | :backspaces | :deletes
   claim @text.bytes == splices.applied(edits, (old @text).bytes)
@@ -155,14 +147,15 @@ pub fn Letter.replace_all(edit self, edits: Splices, deed: Deed = :single_edit) 
   }
 
   @undoable = none
-  @make_edit(edits, deed, splices.follow(edits, @cursor))
+  @make_edit(edits, deed)
 }
 
 // Every edit is made here, and becomes a step or a part of one.
-fn Letter.make_edit(edit self, edits: Splices, deed: Deed, cursor_after: Size) {
+fn Letter.make_edit(edit self, edits: Splices, deed: Deed) {
   proved require @undoable is none
 
   patch = @inverse_of(edits)
+  cursor_after = splices.follow(edits, @cursor)
   @timeline.record(@text, @put_backs, Step { deed, patch, cursor_before: @cursor, cursor_after })
   @splice(edits, cursor_after, is_new: true)
 }

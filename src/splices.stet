@@ -117,14 +117,27 @@ pub fn inverse(splices: Splices, text: Str) -> Splices {
   back
 }
 
-// Returns where a position is once they're made. One that's inside a span goes to its new end.
-pub fn follow(splices: Splices, position: Size) -> Size {
-  var moved = position
-  for splice in reverse splices {
-    if splice.span.start < moved { moved = max(moved, splice.span.end) + splice.growth() }
+// Returns where the cursor is once they're made.
+pub fn follow(splices: Splices, cursor: Size) -> Size {
+  claim if splices is [only] { result == only.follow(cursor) }
+
+  var moved = cursor
+  for at, splice in reverse splices {
+    invariant if splices is [only] {
+      moved == if at == 1 { cursor } else { only.follow(cursor) }
+    }
+
+    moved = splice.follow(moved)
   }
 
   moved
+}
+
+// A cursor that's before or after the span keeps its place in the text. One that's inside it, or at
+// an empty span, goes to the end of the new text.
+pub fn Splice.follow(self, cursor: Size) -> Size {
+  if cursor <= @span.start and cursor < @span.end { return cursor }
+  max(cursor, @span.end) + @growth()
 }
 
 // Every byte that's in none of the spans is still there, and nothing is added but their texts.
