@@ -4,6 +4,7 @@ import ./capitals
 import ./letter { Letter, Span }
 import ./letter_words
 import ./personal { Correction, Personal }
+import ./places
 import ./speller { Speller }
 import ./suggestions { Suggestion }
 
@@ -136,10 +137,10 @@ pub fn change_before(speller: Speller, letter: Letter, blank: Size) -> Suggestio
 }
 
 fn change_for(speller: Speller, letter: Letter, span: Span) -> Suggestion? {
-  typed = span.of(letter.text)
-  if speller.accepts_phrase(typed) or letter.is_put_back(span) { return none }
-
-  correction = try automatic_correction(speller.personal, capitals.key_of(typed))
-  change = try suggestions.recalled(speller, letter.text, span, correction)
-  if speller.accepts_phrase(change.text) { change } else { none }
+  places.change_at(
+    speller,
+    letter,
+    span,
+    typed => automatic_correction(speller.personal, capitals.key_of(typed)),
+  )
 }

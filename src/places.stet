@@ -1,4 +1,5 @@
-// The places in a letter that have the same mistake as a choice from the menu.
+// Which places in a letter may be corrected without the writer looking at each, as they are by an
+// automatic correction or by Ctrl-A.
 import ./address_rule { spares_addresses }
 import ./capitals
 import ./letter { Letter, Span }
@@ -7,6 +8,30 @@ import ./personal { Correction }
 import ./speller { Speller }
 import ./splices { Splice, Splices }
 import ./suggestions { Suggestion }
+
+// Returns the change to make to a place, or none if it's to be left alone. It is if it was put
+// back, or if it's accepted with the capitals that it has, as a name may be. `correction_for` may
+// be slow, so it's only asked about the other places.
+pub fn change_at(
+  speller: Speller,
+  letter: Letter,
+  span: Span,
+  correction_for: nonblocking fn(Str) -> Correction?,
+) -> Suggestion? {
+  claim if result is some(change) {
+    change.span == span
+      and not speller.accepts_phrase(span.of(letter.text))
+      and not letter.is_put_back(span)
+      and capitals.key_of(change.text) == capitals.key_of(change.correction.fix)
+      and speller.accepts_phrase(change.text)
+  }
+
+  typed = span.of(letter.text)
+  if speller.accepts_phrase(typed) or letter.is_put_back(span) { return none }
+
+  change = try suggestions.recalled(speller, letter.text, span, try correction_for(typed))
+  if speller.accepts_phrase(change.text) { change } else { none }
+}
 
 // Returns the choice, and the same correction for every other place that has its mistake.
 pub fn of_choice(speller: Speller, letter: Letter, choice: Suggestion) -> Splices {
@@ -73,18 +98,6 @@ fn corrected(
   found
 }
 
-// The writer may never have looked at this place, so it's left alone if he put it back, or if it's
-// accepted with the capitals that it has, as a name may be.
 fn fix_for(speller: Speller, letter: Letter, span: Span, correction: Correction) -> Text? {
-  claim if result is some(text) {
-    not speller.accepts_phrase(span.of(letter.text))
-      and not letter.is_put_back(span)
-      and capitals.key_of(text) == capitals.key_of(correction.fix)
-      and speller.accepts_phrase(text)
-  }
-
-  if speller.accepts_phrase(span.of(letter.text)) or letter.is_put_back(span) { return none }
-
-  offer = try suggestions.recalled(speller, letter.text, span, correction)
-  if speller.accepts_phrase(offer.text) { offer.text } else { none }
+  change_at(speller, letter, span, _ => correction)?.text
 }
