@@ -66,20 +66,32 @@ pub fn suggest(speller: Speller, letter: Str, word: Span) -> List<Suggestion> {
   ranked
 }
 
-// The lowest comes first. No two suggestions tie, so their order never depends on how the words
-// were stored or found.
-fn rank(personal: Personal, offer: Suggestion) -> (Int, Int, Text, Text, Text, Size, Size, Text) {
-  times = Int(personal.times_accepted(offer.correction))
-  (
-    -times,
-    offer.cost,
-    offer.plain_text,
-    offer.text,
-    offer.correction.fix,
-    offer.span.start,
-    offer.span.end,
-    offer.correction.typo,
-  )
+// The lowest comes first, and each field settles the ties of those above it. No two suggestions tie
+// in all of them, so their order never depends on how the words were stored or found.
+data Rank {
+  minus_times_accepted: Int,
+  cost: Int,
+  plain_text: Text,
+  text: Text,
+  fix: Text,
+  start: Size,
+  end: Size,
+  typo: Text,
+}
+
+Rank is Ordered
+
+fn rank(personal: Personal, offer: Suggestion) -> Rank {
+  Rank {
+    minus_times_accepted: -Int(personal.times_accepted(offer.correction)),
+    cost: offer.cost,
+    plain_text: offer.plain_text,
+    text: offer.text,
+    fix: offer.correction.fix,
+    start: offer.span.start,
+    end: offer.span.end,
+    typo: offer.correction.typo,
+  }
 }
 
 pub spec fn is_ranked(personal: Personal, offers: [Suggestion]) -> Bool {
@@ -123,15 +135,15 @@ fn candidates(speller: Speller, letter: Str, span: Span) -> List<Suggestion> {
   offers = remembered(speller, letter, span) + guessed(speller, letter, span)
   var best = Map<Text, Suggestion>()
   for at, offer in offers {
-    invariant every text, kept in best { kept.text == text and kept.span == span }
+    invariant every text, leader in best { leader.text == text and leader.span == span }
     invariant every done in offers[..at] {
-      best.get(done.text) is some(kept)
-        and speller.personal.times_accepted(kept.correction)
+      best.get(done.text) is some(leader)
+        and speller.personal.times_accepted(leader.correction)
           >= speller.personal.times_accepted(done.correction)
     }
 
-    edit kept = best.get_or_insert(offer.text, offer)
-    if rank(speller.personal, offer) < rank(speller.personal, kept) { kept = offer }
+    edit leader = best.get_or_insert(offer.text, offer)
+    if rank(speller.personal, offer) < rank(speller.personal, leader) { leader = offer }
   }
 
   best.values()
@@ -158,16 +170,12 @@ pub fn recalled(speller: Speller, letter: Str, span: Span, correction: Correctio
       and capitals.key_of(offer.text) == capitals.key_of(correction.fix)
   }
 
-  typed = span.of(letter)
-  plain_text = styled(speller, typed, try speller.spell_phrase(correction.fix))
-
-  // The dictionary's kind of hyphen is only for a word that had none of its own.
-  text = hyphens.in_style_of(typed, hyphens.in_style_of(correction.fix, plain_text))
+  spelled = try speller.spell_phrase(correction.fix)
+  offer = fitted(speller, letter, span, correction, spelled, cost: Int.min_value())
 
   // Capitals can change a word, as when a dotless ı becomes an I.
-  if text == typed or capitals.key_of(text) != capitals.key_of(correction.fix) { return none }
-
-  Suggestion { span, text, plain_text, correction, cost: Int.min_value() }
+  if capitals.key_of(offer.text) != capitals.key_of(correction.fix) { return none }
+  if offer.text == span.of(letter) { none } else { offer }
 }
 
 fn guessed(speller: Speller, letter: Str, span: Span) -> List<Suggestion> {
@@ -188,14 +196,7 @@ fn guessed(speller: Speller, letter: Str, span: Span) -> List<Suggestion> {
 
     correction = Correction { typo, fix }
     discount = habit_step * min(habits.get(difference(correction)) else 0, max_habit_steps)
-    plain_text = styled(speller, typed, fix)
-    found.push(Suggestion {
-      span,
-      text: hyphens.in_style_of(typed, plain_text),
-      plain_text,
-      correction,
-      cost: cost - discount,
-    })
+    found.push(fitted(speller, letter, span, correction, fix, cost - discount))
   }
 
   found
@@ -220,13 +221,30 @@ fn guesses_for(speller: Speller, typed: Str) -> Map<Text, Int> {
   guesses
 }
 
+// Gives a correction the capitals, apostrophes and hyphens of the text that it replaces. `spelled`
+// is its fix as `Speller.spell_phrase` gives it.
+fn fitted(
+  speller: Speller,
+  letter: Str,
+  span: Span,
+  correction: Correction,
+  spelled: Str,
+  cost: Int,
+) -> Suggestion {
+  typed = span.of(letter)
+  plain_text = styled(speller, hyphens.plain(typed), spelled)
+
+  // The dictionary's kind of hyphen is only for a word that had none of its own.
+  text = hyphens.in_style_of(typed, hyphens.in_style_of(correction.fix, plain_text))
+  Suggestion { span, text, plain_text, correction, cost }
+}
+
 // A word that's only listed whole, such as "e-mail", can't have a capital for each part.
 fn styled(speller: Speller, typed: Str, fix: Str) -> Text {
-  plain = hyphens.plain(typed)
-  if capitals.in_style_of_each_part(plain, fix) is some(text) and speller.accepts_phrase(text) {
+  if capitals.in_style_of_each_part(typed, fix) is some(text) and speller.accepts_phrase(text) {
     text
   } else {
-    capitals.in_style_of(plain, fix)
+    capitals.in_style_of(typed, fix)
   }
 }
 
