@@ -2,12 +2,12 @@
 import ./address_rule { spares_addresses }
 import ./automatic
 import ./hyphens
-import ./lessons { Lesson, Removals, Topic }
+import ./lessons { Lesson, Removals }
 import ./letter { Letter, Span }
 import ./letter_words
 import ./menu { Menu }
 import ./page { Page }
-import ./personal { Personal }
+import ./personal { EntryName, Personal }
 import ./places
 import ./speller { Speller }
 import ./splices
@@ -295,7 +295,7 @@ fn App.count_acceptance(edit self, choice: Suggestion) -> Text? {
   }
 
   @speller.edit_personal(
-    (edit personal) => Topic.correction(choice.correction).teach(edit personal)
+    (edit personal) => lessons.teach(edit personal, :correction(choice.correction))
   )
   if not automatic.is_automatic(@speller.personal, choice.correction) { return none }
 
@@ -304,9 +304,9 @@ fn App.count_acceptance(edit self, choice: Suggestion) -> Text? {
 
 fn App.add_word(edit self, word: Str) {
   @menu = none
-  topic = Topic.word(word)
-  @letter.add_step(:addition(word, lessons.lesson_for(@speller.personal, @removals, topic)))
-  @speller.edit_personal((edit personal) => topic.teach(edit personal))
+  name = EntryName.word(word)
+  @letter.add_step(:addition(word, lessons.lesson_for(@speller.personal, @removals, name)))
+  @speller.edit_personal((edit personal) => lessons.teach(edit personal, name))
   @notice = "\"{word}\" is now in your dictionary."
 }
 

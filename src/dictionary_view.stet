@@ -4,7 +4,7 @@ import extra/tui { Event, Style }
 import ./app { App }
 import ./automatic
 import ./capitals
-import ./personal { Entry }
+import ./personal { EntryName }
 import ./personal_text
 import ./speller { Speller }
 
@@ -22,7 +22,7 @@ pub data DictionaryScreen {
   selected: Size = 0,
   is_refused: Bool = false,
   // What he's being asked about. It isn't a row, since the list may change before he answers.
-  to_remove: Entry? = none,
+  to_remove: EntryName? = none,
 }
 
 pub fn DictionaryScreen.show(edit self, edit app: App) {
@@ -37,8 +37,8 @@ pub fn DictionaryScreen.show(edit self, edit app: App) {
     @show_entries(app.speller)
   })
 
-  if @to_remove is some(entry) {
-    ui.text("Remove \"{name_of(entry)}\"? Enter removes it, and Esc keeps it.", question_style)
+  if @to_remove is some(name) {
+    ui.text("Remove \"{shown(name)}\"? Enter removes it, and Esc keeps it.", question_style)
   } else if @is_refused {
     ui.label("Write one word, or a correction such as: teh -> the", Style { color: :red })
   } else {
@@ -48,10 +48,10 @@ pub fn DictionaryScreen.show(edit self, edit app: App) {
 
 // A key that isn't an answer withdraws the question, and goes on to do its usual job.
 fn DictionaryScreen.answer(edit self, edit app: App, event: Event) -> Bool {
-  entry = @to_remove.take() else return false
+  name = @to_remove.take() else return false
   match event {
-    :key(:enter, :plain) => app.edit_personal((edit mine) => mine.remove(entry))
-    :key(:delete, :plain) => @to_remove = entry
+    :key(:enter, :plain) => app.edit_personal((edit mine) => mine.remove(name))
+    :key(:delete, :plain) => @to_remove = name
     :key(:escape, :plain) => {}
     else => return false
   }
@@ -63,8 +63,8 @@ fn DictionaryScreen.handle(edit self, edit app: App, event: Event) -> Bool {
   @is_refused = false
   match event {
     :key(:delete, :plain) if @draft.is_empty() => @to_remove = @selected_entry(app)
-    :key(:tab, :plain) => if @selected_entry(app) is some(entry) {
-      app.edit_personal((edit mine) => mine.switch_mode(entry))
+    :key(:tab, :plain) => if @selected_entry(app) is some(name) {
+      app.edit_personal((edit mine) => mine.switch_mode(name))
     }
     else => return false
   }
@@ -73,26 +73,23 @@ fn DictionaryScreen.handle(edit self, edit app: App, event: Event) -> Bool {
 }
 
 fn DictionaryScreen.show_entries(edit self, speller: Speller) {
-  entries = speller.personal.entries()
-  if @to_remove is some(entry)
-      and entries.find_where(listed => listed.is_same_as(entry)) is some(row) {
-    @selected = row
-  }
+  names = speller.personal.names()
+  if @to_remove is some(name) and names.find(name) is some(row) { @selected = row }
 
   @selected = ui.table_list(
     "entries",
     columns,
-    entries.size,
+    names.size,
     @selected,
     takes_focus: false,
     (row, column) => {
-      ui.label(cells(speller, entries[row])[column], align: columns[column].align)
+      ui.label(cells(speller, names[row])[column], align: columns[column].align)
     },
   )
 }
 
-fn DictionaryScreen.selected_entry(self, app: App) -> Entry? {
-  app.speller.personal.entries().get(@selected)
+fn DictionaryScreen.selected_entry(self, app: App) -> EntryName? {
+  app.speller.personal.names().get(@selected)
 }
 
 fn DictionaryScreen.add_draft(edit self, edit app: App) {
@@ -102,22 +99,23 @@ fn DictionaryScreen.add_draft(edit self, edit app: App) {
   }
 
   app.edit_personal((edit mine) => mine.add(entry))
-  @selected = app.speller.personal.entries().find_where(listed => listed.is_same_as(entry))
+  @selected = app.speller.personal.names().find(entry.name())
     else panic("an entry that was just added is in the dictionary")
   @draft.clear()
 }
 
-fn name_of(entry: Entry) -> Text {
-  match entry {
+fn shown(name: EntryName) -> Text {
+  match name {
     :word(word) => word
-    :correction(correction, _) => "{correction.typo} -> {correction.fix}"
+    :correction(correction) => "{correction.typo} -> {correction.fix}"
   }
 }
 
-fn cells(speller: Speller, entry: Entry) -> [Text; 3] {
-  match entry {
+fn cells(speller: Speller, name: EntryName) -> [Text; 3] {
+  match name {
     :word(word) => [word, "", ""]
-    :correction(correction, history) => {
+    :correction(correction) => {
+      history = speller.personal.corrections[correction]
       is_automatic = automatic.is_automatic(speller.personal, correction)
       is_forbidden = automatic.forbidden_keys(speller.personal, correction.typo)
         .has(capitals.key_of(correction.fix))
@@ -132,7 +130,7 @@ fn cells(speller: Speller, entry: Entry) -> [Text; 3] {
         }
       }
 
-      [name_of(entry), "{history.accepted}", status]
+      [shown(name), "{history.accepted}", status]
     }
   }
 }

@@ -10,6 +10,16 @@ pub data History { accepted: u32 = 0, mode: Mode = :learning }
 
 pub type Entry = word(Text) | correction(Correction, History)
 
+// What tells an entry from the others, and stays the same as its history changes.
+pub type EntryName = word(Text) | correction(Correction)
+
+pub fn Entry.name(self) -> EntryName {
+  match self {
+    :word(word) => :word(word)
+    :correction(correction, _) => :correction(correction)
+  }
+}
+
 pub data Personal {
   words: Set<Text> = Set(),
   corrections: Map<Correction, History> = Map(),
@@ -21,14 +31,6 @@ pub fn Personal.put(edit self, take entry: Entry) {
   match take entry {
     :word(word) => @words.put(word)
     :correction(correction, history) => @corrections.put(correction, history)
-  }
-}
-
-// Whether they're the same word or the same correction, whatever its history.
-pub fn Entry.is_same_as(self, other: Entry) -> Bool {
-  match (self, other) {
-    (:correction(first, _), :correction(second, _)) => first == second
-    else => self == other
   }
 }
 
@@ -53,32 +55,48 @@ pub fn Personal.combine(edit self, take entry: Entry) {
   @put(entry)
 }
 
-pub fn Personal.remove(edit self, entry: Entry) {
-  match entry {
+pub fn Personal.has(self, name: EntryName) -> Bool {
+  match name {
+    :word(word) => @words.has(word)
+    :correction(correction) => @corrections.has(correction)
+  }
+}
+
+pub fn Personal.remove(edit self, name: EntryName) {
+  match name {
     :word(word) => @words.swap_remove(word)
-    :correction(correction, _) => @corrections.swap_remove(correction)
+    :correction(correction) => @corrections.swap_remove(correction)
   }
 }
 
 // Goes round the three modes of a correction. A word has none.
-pub fn Personal.switch_mode(edit self, entry: Entry) {
-  :correction(correction, history) = entry else return
-  mode: Mode = match history.mode {
+pub fn Personal.switch_mode(edit self, name: EntryName) {
+  :correction(correction) = name else return
+  edit history = @corrections[correction]
+  history.mode = match history.mode {
     :learning => :always
     :always => :never_automatic
     :never_automatic => :learning
   }
-
-  @corrections[correction] = History { ..history, mode }
 }
 
 // The words and then the corrections, each in alphabetical order.
-pub fn Personal.entries(self) -> List<Entry> {
+pub fn Personal.names(self) -> List<EntryName> {
   words = @words.keys().sorted_by(word => (word.lower_ascii(), copy word))
   corrections =
     @corrections.keys().sorted_by(correction => (correction.typo[..], correction.fix[..]))
-  words.map(word => Entry.word(word))
-    + corrections.map(correction => Entry.correction(correction, @corrections[correction]))
+  var names = List<EntryName>()
+  for word in take words { names.push(:word(word)) }
+  for correction in take corrections { names.push(:correction(correction)) }
+  names
+}
+
+// These are in the order of their names.
+pub fn Personal.entries(self) -> List<Entry> {
+  @names().map(name => match name {
+    :word(word) => Entry.word(word)
+    :correction(correction) => Entry.correction(correction, @corrections[correction])
+  })
 }
 
 pub fn Personal.corrections_of(self, typo: Str) -> List<Correction> {

@@ -3,7 +3,7 @@ import random
 import unicode
 import /src/app { App }
 import /src/letter { Span }
-import /src/personal { Entry, History, Personal }
+import /src/personal { EntryName, History, Personal }
 import /src/personal_text
 import /src/suggestions { Suggestion }
 import ./helpers/apps { new_app }
@@ -55,7 +55,7 @@ data ModelStep {
   after: Version,
   // The bytes that an automatic correction replaced.
   corrected: List<Int> = [],
-  taught: Entry? = none,
+  taught: EntryName? = none,
   is_creator: Bool = false,
 }
 
@@ -103,17 +103,13 @@ fn Model.add_step(edit self, before: Version) {
 
 fn Model.end_run(edit self) { (@run, @can_put_back) = ("", false) }
 
-fn Model.has(self, entry: Entry) -> Bool {
-  @dictionary.entries().any(listed => listed.is_same_as(entry))
-}
-
 // Does to the dictionary what a step does, the first time or at redo.
-fn Model.teach(edit self, entry: Entry) {
+fn Model.teach(edit self, name: EntryName) {
   edit step = @steps[@done - 1]
-  step.taught = entry
-  match entry {
+  step.taught = name
+  match name {
     :word(word) => if not @dictionary.words.add(word) { step.taught = none }
-    :correction(correction, _) => {
+    :correction(correction) => {
       if not @dictionary.corrections.has(correction) { step.is_creator = true }
       @dictionary.corrections.get_or_insert(correction, History {}).accepted += 1
     }
@@ -130,7 +126,7 @@ fn Model.undo(edit self) {
   if not step.corrected.is_empty() { @put_back.push_unique(step.corrected) }
   match copy step.taught else return {
     :word(word) => _ = @dictionary.words.swap_remove(word)
-    :correction(correction, _) => {
+    :correction(correction) => {
       edit history = @dictionary.corrections[correction]
       if history.accepted == 0 {
         step.taught = none
@@ -151,15 +147,15 @@ fn Model.redo(edit self) {
   step = copy @steps.get(@done) else return
   @done += 1
   @now = step.after
-  if step.taught is some(entry) { @teach(entry) }
+  if step.taught is some(name) { @teach(name) }
 }
 
-fn Model.remove_by_hand(edit self, entry: Entry) {
-  if not @has(entry) { return }
+fn Model.remove_by_hand(edit self, name: EntryName) {
+  if not @dictionary.names().has(name) { return }
 
-  @dictionary.remove(entry)
+  @dictionary.remove(name)
   for edit step in @steps {
-    if step.taught is some(taught) and taught.is_same_as(entry) { step.taught = none }
+    if step.taught == name { step.taught = none }
   }
 }
 
@@ -209,7 +205,12 @@ fn press(edit app: App, edit model: Model, key: Key) {
     }
     :put_by_hand(line) | :remove_by_hand(line) => {
       entry = personal_text.parse_entry(line.text) else panic("it's an entry")
-      if key is :put_by_hand(_) { model.dictionary.put(entry) } else { model.remove_by_hand(entry) }
+      if key is :put_by_hand(_) {
+        model.dictionary.put(entry)
+      } else {
+        model.remove_by_hand(entry.name())
+      }
+
       app.set_personal(model.dictionary)
     }
   }
@@ -236,7 +237,7 @@ fn use_menu(edit app: App, edit model: Model, key: Key) {
       model.change_all(places_like(app, choice))
     }
 
-    model.teach(:correction(choice.correction, History {}))
+    model.teach(:correction(choice.correction))
   }
 
   app.apply_to_menu(if key is :choose { :choose(0) } else { :choose_everywhere })
