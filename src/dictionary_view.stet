@@ -98,7 +98,7 @@ fn DictionaryScreen.add_draft(edit self, edit app: App) {
     return
   }
 
-  app.edit_personal((edit mine) => mine.add(entry))
+  app.edit_personal((edit mine) => mine.put_keeping_count(entry))
   @selected = app.speller.personal.names().find(entry.name())
     else panic("an entry that was just added is in the dictionary")
   @draft.clear()

@@ -9,7 +9,7 @@ fn if_gone_from(personal: Personal, take name: EntryName) -> EntryName? {
 // Adds the word, or counts an acceptance of the correction.
 pub fn teach(edit personal: Personal, name: EntryName) {
   match name {
-    :word(word) => personal.put(:word(word))
+    :word(word) => personal.put_exactly(:word(word))
     :correction(correction) => personal.accept(correction)
   }
 }
@@ -134,7 +134,7 @@ fn Lesson.take_back(self, edit personal: Personal) -> Lesson? {
 
     lowered = History { ..history, accepted: history.accepted - 1 }
     if not @made_entry or lowered != History {} {
-      personal.put(:correction(correction, lowered))
+      personal.put_exactly(:correction(correction, lowered))
       return self
     }
   }

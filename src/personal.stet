@@ -27,32 +27,35 @@ pub data Personal {
   comments: List<Text> = [],
 }
 
-pub fn Personal.put(edit self, take entry: Entry) {
+// This and the next two differ only in what they keep of a correction that's there already. This
+// one keeps nothing.
+pub fn Personal.put_exactly(edit self, take entry: Entry) {
   match take entry {
     :word(word) => @words.put(word)
     :correction(correction, history) => @corrections.put(correction, history)
   }
 }
 
-// Like `put`, but a correction that's entered again without a count keeps the one that it has.
-pub fn Personal.add(edit self, take entry: Entry) {
+// For the dictionary's screen, where a correction that's entered again without a count keeps the
+// one that it has.
+pub fn Personal.put_keeping_count(edit self, take entry: Entry) {
   if edit entry is :correction(correction, history) and history.accepted == 0 {
     history.accepted = @times_accepted(correction)
   }
 
-  @put(entry)
+  @put_exactly(entry)
 }
 
-// Like `put`, but for an entry that's no newer than the others, as with the lines of a file. If a
-// correction is there already, the higher count stands, and "never" comes before "always".
-pub fn Personal.combine(edit self, take entry: Entry) {
+// For the lines of a file, where none is newer than another. The higher count stands, and "never"
+// comes before "always".
+pub fn Personal.put_keeping_stronger(edit self, take entry: Entry) {
   if edit entry is :correction(correction, history)
       and @corrections.get(correction) is some(other) {
     history.accepted = max(history.accepted, other.accepted)
     if history.mode is :learning or other.mode is :never_automatic { history.mode = other.mode }
   }
 
-  @put(entry)
+  @put_exactly(entry)
 }
 
 pub fn Personal.has(self, name: EntryName) -> Bool {

@@ -105,7 +105,7 @@ test "a file that can't be written is copied once, unless that copy will no long
   expect io.list_names("share/spell") == ["old-dictionary-1.txt"]
 
   match each(0..3) {
-    0 => dictionary.put(:word("cy"))
+    0 => dictionary.put_exactly(:word("cy"))
     1 => io.save("share/spell/old-dictionary-1.txt", "")
     else => io.remove("share/spell/old-dictionary-1.txt")
   }
@@ -117,7 +117,7 @@ test "a file that can't be written is copied once, unless that copy will no long
 
 fn with_teh(history: History?) -> Personal {
   var dictionary = Personal {}
-  if history is some(its) { dictionary.put(:correction(teh, its)) }
+  if history is some(its) { dictionary.put_exactly(:correction(teh, its)) }
   dictionary
 }
 

@@ -22,7 +22,7 @@ pub fn parse(text: Str) -> Personal {
     if line.trim().starts_with("#") {
       parsed.comments.push(line.trim())
     } else if not line.is_blank() {
-      parsed.combine(parse_entry(line) else fail BadLine { number: index + 1 })
+      parsed.put_keeping_stronger(parse_entry(line) else fail BadLine { number: index + 1 })
     }
   }
 

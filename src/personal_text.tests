@@ -22,8 +22,8 @@ test "whatever is learned from a letter reads back the same" (letter: Text, hist
   var dictionary = parse(introduction)
   for span in words.all_words(letter) {
     word = span.of(letter)
-    dictionary.put(:word(word))
-    dictionary.put(
+    dictionary.put_exactly(:word(word))
+    dictionary.put_exactly(
       :correction(Correction { typo: capitals.key_of(word), fix: "a {word}" }, history)
     )
   }
@@ -51,7 +51,7 @@ table Token | text: Str {
 test "any entry that can be typed reads back the same" (lines: List<List<Token>>) {
   for tokens in lines {
     var dictionary = Personal {}
-    dictionary.put(parse_entry(tokens.map(token => token.text).join("")) else continue)
+    dictionary.put_exactly(parse_entry(tokens.map(token => token.text).join("")) else continue)
     expect parse(format(dictionary)) == dictionary
   }
 }

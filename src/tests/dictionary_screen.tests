@@ -39,7 +39,11 @@ fn Desk.take_step(edit self, step: ScreenStep) -> Text {
     :added_elsewhere(line) | :removed_elsewhere(line) => {
       entry = personal_text.parse_entry(line.text) else panic("it's an entry")
       @app.edit_personal((edit mine) => {
-        if step is :added_elsewhere(_) { mine.put(entry) } else { mine.remove(entry.name()) }
+        if step is :added_elsewhere(_) {
+          mine.put_exactly(entry)
+        } else {
+          mine.remove(entry.name())
+        }
       })
     }
   }

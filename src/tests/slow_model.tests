@@ -206,7 +206,7 @@ fn press(edit app: App, edit model: Model, key: Key) {
     :put_by_hand(line) | :remove_by_hand(line) => {
       entry = personal_text.parse_entry(line.text) else panic("it's an entry")
       if key is :put_by_hand(_) {
-        model.dictionary.put(entry)
+        model.dictionary.put_exactly(entry)
       } else {
         model.remove_by_hand(entry.name())
       }
