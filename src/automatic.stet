@@ -67,7 +67,7 @@ pub fn automatic_correction(personal: Personal, typo: Str) -> Correction? {
 }
 
 // Returns the key of each fix that's marked "never" for a mistake.
-pub fn forbidden_keys(personal: Personal, typo: Str) -> Set<Text> {
+fn forbidden_keys(personal: Personal, typo: Str) -> Set<Text> {
   claim every marked, history in personal.corrections {
     if history.mode is :never_automatic and marked.typo == typo {
       result.has(capitals.key_of(marked.fix))
@@ -94,6 +94,30 @@ pub fn forbidden_keys(personal: Personal, typo: Str) -> Set<Text> {
 
 pub fn is_automatic(personal: Personal, correction: Correction) -> Bool {
   automatic_correction(personal, correction.typo) == correction
+}
+
+// Whether a correction in the dictionary is the automatic one for its mistake, and why.
+pub type Status =
+  | always
+  | learned
+  | learning   // It isn't far enough ahead, or another says "always".
+  | outranked  // It says "always", but so does one that comes before it.
+  | never_automatic
+  | forbidden    // One that's spelled alike says "never".
+  | unknown_fix  // Its words aren't accepted.
+
+// This doesn't look at the mistake, which isn't corrected if it's accepted or has a digit.
+pub fn status_of(speller: Speller, correction: Correction) -> Status {
+  if speller.spell_phrase(correction.fix) is none { return :unknown_fix }
+
+  personal = speller.personal
+  is_forbidden = forbidden_keys(personal, correction.typo).has(capitals.key_of(correction.fix))
+  match personal.corrections[correction].mode {
+    :never_automatic => :never_automatic
+    :learning | :always if is_forbidden => :forbidden
+    :learning => if is_automatic(personal, correction) { :learned } else { :learning }
+    :always => if is_automatic(personal, correction) { :always } else { :outranked }
+  }
 }
 
 // Returns the change to make now that a blank has been typed at `blank`. Punctuation isn't enough,

@@ -2,8 +2,7 @@
 import extra/term_ui as ui
 import extra/tui { Event, Style }
 import ./app { App }
-import ./automatic
-import ./capitals
+import ./automatic { Status }
 import ./personal { EntryName }
 import ./personal_text
 import ./speller { Speller }
@@ -112,25 +111,17 @@ fn shown(name: EntryName) -> Text {
 }
 
 fn cells(speller: Speller, name: EntryName) -> [Text; 3] {
-  match name {
-    :word(word) => [word, "", ""]
-    :correction(correction) => {
-      history = speller.personal.corrections[correction]
-      is_automatic = automatic.is_automatic(speller.personal, correction)
-      is_forbidden = automatic.forbidden_keys(speller.personal, correction.typo)
-        .has(capitals.key_of(correction.fix))
-      status = if speller.spell_phrase(correction.fix) is none {
-        "no, not a known word"
-      } else {
-        match history.mode {
-          :never_automatic => "never"
-          :learning | :always if is_forbidden => "no, another says never"
-          :learning => if is_automatic { "yes, learned" } else { "not yet" }
-          :always => if is_automatic { "always" } else { "no, another one is" }
-        }
-      }
+  :correction(correction) = name else return [shown(name), "", ""]
+  times = speller.personal.times_accepted(correction)
+  [shown(name), "{times}", wording_of(automatic.status_of(speller, correction))]
+}
 
-      [shown(name), "{history.accepted}", status]
-    }
-  }
+table wording_of(status: Status) -> Str {
+  :always          => "always"
+  :learned         => "yes, learned"
+  :learning        => "not yet"
+  :outranked       => "no, another one is"
+  :never_automatic => "never"
+  :forbidden       => "no, another says never"
+  :unknown_fix     => "no, not a known word"
 }
