@@ -1,29 +1,29 @@
 // Decides which corrections are made without asking.
 import ./address_rule { spares_addresses }
-import ./capitals
 import ./letter { Letter, Span }
 import ./letter_words
 import ./personal { Correction, Personal }
 import ./places
 import ./speller { Speller }
 import ./suggestions { Suggestion }
+import ./typography
 
 // A correction becomes automatic once it's this far ahead of every other one for its mistake. So a
 // mistake that stands for two words by turns is always asked about.
 const lead_needed = 3
 
-// Whether it's marked "never", or differs from one that is only in capitals or apostrophes.
+// Whether it says "never", or is spelled like one that does.
 spec fn is_forbidden(personal: Personal, correction: Correction) -> Bool {
-  any marked, history in personal.corrections {
+  any refused, history in personal.corrections {
     history.mode is :never_automatic
-      and marked.typo == correction.typo
-      and capitals.key_of(marked.fix) == capitals.key_of(correction.fix)
+      and refused.typo == correction.typo
+      and typography.key_of(refused.fix) == typography.key_of(correction.fix)
   }
 }
 
-// Whether the owner has taught a correction. It's the first of those that he has marked "always",
-// or he has marked none so, and has accepted it three times more than any other. One that's
-// forbidden counts as marked "never", whatever its own mark.
+// Whether the owner has taught a correction. It's the first of those that say "always", or none
+// says so, and he has accepted it three times more than any other. One that's forbidden counts as
+// saying "never", whatever its own mode.
 pub spec fn is_taught(personal: Personal, correction: Correction) -> Bool {
   history = personal.corrections.get(correction) else return false
   (history.mode is :always or (history.mode is :learning and history.accepted >= 3))
@@ -41,20 +41,14 @@ pub spec fn is_taught(personal: Personal, correction: Correction) -> Bool {
 }
 
 pub fn automatic_correction(personal: Personal, typo: Str) -> Correction? {
-  claim if result is some(chosen) {
-    chosen.typo == typo
-      and personal.corrections.get(chosen) is some(history)
-      and (history.mode is :always or (history.mode is :learning and history.accepted >= 3))
-  }
-
-  claim if result is some(chosen) { is_taught(personal, chosen) }
+  claim if result is some(chosen) { chosen.typo == typo and is_taught(personal, chosen) }
   claim every correction: Correction {
     if correction.typo == typo and is_taught(personal, correction) { result == correction }
   }
 
   known = personal.corrections_of(typo)
   forbidden = forbidden_keys(personal, typo)
-  allowed = known.filter(correction => not forbidden.has(capitals.key_of(correction.fix)))
+  allowed = known.filter(correction => not forbidden.has(typography.key_of(correction.fix)))
   ordered = allowed.filter(correction => personal.mode_of(correction) is :always)
   if not ordered.is_empty() { return ordered.min_by(correction => correction.fix[..]) }
 
@@ -66,26 +60,26 @@ pub fn automatic_correction(personal: Personal, typo: Str) -> Correction? {
   })
 }
 
-// Returns the key of each fix that's marked "never" for a mistake.
+// Returns the key of each fix that says "never" for a mistake.
 fn forbidden_keys(personal: Personal, typo: Str) -> Set<Text> {
-  claim every marked, history in personal.corrections {
-    if history.mode is :never_automatic and marked.typo == typo {
-      result.has(capitals.key_of(marked.fix))
+  claim every refused, history in personal.corrections {
+    if history.mode is :never_automatic and refused.typo == typo {
+      result.has(typography.key_of(refused.fix))
     }
   }
 
   claim every key in result {
-    any marked, history in personal.corrections {
+    any refused, history in personal.corrections {
       history.mode is :never_automatic
-        and marked.typo == typo
-        and capitals.key_of(marked.fix) == key
+        and refused.typo == typo
+        and typography.key_of(refused.fix) == key
     }
   }
 
   var keys = Set<Text>()
-  for marked, history in personal.corrections {
-    if history.mode is :never_automatic and marked.typo == typo {
-      keys.put(capitals.key_of(marked.fix))
+  for refused, history in personal.corrections {
+    if history.mode is :never_automatic and refused.typo == typo {
+      keys.put(typography.key_of(refused.fix))
     }
   }
 
@@ -111,7 +105,7 @@ pub fn status_of(speller: Speller, correction: Correction) -> Status {
   if speller.spell_phrase(correction.fix) is none { return :unknown_fix }
 
   personal = speller.personal
-  is_forbidden = forbidden_keys(personal, correction.typo).has(capitals.key_of(correction.fix))
+  is_forbidden = forbidden_keys(personal, correction.typo).has(typography.key_of(correction.fix))
   match personal.corrections[correction].mode {
     :never_automatic => :never_automatic
     :learning | :always if is_forbidden => :forbidden
@@ -128,21 +122,21 @@ pub fn change_before(speller: Speller, letter: Letter, blank: Size) -> Suggestio
       and speller.accepts_phrase(change.text)
       and not letter.is_put_back(change.span)
       and is_automatic(speller.personal, change.correction)
-      and change.correction.typo == capitals.key_of(change.span.of(letter.text))
+      and change.correction.typo == typography.key_of(change.span.of(letter.text))
   }
 
-  // The words that are put in are the taught ones, but for their capitals and apostrophes.
+  // The words that are put in are spelled like the taught ones.
   claim if result is some(change) {
     is_taught(speller.personal, change.correction)
-      and capitals.key_of(change.text) == capitals.key_of(change.correction.fix)
+      and typography.key_of(change.text) == typography.key_of(change.correction.fix)
   }
 
-  // Whichever entry it comes from, it isn't a change that the owner has marked "never".
+  // Whichever entry it comes from, it isn't a change that the owner has said "never" to.
   claim if result is some(change) {
-    every marked, history in speller.personal.corrections {
+    every refused, history in speller.personal.corrections {
       if history.mode is :never_automatic
-          and marked.typo == capitals.key_of(change.span.of(letter.text)) {
-        capitals.key_of(marked.fix) != capitals.key_of(change.text)
+          and refused.typo == typography.key_of(change.span.of(letter.text)) {
+        typography.key_of(refused.fix) != typography.key_of(change.text)
       }
     }
   }
@@ -165,6 +159,6 @@ fn change_for(speller: Speller, letter: Letter, span: Span) -> Suggestion? {
     speller,
     letter,
     span,
-    typed => automatic_correction(speller.personal, capitals.key_of(typed)),
+    typed => automatic_correction(speller.personal, typography.key_of(typed)),
   )
 }

@@ -1,5 +1,5 @@
 // The common English endings, and how each is spelled when it's joined to a stem.
-import ./capitals
+import ./typography
 
 pub table Ending | suffix: Str {
   s              | "s"
@@ -138,7 +138,7 @@ fn is_full_word(stem: Str) -> Bool {
   stem.size >= 2 and not stem.has('\'') and not is_small_word(stem)
 }
 
-fn is_name(stem: Str) -> Bool { capitals.has_capitals(stem) }
+fn is_name(stem: Str) -> Bool { typography.has_capitals(stem) }
 
 fn before_s(stem: Str) -> List<Text> {
   if ["s", "x", "z", "ch", "sh"].any(end => stem.ends_with(end)) { return ["{stem}e"] }

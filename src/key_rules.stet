@@ -54,11 +54,11 @@ pub fn a_blank_only_corrects_as_taught(before: App, key: BlankKey) -> Bool {
 
   fix = change.span.of(after.letter.text)
   prove before.speller.accepts_phrase(fix)
-  taught = automatic.automatic_correction(before.speller.personal, capitals.key_of(change.typed))
+  taught = automatic.automatic_correction(before.speller.personal, typography.key_of(change.typed))
     else return false
   not before.speller.accepts_phrase(change.typed)
     and before.speller.accepts_phrase(fix)
-    and capitals.key_of(fix) == capitals.key_of(taught.fix)
+    and typography.key_of(fix) == typography.key_of(taught.fix)
 }
 
 // If a space or a line break set off a correction, Backspace gives back the text and the cursor

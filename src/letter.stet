@@ -1,7 +1,7 @@
 // The text that's being written, and the cursor in it. Positions are byte offsets.
 import unicode
-import ./put_back { PutBacks }
 import ./lessons { Lesson }
+import ./put_back { PutBacks }
 import ./splices { Splice, Splices }
 import ./timeline { Deed, Patch, Step, Timeline, Way, Wording }
 

@@ -1,6 +1,6 @@
 // The personal dictionary as a text file that its owner can edit, with an entry on each line.
-import ./capitals
 import ./personal { Correction, Entry, History, Personal }
+import ./typography
 
 pub const introduction = """
   # Each line is a word to accept, or a correction such as "teh -> the, accepted 2".
@@ -53,7 +53,7 @@ pub fn parse_entry(line: Str) -> Entry? {
 // A key has plain hyphens, which can make it read as something else in the file. Such a mistake is
 // never a word of a letter, so it stays as it was written.
 fn typo_of(written: Str) -> Text {
-  key = capitals.key_of(written)
+  key = typography.key_of(written)
   reads_back = single_spaced(key) == key and not key.starts_with("#") and not key.contains("->")
   if reads_back { key } else { written }
 }

@@ -24,7 +24,7 @@ test "whatever is learned from a letter reads back the same" (letter: Text, hist
     word = span.of(letter)
     dictionary.put_exactly(:word(word))
     dictionary.put_exactly(
-      :correction(Correction { typo: capitals.key_of(word), fix: "a {word}" }, history)
+      :correction(Correction { typo: typography.key_of(word), fix: "a {word}" }, history)
     )
   }
 

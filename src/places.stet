@@ -1,13 +1,13 @@
 // Which places in a letter may be corrected without the writer looking at each, as they are by an
 // automatic correction or by Ctrl-A.
 import ./address_rule { spares_addresses }
-import ./capitals
 import ./letter { Letter, Span }
 import ./letter_words
 import ./personal { Correction }
 import ./speller { Speller }
 import ./splices { Splice, Splices }
 import ./suggestions { Suggestion }
+import ./typography
 
 // Returns the change to make to a place, or none if it's to be left alone. It is if it was put
 // back, or if it's accepted with the capitals that it has, as a name may be. `correction_for` may
@@ -22,7 +22,7 @@ pub fn change_at(
     change.span == span
       and not speller.accepts_phrase(span.of(letter.text))
       and not letter.is_put_back(span)
-      and capitals.key_of(change.text) == capitals.key_of(change.correction.fix)
+      and typography.key_of(change.text) == typography.key_of(change.correction.fix)
       and speller.accepts_phrase(change.text)
   }
 
@@ -41,12 +41,12 @@ pub fn of_choice(speller: Speller, letter: Letter, choice: Suggestion) -> Splice
   // back. It gets the correction's words, and they're accepted.
   claim every place in result {
     (place.span == choice.span and place.text == choice.text)
-      or (capitals.key_of(place.span.of(letter.text))
-          == capitals.key_of(choice.span.of(letter.text))
+      or (typography.key_of(place.span.of(letter.text))
+          == typography.key_of(choice.span.of(letter.text))
         and not speller.accepts_phrase(place.span.of(letter.text))
         and spares_addresses(letter.text.bytes, place.span)
         and not letter.is_put_back(place.span)
-        and capitals.key_of(place.text) == capitals.key_of(choice.correction.fix)
+        and typography.key_of(place.text) == typography.key_of(choice.correction.fix)
         and speller.accepts_phrase(place.text))
   }
 
@@ -62,17 +62,17 @@ pub fn of_choice(speller: Speller, letter: Letter, choice: Suggestion) -> Splice
 fn spans_like(speller: Speller, text: Str, mistake: Span) -> List<Span> {
   claim every span in result {
     spares_addresses(text.bytes, span)
-      and capitals.key_of(span.of(text)) == capitals.key_of(mistake.of(text))
+      and typography.key_of(span.of(text)) == typography.key_of(mistake.of(text))
   }
 
-  key = capitals.key_of(mistake.of(text))
+  key = typography.key_of(mistake.of(text))
   spans = if key.has(' ') {
     letter_words.all_pairs(speller, text)
   } else {
     letter_words.all(speller, text)
   }
 
-  spans.filter(span => capitals.key_of(span.of(text)) == key)
+  spans.filter(span => typography.key_of(span.of(text)) == key)
 }
 
 // Where two spans overlap, the earlier is corrected.

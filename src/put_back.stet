@@ -1,10 +1,10 @@
 // A *put-back word* is what the writer had typed before an automatic correction that he undid. It
 // may be two words, as "th ecat" is. This follows each one as the letter is edited in it and
 // around it, so that it isn't corrected there again.
-import ./capitals
 import ./fresh { Fresh }
 import ./letter { Span }
 import ./splices { Splice, Splices }
+import ./typography
 import ./word_counts { count_before, count_between }
 import ./words
 
@@ -105,7 +105,7 @@ pub type PutBacks {
 pub fn PutBacks.new() -> PutBacks { PutBacks {} }
 
 pub fn PutBacks.add(edit self, span: Span, typed: Str) {
-  @all.push(PutBack { key: capitals.key_of(typed), state: :whole(span) })
+  @all.push(PutBack { key: typography.key_of(typed), state: :whole(span) })
 }
 
 // Where some edits may have made words whole again, in the text as it is after them.
@@ -217,7 +217,7 @@ fn PutBacks.find_erased(edit self, text: Str, written: Span) {
   counted = Span { start: word_counts.back_by(text, first, furthest + 1), end: written.end }
   starts = word_counts.starts_in(text, counted)
   by_place = Map.of(spans, span => {
-    ((count_before(starts, span.start), capitals.key_of(span.of(text))), span)
+    ((count_before(starts, span.start), typography.key_of(span.of(text))), span)
   })
 
   for edit word in @all {
@@ -250,7 +250,7 @@ fn spellings_at(text: Str, span: Span, keys: Set<Text>) -> List<Pieces> {
     for first in 0..=near.size - count {
       pieces = near[first..first + count]
       place = extent_of(pieces)
-      if place.overlaps(span) and keys.has(capitals.key_of(place.of(text))) { found.push(pieces) }
+      if place.overlaps(span) and keys.has(typography.key_of(place.of(text))) { found.push(pieces) }
     }
   }
 

@@ -1,10 +1,10 @@
 // Decides which words are accepted.
-import ./capitals
 import ./endings { Ending }
 import ./hyphens
 import ./letter_words
 import ./personal { Personal }
 import ./slips
+import ./typography
 import ./word_list { WordList }
 
 // The editor's state is copied for each key, and what's Frozen is shared between the copies.
@@ -72,8 +72,8 @@ fn Speller.spell_parts(self, word: Str) -> Text? {
 
 // Of "Nasa" and "NASA", this chooses the one with fewer capitals, which sorts last.
 fn Speller.spell(self, word: Str) -> Text? {
-  spellings = @spellings(capitals.key_of(word))
-  if spellings.any(spelling => capitals.is_written_as(word, spelling)) {
+  spellings = @spellings(typography.key_of(word))
+  if spellings.any(spelling => typography.is_written_as(word, spelling)) {
     word
   } else {
     spellings.max()
@@ -93,7 +93,7 @@ pub fn Speller.longest_word_bytes(self) -> Int {
 }
 
 fn Speller.knows(self, word: Str) -> Bool {
-  @spellings(capitals.key_of(word)).any(spelling => capitals.is_written_as(word, spelling))
+  @spellings(typography.key_of(word)).any(spelling => typography.is_written_as(word, spelling))
 }
 
 // Returns the accepted spellings that have this key, which are listed or made with an ending.
@@ -102,7 +102,7 @@ fn Speller.spellings(self, key: Str) -> List<Text> {
   for ending in Ending.all {
     for stem_key in endings.possible_stems(key, ending) {
       for stem in @stems_for(ending, stem_key) {
-        found.append(@joined(stem, ending).filter(form => capitals.key_of(form) == key))
+        found.append(@joined(stem, ending).filter(form => typography.key_of(form) == key))
       }
     }
   }
@@ -123,7 +123,7 @@ fn Speller.stems_for(self, ending: Ending, key: Str) -> List<Text> {
 // Where the rules allow two spellings and the list has one of them, the other is a mistake.
 fn Speller.joined(self, stem: Str, ending: Ending) -> List<Text> {
   forms = endings.join(stem, ending)
-  listed = forms.filter(form => @listed_spellings(capitals.key_of(form)).has(form))
+  listed = forms.filter(form => @listed_spellings(typography.key_of(form)).has(form))
   if listed.is_empty() { forms } else { listed }
 }
 

@@ -1,6 +1,5 @@
 // The corrections for an unknown word, and their order.
 import ./address_rule { spares_addresses }
-import ./capitals
 import ./endings
 import ./hyphens
 import ./letter { Span }
@@ -8,6 +7,7 @@ import ./letter_words
 import ./personal { Correction, Personal }
 import ./slips
 import ./speller { Speller }
+import ./typography
 
 // A guess that costs more than this, with the rarity of its words, isn't worth showing.
 const max_cost = 85
@@ -152,13 +152,13 @@ fn candidates(speller: Speller, letter: Str, span: Span) -> List<Suggestion> {
 fn remembered(speller: Speller, letter: Str, span: Span) -> List<Suggestion> {
   claim every offer in result { offer.span == span }
   claim every correction, _ in speller.personal.corrections {
-    if correction.typo == capitals.key_of(span.of(letter))
+    if correction.typo == typography.key_of(span.of(letter))
         and recalled(speller, letter, span, correction) returns some(taught) {
       result.has(taught)
     }
   }
 
-  speller.personal.corrections_of(capitals.key_of(span.of(letter)))
+  speller.personal.corrections_of(typography.key_of(span.of(letter)))
     .filter_map(correction => recalled(speller, letter, span, correction))
 }
 
@@ -167,14 +167,14 @@ pub fn recalled(speller: Speller, letter: Str, span: Span, correction: Correctio
   claim if result is some(offer) {
     offer.span == span
       and offer.correction == correction
-      and capitals.key_of(offer.text) == capitals.key_of(correction.fix)
+      and typography.key_of(offer.text) == typography.key_of(correction.fix)
   }
 
   spelled = try speller.spell_phrase(correction.fix)
   offer = fitted(speller, letter, span, correction, spelled, cost: Int.min_value())
 
   // Capitals can change a word, as when a dotless ı becomes an I.
-  if capitals.key_of(offer.text) != capitals.key_of(correction.fix) { return none }
+  if typography.key_of(offer.text) != typography.key_of(correction.fix) { return none }
   if offer.text == span.of(letter) { none } else { offer }
 }
 
@@ -182,7 +182,7 @@ fn guessed(speller: Speller, letter: Str, span: Span) -> List<Suggestion> {
   claim every offer in result { offer.span == span }
 
   typed = span.of(letter)
-  typo = capitals.key_of(typed)
+  typo = typography.key_of(typed)
   habits = habits_of(speller.personal)
   var found = List<Suggestion>()
   for guess, slips_cost in guesses_for(speller, typed) {
@@ -203,7 +203,7 @@ fn guessed(speller: Speller, letter: Str, span: Span) -> List<Suggestion> {
 }
 
 fn guesses_for(speller: Speller, typed: Str) -> Map<Text, Int> {
-  typo = capitals.key_of(typed)
+  typo = typography.key_of(typed)
 
   // Two spaces make three words, so it's no use trying every slip on anything longer than those.
   var guesses = if hyphens.plain(typed).size > 3 * speller.longest_word_bytes() {
@@ -241,10 +241,10 @@ fn fitted(
 
 // A word that's only listed whole, such as "e-mail", can't have a capital for each part.
 fn styled(speller: Speller, typed: Str, fix: Str) -> Text {
-  if capitals.in_style_of_each_part(typed, fix) is some(text) and speller.accepts_phrase(text) {
+  if typography.in_style_of_each_part(typed, fix) is some(text) and speller.accepts_phrase(text) {
     text
   } else {
-    capitals.in_style_of(typed, fix)
+    typography.in_style_of(typed, fix)
   }
 }
 
@@ -260,7 +260,7 @@ fn habits_of(personal: Personal) -> Map<(Text, Text), Int> {
 
 // Returns what was typed and what was meant, without the start and the end that they share.
 fn difference(correction: Correction) -> (Text, Text) {
-  meant = capitals.key_of(correction.fix)
+  meant = typography.key_of(correction.fix)
   start = correction.typo.common_prefix(meant).size
   shared_end = correction.typo[start..].common_suffix(meant[start..])
   (correction.typo[start..].trim_suffix(shared_end), meant[start..].trim_suffix(shared_end))
@@ -270,7 +270,7 @@ fn difference(correction: Correction) -> (Text, Text) {
 fn rarity(speller: Speller, phrase: Str, typed: Str) -> Int {
   var total = 0
   for word in phrase.words() {
-    key = capitals.key_of(word)
+    key = typography.key_of(word)
     if endings.is_small_word(key) { continue }
 
     total += if speller.is_listed(key) { 5 } else { 20 }
@@ -278,7 +278,7 @@ fn rarity(speller: Speller, phrase: Str, typed: Str) -> Int {
       total += if word.size == 1 { 50 } else { 15 }
     }
 
-    if capitals.has_capitals(word) and not capitals.has_capitals(typed) { total += 15 }
+    if typography.has_capitals(word) and not typography.has_capitals(typed) { total += 15 }
   }
 
   total

@@ -187,8 +187,10 @@ fn expect_back(speller: Speller, meant: Str, typed: Str) {
   if found.is_empty() or found.join(" ") != typed or speller.accepts_phrase(typed) { return }
 
   // A name that has lost its capital too has had two slips.
-  if capitals.has_capitals(meant) and not capitals.has_capitals(typed) { return }
-  expect corrected(speller, typed).map(text => capitals.key_of(text)).has(capitals.key_of(meant))
+  if typography.has_capitals(meant) and not typography.has_capitals(typed) { return }
+  expect corrected(speller, typed)
+    .map(text => typography.key_of(text))
+    .has(typography.key_of(meant))
 }
 
 test "an accepted word with one slip in it is offered back" (picks: (u8, u8, u8, u8), slip: Slip) {

@@ -1,7 +1,7 @@
 // The steps that can be undone and redone. Each keeps only the text that it would put back.
-import ./put_back { PutBack, PutBacks }
 import ./lessons { Lesson }
 import ./letter { Span }
+import ./put_back { PutBack, PutBacks }
 import ./splices { Splice, Splices }
 import ./stack { Stack }
 

@@ -6,7 +6,6 @@ import extra/tui { Event, Frame, Style }
 import ./address_rule { spares_addresses }
 import ./app { Action, App, MenuAction }
 import ./automatic
-import ./capitals
 import ./dictionary_view { DictionaryScreen }
 import ./letter { Letter, Span }
 import ./menu { Menu }
@@ -14,6 +13,7 @@ import ./page
 import ./places
 import ./splices
 import ./timeline { Way }
+import ./typography
 
 const unknown_style = Style { color: :red, underline: true }
 const offered_style = Style { color: :yellow, reverse: true }

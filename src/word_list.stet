@@ -1,5 +1,5 @@
 // A set of words that can be looked up whatever their capitals.
-import ./capitals
+import ./typography
 import ./words
 
 // A list with this many plurals is taken to have its own endings.
@@ -23,10 +23,10 @@ pub fn WordList.parse(text: Str) -> WordList {
 }
 
 pub fn WordList.add(edit self, word: Str) {
-  key = capitals.key_of(word)
+  key = typography.key_of(word)
   for letter in key.chars { @letters.add(letter) }
   @longest_word_bytes = max(@longest_word_bytes, key.size)
-  @by_key.get_or_insert(key, []).push_unique(capitals.normalized(word))
+  @by_key.get_or_insert(key, []).push_unique(typography.normalized(word))
 }
 
 pub fn WordList.is_empty(self) -> Bool { @by_key.is_empty() }

@@ -1,5 +1,6 @@
-// The ways that one word can be written: with or without capitals, and with any kind of
-// apostrophe or hyphen.
+// The ways that one word can be written: with or without capitals, with any kind of apostrophe or
+// hyphen, and with its accents joined to their letters or after them. Two texts that differ only
+// in those are *spelled alike*, and have the same *key*.
 import unicode
 import ./hyphens
 
