@@ -125,16 +125,17 @@ fn can_take(stem: Str, ending: Ending) -> Bool {
       is_among(stem, "do does did is are was were has have had")
         or is_among(stem, "could should would might must need ought dare")
     }
-    :s => is_full_word(stem)
+    :s => takes_plain_endings(stem)
     :ed | :ing | :er | :ers | :est | :ly | :ness => {
-      is_full_word(stem) and not is_name(stem) and syllables(stem) > 0
+      takes_plain_endings(stem) and not is_name(stem) and syllables(stem) > 0
     }
   }
 }
 
 fn is_among(stem: Str, stems: Str) -> Bool { stems.words().has(stem) }
 
-fn is_full_word(stem: Str) -> Bool {
+// Those are the endings with no apostrophe.
+fn takes_plain_endings(stem: Str) -> Bool {
   stem.size >= 2 and not stem.has('\'') and not is_small_word(stem)
 }
 

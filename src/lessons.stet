@@ -75,12 +75,12 @@ pub fn Removals.note(edit self, before: Personal, after: Personal) {
 
 // Returns what a step would put in the dictionary, or none if it would change nothing there.
 pub fn lesson_for(personal: Personal, removals: Removals, take name: EntryName) -> Lesson? {
-  is_full = match name {
+  changes_nothing = match name {
     :word(word) => personal.words.has(word)
     :correction(correction) => personal.times_accepted(correction) == u32.max_value()
   }
 
-  if is_full { return none }
+  if changes_nothing { return none }
 
   Lesson { made_entry: not personal.has(name), removals: removals.of(name), name }
 }

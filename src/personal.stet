@@ -150,8 +150,8 @@ pub fn order_of_acceptances_is_forgotten(
   forward == backward
 }
 
-// Whether `after` has every entry of `before`, with a count that's no lower, and still marked
-// "never" if it was.
+// Whether `after` has every entry of `before`, with a count that's no lower, and still saying
+// "never" if it did.
 pub spec fn loses_nothing(before: Personal, after: Personal) -> Bool {
   (every word in before.words { after.words.has(word) })
     and every key, history in before.corrections {

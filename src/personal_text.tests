@@ -31,20 +31,20 @@ test "whatever is learned from a letter reads back the same" (letter: Text, hist
   expect parse(format(dictionary)) == dictionary
 }
 
-table Token | text: Str {
-  word      | "Teh"
-  wide      | "É’"
-  space     | " "
-  arrow     | "->"
-  dash      | "-"
-  angle     | ">"
-  comma     | ","
-  hash      | "#"
-  mark      | "\u{feff}"
-  soft      | "\u{ad}"
-  hyphen    | "\u{2011}"
-  count     | ", accepted 2"
-  always    | ", always"
+table Token  | text: Str {
+  word       | "Teh"
+  wide       | "É’"
+  space      | " "
+  arrow      | "->"
+  dash       | "-"
+  angle      | ">"
+  comma      | ","
+  hash       | "#"
+  byte_order | "\u{feff}"
+  soft       | "\u{ad}"
+  hyphen     | "\u{2011}"
+  count      | ", accepted 2"
+  always     | ", always"
 }
 
 // Otherwise one odd entry could leave a file that the program refuses the next time it starts.

@@ -3,7 +3,8 @@ import unicode
 
 // A lower cost is a likelier slip.
 table Slip         | cost: Int {
-  missing_mark     | 10  // an apostrophe or an accent
+  no_apostrophe    | 10
+  no_accent        | 10
   swapped          | 20
   stray_space      | 20
   wrong_doubling   | 25  // a letter typed twice, or a double letter typed once
@@ -152,13 +153,13 @@ fn undo_one(typed: Str, candidates: Candidates, budget: Int) -> List<Guess> {
 }
 
 fn omission(meant: Char, previous: Char?) -> Slip {
-  if meant == '\'' { return :missing_mark }
+  if meant == '\'' { return :no_apostrophe }
   if meant == ' ' { return :missing_space }
   if previous == meant { :wrong_doubling } else { :missing_letter }
 }
 
 fn substitution(meant: Char, struck: Char) -> Slip {
-  if is_accented(meant, struck) { return :missing_mark }
+  if is_accented(meant, struck) { return :no_accent }
   if are_neighbors(meant, struck) {
     return if meant == ' ' { :letter_for_space } else { :neighbor_instead }
   }

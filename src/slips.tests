@@ -3,8 +3,8 @@ const alphabet = "abcdefghijklmnopqrstuvwxyzé".char_list()
 fn cost_of(typed: Str, meant: Str) -> Int? { guesses(typed, alphabet).get(meant) }
 
 test "each kind of slip is recognized" {
-  expect cost_of("dont", "don't") == Slip.missing_mark.cost
-  expect cost_of("cafe", "café") == Slip.missing_mark.cost
+  expect cost_of("dont", "don't") == Slip.no_apostrophe.cost
+  expect cost_of("cafe", "café") == Slip.no_accent.cost
   expect cost_of("teh", "the") == Slip.swapped.cost
   expect cost_of("untill", "until") == Slip.wrong_doubling.cost
   expect cost_of("leter", "letter") == Slip.wrong_doubling.cost

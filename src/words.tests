@@ -41,8 +41,8 @@ test "an emoji isn't a word, or part of the next one" {
   expect checked("love ❤\u{fe0f} ❤\u{fe0f}thanks") == ["love", "thanks"]
 }
 
-test "every mark belongs to the character before it" {
-  for mark in chars_in(each("Mn", "Mc")) {
-    expect checked("{mark} ❤{mark} ❤{mark}so so{mark}") == ["so", "so{mark}"]
+test "every kind of accent belongs to the character before it" {
+  for accent in chars_in(each("Mn", "Mc")) {
+    expect checked("{accent} ❤{accent} ❤{accent}so so{accent}") == ["so", "so{accent}"]
   }
 }

@@ -58,7 +58,7 @@ test "an address, a word with digits or a paste is never corrected" {
   expect app.letter.text == "teh "
 }
 
-test "addresses, digits and two real words aren't corrected, whatever their marks" {
+test "addresses, digits and two real words aren't corrected, whatever their punctuation" {
   var app = new_app(entries: "ti,e -> time, always\nyes,no -> yes, always")
   type_in(edit app, "ti,e2 www.example.com/ti,e yes,no ")
   expect app.letter.text == "ti,e2 www.example.com/ti,e yes,no " and unknown_words(app) == []

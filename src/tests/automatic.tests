@@ -101,7 +101,7 @@ test "a \"never\" for two words doesn't stop a correction of one of them" {
   expect app.letter.text == "a the "
 }
 
-test "a correction can be redone after it's marked \"never\"" {
+test "a correction can be redone after it's set to \"never\"" {
   var desk = Desk.new(entries: "teh -> the, always")
   desk.press("teh {undo}{open_dictionary}\t")
   desk.press(escape)

@@ -13,10 +13,11 @@ import ./helpers/samples { new_speller }
 const listed = "a and at café cat dear don't London sir the time well-known"
 
 // The menu is opened on the word that follows the bar, and `fix` is chosen there.
-fn corrected_everywhere(marked: Str, fix: Str, entries: Str = "") -> Text {
+fn corrected_everywhere(with_bar: Str, fix: Str, entries: Str = "") -> Text {
   speller = new_speller(listed, entries)
-  var letter = Letter.new(marked.replace("|", ""))
-  word = menu.unknown_from(speller, letter.text, marked.find_or_end('|')) else panic("there's one")
+  var letter = Letter.new(with_bar.replace("|", ""))
+  word =
+    menu.unknown_from(speller, letter.text, with_bar.find_or_end('|')) else panic("there's one")
   choice = copy Menu.new(speller, letter.text, word).choices.first_where(offer => offer.text == fix)
     else panic("it's offered")
   letter.replace_all(places.of_choice(speller, letter, choice))
@@ -55,7 +56,7 @@ test "Ctrl-A counts once toward making a correction automatic, and says when it 
     == "Corrected \"teh\" in 1 place. \"teh\" is corrected as you type from now on."
 }
 
-test "Ctrl-A makes a correction that's marked \"never\", and leaves it marked" {
+test "Ctrl-A makes a correction that says \"never\", and it still does" {
   var desk = Desk.new("teh teh", "teh -> the, never", columns: 80)
   expect desk.after("\t{everywhere} teh ") == "the the teh |"
   expect desk.entries() == "teh -> the, accepted 1, never\n"
@@ -160,7 +161,7 @@ test "Ctrl-A leaves alone a word with a soft or a non-breaking hyphen" {
   expect desk.bottom_line() == "Corrected \"teh\" in 1 place."
 }
 
-test "a slip onto a mark is one mistake, and its halves aren't others" {
+test "a slip onto punctuation is one mistake, and its halves aren't others" {
   expect corrected_everywhere("|ti,e and,Ti,e ti, e", "time") == "time and,Time ti, e"
   expect corrected_everywhere("|ti ti,e ti", "at", "ti -> at") == "at ti,e at"
 }

@@ -7,7 +7,7 @@ import ./helpers/key_codes { backspace, save }
 import ./helpers/machine { finish, on_machine, press, start_editor }
 import ./helpers/samples { sample_words }
 
-const slips_onto_marks = [
+const meant_and_struck = [
   ('l', ";"),
   ('p', ";"),
   ('\'', ";"),
@@ -18,12 +18,12 @@ const slips_onto_marks = [
   ('\'', "["),
 ]
 
-// Returns each sample word that has the key between two letters, and the word with the mark there.
-fn slips_onto(key: Char, mark: Str) -> List<(Text, Text)> {
+// Returns each sample word that has `key` between two letters, and the word with `struck` there.
+fn slips_onto(key: Char, struck: Str) -> List<(Text, Text)> {
   var found = List<(Text, Text)>()
   for word in sample_words.words() {
     for at in 1..word.size - 1 {
-      if Char(word[at]) == key { found.push((word, "{word[..at]}{mark}{word[at + 1..]}")) }
+      if Char(word[at]) == key { found.push((word, "{word[..at]}{struck}{word[at + 1..]}")) }
     }
   }
 
@@ -38,18 +38,18 @@ test "a slip onto punctuation is underlined whole, and the word that was meant c
   expect desk.app.letter.text == "don't I'm time hope yes,no yes,don't "
 }
 
-test "every slip onto a mark is one unknown word, unless it's in an address or beside a digit" {
-  (key, mark) = each(slips_onto_marks)
-  typed = slips_onto(key, mark).flat_map(((_, slip)) => [copy slip, slip.upper_ascii()])
+test "every slip onto punctuation is one unknown word, unless it's in an address or beside a digit" {
+  (key, struck) = each(meant_and_struck)
+  typed = slips_onto(key, struck).flat_map(((_, slip)) => [copy slip, slip.upper_ascii()])
   var app = new_app()
   for slip in typed {
-    app.apply(:paste("({slip}), {slip}2 2{mark}{slip} a.com/{slip} {slip}@a\n"))
+    app.apply(:paste("({slip}), {slip}2 2{struck}{slip} a.com/{slip} {slip}@a\n"))
   }
 
   expect not typed.is_empty() and unknown_words(app) == typed
 }
 
-test "only one mark with a fitting neighbor joins two words, and the left pair wins" {
+test "only one punctuation key with a fitting neighbor joins two words, and the left pair wins" {
   (typed, expected) = each(
     ("ti,,e ti;e ti:e ti, e", "ti e ti e ti e ti e"),
     ("so,e,se", "so,e se"),
@@ -73,9 +73,9 @@ test "the neighbors' words come before likelier guesses, but after what has been
   expect offers(edit app) == ["{"long-".repeat(50)}hope"]
 }
 
-test "every kind of slip onto a mark is offered back, learned, put back and added" {
-  (key, mark) = each(slips_onto_marks)
-  (meant, slip) = slips_onto(key, mark).min_by(((word, _)) => word.size) else panic("there's one")
+test "every kind of slip onto punctuation is offered back, learned, put back and added" {
+  (key, struck) = each(meant_and_struck)
+  (meant, slip) = slips_onto(key, struck).min_by(((word, _)) => word.size) else panic("there's one")
   var app = new_app()
   for _ in 0..3 {
     type_in(edit app, "{slip} ")
@@ -90,13 +90,13 @@ test "every kind of slip onto a mark is offered back, learned, put back and adde
 
   // Adding it doesn't add its halves, in this run or the next.
   var before = new_app(), after = new_app(entries: personal_text.format(app.speller.personal))
-  type_in(edit before, "{slip.replace(mark, " ")} ")
-  type_in(edit after, "{slip} {slip.replace(mark, " ")} ")
+  type_in(edit before, "{slip.replace(struck, " ")} ")
+  type_in(edit after, "{slip} {slip.replace(struck, " ")} ")
   expect unknown_words(app) == [] and unknown_words(after) == unknown_words(before)
   expect after.letter.text.starts_with(slip)
 }
 
-test "a slip onto a mark is learned in one run, and corrected and put back in the next"
+test "a slip onto punctuation is learned in one run, and corrected and put back in the next"
     with scenarios {
   on_machine(() => {
     write_file("words", sample_words)
@@ -112,7 +112,7 @@ test "a slip onto a mark is learned in one run, and corrected and put back in th
   })
 }
 
-test "a slip onto a mark that was put back is left alone, however much is typed again" {
+test "a slip onto punctuation that was put back is left alone, however much is typed again" {
   var app = new_app(entries: "ti,e -> time, always\nso,e ti,e -> some time, always")
   text = each("", "yes,") + each("ti,e ", "so,e ti,e ")
   erased = each(1..=text.size)
@@ -120,7 +120,7 @@ test "a slip onto a mark that was put back is left alone, however much is typed 
   expect app.letter.text == "{text}time "
 }
 
-test "half of a slip onto a mark isn't corrected, alone or with its neighbor" {
+test "half of a slip onto punctuation isn't corrected, alone or with its neighbor" {
   var app = new_app(entries: "t -> it, always\nt he -> the, always")
   type_in(edit app, "don;t he don;t ime ")
   expect app.letter.text == "don;t he don;t ime "
@@ -128,7 +128,7 @@ test "half of a slip onto a mark isn't corrected, alone or with its neighbor" {
   expect app.menu is some(open) and open.choices.all(choice => choice.span == open.word)
 }
 
-test "an added word with a mark is never guessed, and an entry of two words still brings both" {
+test "an added word with punctuation is never guessed, and an entry of two words still brings both" {
   var app = new_app(entries: "ti,e\nAnna,Brno")
   type_in(edit app, "Anna Brno tie ")
   expect unknown_words(app) == ["tie"] and not offers(edit app).any(offer => offer.has(','))

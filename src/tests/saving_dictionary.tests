@@ -16,7 +16,7 @@ table Rewrite    | text: Str                             | lost: Int {
   fix_respelled  | "Anna\nteh -> The, accepted 9"        | 1
   lowered        | "Anna\nteh -> the, accepted 4"        | 1
   raised         | "Anna\nteh -> the, accepted 6"        | 0
-  marked         | "Anna\nteh -> the, accepted 5, never" | 0
+  never_added    | "Anna\nteh -> the, accepted 5, never" | 0
   added_to       | "Teh -> the, accepted 5\nteh -> the\nAbel\nAnna\n#" | 0
 }
 

@@ -27,7 +27,7 @@ table Line | text: Str {
   word     | "adn"
   unused   | "adn -> and"
   used     | "adn -> and, accepted 2"
-  marked   | "adn -> and, accepted 1, never"
+  refused  | "adn -> and, accepted 1, never"
 }
 
 type Times = Int where 1 <= it <= 9

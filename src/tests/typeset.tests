@@ -32,8 +32,8 @@ test "a soft hyphen anywhere in a word changes nothing that can be seen" {
     for at in 1..word.size {
       if word[at - 1] == ' ' or word[at] == ' ' { continue }
 
-      marked = word[..at] + "\u{ad}".repeat(1 + at % 2) + word[at..]
-      seen = reactions(speller, marked + ending)
+      hyphenated = word[..at] + "\u{ad}".repeat(1 + at % 2) + word[at..]
+      seen = reactions(speller, hyphenated + ending)
       expect seen.map(text => text.replace("\u{ad}", "")) == plain
 
       // It goes with a correction of its word, and with nothing else.

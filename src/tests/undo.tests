@@ -144,7 +144,7 @@ test "a word that was entered by hand stays, whether + was undone before or not"
   }
 }
 
-test "undoing a choice removes only an entry that it created, with no count or mark left" {
+test "undoing a choice removes only an entry that it created, with nothing left in it" {
   (before, by_hand, undone) = each(
     ("", "", ""),
     ("teh -> the", "", "teh -> the, accepted 0\n"),
