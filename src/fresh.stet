@@ -1,4 +1,5 @@
 // The parts of a letter that the writer has just typed or pasted, as against those that were there.
+// put_back.stet asks this, so as not to take an older word for one that has been typed again.
 import ./letter { Span }
 import ./splices { Splice }
 

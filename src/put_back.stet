@@ -3,12 +3,14 @@
 // around it, so that it isn't corrected there again.
 import ./fresh { Fresh }
 import ./letter { Span }
+import ./spelling_search {
+  Pieces, extent_of, spelling_at_end, spellings_at, with_neighbors, written_by,
+}
 import ./splices { Splice, Splices }
 import ./typography
 import ./word_counts { count_before, count_between }
-import ./words
 
-// `key` is its spelling, as `capitals.key_of` gives it.
+// `key` is its spelling, as `typography.key_of` gives it.
 pub data PutBack { key: Text, state: State }
 
 pub type State =
@@ -29,6 +31,24 @@ fn PutBack.span(self) -> Span? {
 }
 
 fn PutBack.bytes_left(self) -> Size { @span()?.size() else 0 }
+
+// Whether replacing the words in a span would change this one. If it has become just a part of a
+// longer word, it doesn't count, since that's another mistake.
+pub fn PutBack.is_in(self, text: Str, span: Span) -> Bool {
+  @state is :whole(own)
+    and max(own.start, span.start) < min(own.end, span.end)
+    and (own.start <= span.start or text.get(own.start - 1) == ' ')
+    and (own.end >= span.end or text.get(own.end) == ' ')
+}
+
+fn PutBack.is_hit_by(self, edited: [Span]) -> Bool {
+  own = @span() else return false
+
+  // A changed word can be made whole by an edit beside what's left of it, and undo has to take
+  // that back too. The letters that it lacks go no further from there than its spelling is long.
+  reach = if @state is :changed(_) { @key.size } else { 0 }
+  edited.any(span => own.start - reach < span.end and span.start - reach < own.end)
+}
 
 // Whether a whole word is still where its text is, if no edit was inside that.
 pub spec fn is_carried(before: PutBack, after: PutBack, edits: [Splice]) -> Bool {
@@ -97,8 +117,8 @@ fn State.moved_by(self, bytes: Int) -> State {
 pub type PutBacks {
   // This only grows, so a step can save a word by its index.
   pub readonly all: List<PutBack> = [],
-  // What has been written since one of them last lost any of its letters. A word that's found
-  // again has to be made of that, or it could be another that was in the letter already.
+  // What has been written since one of them last lost any of its letters. Only that can stand in
+  // for what a word has lost, or another that was in the letter already would be spared.
   fresh: Fresh = Fresh.new(),
 }
 
@@ -134,14 +154,6 @@ pub fn PutBacks.follow(edit self, text: Str, edits: Splices, is_new: Bool) -> Se
   }
 }
 
-// Makes whole the words whose spellings are back in their places.
-pub fn PutBacks.find_again(edit self, text: Str, search: Search) {
-  claim keeps_whole_words(old @all, @all)
-
-  @find_changed(text, search.edited)
-  if search.written is some(written) { @find_erased(text, written) }
-}
-
 // Moves the words for edits that are about to be made to `text`. Returns whether any loses letters.
 fn follow_all(edit put_backs: List<PutBack>, text: Str, edits: Splices) -> Bool {
   claim put_backs.size == (old put_backs).size
@@ -168,6 +180,14 @@ spec fn keeps_whole_words(before: [PutBack], after: [PutBack]) -> Bool {
   }
 }
 
+// Makes whole the words whose spellings are back in their places.
+pub fn PutBacks.find_again(edit self, text: Str, search: Search) {
+  claim keeps_whole_words(old @all, @all)
+
+  @find_changed(text, search.edited)
+  if search.written is some(written) { @find_erased(text, written) }
+}
+
 fn PutBacks.find_changed(edit self, text: Str, edited: Span) {
   claim keeps_whole_words(old @all, @all)
 
@@ -189,14 +209,6 @@ fn PutBacks.find_changed(edit self, text: Str, edited: Span) {
       word.state = :whole(extent_of(pieces))
     }
   }
-}
-
-// Returns a span that overlaps each word that an edit to `text` is about to make: those that it
-// writes in, or parts from what follows.
-fn written_by(text: Str, splice: Splice) -> Span {
-  run = words.run_around(text, splice.span.start)
-  untouched = words.words_of(text, run).last_where(word => word.end <= splice.span.start)
-  Span { start: untouched?.end else run.start, end: splice.new_span().end }
 }
 
 // Undo leaves an erased word for each automatic correction that it goes past, so there may be
@@ -230,57 +242,6 @@ fn PutBacks.find_erased(edit self, text: Str, written: Span) {
   }
 }
 
-// Looks for a changed word's spelling at the end of what's left of it. Any of its pieces may be the
-// one at that end.
-fn spelling_at_end(text: Str, left: Span, key: Str) -> Pieces? {
-  run = words.run_around(text, left.end)
-  last = try words.words_of(text, run).first_where(piece => piece.end >= left.end)
-  spellings_at(text, last, Set.of([copy key])).first()
-}
-
-// The words that a spelling is made of. "th ecat" and "ti,e" each have two.
-type Pieces = List<Span>
-
-// Returns each place that overlaps the span and has one of these spellings. Those with one spelling
-// are in order.
-fn spellings_at(text: Str, span: Span, keys: Set<Text>) -> List<Pieces> {
-  near = words.words_near(text, with_neighbors(text, span))
-  var found = List<Pieces>()
-  for count in Set.of(keys.map(key => words.all_words(key).size)) {
-    for first in 0..=near.size - count {
-      pieces = near[first..first + count]
-      place = extent_of(pieces)
-      if place.overlaps(span) and keys.has(typography.key_of(place.of(text))) { found.push(pieces) }
-    }
-  }
-
-  found
-}
-
-fn extent_of(pieces: [Span]) -> Span {
-  Span { start: pieces[0].start, end: pieces[pieces.size - 1].end }
-}
-
-// Returns the span's own runs and one more on each side. A put-back word has at most one space in
-// it, so this has all of any that touches the span.
-fn with_neighbors(text: Str, span: Span) -> Span {
-  start = words.run_around(text, span.start).start
-  end = words.run_around(text, span.end).end
-  Span {
-    start: words.run_around(text, max(start - 1, 0)).start,
-    end: words.run_around(text, min(end + 1, text.size)).end,
-  }
-}
-
-// Whether replacing the words in a span would change this one. If it has become just a part of a
-// longer word, it doesn't count, since that's another mistake.
-pub fn PutBack.is_in(self, text: Str, span: Span) -> Bool {
-  @state is :whole(own)
-    and max(own.start, span.start) < min(own.end, span.end)
-    and (own.start <= span.start or text.get(own.start - 1) == ' ')
-    and (own.end >= span.end or text.get(own.end) == ' ')
-}
-
 // Some of a letter's put-back words, by their indexes.
 pub type Saved = Map<Size, PutBack>
 
@@ -302,15 +263,6 @@ pub fn PutBacks.displaced(self, edited: [Span], restored: Saved = Map()) -> Save
   }
 
   saved
-}
-
-fn PutBack.is_hit_by(self, edited: [Span]) -> Bool {
-  own = @span() else return false
-
-  // A changed word can be made whole by an edit beside what's left of it, and undo has to take
-  // that back too. The letters that it lacks can't take more room than all of its spelling does.
-  reach = if @state is :changed(_) { @key.size } else { 0 }
-  edited.any(span => own.start - reach < span.end and span.start - reach < own.end)
 }
 
 pub fn PutBacks.restore(edit self, saved: Saved) {
