@@ -9,11 +9,9 @@ import time
 from pathlib import Path
 
 sys.path.insert(0, str(Path(__file__).resolve().parent.parent / "test"))
-from editor import REDO, REDRAW, SAVE, UNDO, Editor
+from editor import BACKSPACE, ESCAPE, OPEN_DICTIONARY, REDO, REDRAW, SAVE, UNDO, Editor
 
 ROUNDS = int(os.environ.get("ROUNDS", 10_000))
-BACKSPACE = "\x7f"
-ESCAPE = "\x1b"
 
 # A mistake that's mended by hand, and one that's corrected automatically.
 ROUND = "teh" + BACKSPACE * 2 + "he a a a a teh a\r"
@@ -23,7 +21,7 @@ ROUND_STEPS = 10
 
 def press_and_wait(editor, keys):
     """Opening the dictionary shows that every key has been handled."""
-    editor.press(keys + "\x04", "Your dictionary")
+    editor.press(keys + OPEN_DICTIONARY, "Your dictionary")
     editor.press(ESCAPE + REDRAW, "book.txt")
 
 

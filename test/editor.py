@@ -13,7 +13,14 @@ REDO = "\x19"
 EVERYWHERE = "\x01"
 REDRAW = "\x0c"
 SAVE = "\x13"
+OPEN_DICTIONARY = "\x04"
+BACKSPACE = "\x7f"
+ESCAPE = "\x1b"
 TIME_LIMIT_SECONDS = 30
+
+
+def pasted(text):
+    return f"\x1b[200~{text}\x1b[201~"
 
 
 class Editor:

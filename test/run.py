@@ -5,7 +5,11 @@ import random
 import time
 from pathlib import Path
 
-from editor import EVERYWHERE, REDO, REDRAW, SAVE, UNDO, Editor, timed
+from editor import (
+    BACKSPACE, EVERYWHERE, OPEN_DICTIONARY, REDO, REDRAW, SAVE, UNDO, Editor, pasted, timed,
+)
+
+SAMPLE = str(Path(__file__).resolve().parent.parent / "sample" / "words.txt")
 
 
 def write_a_letter():
@@ -15,9 +19,19 @@ def write_a_letter():
     assert Path(".local/share/spell/personal.txt").read_text().endswith("teh -> the, accepted 1\n")
 
 
+def follow_the_readme():
+    """Its example, key for key."""
+    editor = Editor("example.txt", "--words", SAMPLE, "--personal", "example-dictionary.txt")
+    editor.press("teh \t\r" * 3, "from now on")
+    editor.press("teh " + REDRAW, "Backspace puts it back")
+    editor.finish(BACKSPACE)
+    assert Path("example.txt").read_text() == "the the the teh "
+    assert Path("example-dictionary.txt").read_text().endswith("\nteh -> the, accepted 3\n")
+
+
 def undo_without_being_suspended():
     editor = Editor("undone.txt", "--words", "words.txt")
-    editor.press("the cat" + UNDO + "\x04" + UNDO + "zorb", "zorb")
+    editor.press("the cat" + UNDO + OPEN_DICTIONARY + UNDO + "zorb", "zorb")
     editor.finish()
     assert Path("undone.txt").read_text() == "the "
 
@@ -64,14 +78,13 @@ def work_at_full_size():
 
 def correct_all_through_a_book():
     """1 MB in 10,000 lines, each with one mistake. The second correction moves the text too."""
-    sample = str(Path(__file__).resolve().parent.parent / "sample" / "words.txt")
     for mistake, fix in [("teh", "the"), ("dont", "don't")]:
         line = "the cat and the dog go " * 2 + mistake + " for me and you" * 3 + " stay\n"
         before = line * 10_000
         after = before.replace(mistake, fix)
         assert len(before) >= 1_000_000
         Path("draft.txt").write_text(before)
-        editor = Editor("draft.txt", "-w", sample, "-p", f"{mistake}.txt")
+        editor = Editor("draft.txt", "-w", SAMPLE, "-p", f"{mistake}.txt")
         editor.press("\t", "Ctrl-A")
         for key, notice, letter in [
             (EVERYWHERE, f'Corrected "{mistake}" in 10000 places.', after),
@@ -98,7 +111,7 @@ def correct_a_typeset_book_with_a_full_list():
     Path("teh.txt").write_text("teh -> the, always\n")
     line = "Teh\u00adran the\u2011cat teh\u2010cat te\u00adh\u00a05 " + "the cat " * 8 + "\n"
     book = line * 10_000
-    paste = f"\x1b[200~{book}\x1b[201~"
+    paste = pasted(book)
     editor = timed("typeset: start", Editor, "typeset.txt", "-w", "full.txt", "-p", "teh.txt")
     timed("typeset: paste", editor.press, paste + "teh ", "Corrected")
     timed("typeset: undo", editor.press, UNDO * 4 + REDRAW, "Nothing to undo")
@@ -120,6 +133,7 @@ def correct_with_many_letters():
 
 
 write_a_letter()
+follow_the_readme()
 undo_without_being_suspended()
 close_the_window_on_unsaved_work()
 save_an_old_copy_over_the_dictionary()
