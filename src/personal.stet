@@ -94,12 +94,20 @@ pub fn Personal.names(self) -> List<EntryName> {
   names
 }
 
-// These are in the order of their names.
+// These are in the order of their names. There may be thousands, so their texts are moved.
 pub fn Personal.entries(self) -> List<Entry> {
-  @names().map(name => match name {
-    :word(word) => Entry.word(word)
-    :correction(correction) => Entry.correction(correction, @corrections[correction])
-  })
+  var entries = List<Entry>()
+  for name in take @names() {
+    entries.push(match take name {
+      :word(word) => :word(word)
+      :correction(correction) => {
+        history = copy @corrections[correction]
+        :correction(correction, history)
+      }
+    })
+  }
+
+  entries
 }
 
 pub fn Personal.corrections_of(self, typo: Str) -> List<Correction> {
