@@ -1,14 +1,24 @@
 # Spelling While You Write
 
-A terminal editor for letters. It underlines unknown words, ranks corrections by likely slips of the fingers, and learns the mistakes that you keep making.
+This is a terminal editor for people who type letters in a hurry. It underlines the words that it doesn't know, and offers corrections, with the likeliest slips of the fingers first. It learns the mistakes that you keep making, and then corrects them as you type.
+
+## Try it
+Build the program, and start a letter with the sample word list and a new dictionary of your own:
 
     stet build
-    tmp/main --words sample/words.txt letter.txt
+    tmp/main --words sample/words.txt --personal tmp/dictionary.txt tmp/letter.txt
 
-The word list is UTF-8 text with a word on each line. The sample has only some 750 words, so for real letters give it a full list, such as /usr/share/dict/words. Common English endings needn't be listed.
+1. Type `teh` and a space. The word is underlined.
+2. Press Tab to see its corrections, and Enter to accept "the".
+3. Do both twice more. The bottom line says that "teh" is corrected as you type from now on.
+4. Type `teh` and a space again, and it becomes "the" by itself. Press Backspace to put back what you typed.
+5. Press Ctrl-Q to save and quit.
 
-A list is *full* if at least 10,000 of its words are another of its words plus "s". A full list's words take only the endings with apostrophes, such as 's and n't, in checking and in offers. The words of any other list, and those in your dictionary, take every ending.
+Now tmp/letter.txt has `the the the teh `, and tmp/dictionary.txt ends with `teh -> the, accepted 3`.
 
+The sample has only some 750 words, so for real letters give `--words` a full list, such as /usr/share/dict/words if you have it. Leave out `--personal` to keep your dictionary in its usual place.
+
+## Keys
 | Key | What it does |
 |-|-|
 | Tab | Offers corrections for the nearest unknown word, looking back from the cursor first |
@@ -24,18 +34,6 @@ A list is *full* if at least 10,000 of its words are another of its words plus "
 
 The arrows, Home, End, Page Up, Page Down, Ctrl-Home and Ctrl-End move the cursor. There's no selection.
 
-Try typing `teh`, Tab, Enter and a space, three times over. A correction becomes automatic once it's three acceptances ahead of every other for its mistake, so the fourth `teh` is corrected as you type the space.
-
-Ctrl-A corrects the same whole word, or the same two words with one space between them, whatever their capitals, apostrophes and hyphens, and each place keeps its own. It counts as one acceptance and is one step. Other than the menu's own place, it leaves alone a word that you put back, and one that's accepted with the capitals that it has, such as a name.
-
-A step is a word with its space, a run of Backspaces or of Deletes, a paste, a choice from the menu, a + or an automatic correction. Undo goes back without limit, across saves, to the letter as you opened it. Undoing a choice or a + also takes back what it taught your dictionary, and undoing an automatic correction does what Backspace does straight after it. What you change on the dictionary's screen or in its file isn't undone. Ctrl-Z doesn't suspend the program.
-
-A word that you put back and then erase or undo keeps its place, counted in words from where the erasing stopped. Only a word of that spelling that you type or paste in that place is left alone for it, never one that was already in the letter. The limit is that a different number of words before it makes a different place. If you erase `ct teh`, typing `cat teh` leaves "teh" alone, but typing `big cat teh` corrects it. Words that Delete took before reaching it don't count.
-
-Pasted text is checked as it reads. A soft hyphen doesn't split a word, U+2010 and U+2011 count as hyphens, and a no-break space ends an address or a number.
-
-Three punctuation keys have neighbors: `;` has l, p and the apostrophe, `,` has m, k and l, and `[` has p and the apostrophe. Two words joined by one of them count as one if a neighbor in its place makes an accepted word, capitals aside, and such words are its first guesses. So `don;t` is mended like any other mistake, while `yes,no` stays two words.
-
 ## Your files
 The letter and your dictionary are saved every two seconds, and when the program ends. If another program has changed or deleted the letter, you're warned, and it isn't written again until you press Ctrl-O. What can't be saved at the end is printed, and copied to a new file such as unsaved-letter-1.txt in the dictionary's usual folder, even if you've closed the window.
 
@@ -47,9 +45,24 @@ The dictionary is ~/.local/share/spell/personal.txt (or spell/personal.txt under
     ds -> dear sir, always
     fomr -> form, accepted 7, never
 
-A "never" covers every correction of that mistake that differs only in capitals or the kind of apostrophe or hyphen, even one that's marked "always". Those are still offered, and keep their own lines, counts and marks. A "never" that you add in the file stands, whatever the editor did to that entry before taking it in.
+A "never" that you add in the file stands, whatever the editor did to that entry before taking it in. If a change to the file removes an entry, lowers a count or takes off a "never", the running editor first saves the dictionary as it was, to a new file such as old-dictionary-1.txt beside the copies of unsaved work. It tells you how many entries were affected, and the copy's name. You can give the copy to `--personal`, or paste its lines back. Until a copy can be written, the editor keeps its entries, leaves the file alone and warns you. It never removes a copy.
 
-If a change to the dictionary's file removes an entry, lowers a count or takes off a "never", the running editor first saves the dictionary as it was, to a new file such as old-dictionary-1.txt beside the copies of unsaved work. It tells you how many entries were affected, and the copy's name. You can give the copy to `--personal`, or paste its lines back. Until a copy can be written, the editor keeps its entries, leaves the file alone and warns you. It never removes a copy.
+## The finer points
+**Word lists.** A word list is UTF-8 text with a word on each line. A list is *full* if at least 10,000 of its words are another of its words plus "s". A full list has to have each form of a word, since its words take only the endings with apostrophes, such as 's and n't, in checking and in offers. The words of any other list, and those in your dictionary, also take the common English endings, so "walk" brings "walks" and "walked".
+
+**Learning.** The corrections that you've accepted come first in the menu. One becomes automatic once it's three acceptances ahead of every other for its mistake, or if you set it to "always".
+
+**"Never".** Two texts are *spelled alike* if they differ only in capitals, in the kind of apostrophe or hyphen, or in how an accent is encoded. A "never" covers every correction of that mistake that's spelled alike, even one that says "always". Those are still offered, and keep their own lines, counts and settings.
+
+**Ctrl-A.** It corrects each whole word that's spelled like the mistake, or each two words with one space between them, and each place keeps its own capitals, apostrophes and hyphens. It counts as one acceptance and is one step. Other than the menu's own place, it leaves alone a word that you put back, and one that's accepted with the capitals that it has, such as a name.
+
+**Undo.** A step is a word with its space, a run of Backspaces or of Deletes, a paste, a choice from the menu, a + or an automatic correction. Undo goes back without limit, across saves, to the letter as you opened it. Undoing a choice or a + also takes back what it taught your dictionary, and undoing an automatic correction does what Backspace does straight after it. What you change on the dictionary's screen or in its file isn't undone. Ctrl-Z doesn't suspend the program.
+
+**Put-back words.** A word that you put back and then erase or undo keeps its place, counted in words from where the erasing stopped. Only a word of that spelling that you type or paste in that place is left alone for it, never one that was already in the letter. The limit is that a different number of words before it makes a different place. If you erase `ct teh`, typing `cat teh` leaves "teh" alone, but typing `big cat teh` corrects it. Words that Delete took before reaching it don't count.
+
+**Slips onto punctuation.** Three punctuation keys have neighbors: `;` has l, p and the apostrophe, `,` has m, k and l, and `[` has p and the apostrophe. Two words joined by one of them count as one if a neighbor in its place makes an accepted word, capitals aside, and such words are its first guesses. So `don;t` is mended like any other mistake, while `yes,no` stays two words.
+
+**Typeset text.** Pasted text is checked as it reads. A soft hyphen doesn't split a word, U+2010 and U+2011 count as hyphens, and a no-break space ends an address or a number.
 
 ## Limits
 - Text that's typed at the top of a letter goes in before its byte-order mark, if it has one.
@@ -58,7 +71,7 @@ If a change to the dictionary's file removes an entry, lowers a count or takes o
 - Other spaces and hyphens, such as U+202F and U+FF0D, are punctuation. So in rule 10 of NOTES.md, "whatever kind of hyphen" means the plain one, U+00AD, U+2010 and U+2011.
 
 ## What's proved
-The numbers are those of the rules in NOTES.md. Each proof stops somewhere, and the next section says where. "Misspelled" means not accepted, and "spelled alike" means the same but for capitals and the kinds of apostrophe and hyphen.
+The numbers are those of the rules in NOTES.md. Each proof stops somewhere, and the next section says where. "Misspelled" means not accepted.
 
 1. **Accepted words.** Every choice in an open menu is made of words that are accepted with your dictionary as it is now.
 2. **Order.** In the menu, a correction that you've accepted more often is never below one that you've accepted less, and only those after the seventh are left out. Choosing one puts it in and adds one to its count, and counting it changes no other. The edit that puts it in leaves the cursor in its place in the text, unless it was inside the mistake. The counts don't depend on the order in which you accepted corrections, and equal dictionaries put the same suggestions in the same order. A correction that you taught for a word is among its suggestions, if it can be fitted to the word's capitals and is then accepted.
@@ -96,6 +109,13 @@ The same goes for the keys that aren't named above, and for these parts of each 
 One test makes a slip in an accepted word and expects the word back. Undo, redo and Ctrl-A are compared with a slow model that keeps the whole letter for each step, and can tell a word that was put back from another that's spelled alike. Saving is tested with power cuts, failing disks, two editors at once, and files that another program changes or deletes.
 
 ## Speed
-test/run.py runs the built program with 500,000 words, 20,000 dictionary entries and a 1 MB letter. A key then takes about a millisecond, or about 80 ms if the whole letter is one paragraph. It also corrects 10,000 places in a 1 MB letter, where Ctrl-A takes about 60 ms, and undoing or redoing it about 10 ms.
+These times are for 500,000 words, 20,000 dictionary entries and a 1 MB letter.
+- A key in the letter takes about a millisecond, or about 80 ms if the whole letter is one paragraph.
+- A key on the dictionary's screen takes about 25 to 40 ms, depending on the machine.
+- Undoing a choice or a + takes about 7 ms.
+- Ctrl-A takes about 60 ms for 10,000 places, and undoing or redoing that takes about 10 ms.
 
-slow/undo.py, which the gate doesn't run, makes 100,000 steps in a 1 MB letter. Typing, undo and redo each stay at about half a millisecond a key, and a step takes about 300 bytes. Once 10,000 automatic corrections have been undone, a key takes about 1 ms. Undoing a choice or a + takes about 7 ms with 20,000 dictionary entries.
+Undo stays quick in a long session. With a small dictionary and 100,000 steps, typing, undo and redo each take about half a millisecond a key, and a step takes about 300 bytes. Once 10,000 automatic corrections have been undone, a key takes about 1 ms.
+
+## Working on it
+AGENTS.md says where the code and the tests are, and NOTES.md has the rules. `stet prove --thorough` checks the proofs. `stet test --thorough --scripts` runs the tests, and test/run.py, which tries the example above and the largest sizes on the built program. slow/undo.py runs the long session, and takes some minutes.
