@@ -9,9 +9,9 @@ import ./splices { Splice, Splices }
 import ./suggestions { Suggestion }
 import ./typography
 
-// Returns the change to make to a place, or none if it's to be left alone. It is if it was put
-// back, or if it's accepted with the capitals that it has, as a name may be. `correction_for` may
-// be slow, so it's only asked about the other places.
+// Returns the change to make to a place. There's none for one that was put back, or one that's
+// accepted with the capitals that it has, as a name may be. `correction_for` may be slow, so it's
+// only asked about the other places.
 pub fn change_at(
   speller: Speller,
   letter: Letter,
