@@ -122,13 +122,7 @@ pub fn follow(splices: Splices, cursor: Size) -> Size {
   claim if splices is [only] { result == only.follow(cursor) }
 
   var moved = cursor
-  for at, splice in reverse splices {
-    invariant if splices is [only] {
-      moved == if at == 1 { cursor } else { only.follow(cursor) }
-    }
-
-    moved = splice.follow(moved)
-  }
+  for splice in reverse splices { moved = splice.follow(moved) }
 
   moved
 }

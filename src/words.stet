@@ -68,10 +68,6 @@ fn add_words(edit found: List<Span>, text: Str, span: Span) {
 
   var can_extend = false, is_in_word = false, end = span.start
   for char in span.of(text).chars {
-    invariant every word in found {
-      (old found).has(word) or span.start <= word.start < word.end <= end
-    }
-
     invariant if can_extend or is_in_word {
       found.last() is some(word) and span.start <= word.start < word.end <= end
     }
